@@ -87,7 +87,7 @@ pub fn Position.legal_moves(self) -> List<Move> { all_moves.filter(move => @allo
 // Returns the position after a legal move, as the next player sees it.
 pub inline fn Position.after(self, move: Move) -> Position {
   seeds = seeds_in_pit(@mover, move.pit)
-  sowing = sowings[Int(move.direction)][Int(move.pit)][seeds]
+  sowing = sowings[seeds][Int(move.direction)][move.pit]
   mover = @mover +% sowing.mover
   opponent = @opponent +% sowing.opponent
 
@@ -104,15 +104,14 @@ pub inline fn Position.after(self, move: Move) -> Position {
 // opponent's pit where the sowing ends, or 0 if it ends elsewhere.
 data Sowing { mover: u64 = 0, opponent: u64 = 0, last: u64 = 0 }
 
-// Indexed by the direction, the pit and the number of seeds in it.
+// Indexed by the number of seeds, the direction and the pit. It has a row for every value of a
+// byte, so that a lookup needs no test.
 const sowings = all_sowings()
 
-fn all_sowings() -> [[[Sowing; seed_count + 1]; pit_count]; 2] {
-  var all = [[[Sowing {}; seed_count + 1]; pit_count]; 2]
-  for move in all_moves {
-    for seeds in 1..=seed_count {
-      all[Int(move.direction)][Int(move.pit)][seeds] = sow(move, seeds)
-    }
+fn all_sowings() -> [[[Sowing; pit_count]; 2]; 256] {
+  var all = [[[Sowing {}; pit_count]; 2]; 256]
+  for seeds in 1..256 {
+    for move in all_moves { all[seeds][Int(move.direction)][move.pit] = sow(move, seeds) }
   }
 
   all

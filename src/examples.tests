@@ -1,0 +1,29 @@
+// Matches for the other tests to use.
+import random
+import ./record { Match, Name }
+
+pub type Player = ada | bram | zoe
+
+// Describes a match of random legal moves. It's played out unless it gets to `stop_after` moves.
+pub data Plan { first: Player, second: Player, seed: u32, stop_after: u8? }
+
+pub type Plans = List<Plan> where it.size <= 4
+
+fn Player.full_name(self) -> Name {
+  match self {
+    :ada => "Ada"
+    :bram => "Bram van Dijk"
+    :zoe => "Zoë"
+  }
+}
+
+pub fn Plan.play(self) -> Match {
+  var played = Match.new([@first.full_name(), @second.full_name()]), rng = random.new(@seed)
+  while not played.position.is_over() {
+    if @stop_after is some(limit) and played.moves.size == limit { break }
+    move = rng.choice(played.position.legal_moves()) else panic("a match that's on has a move")
+    played.play(move) catch _ { panic("the move is legal") }
+  }
+
+  played
+}

@@ -1,0 +1,67 @@
+// The record of one match. Its moves are private, so a record can only hold legal ones.
+import ./game { Move, Position }
+
+// These limits let a name stand on a line of a match file, and be printed safely.
+pub type Name = Text where is_name(it)
+
+fn is_name(text: Str) -> Bool {
+  not text.is_empty()
+    and text.trim().size == text.size
+    and not text.has('|')
+    and not text.char_list().any(char => char.is_unsafe_to_print())
+}
+
+pub type Match {
+  pub readonly players: [Name; 2],  // The first of them moves first.
+  pub readonly moves: List<Move>,
+  pub readonly position: Position,
+}
+  claim is_legal_play(@moves)
+  claim @position == position_after(@moves)
+
+pub type IllegalMove = match_is_over | empty_pit | lone_seed_upwind
+
+IllegalMove is Shown {
+  fn text(self) -> Text {
+    match self {
+      :match_is_over => "the match is already over"
+      :empty_pit => "that pit is empty"
+      :lone_seed_upwind => "a lone seed can't be sown upwind"
+    }
+  }
+}
+
+pub fn Match.new(take players: [Name; 2]) -> Match {
+  claim result.moves.is_empty() and result.players == old players
+
+  Match { players, moves: [], position: game.start }
+}
+
+pub fn Match.play(edit self, move: Move) fails IllegalMove {
+  claim succeeds == is_legal(old @position, move)
+  claim @moves == if succeeds { old @moves + [move] } else { old @moves }
+  claim @players == old @players
+
+  if @position.is_over() { fail :match_is_over }
+  if game.seeds_in_pit(@position.mover, move.pit) == 0 { fail :empty_pit }
+  if not @position.allows(move) { fail :lone_seed_upwind }
+
+  @position = @position.after(move)
+  @moves.push(move)
+}
+
+spec fn is_legal(position: Position, move: Move) -> Bool {
+  seeds = game.seeds_in_pit(position.mover, move.pit)
+  seeds >= 2 or (seeds == 1 and move.direction is :downwind)
+}
+
+spec fn is_legal_play(moves: [Move]) -> Bool {
+  last = moves.last() else return true
+  earlier = moves[..moves.size - 1]
+  is_legal_play(earlier) and is_legal(position_after(earlier), last)
+}
+
+spec fn position_after(moves: [Move]) -> Position {
+  last = moves.last() else return game.start
+  position_after(moves[..moves.size - 1]).after(last)
+}
