@@ -1,5 +1,6 @@
 // Matches for the other tests to use.
 import random
+import ./game { Position }
 import ./record { Match, Name }
 
 pub type Player = ada | bram | zoe
@@ -26,4 +27,12 @@ pub fn Plan.play(self) -> Match {
   }
 
   played
+}
+
+// The position in which one of a random match's moves was made.
+pub fn some_position(seed: u32, turn: u8) -> Position {
+  moves = Plan { first: :ada, second: :bram, seed, stop_after: none }.play().moves
+  var position = game.start
+  for move in moves[..Int(turn) % moves.size] { position = position.after(move) }
+  position
 }
