@@ -1,0 +1,98 @@
+import ./examples { Plan, Plans }
+import ./notation
+import ./samples
+
+fn small_archive() -> List<u8> {
+  pack(notation.parse("Ada | Zoë | 5> 3< 1>\nZoë | Ada |")).bytes
+}
+
+// Changes an archive as a forger would, and gives it a checksum that passes.
+fn forged(archive: [u8], change: fn(edit List<u8>)) -> List<u8> {
+  var bytes = copy archive[..archive.size - checksum_size]
+  change(edit bytes)
+  sealed(bytes)
+}
+
+test "unpacking restores every match" (plans: Plans) {
+  matches = plans.map(plan => plan.play())
+  expect unpack(pack(matches).bytes) == matches
+}
+
+test "it restores more matches than one batch holds" {
+  matches = notation.parse("{"A | B |\n".repeat(1023)}B | C | 1> 7<\nC | A | 4< 2> 2>")
+  expect unpack(pack(matches).bytes) == matches
+}
+
+test "a fixture can stop after any number of moves" {
+  fixtures = [0, 1, 254, 255, 256, 510, 9000].map(moves => {
+    Fixture { players: [0, 0], stops_after: moves }
+  })
+
+  var encoder = Encoder.new()
+  put_fixtures(edit encoder, Schedule { roster: ["A"], fixtures })
+  bytes = encoder.finish()
+  var decoder = Decoder.new(bytes)
+  expect read_fixtures(edit decoder, fixtures.size, 1) == fixtures
+}
+
+test "even one sensible match takes fewer bits than equal odds would" {
+  for played in samples.generate(1, 0, 5) {
+    packed = pack([played])
+    expect packed.move_bits < packed.uniform_bits
+  }
+}
+
+test "a forced move costs nothing" {
+  moves = Plan { first: :ada, second: :bram, seed: 1, stop_after: none }.play().moves
+  var played = Match.new(["A", "B"]), forced = 0
+  for move in moves {
+    before = played
+    played.play(move)
+    if before.position.legal_moves().size > 1 { continue }
+    expect pack([played]).move_bits == pack([before]).move_bits
+    forced += 1
+  }
+
+  expect forced > 0
+}
+
+test "a flipped bit is refused, wherever it is" {
+  archive = small_archive()
+  for bit in 0..8 * archive.size {
+    var damaged = copy archive
+    damaged[bit / 8] ^= u8(1) << (bit % 8)
+    if bit / 8 < signature.size {
+      expect unpack(damaged) fails :not_an_archive
+    } else {
+      expect unpack(damaged) fails :bad_checksum
+    }
+  }
+}
+
+test "an archive that's cut short or added to is refused" {
+  archive = small_archive()
+  for size in 0..signature.size { expect unpack(archive[..size]) fails :not_an_archive }
+  for size in signature.size..archive.size { expect unpack(archive[..size]) fails :bad_checksum }
+  expect unpack(archive + archive) fails :bad_checksum
+}
+
+test "a forged archive is refused for what's wrong with it" {
+  archive = small_archive()
+  expect unpack(forged(archive, (edit bytes) => bytes[4] = 2)) fails :unknown_version
+  expect unpack(forged(archive, (edit bytes) => bytes[8] = '\n')) fails :malformed
+  expect unpack(forged(archive, (edit bytes) => bytes[8] = 'v')) fails :wrong_matches
+  expect unpack(forged(archive, (edit bytes) => bytes.push(0))) fails :malformed
+}
+
+test "a huge count with nothing behind it is refused at once" {
+  huge: List<u8> = [0xff, 0xff, 0xff, 0xff, 0xff, 0xff, 0x7f]
+  roster = each(copy huge, [0], [1, 1, 'A'])
+  expect unpack(sealed(concat([signature, [version], roster, huge, "12345678"]))) fails :malformed
+}
+
+test "a forged byte never gives other matches" (at: u8, byte: u8) {
+  archive = small_archive()
+  changed = forged(archive, (edit bytes) => bytes[Int(at) % bytes.size] = byte)
+  matches = unpack(changed) catch _ { return }
+  expect matches == unpack(archive)
+}
