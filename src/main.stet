@@ -2,12 +2,15 @@
 import cli
 import io
 import system
+import ./archive
 import ./notation
 import ./samples
 
 // Packs and annotates matches of Headwind, a seed-sowing game.
 type Command =
   | generate(GenerateOptions)  // write sample matches between players of varying skill
+  | pack(matches: cli.FileOrDash, PackOptions)  // compress a match file into an archive
+  | unpack(archive: cli.FileOrDash, UnpackOptions)  // restore an archive's match file
 
 data GenerateOptions {
   matches: Size = 10,  // how many to play
@@ -15,8 +18,20 @@ data GenerateOptions {
   out: cli.File?,      // where to write them, in place of standard output
 }
 
+data PackOptions {
+  out: cli.FileOrDash,  // where to write the archive
+}
+
+data UnpackOptions {
+  out: cli.File?,  // where to write the matches, in place of standard output
+}
+
 Command is cli.Cli
 GenerateOptions is cli.Cli { matches as "-n --matches", out as "-o --out FILE" }
+PackOptions is cli.Cli { out as "-o --out FILE" }
+UnpackOptions is cli.Cli { out as "-o --out FILE" }
+
+data OutputIsInput {}
 
 // Sample matches are written this many at a time, so that any number of them fits in memory.
 const sample_batch_size = 256
@@ -30,9 +45,46 @@ fn generate(options: GenerateOptions) {
   })
 }
 
+fn pack(input: Path?, output: Path?) {
+  matches = notation.parse(read_input(input, output))
+  packed = archive.pack(matches)
+  io.save_or_print(output, add => add(packed.bytes))
+
+  move_count = matches.sum(played => played.moves.size)
+  counts =
+    "{matches.size.with_noun("match", "matches")} and {move_count.with_noun("move", "moves")}"
+  io.print_error("Packed {counts} into {packed.bytes.size.with_commas()} bytes.")
+  if move_count > 0 {
+    taken = (packed.move_bits / F64(move_count)).to_fixed(2)
+    uniform = (packed.uniform_bits / F64(move_count)).to_fixed(2)
+    io.print_error(
+      "A move took {taken} bits, against {uniform} with all legal moves equally likely."
+    )
+  }
+}
+
+fn unpack(input: Path?, output: Path?) {
+  // Nothing is written until the whole archive has passed its checks.
+  claim before io.save_or_print(_, _) { archive.unpack returned _ }
+
+  matches = archive.unpack(read_input(input, output))
+  io.save_or_print(output, add => add(notation.format(matches)))
+}
+
+// Reads a file, or standard input if there's none, unless the output would replace it.
+fn read_input(input: Path?, output: Path?) -> List<u8> {
+  if input is some(source) and output is some(target) and io.is_same_file(source, target) {
+    fail OutputIsInput {}
+  }
+
+  io.reader_or_stdin(input).read_all()
+}
+
 fn run(command: Command) {
   match command {
     :generate(options) => generate(options)
+    :pack(matches, options) => pack(matches.path(), options.out.path())
+    :unpack(file, options) => unpack(file.path(), options.out?.path())
   }
 }
 
@@ -42,6 +94,14 @@ fn report(exit_code: u8, message: Str) -> u8 {
 
 fn main() -> u8 {
   command = cli.read<Command>("headwind") catch e { return cli.report(e) }
-  run(command) catch e { return report(2, "{e}") }
+  run(command) catch failure {
+    return match failure {
+      notation.BadLine(bad_line) => report(1, "{bad_line}")
+      archive.Refusal(refusal) => report(1, refusal.message)
+      OutputIsInput(_) => report(2, "the output would replace the input")
+      io.Error(error) => report(2, "{error}")
+    }
+  }
+
   0
 }

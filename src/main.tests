@@ -1,7 +1,22 @@
 // These tests run the real main on a simulated machine.
-import server/scenarios { CommandResult, read_file, run_command, start_command }
+import server/scenarios {
+  CommandResult, check_all_or_nothing, check_concurrent, read_file, read_file_bytes, run_command,
+  start_command, write_file,
+}
 
-fn with_tool(scene: fn()) { scenarios.run(main, autostart: false, scene) }
+const two_matches = "Ada | Bram | 5> 3< 1>\nBram | Zoë | 7>\n"
+
+// Runs a test's commands on a machine that has a match file, its archive and an older file.
+fn with_tool(scene: fn()) {
+  scenarios.run(main, autostart: false, files: [("in.txt", two_matches), ("old", "keep")], () => {
+    write_file("in.hwa", archive.pack(notation.parse(two_matches)).bytes)
+    scene()
+  })
+}
+
+fn refusal(exit_code: u8, message: Str) -> CommandResult {
+  CommandResult { exit_code, stderr: "headwind: {message}\n" }
+}
 
 test "generate prints or saves the seed's matches" with scenarios {
   expected = notation.format(samples.generate(5, 0, 1))
@@ -13,9 +28,60 @@ test "generate prints or saves the seed's matches" with scenarios {
   })
 }
 
+test "pack says what it saved, and unpack restores it" with scenarios {
+  with_tool(() => {
+    summary = """
+      Packed 2 matches and 4 moves into 35 bytes.
+      A move took 3.93 bits, against 3.75 with all legal moves equally likely.
+
+      """
+    expect run_command("pack - -o new.hwa", input: two_matches) == CommandResult { stderr: summary }
+    expect run_command("unpack new.hwa") == CommandResult { stdout: two_matches }
+    expect run_command("unpack new.hwa -o new.txt") == CommandResult {}
+    expect read_file("new.txt") == two_matches
+  })
+}
+
+test "an empty file packs and unpacks" with scenarios {
+  with_tool(() => {
+    expect run_command("pack - -o new.hwa")
+      == CommandResult { stderr: "Packed 0 matches and 0 moves into 16 bytes.\n" }
+    expect run_command("unpack new.hwa") == CommandResult {}
+  })
+}
+
+test "bad input is refused, and the output is left alone" with scenarios {
+  with_tool(() => {
+    expect run_command("pack - -o old", input: "A | B | 1>\nA | B | 1> 1> 1>")
+      == refusal(1, "line 2: move 3, 1>, is illegal: that pit is empty")
+    expect run_command("unpack in.txt -o old") == refusal(1, "it isn't a Headwind archive")
+
+    var damaged = read_file_bytes("in.hwa") else panic("it was written")
+    damaged[20] ^= 1
+    expect run_command("unpack - -o old", input: damaged)
+      == refusal(1, "the archive is damaged: it fails its checksum")
+    expect run_command("unpack x -o old") == refusal(2, "\"x\": no such file or folder")
+    expect run_command("pack old -o ./old") == refusal(2, "the output would replace the input")
+    expect read_file("old") == "keep"
+  })
+}
+
+table Writer | arguments: Str {
+  pack       | "pack in.txt -o old"
+  unpack     | "unpack in.hwa -o old"
+}
+
+test "whatever fails, the output is the old file or the new one" (writer: Writer) with scenarios {
+  with_tool(() => check_all_or_nothing(writer.arguments))
+}
+
+test "two commands that write one file act as if one ran after the other" with scenarios {
+  with_tool(() => check_concurrent(Writer.pack.arguments, Writer.unpack.arguments))
+}
+
 test "a wrong command line exits with 2" with scenarios {
   with_tool(() => {
-    expect run_command(each("", "shuffle", "generate -n -1")).exit_code == 2
+    expect run_command(each("", "shuffle", "generate -n -1", "pack in.txt")).exit_code == 2
     expect run_command("--help").stdout.contains("usage")
   })
 }
