@@ -96,3 +96,14 @@ test "a forged byte never gives other matches" (at: u8, byte: u8) {
   matches = unpack(changed) catch _ { return }
   expect matches == unpack(archive)
 }
+
+const saved_matches: [u8] = embed "golden/version_1.txt"
+const saved_archive: [u8] = embed "golden/version_1.hwa"
+
+// If this fails, the engine, the model or the coder has changed, and people's archives won't open.
+// Don't make the files again. Undo the change, or give it a new version.
+test "an archive from the first release still unpacks, and packs the same" {
+  matches = notation.parse(saved_matches)
+  expect unpack(saved_archive) == matches
+  expect pack(matches).bytes == saved_archive
+}
