@@ -3,7 +3,9 @@ import cli
 import io
 import system
 import ./archive
+import ./commentary
 import ./notation
+import ./review
 import ./samples
 
 // Packs and annotates matches of Headwind, a seed-sowing game.
@@ -11,6 +13,8 @@ type Command =
   | generate(GenerateOptions)  // write sample matches between players of varying skill
   | pack(matches: cli.FileOrDash, PackOptions)  // compress a match file into an archive
   | unpack(archive: cli.FileOrDash, UnpackOptions)  // restore an archive's match file
+  // mark the brilliancies and blunders in a match file or an archive
+  | annotate(file: cli.FileOrDash, AnnotateOptions)
 
 data GenerateOptions {
   matches: Size = 10,  // how many to play
@@ -26,10 +30,16 @@ data UnpackOptions {
   out: cli.File?,  // where to write the matches, in place of standard output
 }
 
+data AnnotateOptions {
+  top: Size = 3,   // how many of each match's costliest moves get a deeper search
+  out: cli.File?,  // where to write the commentary, in place of standard output
+}
+
 Command is cli.Cli
 GenerateOptions is cli.Cli { matches as "-n --matches", out as "-o --out FILE" }
 PackOptions is cli.Cli { out as "-o --out FILE" }
 UnpackOptions is cli.Cli { out as "-o --out FILE" }
+AnnotateOptions is cli.Cli { out as "-o --out FILE" }
 
 data OutputIsInput {}
 
@@ -71,6 +81,13 @@ fn unpack(input: Path?, output: Path?) {
   io.save_or_print(output, add => add(notation.format(matches)))
 }
 
+fn annotate(input: Path?, output: Path?, per_match: Size) {
+  file = read_input(input, output)
+  matches = if archive.has_signature(file) { archive.unpack(file) } else { notation.parse(file) }
+  highlights = review.highlights(matches, per_match)
+  io.save_or_print(output, add => add(commentary.write(matches, highlights)))
+}
+
 // Reads a file, or standard input if there's none, unless the output would replace it.
 fn read_input(input: Path?, output: Path?) -> List<u8> {
   if input is some(source) and output is some(target) and io.is_same_file(source, target) {
@@ -85,6 +102,7 @@ fn run(command: Command) {
     :generate(options) => generate(options)
     :pack(matches, options) => pack(matches.path(), options.out.path())
     :unpack(file, options) => unpack(file.path(), options.out?.path())
+    :annotate(file, options) => annotate(file.path(), options.out?.path(), options.top)
   }
 }
 

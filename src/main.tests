@@ -60,9 +60,31 @@ test "bad input is refused, and the output is left alone" with scenarios {
     damaged[20] ^= 1
     expect run_command("unpack - -o old", input: damaged)
       == refusal(1, "the archive is damaged: it fails its checksum")
+    expect run_command("annotate - -o old", input: damaged)
+      == refusal(1, "the archive is damaged: it fails its checksum")
     expect run_command("unpack x -o old") == refusal(2, "\"x\": no such file or folder")
     expect run_command("pack old -o ./old") == refusal(2, "the output would replace the input")
     expect read_file("old") == "keep"
+  })
+}
+
+// The last move sets up a win by 22 seeds, which is too far off for the shallow search to see.
+const masterpiece =
+  "Tomas | Ada | 2< 3< 3> 6> 6> 5> 5> 1> 4> 4> 6> 2> 1< 7< 6> 2> 7> 7> 1> 3> 2> 7> 3> 4>"
+
+test "annotate marks the costliest moves, in a match file or its archive" with scenarios {
+  with_tool(() => {
+    result = run_command("annotate -", input: masterpiece)
+    expect result.stdout.lines().filter(line => line.starts_with("  Move")) == [
+      "  Move 1, 2< ?? A blunder by Tomas.",
+      "  Move 2, 3< ?? A blunder by Ada.",
+      "  Move 24, 4> !! A brilliancy by Ada.",
+    ]
+
+    expect run_command("pack - -o new.hwa", input: masterpiece).exit_code == 0
+    expect run_command("annotate new.hwa") == result
+    expect run_command("annotate new.hwa --top 1 -o notes") == CommandResult {}
+    expect (read_file("notes") else "").ends_with("0 brilliancies and 1 blunder in 1 match.\n")
   })
 }
 

@@ -20,7 +20,8 @@ table Member | nickname: Str | depth: Depth | noise: Int | careless_percent: Int
 
 const node_budget = 30_000
 
-// Each player's first move is random, or strong players would repeat the same few matches.
+// Each player's first move is random, or strong players would repeat the same few matches. It's
+// downwind, since giving a seed away would start most matches with a blunder.
 const random_opening_moves = 2
 
 // Returns the matches from number `first` on, in the endless series that this seed gives.
@@ -38,8 +39,9 @@ fn play_match(members: [Member; 2], edit rng: random.Rng) -> Match {
   var played = Match.new([Name(members[0].nickname), Name(members[1].nickname)])
   while not played.position.is_over() {
     member = members[played.moves.size % 2]
-    is_random = played.moves.size < random_opening_moves or rng.below(100) < member.careless_percent
-    move = if is_random {
+    move = if played.moves.size < random_opening_moves {
+      Move { pit: u8(rng.below(game.pit_count)), direction: :downwind }
+    } else if rng.below(100) < member.careless_percent {
       rng.choice(played.position.legal_moves()) else panic("a match that's on has a move")
     } else {
       member.choose_move(played.position, edit rng)

@@ -1,6 +1,7 @@
 test "a sample match is played out, between two different members" {
   for played in generate(1, 0, 3) {
     expect played.position.is_over() and played.players[0] != played.players[1]
+    expect played.moves[..2].all(move => move.direction is :downwind)
   }
 }
 

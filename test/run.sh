@@ -40,3 +40,8 @@ done
 code=0
 head -c 5000 club.hwa | "$PROGRAM" unpack - > out 2> err || code=$?
 [ "$code" = 1 ] && [ ! -s out ] && grep -q checksum err || fail "half an archive wasn't refused"
+
+"$PROGRAM" annotate first.txt > notes
+STET_CORES=1 "$PROGRAM" annotate first.txt | cmp - notes
+grep -q '!! A brilliancy' notes && grep -q '?? A blunder' notes || fail "nothing was memorable"
+[ "$(grep -c '^  Move [12],' notes)" -lt 15 ] || fail "too many openings are blunders"

@@ -1,0 +1,81 @@
+// Words and diagrams for the highlights of matches.
+import ./engine
+import ./game { Side }
+import ./record { Match }
+import ./review { Highlight, Label }
+
+pub fn write(matches: [Match], highlights: [List<Highlight>]) -> Text {
+  require highlights.size == matches.size
+
+  var text = "", brilliancies = 0, blunders = 0
+  for index, played in matches {
+    text.add(
+      "Match {index + 1}: {played.players[0]} against {played.players[1]}. {outcome(played)}\n"
+    )
+    for highlight in highlights[index] {
+      text.add("\n{describe(played, highlight)}")
+      match highlight.label {
+        :brilliancy => brilliancies += 1
+        :blunder => blunders += 1
+      }
+    }
+
+    text.add("\n")
+  }
+
+  text.add("{brilliancies.with_noun("brilliancy", "brilliancies")} and ")
+  text.add("{blunders.with_noun("blunder", "blunders")} in ")
+  text.add("{matches.size.with_noun("match", "matches")}.\n")
+  text
+}
+
+fn outcome(played: Match) -> Text {
+  length = played.moves.size.with_noun("move", "moves")
+  if not played.position.is_over() { return "Stopped after {length}." }
+
+  margin = played.position.final_margin()
+  if margin == 0 { return "Drawn in {length}." }
+
+  last_seat = played.moves.size % 2
+  winner = played.players[if margin > 0 { last_seat } else { 1 - last_seat }]
+  score = (game.seed_count + margin.abs()) / 2
+  "{winner} won {score}-{game.seed_count - score} in {length}."
+}
+
+table headline(label: Label) -> Str {
+  :brilliancy => "!! A brilliancy"
+  :blunder    => "?? A blunder"
+}
+
+fn describe(played: Match, highlight: Highlight) -> Text {
+  Highlight { surprise, position, verdict, label } = highlight
+  mover = played.players[surprise.turn % 2]
+  opponent = played.players[1 - surprise.turn % 2]
+  cost = surprise.bits.to_fixed(1)
+  instead = standing(verdict.favourite_score)
+  lines: List<Text> = [
+    "Move {surprise.turn + 1}, {surprise.played} {headline(label)} by {mover}.",
+    "It was ranked {surprise.rank + 1} of {surprise.choices}, and cost {cost} bits.",
+    "Looking {verdict.depth} moves ahead, it leaves {mover} {standing(verdict.played_score)}.",
+    "The favourite, {surprise.favourite}, would have left {mover} {instead}.",
+
+    // The board before the move, from the mover's side, so that downwind is anticlockwise.
+    "  {barn(position.opponent)}{pits(position.opponent).reversed().join("")}        {opponent}",
+    "      {pits(position.mover).join("")}  {barn(position.mover)}  {mover}",
+    "        {"   ".repeat(Int(surprise.played.pit))}{surprise.played.direction.symbol}",
+  ]
+
+  lines.map(line => "  {line}\n").join("")
+}
+
+fn standing(score: Int) -> Text {
+  if score == 0 { return "level" }
+  seeds = F64(score.abs()) / F64(engine.points_per_seed)
+  "{seeds} {if seeds == 1.0 { "seed" } else { "seeds" }} {if score > 0 { "ahead" } else { "behind" }}"
+}
+
+fn pits(side: Side) -> List<Text> {
+  List.filled_by(game.pit_count, pit => "{game.seeds_in_pit(side, u8(pit))}".pad_start(3))
+}
+
+fn barn(side: Side) -> Text { "[{"{game.seeds_in_barn(side)}".pad_start(2)}]" }

@@ -1,0 +1,87 @@
+// Finds the moves that cost the most bits, and searches deeper to see whether they were good.
+import parallel
+import ./engine { Depth, Effort }
+import ./game { Move, Position }
+import ./record { Match }
+import ./replay
+
+const deep_effort = Effort { depth: 12, node_budget: 300_000 }
+
+// Clearly better or worse means by at least this much.
+const clear_margin = 2 * engine.points_per_seed
+
+// A move that wasn't the shallow search's favourite. Turns and ranks count from 0.
+pub data Surprise {
+  turn: Size,
+  played: Move,
+  favourite: Move,
+  rank: Size,
+  choices: Size,
+  bits: F64,
+}
+
+pub type Label = brilliancy | blunder
+
+// What the deeper search makes of a surprise, with scores for the player who made it.
+pub data Verdict { played_score: Int, favourite_score: Int, depth: Depth }
+
+pub data Highlight { surprise: Surprise, position: Position, verdict: Verdict, label: Label }
+
+// Returns each match's brilliancies and blunders, among its `per_match` costliest surprises, in the
+// order they were played.
+pub fn highlights(matches: [Match], per_match: Size) -> List<List<Highlight>> uses nothing {
+  surprises = costliest_surprises(matches, per_match)
+  parallel.filled_by(matches.size, index => {
+    surprises[index].filter_map(surprise => {
+      judge(position_before(matches[index], surprise.turn), surprise)
+    })
+  })
+}
+
+fn costliest_surprises(matches: [Match], per_match: Size) -> List<List<Surprise>> {
+  var surprises = List.filled(matches.size, List<Surprise>())
+  replay.follow(matches, (prediction, rank) => {
+    if rank == 0 { return }
+    edit costliest = surprises[prediction.match_index]
+    costliest.push(Surprise {
+      turn: prediction.turn,
+      played: prediction.ranking[rank].move,
+      favourite: prediction.ranking[0].move,
+      rank,
+      choices: prediction.ranking.size,
+      bits: prediction.span(rank).bits(),
+    })
+
+    costliest.sort_by(surprise => -surprise.bits)
+    costliest.truncate(per_match)
+  })
+
+  for edit costliest in surprises { costliest.sort_by(surprise => surprise.turn) }
+  surprises
+}
+
+fn position_before(played: Match, turn: Size) -> Position {
+  var position = game.start
+  for move in played.moves[..turn] { position = position.after(move) }
+  position
+}
+
+fn judge(position: Position, surprise: Surprise) -> Highlight? {
+  analysis = engine.analyze(position, [surprise.played, surprise.favourite], deep_effort)
+  verdict = Verdict {
+    played_score: analysis.scored[0].score,
+    favourite_score: analysis.scored[1].score,
+    depth: analysis.depth,
+  }
+
+  Highlight { surprise, position, verdict, label: try verdict.label() }
+}
+
+fn Verdict.label(self) -> Label? {
+  // Two seeds are eight points.
+  claim (result == :brilliancy) == (@played_score >= @favourite_score + 8)
+  claim (result == :blunder) == (@played_score <= @favourite_score - 8)
+
+  gain = @played_score - @favourite_score
+  if gain >= clear_margin { :brilliancy } else if gain <= -clear_margin { :blunder } else { none }
+}

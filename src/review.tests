@@ -1,0 +1,73 @@
+import ./examples { Plan }
+import ./notation
+
+type FewMoves = Int where 0 <= it <= 5
+
+fn random_match(seed: u32) -> Match {
+  Plan { first: :ada, second: :bram, seed, stop_after: none }.play()
+}
+
+fn label_for(played_score: Int, favourite_score: Int) -> Label? {
+  Verdict { played_score, favourite_score, depth: 9 }.label()
+}
+
+test label_for {
+  8, 0     => :brilliancy
+  7, 0     => none
+  -20, -20 => none
+  -7, 0    => none
+  -8, 0    => :blunder
+}
+
+test "the costliest moves are chosen, and never a favourite" (seed: u32, per_match: FewMoves) {
+  played = random_match(seed)
+  var costs = List<(Size, F64)>()
+  replay.follow([played], (prediction, rank) => {
+    if rank > 0 { costs.push((prediction.turn, prediction.span(rank).bits())) }
+  })
+
+  chosen = costliest_surprises([played], per_match)[0]
+  expected = costs.sorted_by(cost => -cost.1).first_items(per_match).sorted_by(cost => cost.0)
+  expect chosen.map(surprise => (surprise.turn, surprise.bits)) == expected
+  for surprise in chosen {
+    expect surprise.played == played.moves[surprise.turn] and surprise.played != surprise.favourite
+    expect position_before(played, surprise.turn).allows(surprise.favourite)
+  }
+}
+
+// The mover's final margin with perfect play, or none if a line lasts more than `moves_left` moves.
+fn solve(position: Position, moves_left: Int) -> Int? {
+  if position.is_over() { return position.final_margin() }
+  if moves_left == 0 { return none }
+  var best = -game.seed_count
+  for move in position.legal_moves() {
+    best = max(best, -try solve(position.after(move), moves_left - 1))
+  }
+
+  best
+}
+
+test "where the ending can be solved, a label says what really wins or loses seeds" {
+  var labels = Set<Label?>()
+  for seed in 0..150 {
+    played = random_match(u32(seed))
+    for turn in played.moves.size - 6..played.moves.size {
+      position = position_before(played, turn)
+      move = played.moves[turn]
+      after_played = solve(position.after(move), 9) else continue
+      for favourite in position.legal_moves() {
+        gain = (solve(position.after(favourite), 9) else continue) - after_played
+        surprise = Surprise { turn, played: move, favourite, rank: 1, choices: 2, bits: 1.0 }
+        label = judge(position, surprise)?.label
+        expect (label == :brilliancy) == (gain >= 2) and (label == :blunder) == (gain <= -2)
+        labels.add(label)
+      }
+    }
+  }
+
+  expect labels.size == 3
+}
+
+test "a match with no moves has no highlights" {
+  expect highlights(notation.parse("A | B |"), 3) == [[]]
+}
