@@ -30,12 +30,13 @@ BadLine is Shown {
   }
 }
 
-const byte_order_mark: [u8; 3] = [0xef, 0xbb, 0xbf]
-
 pub fn parse(file: [u8]) -> List<Match> fails BadLine {
   var matches = List<Match>(), line_number = 0
-  for line in (file.strip_prefix(byte_order_mark) else file).split('\n') {
+  for raw_line in file.split('\n') {
     line_number += 1
+
+    // Files that have been joined together can have one of these on any line.
+    line = raw_line.strip_prefix(record.byte_order_mark) else raw_line
     if line.trim().is_empty() { continue }
     matches.push(parse_line(line) catch problem { fail BadLine { line_number, problem } })
   }

@@ -15,6 +15,11 @@ test "spacing, blank lines, CR LF and a byte-order mark don't matter" {
     == "Ada | Bram  B | 5> 3<\nZoë | Zoë |\n"
 }
 
+test "a byte-order mark never becomes part of a name" {
+  expect format(parse("\n\u{feff}A | B |")) == "A | B |\n"
+  expect parse("A | \u{feff}B |") fails BadLine { line_number: 1, problem: :bad_name }
+}
+
 test complaint {
   ""                       => "accepted"
   "A | B"                  => "line 1: expected PLAYER | PLAYER | MOVES"

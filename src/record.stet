@@ -1,6 +1,8 @@
 // The record of one match. Its moves are private, so a record can only hold legal ones.
 import ./game { Move, Position }
 
+pub const byte_order_mark = "\u{feff}"
+
 // These limits let a name stand on a line of a match file, and be printed safely.
 pub type Name = Text where is_name(it)
 
@@ -8,6 +10,7 @@ fn is_name(text: Str) -> Bool {
   not text.is_empty()
     and text.trim().size == text.size
     and not text.has('|')
+    and not text.starts_with(byte_order_mark)
     and not text.char_list().any(char => char.is_unsafe_to_print())
 }
 
