@@ -107,3 +107,8 @@ test "an archive from the first release still unpacks, and packs the same" {
   expect unpack(saved_archive) == matches
   expect pack(matches).bytes == saved_archive
 }
+
+test "a forged message of any bytes is refused" (count: u8, message: List<u8>) {
+  header = concat([signature, [version, 2, 1, 'A', 1, 'B', count % 4], "none"])
+  expect unpack(sealed(header + message)) fails :malformed | :wrong_matches
+}

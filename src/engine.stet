@@ -26,6 +26,12 @@ pub data Analysis { scored: List<ScoredMove>, depth: Depth, nodes: Int }
 
 // Returns the legal moves, best first. Equal ones stay in the order of `legal_moves`.
 pub fn rank(position: Position, effort: Effort) -> List<ScoredMove> uses nothing {
+  claim every move: Move {
+    result.any(each => each.move == move) == position.allows(move)
+  }
+
+  claim every i in 1..result.size { result[i - 1].score >= result[i].score }
+
   analyze(position, position.legal_moves(), effort).scored.sorted_by(each => -each.score)
 }
 

@@ -82,7 +82,11 @@ const all_moves: List<Move> = Direction.all.flat_map(direction => {
   List.filled_by(pit_count, i => Move { pit: u8(pit_count - 1 - i), direction })
 })
 
-pub fn Position.legal_moves(self) -> List<Move> { all_moves.filter(move => @allows(move)) }
+pub fn Position.legal_moves(self) -> List<Move> {
+  claim every move: Move { result.has(move) == @allows(move) }
+
+  all_moves.filter(move => @allows(move))
+}
 
 // Returns the position after a legal move, as the next player sees it.
 pub inline fn Position.after(self, move: Move) -> Position {

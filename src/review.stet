@@ -67,6 +67,14 @@ fn position_before(played: Match, turn: Size) -> Position {
 }
 
 fn judge(position: Position, surprise: Surprise) -> Highlight? {
+  // A move is only praised or blamed if the deeper search puts it two seeds from the favourite.
+  claim if result is some(highlight) {
+    scored = engine.analyze(position, [surprise.played, surprise.favourite], deep_effort).scored
+    gain = scored[0].score - scored[1].score
+    highlight.surprise.played == scored[0].move
+      and if highlight.label is :brilliancy { gain >= 8 } else { gain <= -8 }
+  }
+
   analysis = engine.analyze(position, [surprise.played, surprise.favourite], deep_effort)
   verdict = Verdict {
     played_score: analysis.scored[0].score,
