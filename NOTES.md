@@ -11,3 +11,12 @@
 5. A forced move costs nothing, and sensible play takes fewer bits than treating all legal moves equally.
 6. A move is only called a brilliancy or a blunder if the deeper search finds it clearly better or worse than the favourite.
 7. A command that fails leaves my files as they were.
+
+## Other rules
+- Unpacking restores names and moves, but not a match file's layout: it writes single spaces and LF, with no blank lines or byte-order mark.
+- A name is any UTF-8 text that isn't empty, has no `|`, no control or text-direction characters, and doesn't start with a byte-order mark. Spaces around it are dropped, and names are compared byte for byte.
+- One bad line refuses the whole file, and the message gives the first such line and move.
+- An output file is replaced whole if it exists, unless it's the named input, which is refused.
+- `pack` needs `-o`, and writes to standard output only with `-o -`. Its summary goes to standard error, and its bits a move leave out names and headers.
+- The model learns as it goes, so a move's cost, and with it the choice of moves to annotate, depends on the other matches in the file.
+- An archive of another version is refused. Any change to the rules, the engine, the model or the coder that alters an archive needs a new version.
