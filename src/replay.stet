@@ -4,7 +4,6 @@
 // order. The search is the slow part, and an unpacker can't search a position until it has decoded
 // the move before. So a batch of matches advances together, one move at a time: all their positions
 // are searched on all cores, and then the model visits them in order on one.
-import arrays
 import parallel
 import ./coder
 import ./engine { Effort, ScoredMove }
@@ -44,7 +43,7 @@ pub fn replay<E>(schedule: Schedule, choose: fn(Prediction) -> Int fails E) -> L
     uses nothing {
   var model = Model.new(schedule.roster.size)
   var matches = schedule.fixtures.map(fixture => {
-    Match.new(arrays.map(fixture.players, player => copy schedule.roster[player]))
+    Match.new([schedule.roster[fixture.players[0]], schedule.roster[fixture.players[1]]])
   })
 
   for first in 0..matches.size by batch_size {
