@@ -36,3 +36,17 @@ pub fn some_position(seed: u32, turn: u8) -> Position {
   for move in moves[..Int(turn) % moves.size] { position = position.after(move) }
   position
 }
+
+// A position that few matches would reach: most of its seeds are in a few pits, so that sowings go
+// right round, rows run bare and scores are extreme.
+pub fn lopsided_position(edit rng: random.Rng) -> Position {
+  var sides = [u64(1) << (8 * rng.below(game.pit_count)), u64(0)], left = game.seed_count - 1
+  for _ in 0..rng.between(1, 8) {
+    seeds = if rng.below(2) == 0 { min(left, 1) } else { rng.between(0, left) }
+    sides[rng.below(2)] += u64(seeds) << (8 * rng.below(game.pit_count))
+    left -= seeds
+  }
+
+  // Some of the seeds that aren't in pits may be in the mover's barn.
+  Position { mover: sides[0] + (u64(left / 2) << 56), opponent: sides[1] }
+}
