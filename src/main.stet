@@ -1,5 +1,6 @@
 // The headwind command. Only this file reads and writes, and the other modules take bytes.
 import cli
+import cores
 import io
 import system
 import ./archive
@@ -84,7 +85,7 @@ fn unpack(input: Path?, output: Path?) {
 fn annotate(input: Path?, output: Path?, per_match: Size) {
   file = read_input(input, output)
   matches = if archive.has_signature(file) { archive.unpack(file) } else { notation.parse(file) }
-  highlights = review.highlights(matches, per_match)
+  highlights = review.highlights(matches, per_match, cores.count())
   io.save_or_print(output, add => add(commentary.write(matches, highlights)))
 }
 

@@ -1,11 +1,12 @@
 // Finds the moves that cost the most bits, and searches deeper to see whether they were good.
 import parallel
-import ./engine { Depth, Effort }
+import ./engine { Depth }
 import ./game { Move, Position }
+import ./lanes { Lanes, Limits, Search }
 import ./record { Match }
 import ./replay
 
-const deep_effort = Effort { depth: 12, node_budget: 300_000 }
+const deep_limits = Limits { depth: 12, node_budget: 300_000 }
 
 // Clearly better or worse means by at least this much.
 const clear_margin = 2 * engine.points_per_seed
@@ -29,13 +30,50 @@ pub data Highlight { surprise: Surprise, position: Position, verdict: Verdict, l
 
 // Returns each match's brilliancies and blunders, among its `per_match` costliest surprises, in the
 // order they were played.
-pub fn highlights(matches: [Match], per_match: Size) -> List<List<Highlight>> uses nothing {
+pub fn highlights(matches: [Match], per_match: Size, core_count: Size) -> List<List<Highlight>>
+    uses nothing {
+  require core_count >= 1
+
   surprises = costliest_surprises(matches, per_match)
-  parallel.filled_by(matches.size, index => {
-    surprises[index].filter_map(surprise => {
-      judge(position_before(matches[index], surprise.turn), surprise)
-    })
+
+  // Lanes run dry at the end of a queue, so each core gets one long one, of every nth match.
+  shares = parallel.filled_by(core_count, core => {
+    var cases = List<Case>()
+    for index in core..matches.size by core_count {
+      for surprise in surprises[index] {
+        position = position_before(matches[index], surprise.turn)
+        cases.push(Case { match_index: index, position, surprise })
+      }
+    }
+
+    judge_all(cases)
   })
+
+  var found = List.filled(matches.size, List<Highlight>())
+  for share in shares {
+    for (index, highlight) in share { found[index].push(highlight) }
+  }
+
+  found
+}
+
+data Case { match_index: Size, position: Position, surprise: Surprise }
+
+fn judge_all(cases: [Case]) -> List<(Size, Highlight)> {
+  var queue = Lanes.new(deep_limits), found = List<(Size, Highlight)>()
+  for case in cases {
+    queue.add(Search.of_two(case.position, case.surprise.played, case.surprise.favourite))
+  }
+
+  queue.finish(cases.size, searches => {
+    for i, search in searches {
+      if judge(search, cases[i].surprise) is some(highlight) {
+        found.push((cases[i].match_index, highlight))
+      }
+    }
+  })
+
+  found
 }
 
 fn costliest_surprises(matches: [Match], per_match: Size) -> List<List<Surprise>> {
@@ -66,23 +104,21 @@ fn position_before(played: Match, turn: Size) -> Position {
   position
 }
 
-fn judge(position: Position, surprise: Surprise) -> Highlight? {
+fn judge(search: Search, surprise: Surprise) -> Highlight? {
   // A move is only praised or blamed if the deeper search puts it two seeds from the favourite.
   claim if result is some(highlight) {
-    scored = engine.analyze(position, [surprise.played, surprise.favourite], deep_effort).scored
-    gain = scored[0].score - scored[1].score
-    highlight.surprise.played == scored[0].move
+    gain = search.score(surprise.played) - search.score(surprise.favourite)
+    highlight.surprise.played == surprise.played
       and if highlight.label is :brilliancy { gain >= 8 } else { gain <= -8 }
   }
 
-  analysis = engine.analyze(position, [surprise.played, surprise.favourite], deep_effort)
   verdict = Verdict {
-    played_score: analysis.scored[0].score,
-    favourite_score: analysis.scored[1].score,
-    depth: analysis.depth,
+    played_score: search.score(surprise.played),
+    favourite_score: search.score(surprise.favourite),
+    depth: search.depth,
   }
 
-  Highlight { surprise, position, verdict, label: try verdict.label() }
+  Highlight { surprise, position: search.position, verdict, label: try verdict.label() }
 }
 
 fn Verdict.label(self) -> Label? {

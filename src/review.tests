@@ -48,7 +48,7 @@ fn solve(position: Position, moves_left: Int) -> Int? {
 }
 
 test "where the ending can be solved, a label says what really wins or loses seeds" {
-  var labels = Set<Label?>()
+  var cases = List<Case>(), gains = List<Int>()
   for seed in 0..150 {
     played = random_match(u32(seed))
     for turn in played.moves.size - 6..played.moves.size {
@@ -56,18 +56,52 @@ test "where the ending can be solved, a label says what really wins or loses see
       move = played.moves[turn]
       after_played = solve(position.after(move), 9) else continue
       for favourite in position.legal_moves() {
-        gain = (solve(position.after(favourite), 9) else continue) - after_played
+        if favourite == move { continue }
+        gains.push((solve(position.after(favourite), 9) else continue) - after_played)
         surprise = Surprise { turn, played: move, favourite, rank: 1, choices: 2, bits: 1.0 }
-        label = judge(position, surprise)?.label
-        expect (label == :brilliancy) == (gain >= 2) and (label == :blunder) == (gain <= -2)
-        labels.add(label)
+        cases.push(Case { match_index: cases.size, position, surprise })
       }
     }
+  }
+
+  var labels = Set<Label?>()
+  found = Map.of_pairs(judge_all(cases))
+  for index, gain in gains {
+    label = found.get(index)?.label
+    expect (label == :brilliancy) == (gain >= 2) and (label == :blunder) == (gain <= -2)
+    labels.add(label)
   }
 
   expect labels.size == 3
 }
 
 test "a match with no moves has no highlights" {
-  expect highlights(notation.parse("A | B |"), 3) == [[]]
+  expect highlights(notation.parse("A | B |"), 3, 2) == [[]]
+}
+
+// What the plain engine makes of a surprise.
+fn plain_judge(position: Position, surprise: Surprise) -> Highlight? {
+  effort = engine.Effort { depth: 12, node_budget: 300_000 }
+  analysis = engine.analyze(position, [surprise.played, surprise.favourite], effort)
+  verdict = Verdict {
+    played_score: analysis.scored[0].score,
+    favourite_score: analysis.scored[1].score,
+    depth: analysis.depth,
+  }
+
+  Highlight { surprise, position, verdict, label: try verdict.label() }
+}
+
+test "highlights are the plain engine's, however they're shared among cores" {
+  set_time_limit(120s)
+  matches = [random_match(1), random_match(2)]
+  surprises = costliest_surprises(matches, 2)
+  expected = List.filled_by(matches.size, index => {
+    surprises[index].filter_map(surprise => {
+      plain_judge(position_before(matches[index], surprise.turn), surprise)
+    })
+  })
+
+  expect expected.all(found => not found.is_empty())
+  expect highlights(matches, 2, each(1, 3)) == expected
 }
