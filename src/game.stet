@@ -31,6 +31,13 @@ Move is Shown {
   fn text(self) -> Text { "{@pit + 1}{@direction.symbol}" }
 }
 
+// A move as a number from 0 to 13.
+pub inline fn Move.code(self) -> u8 { 2 * @pit + u8(Int(@direction)) }
+
+pub inline fn Move.of_code(code: u8) -> Move {
+  Move { pit: code / 2, direction: if code % 2 == 0 { :downwind } else { :upwind } }
+}
+
 // One player's half of the board. Bytes 0 to 6 count the seeds in the pits, and byte 7 those in the
 // barn. No count passes `seed_count`, so adding two sides never carries between bytes.
 pub type Side = u64
