@@ -41,7 +41,7 @@ pub fn pack(matches: [Match]) -> Packed uses nothing {
     span = prediction.span(rank)
     encoder.put(span)
     move_bits += span.bits()
-    uniform_bits += F64(prediction.ranking.size).log2()
+    uniform_bits += F64(prediction.weights.size).log2()
   })
 
   var bytes = concat([signature, [version]])

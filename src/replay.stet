@@ -6,13 +6,12 @@
 // are searched on all cores, and then the model visits them in order on one.
 import parallel
 import ./coder
-import ./engine { Effort, ScoredMove }
-import ./game { Move }
-import ./model { Model, Situation }
+import ./model { Model, Odds, Situation }
+import ./ranker { Ranker }
+import ./ranking { Ranking }
 import ./record { Match, Name }
 
-// Both of these are part of the archive format.
-const ranking_effort = Effort { depth: 4, node_budget: 2000 }
+// This is part of the archive format.
 const batch_size = 1024
 
 // All that's known of a match before its moves. Its players are indexes into the roster, and
@@ -34,14 +33,14 @@ pub fn Schedule.of(matches: [Match]) -> Schedule {
 }
 
 // What's expected of one move, with a weight for each rank.
-pub data Prediction { match_index: Size, turn: Size, ranking: [ScoredMove], weights: [Int] }
+pub data Prediction { match_index: Size, turn: Size, ranking: Ranking, weights: [Int] }
 
 pub fn Prediction.span(self, rank: Int) -> coder.Span { coder.weighted(@weights, rank) }
 
 // Plays the schedule's matches, and asks `choose` for the rank of each move.
 pub fn replay<E>(schedule: Schedule, choose: fn(Prediction) -> Int fails E) -> List<Match>
     uses nothing {
-  var model = Model.new(schedule.roster.size)
+  var model = Model.new(schedule.roster.size), odds = Odds {}
   var matches = schedule.fixtures.map(fixture => {
     Match.new([schedule.roster[fixture.players[0]], schedule.roster[fixture.players[1]]])
   })
@@ -50,15 +49,24 @@ pub fn replay<E>(schedule: Schedule, choose: fn(Prediction) -> Int fails E) -> L
     var active = List.filled_by(min(batch_size, matches.size - first), i => first + i)
     while not active.is_empty() {
       active.retain(index => has_more_moves(matches[index], schedule.fixtures[index]))
-      rankings = parallel.map(active, index => engine.rank(matches[index].position, ranking_effort))
+      rankings = parallel
+        .map(active.chunks(256).list(), part => {
+          var ranker = Ranker.new(), found = List<Ranking>()
+          for index in part { ranker.add(matches[index].position) }
+          ranker.finish(part.size, each => found.push(each))
+          found
+        })
+        .flatten()
+
       for i, match_index in active {
         turn = matches[match_index].moves.size
         player = schedule.fixtures[match_index].players[turn % 2]
-        situation = Situation { player, turn, ranking: rankings[i] }
-        weights = model.weights(situation)
+        situation = Situation { player, turn, gaps: rankings[i].gaps }
+        model.predict(situation, edit odds)
+        weights = odds.weights[..odds.size]
         rank = choose(Prediction { match_index, turn, ranking: rankings[i], weights })
-        model.learn(situation, weights, rank)
-        matches[match_index].play(rankings[i][rank].move) catch _ {
+        model.learn(situation, odds, rank)
+        matches[match_index].play(rankings[i].move(rank)) catch _ {
           panic("the engine only ranks legal moves")
         }
       }
@@ -71,7 +79,7 @@ pub fn replay<E>(schedule: Schedule, choose: fn(Prediction) -> Int fails E) -> L
 // Replays matches whose moves are known, and tells `visit` the rank of each.
 pub fn follow(matches: [Match], visit: fn(Prediction, Int)) {
   _ = replay(Schedule.of(matches), prediction => {
-    rank = rank_of(matches[prediction.match_index].moves[prediction.turn], prediction.ranking)
+    rank = prediction.ranking.rank_of(matches[prediction.match_index].moves[prediction.turn])
     visit(prediction, rank)
     rank
   })
@@ -79,8 +87,4 @@ pub fn follow(matches: [Match], visit: fn(Prediction, Int)) {
 
 fn has_more_moves(played: Match, fixture: Fixture) -> Bool {
   not played.position.is_over() and fixture.stops_after != played.moves.size
-}
-
-fn rank_of(move: Move, ranking: [ScoredMove]) -> Int {
-  ranking.find_where(each => each.move == move) else panic("the engine ranks every legal move")
 }

@@ -83,10 +83,10 @@ fn costliest_surprises(matches: [Match], per_match: Size) -> List<List<Surprise>
     edit costliest = surprises[prediction.match_index]
     costliest.push(Surprise {
       turn: prediction.turn,
-      played: prediction.ranking[rank].move,
-      favourite: prediction.ranking[0].move,
+      played: prediction.ranking.move(rank),
+      favourite: prediction.ranking.move(0),
       rank,
-      choices: prediction.ranking.size,
+      choices: prediction.weights.size,
       bits: prediction.span(rank).bits(),
     })
 
