@@ -11,8 +11,10 @@ import crc
 import cursor
 import leb128
 import ./coder { Decoder, Encoder }
-import ./record { Match, Name }
-import ./replay { Fixture, Schedule }
+import ./collection { Collection, batch_size }
+import ./model { Model }
+import ./record { Name }
+import ./replay { Fixture }
 
 // No UTF-8 text starts with this, so an archive can't be mistaken for a match file.
 const signature: [u8; 4] = [0x89, 'H', 'W', 'A']
@@ -33,10 +35,9 @@ pub data Packed { bytes: List<u8>, move_bits: F64, uniform_bits: F64 }
 
 pub fn has_signature(file: [u8]) -> Bool { file.starts_with(signature) }
 
-pub fn pack(matches: [Match]) -> Packed uses nothing {
-  schedule = Schedule.of(matches)
+pub fn pack(matches: Collection) -> Packed uses nothing {
   var encoder = Encoder.new(), move_bits = 0.0, uniform_bits = 0.0
-  put_fixtures(edit encoder, schedule)
+  matches.each((_, entry) => put_fixture(edit encoder, Fixture.of(entry), matches.player_count()))
   replay.follow(matches, (prediction, rank) => {
     span = prediction.span(rank)
     encoder.put(span)
@@ -45,15 +46,18 @@ pub fn pack(matches: [Match]) -> Packed uses nothing {
   })
 
   var bytes = concat([signature, [version]])
-  leb128.put(edit bytes, u64(schedule.roster.size))
-  for name in schedule.roster { cursor.put_length_prefixed(edit bytes, name) }
+  leb128.put(edit bytes, u64(matches.player_count()))
+  for player in 0..matches.player_count() {
+    cursor.put_length_prefixed(edit bytes, matches.name(player))
+  }
+
   leb128.put(edit bytes, u64(matches.size))
   bytes.put_le32(checksum_of_matches(matches))
   bytes.extend(encoder.finish())
   Packed { bytes: sealed(bytes), move_bits, uniform_bits }
 }
 
-pub fn unpack(archive: [u8]) -> List<Match> fails Refusal uses nothing {
+pub fn unpack(archive: [u8]) -> Collection fails Refusal uses nothing {
   claim if succeeds { is_intact(archive) }
 
   read_contents(unsealed(archive)) catch failure {
@@ -88,21 +92,37 @@ fn unsealed(archive: [u8]) -> [u8] fails Refusal {
 }
 
 // Anyone can forge a checksum, so nothing here is taken on trust, or allocated for a count alone.
-fn read_contents(contents: [u8]) -> List<Match> {
-  var input = cursor.new(contents), roster = List<Name>()
+fn read_contents(contents: [u8]) -> Collection {
+  var input = cursor.new(contents), matches = Collection.new()
+
+  // An archive could list a name twice, so its indexes needn't be the collection's.
+  var roster = List<Size>()
   if input.u8() != version { fail Refusal.unknown_version }
   for _ in 0..input.varint_size() {
     text = input.length_prefixed().utf8() else fail Refusal.malformed
-    roster.push(Name.of(text) else fail Refusal.malformed)
+    roster.push(matches.enrol(Name.of(text) else fail Refusal.malformed))
   }
 
   match_count = input.varint_size()
   checksum = input.le32()
-  var decoder = Decoder.new(input.rest)
-  fixtures = read_fixtures(edit decoder, match_count, roster.size)
-  matches = replay.replay(Schedule { roster, fixtures }, prediction => {
-    decoder.read_weighted(prediction.weights)
-  })
+
+  // The fixtures all come before the moves. One decoder skips them, and another reads them as
+  // they're needed, so that they're never all in memory.
+  var decoder = Decoder.new(input.rest), fixture_decoder = Decoder.new(input.rest)
+  for _ in 0..match_count { _ = read_fixture(edit decoder, roster.size) }
+
+  var model = Model.new(roster.size)
+  for first in 0..match_count by batch_size {
+    fixtures = List.filled_by(min(batch_size, match_count - first), _ => {
+      read_fixture(edit fixture_decoder, roster.size)
+    })
+
+    batch =
+      replay.replay(edit model, fixtures, prediction => decoder.read_weighted(prediction.weights))
+    for played in batch {
+      matches.add_as(played, [roster[played.players[0]], roster[played.players[1]]])
+    }
+  }
 
   if checksum_of_matches(matches) != checksum { fail Refusal.wrong_matches }
   if not decoder.is_at_end() { fail Refusal.malformed }
@@ -118,30 +138,25 @@ const stopped_early = 1
 // A number of moves is coded as a sum of bytes, of which all but the last are this.
 const more_moves = 255
 
-fn put_fixtures(edit encoder: Encoder, schedule: Schedule) {
-  for fixture in schedule.fixtures {
-    for player in fixture.players { encoder.put(coder.uniform(schedule.roster.size, player)) }
-    if fixture.stops_after is some(moves) {
-      encoder.put(coder.weighted(ending_weights, stopped_early))
-      for _ in 0..moves / more_moves { encoder.put(coder.uniform(256, more_moves)) }
-      encoder.put(coder.uniform(256, moves % more_moves))
-    } else {
-      encoder.put(coder.weighted(ending_weights, played_out))
-    }
+fn put_fixture(edit encoder: Encoder, fixture: Fixture, player_count: Size) {
+  for player in fixture.players { encoder.put(coder.uniform(player_count, player)) }
+  if fixture.stops_after is some(moves) {
+    encoder.put(coder.weighted(ending_weights, stopped_early))
+    for _ in 0..moves / more_moves { encoder.put(coder.uniform(256, more_moves)) }
+    encoder.put(coder.uniform(256, moves % more_moves))
+  } else {
+    encoder.put(coder.weighted(ending_weights, played_out))
   }
 }
 
-fn read_fixtures(edit decoder: Decoder, count: Size, player_count: Size) -> List<Fixture> {
-  var fixtures = List<Fixture>()
-  for _ in 0..count {
-    choices = coder.Total.of(player_count) else fail Refusal.malformed
-    players: [Size; 2] = [decoder.read_uniform(choices), decoder.read_uniform(choices)]
-    is_played_out = decoder.read_weighted(ending_weights) == played_out
-    stops_after = if is_played_out { none } else { some(read_move_count(edit decoder)) }
-    fixtures.push(Fixture { players, stops_after })
+fn read_fixture(edit decoder: Decoder, player_count: Size) -> Fixture {
+  choices = coder.Total.of(player_count) else fail Refusal.malformed
+  players: [Size; 2] = [decoder.read_uniform(choices), decoder.read_uniform(choices)]
+  is_played_out = decoder.read_weighted(ending_weights) == played_out
+  Fixture {
+    players,
+    stops_after: if is_played_out { none } else { some(read_move_count(edit decoder)) },
   }
-
-  fixtures
 }
 
 fn read_move_count(edit decoder: Decoder) -> Size {
@@ -153,13 +168,22 @@ fn read_move_count(edit decoder: Decoder) -> Size {
   }
 }
 
-fn checksum_of_matches(matches: [Match]) -> u32 {
+fn checksum_of_matches(matches: Collection) -> u32 {
   var checksum = u32(0), bytes = List<u8>()
-  for played in matches {
+  for number in 0..matches.batch_count() {
     bytes.clear()
-    for name in played.players { cursor.put_length_prefixed(edit bytes, name) }
-    leb128.put(edit bytes, u64(played.moves.size))
-    for move in played.moves { bytes.push(2 * move.pit + u8(Int(move.direction))) }
+    for entry in matches.batch(number) {
+      for player in entry.players { cursor.put_length_prefixed(edit bytes, matches.name(player)) }
+      leb128.put(edit bytes, u64(entry.move_count))
+      start = bytes.size
+      bytes.grow_by(2 * entry.codes.size, 0)
+      for i, pair in entry.codes {
+        bytes.store_le16(start + 2 * i, u16(pair & 15) | (u16(pair >> 4) << 8))
+      }
+
+      bytes.truncate(start + entry.move_count)
+    }
+
     checksum = crc.crc32(checksum, bytes)
   }
 

@@ -1,5 +1,6 @@
-import ./examples { Plan, Plans }
+import ./examples { Plan, Plans, alone, collect }
 import ./notation
+import ./record { Match }
 import ./samples
 
 fn small_archive() -> List<u8> {
@@ -14,7 +15,7 @@ fn forged(archive: [u8], change: fn(edit List<u8>)) -> List<u8> {
 }
 
 test "unpacking restores every match" (plans: Plans) {
-  matches = plans.map(plan => plan.play())
+  matches = collect(plans)
   expect unpack(pack(matches).bytes) == matches
 }
 
@@ -29,27 +30,27 @@ test "a fixture can stop after any number of moves" {
   })
 
   var encoder = Encoder.new()
-  put_fixtures(edit encoder, Schedule { roster: ["A"], fixtures })
+  for fixture in fixtures { put_fixture(edit encoder, fixture, 1) }
   bytes = encoder.finish()
   var decoder = Decoder.new(bytes)
-  expect read_fixtures(edit decoder, fixtures.size, 1) == fixtures
+  for fixture in fixtures { expect read_fixture(edit decoder, 1) == fixture }
 }
 
 test "even one sensible match takes fewer bits than equal odds would" {
-  for played in samples.generate(1, 0, 5) {
-    packed = pack([played])
+  for number in 0..5 {
+    packed = pack(samples.generate(1, number, 1))
     expect packed.move_bits < packed.uniform_bits
   }
 }
 
 test "a forced move costs nothing" {
   moves = Plan { first: :ada, second: :bram, seed: 1, stop_after: none }.play().moves
-  var played = Match.new(["A", "B"]), forced = 0
+  var played = Match.new([0, 1]), forced = 0
   for move in moves {
     before = played
     played.play(move)
     if before.position.legal_moves().size > 1 { continue }
-    expect pack([played]).move_bits == pack([before]).move_bits
+    expect pack(alone(played)).move_bits == pack(alone(before)).move_bits
     forced += 1
   }
 

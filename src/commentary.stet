@@ -1,19 +1,19 @@
 // Words and diagrams for the highlights of matches.
+import ./collection { Collection, Entry }
 import ./engine
 import ./game { Side }
-import ./record { Match }
 import ./review { Highlight, Label }
 
-pub fn write(matches: [Match], highlights: [List<Highlight>]) -> Text {
+// Passes the commentary to `add`, a match at a time.
+pub fn write<E>(matches: Collection, highlights: [List<Highlight>], add: fn([u8]) fails E) {
   require highlights.size == matches.size
 
   var text = "", brilliancies = 0, blunders = 0
-  for index, played in matches {
-    text.add(
-      "Match {index + 1}: {played.players[0]} against {played.players[1]}. {outcome(played)}\n"
-    )
+  matches.each((index, played) => {
+    names = [matches.name(played.players[0]), matches.name(played.players[1])]
+    text.add("Match {index + 1}: {names[0]} against {names[1]}. {outcome(played, names)}\n")
     for highlight in highlights[index] {
-      text.add("\n{describe(played, highlight)}")
+      text.add("\n{describe(names, highlight)}")
       match highlight.label {
         :brilliancy => brilliancies += 1
         :blunder => blunders += 1
@@ -21,23 +21,25 @@ pub fn write(matches: [Match], highlights: [List<Highlight>]) -> Text {
     }
 
     text.add("\n")
-  }
+    add(text)
+    text.clear()
+  })
 
   text.add("{brilliancies.with_noun("brilliancy", "brilliancies")} and ")
   text.add("{blunders.with_noun("blunder", "blunders")} in ")
   text.add("{matches.size.with_noun("match", "matches")}.\n")
-  text
+  add(text)
 }
 
-fn outcome(played: Match) -> Text {
-  length = played.moves.size.with_noun("move", "moves")
-  if not played.position.is_over() { return "Stopped after {length}." }
+fn outcome(played: Entry, names: [Str; 2]) -> Text {
+  length = played.move_count.with_noun("move", "moves")
+  if not played.is_over { return "Stopped after {length}." }
 
-  margin = played.position.final_margin()
+  margin = played.position_before(played.move_count).final_margin()
   if margin == 0 { return "Drawn in {length}." }
 
-  last_seat = played.moves.size % 2
-  winner = played.players[if margin > 0 { last_seat } else { 1 - last_seat }]
+  last_seat = played.move_count % 2
+  winner = names[if margin > 0 { last_seat } else { 1 - last_seat }]
   score = (game.seed_count + margin.abs()) / 2
   "{winner} won {score}-{game.seed_count - score} in {length}."
 }
@@ -47,10 +49,10 @@ table headline(label: Label) -> Str {
   :blunder    => "?? A blunder"
 }
 
-fn describe(played: Match, highlight: Highlight) -> Text {
+fn describe(names: [Str; 2], highlight: Highlight) -> Text {
   Highlight { surprise, position, verdict, label } = highlight
-  mover = played.players[surprise.turn % 2]
-  opponent = played.players[1 - surprise.turn % 2]
+  mover = names[surprise.turn % 2]
+  opponent = names[1 - surprise.turn % 2]
   cost = surprise.bits.to_fixed(1)
   instead = standing(verdict.favourite_score)
   lines: List<Text> = [

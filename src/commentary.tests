@@ -1,4 +1,4 @@
-import ./examples { Plan }
+import ./examples { Plan, alone }
 import ./game { Move }
 import ./notation
 import ./review { Surprise, Verdict }
@@ -15,7 +15,7 @@ test "the outcome gives each player their barn and their row" (seed: u32) {
   moves = played.moves.size
   first = if moves % 2 == 0 { played.position.mover } else { played.position.opponent }
   seeds = first.le_bytes().sum(count => Int(count))
-  expect outcome(played) == match seeds {
+  expect outcome(alone(played).batch(0)[0], ["Ada", "Zoë"]) == match seeds {
     21 => "Drawn in {moves} moves."
     22..=42 => "Ada won {seeds}-{42 - seeds} in {moves} moves."
     else => "Zoë won {42 - seeds}-{seeds} in {moves} moves."
@@ -27,18 +27,20 @@ test "a highlight shows the board from the mover's side" {
   blunder = Highlight {
     surprise: Surprise {
       turn: 1,
-      played: matches[0].moves[1],
+      played: matches.batch(0)[0].move(1),
       favourite: Move { pit: 4, direction: :downwind },
       rank: 11,
       choices: 14,
       bits: 8.26,
     },
-    position: game.start.after(matches[0].moves[0]),
+    position: matches.batch(0)[0].position_before(1),
     verdict: Verdict { played_score: -9, favourite_score: 0, depth: 9 },
     label: :blunder,
   }
 
-  expect write(matches, [[blunder], []]) == """
+  var text = List<u8>()
+  write(matches, [[blunder], []], piece => text.extend(piece))
+  expect text.utf8() == """
     Match 1: Ada against Bram. Stopped after 2 moves.
 
       Move 2, 2< ?? A blunder by Bram.

@@ -1,6 +1,8 @@
 // Matches for the other tests to use.
 import random
+import ./collection { Collection }
 import ./game { Position }
+import ./notation
 import ./record { Match, Name }
 
 pub type Player = ada | bram | zoe
@@ -10,7 +12,7 @@ pub data Plan { first: Player, second: Player, seed: u32, stop_after: u8? }
 
 pub type Plans = List<Plan> where it.size <= 4
 
-fn Player.full_name(self) -> Name {
+pub fn Player.full_name(self) -> Name {
   match self {
     :ada => "Ada"
     :bram => "Bram van Dijk"
@@ -18,8 +20,32 @@ fn Player.full_name(self) -> Name {
   }
 }
 
-pub fn Plan.play(self) -> Match {
-  var played = Match.new([@first.full_name(), @second.full_name()]), rng = random.new(@seed)
+pub fn collect(plans: [Plan]) -> Collection {
+  var matches = Collection.new()
+  for plan in plans {
+    players = [matches.enrol(plan.first.full_name()), matches.enrol(plan.second.full_name())]
+    matches.add(plan.play(players))
+  }
+
+  matches
+}
+
+pub fn format(matches: Collection) -> Text {
+  var file = List<u8>()
+  notation.write(matches, text => file.extend(text))
+  file.into_text() else panic("a match file is UTF-8")
+}
+
+// A collection of one match, which is between players 0 and 1.
+pub fn alone(played: Match) -> Collection {
+  var matches = Collection.new()
+  for player in [Player.ada, Player.bram] { _ = matches.enrol(player.full_name()) }
+  matches.add(played)
+  matches
+}
+
+pub fn Plan.play(self, players: [Size; 2] = [0, 1]) -> Match {
+  var played = Match.new(players), rng = random.new(@seed)
   while not played.position.is_over() {
     if @stop_after is some(limit) and played.moves.size == limit { break }
     move = rng.choice(played.position.legal_moves()) else panic("a match that's on has a move")

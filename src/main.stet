@@ -51,7 +51,7 @@ fn generate(options: GenerateOptions) {
   io.save_or_print(options.out?.path(), add => {
     for first in 0..options.matches by sample_batch_size {
       count = min(sample_batch_size, options.matches - first)
-      add(notation.format(samples.generate(options.seed, first, count)))
+      notation.write(samples.generate(options.seed, first, count), add)
     }
   })
 }
@@ -61,7 +61,7 @@ fn pack(input: Path?, output: Path?) {
   packed = archive.pack(matches)
   io.save_or_print(output, add => add(packed.bytes))
 
-  move_count = matches.sum(played => played.moves.size)
+  move_count = matches.move_count
   counts =
     "{matches.size.with_noun("match", "matches")} and {move_count.with_noun("move", "moves")}"
   io.print_error("Packed {counts} into {packed.bytes.size.with_commas()} bytes.")
@@ -79,14 +79,14 @@ fn unpack(input: Path?, output: Path?) {
   claim before io.save_or_print(_, _) { archive.unpack returned _ }
 
   matches = archive.unpack(read_input(input, output))
-  io.save_or_print(output, add => add(notation.format(matches)))
+  io.save_or_print(output, add => notation.write(matches, add))
 }
 
 fn annotate(input: Path?, output: Path?, per_match: Size) {
   file = read_input(input, output)
   matches = if archive.has_signature(file) { archive.unpack(file) } else { notation.parse(file) }
   highlights = review.highlights(matches, per_match, cores.count())
-  io.save_or_print(output, add => add(commentary.write(matches, highlights)))
+  io.save_or_print(output, add => commentary.write(matches, highlights, add))
 }
 
 // Reads a file, or standard input if there's none, unless the output would replace it.

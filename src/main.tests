@@ -3,6 +3,7 @@ import server/scenarios {
   CommandResult, check_all_or_nothing, check_concurrent, read_file, read_file_bytes, run_command,
   start_command, write_file,
 }
+import ./examples { format }
 
 const two_matches = "Ada | Bram | 5> 3< 1>\nBram | Zoë | 7>\n"
 
@@ -19,7 +20,7 @@ fn refusal(exit_code: u8, message: Str) -> CommandResult {
 }
 
 test "generate prints or saves the seed's matches" with scenarios {
-  expected = notation.format(samples.generate(5, 0, 1))
+  expected = format(samples.generate(5, 0, 1))
   with_tool(() => {
     expect run_command("generate -n 1 --seed 5") == CommandResult { stdout: expected }
     expect run_command("generate -n 1 --seed 5 -o club.txt") == CommandResult {}

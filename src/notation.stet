@@ -3,7 +3,8 @@
 //     Ada | Bram | 5> 3> 7< 1>
 //
 // A move is a pit, from 1 to 7 on the mover's own row, and then > for downwind or < for upwind.
-import ./game { Direction, Move, Pit }
+import ./collection { Collection }
+import ./game { Direction, Move }
 import ./record { IllegalMove, Match, Name }
 
 // A move's number counts both players' moves, from 1.
@@ -30,25 +31,26 @@ BadLine is Shown {
   }
 }
 
-pub fn parse(file: [u8]) -> List<Match> fails BadLine {
-  var matches = List<Match>(), line_number = 0
+pub fn parse(file: [u8]) -> Collection fails BadLine {
+  var matches = Collection.new(), line_number = 0
   for raw_line in file.split('\n') {
     line_number += 1
 
     // Files that have been joined together can have one of these on any line.
     line = raw_line.strip_prefix(record.byte_order_mark) else raw_line
     if line.trim().is_empty() { continue }
-    matches.push(parse_line(line) catch problem { fail BadLine { line_number, problem } })
+    played = parse_line(line, edit matches) catch problem { fail BadLine { line_number, problem } }
+    matches.add(played)
   }
 
   matches
 }
 
-fn parse_line(line: [u8]) -> Match fails Problem {
+fn parse_line(line: [u8], edit matches: Collection) -> Match fails Problem {
   text = line.utf8() else fail :not_utf8
   [first, second, moves] = text.split('|').list() else fail :bad_layout
 
-  var played = Match.new([parse_name(first), parse_name(second)])
+  var played = Match.new([matches.enrol(parse_name(first)), matches.enrol(parse_name(second))])
   for word in moves.words() {
     number = played.moves.size + 1
     move = parse_move(word) else fail :bad_move(number)
@@ -67,13 +69,39 @@ fn parse_move(word: Str) -> Move? {
   Move { pit: digit - '1', direction }
 }
 
-pub fn format(matches: [Match]) -> Text {
-  var file = ""
-  for played in matches {
-    file.add("{played.players[0]} | {played.players[1]} |")
-    for move in played.moves { file.add(" {move}") }
-    file.add("\n")
+// Passes the match file to `add`, a batch at a time.
+pub fn write<E>(matches: Collection, add: fn([u8]) fails E) {
+  var text = List<u8>()
+  for number in 0..matches.batch_count() {
+    text.clear()
+    for entry in matches.batch(number) {
+      text.extend(matches.name(entry.players[0]))
+      text.extend(" | ")
+      text.extend(matches.name(entry.players[1]))
+      text.extend(" |")
+
+      // Each store goes past its two moves, and the next one or the cut removes the rest.
+      start = text.size
+      text.grow_by(6 * entry.codes.size + 2, 0)
+      for i, pair in entry.codes { text.store_le64(start + 6 * i, pair_texts[pair]) }
+      text.truncate(start + 3 * entry.move_count)
+      text.push('\n')
+    }
+
+    add(text)
+  }
+}
+
+// The text of the two moves whose codes are in a byte, with a space before each.
+const pair_texts = all_pair_texts()
+
+fn all_pair_texts() -> [u64; 256] {
+  var texts = [u64(0); 256]
+  for first in game.start.legal_moves() {
+    for second in game.start.legal_moves() {
+      texts[first.code() | (second.code() << 4)] = " {first} {second}".bytes.load_le64_padded()
+    }
   }
 
-  file
+  texts
 }

@@ -1,4 +1,4 @@
-import ./examples { Plan, Plans }
+import ./examples { Plan, Plans, alone, collect, format }
 
 fn complaint(file: [u8]) -> Text {
   _ = parse(file) catch bad_line { return "{bad_line}" }
@@ -6,7 +6,7 @@ fn complaint(file: [u8]) -> Text {
 }
 
 test "what's written reads back the same" (plans: Plans) {
-  matches = plans.map(plan => plan.play())
+  matches = collect(plans)
   expect parse(format(matches)) == matches
 }
 
@@ -37,6 +37,6 @@ expect complaint([0xff]) == "line 1: it isn't UTF-8 text"
 
 test "no move may follow the end of a match" (seed: u32) {
   played = Plan { first: :ada, second: :bram, seed, stop_after: none }.play()
-  expect complaint(format([played]).trim() + " 1>")
+  expect complaint(format(alone(played)).trim() + " 1>")
     == "line 1: move {played.moves.size + 1}, 1>, is illegal: the match is already over"
 }

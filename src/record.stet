@@ -15,7 +15,7 @@ fn is_name(text: Str) -> Bool {
 }
 
 pub type Match {
-  pub readonly players: [Name; 2],  // The first of them moves first.
+  pub readonly players: [Size; 2],  // These are indexes into a roster, and the first moves first.
   pub readonly moves: List<Move>,
   pub readonly position: Position,
 }
@@ -34,13 +34,22 @@ IllegalMove is Shown {
   }
 }
 
-pub fn Match.new(take players: [Name; 2]) -> Match {
-  claim result.moves.is_empty() and result.players == old players
+pub fn Match.new(players: [Size; 2]) -> Match {
+  claim result.moves.is_empty() and result.players == players
 
   Match { players, moves: [], position: game.start }
 }
 
-pub fn Match.play(edit self, move: Move) fails IllegalMove {
+// Begins another match in the same memory.
+pub fn Match.restart(edit self, players: [Size; 2]) {
+  claim @moves.is_empty() and @players == players
+
+  @players = players
+  @moves.clear()
+  @position = game.start
+}
+
+pub inline fn Match.play(edit self, move: Move) fails IllegalMove {
   claim succeeds == is_legal(old @position, move)
   claim @moves == if succeeds { old @moves + [move] } else { old @moves }
   claim @players == old @players

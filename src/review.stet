@@ -1,9 +1,9 @@
 // Finds the moves that cost the most bits, and searches deeper to see whether they were good.
 import parallel
+import ./collection { Collection }
 import ./engine { Depth }
 import ./game { Move, Position }
 import ./lanes { Lanes, Limits, Search }
-import ./record { Match }
 import ./replay
 
 const deep_limits = Limits { depth: 12, node_budget: 300_000 }
@@ -30,7 +30,7 @@ pub data Highlight { surprise: Surprise, position: Position, verdict: Verdict, l
 
 // Returns each match's brilliancies and blunders, among its `per_match` costliest surprises, in the
 // order they were played.
-pub fn highlights(matches: [Match], per_match: Size, core_count: Size) -> List<List<Highlight>>
+pub fn highlights(matches: Collection, per_match: Size, core_count: Size) -> List<List<Highlight>>
     uses nothing {
   require core_count >= 1
 
@@ -39,12 +39,12 @@ pub fn highlights(matches: [Match], per_match: Size, core_count: Size) -> List<L
   // Lanes run dry at the end of a queue, so each core gets one long one, of every nth match.
   shares = parallel.filled_by(core_count, core => {
     var cases = List<Case>()
-    for index in core..matches.size by core_count {
-      for surprise in surprises[index] {
-        position = position_before(matches[index], surprise.turn)
-        cases.push(Case { match_index: index, position, surprise })
+    matches.each((match_index, entry) => {
+      if match_index % core_count != core { return }
+      for surprise in surprises[match_index] {
+        cases.push(Case { match_index, position: entry.position_before(surprise.turn), surprise })
       }
-    }
+    })
 
     judge_all(cases)
   })
@@ -76,7 +76,7 @@ fn judge_all(cases: [Case]) -> List<(Size, Highlight)> {
   found
 }
 
-fn costliest_surprises(matches: [Match], per_match: Size) -> List<List<Surprise>> {
+fn costliest_surprises(matches: Collection, per_match: Size) -> List<List<Surprise>> {
   var surprises = List.filled(matches.size, List<Surprise>())
   replay.follow(matches, (prediction, rank) => {
     if rank == 0 { return }
@@ -96,12 +96,6 @@ fn costliest_surprises(matches: [Match], per_match: Size) -> List<List<Surprise>
 
   for edit costliest in surprises { costliest.sort_by(surprise => surprise.turn) }
   surprises
-}
-
-fn position_before(played: Match, turn: Size) -> Position {
-  var position = game.start
-  for move in played.moves[..turn] { position = position.after(move) }
-  position
 }
 
 fn judge(search: Search, surprise: Surprise) -> Highlight? {

@@ -1,10 +1,17 @@
-import ./examples { Plan }
+import ./examples { Plan, alone }
 import ./notation
+import ./record { Match }
 
 type FewMoves = Int where 0 <= it <= 5
 
 fn random_match(seed: u32) -> Match {
   Plan { first: :ada, second: :bram, seed, stop_after: none }.play()
+}
+
+fn position_before(played: Match, turn: Size) -> Position {
+  var position = game.start
+  for move in played.moves[..turn] { position = position.after(move) }
+  position
 }
 
 fn label_for(played_score: Int, favourite_score: Int) -> Label? {
@@ -22,11 +29,11 @@ test label_for {
 test "the costliest moves are chosen, and never a favourite" (seed: u32, per_match: FewMoves) {
   played = random_match(seed)
   var costs = List<(Size, F64)>()
-  replay.follow([played], (prediction, rank) => {
+  replay.follow(alone(played), (prediction, rank) => {
     if rank > 0 { costs.push((prediction.turn, prediction.span(rank).bits())) }
   })
 
-  chosen = costliest_surprises([played], per_match)[0]
+  chosen = costliest_surprises(alone(played), per_match)[0]
   expected = costs.sorted_by(cost => -cost.1).first_items(per_match).sorted_by(cost => cost.0)
   expect chosen.map(surprise => (surprise.turn, surprise.bits)) == expected
   for surprise in chosen {
@@ -94,11 +101,13 @@ fn plain_judge(position: Position, surprise: Surprise) -> Highlight? {
 
 test "highlights are the plain engine's, however they're shared among cores" {
   set_time_limit(120s)
-  matches = [random_match(1), random_match(2)]
+  games = [random_match(1), random_match(2)]
+  var matches = alone(games[0])
+  matches.add(games[1])
   surprises = costliest_surprises(matches, 2)
   expected = List.filled_by(matches.size, index => {
     surprises[index].filter_map(surprise => {
-      plain_judge(position_before(matches[index], surprise.turn), surprise)
+      plain_judge(position_before(games[index], surprise.turn), surprise)
     })
   })
 

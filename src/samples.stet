@@ -1,6 +1,7 @@
 // Sample matches between the members of an imaginary club.
 import parallel
 import random
+import ./collection { Collection }
 import ./engine { Depth, Effort }
 import ./game { Move, Position }
 import ./record { Match, Name }
@@ -25,18 +26,23 @@ const node_budget = 30_000
 const random_opening_moves = 2
 
 // Returns the matches from number `first` on, in the endless series that this seed gives.
-pub fn generate(seed: Int, first: Size, count: Size) -> List<Match> uses nothing {
+pub fn generate(seed: Int, first: Size, count: Size) -> Collection uses nothing {
   claim result.size == count
 
-  parallel.filled_by(count, i => {
+  games = parallel.filled_by(count, i => {
     var rng = random.stream(seed, first + i)
     pair = rng.sample(Member.all, 2)
     play_match([pair[0], pair[1]], edit rng)
   })
+
+  var matches = Collection.new()
+  for member in Member.all { _ = matches.enrol(Name(member.nickname)) }
+  for played in games { matches.add(played) }
+  matches
 }
 
 fn play_match(members: [Member; 2], edit rng: random.Rng) -> Match {
-  var played = Match.new([Name(members[0].nickname), Name(members[1].nickname)])
+  var played = Match.new([Int(members[0]), Int(members[1])])
   while not played.position.is_over() {
     member = members[played.moves.size % 2]
     move = if played.moves.size < random_opening_moves {

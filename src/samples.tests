@@ -1,12 +1,14 @@
+import ./examples { format }
+
 test "a sample match is played out, between two different members" {
-  for played in generate(1, 0, 3) {
-    expect played.position.is_over() and played.players[0] != played.players[1]
-    expect played.moves[..2].all(move => move.direction is :downwind)
-  }
+  generate(1, 0, 3).each((_, played) => {
+    expect played.is_over and played.players[0] != played.players[1]
+    expect [0, 1].all(turn => played.move(turn).direction is :downwind)
+  })
 }
 
 test "a match depends only on the seed and its number" {
-  expect generate(7, 0, 2)[1] == generate(7, 1, 1)[0]
+  expect format(generate(7, 0, 2)) == format(generate(7, 0, 1)) + format(generate(7, 1, 1))
   expect generate(7, 0, 1) != generate(8, 0, 1)
 }
 
