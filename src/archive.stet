@@ -17,7 +17,7 @@ import ./record { Name }
 import ./replay { Fixture }
 
 // No UTF-8 text starts with this, so an archive can't be mistaken for a match file.
-const signature: [u8; 4] = [0x89, 'H', 'W', 'A']
+pub const signature: [u8; 4] = [0x89, 'H', 'W', 'A']
 const version: u8 = 1
 const checksum_size = 4
 

@@ -4,6 +4,7 @@ import cores
 import io
 import system
 import ./archive
+import ./collection { Collection }
 import ./commentary
 import ./notation
 import ./review
@@ -57,7 +58,7 @@ fn generate(options: GenerateOptions) {
 }
 
 fn pack(input: Path?, output: Path?) {
-  matches = notation.parse(read_input(input, output))
+  matches = read_match_file(open_input(input, output))
   packed = archive.pack(matches)
   io.save_or_print(output, add => add(packed.bytes))
 
@@ -78,24 +79,45 @@ fn unpack(input: Path?, output: Path?) {
   // Nothing is written until the whole archive has passed its checks.
   claim before io.save_or_print(_, _) { archive.unpack returned _ }
 
-  matches = archive.unpack(read_input(input, output))
+  matches = archive.unpack(open_input(input, output).read_all())
   io.save_or_print(output, add => notation.write(matches, add))
 }
 
 fn annotate(input: Path?, output: Path?, per_match: Size) {
-  file = read_input(input, output)
-  matches = if archive.has_signature(file) { archive.unpack(file) } else { notation.parse(file) }
+  var reader = open_input(input, output)
+  _ = reader.fill(archive.signature.size)
+  is_archive = archive.has_signature(reader.buffered())
+  matches = if is_archive { archive.unpack(reader.read_all()) } else { read_match_file(reader) }
   highlights = review.highlights(matches, per_match, cores.count())
   io.save_or_print(output, add => commentary.write(matches, highlights, add))
 }
 
-// Reads a file, or standard input if there's none, unless the output would replace it.
-fn read_input(input: Path?, output: Path?) -> List<u8> {
+// Opens a file, or standard input if there's none, unless the output would replace it.
+fn open_input(input: Path?, output: Path?) -> io.Reader {
   if input is some(source) and output is some(target) and io.is_same_file(source, target) {
     fail OutputIsInput {}
   }
 
-  io.reader_or_stdin(input).read_all()
+  io.reader_or_stdin(input)
+}
+
+// A match file is read about this many bytes at a time.
+const read_size = 192 * 1024
+
+fn read_match_file(take reader: io.Reader) -> Collection {
+  var parser = notation.Parser.new(), wanted = read_size
+  while reader.fill(wanted) >= wanted {
+    if reader.buffered().find_last('\n') is some(last) {
+      parser.add(reader.buffered()[..=last])
+      reader.skip(last + 1)
+      wanted = read_size
+    } else {
+      wanted = 2 * reader.buffered().size
+    }
+  }
+
+  parser.add(reader.buffered())
+  parser.finish()
 }
 
 fn run(command: Command) {

@@ -51,6 +51,18 @@ test "an empty file packs and unpacks" with scenarios {
   })
 }
 
+test "a file that's read in several pieces, with a line longer than any, is read whole"
+    with scenarios {
+  lines = "A | B |{" ".repeat(100)}\n".repeat(2000)
+  long = "{lines}C | D |{" ".repeat(2 * read_size)}1>\n{lines}"
+  with_tool(() => {
+    expect run_command("pack - -o new.hwa", input: long).stderr
+      .starts_with("Packed 4,001 matches and 1 move ")
+    expect run_command("pack - -o new.hwa", input: "{long}E")
+      == refusal(1, "line 4002: expected PLAYER | PLAYER | MOVES")
+  })
+}
+
 test "bad input is refused, and the output is left alone" with scenarios {
   with_tool(() => {
     expect run_command("pack - -o old", input: "A | B | 1>\nA | B | 1> 1> 1>")

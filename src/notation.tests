@@ -1,3 +1,4 @@
+import random
 import ./examples { Plan, Plans, alone, collect, format }
 
 fn complaint(file: [u8]) -> Text {
@@ -34,6 +35,47 @@ test complaint {
 }
 
 expect complaint([0xff]) == "line 1: it isn't UTF-8 text"
+
+// Reads a file a line at a time, on one core and with no short cut.
+fn plain_parse(file: [u8]) -> Collection fails BadLine {
+  var matches = Collection.new(), line_number = 0
+  for raw_line in file.split('\n') {
+    line_number += 1
+    line = raw_line.strip_prefix(record.byte_order_mark) else raw_line
+    if line.trim().is_empty() { continue }
+    played = parse_line(line, edit matches) catch problem { fail BadLine { line_number, problem } }
+    matches.add(played)
+  }
+
+  matches
+}
+
+fn expect_plain_reading(file: [u8]) {
+  expected = plain_parse(file) catch bad_line {
+    expect complaint(file) == "{bad_line}"
+    return
+  }
+
+  expect parse(file) == expected
+}
+
+test "a changed byte is read as it would be without the short cut" (plans: Plans, seed: u32) {
+  // The second time round, the players are known.
+  var file = format(collect(plans)).repeat(2).into_bytes(), rng = random.new(seed)
+  if file.is_empty() { return }
+  at = rng.below(file.size)
+  for byte in concat([" \t\r\n|<>=:078A", [0, 0x0b, 0x0c, 0xff]]) {
+    file[at] = byte
+    expect_plain_reading(file)
+  }
+}
+
+test "a file of several pieces keeps its order, and its first bad line's number" {
+  good = List.filled_by(4000, i => "P{i % 70} | Q{i / 900} | 1> 2<\n\n").join("")
+  expect good.size > 2 * piece_size
+  expect_plain_reading(good)
+  expect complaint("{good}A | B\n{good}A | B | 9>") == "line 8001: expected PLAYER | PLAYER | MOVES"
+}
 
 test "no move may follow the end of a match" (seed: u32) {
   played = Plan { first: :ada, second: :bram, seed, stop_after: none }.play()
