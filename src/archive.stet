@@ -12,6 +12,8 @@ import cursor
 import leb128
 import ./coder { Decoder, Encoder }
 import ./collection { Collection, batch_size }
+import ./follow { follow }
+import ./game { max_moves }
 import ./model { Model }
 import ./record { Name }
 import ./replay { Fixture }
@@ -33,16 +35,39 @@ pub table Refusal | message: Str {
 // were equally likely.
 pub data Packed { bytes: List<u8>, move_bits: F64, uniform_bits: F64 }
 
+// A logarithm takes about as long as coding a move, so the odds against the moves are multiplied
+// together, and only turned into bits before they could overflow.
+type Cost {
+  settled_bits: F64 = 0.0,
+  odds: F64 = 1.0,
+  by_choices: [Size; max_moves + 1] = [0; max_moves + 1],
+}
+
+inline fn Cost.add(edit self, span: coder.Span, choices: Size) {
+  @by_choices[choices] += 1
+  @odds *= F64(span.total) / F64(span.size)
+  if @odds > 1e200 {
+    @settled_bits = @bits()
+    @odds = 1.0
+  }
+}
+
+fn Cost.bits(self) -> F64 { @settled_bits + @odds.log2() }
+
+fn Cost.uniform_bits(self) -> F64 {
+  var bits = 0.0
+  for choices in 2..=max_moves { bits += F64(@by_choices[choices]) * F64(choices).log2() }
+  bits
+}
+
 pub fn has_signature(file: [u8]) -> Bool { file.starts_with(signature) }
 
 pub fn pack(matches: Collection) -> Packed uses nothing {
-  var encoder = Encoder.new(), move_bits = 0.0, uniform_bits = 0.0
+  var encoder = Encoder.new(), cost = Cost {}
   matches.each((_, entry) => put_fixture(edit encoder, Fixture.of(entry), matches.player_count()))
-  replay.follow(matches, (prediction, rank) => {
-    span = prediction.span(rank)
-    encoder.put(span)
-    move_bits += span.bits()
-    uniform_bits += F64(prediction.weights.size).log2()
+  follow(matches, choice => {
+    encoder.put(choice.span)
+    cost.add(choice.span, choice.choices)
   })
 
   var bytes = concat([signature, [version]])
@@ -54,7 +79,7 @@ pub fn pack(matches: Collection) -> Packed uses nothing {
   leb128.put(edit bytes, u64(matches.size))
   bytes.put_le32(checksum_of_matches(matches))
   bytes.extend(encoder.finish())
-  Packed { bytes: sealed(bytes), move_bits, uniform_bits }
+  Packed { bytes: sealed(bytes), move_bits: cost.bits(), uniform_bits: cost.uniform_bits() }
 }
 
 pub fn unpack(archive: [u8]) -> Collection fails Refusal uses nothing {

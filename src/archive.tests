@@ -1,5 +1,6 @@
 import ./examples { Plan, Plans, alone, collect }
 import ./notation
+import ./plain
 import ./record { Match }
 import ./samples
 
@@ -41,6 +42,14 @@ test "even one sensible match takes fewer bits than equal odds would" {
     packed = pack(samples.generate(1, number, 1))
     expect packed.move_bits < packed.uniform_bits
   }
+}
+
+test "the summary's bits are the sum of each move's" (plans: Plans) {
+  seen = plain.observations(collect(plans))
+  packed = pack(collect(plans))
+  move_bits = seen.sum(each => coder.weighted(each.weights, each.rank).bits())
+  expect (packed.move_bits - move_bits).abs() < 1e-9
+  expect (packed.uniform_bits - seen.sum(each => F64(each.moves.size).log2())).abs() < 1e-9
 }
 
 test "a forced move costs nothing" {

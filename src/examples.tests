@@ -36,6 +36,20 @@ pub fn format(matches: Collection) -> Text {
   file.into_text() else panic("a match file is UTF-8")
 }
 
+// Two batches, with a few matches of random play here and there among ones that have no moves.
+pub fn scattered(seed: u32) -> Collection {
+  var rng = random.new(seed)
+  collect(List.filled_by(1100, i => {
+    is_played = i == 1023 or i == 1024 or rng.below(100) == 0
+    Plan {
+      first: Player.all[rng.below(3)],
+      second: Player.all[rng.below(3)],
+      seed: u32(rng.below(1 << 32)),
+      stop_after: u8(if is_played { rng.below(rng.between(1, 120)) } else { 0 }),
+    }
+  }))
+}
+
 // A collection of one match, which is between players 0 and 1.
 pub fn alone(played: Match) -> Collection {
   var matches = Collection.new()

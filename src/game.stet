@@ -72,6 +72,9 @@ pub fn Position.allows(self, move: Move) -> Bool {
   seeds_in_pit(@mover, move.pit) >= if move.direction is :upwind { 2 } else { 1 }
 }
 
+// A player who has one seed can only sow it downwind. Any more give them a choice.
+pub inline fn Position.is_forced(self) -> Bool { seeds_in_row(@mover) == 1 }
+
 // Sets bit 8 * pit for each pit that may be sown in this direction.
 pub inline fn Position.playable_pits(self, direction: Direction) -> u64 {
   claim every bit in 0..64 {

@@ -3,6 +3,7 @@
 // A move's appeal is the sum of four learned numbers, and each bit of appeal doubles its odds. Two
 // of them are shared by everyone, and two are the player's own, so that a beginner's wild moves
 // don't make a master's dearer. It's all in integers, and archives depend on every detail.
+import ./coder
 import ./game { max_moves }
 import ./ranking { Gaps, gap_classes }
 
@@ -24,6 +25,10 @@ pub data Situation { player: Size, turn: Size, gaps: Gaps }
 
 // The first `size` weights are the ranks', in proportion to their probabilities.
 pub data Odds { weights: [Int; max_moves] = [0; max_moves], size: Size = 0, total: Int = 0 }
+
+pub inline fn Odds.span(self, rank: Int) -> coder.Span {
+  coder.Span { start: @weights[..rank].sum(), size: @weights[rank], total: @total }
+}
 
 type Habits {
   by_rank: [Int; max_moves] = [0; max_moves],

@@ -1,6 +1,8 @@
-// The probability model in its plainest form, which the fast code is tested against. It shares
-// nothing with that code, so leave it as it is.
-import ./engine { ScoredMove }
+// The model and the order of play in their plainest form, which the fast code is tested against.
+// They share nothing with that code, so leave them as they are.
+import ./collection { Collection }
+import ./engine { Effort, ScoredMove }
+import ./game { Move }
 
 data Habits { by_rank: [Int; 14] = [0; 14], by_gap: [Int; 16] = [0; 16] }
 
@@ -49,4 +51,32 @@ pub fn PlainModel.observe(
   }
 
   weights
+}
+
+pub data Observation {
+  match_index: Size,
+  turn: Size,
+  moves: List<Move>,
+  rank: Size,
+  weights: List<Int>,
+}
+
+// Goes through each batch a turn at a time, with one search at a time. It lists forced moves too.
+pub fn observations(matches: Collection) -> List<Observation> {
+  var model = PlainModel.new(matches.player_count()), all = List<Observation>()
+  for number in 0..matches.batch_count() {
+    entries = matches.batch(number)
+    for turn in 0..(entries.map(entry => entry.move_count).max() else 0) {
+      for i, entry in entries {
+        if turn >= entry.move_count { continue }
+        ranking = engine.rank(entry.position_before(turn), Effort { depth: 4, node_budget: 2000 })
+        moves = ranking.map(each => each.move)
+        rank = moves.find(entry.move(turn)) else panic("the engine ranks every legal move")
+        weights = model.observe(entry.players[turn % 2], turn, ranking, rank)
+        all.push(Observation { match_index: 1024 * number + i, turn, moves, rank, weights })
+      }
+    }
+  }
+
+  all
 }

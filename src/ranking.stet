@@ -49,7 +49,7 @@ pub fn Ranking.of_sorted(scored: [ScoredMove]) -> Ranking {
 
 // The ranking of a forced move, which needs no search, or none if there's a choice.
 pub inline fn Ranking.if_forced(position: Position) -> Ranking? {
-  if game.seeds_in_row(position.mover) != 1 { return none }
+  if not position.is_forced() { return none }
   move = Move { pit: u8(position.mover.trailing_zeros() / 8), direction: :downwind }
   Ranking { gaps: Gaps { bits: 1 }, moves: move.code() }
 }

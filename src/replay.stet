@@ -1,12 +1,10 @@
 // Plays through matches, and has the engine and the model predict each move.
 //
-// Packing, unpacking and annotating all go through `replay`, so they see the same odds in the same
-// order. The search is the slow part, and an unpacker can't search a position until it has decoded
+// The search is the slow part, and an unpacker can't search a position until it has decoded
 // the move before. So a batch of matches advances together, one move at a time: all their positions
 // are searched on all cores, and then the model visits them in order on one.
 import parallel
-import ./coder
-import ./collection { Collection, Entry, batch_size }
+import ./collection { Entry }
 import ./model { Model, Odds, Situation }
 import ./ranker { Ranker }
 import ./ranking { Ranking }
@@ -25,8 +23,6 @@ pub fn Fixture.of(entry: Entry) -> Fixture {
 
 // What's expected of one move, with a weight for each rank.
 pub data Prediction { match_index: Size, turn: Size, ranking: Ranking, weights: [Int] }
-
-pub fn Prediction.span(self, rank: Int) -> coder.Span { coder.weighted(@weights, rank) }
 
 // Plays a batch of matches, and asks `choose` for the rank of each move.
 pub fn replay<E>(
@@ -62,22 +58,6 @@ pub fn replay<E>(
   }
 
   matches
-}
-
-// Replays matches whose moves are known, and tells `visit` the rank of each.
-pub fn follow(matches: Collection, visit: fn(Prediction, Int)) {
-  var model = Model.new(matches.player_count())
-  for number in 0..matches.batch_count() {
-    entries = matches.batch(number)
-    _ = replay(edit model, entries.map(Fixture.of), prediction => {
-      rank = prediction.ranking.rank_of(entries[prediction.match_index].move(prediction.turn))
-      visit(
-        Prediction { ..prediction, match_index: number * batch_size + prediction.match_index },
-        rank,
-      )
-      rank
-    })
-  }
 }
 
 fn has_more_moves(played: Match, fixture: Fixture) -> Bool {

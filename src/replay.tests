@@ -1,5 +1,6 @@
 import ./examples { Plans, collect }
 import ./notation
+import ./plain
 
 test "a roster lists each player once, and a fixture says if its match stopped early" {
   matches = notation.parse("A | B | 1> 2>\nC | A |")
@@ -11,7 +12,7 @@ test "a roster lists each player once, and a fixture says if its match stopped e
 test "the ranks alone bring back the matches, with the same odds" (plans: Plans) {
   matches = collect(plans)
   var seen = Deque<(Int, List<Int>)>()
-  follow(matches, (prediction, rank) => seen.push_back((rank, copy prediction.weights)))
+  for each in plain.observations(matches) { seen.push_back((each.rank, each.weights)) }
   expect seen.size == matches.move_count
 
   var model = Model.new(matches.player_count()), fixtures = List<Fixture>()
@@ -23,11 +24,4 @@ test "the ranks alone bring back the matches, with the same odds" (plans: Plans)
   })
 
   expect replayed == List.filled_by(plans.size, i => plans[i].play(fixtures[i].players))
-}
-
-test "a batch advances a move at a time, and ends before the next begins" {
-  matches = notation.parse("A | B | 1> 2>\nA | B | 3>\n{"A | B |\n".repeat(1022)}A | B | 4>")
-  var order = List<(Int, Int)>()
-  follow(matches, (prediction, _) => order.push((prediction.match_index, prediction.turn)))
-  expect order == [(0, 0), (1, 0), (0, 1), (1024, 0)]
 }

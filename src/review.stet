@@ -2,9 +2,9 @@
 import parallel
 import ./collection { Collection }
 import ./engine { Depth }
+import ./follow { follow }
 import ./game { Move, Position }
 import ./lanes { Lanes, Limits, Search }
-import ./replay
 
 const deep_limits = Limits { depth: 12, node_budget: 300_000 }
 
@@ -76,22 +76,24 @@ fn judge_all(cases: [Case]) -> List<(Size, Highlight)> {
   found
 }
 
+// Of equally costly moves, the earlier ones are chosen.
 fn costliest_surprises(matches: Collection, per_match: Size) -> List<List<Surprise>> {
   var surprises = List.filled(matches.size, List<Surprise>())
-  replay.follow(matches, (prediction, rank) => {
-    if rank == 0 { return }
-    edit costliest = surprises[prediction.match_index]
-    costliest.push(Surprise {
-      turn: prediction.turn,
-      played: prediction.ranking.move(rank),
-      favourite: prediction.ranking.move(0),
-      rank,
-      choices: prediction.weights.size,
-      bits: prediction.span(rank).bits(),
+  follow(matches, choice => {
+    if choice.rank == 0 { return }
+    edit costliest = surprises[choice.match_index]
+    bits = choice.span.bits()
+    place = costliest.partition_point(surprise => surprise.bits >= bits)
+    if place >= per_match { return }
+    costliest.truncate(per_match - 1)
+    costliest.insert(place, Surprise {
+      turn: choice.turn,
+      played: choice.move,
+      favourite: choice.favourite,
+      rank: choice.rank,
+      choices: choice.choices,
+      bits,
     })
-
-    costliest.sort_by(surprise => -surprise.bits)
-    costliest.truncate(per_match)
   })
 
   for edit costliest in surprises { costliest.sort_by(surprise => surprise.turn) }

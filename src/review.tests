@@ -29,8 +29,8 @@ test label_for {
 test "the costliest moves are chosen, and never a favourite" (seed: u32, per_match: FewMoves) {
   played = random_match(seed)
   var costs = List<(Size, F64)>()
-  replay.follow(alone(played), (prediction, rank) => {
-    if rank > 0 { costs.push((prediction.turn, prediction.span(rank).bits())) }
+  follow(alone(played), choice => {
+    if choice.rank > 0 { costs.push((choice.turn, choice.span.bits())) }
   })
 
   chosen = costliest_surprises(alone(played), per_match)[0]

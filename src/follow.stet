@@ -1,0 +1,113 @@
+// Goes through matches whose moves are known, and says what the model made of each move.
+//
+// The model has to see the moves in the order that src/replay.stet decodes them. But here all of a
+// batch's positions are known at once, so they're ranked on the other cores while the model is
+// still going through the batch before.
+import parallel
+import ./coder
+import ./collection { Collection, Entry, batch_size }
+import ./game { Move }
+import ./model { Model, Odds, Situation }
+import ./ranker { Ranker }
+import ./ranking { Gaps }
+
+// A move that wasn't forced, with its share of the odds.
+pub data Choice {
+  match_index: Size,
+  turn: Size,
+  move: Move,
+  rank: Size,
+  choices: Size,
+  favourite: Move,
+  span: coder.Span,
+}
+
+// A core ranks this many of a batch's matches at a time.
+const part_size = 32
+
+// What's kept of a ranking until the model gets to it. `offset` is its match's place in the part.
+data Ranked { gaps: [u8; 8], offset: u8, code: u8, rank: u8, favourite_code: u8 }
+
+// A part's choices, a turn at a time. Those of turn t are from `starts[t]` to `starts[t + 1]`.
+data Part { ranked: List<Ranked>, starts: List<Size> }
+
+// A forced move costs nothing and teaches nothing, so `visit` isn't told of it.
+pub fn follow(matches: Collection, visit: nonblocking fn(Choice)) uses nothing {
+  var model = Model.new(matches.player_count()), parts = List<Part>()
+  for number in 0..=matches.batch_count() {
+    earlier = if number > 0 { matches.batch(number - 1) } else { [] }
+    entries = if number < matches.batch_count() { matches.batch(number) } else { [] }
+    (_, next_parts) = parallel.both_complete(
+      () => predict(edit model, earlier, (number - 1) * batch_size, parts, visit),
+      () => parallel.map(entries.chunks(part_size).list(), rank_part),
+    )
+
+    parts = next_parts
+  }
+}
+
+fn rank_part(entries: [Entry]) -> Part {
+  var ranker = Ranker.new(), starts: List<Size> = [0], made = List<(u8, Move)>()
+  var positions = List.filled(entries.size, game.start)
+  for turn in 0..(entries.map(entry => entry.move_count).max() else 0) {
+    for offset, entry in entries {
+      if turn >= entry.move_count { continue }
+      move = entry.move(turn)
+      if not positions[offset].is_forced() {
+        ranker.add(positions[offset])
+        made.push((u8(offset), move))
+      }
+
+      positions[offset] = positions[offset].after(move)
+    }
+
+    starts.push(made.size)
+  }
+
+  var ranked = List<Ranked>()
+  ranked.reserve(made.size)
+  ranker.finish(made.size, found => {
+    (offset, move) = made[ranked.size]
+    ranked.push(Ranked {
+      gaps: found.gaps.bits.le_bytes(),
+      offset,
+      code: move.code(),
+      rank: u8(found.rank_of(move)),
+      favourite_code: found.move(0).code(),
+    })
+  })
+
+  Part { ranked, starts }
+}
+
+inline fn predict(
+  edit model: Model,
+  entries: [Entry],
+  first_index: Int,
+  parts: [Part],
+  visit: nonblocking fn(Choice),
+) {
+  var odds = Odds {}
+  for turn in 0..(parts.map(part => part.starts.size - 1).max() else 0) {
+    for number, part in parts {
+      if turn + 1 >= part.starts.size { continue }
+      for each in part.ranked[part.starts[turn]..part.starts[turn + 1]] {
+        index = number * part_size + each.offset
+        gaps = Gaps { bits: each.gaps.load_le64(0) }
+        situation = Situation { player: entries[index].players[turn % 2], turn, gaps }
+        model.predict(situation, edit odds)
+        visit(Choice {
+          match_index: first_index + index,
+          turn,
+          move: Move.of_code(each.code),
+          rank: each.rank,
+          choices: odds.size,
+          favourite: Move.of_code(each.favourite_code),
+          span: odds.span(each.rank),
+        })
+
+        model.learn(situation, odds, each.rank)
+      }
+    }
+  }
+}
