@@ -14,9 +14,8 @@ import ./coder { Decoder, Encoder }
 import ./collection { Collection, batch_size }
 import ./follow { follow }
 import ./game { max_moves }
-import ./model { Model }
 import ./record { Name }
-import ./replay { Fixture }
+import ./replay { Fixture, Replay }
 
 // No UTF-8 text starts with this, so an archive can't be mistaken for a match file.
 pub const signature: [u8; 4] = [0x89, 'H', 'W', 'A']
@@ -82,10 +81,10 @@ pub fn pack(matches: Collection) -> Packed uses nothing {
   Packed { bytes: sealed(bytes), move_bits: cost.bits(), uniform_bits: cost.uniform_bits() }
 }
 
-pub fn unpack(archive: [u8]) -> Collection fails Refusal uses nothing {
+pub fn unpack(archive: [u8], core_count: Size = 1) -> Collection fails Refusal uses nothing {
   claim if succeeds { is_intact(archive) }
 
-  read_contents(unsealed(archive)) catch failure {
+  read_contents(unsealed(archive), core_count) catch failure {
     match failure {
       Refusal(refusal) => fail refusal
       cursor.Error(_) | coder.Truncated(_) => fail Refusal.malformed
@@ -117,7 +116,7 @@ fn unsealed(archive: [u8]) -> [u8] fails Refusal {
 }
 
 // Anyone can forge a checksum, so nothing here is taken on trust, or allocated for a count alone.
-fn read_contents(contents: [u8]) -> Collection {
+fn read_contents(contents: [u8], core_count: Size) -> Collection {
   var input = cursor.new(contents), matches = Collection.new()
 
   // An archive could list a name twice, so its indexes needn't be the collection's.
@@ -136,21 +135,20 @@ fn read_contents(contents: [u8]) -> Collection {
   var decoder = Decoder.new(input.rest), fixture_decoder = Decoder.new(input.rest)
   for _ in 0..match_count { _ = read_fixture(edit decoder, roster.size) }
 
-  var model = Model.new(roster.size)
+  var replayer = Replay.new(decoder, roster.size, core_count)
   for first in 0..match_count by batch_size {
     fixtures = List.filled_by(min(batch_size, match_count - first), _ => {
       read_fixture(edit fixture_decoder, roster.size)
     })
 
-    batch =
-      replay.replay(edit model, fixtures, prediction => decoder.read_weighted(prediction.weights))
+    batch = replayer.play(fixtures)
     for played in batch {
       matches.add_as(played, [roster[played.players[0]], roster[played.players[1]]])
     }
   }
 
   if checksum_of_matches(matches) != checksum { fail Refusal.wrong_matches }
-  if not decoder.is_at_end() { fail Refusal.malformed }
+  if not replayer.is_at_end() { fail Refusal.malformed }
   matches
 }
 

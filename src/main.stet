@@ -79,7 +79,7 @@ fn unpack(input: Path?, output: Path?) {
   // Nothing is written until the whole archive has passed its checks.
   claim before io.save_or_print(_, _) { archive.unpack returned _ }
 
-  matches = archive.unpack(open_input(input, output).read_all())
+  matches = archive.unpack(open_input(input, output).read_all(), cores.count())
   io.save_or_print(output, add => notation.write(matches, add))
 }
 
@@ -87,7 +87,12 @@ fn annotate(input: Path?, output: Path?, per_match: Size) {
   var reader = open_input(input, output)
   _ = reader.fill(archive.signature.size)
   is_archive = archive.has_signature(reader.buffered())
-  matches = if is_archive { archive.unpack(reader.read_all()) } else { read_match_file(reader) }
+  matches = if is_archive {
+    archive.unpack(reader.read_all(), cores.count())
+  } else {
+    read_match_file(reader)
+  }
+
   highlights = review.highlights(matches, per_match, cores.count())
   io.save_or_print(output, add => commentary.write(matches, highlights, add))
 }

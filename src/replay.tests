@@ -1,4 +1,5 @@
-import ./examples { Plans, collect }
+import ./collection { Collection }
+import ./examples { Plans, collect, scattered }
 import ./notation
 import ./plain
 
@@ -9,19 +10,27 @@ test "a roster lists each player once, and a fixture says if its match stopped e
     == [Fixture { players: [0, 1], stops_after: 2 }, Fixture { players: [2, 0], stops_after: 0 }]
 }
 
-test "the ranks alone bring back the matches, with the same odds" (plans: Plans) {
-  matches = collect(plans)
-  var seen = Deque<(Int, List<Int>)>()
-  for each in plain.observations(matches) { seen.push_back((each.rank, each.weights)) }
-  expect seen.size == matches.move_count
+fn expect_replay(matches: Collection, core_count: Size) {
+  var encoder = coder.Encoder.new()
+  for each in plain.observations(matches) { encoder.put(coder.weighted(each.weights, each.rank)) }
+  bytes = encoder.finish()
 
-  var model = Model.new(matches.player_count()), fixtures = List<Fixture>()
-  matches.each((_, entry) => fixtures.push(Fixture.of(entry)))
-  replayed = replay(edit model, fixtures, prediction => {
-    (rank, weights) = seen.pop_front() else panic("it asked for too many moves")
-    expect prediction.weights == weights
-    rank
-  })
+  var replayer = Replay.new(Decoder.new(bytes), matches.player_count(), core_count)
+  for number in 0..matches.batch_count() {
+    entries = matches.batch(number)
+    replayed = replayer.play(entries.map(Fixture.of))
+    expect replayed.map(played => (played.players, played.moves)) == entries.map(
+      entry => (entry.players, List.filled_by(entry.move_count, turn => entry.move(turn)))
+    )
+  }
 
-  expect replayed == List.filled_by(plans.size, i => plans[i].play(fixtures[i].players))
+  expect replayer.is_at_end()
+}
+
+test "the ranks alone bring back the matches, with the same odds" (plans: Plans, core_count: u8) {
+  expect_replay(collect(plans), core_count % 9)
+}
+
+test "they do across waves and batches too" (seed: u32, core_count: u8) {
+  expect_replay(scattered(seed), core_count % 9)
 }
