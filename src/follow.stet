@@ -4,6 +4,7 @@
 // batch's positions are known at once, so they're ranked on the other cores while the model is
 // still going through the batch before.
 import parallel
+import ./book { Book, Line }
 import ./coder
 import ./collection { Collection, Entry, batch_size }
 import ./game { Move }
@@ -29,24 +30,25 @@ const part_size = 32
 data Ranked { gaps: [u8; 8], offset: u8, code: u8, rank: u8, favourite_code: u8 }
 
 // A part's choices, a turn at a time. Those of turn t are from `starts[t]` to `starts[t + 1]`.
-data Part { ranked: List<Ranked>, starts: List<Size> }
+data Part { ranked: List<Ranked>, starts: List<Size>, new_lines: List<Line> }
 
 // A forced move costs nothing and teaches nothing, so `visit` isn't told of it.
 pub fn follow(matches: Collection, visit: nonblocking fn(Choice)) uses nothing {
-  var model = Model.new(matches.player_count()), parts = List<Part>()
+  var model = Model.new(matches.player_count()), openings = Book.new(), parts = List<Part>()
   for number in 0..=matches.batch_count() {
     earlier = if number > 0 { matches.batch(number - 1) } else { [] }
     entries = if number < matches.batch_count() { matches.batch(number) } else { [] }
     (_, next_parts) = parallel.both_complete(
       () => predict(edit model, earlier, (number - 1) * batch_size, parts, visit),
-      () => parallel.map(entries.chunks(part_size).list(), rank_part),
+      () => parallel.map(entries.chunks(part_size).list(), part => rank_part(part, openings)),
     )
 
     parts = next_parts
+    for part in parts { openings.add_all(part.new_lines) }
   }
 }
 
-fn rank_part(entries: [Entry]) -> Part {
+fn rank_part(entries: [Entry], openings: Book) -> Part {
   var ranker = Ranker.new(), starts: List<Size> = [0], made = List<(u8, Move)>()
   var positions = List.filled(entries.size, game.start)
   for turn in 0..(entries.map(entry => entry.move_count).max() else 0) {
@@ -54,7 +56,7 @@ fn rank_part(entries: [Entry]) -> Part {
       if turn >= entry.move_count { continue }
       move = entry.move(turn)
       if not positions[offset].is_forced() {
-        ranker.add(positions[offset])
+        ranker.add(positions[offset], turn, openings)
         made.push((u8(offset), move))
       }
 
@@ -77,7 +79,7 @@ fn rank_part(entries: [Entry]) -> Part {
     })
   })
 
-  Part { ranked, starts }
+  Part { ranked, starts, new_lines: take ranker.new_lines }
 }
 
 inline fn predict(

@@ -1,38 +1,49 @@
 // Ranks a queue of positions as `engine.rank` would, and searches only those that need it.
+import ./book { Book, Line }
 import ./game { Position }
 import ./lanes { Lanes, Limits, Search }
-import ./ranking { Ranking }
+import ./ranking { Gaps, Ranking }
 
 // This is part of the archive format.
 pub const limits = Limits { depth: 4, node_budget: 2000 }
 
-// `known` has an item for each position in the queue, which is none if it's being searched.
-pub type Ranker { lanes: Lanes, known: List<Ranking?> = [], searched: List<Ranking> = [] }
+const blank = Ranking { gaps: Gaps { bits: 0 }, moves: 0 }
+
+// `queue` has a line for each position. A ranking that's being searched for is blank, and its key
+// is 0 unless the book would want it.
+pub type Ranker {
+  lanes: Lanes,
+  queue: List<Line> = [],
+  searched: List<Ranking> = [],
+  pub new_lines: List<Line> = [],
+}
 
 pub fn Ranker.new() -> Ranker { Ranker { lanes: Lanes.new(limits) } }
 
-pub inline fn Ranker.add(edit self, position: Position) {
-  known = Ranking.if_forced(position)
-  @known.push(known)
+pub inline fn Ranker.add(edit self, position: Position, turn: Size, openings: Book) {
+  key = book.key_of(position, turn) else 0
+  known = if key != 0 { openings.find(key) } else { Ranking.if_forced(position) }
+  @queue.push(Line { key, ranking: known else blank })
   if known is none { @lanes.add(Search.of_all(position)) }
 }
 
 // Passes on the rankings of the oldest `count` positions, in order, as they leave the queue.
 pub inline fn Ranker.finish(edit self, count: Size, receive: fn(Ranking)) {
-  search_count = @known[..count].count(known => known is none)
+  search_count = @queue[..count].count(line => line.ranking.gaps == blank.gaps)
   edit searched = @searched
-  searched.grow_to(search_count, Ranking { gaps: ranking.Gaps { bits: 0 }, moves: 0 })
+  searched.grow_to(search_count, blank)
   @lanes.finish(search_count, searches => ranking.rank_all(searches, edit searched[..search_count]))
 
   var next = 0
-  for known in @known[..count] {
-    if known is some(found) {
-      receive(found)
-    } else {
-      receive(searched[next])
+  for edit line in @queue[..count] {
+    if line.ranking.gaps == blank.gaps {
+      line.ranking = searched[next]
       next += 1
+      if line.key != 0 { @new_lines.push(line) }
     }
+
+    receive(line.ranking)
   }
 
-  @known.remove_range(0, count)
+  @queue.remove_range(0, count)
 }

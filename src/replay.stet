@@ -4,6 +4,7 @@
 // decoded. So the batch advances together, one move at a time, in three waves of matches. While one
 // core decodes a wave, the others finish searching the next, and start on the third with any lanes
 // that are free. The model still sees each turn's moves in the order of their matches.
+import ./book { Book }
 import ./coder { Decoder }
 import ./collection { Entry }
 import ./game { Position }
@@ -26,7 +27,7 @@ pub fn Fixture.of(entry: Entry) -> Fixture {
 const wave_count = 3
 
 // The matches of a wave that have more moves, by their indexes in the batch, and their positions.
-data Wave { indexes: List<Size> = [], positions: List<Position> = [] }
+data Wave { turn: Size = 0, indexes: List<Size> = [], positions: List<Position> = [] }
 
 // More cores than this would each have too few positions to fill their lanes.
 const most_searchers = 6
@@ -34,8 +35,8 @@ const most_searchers = 6
 // One core's share of the searching. It has `started` positions of the wave that's next to finish.
 type Searcher { ranker: Ranker = Ranker.new(), started: Size = 0, rankings: List<Ranking> = [] }
 
-fn Searcher.advance(edit self, positions: [Position]) {
-  for position in positions { @ranker.add(position) }
+fn Searcher.advance(edit self, positions: [Position], turn: Size, openings: Book) {
+  for position in positions { @ranker.add(position, turn, openings) }
   edit rankings = @rankings
   rankings.clear()
   @ranker.finish(@started, found => rankings.push(found))
@@ -48,7 +49,7 @@ type Reader { decoder: Decoder, model: Model, matches: List<Match> = [], wave: W
 // The parts are passes of one parallel loop, so that each stays on its own core.
 type Part = reader(Reader) | searcher(Searcher)
 
-pub type Replay { parts: List<Part> }
+pub type Replay { parts: List<Part>, openings: Book = Book.new() }
 
 // The number of cores only affects the speed.
 pub fn Replay.new(decoder: Decoder, player_count: Size, core_count: Size) -> Replay {
@@ -73,15 +74,23 @@ pub fn Replay.play(edit self, fixtures: [Fixture]) -> edit [Match] fails coder.T
   var searching = Wave {}, waiting = Wave {}, rankings = List.filled(shares, List<Ranking>())
   var phase = 0, left = 0
   while phase < wave_count or left > 0 {
+    openings = @openings
     size = waiting.positions.size
     @parts.parallel_each((number, edit part) => match edit part {
       :reader(reader) => reader.decode_wave(rankings, fixtures)
-      :searcher(searcher) =>
-        searcher.advance(waiting.positions[(number - 1) * size / shares..number * size / shares])
+      :searcher(searcher) => searcher.advance(
+        waiting.positions[(number - 1) * size / shares..number * size / shares],
+        waiting.turn,
+        openings,
+      )
     })
 
     for share, edit part in @parts[1..] {
-      if edit part is :searcher(searcher) { swap(edit rankings[share], edit searcher.rankings) }
+      if edit part is :searcher(searcher) {
+        swap(edit rankings[share], edit searcher.rankings)
+        @openings.add_all(searcher.ranker.new_lines)
+        searcher.ranker.new_lines.clear()
+      }
     }
 
     edit wave = @reader().wave
@@ -96,6 +105,7 @@ pub fn Replay.play(edit self, fixtures: [Fixture]) -> edit [Match] fails coder.T
 }
 
 fn Wave.begin(edit self, fixtures: [Fixture], number: Int) {
+  @turn = 0
   for index in number * fixtures.size / wave_count..(number + 1) * fixtures.size / wave_count {
     if fixtures[index].stops_after == 0 { continue }
     @indexes.push(index)
@@ -105,6 +115,7 @@ fn Wave.begin(edit self, fixtures: [Fixture], number: Int) {
 
 // Makes a move in each match, and keeps those that have more.
 fn Reader.decode_wave(edit self, rankings: [List<Ranking>], fixtures: [Fixture]) {
+  turn = @wave.turn
   var odds = Odds {}, next = 0, kept = 0
   for part in rankings {
     for ranking in part {
@@ -112,7 +123,6 @@ fn Reader.decode_wave(edit self, rankings: [List<Ranking>], fixtures: [Fixture])
       edit played = @matches[index]
       var rank = 0
       if ranking.gaps.size() > 1 {
-        turn = played.moves.size
         situation = Situation { player: played.players[turn % 2], turn, gaps: ranking.gaps }
         @model.predict(situation, edit odds)
         rank = @decoder.read_weighted(odds.weights[..odds.size])
@@ -127,6 +137,7 @@ fn Reader.decode_wave(edit self, rankings: [List<Ranking>], fixtures: [Fixture])
     }
   }
 
+  @wave.turn += 1
   @wave.indexes.truncate(kept)
   @wave.positions.truncate(kept)
 }
