@@ -122,10 +122,21 @@ pub fn Decoder.read_weighted(edit self, weights: [Int]) -> Int {
   symbol
 }
 
+// Reads one of the symbols whose shares begin at `starts`, which ends with their total. It gives
+// what `read_weighted` would, with one division fewer and no branch on the symbol.
+pub inline fn Decoder.read_ranged(edit self, starts: [u32]) -> Int {
+  total = Int(starts[starts.size - 1])
+  step = @width / total
+  var symbol = 0
+  for start in starts[1..starts.size - 1] { symbol += Int(step * start <= @point) }
+  @consume(Span { start: starts[symbol], size: starts[symbol + 1] - starts[symbol], total })
+  symbol
+}
+
 // Whether the encoder would have written just these bytes' worth for the symbols read so far.
 pub fn Decoder.is_at_end(self) -> Bool { @next == @bytes.size + window_bytes - 1 }
 
-fn Decoder.consume(edit self, span: Span) {
+inline fn Decoder.consume(edit self, span: Span) {
   part = part_for(span, @width)
   @point -= part.offset
   var width = part.width

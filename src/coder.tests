@@ -26,6 +26,20 @@ test "symbols read back the same, and take no more room than they should" (choic
   expect decoder.is_at_end()
 }
 
+test "a symbol reads the same by its range as by its weight" (
+  bytes: List<u8>,
+  choices: List<Choice>,
+) {
+  message = bytes + List.filled(8 * choices.size + 1, u8(0xff))
+  var by_weight = Decoder.new(message), by_range = Decoder.new(message)
+  for choice in choices {
+    weights = choice.weights.map(weight => 1 + weight % (1 << 27))
+    starts = List.filled_by(weights.size + 1, i => u32(weights[..i].sum()))
+    expect by_range.read_ranged(starts) == by_weight.read_weighted(weights)
+    expect by_range == by_weight
+  }
+}
+
 test "a long message of small alphabets reads back the same" (seed: u32) {
   var rng = random.new(seed)
   spans = List.filled_by(2000, _ => {

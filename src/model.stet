@@ -13,9 +13,9 @@ const one_bit = 4096
 // The odds against the favourite never pass 2 to this power.
 const max_bits_behind = 14
 
-// After each move, a number moves by its error divided by one of these.
+// After each move, a player's own number moves by its error divided by this, and a shared one by
+// half as much.
 const personal_inertia = 24
-const shared_inertia = 2 * personal_inertia
 
 // The stages of a match are its first two moves, the next two, the next four, and so on.
 const stages = 7
@@ -23,11 +23,21 @@ const stages = 7
 // A turn is the number of moves that have been made. `player` is an index into the model's players.
 pub data Situation { player: Size, turn: Size, gaps: Gaps }
 
-// The first `size` weights are the ranks', in proportion to their probabilities.
-pub data Odds { weights: [Int; max_moves] = [0; max_moves], size: Size = 0, total: Int = 0 }
+// The favourite has this weight, and no move has more.
+const top_weight = (2 * one_bit) << max_bits_behind
+
+// Each of the first `size` ranks has a weight, in proportion to its probability. They're kept as a
+// running sum, so a rank has the shares from `starts[rank]` up to `starts[rank + 1]`.
+pub data Odds { starts: [u32; max_moves + 1] = [0; max_moves + 1], size: Choices = 1 }
+
+type Choices = Int where 1 <= it <= max_moves
+
+pub inline fn Odds.total(self) -> Int { @starts[@size] }
+
+pub inline fn Odds.weight(self, rank: Int) -> Int { Int(@starts[rank + 1]) - @starts[rank] }
 
 pub inline fn Odds.span(self, rank: Int) -> coder.Span {
-  coder.Span { start: @weights[..rank].sum(), size: @weights[rank], total: @total }
+  coder.Span { start: @starts[rank], size: @weight(rank), total: @total() }
 }
 
 type Habits {
@@ -52,66 +62,76 @@ pub inline fn Model.predict(self, situation: Situation, edit odds: Odds) {
 
   // However strange a legal move is, it can be coded.
   claim odds.size == situation.gaps.size()
-  claim every rank in 0..odds.size { odds.weights[rank] >= 1 }
+  claim every rank in 0..odds.size { odds.weight(rank) >= 1 }
 
   stage = @by_stage[stage_of(situation.turn)]
   player = @by_player[situation.player]
   size = situation.gaps.size()
-  var highest = Int.min_value(), total = 0
+  var appeals = [0; max_moves], highest = Int.min_value(), classes = situation.gaps.classes()
   for rank in 0..size {
-    gap = situation.gaps.class(rank)
-    appeal = stage.by_rank[rank] + stage.by_gap[gap] + player.by_rank[rank] + player.by_gap[gap]
-    odds.weights[rank] = appeal
-    highest = max(highest, appeal)
+    gap = classes & 15
+    classes >>= 4
+    appeals[rank] =
+      stage.by_rank[rank] + stage.by_gap[gap] + player.by_rank[rank] + player.by_gap[gap]
+    highest = max(highest, appeals[rank])
   }
 
+  var total = 0
+  odds.starts[0] = 0
   for rank in 0..size {
-    odds.weights[rank] = weight_behind(highest - odds.weights[rank])
-    total += odds.weights[rank]
+    total += weight_behind(highest - appeals[rank])
+    odds.starts[rank + 1] = u32(total)
   }
 
   odds.size = size
-  odds.total = total
 }
 
-// Takes one step of gradient descent on the cost of the rank that was played.
+// Takes one step of gradient descent on the cost of the rank that was played. A rank's error is its
+// share of one bit, negated, and that rank's has a whole bit added.
 pub inline fn Model.learn(edit self, situation: Situation, odds: Odds, played: Int) {
   edit stage = @by_stage[stage_of(situation.turn)]
   edit player = @by_player[situation.player]
-  scale = scale_for(odds.total)
+  scale = scale_for(odds.total())
+  fall_scale = scale / personal_inertia + 1
+
+  // Every rank falls as if it hadn't been played, and then the one that was is put right.
+  var classes = situation.gaps.classes()
   for rank in 0..odds.size {
-    share = share_of(odds.weights[rank], scale)
-    error = (if rank == played { one_bit } else { 0 }) - share
-    gap = situation.gaps.class(rank)
-    stage.adjust(rank, gap, error / shared_inertia)
-    player.adjust(rank, gap, error / personal_inertia)
+    fall = Int(u64(odds.weight(rank)).mul_high(fall_scale))
+    gap = Int(classes & 15)
+    classes >>= 4
+    stage.lower(rank, gap, fall >> 1)
+    player.lower(rank, gap, fall)
   }
+
+  share = u64(odds.weight(played)).mul_high(scale)
+  fall = Int(share / personal_inertia)
+  rise = Int((one_bit - share) / personal_inertia)
+  gap = situation.gaps.class(played)
+  stage.lower(played, gap, -(fall >> 1) - (rise >> 1))
+  player.lower(played, gap, -fall - rise)
 }
 
-// The favourite has this weight, and no move has more.
-const top_weight = (2 * one_bit) << max_bits_behind
-
-// One division serves all of a position's moves. This is 2^76 / total, rounded up.
+// One division serves all of a position's moves. This is 2^76 / total, rounded up, so the high word
+// of its product with a weight is `weight * one_bit / total`. The rounding adds less than 2^-36 to
+// that, or to a 24th of it, and neither can be so little short of a whole number.
 inline fn scale_for(total: Int) -> u64 {
   require top_weight <= total <= max_moves * top_weight
 
   u64(one_bit).div_wide(0, u64(total)).0 + 1
 }
 
-// This is `weight * one_bit / total`. Rounding the scale adds less than 2^-37, and a fraction of
-// the total is at least 2^-31 short of the next whole number.
-inline fn share_of(weight: Int, scale: u64) -> Int { Int(u64(weight).mul_high(scale)) }
-
-inline fn Habits.adjust(edit self, rank: Int, gap_class: Int, change: Int) {
-  @by_rank[rank] += change
-  @by_gap[gap_class] += change
+inline fn Habits.lower(edit self, rank: Int, gap_class: Int, amount: Int) {
+  @by_rank[rank] -= amount
+  @by_gap[gap_class] -= amount
 }
 
 fn stage_of(turn: Size) -> Int { min(u64(turn / 2).bit_width(), stages - 1) }
 
 // Halves for each bit of appeal that a move lacks, with a straight line between the powers of two.
-fn weight_behind(lack: Size) -> Int {
-  claim result >= 1
+fn weight_behind(lack: Int) -> Int {
+  require lack >= 0
+  claim 1 <= result <= top_weight
 
   capped = min(lack, max_bits_behind * one_bit)
   ((2 * one_bit - capped % one_bit) << max_bits_behind) >> (capped / one_bit)

@@ -19,7 +19,7 @@ fn Model.odds(self, situation: Situation) -> Odds {
 
 fn Model.weights(self, situation: Situation) -> List<Int> {
   odds = @odds(situation)
-  copy odds.weights[..odds.size]
+  List.filled_by(odds.size, rank => odds.weight(rank))
 }
 
 fn Model.bits(self, situation: Situation, rank: Int) -> F64 {
@@ -75,15 +75,19 @@ test "a weight falls steadily as appeal is lost" {
   for lack in 0..16 * one_bit { expect weight_behind(lack + 1) <= weight_behind(lack) }
 }
 
+fn share_of(weight: Int, scale: u64) -> Int { Int(u64(weight).mul_high(scale)) }
+
 test "one division gives every share" (weight: u32, others: u32) {
   part = 1 + Int(weight) % top_weight
   total = top_weight + Int(others) % ((max_moves - 1) * top_weight + 1)
   expect share_of(part, scale_for(total)) == part * one_bit / total
+  expect share_of(part, scale_for(total) / 24 + 1) == part * one_bit / total / 24
 
   // Exact multiples, and the totals just above them, are where rounding would show.
   exact = top_weight + Int(others) % top_weight / one_bit * one_bit
   for divisor in [exact, exact + 1] {
-    expect share_of(exact / one_bit * 7, scale_for(divisor)) == exact * 7 / divisor
+    expect share_of(exact / one_bit * 72, scale_for(divisor)) == exact * 72 / divisor
+    expect share_of(exact / one_bit * 72, scale_for(divisor) / 24 + 1) == exact * 3 / divisor
   }
 }
 

@@ -12,7 +12,9 @@ pub data Gaps { bits: u64 }
 
 pub inline fn Gaps.size(self) -> Int { Int(@bits & 15) }
 
-pub inline fn Gaps.class(self, rank: Int) -> Int { Int((@bits & ~15) >> (4 * rank) & 15) }
+pub inline fn Gaps.classes(self) -> u64 { @bits & ~15 }
+
+pub inline fn Gaps.class(self, rank: Int) -> Int { Int(@classes() >> (4 * rank) & 15) }
 
 // `moves` has four bits for each rank, with its move's code.
 pub data Ranking { gaps: Gaps, moves: u64 }
@@ -97,10 +99,20 @@ pub simd fn rank_all(searches: [Search], edit rankings: [Ranking]) {
       entries[slot] = if legal & slot_bits[slot] != 0 { class | (slot_codes[slot] << 4) } else { 0 }
     }
 
-    var gaps = u64(legal.count_ones()), moves = u64(0)
-    for slot in 0..slots {
-      gaps |= u64(entries[slot] & 15) <<% Int(shifts[slot] & 63)
-      moves |= u64(entries[slot] >> 4) <<% Int(shifts[slot] & 63)
+    // Rows of 64 bytes, so that this has a version for AVX-512.
+    var classes = [u64(0); 8], codes = [u64(0); 8], gaps = u64(legal.count_ones()), moves = u64(0)
+    for half in 0..2 {
+      for k in 0..8 {
+        entry = u64(entries[8 * half + k])
+        shift = Int(shifts[8 * half + k] & 63)
+        classes[k] |= (entry & 15) <<% shift
+        codes[k] |= (entry >> 4) <<% shift
+      }
+    }
+
+    for k in 0..8 {
+      gaps |= classes[k]
+      moves |= codes[k]
     }
 
     rankings[i] = Ranking { gaps: Gaps { bits: gaps }, moves }

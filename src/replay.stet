@@ -125,7 +125,7 @@ fn Reader.decode_wave(edit self, rankings: [List<Ranking>], fixtures: [Fixture])
       if ranking.gaps.size() > 1 {
         situation = Situation { player: played.players[turn % 2], turn, gaps: ranking.gaps }
         @model.predict(situation, edit odds)
-        rank = @decoder.read_weighted(odds.weights[..odds.size])
+        rank = @decoder.read_ranged(odds.starts[..=odds.size])
         @model.learn(situation, odds, rank)
       }
 
