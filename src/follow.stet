@@ -8,6 +8,7 @@ import ./book { Book, Line }
 import ./coder
 import ./collection { Collection, Entry, batch_size }
 import ./game { Move }
+import ./lanes
 import ./model { Model, Odds, Situation }
 import ./ranker { Ranker }
 import ./ranking { Gaps }
@@ -68,7 +69,7 @@ fn rank_part(entries: [Entry], openings: Book) -> Part {
 
   var ranked = List<Ranked>()
   ranked.reserve(made.size)
-  ranker.finish(made.size, found => {
+  ranker.advance(lanes.all_rounds, found => {
     (offset, move) = made[ranked.size]
     ranked.push(Ranked {
       gaps: found.gaps.bits.le_bytes(),

@@ -135,32 +135,43 @@ pub fn Lanes.new(limits: Limits) -> Lanes {
 
 pub fn Lanes.add(edit self, search: Search) { @searches.push(search) }
 
-// Finishes the oldest `count` searches, and passes them to `receive` as they leave the queue. Lanes
-// that would be idle meanwhile make a start on later ones.
-pub fn Lanes.finish(edit self, count: Size, receive: fn([Search])) {
-  require count <= @searches.size
+// Works for about this many rounds, unless it runs out of searches first. A round takes about a
+// quarter of a microsecond. It then passes the oldest searches to `receive` as they leave the
+// queue, up to the first that's unfinished.
+pub fn Lanes.advance(edit self, rounds: Int, receive: fn([Search])) {
+  if @busy == 0 and @searches.size - @started < fewest_for_lanes {
+    @started = @searches.size
+  } else {
+    @run(rounds)
+  }
 
-  if @started > 0 or count >= fewest_for_lanes { @run(count) }
+  var count = @started
+  for k, index in @indexes {
+    count = if (@busy >> k) & 1 == 1 { min(count, index) } else { count }
+  }
+
   for edit search in @searches[..count] {
     if search.depth == 0 { search.run_alone(@limits) }
   }
 
   receive(@searches[..count])
   @searches.remove_range(0, count)
-  @started = max(@started - count, 0)
+  @started -= count
   for edit index in @indexes { index -= count }
 }
 
-simd fn Lanes.run(edit self, count: Size) {
+// Enough rounds to finish any queue.
+pub const all_rounds = Int.max_value()
+
+simd fn Lanes.run(edit self, rounds: Int) {
   depth = @limits.depth
-  var unfinished = max(count - @started, 0)
-    + masks.bitmask_x64(k => ((@busy >> k) & 1 == 1) & (@indexes[k] < count)).count_ones()
-  while unfinished > 0 {
+  for _ in 0..rounds.ceil_div(rounds_per_count) {
     while ~@busy != 0 and @started < @searches.size {
       @start(masks.first_set_bit(~@busy), @started)
       @started += 1
     }
 
+    if @busy == 0 { return }
     for _ in 0..rounds_per_count {
       @round +%= 1
       height = min(depth, @round.trailing_zeros() + if depth > 4 { 4 } else { 3 })
@@ -180,7 +191,7 @@ simd fn Lanes.run(edit self, count: Size) {
     while ended != 0 {
       k = masks.first_set_bit(ended)
       ended = masks.clear_first_set_bit(ended)
-      if @release(k) and @indexes[k] < count { unfinished -= 1 }
+      @release(k)
     }
   }
 }
@@ -222,8 +233,8 @@ inline fn Lanes.start(edit self, k: Lane, index: Int) {
   @busy |= u64(1) << k
 }
 
-// Frees a lane whose search has ended, and returns true, unless that has to start again.
-inline fn Lanes.release(edit self, k: Lane) -> Bool {
+// Frees a lane whose search has ended, unless that has to start again.
+inline fn Lanes.release(edit self, k: Lane) {
   lane = u64(1) << k
   edit search = @searches[@indexes[k]]
   if @control.extreme[k] <= -infinity {
@@ -236,13 +247,12 @@ inline fn Lanes.release(edit self, k: Lane) -> Bool {
       frame.upwind[k] = 0
     }
 
-    return false
+    return
   }
 
   @control.level[k] = idle
   @busy &= ~lane
   @shallow &= ~lane
-  true
 }
 
 // Returns the lanes whose searches have finished, or run out of nodes.

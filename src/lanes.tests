@@ -6,7 +6,7 @@ type TestDepth = Int where 4 <= it <= 7
 fn run_all(searches: [Search], limits: Limits) -> List<Search> {
   var lanes = Lanes.new(limits), finished = List<Search>()
   for search in searches { lanes.add(search) }
-  lanes.finish(searches.size, done => finished.extend(done))
+  lanes.advance(all_rounds, done => finished.extend(done))
   finished
 }
 
@@ -65,7 +65,7 @@ test "they count every node as it does" (seed: u32, depth: TestDepth) {
   }
 }
 
-test "a queue can be finished a few searches at a time, and added to between" (seed: u32) {
+test "a queue can be worked on for a few rounds at a time, and added to between" (seed: u32) {
   limits = Limits { depth: 4, node_budget: 600 }
   searches = mixed_searches(seed, 120)
   var rng = random.new(seed), lanes = Lanes.new(limits), finished = List<Search>(), added = 0
@@ -73,7 +73,7 @@ test "a queue can be finished a few searches at a time, and added to between" (s
     more = min(rng.below(80), searches.size - added)
     for search in searches[added..added + more] { lanes.add(search) }
     added += more
-    lanes.finish(rng.between(0, added - finished.size), done => finished.extend(done))
+    lanes.advance(rng.below(100), done => finished.extend(done))
   }
 
   expect finished.map(search => search.position) == searches.map(search => search.position)
@@ -85,6 +85,6 @@ test "lanes do the work themselves, unless a score is out of their range" {
   rout = Position { mover: 0x0002_0000_0000_0027, opponent: 0x0000_0000_0000_0001 }
   var lanes = Lanes.new(Limits { depth: 4, node_budget: 2000 })
   for position in [game.start, some_position(1, 30), rout] { lanes.add(Search.of_all(position)) }
-  lanes.run(3)
+  lanes.run(all_rounds)
   expect lanes.searches.map(search => search.depth) == [3, 4, 0]
 }

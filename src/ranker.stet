@@ -27,22 +27,27 @@ pub inline fn Ranker.add(edit self, position: Position, turn: Size, openings: Bo
   if known is none { @lanes.add(Search.of_all(position)) }
 }
 
-// Passes on the rankings of the oldest `count` positions, in order, as they leave the queue.
-pub inline fn Ranker.finish(edit self, count: Size, receive: fn(Ranking)) {
-  search_count = @queue[..count].count(line => line.ranking.gaps == blank.gaps)
+// Searches for about this many rounds. It then passes on the rankings of the oldest positions as
+// they leave the queue, up to the first that isn't known yet.
+pub inline fn Ranker.advance(edit self, rounds: Int, receive: fn(Ranking)) {
   edit searched = @searched
-  searched.grow_to(search_count, blank)
-  @lanes.finish(search_count, searches => ranking.rank_all(searches, edit searched[..search_count]))
+  @lanes.advance(rounds, searches => {
+    searched.truncate(searches.size)
+    searched.grow_to(searches.size, blank)
+    ranking.rank_all(searches, edit searched)
+  })
 
-  var next = 0
-  for edit line in @queue[..count] {
+  var next = 0, count = 0
+  for edit line in @queue {
     if line.ranking.gaps == blank.gaps {
+      if next == searched.size { break }
       line.ranking = searched[next]
       next += 1
       if line.key != 0 { @new_lines.push(line) }
     }
 
     receive(line.ranking)
+    count += 1
   }
 
   @queue.remove_range(0, count)

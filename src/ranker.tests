@@ -18,8 +18,8 @@ test "rankings are the plain engine's, in order, with or without the book" (seed
     for i, position in asked { ranker.add(position, i / 3, openings) }
 
     var rankings = List<Ranking>()
-    for count in [Int(first) % 60, 60 - Int(first) % 60] {
-      ranker.finish(count, found => rankings.push(found))
+    for rounds in [Int(first), lanes.all_rounds] {
+      ranker.advance(rounds, found => rankings.push(found))
     }
 
     expect rankings == asked.map(plain_ranking)
@@ -31,7 +31,7 @@ test "an opening that's in the book isn't searched again" {
   var ranker = Ranker.new(), openings = Book.new()
   for _ in 0..2 {
     ranker.add(game.start, 0, openings)
-    ranker.finish(1, found => { expect found == plain_ranking(game.start) })
+    ranker.advance(lanes.all_rounds, found => { expect found == plain_ranking(game.start) })
     openings.add_all(ranker.new_lines)
   }
 

@@ -1,9 +1,9 @@
 // Plays through a batch of matches, and decodes each move by what the engine and the model predict.
 //
 // The search is the slow part, and a position can't be searched until the move before it has been
-// decoded. So the batch advances together, one move at a time, in three waves of matches. While one
-// core decodes a wave, the others finish searching the next, and start on the third with any lanes
-// that are free. The model still sees each turn's moves in the order of their matches.
+// decoded. So the batch's matches take turns, in one long queue of positions. It's worked through
+// in short slices of time, in which one core decodes the moves whose rankings are ready, and the
+// others search on. The model sees the positions in the queue's order, whichever are ranked first.
 import ./book { Book }
 import ./coder { Decoder }
 import ./collection { Entry }
@@ -24,27 +24,30 @@ pub fn Fixture.of(entry: Entry) -> Fixture {
   }
 }
 
-const wave_count = 3
-
-// The matches of a wave that have more moves, by their indexes in the batch, and their positions.
-data Wave { turn: Size = 0, indexes: List<Size> = [], positions: List<Position> = [] }
+// Positions are numbered as they join the queue, and dealt to the searchers this many at a time.
+const hand_size = 16
 
 // More cores than this would each have too few positions to fill their lanes.
 const most_searchers = 6
 
-// One core's share of the searching. It has `started` positions of the wave that's next to finish.
-type Searcher { ranker: Ranker = Ranker.new(), started: Size = 0, rankings: List<Ranking> = [] }
+data Request { position: Position, turn: Size }
 
-fn Searcher.advance(edit self, positions: [Position], turn: Size, openings: Book) {
-  for position in positions { @ranker.add(position, turn, openings) }
-  edit rankings = @rankings
-  rankings.clear()
-  @ranker.finish(@started, found => rankings.push(found))
-  @started = positions.size
-}
+type Searcher { ranker: Ranker = Ranker.new(), rankings: List<Ranking> = [] }
 
 // The work that has to be done in order.
-type Reader { decoder: Decoder, model: Model, matches: List<Match> = [], wave: Wave = Wave {} }
+type Reader {
+  decoder: Decoder,
+  model: Model,
+  matches: List<Match> = [],
+
+  // The queue, as indexes into `matches`, and the number of its first position.
+  queue: Deque<Size> = Deque(),
+  decoded: Size = 0,
+
+  // The positions that have joined the queue in this slice, and what each searcher has ranked.
+  requests: List<Request> = [],
+  ready: List<Deque<Ranking>>,
+}
 
 // The parts are passes of one parallel loop, so that each stays on its own core.
 type Part = reader(Reader) | searcher(Searcher)
@@ -53,8 +56,10 @@ pub type Replay { parts: List<Part>, openings: Book = Book.new() }
 
 // The number of cores only affects the speed.
 pub fn Replay.new(decoder: Decoder, player_count: Size, core_count: Size) -> Replay {
-  var parts: List<Part> = [:reader(Reader { decoder, model: Model.new(player_count) })]
-  for _ in 0..(core_count - 1).clamp(1, most_searchers) { parts.push(:searcher(Searcher {})) }
+  searcher_count = (core_count - 1).clamp(1, most_searchers)
+  ready = List.filled(searcher_count, Deque<Ranking>())
+  var parts: List<Part> = [:reader(Reader { decoder, model: Model.new(player_count), ready })]
+  for _ in 0..searcher_count { parts.push(:searcher(Searcher {})) }
   Replay { parts }
 }
 
@@ -67,79 +72,92 @@ pub fn Replay.is_at_end(self) -> Bool { @reader().decoder.is_at_end() }
 // Decodes the next batch of matches.
 pub fn Replay.play(edit self, fixtures: [Fixture]) -> edit [Match] fails coder.Truncated
     uses nothing {
-  @reader().matches.grow_to(fixtures.size, Match.new([0, 0]))
-  for i, fixture in fixtures { @reader().matches[i].restart(fixture.players) }
-
-  shares = @parts.size - 1
-  var searching = Wave {}, waiting = Wave {}, rankings = List.filled(shares, List<Ranking>())
-  var phase = 0, left = 0
-  while phase < wave_count or left > 0 {
+  @reader().begin(fixtures)
+  searcher_count = @parts.size - 1
+  var requests = List<Request>(), rankings = List.filled(searcher_count, List<Ranking>())
+  while not @reader().queue.is_empty() {
+    swap(edit requests, edit @reader().requests)
+    first = @reader().decoded + @reader().queue.size - requests.size
+    rounds = slice_rounds(@reader().queue.size)
     openings = @openings
-    size = waiting.positions.size
     @parts.parallel_each((number, edit part) => match edit part {
-      :reader(reader) => reader.decode_wave(rankings, fixtures)
-      :searcher(searcher) => searcher.advance(
-        waiting.positions[(number - 1) * size / shares..number * size / shares],
-        waiting.turn,
-        openings,
-      )
+      :reader(reader) => reader.decode(rankings, fixtures, moves_per_round * rounds)
+      :searcher(searcher) => {
+        for hand in first / hand_size..(first + requests.size).ceil_div(hand_size) {
+          if hand % searcher_count != number - 1 { continue }
+          start = max(hand * hand_size - first, 0)
+          for request in requests[start..min((hand + 1) * hand_size - first, requests.size)] {
+            searcher.ranker.add(request.position, request.turn, openings)
+          }
+        }
+
+        edit found = searcher.rankings
+        found.clear()
+        searcher.ranker.advance(rounds, ranking => found.push(ranking))
+      }
     })
 
-    for share, edit part in @parts[1..] {
+    for number, edit part in @parts[1..] {
       if edit part is :searcher(searcher) {
-        swap(edit rankings[share], edit searcher.rankings)
+        swap(edit rankings[number], edit searcher.rankings)
         @openings.add_all(searcher.ranker.new_lines)
         searcher.ranker.new_lines.clear()
       }
     }
-
-    edit wave = @reader().wave
-    if phase < wave_count { wave.begin(fixtures, phase) }
-    left = wave.indexes.size + searching.indexes.size + waiting.indexes.size
-    swap(edit wave, edit searching)
-    swap(edit searching, edit waiting)
-    phase += 1
   }
 
   @reader().matches[..fixtures.size]
 }
 
-fn Wave.begin(edit self, fixtures: [Fixture], number: Int) {
-  @turn = 0
-  for index in number * fixtures.size / wave_count..(number + 1) * fixtures.size / wave_count {
-    if fixtures[index].stops_after == 0 { continue }
-    @indexes.push(index)
-    @positions.push(game.start)
+// Decoding this many moves takes about as long as a searcher's round.
+const moves_per_round = 4
+
+// Longer slices cost less to hand out, but leave the cores waiting longer for each other's results.
+fn slice_rounds(queue_size: Size) -> Int { 24 + queue_size / 24 }
+
+fn Reader.begin(edit self, fixtures: [Fixture]) {
+  @matches.grow_to(fixtures.size, Match.new([0, 0]))
+  @requests.clear()
+  for index, fixture in fixtures {
+    @matches[index].restart(fixture.players)
+    @enqueue(index, fixture)
   }
 }
 
-// Makes a move in each match, and keeps those that have more.
-fn Reader.decode_wave(edit self, rankings: [List<Ranking>], fixtures: [Fixture]) {
-  turn = @wave.turn
-  var odds = Odds {}, next = 0, kept = 0
-  for part in rankings {
-    for ranking in part {
-      index = @wave.indexes[next]
-      edit played = @matches[index]
-      var rank = 0
-      if ranking.gaps.size() > 1 {
-        situation = Situation { player: played.players[turn % 2], turn, gaps: ranking.gaps }
-        @model.predict(situation, edit odds)
-        rank = @decoder.read_ranged(odds.starts[..=odds.size])
-        @model.learn(situation, odds, rank)
-      }
+inline fn Reader.enqueue(edit self, index: Size, fixture: Fixture) {
+  played = @matches[index]
+  if not has_more_moves(played, fixture) { return }
+  @queue.push_back(index)
+  @requests.push(Request { position: played.position, turn: played.moves.size })
+}
 
-      played.play(ranking.move(rank)) catch _ { panic("the engine only ranks legal moves") }
-      @wave.indexes[kept] = index
-      @wave.positions[kept] = played.position
-      kept += Int(has_more_moves(played, fixtures[index]))
-      next += 1
-    }
+// Makes up to `most` moves, and stops early at a position that hasn't been ranked yet.
+fn Reader.decode(edit self, rankings: [List<Ranking>], fixtures: [Fixture], most: Int) {
+  @requests.clear()
+  for searcher, found in rankings {
+    for ranking in found { @ready[searcher].push_back(ranking) }
   }
 
-  @wave.turn += 1
-  @wave.indexes.truncate(kept)
-  @wave.positions.truncate(kept)
+  var odds = Odds {}, searcher = @decoded / hand_size % @ready.size
+  for _ in 0..most {
+    ranking = @ready[searcher].pop_front() else return
+    index = @queue.pop_front() else panic("a ranking is for a position in the queue")
+    @decoded += 1
+    if @decoded % hand_size == 0 { searcher = (searcher + 1) % @ready.size }
+
+    edit played = @matches[index]
+    var rank = 0
+    if ranking.gaps.size() > 1 {
+      turn = played.moves.size
+      situation = Situation { player: played.players[turn % 2], turn, gaps: ranking.gaps }
+      @model.predict(situation, edit odds)
+      rank = @decoder.read_ranged(odds.starts[..=odds.size])
+      @model.learn(situation, odds, rank)
+    }
+
+    played.play(ranking.move(rank)) catch _ { panic("the engine only ranks legal moves") }
+    @enqueue(index, fixtures[index])
+  }
 }
 
 inline fn has_more_moves(played: Match, fixture: Fixture) -> Bool {

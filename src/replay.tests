@@ -31,6 +31,6 @@ test "the ranks alone bring back the matches, with the same odds" (plans: Plans,
   expect_replay(collect(plans), core_count % 9)
 }
 
-test "they do across waves and batches too" (seed: u32, core_count: u8) {
+test "they do across searchers and batches too" (seed: u32, core_count: u8) {
   expect_replay(scattered(seed), core_count % 9)
 }

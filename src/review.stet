@@ -65,7 +65,7 @@ fn judge_all(cases: [Case]) -> List<(Size, Highlight)> {
     queue.add(Search.of_two(case.position, case.surprise.played, case.surprise.favourite))
   }
 
-  queue.finish(cases.size, searches => {
+  queue.advance(lanes.all_rounds, searches => {
     for i, search in searches {
       if judge(search, cases[i].surprise) is some(highlight) {
         found.push((cases[i].match_index, highlight))
