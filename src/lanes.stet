@@ -58,10 +58,6 @@ pub type Search {
 // Downwind moves have slots 0 to 6 and upwind ones 8 to 14, in the engine's order.
 pub fn slot_of(move: Move) -> Int { 8 * Int(move.direction) + 6 - move.pit }
 
-pub fn move_in(slot: Int) -> Move {
-  Move { pit: u8(6 - slot % 8), direction: if slot < 8 { :downwind } else { :upwind } }
-}
-
 // The set of a side's pits that have at least this many seeds.
 inline fn pits_with(side: game.Side, fewest: u64) -> u8 {
   each_pit: u64 = 0x0001_0101_0101_0101

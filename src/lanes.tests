@@ -44,7 +44,7 @@ test "a search has the moves that it was given, in their order" (seed: u32, turn
   position = some_position(seed, turn)
   moves = position.legal_moves()
   expect Search.of_all(position).moves() == moves
-  expect moves.map(slot_of).is_sorted() and moves.all(move => move_in(slot_of(move)) == move)
+  expect moves.map(slot_of).is_sorted()
   if moves.size < 2 { return }
   last = moves[moves.size - 1]
   expect Search.of_two(position, last, moves[0]).moves() == [last, moves[0]]

@@ -56,65 +56,66 @@ pub inline fn Ranking.if_forced(position: Position) -> Ranking? {
   Ranking { gaps: Gaps { bits: 1 }, moves: move.code() }
 }
 
+// Searches are sorted this many at a time, with one in each lane.
+const sort_lanes = 32
+
+// A move's key is its score, and then its slot reversed, so that ties keep the engine's order. No
+// score is beyond 168, so a slot with no move comes after them all.
 const slots = 16
-const slot_codes = by_slot(slot => if slot % 8 == 7 { 0 } else { lanes.move_in(slot).code() })
-const slot_bits = by_slot(slot => 1 << slot)
+const no_move: i16 = -10_000
 
-fn by_slot(entry: fn(Int) -> Int) -> [u16; slots] {
-  var all = [u16(0); slots]
-  for slot in 0..slots { all[slot] = u16(entry(slot)) }
-  all
-}
-
-// Gives each finished search its ranking. It sorts by counting the moves that come before each one,
-// which takes no branches.
+// Gives each finished search its ranking.
 pub simd fn rank_all(searches: [Search], edit rankings: [Ranking]) {
   require rankings.size == searches.size
 
-  for i, search in searches {
-    legal = u16(search.downwind) | (u16(search.upwind) << 8)
-
-    // No score is beyond 168, and equal ones are ordered by their slots.
-    var keys = [i16(0); slots], best = i16.min_value()
-    for slot in 0..slots {
-      key = search.scores[slot] *% slots -% i16(slot)
-      keys[slot] = if legal & slot_bits[slot] != 0 { key } else { i16.min_value() }
+  var keys = [[i16(0); sort_lanes]; max_moves], legal = [u16(0); sort_lanes]
+  for first in 0..searches.size by sort_lanes {
+    some_searches = searches[first..].first_items(sort_lanes)
+    for k, search in some_searches {
+      for i in 0..max_moves { keys[i][k] = search.scores[i + i / 7] }
+      legal[k] = u16(search.downwind) | (u16(search.upwind) << 8)
     }
 
-    for slot in 0..slots { best = max(best, keys[slot]) }
-
-    var shifts = [u16(0); slots]
-    for other in 0..slots {
-      if other % 8 == 7 { continue }
-      key = keys[other]
-      for slot in 0..slots {
-        shifts[slot] +%= if key > keys[slot] { 4 } else { 0 }
+    // Lanes past the last search have keys from before, which may wrap. They aren't used.
+    for i in 0..max_moves {
+      slot = i + i / 7
+      for k in 0..sort_lanes {
+        key = keys[i][k] *% slots +% i16(slots - 1 - slot)
+        keys[i][k] = if legal[k] & (u16(1) << slot) != 0 { key } else { no_move }
       }
     }
 
-    var entries = [u16(0); slots]
-    for slot in 0..slots {
-      gap = u16.wrap(((best +% (slots - 1)) >> 4) -% search.scores[slot])
-      class = if gap < 8 { gap } else { min(8 +% (gap -% 8) / 3, gap_classes - 1) }
-      entries[slot] = if legal & slot_bits[slot] != 0 { class | (slot_codes[slot] << 4) } else { 0 }
-    }
-
-    // Rows of 64 bytes, so that this has a version for AVX-512.
-    var classes = [u64(0); 8], codes = [u64(0); 8], gaps = u64(legal.count_ones()), moves = u64(0)
-    for half in 0..2 {
-      for k in 0..8 {
-        entry = u64(entries[8 * half + k])
-        shift = Int(shifts[8 * half + k] & 63)
-        classes[k] |= (entry & 15) <<% shift
-        codes[k] |= (entry >> 4) <<% shift
+    for sorted in 1..max_moves {
+      for i in reverse 0..sorted {
+        for k in 0..sort_lanes {
+          higher = max(keys[i][k], keys[i + 1][k])
+          keys[i + 1][k] = min(keys[i][k], keys[i + 1][k])
+          keys[i][k] = higher
+        }
       }
     }
 
-    for k in 0..8 {
-      gaps |= classes[k]
-      moves |= codes[k]
+    // Four ranks go in each row.
+    var gaps = [[u16(0); sort_lanes]; 4], moves = [[u16(0); sort_lanes]; 4]
+    for rank in 0..max_moves {
+      for k in 0..sort_lanes {
+        key = keys[rank][k]
+        gap = u16.wrap((keys[0][k] >> 4) -% (key >> 4))
+        class = if gap < 8 { gap } else { min(8 +% (gap -% 8) / 3, gap_classes - 1) }
+        reversed = u16.wrap(key) & (slots - 1)
+        code = ((reversed -% 1) & 7) * 2 + (1 - reversed / 8)
+        gaps[rank / 4][k] |= if key == no_move { 0 } else { class << (4 * (rank % 4)) }
+        moves[rank / 4][k] |= if key == no_move { 0 } else { code << (4 * (rank % 4)) }
+      }
     }
 
-    rankings[i] = Ranking { gaps: Gaps { bits: gaps }, moves }
+    for k in 0..some_searches.size {
+      bits = joined(gaps, k) | u64(legal[k].count_ones())
+      rankings[first + k] = Ranking { gaps: Gaps { bits }, moves: joined(moves, k) }
+    }
   }
+}
+
+inline fn joined(rows: [[u16; sort_lanes]; 4], k: Int) -> u64 {
+  u64(rows[0][k]) | (u64(rows[1][k]) << 16) | (u64(rows[2][k]) << 32) | (u64(rows[3][k]) << 48)
 }
