@@ -62,13 +62,6 @@ fn Cost.uniform_bits(self) -> F64 {
 pub fn has_signature(file: [u8]) -> Bool { file.starts_with(signature) }
 
 pub fn pack(matches: Collection) -> Packed uses nothing {
-  var encoder = Encoder.new(), cost = Cost {}
-  matches.each((_, entry) => put_fixture(edit encoder, Fixture.of(entry), matches.player_count()))
-  follow(matches, choice => {
-    encoder.put(choice.span)
-    cost.add(choice.span, choice.choices)
-  })
-
   var bytes = concat([signature, [version]])
   leb128.put(edit bytes, u64(matches.player_count()))
   for player in 0..matches.player_count() {
@@ -77,8 +70,21 @@ pub fn pack(matches: Collection) -> Packed uses nothing {
 
   leb128.put(edit bytes, u64(matches.size))
   bytes.put_le32(checksum_of_matches(matches))
-  bytes.extend(encoder.finish())
-  Packed { bytes: sealed(bytes), move_bits: cost.bits(), uniform_bits: cost.uniform_bits() }
+
+  // Even careless play takes under four bits a move, so the archive seldom has to be moved.
+  bytes.reserve(matches.move_count / 2 + 2 * matches.size)
+  var encoder = Encoder.after(bytes), cost = Cost {}
+  matches.each((_, entry) => put_fixture(edit encoder, Fixture.of(entry), matches.player_count()))
+  follow(matches, choice => {
+    encoder.put(choice.span)
+    cost.add(choice.span, choice.choices)
+  })
+
+  Packed {
+    bytes: sealed(encoder.finish()),
+    move_bits: cost.bits(),
+    uniform_bits: cost.uniform_bits(),
+  }
 }
 
 pub fn unpack(archive: [u8], core_count: Size = 1) -> Collection fails Refusal uses nothing {

@@ -56,6 +56,9 @@ pub type Encoder { bytes: List<u8> = [], low: Size = 0, width: Width = full_widt
 
 pub fn Encoder.new() -> Encoder { Encoder {} }
 
+// Adds the message to these bytes. It's less than 1, so no carry can reach them.
+pub fn Encoder.after(take bytes: List<u8>) -> Encoder { Encoder { bytes } }
+
 pub fn Encoder.put(edit self, span: Span) {
   // A symbol that's certain costs nothing at all.
   claim if span.size == span.total { identical(self, old self) }

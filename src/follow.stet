@@ -8,7 +8,6 @@ import ./book { Book, Line }
 import ./coder
 import ./collection { Collection, Entry, batch_size }
 import ./game { Move }
-import ./lanes
 import ./model { Model, Odds, Situation }
 import ./ranker { Ranker }
 import ./ranking { Gaps }
@@ -28,59 +27,73 @@ pub data Choice {
 const part_size = 32
 
 // What's kept of a ranking until the model gets to it. `offset` is its match's place in the part.
-data Ranked { gaps: [u8; 8], offset: u8, code: u8, rank: u8, favourite_code: u8 }
+data Ranked { offset: u8, code: u8, rank: u8 = 0, favourite_code: u8 = 0, gaps: [u8; 8] = [0; 8] }
 
 // A part's choices, a turn at a time. Those of turn t are from `starts[t]` to `starts[t + 1]`.
-data Part { ranked: List<Ranked>, starts: List<Size>, new_lines: List<Line> }
+data Part { ranked: List<Ranked> = [], starts: List<Size> = [], new_lines: List<Line> = [] }
 
 // A forced move costs nothing and teaches nothing, so `visit` isn't told of it.
 pub fn follow(matches: Collection, visit: nonblocking fn(Choice)) uses nothing {
-  var model = Model.new(matches.player_count()), openings = Book.new(), parts = List<Part>()
+  var model = Model.new(matches.player_count()), openings = Book.new()
+
+  // The two sets of parts change places for each batch, so that their memory is used again.
+  var parts = List<Part>(), next_parts = List<Part>()
   for number in 0..=matches.batch_count() {
     earlier = if number > 0 { matches.batch(number - 1) } else { [] }
     entries = if number < matches.batch_count() { matches.batch(number) } else { [] }
-    (_, next_parts) = parallel.both_complete(
+    next_parts.grow_to(entries.size.ceil_div(part_size), Part {})
+    next_parts.truncate(entries.size.ceil_div(part_size))
+    _ = parallel.both_complete(
       () => predict(edit model, earlier, (number - 1) * batch_size, parts, visit),
-      () => parallel.map(entries.chunks(part_size).list(), part => rank_part(part, openings)),
+      () => next_parts.parallel_each(
+        (i, edit part) => part.rank(entries.chunk_up_to(i, part_size), openings)
+      ),
     )
 
-    parts = next_parts
+    swap(edit parts, edit next_parts)
     for part in parts { openings.add_all(part.new_lines) }
   }
 }
 
-fn rank_part(entries: [Entry], openings: Book) -> Part {
-  var ranker = Ranker.new(), starts: List<Size> = [0], made = List<(u8, Move)>()
+// Enough positions wait for a lane that none runs dry, and few enough to stay in the cache.
+const longest_queue = 400
+const rounds_per_step = 96
+
+fn Part.rank(edit self, entries: [Entry], openings: Book) {
+  edit ranked = @ranked
+  ranked.clear()
+  @starts.clear()
+  @starts.push(0)
+  var ranker = Ranker.new(), finished = 0
   var positions = List.filled(entries.size, game.start)
-  for turn in 0..(entries.map(entry => entry.move_count).max() else 0) {
+  ranked.reserve(entries.sum(entry => entry.move_count))
+  turns = entries.map(entry => entry.move_count).max() else 0
+  for turn in 0..turns {
     for offset, entry in entries {
       if turn >= entry.move_count { continue }
       move = entry.move(turn)
       if not positions[offset].is_forced() {
         ranker.add(positions[offset], turn, openings)
-        made.push((u8(offset), move))
+        ranked.push(Ranked { offset: u8(offset), code: move.code() })
       }
 
       positions[offset] = positions[offset].after(move)
     }
 
-    starts.push(made.size)
+    @starts.push(ranked.size)
+    while ranked.size - finished > if turn + 1 < turns { longest_queue } else { 0 } {
+      ranker.advance(rounds_per_step, found => {
+        edit each = ranked[finished]
+        each.gaps = found.gaps.bits.le_bytes()
+        each.rank = u8(found.rank_of(Move.of_code(each.code)))
+        each.favourite_code = found.move(0).code()
+        finished += 1
+      })
+    }
   }
 
-  var ranked = List<Ranked>()
-  ranked.reserve(made.size)
-  ranker.advance(lanes.all_rounds, found => {
-    (offset, move) = made[ranked.size]
-    ranked.push(Ranked {
-      gaps: found.gaps.bits.le_bytes(),
-      offset,
-      code: move.code(),
-      rank: u8(found.rank_of(move)),
-      favourite_code: found.move(0).code(),
-    })
-  })
-
-  Part { ranked, starts, new_lines: take ranker.new_lines }
+  @new_lines.clear()
+  @new_lines.extend(ranker.new_lines)
 }
 
 inline fn predict(
