@@ -38,15 +38,15 @@ pub fn highlights(matches: Collection, per_match: Size, core_count: Size) -> Lis
 
   // Lanes run dry at the end of a queue, so each core gets one long one, of every nth match.
   shares = parallel.filled_by(core_count, core => {
-    var cases = List<Case>()
+    var bench = Bench {}
     matches.each((match_index, entry) => {
       if match_index % core_count != core { return }
       for surprise in surprises[match_index] {
-        cases.push(Case { match_index, position: entry.position_before(surprise.turn), surprise })
+        bench.add(match_index, entry.position_before(surprise.turn), surprise)
       }
     })
 
-    judge_all(cases)
+    bench.finish()
   })
 
   var found = List.filled(matches.size, List<Highlight>())
@@ -57,23 +57,37 @@ pub fn highlights(matches: Collection, per_match: Size, core_count: Size) -> Lis
   found
 }
 
-data Case { match_index: Size, position: Position, surprise: Surprise }
+// Enough surprises wait for a lane that none runs dry, and no more are held.
+const longest_queue = 400
+const rounds_per_step = 4096
 
-fn judge_all(cases: [Case]) -> List<(Size, Highlight)> {
-  var queue = Lanes.new(deep_limits), found = List<(Size, Highlight)>()
-  for case in cases {
-    queue.add(Search.of_two(case.position, case.surprise.played, case.surprise.favourite))
-  }
+// Judges a stream of surprises, each of which comes with the index of its match.
+type Bench {
+  lanes: Lanes = Lanes.new(deep_limits),
+  waiting: Deque<(Size, Surprise)> = Deque(),
+  found: List<(Size, Highlight)> = [],
+}
 
-  queue.advance(lanes.all_rounds, searches => {
-    for i, search in searches {
-      if judge(search, cases[i].surprise) is some(highlight) {
-        found.push((cases[i].match_index, highlight))
-      }
+fn Bench.add(edit self, match_index: Size, position: Position, surprise: Surprise) {
+  @lanes.add(Search.of_two(position, surprise.played, surprise.favourite))
+  @waiting.push_back((match_index, surprise))
+  while @waiting.size > longest_queue { @advance(rounds_per_step) }
+}
+
+fn Bench.finish(edit self) -> List<(Size, Highlight)> {
+  @advance(lanes.all_rounds)
+  replace(edit @found, [])
+}
+
+fn Bench.advance(edit self, rounds: Int) {
+  edit waiting = @waiting
+  edit found = @found
+  @lanes.advance(rounds, searches => {
+    for search in searches {
+      (match_index, surprise) = waiting.pop_front() else panic("each search is of a surprise")
+      if judge(search, surprise) is some(highlight) { found.push((match_index, highlight)) }
     }
   })
-
-  found
 }
 
 // Of equally costly moves, the earlier ones are chosen.

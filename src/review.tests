@@ -55,7 +55,7 @@ fn solve(position: Position, moves_left: Int) -> Int? {
 }
 
 test "where the ending can be solved, a label says what really wins or loses seeds" {
-  var cases = List<Case>(), gains = List<Int>()
+  var bench = Bench {}, gains = List<Int>()
   for seed in 0..150 {
     played = random_match(u32(seed))
     for turn in played.moves.size - 6..played.moves.size {
@@ -66,13 +66,14 @@ test "where the ending can be solved, a label says what really wins or loses see
         if favourite == move { continue }
         gains.push((solve(position.after(favourite), 9) else continue) - after_played)
         surprise = Surprise { turn, played: move, favourite, rank: 1, choices: 2, bits: 1.0 }
-        cases.push(Case { match_index: cases.size, position, surprise })
+        bench.add(gains.size - 1, position, surprise)
       }
     }
   }
 
+  expect gains.size > longest_queue
   var labels = Set<Label?>()
-  found = Map.of_pairs(judge_all(cases))
+  found = Map.of_pairs(bench.finish())
   for index, gain in gains {
     label = found.get(index)?.label
     expect (label == :brilliancy) == (gain >= 2) and (label == :blunder) == (gain <= -2)
