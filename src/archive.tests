@@ -94,6 +94,16 @@ test "a forged archive is refused for what's wrong with it" {
   expect unpack(forged(archive, (edit bytes) => bytes.push(0))) fails :malformed
 }
 
+test "an archive that lists a name twice has one player of that name" {
+  twice = notation.parse("A | A | 5> 3<")
+  archive = forged(pack(notation.parse("A | B | 5> 3<")).bytes, (edit bytes) => {
+    bytes[9] = 'A'
+    bytes.store_le32(11, checksum_of_matches(twice))
+  })
+
+  expect unpack(archive) == twice
+}
+
 test "a huge count with nothing behind it is refused at once" {
   huge: List<u8> = [0xff, 0xff, 0xff, 0xff, 0xff, 0xff, 0x7f]
   roster = each(copy huge, [0], [1, 1, 'A'])

@@ -1,0 +1,19 @@
+#!/bin/sh
+# Runs the built program, $PROGRAM, on a club's whole archive. Only a real build has the vector
+# instructions and the threads, so this checks that they give the first release's output exactly.
+set -eu
+
+expect_checksum() {
+  [ "$(cksum < "$1")" = "$2" ] || { echo "$1 isn't what the first release wrote"; exit 1; }
+}
+
+"$PROGRAM" generate -n 5000 -o season.txt
+expect_checksum season.txt "2963558609 1034263"
+
+for _ in 1 2 3 4 5 6 7 8 9 10; do cat season.txt; done > club.txt
+"$PROGRAM" pack club.txt -o club.hwa 2> /dev/null
+expect_checksum club.hwa "2700238835 609853"
+"$PROGRAM" unpack club.hwa | cmp - club.txt
+
+"$PROGRAM" annotate season.txt -o notes.txt
+expect_checksum notes.txt "1333954286 1639715"
