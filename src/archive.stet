@@ -141,7 +141,7 @@ fn read_contents(contents: [u8], core_count: Size) -> Collection {
   var decoder = Decoder.new(input.rest), fixture_decoder = Decoder.new(input.rest)
   for _ in 0..match_count { _ = read_fixture(edit decoder, roster.size) }
 
-  var replayer = Replay.new(decoder, roster.size, core_count)
+  var replayer = Replay.new(decoder, roster.size, match_count, core_count)
   for first in 0..match_count by batch_size {
     fixtures = List.filled_by(min(batch_size, match_count - first), _ => {
       read_fixture(edit fixture_decoder, roster.size)

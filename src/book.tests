@@ -25,8 +25,8 @@ test "two positions have one key just if they have the same pits" (
 }
 
 test "a line that loses its place is forgotten, and not mixed up with the new one" {
-  var book = Book.new(), rival = u64(2)
-  while index_of(rival) != index_of(1) { rival += 1 }
+  var book = Book.new(100), rival = u64(2)
+  while book.index_of(rival) != book.index_of(1) { rival += 1 }
   first = Ranking { gaps: Gaps { bits: 1 }, moves: 3 }
   second = Ranking { ..first, moves: 4 }
   book.add_all([Line { key: 1, ranking: first }])

@@ -3,6 +3,8 @@
 //
 // Archives depend on every detail here, even the order in which moves are tried, since that decides
 // where the budget runs out. A change to any ranking needs a new archive version.
+//
+// src/lanes.stet does most of the searching, and is tested to give just the answers of this one.
 import ./game { Direction, Move, Position }
 
 // A score is the mover's lead, in quarters of a seed.

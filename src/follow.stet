@@ -34,7 +34,7 @@ data Part { ranked: List<Ranked> = [], starts: List<Size> = [], new_lines: List<
 
 // A forced move costs nothing and teaches nothing, so `visit` isn't told of it.
 pub fn follow(matches: Collection, visit: nonblocking fn(Choice)) uses nothing {
-  var model = Model.new(matches.player_count()), openings = Book.new()
+  var model = Model.new(matches.player_count()), openings = Book.new(matches.size)
 
   // The two sets of parts change places for each batch, so that their memory is used again.
   var parts = List<Part>(), next_parts = List<Part>()

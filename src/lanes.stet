@@ -37,7 +37,8 @@ const first_kept_depth = 4
 // A lane's count of nodes has to be collected before it can pass a byte. A round adds at most 55.
 const rounds_per_count = 2
 
-const fewest_for_lanes = 4
+// A vector of fewer searches than this is no faster than running them one by one.
+const fewest_for_lanes = 6
 
 pub data Limits { depth: Int where first_kept_depth <= it <= 14, node_budget: i32 where it >= 14 }
 

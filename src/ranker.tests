@@ -7,7 +7,7 @@ fn plain_ranking(position: Position) -> Ranking {
 }
 
 test "rankings are the plain engine's, in order, with or without the book" (seed: u32, first: u8) {
-  var rng = random.new(seed), ranker = Ranker.new(), openings = Book.new()
+  var rng = random.new(seed), ranker = Ranker.new(), openings = Book.new(100)
   positions = List.filled_by(60, i => {
     if i % 3 == 0 { lopsided_position(edit rng) } else { some_position(seed, u8(i)) }
   })
@@ -28,7 +28,7 @@ test "rankings are the plain engine's, in order, with or without the book" (seed
 }
 
 test "an opening that's in the book isn't searched again" {
-  var ranker = Ranker.new(), openings = Book.new()
+  var ranker = Ranker.new(), openings = Book.new(100)
   for _ in 0..2 {
     ranker.add(game.start, 0, openings)
     ranker.advance(lanes.all_rounds, found => { expect found == plain_ranking(game.start) })

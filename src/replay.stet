@@ -34,6 +34,30 @@ data Request { position: Position, turn: Size }
 
 type Searcher { ranker: Ranker = Ranker.new(), rankings: List<Ranking> = [] }
 
+// Takes the hands that are dealt to this seat, from requests whose numbers begin at `first`.
+fn Searcher.take_hands(
+  edit self,
+  requests: [Request],
+  first: Size,
+  seat: Size,
+  seats: Size,
+  openings: Book,
+) {
+  for hand in first / hand_size..(first + requests.size).ceil_div(hand_size) {
+    if hand % seats != seat { continue }
+    start = max(hand * hand_size - first, 0)
+    for request in requests[start..min((hand + 1) * hand_size - first, requests.size)] {
+      @ranker.add(request.position, request.turn, openings)
+    }
+  }
+}
+
+fn Searcher.work(edit self, rounds: Int) {
+  edit rankings = @rankings
+  rankings.clear()
+  @ranker.advance(rounds, ranking => rankings.push(ranking))
+}
+
 // The work that has to be done in order.
 type Reader {
   decoder: Decoder,
@@ -52,15 +76,20 @@ type Reader {
 // The parts are passes of one parallel loop, so that each stays on its own core.
 type Part = reader(Reader) | searcher(Searcher)
 
-pub type Replay { parts: List<Part>, openings: Book = Book.new() }
+pub type Replay { parts: List<Part>, openings: Book }
 
 // The number of cores only affects the speed.
-pub fn Replay.new(decoder: Decoder, player_count: Size, core_count: Size) -> Replay {
+pub fn Replay.new(
+  decoder: Decoder,
+  player_count: Size,
+  match_count: Size,
+  core_count: Size,
+) -> Replay {
   searcher_count = (core_count - 1).clamp(1, most_searchers)
   ready = List.filled(searcher_count, Deque<Ranking>())
   var parts: List<Part> = [:reader(Reader { decoder, model: Model.new(player_count), ready })]
   for _ in 0..searcher_count { parts.push(:searcher(Searcher {})) }
-  Replay { parts }
+  Replay { parts, openings: Book.new(match_count) }
 }
 
 fn Replay.reader(self) -> edit Reader {
@@ -83,17 +112,8 @@ pub fn Replay.play(edit self, fixtures: [Fixture]) -> edit [Match] fails coder.T
     @parts.parallel_each((number, edit part) => match edit part {
       :reader(reader) => reader.decode(rankings, fixtures, moves_per_round * rounds)
       :searcher(searcher) => {
-        for hand in first / hand_size..(first + requests.size).ceil_div(hand_size) {
-          if hand % searcher_count != number - 1 { continue }
-          start = max(hand * hand_size - first, 0)
-          for request in requests[start..min((hand + 1) * hand_size - first, requests.size)] {
-            searcher.ranker.add(request.position, request.turn, openings)
-          }
-        }
-
-        edit found = searcher.rankings
-        found.clear()
-        searcher.ranker.advance(rounds, ranking => found.push(ranking))
+        searcher.take_hands(requests, first, number - 1, searcher_count, openings)
+        searcher.work(rounds)
       }
     })
 

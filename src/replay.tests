@@ -15,7 +15,7 @@ fn expect_replay(matches: Collection, core_count: Size) {
   for each in plain.observations(matches) { encoder.put(coder.weighted(each.weights, each.rank)) }
   bytes = encoder.finish()
 
-  var replayer = Replay.new(Decoder.new(bytes), matches.player_count(), core_count)
+  var replayer = Replay.new(Decoder.new(bytes), matches.player_count(), matches.size, core_count)
   for number in 0..matches.batch_count() {
     entries = matches.batch(number)
     replayed = replayer.play(entries.map(Fixture.of))

@@ -105,7 +105,7 @@ test "highlights are the plain engine's, however they're shared among cores" {
   games = [random_match(1), random_match(2)]
   var matches = alone(games[0])
   matches.add(games[1])
-  surprises = costliest_surprises(matches, 2)
+  surprises = costliest_surprises(matches, 3)
   expected = List.filled_by(matches.size, index => {
     surprises[index].filter_map(surprise => {
       plain_judge(position_before(games[index], surprise.turn), surprise)
@@ -113,5 +113,5 @@ test "highlights are the plain engine's, however they're shared among cores" {
   })
 
   expect expected.all(found => not found.is_empty())
-  expect highlights(matches, 2, each(1, 3)) == expected
+  expect highlights(matches, 3, each(1, 3)) == expected
 }
