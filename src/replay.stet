@@ -85,7 +85,8 @@ pub fn Replay.new(
   match_count: Size,
   core_count: Size,
 ) -> Replay {
-  searcher_count = (core_count - 1).clamp(1, most_searchers)
+  // Of two cores, the reader's has time to search as well.
+  searcher_count = if core_count == 2 { 2 } else { (core_count - 1).clamp(1, most_searchers) }
   ready = List.filled(searcher_count, Deque<Ranking>())
   var parts: List<Part> = [:reader(Reader { decoder, model: Model.new(player_count), ready })]
   for _ in 0..searcher_count { parts.push(:searcher(Searcher {})) }
