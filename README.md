@@ -8,7 +8,9 @@ Packs matches of Headwind, an invented seed-sowing game, and marks their brillia
     ./headwind unpack club.hwa | cmp - club.txt
     ./headwind annotate club.hwa -o notes.txt    # takes a match file too
 
-Those 64,000 moves pack into 12 KB, at 1.42 bits a move, against 2.35 if all legal moves were equally likely. On four cores, packing or unpacking them takes about 0.15 s, and annotating 2 s.
+Those 64,000 moves pack into 12 KB, at 1.42 bits a move, against 2.35 if all legal moves were equally likely.
+
+On four cores with AVX-512, a club's 50,000 matches (3.2 million moves) pack in about 0.35 s and unpack in 0.6 s, and 5,000 are annotated in 0.5 s. Each takes under 10 MB. With only AVX2 they take four to six times as long, and give the same output.
 
 An input named `-` is standard input. The exit code is 1 for an illegal move, a bad line or a damaged archive, and 2 for a wrong command line or a file that can't be read or written.
 
@@ -36,17 +38,18 @@ A match file has a line for each match. Each player numbers their own pits from 
                   >
 
 ## What's proved
-- A match that's been read or unpacked holds only legal moves, and a legal move is always accepted into one. Sowing and capturing, which lead from one position to the next, are only tested, against a plain version of the rules.
-- A ranking has every legal move and no other, best score first. That the scores are right is only tested, against plain minimax, as is the counting of nodes.
+- A match that's being read or unpacked takes only legal moves, and a legal move is always accepted into one. Sowing and capturing, which lead from one position to the next, are only tested, against a plain version of the rules. So is storing the finished match in half a byte a move.
+- The plain engine's ranking has every legal move and no other, best score first. That its scores are right is only tested, against plain minimax, as is the counting of nodes. `generate` uses that engine. The other commands use a vector version, which is only tested to give the same answers.
 - An archive is only unpacked if its bytes pass their checksum, and `unpack` writes nothing until the whole archive has been decoded.
-- The model gives every ranked move some probability, and a symbol that's certain, as a forced move is, leaves the coder unchanged. For one symbol, the encoder and the decoder divide the interval in the same way.
-- A costly move is only called a brilliancy or a blunder if the deeper search scores it at least two seeds above or below the favourite. Choosing those moves and wording the commentary are only tested.
+- The model gives every ranked move some probability, and a symbol that's certain leaves the coder unchanged. For one symbol, the encoder and the plain decoder divide the interval in the same way. That a forced move costs nothing is only tested, as is the quicker way in which moves are decoded.
+- A costly move is only called a brilliancy or a blunder if the deeper search's scores put it at least two seeds above or below the favourite. Those scores, choosing the moves and wording the commentary are only tested.
 
 The compiler also checks that ranking, packing and unpacking read no clock, file or random source.
 
 ## What's only tested or checked
+- The vector search is compared with the plain engine on played and lopsided positions, down to the node at which a budget runs out. The rankings, the book of openings, the model and the order of play are compared with plain versions too, and so is the short cut that reads a match file.
 - The whole round trip is tested on generated matches, and on an archive saved from the first release. Each unpack also checks the matches against a checksum of the originals, so an engine that ranked differently would be caught.
-- The built program is tested to give the same archive and the same matches on 1, 2, 3 and 8 threads, while the runs compete for the machine.
+- The built program is tested to write the first release's archive for 50,000 matches, and its commentary for 5,000. It's also tested to give the same archive and the same matches on 1, 2, 3 and 8 threads, while the runs compete for the machine.
 - Tests also cover the size of archives, damaged and forged ones, and a kill, a power cut or a failing disk during a write.
 
-src/archive.stet describes the archive format, and src/replay.stet how unpacking uses all cores.
+src/archive.stet describes the archive format, and src/lanes.stet the vector search. src/follow.stet and src/replay.stet say how packing and unpacking use all cores.
