@@ -21,6 +21,7 @@ pub type Match {
 }
   claim is_legal_play(@moves)
   claim @position == position_after(@moves)
+  claim @position.seed_total() == 42
 
 pub type IllegalMove = match_is_over | empty_pit | lone_seed_upwind
 
