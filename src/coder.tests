@@ -7,6 +7,8 @@ data Choice { weights: Weights, pick: u8 }
 fn Choice.plain_weights(self) -> List<Int> { @weights.map(weight => Int(weight)) }
 fn Choice.symbol(self) -> Int { Int(@pick) % @weights.size }
 
+fn Decoder.state(self) -> (Int, Int, Int) { (@next, @point, @width) }
+
 fn encode(spans: [Span]) -> List<u8> {
   var encoder = Encoder.new()
   for span in spans { encoder.put(span) }
@@ -36,7 +38,7 @@ test "a symbol reads the same by its range as by its weight" (
     weights = choice.weights.map(weight => 1 + weight % (1 << 27))
     starts = List.filled_by(weights.size + 1, i => u32(weights[..i].sum()))
     expect by_range.read_ranged(starts) == by_weight.read_weighted(weights)
-    expect by_range == by_weight
+    expect by_range.state() == by_weight.state()
   }
 }
 

@@ -63,6 +63,7 @@ pub inline fn Model.predict(self, situation: Situation, edit odds: Odds) {
   // However strange a legal move is, it can be coded.
   claim odds.size == situation.gaps.size()
   claim every rank in 0..odds.size { odds.weight(rank) >= 1 }
+  claim coder.are_starts(odds.starts[..=odds.size])
 
   stage = @by_stage[stage_of(situation.turn)]
   player = @by_player[situation.player]
@@ -79,6 +80,11 @@ pub inline fn Model.predict(self, situation: Situation, edit odds: Odds) {
   var total = 0
   odds.starts[0] = 0
   for rank in 0..size {
+    invariant odds.starts[0] == 0 and odds.starts[rank] == total
+    invariant every j in 0..=rank {
+      every i in 0..j { odds.starts[i] < odds.starts[j] }
+    }
+
     total += weight_behind(highest - appeals[rank])
     odds.starts[rank + 1] = u32(total)
   }
