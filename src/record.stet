@@ -63,18 +63,37 @@ pub inline fn Match.play(edit self, move: Move) fails IllegalMove {
   @moves.push(move)
 }
 
-spec fn is_legal(position: Position, move: Move) -> Bool {
+pub spec fn is_legal(position: Position, move: Move) -> Bool {
   seeds = game.seeds_in_pit(position.mover, move.pit)
   seeds >= 2 or (seeds == 1 and move.direction is :downwind)
 }
 
-spec fn is_legal_play(moves: [Move]) -> Bool {
+pub spec fn is_legal_play(moves: [Move]) -> Bool {
   last = moves.last() else return true
   earlier = moves[..moves.size - 1]
   is_legal_play(earlier) and is_legal(position_after(earlier), last)
 }
 
-spec fn position_after(moves: [Move]) -> Position {
+pub spec fn position_after(moves: [Move]) -> Position {
   last = moves.last() else return game.start
   position_after(moves[..moves.size - 1]).after(last)
+}
+
+// Each move of a legal match is legal where it's made, on a board that has all the seeds.
+pub proof fn every_turn_is_legal(moves: [Move], turn: Int) {
+  require is_legal_play(moves), 0 <= turn <= moves.size
+  decreases moves.size
+
+  spec position = position_after(moves[..turn])
+  claim is_legal_play(moves[..turn]) and position.seed_total() == 42
+  claim if turn < moves.size {
+    position.allows(moves[turn]) and position_after(moves[..=turn]) == position.after(moves[turn])
+  }
+
+  if moves.size > 0 {
+    earlier = moves[..moves.size - 1]
+    every_turn_is_legal(earlier, min(turn, earlier.size))
+    prove if turn < moves.size { earlier[..turn] == moves[..turn] }
+    prove if turn < earlier.size { earlier[..=turn] == moves[..=turn] }
+  }
 }

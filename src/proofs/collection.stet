@@ -1,0 +1,34 @@
+// Why a batch gives back the matches that were put in it.
+part of collection
+
+proof fn half_has_code(moves: [Move], turn: Int) {
+  require 0 <= turn < moves.size
+  claim (paired(moves)[turn / 2] >> (4 * (turn % 2))) & 15 == moves[turn].code()
+
+  low = code_at(moves, 2 * (turn / 2))
+  high = code_at(moves, 2 * (turn / 2) + 1)
+  prove paired(moves)[turn / 2] == low | (high << 4)
+  prove (low | (high << 4)) & 15 == low and ((low | (high << 4)) >> 4) & 15 == high by bits
+  cases turn % 2
+}
+
+proof fn first_is_stored_first(records: [Record]) {
+  require records.size > 0
+  claim records.flat_map(stored) == stored(records[0]) + records[1..].flat_map(stored)
+}
+
+proof fn holds_one_more(before: [List<u8>], after: [List<u8>], records: [Record], added: Record) {
+  spec last = records.size / batch_size
+
+  require holds(before, records), after.size == last + 1
+  require every number in 0..last { after[number] == before[number] }
+  require after[last] == (before.get(last) else []) + stored(added)
+
+  claim holds(after, records + [added])
+
+  prove every number in 0..last {
+    batch_of(records + [added], number) == batch_of(records, number)
+  }
+
+  prove batch_of(records + [added], last) == batch_of(records, last) + [added]
+}
