@@ -3,7 +3,7 @@ part proofs/collection
 
 import leb128
 import ./game { Move, Position }
-import ./record { Match, Name, is_legal_play, position_after }
+import ./record { Match, Name, is_legal_play, is_valid_name, position_after }
 
 // Matches are replayed this many at a time, which is part of the archive format.
 pub const batch_size = 1024
@@ -140,7 +140,7 @@ pub fn Collection.enrol(edit self, name: Name) -> Size {
 }
 
 pub fn Collection.find_player(self, name: Str) -> Size? {
-  claim if result is some(player) { @names().get(player) == name.bytes }
+  claim if result is some(player) { @names().get(player) == name.bytes and is_valid_name(name) }
 
   try @roster.get(name)
 }

@@ -6,7 +6,7 @@ import system
 import ./archive
 import ./collection { Collection }
 import ./commentary
-import ./notation
+import ./notation { has_matches }
 import ./review
 import ./samples
 
@@ -110,18 +110,57 @@ fn open_input(input: Path?, output: Path?) -> io.Reader {
 const read_size = 192 * 1024
 
 fn read_match_file(take reader: io.Reader) -> Collection {
-  var parser = notation.Parser.new(), wanted = read_size
-  while reader.fill(wanted) >= wanted {
-    if reader.buffered().find_last('\n') is some(last) {
-      parser.add(reader.buffered()[..=last])
-      reader.skip(last + 1)
+  claim never uses files except [files.read]
+
+  // These are the matches that the file has, however it's cut up as it's read.
+  spec name = (old reader).name
+  spec is_whole = (old reader).position() == 0 and (old reader).end == system.no_limit
+  claim every contents: List<u8> {
+    if succeeds and is_whole and io.holds(name, contents) { has_matches(contents, result) }
+  }
+
+  var input = take reader, parser = notation.Parser.new(), wanted = read_size
+  while input.fill(wanted) >= wanted {
+    invariant input.name == name and if is_whole { input.end == system.no_limit }
+    invariant every contents: List<u8> {
+      if is_whole and io.holds(name, contents) {
+        at = input.position()
+        at <= contents.size
+          and (at == 0 or contents[at - 1] == '\n')
+          and has_matches(contents[..at], parser.matches)
+      }
+    }
+
+    if input.buffered().find_last('\n') is some(last) {
+      spec at = input.position()
+      spec text = input.buffered()[..=last]
+      parser.add(input.buffered()[..=last])
+      prove every contents: List<u8> {
+        if is_whole and io.holds(name, contents) {
+          at + last < contents.size
+            and contents[at + last] == '\n'
+            and has_matches(contents[..=at + last], parser.matches)
+        }
+      } by {
+        prove contents[..=at + last] == contents[..at] + text
+        notation.lines_join(contents[..at], text)
+      }
+
+      input.skip(last + 1)
       wanted = read_size
     } else {
-      wanted = 2 * reader.buffered().size
+      wanted = 2 * input.buffered().size
     }
   }
 
-  parser.add(reader.buffered())
+  parser.add(input.buffered())
+  prove every contents: List<u8> {
+    if is_whole and io.holds(name, contents) { has_matches(contents, parser.matches) }
+  } by {
+    prove contents == contents[..input.position()] + input.buffered()
+    notation.lines_join(contents[..input.position()], input.buffered())
+  }
+
   parser.finish()
 }
 

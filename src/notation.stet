@@ -3,10 +3,12 @@
 //     Ada | Bram | 5> 3> 7< 1>
 //
 // A move is a pit, from 1 to 7 on the mover's own row, and then > for downwind or < for upwind.
+part grammar, proofs/notation
+
 import parallel
-import ./collection { Collection }
+import ./collection { Collection, Game, Record }
 import ./game { Direction, Move }
-import ./record { IllegalMove, Match, Name }
+import ./record { IllegalMove, Match, Name, is_legal_play, is_valid_name }
 
 // A move's number counts both players' moves, from 1.
 pub type Problem =
@@ -33,33 +35,93 @@ BadLine is Shown {
 }
 
 // Reads a match file as it arrives, so that its text needn't all be in memory.
-pub type Parser { matches: Collection = Collection.new(), line_count: Size = 0 }
+pub type Parser {
+  pub readonly matches: Collection = Collection.new(),
+  pub readonly line_count: Size = 0,
+}
 
-pub fn Parser.new() -> Parser { Parser {} }
+pub fn Parser.new() -> Parser {
+  claim result.matches.games() == [] and result.line_count == 0
+
+  Parser {}
+}
 
 // Each core parses about this many bytes at a time.
 const piece_size = 32 * 1024
 
 // Adds some whole lines. Only the file's last line may lack its newline.
-pub fn Parser.add(edit self, lines: [u8]) fails BadLine {
-  var pieces = List<[u8]>(), start = 0
-  while start < lines.size {
-    var end = min(start + piece_size, lines.size)
-    end = min(end + lines[end..].find_or_end('\n') + 1, lines.size)
-    pieces.push(lines[start..end])
-    start = end
+pub fn Parser.add(edit self, text: [u8]) fails BadLine {
+  spec lines = lines_in(text)
+  claim succeeds == lines.all(is_good)
+  claim if succeeds {
+    @matches.games() == (old @matches).games() + games_on(lines)
+      and @line_count == old @line_count + lines.size
   }
 
-  for piece in parallel.map(pieces, parse_piece) {
+  claim if fails BadLine { line_number, .. } {
+    is_first_bad(lines, line_number - old @line_count - 1)
+  }
+
+  pieces = pieces_of(text)
+  parsed = parallel.map(pieces, parse_piece)
+  for i, piece in parsed {
+    spec done = pieces[..i].flat_map(lines_in)
+
+    invariant done.all(is_good) and @line_count == old @line_count + done.size
+    invariant @matches.games() == (old @matches).games() + games_on(done)
+
+    spec before = pieces[..i].flat_map(lines_in)
+    prove piece.is_of(lines_in(pieces[i]))
+    prove pieces[..=i].flat_map(lines_in) == before + lines_in(pieces[i])
     @line_count += piece.line_count
-    if piece.problem is some(problem) { fail BadLine { line_number: @line_count, problem } }
+    if piece.problem is some(problem) {
+      prove lines == before + lines_in(pieces[i]) + pieces[i + 1..].flat_map(lines_in) by {
+        prove pieces == pieces[..=i] + pieces[i + 1..]
+      }
+
+      proof first_bad_joins(
+        before,
+        lines_in(pieces[i]),
+        pieces[i + 1..].flat_map(lines_in),
+        piece.line_count - 1,
+      )
+      fail BadLine { line_number: @line_count, problem }
+    }
+
     @matches.append(piece.matches)
   }
 }
 
-pub fn Parser.finish(take self) -> Collection { take @matches }
+fn pieces_of(text: [u8]) -> List<[u8]> {
+  claim result.flat_map(lines_in) == lines_in(text)
+  claim every piece in result { piece.size > 0 }
+
+  var pieces = List<[u8]>(), start = 0
+  while start < text.size {
+    invariant 0 <= start <= text.size and pieces.flat_map(lines_in) == lines_in(text[..start])
+    invariant start == 0 or start == text.size or text[start - 1] == '\n'
+
+    var end = min(start + piece_size, text.size)
+    end = min(end + text[end..].find_or_end('\n') + 1, text.size)
+    pieces.push(text[start..end])
+    proof lines_join(text[..start], text[start..end])
+    prove text[..start] + text[start..end] == text[..end]
+    start = end
+  }
+
+  pieces
+}
+
+pub fn Parser.finish(take self) -> Collection {
+  claim result.games() == @matches.games()
+
+  take @matches
+}
 
 pub fn parse(file: [u8]) -> Collection fails BadLine {
+  claim succeeds == lines_in(file).all(is_good)
+  claim if succeeds { result.games() == games_on(lines_in(file)) }
+
   var parser = Parser.new()
   parser.add(file)
   parser.finish()
@@ -68,38 +130,86 @@ pub fn parse(file: [u8]) -> Collection fails BadLine {
 // If there's a problem, it's in the last line that's counted.
 data Piece { matches: Collection, line_count: Size, problem: Problem? }
 
-fn parse_piece(lines: [u8]) -> Piece {
+spec fn Piece.is_of(self, lines: [[u8]]) -> Bool {
+  if @problem is not none { return is_first_bad(lines, @line_count - 1) }
+  lines.all(is_good) and @line_count == lines.size and @matches.games() == games_on(lines)
+}
+
+fn parse_piece(text: [u8]) -> Piece {
+  claim if text.size > 0 { result.is_of(lines_in(text)) }
+
   var matches = Collection.new(), line_count = 0, played = Match.new([0, 0])
-  for raw_line in (lines.strip_suffix("\n") else lines).split('\n') {
+  body = text.strip_suffix("\n") else text
+  spec lines = body.parts('\n')
+  prove if text.size > 0 { lines == lines_in(text) }
+  for line in body.split('\n') {
+    invariant 0 <= line_count <= lines.size and _rest.remaining() == lines[line_count..]
+    invariant lines[..line_count].all(is_good) and matches.games() == games_on(lines[..line_count])
+
+    prove line == lines[line_count] and lines[..=line_count] == lines[..line_count] + [line]
     line_count += 1
-
-    // Files that have been joined together can have one of these on any line.
-    line = raw_line.strip_prefix(record.byte_order_mark) else raw_line
-    if line.trim().is_empty() { continue }
-    if not read_usual_line(line, matches, edit played) {
-      played = parse_line(line, edit matches) catch problem {
-        return Piece { matches, line_count, problem }
-      }
+    add_line(line, edit matches, edit played) catch problem {
+      return Piece { matches, line_count, problem }
     }
-
-    matches.add(played)
   }
 
   Piece { matches, line_count, problem: none }
 }
 
+// `played` is only there so that its memory is used again.
+inline fn add_line(line: [u8], edit matches: Collection, edit played: Match) fails Problem {
+  claim succeeds == is_good(line)
+  claim if succeeds {
+    matches.games() == (old matches).games() + games_on_line(line)
+  }
+
+  // Files that have been joined together can have one of these on any line.
+  content = line.strip_prefix(record.byte_order_mark) else line
+  if content.trim().is_empty() { return }
+  if not read_usual_line(content, matches, edit played) {
+    played = parse_line(content, edit matches)
+  }
+
+  matches.add(played)
+}
+
+spec fn game_of(played: Match, matches: Collection) -> Game {
+  Record { players: played.players, moves: played.moves }.named(matches.names())
+}
+
 // Quickly reads a line whose players are known, and whose moves are legal and have one space before
 // each. It returns false for any other, which is left to `parse_line`.
 fn read_usual_line(line: [u8], matches: Collection, edit played: Match) -> Bool {
+  claim if result { is_game(line) and game_of(played, matches) == game_in(line) }
+
   (first, some(rest)) = line.cut('|') else return false
   (second, some(untrimmed)) = rest.cut('|') else return false
   first_player = known_player(first, matches) else return false
   second_player = known_player(second, matches) else return false
   moves = untrimmed.trim_end()
-  if moves.size % 3 != 0 { return false }
-
   played.restart([first_player, second_player])
+  if not play_usual_moves(moves, edit played) { return false }
+
+  proof {
+    cut_is(line, '|')
+    cut_is(rest, '|')
+    prove untrimmed == moves + untrimmed[moves.size..]
+    usual_line_is_game(line, first, second, played.moves, untrimmed[moves.size..])
+  }
+
+  true
+}
+
+inline fn play_usual_moves(moves: [u8], edit played: Match) -> Bool {
+  proved require played.moves == []
+  claim played.players == old played.players
+  claim if result { moves == spelled(played.moves) }
+
+  if moves.size % 3 != 0 { return false }
   for turn in 0..moves.size / 3 {
+    invariant played.moves.size == turn and played.players == old played.players
+    invariant every at in 0..3 * turn { moves[at] == letter_of(played.moves[at / 3], at % 3) }
+
     [space, digit, symbol] = moves[3 * turn..3 * turn + 3] else return false
 
     // The symbols < and > differ in one bit.
@@ -112,16 +222,49 @@ fn read_usual_line(line: [u8], matches: Collection, edit played: Match) -> Bool 
 }
 
 fn known_player(field: [u8], matches: Collection) -> Size? {
+  claim if result is some(player) {
+    matches.names().get(player) == field.trim() and is_valid_name(field.trim())
+  }
+
   matches.find_player(try field.trim().utf8())
 }
 
 fn parse_line(line: [u8], edit matches: Collection) -> Match fails Problem {
+  claim succeeds == is_game(line)
+  claim if succeeds { game_of(result, matches) == game_in(line) }
+  claim matches.games() == (old matches).games()
+
+  proof if is_game(line) { game_is_utf8(line) }
+  proof unfold is_game(line)
+  proof unfold game_in(line)
   text = line.utf8() else fail :not_utf8
   [first, second, moves] = text.split('|').list() else fail :bad_layout
+  prove line.parts('|') == [first.bytes, second.bytes, moves.bytes]
+  parse_moves([matches.enrol(parse_name(first)), matches.enrol(parse_name(second))], moves)
+}
 
-  var played = Match.new([matches.enrol(parse_name(first)), matches.enrol(parse_name(second))])
-  for word in moves.words() {
+fn parse_moves(players: [Size; 2], field: Str) -> Match fails Problem {
+  spec words = field.bytes.word_list()
+  claim succeeds == (words.all(is_move) and is_legal_play(words.map(move_in)))
+  claim if succeeds {
+    result.players == players and result.moves == words.map(move_in)
+  }
+
+  var played = Match.new(players)
+  for word in field.words() {
+    spec done = played.moves.size
+
+    invariant done <= words.size
+      and _rest.remaining() == words[done..]
+      and played.players == players
+    invariant words[..done].all(is_move) and played.moves == words.map(move_in)[..done]
+
     number = played.moves.size + 1
+    prove word == words[number - 1]
+    proof if is_legal_play(words.map(move_in)) {
+      record.every_turn_is_legal(words.map(move_in), number - 1)
+    }
+
     move = parse_move(word) else fail :bad_move(number)
     played.play(move) catch reason { fail :illegal_move(number, move, reason) }
   }
@@ -129,9 +272,16 @@ fn parse_line(line: [u8], edit matches: Collection) -> Match fails Problem {
   played
 }
 
-fn parse_name(field: Str) -> Name fails Problem { Name.of(field.trim()) else fail :bad_name }
+fn parse_name(field: Str) -> Name fails Problem {
+  claim succeeds == is_valid_name(field.bytes.trim())
+  claim if succeeds { result.bytes == field.bytes.trim() }
+
+  Name.of(field.trim()) else fail :bad_name
+}
 
 fn parse_move(word: Str) -> Move? {
+  claim result == if is_move(word) { some(move_in(word)) } else { none }
+
   [digit, symbol] = word.bytes else return none
   if digit is not '1'..='7' { return none }
   direction = try Direction.all.first_where(direction => direction.symbol.bytes == [symbol])

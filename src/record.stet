@@ -14,6 +14,10 @@ fn is_name(text: Str) -> Bool {
     and not text.char_list().any(char => char.is_unsafe_to_print())
 }
 
+pub spec fn is_valid_name(bytes: [u8]) -> Bool {
+  bytes.size <= 1 << 48 and bytes.utf8() is some(text) and is_name(text)
+}
+
 pub type Match {
   pub readonly players: [Size; 2],  // These are indexes into a roster, and the first moves first.
   pub readonly moves: List<Move>,

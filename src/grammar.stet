@@ -1,0 +1,57 @@
+// What a match file says, for the claims in src/notation.stet. None of this is ever run.
+part of notation
+
+// Every line of the text is good, and these are its matches.
+pub spec fn has_matches(text: [u8], matches: Collection) -> Bool {
+  lines_in(text).all(is_good) and matches.games() == games_on(lines_in(text))
+}
+
+spec fn lines_in(text: [u8]) -> [[u8]] {
+  if text.size == 0 { return [] }
+  (if text[text.size - 1] == '\n' { text[..text.size - 1] } else { text }).parts('\n')
+}
+
+// The matches on these lines, in order.
+spec fn games_on(lines: [[u8]]) -> [Game] { lines.flat_map(games_on_line) }
+
+spec fn games_on_line(line: [u8]) -> [Game] {
+  if is_blank(line) { [] } else { [game_in(content_of(line))] }
+}
+
+spec fn is_good(line: [u8]) -> Bool { is_blank(line) or is_game(content_of(line)) }
+
+spec fn is_first_bad(lines: [[u8]], index: Int) -> Bool {
+  0 <= index < lines.size and not is_good(lines[index]) and lines[..index].all(is_good)
+}
+
+spec fn is_blank(line: [u8]) -> Bool { content_of(line).trim().size == 0 }
+
+spec fn content_of(line: [u8]) -> [u8] { line.strip_prefix(record.byte_order_mark) else line }
+
+// Two names and some moves, which are legal play.
+spec fn is_game(content: [u8]) -> Bool {
+  opaque
+
+  fields = content.parts('|')
+  fields.size == 3
+    and is_valid_name(fields[0].trim())
+    and is_valid_name(fields[1].trim())
+    and fields[2].word_list().all(is_move)
+    and is_legal_play(fields[2].word_list().map(move_in))
+}
+
+spec fn game_in(content: [u8]) -> Game {
+  opaque
+
+  [first, second, moves] = content.parts('|') else return Game { first: [], second: [], moves: [] }
+  Game { first: first.trim(), second: second.trim(), moves: moves.word_list().map(move_in) }
+}
+
+spec fn is_move(word: [u8]) -> Bool {
+  word.size == 2 and word[0] is '1'..='7' and word[1] is '>' | '<'
+}
+
+spec fn move_in(word: [u8]) -> Move {
+  if not is_move(word) { return Move { pit: 0, direction: :downwind } }
+  Move { pit: word[0] - '1', direction: if word[1] == '>' { :downwind } else { :upwind } }
+}
