@@ -40,6 +40,14 @@ pub spec fn Collection.names(self) -> [[u8]] { @roster.entry_list().map(entry =>
 
 pub spec fn Collection.games(self) -> [Game] { @records.map(each => each.named(@names())) }
 
+pub spec fn Game.is_valid(self) -> Bool {
+  is_valid_name(@first) and is_valid_name(@second) and is_legal_play(@moves)
+}
+
+pub proof fn games_are_valid(matches: Collection) {
+  claim every each in matches.games() { each.is_valid() }
+}
+
 pub spec fn Record.named(self, names: [[u8]]) -> Game {
   Game {
     first: names.get(@players[0]) else [],
@@ -75,7 +83,7 @@ pub spec fn paired(moves: [Move]) -> [u8] {
     .map(i => code_at(moves, 2 * i) | (code_at(moves, 2 * i + 1) << 4))
 }
 
-spec fn code_at(moves: [Move], turn: Int) -> u8 {
+pub spec fn code_at(moves: [Move], turn: Int) -> u8 {
   claim result < 14
 
   if 0 <= turn < moves.size { moves[turn].code() } else { 0 }

@@ -55,3 +55,37 @@ spec fn move_in(word: [u8]) -> Move {
   if not is_move(word) { return Move { pit: 0, direction: :downwind } }
   Move { pit: word[0] - '1', direction: if word[1] == '>' { :downwind } else { :upwind } }
 }
+
+// The match file that's written for these matches.
+pub spec fn text_of(games: [Game]) -> [u8] { games.flat_map(each => line_of(each) + ['\n']) }
+
+spec fn line_of(each: Game) -> [u8] {
+  each.first + " | " + each.second + " |" + spelled(each.moves)
+}
+
+// Each move with one space before it.
+spec fn spelled(moves: [Move]) -> [u8] {
+  claim result.size == 3 * moves.size
+
+  range_list(0, 3 * moves.size).map(at => letter_of(moves[at / 3], at % 3))
+}
+
+spec fn letter_of(move: Move, at: Int) -> u8 {
+  if at == 0 {
+    ' '
+  } else if at == 1 {
+    '1' + move.pit
+  } else if move.direction is :downwind {
+    '>'
+  } else {
+    '<'
+  }
+}
+
+// What's written is read back as the same matches.
+pub proof fn text_reads_back(matches: Collection) {
+  claim has_matches(text_of(matches.games()), matches)
+
+  collection.games_are_valid(matches)
+  games_read_back(matches.games())
+}

@@ -6,7 +6,7 @@
 part grammar, proofs/notation
 
 import parallel
-import ./collection { Collection, Game, Record }
+import ./collection { Collection, Entry, Game, Record, batch_size }
 import ./game { Direction, Move }
 import ./record { IllegalMove, Match, Name, is_legal_play, is_valid_name }
 
@@ -291,36 +291,97 @@ fn parse_move(word: Str) -> Move? {
 // Passes the match file to `add`, a batch at a time.
 pub fn write<E>(matches: Collection, add: fn([u8]) fails E) {
   var text = List<u8>()
+  spec var written: [u8] = []
   for number in 0..matches.batch_count() {
-    text.clear()
-    for entry in matches.batch(number) {
-      text.extend(matches.name(entry.players[0]))
-      text.extend(" | ")
-      text.extend(matches.name(entry.players[1]))
-      text.extend(" |")
+    invariant written == text_of(matches.games()[..min(number * batch_size, matches.size)])
 
-      // Each store goes past its two moves, and the next one or the cut removes the rest.
-      start = text.size
-      text.grow_by(6 * entry.codes.size + 2, 0)
-      for i, pair in entry.codes { text.store_le64(start + 6 * i, pair_texts[pair]) }
-      text.truncate(start + 3 * entry.move_count)
-      text.push('\n')
-    }
-
+    write_batch(matches, number, edit text)
     add(text)
+    spec written += text
+    spec end = min((number + 1) * batch_size, matches.size)
+    prove matches.games()[..end]
+      == matches.games()[..number * batch_size] + matches.games()[number * batch_size..end]
+  }
+
+  is_whole_file(proof_only(written), matches)
+}
+
+// Stands where all of a file has been written, to claim that it has just these matches.
+inline fn is_whole_file(text: ProofOnly<List<u8>>, matches: Collection) {
+  proved require text == text_of(matches.games())
+}
+
+fn write_batch(matches: Collection, number: Size, edit text: List<u8>) {
+  proved require number * batch_size < matches.size
+  spec games = matches.games()[number * batch_size..min((number + 1) * batch_size, matches.size)]
+  claim text == text_of(games)
+
+  text.clear()
+  for i, entry in matches.batch(number) {
+    invariant text == text_of(games[..i])
+
+    prove entry.record() == matches.records[number * batch_size + i]
+    prove games[..=i] == games[..i] + [entry.record().named(matches.names())]
+    write_line(entry, matches, edit text)
   }
 }
 
-// The text of the two moves whose codes are in a byte, with a space before each.
-const pair_texts = all_pair_texts()
+inline fn write_line(entry: Entry, matches: Collection, edit text: List<u8>) {
+  claim text == old text + line_of(entry.record().named(matches.names())) + ['\n']
 
-fn all_pair_texts() -> [u64; 256] {
-  var texts = [u64(0); 256]
-  for first in game.start.legal_moves() {
-    for second in game.start.legal_moves() {
-      texts[first.code() | (second.code() << 4)] = " {first} {second}".bytes.load_le64_padded()
+  text.extend(matches.name(entry.players[0]))
+  text.extend(" | ")
+  text.extend(matches.name(entry.players[1]))
+  text.extend(" |")
+  write_moves(entry, edit text)
+  text.push('\n')
+}
+
+inline fn write_moves(entry: Entry, edit text: List<u8>) {
+  claim text == old text + spelled(entry.moves)
+
+  // Each store goes past its two moves, and the next one or the cut removes the rest.
+  start = text.size
+  text.grow_by(6 * entry.codes.size + 2, 0)
+  for i, pair in entry.codes {
+    invariant text.size == start + 6 * entry.codes.size + 2 and text[..start] == old text
+    invariant every at in 0..min(6 * i, 3 * entry.move_count) {
+      text[start + at] == spelled(entry.moves)[at]
+    }
+
+    proof pair_is_spelled(entry.moves, i)
+    store_word(edit text, start + 6 * i, pair_texts.all[pair])
+    prove every at in 6 * i..6 * i + 6 {
+      text[start + at] == byte_of(pair_texts.all[pair], at - 6 * i)
     }
   }
 
-  texts
+  text.truncate(start + 3 * entry.move_count)
+}
+
+inline fn store_word(edit text: [u8], start: Int, word: u64) {
+  claim every at, byte in text {
+    byte == if start <= at < start + 8 { byte_of(word, at - start) } else { (old text)[at] }
+  }
+
+  text.store_le64(start, word)
+}
+
+// The text of the two moves whose codes are in a byte, with a space before each.
+type PairTexts { all: [u64; 256] }
+  claim every pair in 0..256 { @all[pair] == pair_text(u8(pair)) }
+
+const pair_texts = all_pair_texts()
+
+fn all_pair_texts() -> PairTexts {
+  var all = [u64(0); 256]
+  for pair in 0..256 { all[pair] = pair_text(u8(pair)) }
+  PairTexts { all }
+}
+
+fn pair_text(pair: u8) -> u64 { move_text(pair & 15) | (move_text(pair >> 4) << 24) }
+
+fn move_text(code: u8) -> u64 {
+  symbol: u64 = if code % 2 == 0 { '>' } else { '<' }
+  u64(' ') | (u64('1' + code / 2) << 8) | (symbol << 16)
 }

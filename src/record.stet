@@ -18,6 +18,11 @@ pub spec fn is_valid_name(bytes: [u8]) -> Bool {
   bytes.size <= 1 << 48 and bytes.utf8() is some(text) and is_name(text)
 }
 
+pub proof fn name_fits_on_a_line(name: [u8]) {
+  require is_valid_name(name)
+  claim not name.has('\n')
+}
+
 pub type Match {
   pub readonly players: [Size; 2],  // These are indexes into a roster, and the first moves first.
   pub readonly moves: List<Move>,

@@ -25,25 +25,6 @@ proof fn first_bad_joins(good: [[u8]], next: [[u8]], rest: [[u8]], index: Int) {
   prove (good + next + rest)[..good.size + index] == good + next[..index]
 }
 
-// Each move with one space before it.
-spec fn spelled(moves: [Move]) -> [u8] {
-  claim result.size == 3 * moves.size
-
-  range_list(0, 3 * moves.size).map(at => letter_of(moves[at / 3], at % 3))
-}
-
-spec fn letter_of(move: Move, at: Int) -> u8 {
-  if at == 0 {
-    ' '
-  } else if at == 1 {
-    '1' + move.pit
-  } else if move.direction is :downwind {
-    '>'
-  } else {
-    '<'
-  }
-}
-
 proof fn spelled_words(moves: [Move], tail: [u8]) {
   require every byte in tail { byte.is_space() }
   decreases moves.size
@@ -132,4 +113,86 @@ proof fn game_is_utf8(content: [u8]) {
   utf8_join(fields[0] + ['|'], fields[1])
   utf8_join(fields[0] + ['|'] + fields[1], ['|'])
   utf8_join(fields[0] + ['|'] + fields[1] + ['|'], fields[2])
+}
+
+proof fn padded_name(name: [u8], before: [u8]) {
+  require is_valid_name(name), before == [] or before == [' ']
+  claim (before + name + [' ']).trim() == name
+
+  field = before + name + [' ']
+  prove not name[0].is_space() and not name[name.size - 1].is_space()
+  prove spaces_from(field, 0) == before.size
+  prove spaces_back(field, before.size, field.size) == field.size - 1
+}
+
+proof fn line_reads_back(each: Game) {
+  require each.is_valid()
+  claim not line_of(each).has('\n')
+    and is_good(line_of(each))
+    and games_on_line(line_of(each)) == [each]
+
+  line = line_of(each)
+  first = each.first + [' ']
+  second = [' '] + each.second + [' ']
+  padded_name(each.first, [])
+  padded_name(each.second, [' '])
+  record.name_fits_on_a_line(each.first)
+  record.name_fits_on_a_line(each.second)
+  prove line == first + ['|'] + second + ['|'] + spelled(each.moves) + []
+  usual_line_is_game(line, first, second, each.moves, [])
+  prove content_of(line) == line by { cases min(each.first.size, 3) }
+  prove line[first.size] == '|'
+  prove not is_blank(line)
+}
+
+proof fn games_read_back(games: [Game]) {
+  require every each in games { each.is_valid() }
+  decreases games.size
+
+  spec text = text_of(games)
+  claim lines_in(text).all(is_good) and games_on(lines_in(text)) == games
+  claim text.size == 0 or text[text.size - 1] == '\n'
+
+  if games.last() is some(last) {
+    earlier = games[..games.size - 1]
+    games_read_back(earlier)
+    line_reads_back(last)
+    prove games == earlier + [last]
+    prove text == text_of(earlier) + (line_of(last) + ['\n'])
+    lines_join(text_of(earlier), line_of(last) + ['\n'])
+    parts_one(line_of(last), '\n')
+    prove (line_of(last) + ['\n'])[..line_of(last).size] == line_of(last)
+    prove lines_in(line_of(last) + ['\n']) == [line_of(last)]
+  }
+}
+
+proof fn pair_is_spelled(moves: [Move], i: Int) {
+  require 0 <= 2 * i < moves.size
+
+  spec word = pair_texts.all[collection.paired(moves)[i]]
+  claim every at in 6 * i..min(6 * i + 6, 3 * moves.size) {
+    byte_of(word, at - 6 * i) == spelled(moves)[at]
+  }
+
+  low = collection.code_at(moves, 2 * i)
+  high = collection.code_at(moves, 2 * i + 1)
+  prove word == pair_text(low | (high << 4))
+  letters_of_pair(low, high)
+  prove every at in 6 * i..min(6 * i + 6, 3 * moves.size) {
+    byte_of(word, at - 6 * i) == spelled(moves)[at]
+  } by {
+    cases at - 6 * i
+  }
+}
+
+proof fn letters_of_pair(low: u8, high: u8) {
+  require low < 14, high < 14
+
+  spec word = pair_text(low | (high << 4))
+  claim byte_of(word, 0) == ' '
+    and byte_of(word, 1) == '1' + low / 2
+    and byte_of(word, 2) == if low % 2 == 0 { '>' } else { '<' } by bits
+  claim byte_of(word, 3) == ' '
+    and byte_of(word, 4) == '1' + high / 2
+    and byte_of(word, 5) == if high % 2 == 0 { '>' } else { '<' } by bits
 }
