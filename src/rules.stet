@@ -18,7 +18,7 @@ spec fn counts_in(side: Side) -> [Int] {
 pub spec fn Position.seed_total(self) -> Int { @board().sum() }
 
 // The board after a move, as the next player sees it.
-spec fn board_after(board: [Int], move: Move) -> [Int] {
+pub spec fn board_after(board: [Int], move: Move) -> [Int] {
   require board.size == 16
 
   var next = board, in_hand = board[move.pit]
@@ -39,7 +39,7 @@ spec fn board_after(board: [Int], move: Move) -> [Int] {
 }
 
 // The board once this many seeds have been dropped, one to a place.
-spec fn sown(board: [Int], move: Move, count: Int) -> [Int] {
+pub spec fn sown(board: [Int], move: Move, count: Int) -> [Int] {
   require board.size == 16
   claim result.size == 16
 
@@ -49,7 +49,7 @@ spec fn sown(board: [Int], move: Move, count: Int) -> [Int] {
   next
 }
 
-spec fn place_after(move: Move, steps: Int) -> Int {
+pub spec fn place_after(move: Move, steps: Int) -> Int {
   claim 0 <= result <= 14
 
   if steps <= 0 { return move.pit }

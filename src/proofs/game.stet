@@ -74,7 +74,7 @@ proof fn no_count_passes_the_total(counts: [Int]) {
 }
 
 // The board once the seeds are sown, before any capture.
-spec fn after_sowing(board: [Int], move: Move) -> [Int] {
+pub spec fn after_sowing(board: [Int], move: Move) -> [Int] {
   require board.size == 16
   claim result.size == 16
 
