@@ -7,10 +7,11 @@ import parallel
 import ./book { Book, Line }
 import ./coder
 import ./collection { Collection, Entry, batch_size }
-import ./game { Move }
+import ./game { Move, Position }
 import ./model { Model, Odds, Situation }
 import ./ranker { Ranker }
 import ./ranking { Gaps }
+import ./record
 
 // A move that wasn't forced, with its share of the odds.
 pub data Choice {
@@ -59,6 +60,14 @@ pub fn follow(matches: Collection, visit: nonblocking fn(Choice)) uses nothing {
 const longest_queue = 400
 const rounds_per_step = 96
 
+// Each match has got to this turn or to its end, and the first few have made that turn's move too.
+spec fn are_at(positions: [Position], entries: [Entry], turn: Size, moved: Int) -> Bool {
+  positions.size == entries.size and every i, entry in entries {
+    positions[i]
+      == record.position_after(entry.moves[..min(turn + Int(i < moved), entry.move_count)])
+  }
+}
+
 fn Part.rank(edit self, entries: [Entry], openings: Book) {
   edit ranked = @ranked
   ranked.clear()
@@ -69,7 +78,12 @@ fn Part.rank(edit self, entries: [Entry], openings: Book) {
   ranked.reserve(entries.sum(entry => entry.move_count))
   turns = entries.map(entry => entry.move_count).max() else 0
   for turn in 0..turns {
+    invariant are_at(positions, entries, turn, 0)
+
     for offset, entry in entries {
+      invariant are_at(positions, entries, turn, offset)
+
+      proof if turn < entry.move_count { record.every_turn_is_legal(entry.moves, turn) }
       if turn >= entry.move_count { continue }
       move = entry.move(turn)
       if not positions[offset].is_forced() {

@@ -106,7 +106,7 @@ pub inline fn Position.playable_pits(self, direction: Direction) -> u64 {
 }
 
 // Every move there is: downwind before upwind, and the pits nearest the barn first.
-const all_moves: List<Move> = Direction.all.flat_map(direction => {
+pub const all_moves: List<Move> = Direction.all.flat_map(direction => {
   List.filled_by(pit_count, i => Move { pit: u8(pit_count - 1 - i), direction })
 })
 

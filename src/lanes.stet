@@ -7,9 +7,11 @@
 // The lanes don't keep in step. Each waits at a level of its own stack, and a round serves the
 // lanes at the lowest few levels. Most of the work is there, so higher levels are served less
 // often.
-part lane_steps
+part lane_steps, proofs/searches
 
 import masks
+import ./alpha_beta { Moves, depth_within, legal, score_of }
+import ./boards { Board, board_of, is_move, move_in }
 import ./engine { Depth, Effort }
 import ./game { Move, Position, pit_count }
 import ./routes { all_pits, bit_of, capture_gain, lap_seeds, move_bits, upwind_flag }
@@ -55,12 +57,32 @@ pub type Search {
   // They're in the order of `slot_of`, and leave out the seeds that are already in the barns.
   pub readonly scores: [i16; 16] = [0; 16],
 }
+  // A lane has a byte for each count, which is enough as the board has no more than its 42 seeds.
+  claim @position.seed_total() <= game.seed_count
+  claim Moves { downwind: @downwind, upwind: @upwind }.is_within(legal(board_of(@position)))
+  claim @downwind | @upwind != 0 and (@first == 0 or is_move(@first))
+
+// Its moves, in the order that they're searched.
+pub spec fn Search.listed(self) -> [Move] { @order().map(move_in) }
+
+// It has the depth and the scores that `engine.analyze` claims for its moves.
+pub spec fn Search.is_finished(self, limits: Limits) -> Bool {
+  opaque
+
+  @depth == engine.depth_reached(@position, @listed(), limits.depth, limits.node_budget)
+    and every move in @listed() { @score(move) == engine.minimax(@position, move, @depth) }
+}
 
 // Downwind moves have slots 0 to 6 and upwind ones 8 to 14, in the engine's order.
 pub fn slot_of(move: Move) -> Int { 8 * Int(move.direction) + 6 - move.pit }
 
 // The set of a side's pits that have at least this many seeds.
 inline fn pits_with(side: game.Side, fewest: u64) -> u8 {
+  claim if 1 <= fewest <= 2
+      and every pit in 0..pit_count { game.seeds_in_pit(side, u8(pit)) <= 42 } {
+    result == pits_of(side, Int(fewest))
+  } by bits
+
   each_pit: u64 = 0x0001_0101_0101_0101
   flags = ((side +% (128 - fewest) * each_pit) >> 7) & each_pit
   u8((flags *% 0x4020_1008_0402_0100) >> 56)
@@ -68,22 +90,33 @@ inline fn pits_with(side: game.Side, fewest: u64) -> u8 {
 
 pub fn Search.of_all(position: Position) -> Search {
   require not position.is_over()
+  proved require position.seed_total() <= game.seed_count
+  claim result.position == position
+    and result.listed() == position.legal_moves()
+    and result.depth == 0
+  claim Moves { downwind: result.downwind, upwind: result.upwind } == legal(board_of(position))
 
+  proof sets_of_position(position)
+  proof all_in_order(position)
   Search { position, downwind: pits_with(position.mover, 1), upwind: pits_with(position.mover, 2) }
 }
 
 pub fn Search.of_two(position: Position, first: Move, second: Move) -> Search {
   require position.allows(first), position.allows(second), first != second
+  proved require position.seed_total() <= game.seed_count
+  claim result.position == position and result.listed() == [first, second] and result.depth == 0
 
-  var search = Search { position, downwind: 0, upwind: 0, first: move_bits(first) }
-  for move in [first, second] {
-    match move.direction {
-      :downwind => search.downwind |= bit_of(move.pit)
-      :upwind => search.upwind |= bit_of(move.pit)
-    }
+  proof two_in_order(position, first, second)
+  Search {
+    position,
+    downwind: bit_towards(first, :downwind) | bit_towards(second, :downwind),
+    upwind: bit_towards(first, :upwind) | bit_towards(second, :upwind),
+    first: move_bits(first),
   }
+}
 
-  search
+fn bit_towards(move: Move, direction: game.Direction) -> u8 {
+  if move.direction == direction { bit_of(move.pit) } else { 0 }
 }
 
 pub fn Search.score(self, move: Move) -> Int { @scores[slot_of(move)] + @barn_lead() }
@@ -94,18 +127,41 @@ fn Search.barn_lead(self) -> Int {
 }
 
 fn Search.moves(self) -> List<Move> {
-  @position.legal_moves()
-    .filter(
-      move => (if move.direction is :upwind { @upwind } else { @downwind }) & bit_of(move.pit) != 0
-    )
-    .sorted_by(move => move_bits(move) != @first)
+  claim result == @listed()
+
+  var moves = List<Move>(), downwind = @downwind, upwind = @upwind
+  proof sets_of_position(@position)
+  while downwind | upwind != 0 {
+    invariant downwind < 128 and upwind < 128
+    invariant moves + Moves { downwind, upwind }.in_order(@first).map(move_in) == @listed()
+
+    proof taking_the_first(downwind, upwind, @first)
+    move = first_of(downwind, upwind, @first)
+    direction: game.Direction = if is_upwind(move) { :upwind } else { :downwind }
+    moves.push(Move { pit: u8(6 - move.trailing_zeros()), direction })
+    if is_upwind(move) { upwind -= move & all_pits } else { downwind -= move }
+  }
+
+  moves
 }
 
 fn Search.run_alone(edit self, limits: Limits) {
+  claim @is_finished(limits) and @asks_as(old self)
+
+  proof listed_moves(self)
   effort = Effort { depth: limits.depth, node_budget: limits.node_budget }
   analysis = engine.analyze(@position, @moves(), effort)
-  @depth = u8(analysis.depth)
-  for each in analysis.scored { @scores[slot_of(each.move)] = i16(each.score - @barn_lead()) }
+  var scores = @scores
+  for i, each in analysis.scored {
+    invariant every earlier in analysis.scored[..i] {
+      scores[slot_of(earlier.move)] + @barn_lead() == earlier.score
+    }
+
+    scores[slot_of(each.move)] = i16(each.score - @barn_lead())
+  }
+
+  (@depth, @scores) = (u8(analysis.depth), scores)
+  proof unfold @is_finished(limits)
 }
 
 // A queue of searches, which are started in order.

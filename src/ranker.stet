@@ -21,6 +21,8 @@ pub type Ranker {
 pub fn Ranker.new() -> Ranker { Ranker { lanes: Lanes.new(limits) } }
 
 pub inline fn Ranker.add(edit self, position: Position, turn: Size, openings: Book) {
+  proved require position.seed_total() <= game.seed_count
+
   key = book.key_of(position, turn) else 0
   known = if key != 0 { openings.find(key) } else { Ranking.if_forced(position) }
   @queue.push(Line { key, ranking: known else blank })

@@ -30,7 +30,8 @@ const hand_size = 16
 // More cores than this would each have too few positions to fill their lanes.
 const most_searchers = 6
 
-data Request { position: Position, turn: Size }
+type Request { position: Position, turn: Size }
+  claim @position.seed_total() == game.seed_count
 
 type Searcher { ranker: Ranker = Ranker.new(), rankings: List<Ranking> = [] }
 

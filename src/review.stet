@@ -69,6 +69,8 @@ type Bench {
 }
 
 fn Bench.add(edit self, match_index: Size, position: Position, surprise: Surprise) {
+  proved require position.seed_total() <= game.seed_count
+
   @lanes.add(Search.of_two(position, surprise.played, surprise.favourite))
   @waiting.push_back((match_index, surprise))
   while @waiting.size > longest_queue { @advance(rounds_per_step) }

@@ -60,6 +60,8 @@ fn play_match(members: [Member; 2], edit rng: random.Rng) -> Match {
 }
 
 fn Member.choose_move(self, position: Position, edit rng: random.Rng) -> Move {
+  proved require position.seed_total() <= game.seed_count
+
   ranking = engine.rank(position, Effort { depth: @depth, node_budget })
   opinions = ranking.map(each => each.score + rng.between(-@noise, @noise))
   best = opinions.find_max_by(opinion => opinion) else panic("a match that's on has a move")
