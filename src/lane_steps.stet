@@ -105,7 +105,14 @@ inline fn Step.choose(edit self, control: Control, edit frame: Frame, level: u8)
 
 // Works out where the move leads. Few sowings go right round, so most calls can leave that out.
 inline fn Step.sow(edit self, frame: Frame, has_laps: Bool) {
+  claim every k in 0..lane_count {
+    @at(k) == frame.spot(k).sow((old @move)[k], (old @seeds)[k], has_laps)
+  }
+
   for k in 0..lane_count {
+    invariant every j in 0..k { @at(j) == frame.spot(j).sow(@move[j], @seeds[j], has_laps) }
+
+    proof unfold frame.spot(k).sow(@move[k], @seeds[k], has_laps)
     move = @move[k]
     var mine = frame.own_filled[k] & ~move, my_single = frame.own_single[k] & ~move
     var theirs = frame.other_filled[k], their_single = frame.other_single[k]
