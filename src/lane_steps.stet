@@ -226,11 +226,22 @@ inline fn rise(edit control: Control, above: Frame, edit frame: Frame, level: u8
 
 // Scores all 14 replies to a step from level 2, without making them.
 inline fn Replies.weigh(edit self, step: Step, frame: Frame, has_laps: Bool) {
+  proved require @downwind == zeros and @upwind == zeros
+  claim every k in 0..lane_count {
+    @at(k) == step.next(frame, k).answer(frame.alpha[k], has_laps)
+  }
+
   var downs = [no_scores; pit_count], ups = [no_scores; pit_count]
 
   // The compiler only uses AVX-512 in a function that has a row as a plain local, like this one.
   var enough = [i8(0); lane_count]
   for k in 0..lane_count {
+    invariant are_weighed(downs, ups, step, frame, has_laps, k, 0)
+    invariant every j in 0..k {
+      @best[j] == step.next(frame, j).best(has_laps)
+        and enough[j] == step.next(frame, j).enough(frame.alpha[j], has_laps)
+    }
+
     // A reply ends the match if it sows nothing in a bare row, or captures the last seed from the
     // first pit that it reaches. It then gains the pot, which is scored as a kind of capture.
     pot = step.pot[k]
@@ -242,6 +253,10 @@ inline fn Replies.weigh(edit self, step: Step, frame: Frame, has_laps: Bool) {
 
     var most = i8.min_value()
     for pit in 0..pit_count {
+      invariant are_weighed(downs, ups, step, frame, has_laps, k, pit)
+      invariant most == step.next(frame, k).heaviest(pit, has_laps)
+
+      prove step.own(frame, pit, k) == step.next(frame, k).own[pit] by { cases pit }
       seeds = step.own(frame, pit, k) & 63
       var down = routes.down_gains[pit][seeds], up = routes.up_gains[pit][seeds]
       if routes.down_landings[pit][seeds] & targets != 0 { down = down.saturating_add(down_bonus) }
@@ -250,6 +265,14 @@ inline fn Replies.weigh(edit self, step: Step, frame: Frame, has_laps: Bool) {
         empty = ~step.other_filled[k]
         if routes.down_second_landings[pit][seeds] & empty != 0 { down +%= capture_gain }
         if routes.up_second_landings[pit][seeds] & empty != 0 { up +%= capture_gain }
+      }
+
+      prove down == step.next(frame, k).weigh(pit, false, has_laps) by {
+        unfold step.next(frame, k).weigh(pit, false, has_laps)
+      }
+
+      prove up == step.next(frame, k).weigh(pit, true, has_laps) by {
+        unfold step.next(frame, k).weigh(pit, true, has_laps)
       }
 
       downs[pit][k] = down
@@ -265,10 +288,22 @@ inline fn Replies.weigh(edit self, step: Step, frame: Frame, has_laps: Bool) {
   }
 
   for pit in 0..pit_count {
+    invariant @are_good(step, frame, enough, has_laps, pit, 0)
+
     for k in 0..lane_count {
+      invariant @are_good(step, frame, enough, has_laps, pit, k)
+
+      proof one_more_pit(step.next(frame, k), pit, false, enough[k], has_laps)
+      proof one_more_pit(step.next(frame, k), pit, true, enough[k], has_laps)
       if downs[pit][k] >= enough[k] { @downwind[k] +%= bit_of(pit) }
       if ups[pit][k] >= enough[k] { @upwind[k] +%= bit_of(pit) }
     }
+  }
+
+  prove every k in 0..lane_count {
+    @at(k) == step.next(frame, k).answer(frame.alpha[k], has_laps)
+  } by {
+    unfold step.next(frame, k).answer(frame.alpha[k], has_laps)
   }
 }
 

@@ -7,10 +7,13 @@
 // The lanes don't keep in step. Each waits at a level of its own stack, and a round serves the
 // lanes at the lowest few levels. Most of the work is there, so higher levels are served less
 // often.
-part lane_steps, proofs/searches, proofs/lane_moves
+part lane_steps, proofs/searches, proofs/lane_moves, proofs/lane_replies
 
 import masks
-import ./alpha_beta { Moves, depth_within, legal, score_of }
+import ./alpha_beta {
+  Moves, Outcome, Tally, depth_within, legal, score_of, tally_at, tally_over, try_move, try_moves,
+  unbounded,
+}
 import ./boards { Board, board_of, is_move, move_in }
 import ./engine { Depth, Effort }
 import ./game { Move, Position, pit_count }
