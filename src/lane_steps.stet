@@ -346,7 +346,19 @@ inline fn Replies.settle(self, step: Step, edit control: Control, above: Frame, 
 // The kinds of move that the killer of level 1 is sure to refute, given the kinds that reach its
 // pit. It would gain at least its table's value, so only a move that gains enough could beat alpha.
 inline fn refuted_kinds(control: Control, frame: Frame, edit downwind: Row, edit upwind: Row) {
+  claim every k in 0..lane_count {
+    downwind[k] == frame.spot(k).refuted_kinds(false, frame.alpha[k], control.killer[k])
+      and upwind[k] == frame.spot(k).refuted_kinds(true, frame.alpha[k], control.killer[k])
+  }
+
   for k in 0..lane_count {
+    invariant every j in 0..k {
+      downwind[j] == frame.spot(j).refuted_kinds(false, frame.alpha[j], control.killer[j])
+        and upwind[j] == frame.spot(j).refuted_kinds(true, frame.alpha[j], control.killer[j])
+    }
+
+    proof unfold frame.spot(k).refuted_kinds(false, frame.alpha[k], control.killer[k])
+    proof unfold frame.spot(k).refuted_kinds(true, frame.alpha[k], control.killer[k])
     killer = control.killer[k]
     seeds = seeds_at(frame.other, k, killer)
     slack = frame.alpha[k].saturating_sub(frame.lead[k])

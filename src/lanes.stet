@@ -7,7 +7,7 @@
 // The lanes don't keep in step. Each waits at a level of its own stack, and a round serves the
 // lanes at the lowest few levels. Most of the work is there, so higher levels are served less
 // often.
-part lane_steps, proofs/searches, proofs/lane_moves, proofs/lane_replies
+part lane_steps, proofs/searches, proofs/lane_moves, proofs/lane_replies, proofs/lane_refuted
 
 import masks
 import ./alpha_beta {
