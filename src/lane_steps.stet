@@ -93,7 +93,12 @@ inline fn clash(score: i8, alpha: i8, alpha_above: i8) -> i8 {
 
 // Takes the next move of each lane that's at this level.
 inline fn Step.choose(edit self, control: Control, edit frame: Frame, level: u8) {
+  claim every k in 0..lane_count { chose(old frame, frame, self, control.level[k] == level, k) }
+
   for k in 0..lane_count {
+    invariant every j in 0..k { chose(old frame, frame, self, control.level[j] == level, j) }
+    invariant every j in k..lane_count { frame.cell(j) == (old frame).cell(j) }
+
     is_here = control.level[k] == level
     move = first_of(frame.downwind[k], frame.upwind[k], frame.killer[k])
     @move[k] = move
@@ -166,22 +171,67 @@ inline fn Step.enter(
   edit to: Frame,
   level: u8,
 ) {
+  claim every k in 0..lane_count {
+    view(control, from, k) == view(old control, old from, k).entered(@at(k), above.alpha[k], level)
+      and to.cell(k)
+        == if (old control).level[k] == level {
+          (old to).cell(k).entered(@next(old from, k), above.alpha[k])
+        } else {
+          (old to).cell(k)
+        }
+  }
+
   for pit in 0..pit_count {
+    invariant @has_moved_pits(from, control, level, true, (old to).own, to.own, pit, 0)
+
     for k in 0..lane_count {
+      invariant @has_moved_pits(from, control, level, true, (old to).own, to.own, pit, k)
+
+      prove @own(from, pit, k) == @next(from, k).own[pit] by { cases pit }
       seeds = @own(from, pit, k)
       if control.level[k] == level { to.own[pit][k] = seeds }
     }
   }
 
   for pit in 0..pit_count {
+    invariant @has_moved_pits(from, control, level, false, (old to).other, to.other, pit, 0)
+
     for k in 0..lane_count {
+      invariant @has_moved_pits(from, control, level, false, (old to).other, to.other, pit, k)
+
       kept = if @move[k] & bit_of(pit) != 0 { 0 } else { from.own[pit][k] }
       added = if pit == 0 { @sown[k] >> 6 } else { routes.is_in_set[pit][@sown[k] & 63] }
+      prove kept +% added +% @laps[k] == @next(from, k).other[pit] by { cases pit }
       if control.level[k] == level { to.other[pit][k] = kept +% added +% @laps[k] }
     }
   }
 
+  spec sown = to
   for k in 0..lane_count {
+    invariant every j in 0..k {
+      view(control, from, j)
+          == view(old control, old from, j).entered(@at(j), above.alpha[j], level)
+        and to.cell(j)
+          == if (old control).level[j] == level {
+            (old to).cell(j).entered(@next(old from, j), above.alpha[j])
+          } else {
+            (old to).cell(j)
+          }
+    }
+
+    invariant every j in k..lane_count {
+      view(control, from, j) == view(old control, old from, j) and to.cell(j) == sown.cell(j)
+    }
+
+    prove column(to.own, k)
+      == if control.level[k] == level { @next(old from, k).own } else { column((old to).own, k) }
+    prove column(to.other, k)
+      == if control.level[k] == level {
+        @next(old from, k).other
+      } else {
+        column((old to).other, k)
+      }
+
     is_over = @own_filled[k] == 0
     final = @pot[k].saturating_sub(@lead[k])
     final_clash = if is_over { clash(final, from.alpha[k], above.alpha[k]) } else { 0 }
@@ -207,7 +257,19 @@ inline fn Step.enter(
 
 // Takes in the scores that have come up to this level, and sends on the lanes that are done here.
 inline fn rise(edit control: Control, above: Frame, edit frame: Frame, level: u8) {
+  claim every k in 0..lane_count {
+    view(control, frame, k) == view(old control, old frame, k).risen(above.alpha[k], level)
+  }
+
   for k in 0..lane_count {
+    invariant every j in 0..k {
+      view(control, frame, j) == view(old control, old frame, j).risen(above.alpha[j], level)
+    }
+
+    invariant every j in k..lane_count {
+      view(control, frame, j) == view(old control, old frame, j)
+    }
+
     is_here = control.level[k] == level
     is_root = frame.alpha[k] == at_root
     is_better = is_here & (not is_root) & (control.value[k] > frame.alpha[k])
@@ -309,7 +371,21 @@ inline fn Replies.weigh(edit self, step: Step, frame: Frame, has_laps: Bool) {
 
 // Leaves the killers, the count of nodes and alpha as trying the replies one by one would have.
 inline fn Replies.settle(self, step: Step, edit control: Control, above: Frame, edit frame: Frame) {
+  claim every k in 0..lane_count {
+    view(control, frame, k)
+      == view(old control, old frame, k).settled(step.at(k), @at(k), above.alpha[k])
+  }
+
   for k in 0..lane_count {
+    invariant every j in 0..k {
+      view(control, frame, j)
+        == view(old control, old frame, j).settled(step.at(j), @at(j), above.alpha[j])
+    }
+
+    invariant every j in k..lane_count {
+      view(control, frame, j) == view(old control, old frame, j)
+    }
+
     is_here = control.level[k] == 2
     alpha = frame.alpha[k]
     killer = control.killer[k]
@@ -329,6 +405,7 @@ inline fn Replies.settle(self, step: Step, edit control: Control, above: Frame, 
     tried = size_of(downwind & (if is_cut { tried_down } else { 255 }))
       +% size_of(upwind & (if is_cut { tried_up } else { 255 }))
     leaves = if is_cut & (reply == killer) & (downwind != 0) { 1 } else { tried }
+    proof counts_of_replies(step.next(frame, k), @at(k), killer, alpha, reply, leaves)
 
     if is_here & (alpha != at_root) & (not is_cut) {
       frame.alpha[k] = score
@@ -388,16 +465,37 @@ inline fn gain_limit(killer: u8, seeds: u8, slack: i8) -> u8 {
 // At level 2, passes over the next moves for as long as they're sure to be refuted at once, which
 // takes two nodes each and changes nothing else. Then sends on the lanes that are done.
 inline fn pass_refuted(edit control: Control, above: Frame, edit frame: Frame) {
+  claim every k in 0..lane_count {
+    view(control, frame, k) == view(old control, old frame, k).passed(above.alpha[k])
+  }
+
   var down_kinds = zeros, up_kinds = zeros
   refuted_kinds(control, frame, edit down_kinds, edit up_kinds)
   for k in 0..lane_count {
+    invariant every j in 0..k {
+      view(control, frame, j) == view(old control, old frame, j).passed(above.alpha[j])
+    }
+
+    invariant every j in k..lane_count {
+      view(control, frame, j) == view(old control, old frame, j)
+    }
+
     var refuted_down = u8(0), refuted_up = u8(0)
     for pit in 0..pit_count {
+      invariant refuted_down == frame.spot(k).of_kinds(pit, false, down_kinds[k])
+      invariant refuted_up == frame.spot(k).of_kinds(pit, true, up_kinds[k])
+
+      proof one_more_kind(frame.spot(k), pit, false, down_kinds[k])
+      proof one_more_kind(frame.spot(k), pit, true, up_kinds[k])
+      prove frame.own[pit][k] == frame.spot(k).own[pit] by { cases pit }
       seeds = frame.own[pit][k] & 63
       if routes.down_kinds[pit][seeds] & down_kinds[k] != 0 { refuted_down +%= bit_of(pit) }
       if routes.up_landings[pit][seeds] & up_kinds[k] != 0 { refuted_up +%= bit_of(pit) }
     }
 
+    spec refuted = Moves { downwind: refuted_down, upwind: refuted_up }
+    prove refuted == frame.spot(k).refuted(frame.alpha[k], control.killer[k])
+    proof all_are_passed(frame.cell(k).moves(), refuted)
     is_here = control.level[k] == 2
     is_cut = frame.alpha[k] >= negated(above.alpha[k])
     open_down = frame.downwind[k] & ~refuted_down

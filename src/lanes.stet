@@ -8,6 +8,7 @@
 // lanes at the lowest few levels. Most of the work is there, so higher levels are served less
 // often.
 part lane_steps, proofs/searches, proofs/lane_moves, proofs/lane_replies, proofs/lane_refuted
+part proofs/lane_machine
 
 import masks
 import ./alpha_beta {
@@ -349,31 +350,63 @@ inline fn Lanes.keep_scores(edit self, level: Int, among: u64) {
 
 // Makes the next move of each lane at this level.
 inline fn Lanes.descend(edit self, level: Int) {
+  proved require 3 <= level <= 14 and level + 1 < @frames.size
+  claim @has_only_stepped(old self)
+  claim @has_descended(old self, level, false) or @has_descended(old self, level, true)
+
   here = u8(level)
   edit frames = @frames[level - 1..level + 2]
   var step = Step {}
   step.choose(@control, edit frames[1], here)
   if masks.bitmask_x64(k => (@control.level[k] == here) & (step.seeds[k] >= lap_seeds)) == 0 {
+    prove every k in 0..lane_count { @control.level[k] != here or step.seeds[k] < lap_seeds }
     step.sow(frames[1], false)
     step.enter(edit @control, frames[2], edit frames[1], edit frames[0], here)
+    prove every k in 0..lane_count {
+      @machine(k) == (old self).machine(k).descended(level, false)
+    } by {
+      machine_is(@control, @frames, k, (old self).machine(k).descended(level, false))
+    }
+
+    prove @has_descended(old self, level, false)
   } else {
     step.sow(frames[1], true)
     step.enter(edit @control, frames[2], edit frames[1], edit frames[0], here)
+    prove every k in 0..lane_count {
+      @machine(k) == (old self).machine(k).descended(level, true)
+    } by {
+      machine_is(@control, @frames, k, (old self).machine(k).descended(level, true))
+    }
+
+    prove @has_descended(old self, level, true)
   }
 }
 
 // Makes the next move of each lane at level 2, and searches all the replies to it.
 inline fn Lanes.search_lowest(edit self) {
+  proved require @frames.size >= 4
+  claim @has_only_stepped(old self)
+  claim @has_searched(old self, false) or @has_searched(old self, true)
+
   edit frames = @frames[2..4]
   var step = Step {}, replies = Replies {}
   step.choose(@control, edit frames[0], 2)
 
   var largest = copy step.seeds
   for pit in 0..pit_count {
-    for k in 0..lane_count { largest[k] = max(largest[k], frames[0].other[pit][k]) }
+    invariant covers(largest, step.seeds, frames[0].other, pit, 0)
+
+    for k in 0..lane_count {
+      invariant covers(largest, step.seeds, frames[0].other, pit, k)
+
+      largest[k] = max(largest[k], frames[0].other[pit][k])
+    }
   }
 
-  if masks.bitmask_x64(k => (@control.level[k] == 2) & (largest[k] >= lap_seeds)) == 0 {
+  has_laps = masks.bitmask_x64(k => (@control.level[k] == 2) & (largest[k] >= lap_seeds)) != 0
+  prove every k in 0..lane_count { has_laps or @control.level[k] != 2 or largest[k] < lap_seeds }
+  prove every k in 0..lane_count { (old self).machine(k).may_search(has_laps) }
+  if not has_laps {
     step.sow(frames[0], false)
     replies.weigh(step, frames[0], false)
   } else {
@@ -382,5 +415,16 @@ inline fn Lanes.search_lowest(edit self) {
   }
 
   replies.settle(step, edit @control, frames[1], edit frames[0])
+  prove every k in 0..lane_count {
+    was = (old self).machine(k)
+    expected = if was.registers.level == 2 { was.settled(has_laps) } else { was }
+    view(@control, frames[0], k) == View { registers: expected.registers, cell: expected.cells[2] }
+  }
+
   pass_refuted(edit @control, frames[1], edit frames[0])
+  prove every k in 0..lane_count { @machine(k) == (old self).machine(k).searched(has_laps) } by {
+    machine_is(@control, @frames, k, (old self).machine(k).searched(has_laps))
+  }
+
+  prove @has_searched(old self, has_laps) by { unfold @has_searched(old self, has_laps) }
 }
