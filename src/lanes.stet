@@ -8,7 +8,7 @@
 // lanes at the lowest few levels. Most of the work is there, so higher levels are served less
 // often.
 part lane_steps, proofs/searches, proofs/lane_moves, proofs/lane_replies, proofs/lane_refuted
-part proofs/lane_machine, proofs/lane_stack, proofs/lane_course
+part proofs/lane_machine, proofs/lane_stack, proofs/lane_course, proofs/lane_queue
 
 import masks
 import ./alpha_beta {
