@@ -4,7 +4,7 @@
 // Archives depend on every detail here, even the order in which moves are tried, since that decides
 // where the budget runs out. A change to any ranking needs a new archive version.
 //
-// src/lanes.stet does most of the searching, and is tested to give just the answers of this one.
+// src/lanes.stet does most of the searching, and is proved to give just the answers of this one.
 part proofs/engine
 
 import ./alpha_beta {

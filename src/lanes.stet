@@ -1,8 +1,8 @@
 // The engine's search again, for 64 positions at once, with one in each lane of a vector.
 //
-// It gives just the answers of `engine.analyze`. So it has to count the same nodes, and find the
-// same killers, though it visits far fewer positions. A search that a lane can't hold goes to that
-// engine, as do searches that are too few to be worth a vector.
+// It's proved to give just the answers of `engine.analyze`. So it has to count the same nodes, and
+// find the same killers, though it visits far fewer positions. A search that a lane can't hold goes
+// to that engine, as do searches that are too few to be worth a vector.
 //
 // The lanes don't keep in step. Each waits at a level of its own stack, and a round serves the
 // lanes at the lowest few levels. Most of the work is there, so higher levels are served less
@@ -69,6 +69,10 @@ pub type Search {
 // Its moves, in the order that they're searched.
 pub spec fn Search.listed(self) -> [Move] { @order().map(move_in) }
 
+pub spec data Question { position: Position, moves: List<Move> }
+
+pub spec fn Search.question(self) -> Question { Question { position: @position, moves: @listed() } }
+
 // It has the depth and the scores that `engine.analyze` claims for its moves.
 pub spec fn Search.is_finished(self, limits: Limits) -> Bool {
   opaque
@@ -82,6 +86,8 @@ pub fn slot_of(move: Move) -> Int { 8 * Int(move.direction) + 6 - move.pit }
 
 // The set of a side's pits that have at least this many seeds.
 inline fn pits_with(side: game.Side, fewest: u64) -> u8 {
+  require 1 <= fewest <= 2
+  claim never panics
   claim if 1 <= fewest <= 2
       and every pit in 0..pit_count { game.seeds_in_pit(side, u8(pit)) <= 42 } {
     result == pits_of(side, Int(fewest))
@@ -172,8 +178,8 @@ fn Search.run_alone(edit self, limits: Limits) {
 pub type Lanes {
   control: Control = Control {},
   frames: List<Frame>,
-  limits: Limits,
-  searches: List<Search> = [],
+  pub readonly limits: Limits,
+  pub readonly searches: List<Search> = [],
   started: Size = 0,
   round: u64 = 0,
 
@@ -186,75 +192,230 @@ pub type Lanes {
   shallow: u64 = 0,
 }
 
+// What each search in the queue is of, oldest first.
+pub spec fn Lanes.questions(self) -> [Question] { @searches.map(search => search.question()) }
+
 pub fn Lanes.new(limits: Limits) -> Lanes {
-  Lanes { frames: List.filled(limits.depth + 2, Frame {}), limits }
+  claim result.is_sound() and result.limits == limits and result.searches == []
+
+  lanes = Lanes { frames: List.filled(limits.depth + 2, Frame {}), limits }
+  proof idle_lanes_are_sound(lanes)
+  lanes
 }
 
-pub fn Lanes.add(edit self, search: Search) { @searches.push(search) }
+pub fn Lanes.add(edit self, search: Search) {
+  proved require @is_sound() and search.depth == 0
+  claim @is_sound() and @limits == old @limits and @searches == old @searches + [search]
+
+  proof running_is_queued(self, 2, 0, 0)
+  @searches.push(search)
+  proof others_run_on(old self, self, 0, 0, -1)
+}
 
 // Works for about this many rounds, unless it runs out of searches first. A round takes about a
-// quarter of a microsecond. It then passes the oldest searches to `receive` as they leave the
-// queue, up to the first that's unfinished.
-pub fn Lanes.advance(edit self, rounds: Int, receive: fn([Search])) {
+// quarter of a microsecond. It returns how many searches come before the first that's unfinished.
+pub fn Lanes.work(edit self, rounds: Int) -> Size {
+  proved require @is_sound()
+  claim @is_sound() and @limits == old @limits and @questions() == (old self).questions()
+  claim @may_remove(result) and every search in @searches[..result] { search.is_finished(@limits) }
+
+  proof running_is_queued(self, 2, 0, 0)
   if @busy == 0 and @searches.size - @started < fewest_for_lanes {
     @started = @searches.size
+    proof others_run_on(old self, self, 0, 0, -1)
   } else {
     @run(rounds)
   }
 
+  spec ran = self
+  proof running_is_queued(self, 2, 0, 0)
   var count = @started
   for k, index in @indexes {
+    invariant 0 <= count <= @started and every j in 0..k {
+      if has_lane(@busy, j) { count <= @indexes[j] }
+    }
+
     count = if (@busy >> k) & 1 == 1 { min(count, index) } else { count }
   }
 
-  for edit search in @searches[..count] {
-    if search.depth == 0 { search.run_alone(@limits) }
+  finish_alone(edit @searches, count, @limits)
+  proof others_run_on(ran, self, 0, 0, -1)
+  prove @asks_as(old self)
+  count
+}
+
+fn finish_alone(edit searches: [Search], count: Int, limits: Limits) {
+  proved require 0 <= count <= searches.size
+  proved require every i in 0..count { searches[i].depth == 0 or searches[i].is_finished(limits) }
+  claim every i, search in searches {
+    if i < count {
+      search.is_finished(limits) and search.asks_as((old searches)[i])
+    } else {
+      search == (old searches)[i]
+    }
   }
 
-  receive(@searches[..count])
+  for i in 0..count {
+    if searches[i].depth == 0 { searches[i].run_alone(limits) }
+  }
+}
+
+// Takes finished searches from the front of the queue.
+pub fn Lanes.remove(edit self, count: Size) {
+  proved require @is_sound() and @may_remove(count)
+  claim @is_sound() and @limits == old @limits and @searches == (old @searches)[count..]
+
+  proof running_is_queued(self, 2, 0, 0)
   @searches.remove_range(0, count)
   @started -= count
   for edit index in @indexes { index -= count }
+  prove every i in 0..@searches.size {
+    if (old self).is_searching(i + count) { @is_searching(i) }
+  }
+
+  prove @is_queued()
+  proof others_run_on(old self, self, 0, 0, -1)
 }
 
 // Enough rounds to finish any queue.
 pub const all_rounds = Int.max_value()
 
 simd fn Lanes.run(edit self, rounds: Int) {
+  proved require @is_sound()
+  claim @is_sound() and @asks_as(old self)
+
   depth = @limits.depth
   for _ in 0..rounds.ceil_div(rounds_per_count) {
+    invariant @is_sound() and @asks_as(old self)
+
     while ~@busy != 0 and @started < @searches.size {
-      @start(masks.first_set_bit(~@busy), @started)
-      @started += 1
+      invariant @is_sound() and @asks_as(old self)
+
+      @start_next()
     }
 
     if @busy == 0 { return }
-    for _ in 0..rounds_per_count {
-      @round +%= 1
-      height = min(depth, @round.trailing_zeros() + if depth > 4 { 4 } else { 3 })
-      if @shallow != 0 { @keep_scores(3, @shallow) }
-      rise(edit @control, @frames[4], edit @frames[3], 3)
-      for level in 4..=height {
-        @keep_scores(level, ~u64(0))
-        rise(edit @control, @frames[level + 1], edit @frames[level], u8(level))
-      }
+    for done in 0..rounds_per_count {
+      invariant @is_running(2, 64 * done, 0) and @asks_as(old self)
 
-      for level in reverse 4..=height { @descend(level) }
-      @descend(3)
-      @search_lowest()
+      @play_round(depth, proof_only(64 * done))
     }
 
     var ended = @count_nodes()
     while ended != 0 {
-      k = masks.first_set_bit(ended)
-      ended = masks.clear_first_set_bit(ended)
-      @release(k)
+      invariant @is_running(2, 0, ended) and @asks_as(old self)
+
+      ended = @release_first(ended)
     }
   }
 }
 
+inline fn Lanes.play_round(edit self, depth: Int, nodes: ProofOnly<Int>) {
+  proved require @is_running(2, nodes, 0) and depth == @limits.depth and 0 <= nodes <= 64
+  claim @is_running(2, nodes + 64, 0) and @asks_as(old self)
+
+  @round +%= 1
+  proof round_is_idle(old self, self, nodes)
+  height = min(depth, @round.trailing_zeros() + if depth > 4 { 4 } else { 3 })
+  @ascend(3, nodes)
+  for level in 4..height + 1 {
+    invariant @is_running(level - 1, nodes, 0) and @asks_as(old self)
+
+    @ascend(level, nodes)
+  }
+
+  for level in reverse 4..height + 1 {
+    invariant @is_running(level - 1, nodes + height + 1 - level, 0) and @asks_as(old self)
+
+    spec before = self
+    proof running_is_queued(self, level, nodes + height - level, 0)
+    @descend(level)
+    proof all_descend(
+      before,
+      self,
+      level,
+      nodes + height - level,
+      not @has_descended(before, level, false),
+    )
+  }
+
+  spec at_3 = self
+  proof running_is_queued(self, 3, nodes + height - 3, 0)
+  @descend(3)
+  proof all_descend(at_3, self, 3, nodes + height - 3, not @has_descended(at_3, 3, false))
+  spec at_2 = self
+  @search_lowest()
+  proof all_search(at_2, self, nodes + height - 2, not @has_searched(at_2, false))
+  proof fewer_nodes(self, nodes + height + 47, nodes + 64)
+}
+
+// Takes in the scores that have come up to this level.
+inline fn Lanes.ascend(edit self, level: Int, nodes: ProofOnly<Int>) {
+  proved require 3 <= level <= @limits.depth and @is_running(level - 1, nodes, 0)
+  claim @is_running(level, nodes, 0) and @asks_as(old self)
+
+  proof running_is_queued(self, level - 1, nodes, 0)
+  if level >= first_kept_depth {
+    @keep_scores(level, ~u64(0))
+  } else if @shallow != 0 {
+    @keep_scores(level, @shallow)
+  }
+
+  spec noted = self
+  rise(edit @control, @frames[level + 1], edit @frames[level], u8(level))
+  prove every k in 0..lane_count { @machine(k) == (old self).machine(k).risen(level) } by {
+    machine_is(@control, @frames, k, (old self).machine(k).risen(level))
+  }
+
+  proof all_rise(old self, noted, self, level, nodes)
+}
+
+inline fn Lanes.start_next(edit self) {
+  proved require @is_sound() and ~@busy != 0 and @started < @searches.size
+  claim @is_sound() and @asks_as(old self)
+
+  k = masks.first_set_bit(~@busy)
+  proof running_is_queued(self, 2, 0, 0)
+  prove not has_lane(@busy, k)
+  @start(k, @started)
+  spec begun = self
+  @started += 1
+  proof next_is_started(old self, begun, self, k)
+}
+
 inline fn Lanes.start(edit self, k: Lane, index: Int) {
+  proved require @frames.size == @limits.depth + 2 and 0 <= index < @searches.size
+  proved require @frames[@limits.depth + 1].alpha[k] == at_root
+    and @control.nodes[k] == 0
+    and not has_lane(@shallow, k)
+  claim @has_started(old self, k, index, false)
+
   search = @searches[index]
+  plant_root(edit @frames, @limits.depth, k, search)
+  @control.level[k] = 2
+  @control.extreme[k] = 0
+  @control.killer[k] = first_killer
+  @control.nodes_left[k] =
+    @limits.node_budget - i32(size_of(search.downwind) + size_of(search.upwind))
+  @indexes[k] = index
+  @busy |= u64(1) << k
+  proof {
+    root_fits_in_bytes(search, @limits)
+    one_lane_changes(old @busy, k)
+    prove every j in 0..lane_count { j == k or @machine(j) == (old self).machine(j) } by {
+      machine_is(@control, @frames, j, (old self).machine(j))
+    }
+
+    prove @machine(k).is_at_start(search.task(@limits, false))
+    unfold @has_started(old self, k, index, false)
+  }
+}
+
+// Puts a search's root in one lane, at every level up to `depth`.
+inline fn plant_root(edit frames: [Frame], depth: Int, k: Lane, search: Search) {
+  proved require 2 <= depth < frames.size
+  claim have_cell(old frames, frames, k, 2, depth + 1, search.root_cell())
+
   Position { mover, opponent } = search.position
   own_filled = pits_with(mover, 1)
   own_single = own_filled ^ pits_with(mover, 2)
@@ -262,12 +423,12 @@ inline fn Lanes.start(edit self, k: Lane, index: Int) {
   other_single = other_filled ^ pits_with(opponent, 2)
   lead = i8(game.seeds_in_row(mover) - game.seeds_in_row(opponent))
   pot = i8(3 * (game.seeds_in_row(mover) + game.seeds_in_row(opponent)))
-  for edit frame in @frames[2..=@limits.depth] {
-    for pit in 0..pit_count {
-      frame.own[pit][k] = u8(game.seeds_in_pit(mover, u8(pit)))
-      frame.other[pit][k] = u8(game.seeds_in_pit(opponent, u8(pit)))
-    }
+  for level in 2..depth + 1 {
+    invariant have_cell(old frames, frames, k, 2, level, search.root_cell())
 
+    edit frame = frames[level]
+    spec was = frame
+    frame.set_pits(k, mover, opponent)
     frame.own_filled[k] = own_filled
     frame.own_single[k] = own_single
     frame.other_filled[k] = other_filled
@@ -279,51 +440,113 @@ inline fn Lanes.start(edit self, k: Lane, index: Int) {
     frame.upwind[k] = search.upwind
     frame.move[k] = 0
     frame.killer[k] = search.first
+    prove every j in 0..lane_count {
+      frame.cell(j) == if j == k { search.root_cell() } else { was.cell(j) }
+    }
   }
-
-  @control.level[k] = 2
-  @control.extreme[k] = 0
-  @control.killer[k] = first_killer
-  @control.nodes_left[k] =
-    @limits.node_budget - i32(size_of(search.downwind) + size_of(search.upwind))
-  @indexes[k] = index
-  @busy |= u64(1) << k
 }
 
-// Frees a lane whose search has ended, unless that has to start again.
-inline fn Lanes.release(edit self, k: Lane) {
+inline fn Frame.set_pits(edit self, k: Lane, mover: game.Side, opponent: game.Side) {
+  claim identical(self, Frame { ..old self, own: @own, other: @other })
+  claim every j in 0..lane_count {
+    column(@own, j) == (if j == k { row_of(mover) } else { column(old @own, j) })
+      and column(@other, j) == if j == k { row_of(opponent) } else { column(old @other, j) }
+  }
+
+  for pit in 0..pit_count {
+    @own[pit][k] = u8(game.seeds_in_pit(mover, u8(pit)))
+    @other[pit][k] = u8(game.seeds_in_pit(opponent, u8(pit)))
+  }
+}
+
+// Frees the first of these lanes, unless its search has to start again, and returns the others.
+inline fn Lanes.release_first(edit self, ended: u64) -> u64 {
+  proved require ended != 0 and @is_running(2, 0, ended)
+  claim @is_running(2, 0, result) and @asks_as(old self)
+
+  k = masks.first_set_bit(ended)
+  others = masks.clear_first_set_bit(ended)
   lane = u64(1) << k
+  prove has_lane(ended, k)
+    and every j in 0..lane_count { has_lane(others, j) == (j != k and has_lane(ended, j)) }
+  proof running_is_queued(self, 2, 0, ended)
+  proof one_lane_changes(@busy, k)
+  proof one_lane_changes(@shallow, k)
+  proof ended_lane_has_answer(self, k, ended)
   edit search = @searches[@indexes[k]]
   if @control.extreme[k] <= -infinity {
     search.depth = 0
   } else if search.depth == 0 and @shallow & lane == 0 {
-    @start(k, @indexes[k])
-    @shallow |= lane
-    for edit frame in @frames[first_kept_depth..] {
-      frame.downwind[k] = 0
-      frame.upwind[k] = 0
-    }
-
-    return
+    @start_shallow(k)
+    proof shallow_is_started(old self, self, k, ended, others)
+    return others
   }
 
   @control.level[k] = idle
   @busy &= ~lane
   @shallow &= ~lane
+  proof lane_is_freed(old self, self, k, ended, others)
+  others
+}
+
+inline fn Lanes.start_shallow(edit self, k: Lane) {
+  proved require @frames.size == @limits.depth + 2 and @holds(k)
+  proved require @frames[@limits.depth + 1].alpha[k] == at_root
+    and @control.nodes[k] == 0
+    and not has_lane(@shallow, k)
+  claim @has_started(old self, k, (old @indexes)[k], true)
+
+  @start(k, @indexes[k])
+  spec begun = self
+  proof unfold @has_started(old self, k, (old @indexes)[k], false)
+  proof one_lane_changes(@shallow, k)
+  @shallow |= u64(1) << k
+  for level in first_kept_depth..@frames.size {
+    invariant are_emptied(begun.frames, @frames, k, level)
+
+    @frames[level].downwind[k] = 0
+    @frames[level].upwind[k] = 0
+  }
+
+  proof {
+    prove every j in 0..lane_count { j == k or @machine(j) == begun.machine(j) } by {
+      machine_is(@control, @frames, j, begun.machine(j))
+    }
+
+    prove every level in 2..=@limits.depth + 1 {
+      begun.machine(k).cells[2..][level - 2] == begun.frames[level].cell(k)
+    }
+
+    prove @machine(k).is_at_start(@task(k))
+    unfold @has_started(old self, k, (old @indexes)[k], true)
+  }
 }
 
 // Returns the lanes whose searches have finished, or run out of nodes.
 inline fn Lanes.count_nodes(edit self) -> u64 {
+  proved require @is_running(2, 128, 0)
+  claim @is_running(2, 0, result) and @asks_as(old self)
+
   for k in 0..lane_count { @control.nodes_left[k] -%= i32(@control.nodes[k]) }
   @control.nodes = zeros
   last_level = u8(@limits.depth)
   spent = masks.bitmask_x64(k => @control.nodes_left[k] < 0)
-  @busy & (spent | masks.bitmask_x64(k => @control.level[k] > last_level))
+  ended = @busy & (spent | masks.bitmask_x64(k => @control.level[k] > last_level))
+  prove every k in 0..lane_count { @machine(k) == (old self).machine(k).counted() } by {
+    machine_is(@control, @frames, k, (old self).machine(k).counted())
+  }
+
+  proof all_count(old self, self, 128, ended)
+  ended
 }
 
 // Notes the scores that have come up to a root at this level. A search gets them once it has them
 // all, if it's still within its budget.
 inline fn Lanes.keep_scores(edit self, level: Int, among: u64) {
+  proved require 3 <= level <= @limits.depth and @is_queued()
+  proved require every k in 0..lane_count { has_lane(@busy, k) or @control.level[k] == idle }
+  claim @has_kept(old self, level, among)
+
   frame = @frames[level]
   here = u8(level)
   var scored = among & masks.bitmask_x64(k => {
@@ -331,7 +554,29 @@ inline fn Lanes.keep_scores(edit self, level: Int, among: u64) {
   })
 
   var complete = scored & masks.bitmask_x64(k => frame.downwind[k] | frame.upwind[k] == 0)
+  spec all_scored = scored
+  spec all_complete = complete
+  prove every k in 0..lane_count {
+    has_lane(scored, k)
+        == (has_lane(among, k)
+          and @control.level[k] == here
+          and frame.alpha[k] == at_root
+          and frame.move[k] != 0)
+      and has_lane(complete, k)
+        == (has_lane(scored, k) and frame.downwind[k] | frame.upwind[k] == 0)
+  }
+
   while scored != 0 {
+    invariant every j in 0..lane_count {
+      (has_lane(all_scored, j) or not has_lane(scored, j))
+        and @scores[j]
+          == if has_lane(all_scored, j) and not has_lane(scored, j) {
+            noting((old @scores)[j], frame.move[j], @control.value[j])
+          } else {
+            (old @scores)[j]
+          }
+    }
+
     k = masks.first_set_bit(scored)
     scored = masks.clear_first_set_bit(scored)
     move = frame.move[k]
@@ -339,13 +584,34 @@ inline fn Lanes.keep_scores(edit self, level: Int, among: u64) {
   }
 
   while complete != 0 {
+    invariant @asks_as(old self)
+    invariant every i, search in @searches { search == (old @searches)[i] or @is_searching(i) }
+    invariant every j in 0..lane_count {
+      (has_lane(all_complete, j) or not has_lane(complete, j))
+        and if @holds(j) {
+          is_kept = has_lane(all_complete, j)
+            and not has_lane(complete, j)
+            and @control.nodes_left[j] >= @control.nodes[j]
+          @notes(j)
+            == if is_kept {
+              Notes { scores: @scores[j], depth: here, kept: @scores[j] }
+            } else {
+              Notes { ..(old self).notes(j), scores: @scores[j] }
+            }
+        }
+    }
+
     k = masks.first_set_bit(complete)
     complete = masks.clear_first_set_bit(complete)
     if @control.nodes_left[k] < @control.nodes[k] { continue }
+    prove @holds(k) and @is_searching(@indexes[k])
     edit search = @searches[@indexes[k]]
     search.depth = here
     search.scores = @scores[k]
   }
+
+  prove @is_queued()
+  prove every k in 0..lane_count { (old self).machine(k).cells[level] == frame.cell(k) }
 }
 
 // Makes the next move of each lane at this level.

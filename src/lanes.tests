@@ -3,6 +3,12 @@ import ./examples { lopsided_position, some_position }
 
 type TestDepth = Int where 4 <= it <= 7
 
+fn Lanes.advance(edit self, rounds: Int, receive: fn([Search])) {
+  finished = @work(rounds)
+  receive(@searches[..finished])
+  @remove(finished)
+}
+
 fn run_all(searches: [Search], limits: Limits) -> List<Search> {
   var lanes = Lanes.new(limits), finished = List<Search>()
   for search in searches { lanes.add(search) }

@@ -17,6 +17,7 @@ pub type Ranker {
   searched: List<Ranking> = [],
   pub new_lines: List<Line> = [],
 }
+  claim @lanes.is_sound()
 
 pub fn Ranker.new() -> Ranker { Ranker { lanes: Lanes.new(limits) } }
 
@@ -32,12 +33,12 @@ pub inline fn Ranker.add(edit self, position: Position, turn: Size, openings: Bo
 // Searches for about this many rounds. It then passes on the rankings of the oldest positions as
 // they leave the queue, up to the first that isn't known yet.
 pub inline fn Ranker.advance(edit self, rounds: Int, receive: fn(Ranking)) {
+  finished = @lanes.work(rounds)
   edit searched = @searched
-  @lanes.advance(rounds, searches => {
-    searched.truncate(searches.size)
-    searched.grow_to(searches.size, blank)
-    ranking.rank_all(searches, edit searched)
-  })
+  searched.truncate(finished)
+  searched.grow_to(finished, blank)
+  ranking.rank_all(@lanes.searches[..finished], edit searched)
+  @lanes.remove(finished)
 
   var next = 0, count = 0
   for edit line in @queue {

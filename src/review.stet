@@ -67,6 +67,7 @@ type Bench {
   waiting: Deque<(Size, Surprise)> = Deque(),
   found: List<(Size, Highlight)> = [],
 }
+  claim @lanes.is_sound()
 
 fn Bench.add(edit self, match_index: Size, position: Position, surprise: Surprise) {
   proved require position.seed_total() <= game.seed_count
@@ -82,14 +83,13 @@ fn Bench.finish(edit self) -> List<(Size, Highlight)> {
 }
 
 fn Bench.advance(edit self, rounds: Int) {
-  edit waiting = @waiting
-  edit found = @found
-  @lanes.advance(rounds, searches => {
-    for search in searches {
-      (match_index, surprise) = waiting.pop_front() else panic("each search is of a surprise")
-      if judge(search, surprise) is some(highlight) { found.push((match_index, highlight)) }
-    }
-  })
+  finished = @lanes.work(rounds)
+  for search in @lanes.searches[..finished] {
+    (match_index, surprise) = @waiting.pop_front() else panic("each search is of a surprise")
+    if judge(search, surprise) is some(highlight) { @found.push((match_index, highlight)) }
+  }
+
+  @lanes.remove(finished)
 }
 
 // Of equally costly moves, the earlier ones are chosen.

@@ -1,5 +1,5 @@
 // The rules and the evaluation as tables of 64 bytes, which is what one vector instruction can look
-// up for 64 lanes at once. Only src/lanes.stet uses them, and they're tested against src/game.stet.
+// up for 64 lanes at once. Only src/lanes.stet uses them, and its proofs tie them to src/game.stet.
 //
 // A set of pits has a bit for each, and a move is a set of one pit, with `upwind_flag` if it goes
 // that way. The pit nearest the barn has the lowest bit, since the engine tries it first.

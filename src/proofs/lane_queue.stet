@@ -426,3 +426,166 @@ proof fn one_lane_changes(set: u64, k: Lane) {
 
   claim (set & (u64(1) << k) != 0) == has_lane(set, k)
 }
+
+// No lane has any of the first `count` searches.
+pub spec fn Lanes.may_remove(self, count: Int) -> Bool {
+  0 <= count <= @started <= @searches.size and every k in 0..lane_count {
+    if has_lane(@busy, k) { count <= @indexes[k] }
+  }
+}
+
+proof fn idle_lanes_are_sound(lanes: Lanes) {
+  require lanes.is_queued(),
+    lanes.busy == 0,
+    lanes.control == Control {},
+    lanes.frames[lanes.limits.depth + 1] == Frame {}
+  claim lanes.is_sound()
+
+  unfold lanes.is_running(2, 0, 0)
+  prove every k in 0..lane_count { lanes.is_right_in(k, 2, 0, 0) } by {
+    unfold lanes.is_right_in(k, 2, 0, 0)
+  }
+}
+
+proof fn round_is_idle(before: Lanes, after: Lanes, nodes: Int) {
+  require before.is_running(2, nodes, 0), identical(after, Lanes { ..before, round: after.round })
+  claim after.is_running(2, nodes, 0)
+
+  unfold before.is_running(2, nodes, 0)
+  unfold after.is_running(2, nodes, 0)
+  prove every k in 0..lane_count { after.is_right_in(k, 2, nodes, 0) } by {
+    unfold before.is_right_in(k, 2, nodes, 0)
+    unfold after.is_right_in(k, 2, nodes, 0)
+  }
+}
+
+proof fn next_is_started(before: Lanes, begun: Lanes, after: Lanes, k: Lane) {
+  require before.is_sound(),
+    not has_lane(before.busy, k),
+    begun.has_started(before, k, before.started, false)
+  require after.started == before.started + 1,
+    identical(after, Lanes { ..begun, started: after.started })
+  claim after.is_sound() and after.asks_as(before)
+
+  running_is_queued(before, 2, 0, 0)
+  unfold begun.has_started(before, k, before.started, false)
+  prove every i in 0..before.searches.size {
+    if before.is_searching(i) { after.is_searching(i) }
+  }
+
+  prove after.is_queued()
+  task_is_valid(before.searches[before.started], before.limits)
+  started_lane_is_right(after, k, 0)
+  others_run_on(before, after, 0, 0, k)
+}
+
+proof fn ended_lane_has_answer(lanes: Lanes, k: Lane, ended: u64) {
+  require lanes.is_running(2, 0, ended), has_lane(ended, k)
+  claim lanes.holds(k)
+
+  spec search = lanes.searches[lanes.indexes[k]]
+  claim if lanes.control.extreme[k] > -infinity {
+    if search.depth != 0 {
+      search.is_finished(lanes.limits)
+    } else {
+      lanes.task(k).depth_within(lanes.limits.depth) < first_kept_depth
+    }
+  }
+
+  unfold lanes.is_running(2, 0, ended)
+  unfold lanes.is_right_in(k, 2, 0, ended)
+  if lanes.control.extreme[k] > -infinity {
+    ending(lanes.machine(k), lanes.task(k), lanes.notes(k))
+    if search.depth != 0 { answer_is_the_engines(search, lanes.limits) }
+  }
+}
+
+// In lane k, the roots from depth 4 up to `to` have no moves. Nothing else has changed.
+spec fn are_emptied(before: [Frame], after: [Frame], k: Lane, to: Int) -> Bool {
+  after.size == before.size and every level, frame in after {
+    every j in 0..lane_count {
+      cell = before[level].cell(j)
+      frame.cell(j)
+        == if j == k and first_kept_depth <= level < to {
+          Cell { ..cell, downwind: 0, upwind: 0 }
+        } else {
+          cell
+        }
+    }
+  }
+}
+
+spec fn are_the_rest(others: u64, ended: u64, k: Lane) -> Bool {
+  every j in 0..lane_count { has_lane(others, j) == (j != k and has_lane(ended, j)) }
+}
+
+proof fn shallow_is_started(before: Lanes, after: Lanes, k: Lane, ended: u64, others: u64) {
+  require before.is_running(2, 0, ended),
+    before.holds(k),
+    before.notes(k).depth == 0,
+    are_the_rest(others, ended, k)
+  require before.task(k).depth_within(before.limits.depth) < first_kept_depth
+  require after.has_started(before, k, before.indexes[k], true)
+  claim after.is_running(2, 0, others) and after.asks_as(before)
+
+  running_is_queued(before, 2, 0, ended)
+  unfold after.has_started(before, k, before.indexes[k], true)
+  prove every i in 0..before.searches.size {
+    if before.is_searching(i) { after.is_searching(i) }
+  }
+
+  prove after.is_queued()
+  task_is_valid(before.searches[before.indexes[k]], before.limits)
+  started_lane_is_right(after, k, others)
+  others_run_on(before, after, ended, others, k)
+}
+
+proof fn lane_is_freed(before: Lanes, after: Lanes, k: Lane, ended: u64, others: u64) {
+  require before.is_running(2, 0, ended),
+    before.holds(k),
+    are_the_rest(others, ended, k),
+    after.asks_as(before)
+
+  spec index = before.indexes[k]
+
+  require identical(after, Lanes {
+    ..before,
+    control: after.control,
+    searches: after.searches,
+    busy: after.busy,
+    shallow: after.shallow,
+  })
+
+  require are_the_rest(after.busy, before.busy, k), are_the_rest(after.shallow, before.shallow, k)
+  require every j in 0..lane_count {
+    after.control.at(j)
+      == if j == k {
+        Registers { ..before.control.at(j), level: idle }
+      } else {
+        before.control.at(j)
+      }
+  }
+
+  require every i, search in after.searches {
+    if i == index {
+      search.depth == 0 or search.is_finished(after.limits)
+    } else {
+      search == before.searches[i]
+    }
+  }
+
+  claim after.is_running(2, 0, others)
+
+  running_is_queued(before, 2, 0, ended)
+  prove every i in 0..before.searches.size {
+    if i != index and before.is_searching(i) { after.is_searching(i) }
+  }
+
+  prove after.is_queued()
+  prove every j in 0..lane_count { j == k or after.machine(j) == before.machine(j) } by {
+    machine_is(after.control, after.frames, j, before.machine(j))
+  }
+
+  prove after.is_right_in(k, 2, 0, others) by { unfold after.is_right_in(k, 2, 0, others) }
+  others_run_on(before, after, ended, others, k)
+}
