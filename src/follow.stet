@@ -10,7 +10,7 @@ import ./collection { Collection, Entry, batch_size }
 import ./game { Move, Position }
 import ./model { Model, Odds, Situation }
 import ./ranker { Ranker }
-import ./ranking { Gaps }
+import ./ranking { Gaps, Ranking }
 import ./record
 
 // A move that wasn't forced, with its share of the odds.
@@ -31,7 +31,8 @@ const part_size = 32
 data Ranked { offset: u8, code: u8, rank: u8 = 0, favourite_code: u8 = 0, gaps: [u8; 8] = [0; 8] }
 
 // A part's choices, a turn at a time. Those of turn t are from `starts[t]` to `starts[t + 1]`.
-data Part { ranked: List<Ranked> = [], starts: List<Size> = [], new_lines: List<Line> = [] }
+type Part { ranked: List<Ranked> = [], starts: List<Size> = [], new_lines: List<Line> = [] }
+  claim every line in @new_lines { line.is_right() }
 
 // A forced move costs nothing and teaches nothing, so `visit` isn't told of it.
 pub fn follow(matches: Collection, visit: nonblocking fn(Choice)) uses nothing {
@@ -73,7 +74,7 @@ fn Part.rank(edit self, entries: [Entry], openings: Book) {
   ranked.clear()
   @starts.clear()
   @starts.push(0)
-  var ranker = Ranker.new(), finished = 0
+  var ranker = Ranker.new(), rankings = List<Ranking>(), finished = 0
   var positions = List.filled(entries.size, game.start)
   ranked.reserve(entries.sum(entry => entry.move_count))
   turns = entries.map(entry => entry.move_count).max() else 0
@@ -96,13 +97,14 @@ fn Part.rank(edit self, entries: [Entry], openings: Book) {
 
     @starts.push(ranked.size)
     while ranked.size - finished > if turn + 1 < turns { longest_queue } else { 0 } {
-      ranker.advance(rounds_per_step, found => {
+      ranker.advance(rounds_per_step, edit rankings)
+      for found in rankings {
         edit each = ranked[finished]
         each.gaps = found.gaps.bits.le_bytes()
         each.rank = u8(found.rank_of(Move.of_code(each.code)))
         each.favourite_code = found.move(0).code()
         finished += 1
-      })
+      }
     }
   }
 

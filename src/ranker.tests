@@ -17,9 +17,10 @@ test "rankings are the plain engine's, in order, with or without the book" (seed
     asked = positions.map(position => Position { ..position, opponent: position.opponent + barn })
     for i, position in asked { ranker.add(position, i / 3, openings) }
 
-    var rankings = List<Ranking>()
+    var rankings = List<Ranking>(), found = List<Ranking>()
     for rounds in [Int(first), lanes.all_rounds] {
-      ranker.advance(rounds, found => rankings.push(found))
+      ranker.advance(rounds, edit found)
+      rankings.extend(found)
     }
 
     expect rankings == asked.map(plain_ranking)
@@ -31,7 +32,9 @@ test "an opening that's in the book isn't searched again" {
   var ranker = Ranker.new(), openings = Book.new(100)
   for _ in 0..2 {
     ranker.add(game.start, 0, openings)
-    ranker.advance(lanes.all_rounds, found => { expect found == plain_ranking(game.start) })
+    var found = List<Ranking>()
+    ranker.advance(lanes.all_rounds, edit found)
+    expect found == [plain_ranking(game.start)]
     openings.add_all(ranker.new_lines)
   }
 

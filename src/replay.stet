@@ -31,7 +31,7 @@ const hand_size = 16
 const most_searchers = 6
 
 type Request { position: Position, turn: Size }
-  claim @position.seed_total() == game.seed_count
+  claim @position.seed_total() == game.seed_count and not @position.is_over()
 
 type Searcher { ranker: Ranker = Ranker.new(), rankings: List<Ranking> = [] }
 
@@ -51,12 +51,6 @@ fn Searcher.take_hands(
       @ranker.add(request.position, request.turn, openings)
     }
   }
-}
-
-fn Searcher.work(edit self, rounds: Int) {
-  edit rankings = @rankings
-  rankings.clear()
-  @ranker.advance(rounds, ranking => rankings.push(ranking))
 }
 
 // The work that has to be done in order.
@@ -115,15 +109,14 @@ pub fn Replay.play(edit self, fixtures: [Fixture]) -> edit [Match] fails coder.T
       :reader(reader) => reader.decode(rankings, fixtures, moves_per_round * rounds)
       :searcher(searcher) => {
         searcher.take_hands(requests, first, number - 1, searcher_count, openings)
-        searcher.work(rounds)
+        searcher.ranker.advance(rounds, edit searcher.rankings)
       }
     })
 
     for number, edit part in @parts[1..] {
       if edit part is :searcher(searcher) {
         swap(edit rankings[number], edit searcher.rankings)
-        @openings.add_all(searcher.ranker.new_lines)
-        searcher.ranker.new_lines.clear()
+        searcher.ranker.add_to_book(edit @openings)
       }
     }
   }

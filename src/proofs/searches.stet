@@ -183,3 +183,28 @@ proof fn two_are_within(all: Moves, first: Move, second: Move) {
     == 0 by bits
   claim (bit_towards(first, :upwind) | bit_towards(second, :upwind)) & ~all.upwind == 0 by bits
 }
+
+pub proof fn slots_of_search(search: Search, move: Move) {
+  spec slots = u16(search.downwind) | (u16(search.upwind) << 8)
+  claim (slots & (u16(1) << slot_of(move)) != 0) == search.listed().has(move)
+  claim slots.count_ones() == search.listed().size >= 1
+  claim search.score(move)
+    == search.scores[slot_of(move)]
+      + board_of(search.position).lead
+      - board_of(search.position).without_barns().lead
+
+  listed_moves(search)
+  boards.board_is_possible(search.position)
+  task_is_valid(search, Limits { depth: 4, node_budget: 14 })
+  order_has_each(search.chosen(), search.first)
+  slots_of_moves(search.chosen(), move)
+}
+
+proof fn slots_of_moves(moves: Moves, move: Move) {
+  spec slots = u16(moves.downwind) | (u16(moves.upwind) << 8)
+  claim (slots & (u16(1) << slot_of(move)) != 0) == moves.has(move_bits(move)) by {
+    cases move.pit, move.direction
+  }
+
+  claim slots.count_ones() == moves.size() by bits
+}
