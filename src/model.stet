@@ -3,6 +3,8 @@
 // A move's appeal is the sum of four learned numbers, and each bit of appeal doubles its odds. Two
 // of them are shared by everyone, and two are the player's own, so that a beginner's wild moves
 // don't make a master's dearer. It's all in integers, and archives depend on every detail.
+part learning
+
 import ./coder
 import ./game { max_moves }
 import ./ranking { Gaps, gap_classes }
@@ -46,8 +48,11 @@ type Habits {
 }
 
 pub type Model { by_stage: List<Habits>, by_player: List<Habits> }
+  claim @by_stage.size == stages
 
 pub fn Model.new(player_count: Size) -> Model {
+  claim result.learned() == Learned.at_first(player_count)
+
   // Expect sensible play from the start, so that even one short match packs well.
   var sensible = Habits {}
   for rank, edit appeal in sensible.by_rank { appeal = -rank * one_bit / 4 }
@@ -64,12 +69,19 @@ pub inline fn Model.predict(self, situation: Situation, edit odds: Odds) {
   claim odds.size == situation.gaps.size()
   claim every rank in 0..odds.size { odds.weight(rank) >= 1 }
   claim coder.are_starts(odds.starts[..=odds.size])
+  claim odds.has(@learned().weights(situation.occasion()))
 
   stage = @by_stage[stage_of(situation.turn)]
   player = @by_player[situation.player]
   size = situation.gaps.size()
   var appeals = [0; max_moves], highest = Int.min_value(), classes = situation.gaps.classes()
+  spec learned = @learned()
+  spec occasion = situation.occasion()
   for rank in 0..size {
+    invariant classes == situation.gaps.classes() >> (4 * rank)
+    invariant every earlier in 0..rank { appeals[earlier] == learned.appeal(occasion, earlier) }
+    invariant highest == if rank == 0 { Int.min_value() } else { learned.highest(occasion, rank) }
+
     gap = classes & 15
     classes >>= 4
     appeals[rank] =
@@ -79,7 +91,9 @@ pub inline fn Model.predict(self, situation: Situation, edit odds: Odds) {
 
   var total = 0
   odds.starts[0] = 0
+  proof unfold learned.weights(occasion)
   for rank in 0..size {
+    invariant every end in 0..=rank { odds.starts[end] == learned.weights(occasion)[..end].sum() }
     invariant odds.starts[0] == 0 and odds.starts[rank] == total
     invariant every j in 0..=rank {
       every i in 0..j { odds.starts[i] < odds.starts[j] }
@@ -95,6 +109,14 @@ pub inline fn Model.predict(self, situation: Situation, edit odds: Odds) {
 // Takes one step of gradient descent on the cost of the rank that was played. A rank's error is its
 // share of one bit, negated, and that rank's has a whole bit added.
 pub inline fn Model.learn(edit self, situation: Situation, odds: Odds, played: Int) {
+  require 0 <= played < odds.size
+  proved require 1 <= situation.gaps.size() <= max_moves
+  proved require odds.has(@learned().weights(situation.occasion()))
+  claim @learned() == (old self).learned().after(situation.occasion(), played)
+
+  spec occasion = situation.occasion()
+  spec weights = @learned().weights(occasion)
+  proof unfold @learned().after(occasion, played)
   edit stage = @by_stage[stage_of(situation.turn)]
   edit player = @by_player[situation.player]
   scale = scale_for(odds.total())
@@ -102,7 +124,15 @@ pub inline fn Model.learn(edit self, situation: Situation, odds: Odds, played: I
 
   // Every rank falls as if it hadn't been played, and then the one that was is put right.
   var classes = situation.gaps.classes()
+  spec old_stage = stage.appeals()
+  spec old_player = player.appeals()
   for rank in 0..odds.size {
+    invariant classes == situation.gaps.classes() >> (4 * rank)
+    invariant stage.appeals() == old_stage.fallen(occasion, weights, 2, rank)
+    invariant player.appeals() == old_player.fallen(occasion, weights, 1, rank)
+
+    prove odds.weight(rank) == weights[rank]
+    proof shares_are_exact(weights, rank, scale)
     fall = Int(u64(odds.weight(rank)).mul_high(fall_scale))
     gap = Int(classes & 15)
     classes >>= 4
@@ -110,12 +140,16 @@ pub inline fn Model.learn(edit self, situation: Situation, odds: Odds, played: I
     player.lower(rank, gap, fall)
   }
 
+  prove odds.weight(played) == weights[played]
+  proof shares_are_exact(weights, played, scale)
   share = u64(odds.weight(played)).mul_high(scale)
   fall = Int(share / personal_inertia)
   rise = Int((one_bit - share) / personal_inertia)
   gap = situation.gaps.class(played)
   stage.lower(played, gap, -(fall >> 1) - (rise >> 1))
   player.lower(played, gap, -fall - rise)
+  prove stage.appeals() == old_stage.taught(occasion, weights, 2, played)
+  prove player.appeals() == old_player.taught(occasion, weights, 1, played)
 }
 
 // One division serves all of a position's moves. This is 2^76 / total, rounded up, so the high word
@@ -123,11 +157,16 @@ pub inline fn Model.learn(edit self, situation: Situation, odds: Odds, played: I
 // that, or to a 24th of it, and neither can be so little short of a whole number.
 inline fn scale_for(total: Int) -> u64 {
   require top_weight <= total <= max_moves * top_weight
+  claim result == (one_bit << 64) / total + 1
 
   u64(one_bit).div_wide(0, u64(total)).0 + 1
 }
 
 inline fn Habits.lower(edit self, rank: Int, gap_class: Int, amount: Int) {
+  claim 0 <= rank < max_moves
+    and 0 <= gap_class < gap_classes
+    and @appeals() == (old self).appeals().lowered(rank, gap_class, amount)
+
   @by_rank[rank] -= amount
   @by_gap[gap_class] -= amount
 }
@@ -137,8 +176,9 @@ fn stage_of(turn: Size) -> Int { min(u64(turn / 2).bit_width(), stages - 1) }
 // Halves for each bit of appeal that a move lacks, with a straight line between the powers of two.
 fn weight_behind(lack: Int) -> Int {
   require lack >= 0
-  claim 1 <= result <= top_weight
+  claim 1 <= result <= top_weight and result == weight_for(lack)
 
+  proof unfold weight_for(lack)
   capped = min(lack, max_bits_behind * one_bit)
   ((2 * one_bit - capped % one_bit) << max_bits_behind) >> (capped / one_bit)
 }
