@@ -3,15 +3,17 @@
 // The model has to see the moves in the order that src/replay.stet decodes them. But here all of a
 // batch's positions are known at once, so they're ranked on the other cores while the model is
 // still going through the batch before.
+part proofs/follow
+
 import parallel
 import ./book { Book, Line }
 import ./coder
-import ./collection { Collection, Entry, batch_size }
+import ./collection { Collection, Entry, Record, batch_size }
 import ./game { Move, Position }
 import ./model { Model, Odds, Situation }
+import ./picks { is_choice, position_at }
 import ./ranker { Ranker }
-import ./ranking { Gaps, Ranking }
-import ./record
+import ./ranking { Gaps, Ranking, pits_of }
 
 // A move that wasn't forced, with its share of the odds.
 pub data Choice {
@@ -28,7 +30,15 @@ pub data Choice {
 const part_size = 32
 
 // What's kept of a ranking until the model gets to it. `offset` is its match's place in the part.
-data Ranked { offset: u8, code: u8, rank: u8 = 0, favourite_code: u8 = 0, gaps: [u8; 8] = [0; 8] }
+data Ranked {
+  offset: u8,
+  code: u8,
+  rank: u8 = 0,
+  favourite_code: u8 = 0,
+  gaps: [u8; 8] = [0; 8],
+  turn: ProofOnly<Int>,
+  position: ProofOnly<Position>,
+}
 
 // A part's choices, a turn at a time. Those of turn t are from `starts[t]` to `starts[t + 1]`.
 type Part { ranked: List<Ranked> = [], starts: List<Size> = [], new_lines: List<Line> = [] }
@@ -61,15 +71,10 @@ pub fn follow(matches: Collection, visit: nonblocking fn(Choice)) uses nothing {
 const longest_queue = 400
 const rounds_per_step = 96
 
-// Each match has got to this turn or to its end, and the first few have made that turn's move too.
-spec fn are_at(positions: [Position], entries: [Entry], turn: Size, moved: Int) -> Bool {
-  positions.size == entries.size and every i, entry in entries {
-    positions[i]
-      == record.position_after(entry.moves[..min(turn + Int(i < moved), entry.move_count)])
-  }
-}
-
 fn Part.rank(edit self, entries: [Entry], openings: Book) {
+  spec records = records_of(entries)
+  claim @is_of(records)
+
   edit ranked = @ranked
   ranked.clear()
   @starts.clear()
@@ -79,37 +84,99 @@ fn Part.rank(edit self, entries: [Entry], openings: Book) {
   ranked.reserve(entries.sum(entry => entry.move_count))
   turns = entries.map(entry => entry.move_count).max() else 0
   for turn in 0..turns {
-    invariant are_at(positions, entries, turn, 0)
+    invariant are_at(positions, records, turn, 0) and are_queued(ranked, finished, ranker, records)
+    invariant ranked.map(each => each.tag()) == rows(records, turn)
+      and (turn < turns or finished == ranked.size)
+    invariant @starts.size == turn + 1
+      and every earlier, start in @starts { start == rows(records, earlier).size }
 
-    for offset, entry in entries {
-      invariant are_at(positions, entries, turn, offset)
-
-      proof if turn < entry.move_count { record.every_turn_is_legal(entry.moves, turn) }
-      if turn >= entry.move_count { continue }
-      move = entry.move(turn)
-      if not positions[offset].is_forced() {
-        ranker.add(positions[offset], turn, openings)
-        ranked.push(Ranked { offset: u8(offset), code: move.code() })
-      }
-
-      positions[offset] = positions[offset].after(move)
-    }
-
+    queue_turn(
+      entries,
+      turn,
+      openings,
+      edit positions,
+      edit ranker,
+      edit ranked,
+      proof_only(finished),
+    )
     @starts.push(ranked.size)
     while ranked.size - finished > if turn + 1 < turns { longest_queue } else { 0 } {
+      invariant are_queued(ranked, finished, ranker, records)
+      invariant ranked.map(each => each.tag()) == rows(records, turn + 1)
+
       ranker.advance(rounds_per_step, edit rankings)
-      for found in rankings {
-        edit each = ranked[finished]
-        each.gaps = found.gaps.bits.le_bytes()
-        each.rank = u8(found.rank_of(Move.of_code(each.code)))
-        each.favourite_code = found.move(0).code()
-        finished += 1
-      }
+      note_rankings(rankings, edit ranked, finished)
+      finished += rankings.size
     }
   }
 
   @new_lines.clear()
   @new_lines.extend(ranker.new_lines)
+  proof unfold @is_of(records)
+}
+
+// Makes each match's move, and gives the ranker the positions in which there was a choice.
+inline fn queue_turn(
+  entries: [Entry],
+  turn: Size,
+  openings: Book,
+  edit positions: [Position],
+  edit ranker: Ranker,
+  edit ranked: List<Ranked>,
+  finished: ProofOnly<Int>,
+) {
+  spec records = records_of(entries)
+  proved require are_at(positions, records, turn, 0)
+    and are_queued(ranked, finished, ranker, records)
+  claim are_at(positions, records, turn + 1, 0) and are_queued(ranked, finished, ranker, records)
+  claim ranked.map(each => each.tag())
+    == (old ranked).map(each => each.tag()) + row(records, turn, records.size)
+
+  for offset, entry in entries {
+    invariant are_at(positions, records, turn, offset)
+      and are_queued(ranked, finished, ranker, records)
+    invariant ranked.map(each => each.tag())
+      == (old ranked).map(each => each.tag()) + row(records, turn, offset)
+
+    proof picks.turn_is_legal(records[offset], turn)
+    if turn >= entry.move_count { continue }
+    move = entry.move(turn)
+    if not positions[offset].is_forced() {
+      ranker.add(positions[offset], turn, openings)
+      ranked.push(Ranked {
+        offset: u8(offset),
+        code: move.code(),
+        turn: proof_only(turn),
+        position: proof_only(positions[offset]),
+      })
+    }
+
+    positions[offset] = positions[offset].after(move)
+  }
+}
+
+inline fn note_rankings(rankings: [Ranking], edit ranked: [Ranked], first: Int) {
+  proved require 0 <= first <= ranked.size - rankings.size
+  proved require every i, found in rankings { found.is_of(pits_of(ranked[first + i].position)) }
+  claim are_noted(old ranked, ranked, first, first + rankings.size)
+
+  for i, found in rankings {
+    invariant are_noted(old ranked, ranked, first, first + i)
+
+    ranked[first + i].note(found)
+  }
+}
+
+inline fn Ranked.note(edit self, found: Ranking) {
+  proved require found.is_of(pits_of(@position))
+  claim @has_ranking() and @is_like(old self)
+
+  proof unfold found.is_of(pits_of(@position))
+  @gaps = found.gaps.bits.le_bytes()
+  @rank = u8(found.rank_of(Move.of_code(@code)))
+  @favourite_code = found.move(0).code()
+  prove @gaps.load_le64(0) == found.gaps.bits
+  proof unfold @has_ranking()
 }
 
 inline fn predict(

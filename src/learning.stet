@@ -93,6 +93,13 @@ pub spec fn Learned.weights(self, occasion: Occasion) -> [Int] {
   range_list(0, occasion.classes.size).map(rank => weight_for(highest - @appeal(occasion, rank)))
 }
 
+pub spec fn Learned.span(self, occasion: Occasion, rank: Int) -> coder.Span {
+  require 0 <= rank < occasion.classes.size
+
+  weights = @weights(occasion)
+  coder.Span { start: weights[..rank].sum(), size: weights[rank], total: weights.sum() }
+}
+
 // A rank's probability, in parts of `one_bit`.
 spec fn share_in(weights: [Int], rank: Int) -> Int {
   opaque
@@ -181,13 +188,19 @@ pub spec fn Odds.has(self, weights: [Int]) -> Bool {
 }
 
 // Both ends of the coder get the same span from these odds.
-pub proof fn odds_give_spans(odds: Odds, weights: [Int], rank: Int) {
-  require odds.has(weights), coder.are_weights(weights), 0 <= rank < odds.size
-  require coder.are_starts(odds.starts[..=odds.size])
-  claim odds.span(rank) == coder.by_weight(weights, rank)
-  claim coder.ranged(odds.starts[..=odds.size], rank) == coder.by_weight(weights, rank)
+pub proof fn odds_give_spans(odds: Odds, learned: Learned, occasion: Occasion) {
+  spec weights = learned.weights(occasion)
 
-  prove weights[..=rank].sum() == weights[..rank].sum() + weights[rank]
+  require odds.has(weights), coder.are_starts(odds.starts[..=odds.size])
+
+  claim every rank in 0..odds.size {
+    odds.span(rank) == learned.span(occasion, rank)
+      and coder.ranged(odds.starts[..=odds.size], rank) == learned.span(occasion, rank)
+  }
+
+  prove every rank in 0..odds.size {
+    weights[..=rank].sum() == weights[..rank].sum() + weights[rank]
+  }
 }
 
 // The rounding in `scale_for` is too small to change a share, or a 24th of one.
