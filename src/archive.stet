@@ -12,8 +12,9 @@ import cursor
 import leb128
 import ./coder { Decoder, Encoder }
 import ./collection { Collection, batch_size }
-import ./follow { follow }
+import ./follow { Choice, Listener, follow }
 import ./game { max_moves }
+import ./picks { Pick }
 import ./record { Name }
 import ./replay { Fixture, Replay }
 
@@ -73,17 +74,34 @@ pub fn pack(matches: Collection) -> Packed uses nothing {
 
   // Even careless play takes under four bits a move, so the archive seldom has to be moved.
   bytes.reserve(matches.move_count / 2 + 2 * matches.size)
-  var encoder = Encoder.after(bytes), cost = Cost {}
+  var encoder = Encoder.after(bytes)
   matches.each((_, entry) => put_fixture(edit encoder, Fixture.of(entry), matches.player_count()))
-  follow(matches, choice => {
-    encoder.put(choice.span)
-    cost.add(choice.span, choice.choices)
-  })
-
+  var packer = Packer { fixtures: proof_only(encoder.spans), encoder }
+  follow(matches, edit packer)
+  cost = packer.cost
   Packed {
-    bytes: sealed(encoder.finish()),
+    bytes: sealed((take packer.encoder).finish()),
     move_bits: cost.bits(),
     uniform_bits: cost.uniform_bits(),
+  }
+}
+
+// Codes each move that it hears of, after the fixtures.
+type Packer {
+  encoder: Encoder,
+  cost: Cost = Cost {},
+  fixtures: ProofOnly<List<coder.Span>>,
+  picks: ProofOnly<List<Pick>> = proof_only([]),
+}
+  claim @encoder.spans == @fixtures + @picks.map(pick => pick.span)
+
+Packer is Listener {
+  fn heard(self) -> ProofOnly<List<Pick>> { @picks }
+
+  inline fn hear(edit self, choice: Choice) {
+    @encoder.put(choice.span)
+    @cost.add(choice.span, choice.choices)
+    @picks = proof_only(@picks + [choice.pick()])
   }
 }
 

@@ -1,8 +1,10 @@
 // Matches for the other tests to use.
 import random
 import ./collection { Collection }
+import ./follow { Choice, Listener, follow }
 import ./game { Position }
 import ./notation
+import ./picks { Pick }
 import ./record { Match, Name }
 
 pub type Player = ada | bram | zoe
@@ -89,4 +91,17 @@ pub fn lopsided_position(edit rng: random.Rng) -> Position {
 
   // Some of the seeds that aren't in pits may be in the mover's barn.
   Position { mover: sides[0] + (u64(left / 2) << 56), opponent: sides[1] }
+}
+
+type Notebook { choices: List<Choice> = [] }
+
+Notebook is Listener {
+  fn heard(self) -> ProofOnly<List<Pick>> { proof_only(@choices.map(choice => choice.pick())) }
+  fn hear(edit self, choice: Choice) { @choices.push(choice) }
+}
+
+pub fn choices_in(matches: Collection) -> List<Choice> {
+  var notebook = Notebook {}
+  follow(matches, edit notebook)
+  notebook.choices
 }

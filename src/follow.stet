@@ -10,8 +10,8 @@ import ./book { Book, Line }
 import ./coder
 import ./collection { Collection, Entry, Record, batch_size }
 import ./game { Move, Position }
-import ./model { Model, Odds, Situation }
-import ./picks { is_choice, position_at }
+import ./model { Model, Odds, Situation, odds_give_spans }
+import ./picks { Batch, Pick, Progress, is_choice, picks_of, position_at, progress_after }
 import ./ranker { Ranker }
 import ./ranking { Gaps, Ranking, pits_of }
 
@@ -24,6 +24,26 @@ pub data Choice {
   choices: Size,
   favourite: Move,
   span: coder.Span,
+}
+
+pub spec fn Choice.pick(self) -> Pick {
+  Pick {
+    match_index: @match_index,
+    turn: @turn,
+    move: @move,
+    rank: @rank,
+    choices: @choices,
+    favourite: @favourite,
+    span: @span,
+  }
+}
+
+// What's told of each choice. It isn't a closure, so that claims can say all that it has heard.
+pub trait Listener {
+  heard(self) -> ProofOnly<List<Pick>> uses nothing
+
+  hear(edit self, choice: Choice) uses nothing
+    claim @heard() == (old self).heard() + [choice.pick()]
 }
 
 // A core ranks this many of a batch's matches at a time.
@@ -44,27 +64,45 @@ data Ranked {
 type Part { ranked: List<Ranked> = [], starts: List<Size> = [], new_lines: List<Line> = [] }
   claim every line in @new_lines { line.is_right() }
 
-// A forced move costs nothing and teaches nothing, so `visit` isn't told of it.
-pub fn follow(matches: Collection, visit: nonblocking fn(Choice)) uses nothing {
+// A forced move costs nothing and teaches nothing, so the listener isn't told of it.
+pub fn follow<L: Listener>(matches: Collection, edit listener: L) uses nothing {
+  proved require listener.heard() == []
+  claim listener.heard() == picks_of(matches.records, matches.names().size)
+
   var model = Model.new(matches.player_count()), openings = Book.new(matches.size)
 
   // The two sets of parts change places for each batch, so that their memory is used again.
   var parts = List<Part>(), next_parts = List<Part>()
-  for number in 0..=matches.batch_count() {
+  for number in 0..matches.batch_count() + 1 {
+    invariant progress(model, listener.heard())
+      == progress_after(matches.records, matches.names().size, number - 1)
+    invariant are_parts_of(parts, records_in(matches, number - 1))
+
     earlier = if number > 0 { matches.batch(number - 1) } else { [] }
     entries = if number < matches.batch_count() { matches.batch(number) } else { [] }
-    next_parts.grow_to(entries.size.ceil_div(part_size), Part {})
-    next_parts.truncate(entries.size.ceil_div(part_size))
+    prove records_of(earlier) == records_in(matches, number - 1)
+      and records_of(entries) == records_in(matches, number)
     _ = parallel.both_complete(
-      () => predict(edit model, earlier, (number - 1) * batch_size, parts, visit),
-      () => next_parts.parallel_each(
-        (i, edit part) => part.rank(entries.chunk_up_to(i, part_size), openings)
-      ),
+      () => predict(edit model, earlier, (number - 1) * batch_size, parts, edit listener),
+      () => rank_parts(entries, openings, edit next_parts),
     )
 
     swap(edit parts, edit next_parts)
     for part in parts { openings.add_all(part.new_lines) }
   }
+}
+
+inline fn rank_parts(entries: [Entry], openings: Book, edit parts: List<Part>) {
+  claim are_parts_of(parts, records_of(entries))
+
+  parts.grow_to(entries.size.ceil_div(part_size), Part {})
+  parts.truncate(entries.size.ceil_div(part_size))
+  parts.parallel_each((i, edit part) => {
+    invariant every j in 0..i { parts[j].is_of(part_of(records_of(entries), j)) }
+
+    prove records_of(entries.chunk_up_to(i, part_size)) == part_of(records_of(entries), i)
+    part.rank(entries.chunk_up_to(i, part_size), openings)
+  })
 }
 
 // Enough positions wait for a lane that none runs dry, and few enough to stay in the cache.
@@ -179,34 +217,86 @@ inline fn Ranked.note(edit self, found: Ranking) {
   proof unfold @has_ranking()
 }
 
-inline fn predict(
+inline fn predict<L: Listener>(
   edit model: Model,
   entries: [Entry],
   first_index: Int,
   parts: [Part],
-  visit: nonblocking fn(Choice),
+  edit listener: L,
 ) {
-  var odds = Odds {}
-  for turn in 0..(parts.map(part => part.starts.size - 1).max() else 0) {
-    for number, part in parts {
-      if turn + 1 >= part.starts.size { continue }
-      for each in part.ranked[part.starts[turn]..part.starts[turn + 1]] {
-        index = number * part_size + each.offset
-        gaps = Gaps { bits: each.gaps.load_le64(0) }
-        situation = Situation { player: entries[index].players[turn % 2], turn, gaps }
-        model.predict(situation, edit odds)
-        visit(Choice {
-          match_index: first_index + index,
-          turn,
-          move: Move.of_code(each.code),
-          rank: each.rank,
-          choices: odds.size,
-          favourite: Move.of_code(each.favourite_code),
-          span: odds.span(each.rank),
-        })
+  proved require are_parts_of(parts, records_of(entries))
+  spec batch = Batch { records: records_of(entries), first: first_index }
+  spec start = progress(old model, (old listener).heard())
+  claim progress(model, listener.heard()) == start.until(batch, picks.longest(batch.records), 0)
 
-        model.learn(situation, odds, each.rank)
+  var odds = Odds {}
+  turns = parts.map(part => part.starts.size - 1).max() else 0
+  proof parts_have_every_turn(parts, batch.records, turns)
+  for turn in 0..turns {
+    invariant progress(model, listener.heard()) == start.until(batch, turn, 0)
+
+    for number, part in parts {
+      invariant progress(model, listener.heard())
+        == start.until(batch, turn, min(number * part_size, entries.size))
+
+      proof part_has_its_turn(part, start, batch, number, turn)
+      if turn + 1 >= part.starts.size { continue }
+      choices = part.ranked[part.starts[turn]..part.starts[turn + 1]]
+      spec before = progress(model, listener.heard())
+      for i, each in choices {
+        invariant progress(model, listener.heard())
+          == after_tags(before, batch, number * part_size, tags_of(choices[..i]))
+
+        index = number * part_size + each.offset
+        prove tags_of(choices[..=i])[..i] == tags_of(choices[..i])
+        each.tell(
+          entries[index],
+          first_index + index,
+          turn,
+          edit model,
+          edit odds,
+          edit listener,
+          proof_only(batch),
+        )
       }
     }
   }
+
+  proof picks.batch_is_done(start, batch, turns)
+}
+
+inline fn Ranked.tell<L: Listener>(
+  self,
+  entry: Entry,
+  match_index: Int,
+  turn: Size,
+  edit model: Model,
+  edit odds: Odds,
+  edit listener: L,
+  batch: ProofOnly<Batch>,
+) {
+  spec index = match_index - batch.first
+  proved require batch.records.get(index) == entry.record()
+    and @is_for(entry.record(), turn)
+    and @has_ranking()
+  claim progress(model, listener.heard())
+    == progress(old model, (old listener).heard()).after(batch, index, turn)
+
+  gaps = Gaps { bits: @gaps.load_le64(0) }
+  situation = Situation { player: entry.players[turn % 2], turn, gaps }
+  proof unfold @has_ranking()
+  proof picks.choice_is_picked(progress(model, listener.heard()), batch, index, turn, @rank)
+  model.predict(situation, edit odds)
+  proof odds_give_spans(odds, model.learned(), situation.occasion())
+  listener.hear(Choice {
+    match_index,
+    turn,
+    move: Move.of_code(@code),
+    rank: @rank,
+    choices: odds.size,
+    favourite: Move.of_code(@favourite_code),
+    span: odds.span(@rank),
+  })
+
+  model.learn(situation, odds, @rank)
 }

@@ -1,12 +1,6 @@
-import ./examples { Plans, collect, scattered }
+import ./examples { Plans, choices_in, collect, scattered }
 import ./notation
 import ./plain
-
-fn choices_in(matches: Collection) -> List<Choice> {
-  var choices = List<Choice>()
-  follow(matches, choice => choices.push(choice))
-  choices
-}
 
 fn plain_choices(matches: Collection) -> List<Choice> {
   plain.observations(matches).filter(seen => seen.moves.size > 1).map(seen => Choice {

@@ -2,9 +2,10 @@
 import parallel
 import ./collection { Collection }
 import ./engine { Depth }
-import ./follow { follow }
+import ./follow { Choice, Listener, follow }
 import ./game { Move, Position }
 import ./lanes { Lanes, Limits, Search }
+import ./picks { Pick }
 
 const deep_limits = Limits { depth: 12, node_budget: 300_000 }
 
@@ -92,16 +93,24 @@ fn Bench.advance(edit self, rounds: Int) {
   @lanes.remove(finished)
 }
 
-// Of equally costly moves, the earlier ones are chosen.
-fn costliest_surprises(matches: Collection, per_match: Size) -> List<List<Surprise>> {
-  var surprises = List.filled(matches.size, List<Surprise>())
-  follow(matches, choice => {
+// Keeps each match's costliest surprises. Of equally costly moves, the earlier ones are chosen.
+type Spotter {
+  surprises: List<List<Surprise>>,
+  per_match: Size,
+  picks: ProofOnly<List<Pick>> = proof_only([]),
+}
+
+Spotter is Listener {
+  fn heard(self) -> ProofOnly<List<Pick>> { @picks }
+
+  inline fn hear(edit self, choice: Choice) {
+    @picks = proof_only(@picks + [choice.pick()])
     if choice.rank == 0 { return }
-    edit costliest = surprises[choice.match_index]
+    edit costliest = @surprises[choice.match_index]
     bits = choice.span.bits()
     place = costliest.partition_point(surprise => surprise.bits >= bits)
-    if place >= per_match { return }
-    costliest.truncate(per_match - 1)
+    if place >= @per_match { return }
+    costliest.truncate(@per_match - 1)
     costliest.insert(place, Surprise {
       turn: choice.turn,
       played: choice.move,
@@ -110,8 +119,13 @@ fn costliest_surprises(matches: Collection, per_match: Size) -> List<List<Surpri
       choices: choice.choices,
       bits,
     })
-  })
+  }
+}
 
+fn costliest_surprises(matches: Collection, per_match: Size) -> List<List<Surprise>> {
+  var spotter = Spotter { surprises: List.filled(matches.size, List<Surprise>()), per_match }
+  follow(matches, edit spotter)
+  var surprises = take spotter.surprises
   for edit costliest in surprises { costliest.sort_by(surprise => surprise.turn) }
   surprises
 }

@@ -1,4 +1,4 @@
-import ./examples { Plan, alone }
+import ./examples { Plan, alone, choices_in }
 import ./notation
 import ./record { Match }
 
@@ -29,9 +29,9 @@ test label_for {
 test "the costliest moves are chosen, and never a favourite" (seed: u32, per_match: FewMoves) {
   played = random_match(seed)
   var costs = List<(Size, F64)>()
-  follow(alone(played), choice => {
+  for choice in choices_in(alone(played)) {
     if choice.rank > 0 { costs.push((choice.turn, choice.span.bits())) }
-  })
+  }
 
   chosen = costliest_surprises(alone(played), per_match)[0]
   expected = costs.sorted_by(cost => -cost.1).first_items(per_match).sorted_by(cost => cost.0)

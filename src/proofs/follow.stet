@@ -49,10 +49,13 @@ spec fn are_at(positions: [Position], records: [Record], turn: Int, moved: Int) 
 }
 
 spec fn Ranked.is_of_a_move(self, records: [Record]) -> Bool {
-  @offset < records.size
-    and is_choice(records[@offset], @turn)
-    and @code == records[@offset].moves[@turn].code()
-    and @position == position_at(records[@offset], @turn)
+  @offset < records.size and @is_for(records[@offset], @turn)
+}
+
+spec fn Ranked.is_for(self, each: Record, turn: Int) -> Bool {
+  is_choice(each, turn)
+    and @code == each.moves[turn].code()
+    and @position == position_at(each, turn)
 }
 
 spec fn Ranked.has_ranking(self) -> Bool {
@@ -102,6 +105,110 @@ spec fn are_noted(before: [Ranked], after: [Ranked], first: Int, end: Int) -> Bo
       each.is_like(before[i]) and each.has_ranking()
     } else {
       each == before[i]
+    }
+  }
+}
+
+spec fn progress(model: Model, heard: [Pick]) -> Progress {
+  Progress { learned: model.learned(), picks: heard }
+}
+
+// A batch's matches, or none if there's no such batch.
+spec fn records_in(matches: Collection, number: Int) -> [Record] {
+  if 0 <= number * batch_size < matches.records.size {
+    collection.batch_of(matches.records, number)
+  } else {
+    []
+  }
+}
+
+spec fn part_of(records: [Record], number: Int) -> [Record] {
+  require number >= 0
+
+  records[min(number * part_size, records.size)..min((number + 1) * part_size, records.size)]
+}
+
+spec fn are_parts_of(parts: [Part], records: [Record]) -> Bool {
+  parts.size == (records.size + part_size - 1) / part_size
+    and every number, part in parts { part.is_of(part_of(records, number)) }
+}
+
+proof fn parts_have_every_turn(parts: [Part], records: [Record], turns: Int) {
+  require are_parts_of(parts, records), every part in parts { part.starts.size - 1 <= turns }
+  claim every i in 0..records.size { records[i].moves.size <= turns } by {
+    unfold parts[i / part_size].is_of(part_of(records, i / part_size))
+    prove records[i] == part_of(records, i / part_size)[i % part_size]
+  }
+
+  claim if parts.size > 0 { turns >= 0 } by { unfold parts[0].is_of(part_of(records, 0)) }
+}
+
+spec fn tags_of(ranked: [Ranked]) -> [Tag] { ranked.map(each => each.tag()) }
+
+// After these choices of the part that begins with the match at `base`.
+spec fn after_tags(before: Progress, batch: Batch, base: Int, tags: [Tag]) -> Progress {
+  last = tags.last() else return before
+  earlier = after_tags(before, batch, base, tags[..tags.size - 1])
+  if 0 <= base + last.offset < batch.records.size {
+    earlier.after(batch, base + last.offset, last.turn)
+  } else {
+    earlier
+  }
+}
+
+proof fn row_is_a_turn(start: Progress, batch: Batch, number: Int, turn: Int, count: Int) {
+  require number >= 0, turn >= 0, number * part_size < batch.records.size
+
+  spec records = part_of(batch.records, number)
+  spec base = number * part_size
+
+  require 0 <= count <= records.size
+
+  claim start.until(batch, turn, base + count)
+    == after_tags(start.until(batch, turn, base), batch, base, row(records, turn, count))
+  claim if every each in records { each.moves.size <= turn } { row(records, turn, count) == [] }
+
+  if count > 0 {
+    row_is_a_turn(start, batch, number, turn, count - 1)
+    prove records[count - 1] == batch.records[base + count - 1]
+    prove row(records, turn, count)[..row(records, turn, count - 1).size]
+      == row(records, turn, count - 1)
+  }
+}
+
+proof fn part_has_its_turn(part: Part, start: Progress, batch: Batch, number: Int, turn: Int) {
+  require number >= 0,
+    turn >= 0,
+    number * part_size < batch.records.size,
+    part.is_of(part_of(batch.records, number))
+
+  spec base = number * part_size
+  spec before = start.until(batch, turn, base)
+  spec after = start.until(batch, turn, min(base + part_size, batch.records.size))
+  claim if turn + 1 >= part.starts.size { after == before }
+  claim if turn + 1 < part.starts.size {
+    part.starts[turn] <= part.starts[turn + 1] <= part.ranked.size
+  }
+
+  claim if turn + 1 < part.starts.size {
+    choices = part.ranked[part.starts[turn]..part.starts[turn + 1]]
+    after == after_tags(before, batch, base, tags_of(choices)) and every each in choices {
+      each.turn == turn
+        and each.has_ranking()
+        and base + each.offset < batch.records.size
+        and each.is_for(batch.records[base + each.offset], turn)
+    }
+  }
+
+  records = part_of(batch.records, number)
+  unfold part.is_of(records)
+  row_is_a_turn(start, batch, number, turn, records.size)
+  if turn + 1 < part.starts.size {
+    row_is_among_rows(records, turn, part.starts.size - 1)
+    choices = part.ranked[part.starts[turn]..part.starts[turn + 1]]
+    prove tags_of(choices) == row(records, turn, records.size)
+    prove every i in 0..choices.size { choices[i].turn == turn } by {
+      prove choices[i].tag() == row(records, turn, records.size)[i]
     }
   }
 }
