@@ -165,3 +165,53 @@ pub proof fn choice_is_picked(before: Progress, batch: Batch, index: Int, turn: 
   prove moves.find(each.moves[turn]) == rank
   unfold before.after(batch, index, turn)
 }
+
+// It's a move of its match, with that move's place in its position's ranking.
+pub spec fn Pick.is_in(self, records: [Record]) -> Bool {
+  each = records.get(@match_index) else return false
+  moves = ranked(pits_of(position_at(each, @turn)))
+  is_choice(each, @turn)
+    and @move == each.moves[@turn]
+    and @choices == moves.size
+    and moves.get(@rank) == @move
+    and moves.get(0) == @favourite
+}
+
+proof fn batch_picks_its_moves(
+  start: Progress,
+  records: [Record],
+  batch: Batch,
+  turn: Int,
+  count: Int,
+) {
+  require turn >= 0,
+    0 <= count <= batch.records.size,
+    every pick in start.picks { pick.is_in(records) }
+  require every i, each in batch.records { records.get(batch.first + i) == each }
+  decreases (turn, count)
+  claim every pick in start.until(batch, turn, count).picks { pick.is_in(records) }
+
+  if count > 0 {
+    batch_picks_its_moves(start, records, batch, turn, count - 1)
+    unfold start.until(batch, turn, count - 1).after(batch, count - 1, turn)
+  } else if turn > 0 {
+    batch_picks_its_moves(start, records, batch, turn - 1, batch.records.size)
+  }
+}
+
+pub proof fn picks_are_moves(records: [Record], player_count: Int, batches: Int) {
+  require (batches - 1) * batch_size <= records.size
+  claim every pick in progress_after(records, player_count, batches).picks { pick.is_in(records) }
+
+  if batches > 0 {
+    batch = Batch { records: batch_of(records, batches - 1), first: (batches - 1) * batch_size }
+    picks_are_moves(records, player_count, batches - 1)
+    batch_picks_its_moves(
+      progress_after(records, player_count, batches - 1),
+      records,
+      batch,
+      longest(batch.records),
+      0,
+    )
+  }
+}
