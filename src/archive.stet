@@ -161,12 +161,14 @@ fn read_contents(contents: [u8], core_count: Size) -> Collection {
 
   var replayer = Replay.new(decoder, roster.size, match_count, core_count)
   for first in 0..match_count by batch_size {
+    invariant replayer.is_idle()
+
     fixtures = List.filled_by(min(batch_size, match_count - first), _ => {
       read_fixture(edit fixture_decoder, roster.size)
     })
 
-    batch = replayer.play(fixtures)
-    for played in batch {
+    replayer.play(fixtures)
+    for played in replayer.matches() {
       matches.add_as(played, [roster[played.players[0]], roster[played.players[1]]])
     }
   }

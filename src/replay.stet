@@ -4,13 +4,15 @@
 // decoded. So the batch's matches take turns, in one long queue of positions. It's worked through
 // in short slices of time, in which one core decodes the moves whose rankings are ready, and the
 // others search on. The model sees the positions in the queue's order, whichever are ranked first.
+part proofs/dealing
+
 import ./book { Book }
 import ./coder { Decoder }
 import ./collection { Entry }
 import ./game { Position }
 import ./model { Model, Odds, Situation }
 import ./ranker { Ranker }
-import ./ranking { Ranking }
+import ./ranking { Ranking, pits_of }
 import ./record { Match }
 
 // All that's known of a match before its moves. Its players are indexes into the roster, and
@@ -43,12 +45,32 @@ fn Searcher.take_hands(
   seat: Size,
   seats: Size,
   openings: Book,
+  asked: ProofOnly<List<Position>>,
 ) {
+  require seats >= 1
+  proved require first <= asked.size and positions_in(requests) == asked[first..]
+  claim @ranker.positions()
+    == (old @ranker).positions() + dealt(asked, first, asked.size, seat, seats)
+
   for hand in first / hand_size..(first + requests.size).ceil_div(hand_size) {
-    if hand % seats != seat { continue }
+    invariant @ranker.positions()
+      == (old @ranker).positions()
+        + dealt(asked, first, min(max(hand * hand_size, first), asked.size), seat, seats)
+
     start = max(hand * hand_size - first, 0)
-    for request in requests[start..min((hand + 1) * hand_size - first, requests.size)] {
-      @ranker.add(request.position, request.turn, openings)
+    end = min((hand + 1) * hand_size - first, requests.size)
+    proof dealt_in_two(asked, first, first + start, first + end, seat, seats)
+    proof dealt_in_one_hand(asked, first + start, first + end, hand, seat, seats)
+    if hand % seats != seat { continue }
+    spec before = @ranker.positions()
+    for i in start..end {
+      invariant @ranker.positions() == before + asked[first + start..first + i]
+
+      prove requests[i].position == asked[first + i] by {
+        prove positions_in(requests)[i] == requests[i].position
+      }
+
+      @ranker.add(requests[i].position, requests[i].turn, openings)
     }
   }
 }
@@ -66,6 +88,12 @@ type Reader {
   // The positions that have joined the queue in this slice, and what each searcher has ranked.
   requests: List<Request> = [],
   ready: List<Deque<Ranking>>,
+
+  // Whether the message has ended before its moves did.
+  is_truncated: Bool = false,
+
+  // Every position that has joined the queue.
+  asked: ProofOnly<List<Position>> = proof_only([]),
 }
 
 // The parts are passes of one parallel loop, so that each stays on its own core.
@@ -80,11 +108,22 @@ pub fn Replay.new(
   match_count: Size,
   core_count: Size,
 ) -> Replay {
+  claim result.is_idle()
+
   // Of two cores, the reader's has time to search as well.
   searcher_count = if core_count == 2 { 2 } else { (core_count - 1).clamp(1, most_searchers) }
   ready = List.filled(searcher_count, Deque<Ranking>())
   var parts: List<Part> = [:reader(Reader { decoder, model: Model.new(player_count), ready })]
-  for _ in 0..searcher_count { parts.push(:searcher(Searcher {})) }
+  spec first = parts[0]
+  for count in 0..searcher_count {
+    invariant parts.size == count + 1 and parts[0] == first
+    invariant every part in parts[1..] {
+      part is :searcher(searcher) and searcher.ranker.positions() == []
+    }
+
+    parts.push(:searcher(Searcher {}))
+  }
+
   Replay { parts, openings: Book.new(match_count) }
 }
 
@@ -95,33 +134,123 @@ fn Replay.reader(self) -> edit Reader {
 pub fn Replay.is_at_end(self) -> Bool { @reader().decoder.is_at_end() }
 
 // Decodes the next batch of matches.
-pub fn Replay.play(edit self, fixtures: [Fixture]) -> edit [Match] fails coder.Truncated
-    uses nothing {
-  @reader().begin(fixtures)
-  searcher_count = @parts.size - 1
-  var requests = List<Request>(), rankings = List.filled(searcher_count, List<Ranking>())
-  while not @reader().queue.is_empty() {
-    swap(edit requests, edit @reader().requests)
-    first = @reader().decoded + @reader().queue.size - requests.size
-    rounds = slice_rounds(@reader().queue.size)
-    openings = @openings
-    @parts.parallel_each((number, edit part) => match edit part {
-      :reader(reader) => reader.decode(rankings, fixtures, moves_per_round * rounds)
-      :searcher(searcher) => {
-        searcher.take_hands(requests, first, number - 1, searcher_count, openings)
-        searcher.ranker.advance(rounds, edit searcher.rankings)
-      }
-    })
+pub fn Replay.play(edit self, fixtures: [Fixture]) fails coder.Truncated uses nothing {
+  proved require @is_idle()
+  claim if succeeds { @is_idle() }
 
-    for number, edit part in @parts[1..] {
-      if edit part is :searcher(searcher) {
-        swap(edit rankings[number], edit searcher.rankings)
-        searcher.ranker.add_to_book(edit @openings)
-      }
+  @reader().begin(fixtures)
+  var requests = List<Request>(), rankings = List.filled(@parts.size - 1, List<Ranking>())
+  while not @reader().queue.is_empty() {
+    invariant are_working(@parts, rankings)
+
+    @work_a_slice(fixtures, edit requests, edit rankings)
+  }
+}
+
+// The batch that was last played.
+pub fn Replay.matches(self) -> [Match] { @reader().matches }
+
+// `rankings` has what each searcher found in the last slice, and gets what it finds in this one.
+inline fn Replay.work_a_slice(
+  edit self,
+  fixtures: [Fixture],
+  edit requests: List<Request>,
+  edit rankings: [List<Ranking>],
+) fails coder.Truncated {
+  proved require are_working(@parts, rankings)
+  claim if succeeds { are_working(@parts, rankings) }
+
+  swap(edit requests, edit @reader().requests)
+  first = @reader().decoded + @reader().queue.size - requests.size
+  rounds = slice_rounds(@reader().queue.size)
+  context: ProofOnly<Context> =
+    proof_only(Context { asked: reader_in(@parts).asked, first, waiting: waiting_in(@parts) })
+  spec before = @parts
+  prove waiting_in(@parts) == waiting_in(old @parts)
+  prove every number in 0..before.size {
+    before[number].can_work(number, context, requests, rankings)
+  } by {
+    unfold before[number].can_work(number, context, requests, rankings)
+  }
+
+  openings = @openings
+  @parts.parallel_each((number, edit part) => {
+    invariant every j in 0..number { @parts[j].has_worked(before[j], j, context) }
+
+    part.work(number, requests, first, rankings, fixtures, rounds, openings, context)
+  })
+
+  proof slice_is_done(before, @parts, context)
+  if @reader().is_truncated { fail coder.Truncated {} }
+  take_found(edit @parts, edit rankings, edit @openings)
+}
+
+inline fn Part.work(
+  edit self,
+  number: Size,
+  requests: [Request],
+  first: Size,
+  rankings: [List<Ranking>],
+  fixtures: [Fixture],
+  rounds: Int,
+  openings: Book,
+  context: ProofOnly<Context>,
+) {
+  proved require @can_work(number, context, requests, rankings)
+    and first == context.first
+    and context.waiting.size == rankings.size
+  claim @has_worked(old self, number, context)
+
+  proof unfold @can_work(number, context, requests, rankings)
+  match edit self {
+    :reader(reader) => reader.decode(
+      rankings,
+      fixtures,
+      moves_per_round * rounds,
+      context,
+    ) catch _ {
+      reader.is_truncated = true
+    }
+    :searcher(searcher) => {
+      searcher.take_hands(
+        requests,
+        first,
+        number - 1,
+        rankings.size,
+        openings,
+        proof_only(context.asked),
+      )
+      searcher.ranker.advance(rounds, edit searcher.rankings)
     }
   }
 
-  @reader().matches[..fixtures.size]
+  proof unfold @has_worked(old self, number, context)
+}
+
+// Takes what the searchers have found.
+inline fn take_found(edit parts: [Part], edit rankings: [List<Ranking>], edit openings: Book) {
+  proved require are_parts(parts) and rankings.size == parts.size - 1
+  claim are_parts(parts) and parts[0] == (old parts)[0]
+  claim rankings == found_in(old parts) and waiting_in(parts) == waiting_in(old parts)
+
+  for seat in 0..rankings.size {
+    invariant are_parts(parts)
+      and parts[0] == (old parts)[0]
+      and waiting_in(parts) == waiting_in(old parts)
+    invariant every j in 0..rankings.size {
+      if j < seat {
+        rankings[j] == found_in(old parts)[j]
+      } else {
+        parts[j + 1] == (old parts)[j + 1]
+      }
+    }
+
+    prove parts[1..][seat] is :searcher(_)
+    if edit parts[seat + 1] is :searcher(searcher) {
+      swap(edit rankings[seat], edit searcher.rankings)
+      searcher.ranker.add_to_book(edit openings)
+    }
+  }
 }
 
 // Decoding this many moves takes about as long as a searcher's round.
@@ -131,48 +260,123 @@ const moves_per_round = 4
 fn slice_rounds(queue_size: Size) -> Int { 24 + queue_size / 24 }
 
 fn Reader.begin(edit self, fixtures: [Fixture]) {
+  proved require @is_queued() and @queue.size == 0
+  claim @is_queued() and @asked == old @asked + positions_in(@requests)
+  claim @decoded == old @decoded and identical(@ready, old @ready)
+
   @matches.grow_to(fixtures.size, Match.new([0, 0]))
+  @matches.truncate(fixtures.size)
   @requests.clear()
   for index, fixture in fixtures {
+    invariant @is_queued() and @asked == old @asked + positions_in(@requests)
+    invariant @matches.size == fixtures.size and every each in @queue.items() { each < index }
+
     @matches[index].restart(fixture.players)
     @enqueue(index, fixture)
   }
 }
 
 inline fn Reader.enqueue(edit self, index: Size, fixture: Fixture) {
+  proved require @is_queued() and index < @matches.size and not @queue.items().has(index)
+  spec is_on = has_more_moves((old @matches)[index], fixture)
+  spec added = if is_on { [(old @matches)[index].position] } else { [] }
+  claim @is_queued() and @queue.items() == (old @queue).items() + if is_on { [index] } else { [] }
+  claim @asked == old @asked + added
+    and positions_in(@requests) == positions_in(old @requests) + added
+  claim identical(self, Reader { ..old self, queue: @queue, requests: @requests, asked: @asked })
+
   played = @matches[index]
   if not has_more_moves(played, fixture) { return }
   @queue.push_back(index)
   @requests.push(Request { position: played.position, turn: played.moves.size })
+  @asked = proof_only(@asked + [played.position])
 }
 
 // Makes up to `most` moves, and stops early at a position that hasn't been ranked yet.
-fn Reader.decode(edit self, rankings: [List<Ranking>], fixtures: [Fixture], most: Int) {
-  @requests.clear()
-  for searcher, found in rankings {
-    for ranking in found { @ready[searcher].push_back(ranking) }
-  }
+fn Reader.decode(
+  edit self,
+  rankings: [List<Ranking>],
+  fixtures: [Fixture],
+  most: Int,
+  context: ProofOnly<Context>,
+) {
+  proved require @is_queued() and @is_dealt(context.first, rankings, context.waiting)
+  claim if succeeds { @has_decoded(old self, context.first, context.waiting) }
 
+  @requests.clear()
+  receive(rankings, edit @ready)
   var odds = Odds {}, searcher = @decoded / hand_size % @ready.size
   for _ in 0..most {
-    ranking = @ready[searcher].pop_front() else return
-    index = @queue.pop_front() else panic("a ranking is for a position in the queue")
-    @decoded += 1
-    if @decoded % hand_size == 0 { searcher = (searcher + 1) % @ready.size }
+    invariant @has_decoded(old self, context.first, context.waiting)
+      and searcher == seat_of(@decoded, @ready.size)
 
-    edit played = @matches[index]
-    var rank = 0
-    if ranking.gaps.size() > 1 {
-      turn = played.moves.size
-      situation = Situation { player: played.players[turn % 2], turn, gaps: ranking.gaps }
-      @model.predict(situation, edit odds)
-      rank = @decoder.read_ranged(odds.starts[..=odds.size])
-      @model.learn(situation, odds, rank)
+    spec before = self
+    proof if @ready[searcher].size > 0 { first_is_ready(self, context.first, context.waiting) }
+    proof next_seat(@decoded, @ready.size)
+    ranking = @ready[searcher].pop_front() else return
+    @decode_next(ranking, fixtures, edit odds)
+    if @decoded % hand_size == 0 { searcher = (searcher + 1) % @ready.size }
+    proof first_is_decoded(before, self, context.first, context.waiting)
+  }
+}
+
+inline fn receive(rankings: [List<Ranking>], edit ready: [Deque<Ranking>]) {
+  proved require rankings.size == ready.size
+  claim every seat, each in ready { each.items() == (old ready)[seat].items() + rankings[seat] }
+
+  for seat, found in rankings {
+    invariant every j, each in ready {
+      each.items() == (old ready)[j].items() + if j < seat { rankings[j] } else { [] }
     }
 
-    played.play(ranking.move(rank)) catch _ { panic("the engine only ranks legal moves") }
-    @enqueue(index, fixtures[index])
+    edit queue = ready[seat]
+    spec before = queue.items()
+    for i, ranking in found {
+      invariant queue.items() == before + found[..i]
+
+      queue.push_back(ranking)
+    }
   }
+}
+
+// Makes the move of the match at the front of the queue.
+inline fn Reader.decode_next(edit self, ranking: Ranking, fixtures: [Fixture], edit odds: Odds) {
+  proved require @is_queued() and @queue.size > 0 and ranking.is_of(pits_of(@asked[@decoded]))
+  claim identical(@ready, old @ready)
+  claim if succeeds {
+    @is_queued()
+      and @decoded == old @decoded + 1
+      and (old @requests).size <= @requests.size
+      and positions_in(@requests)[..(old @requests).size] == positions_in(old @requests)
+      and @asked == old @asked + positions_in(@requests)[(old @requests).size..]
+  }
+
+  index = @queue.pop_front() else panic("a ranking is for a position in the queue")
+  @decoded += 1
+  decode_move(edit @matches[index], ranking, edit @model, edit @decoder, edit odds)
+  @enqueue(index, fixtures[index])
+}
+
+inline fn decode_move(
+  edit played: Match,
+  ranking: Ranking,
+  edit model: Model,
+  edit decoder: Decoder,
+  edit odds: Odds,
+) {
+  // The ranking is always this position's own.
+  proved require ranking.is_of(pits_of(played.position))
+
+  var rank = 0
+  if ranking.gaps.size() > 1 {
+    turn = played.moves.size
+    situation = Situation { player: played.players[turn % 2], turn, gaps: ranking.gaps }
+    model.predict(situation, edit odds)
+    rank = decoder.read_ranged(odds.starts[..=odds.size])
+    model.learn(situation, odds, rank)
+  }
+
+  played.play(ranking.move(rank)) catch _ { panic("the engine only ranks legal moves") }
 }
 
 inline fn has_more_moves(played: Match, fixture: Fixture) -> Bool {

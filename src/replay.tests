@@ -18,7 +18,8 @@ fn expect_replay(matches: Collection, core_count: Size) {
   var replayer = Replay.new(Decoder.new(bytes), matches.player_count(), matches.size, core_count)
   for number in 0..matches.batch_count() {
     entries = matches.batch(number)
-    replayed = replayer.play(entries.map(Fixture.of))
+    replayer.play(entries.map(Fixture.of))
+    replayed = replayer.matches()
     expect replayed.map(played => (played.players, played.moves)) == entries.map(
       entry => (entry.players, List.filled_by(entry.move_count, turn => entry.move(turn)))
     )
