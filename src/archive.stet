@@ -7,16 +7,18 @@
 //   4 bytes   a checksum of the matches themselves, which catches an engine that ranks differently
 //   the rest  one arithmetic-coded message: each match's fixture, and then the rank of each move
 //   4 bytes   a checksum of all the bytes before it
+part format
+
 import crc
 import cursor
 import leb128
-import ./coder { Decoder, Encoder }
-import ./collection { Collection, batch_size }
+import ./coder { Decoder, Encoder, Span }
+import ./collection { Collection, Record, batch_of, batch_size }
 import ./follow { Choice, Listener, follow }
 import ./game { max_moves }
-import ./picks { Pick }
+import ./picks { Pick, picks_of, spans_of }
 import ./record { Name }
-import ./replay { Fixture, Replay }
+import ./replay { Fixture, Replay, fixture_of }
 
 // No UTF-8 text starts with this, so an archive can't be mistaken for a match file.
 pub const signature: [u8; 4] = [0x89, 'H', 'W', 'A']
@@ -43,7 +45,7 @@ type Cost {
   by_choices: [Size; max_moves + 1] = [0; max_moves + 1],
 }
 
-inline fn Cost.add(edit self, span: coder.Span, choices: Size) {
+inline fn Cost.add(edit self, span: Span, choices: Size) {
   @by_choices[choices] += 1
   @odds *= F64(span.total) / F64(span.size)
   if @odds > 1e200 {
@@ -63,20 +65,20 @@ fn Cost.uniform_bits(self) -> F64 {
 pub fn has_signature(file: [u8]) -> Bool { file.starts_with(signature) }
 
 pub fn pack(matches: Collection) -> Packed uses nothing {
-  var bytes = concat([signature, [version]])
-  leb128.put(edit bytes, u64(matches.player_count()))
-  for player in 0..matches.player_count() {
-    cursor.put_length_prefixed(edit bytes, matches.name(player))
-  }
+  claim is_archive_of(result.bytes, contents_of(matches))
 
-  leb128.put(edit bytes, u64(matches.size))
-  bytes.put_le32(checksum_of_matches(matches))
+  var bytes = header_for(matches)
 
   // Even careless play takes under four bits a move, so the archive seldom has to be moved.
   bytes.reserve(matches.move_count / 2 + 2 * matches.size)
   var encoder = Encoder.after(bytes)
-  matches.each((_, entry) => put_fixture(edit encoder, Fixture.of(entry), matches.player_count()))
-  var packer = Packer { fixtures: proof_only(encoder.spans), encoder }
+  put_fixtures(edit encoder, matches)
+  var packer = Packer {
+    header: proof_only(encoder.header),
+    fixtures: proof_only(encoder.spans),
+    encoder,
+  }
+
   follow(matches, edit packer)
   cost = packer.cost
   Packed {
@@ -86,14 +88,33 @@ pub fn pack(matches: Collection) -> Packed uses nothing {
   }
 }
 
+fn header_for(matches: Collection) -> List<u8> {
+  claim result == signature + contents_of(matches).header()
+
+  var bytes = concat([signature, [version]])
+  leb128.put(edit bytes, u64(matches.player_count()))
+  spec before = bytes
+  for player in 0..matches.player_count() {
+    invariant bytes == before + matches.names()[..player].flat_map(prefixed)
+
+    prove matches.names()[..=player] == matches.names()[..player] + [matches.names()[player]]
+    cursor.put_length_prefixed(edit bytes, matches.name(player))
+  }
+
+  leb128.put(edit bytes, u64(matches.size))
+  bytes.put_le32(checksum_of_matches(matches))
+  bytes
+}
+
 // Codes each move that it hears of, after the fixtures.
 type Packer {
   encoder: Encoder,
   cost: Cost = Cost {},
-  fixtures: ProofOnly<List<coder.Span>>,
+  header: ProofOnly<List<u8>>,
+  fixtures: ProofOnly<List<Span>>,
   picks: ProofOnly<List<Pick>> = proof_only([]),
 }
-  claim @encoder.spans == @fixtures + @picks.map(pick => pick.span)
+  claim @encoder.header == @header and @encoder.spans == @fixtures + spans_of(@picks)
 
 Packer is Listener {
   fn heard(self) -> ProofOnly<List<Pick>> { @picks }
@@ -116,12 +137,10 @@ pub fn unpack(archive: [u8], core_count: Size = 1) -> Collection fails Refusal u
   }
 }
 
-spec fn is_intact(archive: [u8]) -> Bool {
-  archive.size >= 8
-    and archive.le32(archive.size - 4) == crc.crc32_of(0, archive[..archive.size - 4])
-}
-
 fn sealed(take bytes: List<u8>) -> List<u8> {
+  claim result == old bytes + little_endian(crc.crc32_of(0, old bytes))
+  claim if (old bytes).size >= 4 { is_intact(result) }
+
   bytes.put_le32(crc.crc32(0, bytes))
   bytes
 }
@@ -187,11 +206,43 @@ const stopped_early = 1
 // A number of moves is coded as a sum of bytes, of which all but the last are this.
 const more_moves = 255
 
+fn put_fixtures(edit encoder: Encoder, matches: Collection) {
+  spec contents = contents_of(matches)
+  claim encoder.header == (old encoder).header
+  claim encoder.spans == (old encoder).spans + contents.fixture_spans(matches.size)
+
+  for number in 0..matches.batch_count() {
+    invariant encoder.header == (old encoder).header
+    invariant encoder.spans
+      == (old encoder).spans + contents.fixture_spans(min(number * batch_size, matches.size))
+
+    for i, entry in matches.batch(number) {
+      invariant encoder.header == (old encoder).header
+      invariant encoder.spans
+        == (old encoder).spans + contents.fixture_spans(number * batch_size + i)
+
+      prove entry.record() == matches.records[number * batch_size + i]
+      put_fixture(edit encoder, Fixture.of(entry), matches.player_count())
+    }
+  }
+}
+
 fn put_fixture(edit encoder: Encoder, fixture: Fixture, player_count: Size) {
-  for player in fixture.players { encoder.put(coder.uniform(player_count, player)) }
+  claim encoder.header == (old encoder).header
+  claim encoder.spans == (old encoder).spans + spans_for(fixture, player_count)
+
+  encoder.put(coder.uniform(player_count, fixture.players[0]))
+  encoder.put(coder.uniform(player_count, fixture.players[1]))
   if fixture.stops_after is some(moves) {
     encoder.put(coder.weighted(ending_weights, stopped_early))
-    for _ in 0..moves / more_moves { encoder.put(coder.uniform(256, more_moves)) }
+    spec all = encoder.spans + count_spans(moves)
+    for count in 0..moves / more_moves {
+      invariant encoder.header == (old encoder).header
+      invariant encoder.spans + count_spans(moves - count * more_moves) == all
+
+      encoder.put(coder.uniform(256, more_moves))
+    }
+
     encoder.put(coder.uniform(256, moves % more_moves))
   } else {
     encoder.put(coder.weighted(ending_weights, played_out))
@@ -218,19 +269,22 @@ fn read_move_count(edit decoder: Decoder) -> Size {
 }
 
 fn checksum_of_matches(matches: Collection) -> u32 {
+  claim result == contents_of(matches).checksum((matches.size + batch_size - 1) / batch_size)
+
   var checksum = u32(0), bytes = List<u8>()
   for number in 0..matches.batch_count() {
-    bytes.clear()
-    for entry in matches.batch(number) {
-      for player in entry.players { cursor.put_length_prefixed(edit bytes, matches.name(player)) }
-      leb128.put(edit bytes, u64(entry.move_count))
-      start = bytes.size
-      bytes.grow_by(2 * entry.codes.size, 0)
-      for i, pair in entry.codes {
-        bytes.store_le16(start + 2 * i, u16(pair & 15) | (u16(pair >> 4) << 8))
-      }
+    invariant checksum == contents_of(matches).checksum(number)
 
-      bytes.truncate(start + entry.move_count)
+    spec records = batch_of(matches.records, number)
+    bytes.clear()
+    for i, entry in matches.batch(number) {
+      invariant bytes == checked(records[..i], matches.names())
+
+      prove entry.record() == records[i] and records[..=i][..i] == records[..i]
+      cursor.put_length_prefixed(edit bytes, matches.name(entry.players[0]))
+      cursor.put_length_prefixed(edit bytes, matches.name(entry.players[1]))
+      leb128.put(edit bytes, u64(entry.move_count))
+      entry.put_codes(edit bytes)
     }
 
     checksum = crc.crc32(checksum, bytes)

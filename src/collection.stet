@@ -110,6 +110,26 @@ pub inline fn Entry.move(self, turn: Size) -> Move {
   Move.of_code((@codes[turn / 2] >> (4 * (turn % 2))) & 15)
 }
 
+// Adds its moves' codes, one to a byte.
+pub inline fn Entry.put_codes(self, edit bytes: List<u8>) {
+  claim bytes == old bytes + @moves.map(move => move.code())
+
+  start = bytes.size
+  bytes.grow_by(2 * @codes.size, 0)
+  for i, pair in @codes {
+    invariant bytes.size == start + 2 * @codes.size and bytes[..start] == old bytes
+    invariant every turn in 0..min(2 * i, @move_count) {
+      bytes[start + turn] == @moves[turn].code()
+    }
+
+    proof half_has_code(@moves, 2 * i)
+    proof if 2 * i + 1 < @move_count { half_has_code(@moves, 2 * i + 1) }
+    bytes.store_le16(start + 2 * i, u16(pair & 15) | (u16(pair >> 4) << 8))
+  }
+
+  bytes.truncate(start + @move_count)
+}
+
 pub fn Entry.position_before(self, turn: Size) -> Position {
   require turn <= @move_count
   claim result == position_after(@moves[..turn]) and result.seed_total() == 42

@@ -24,6 +24,8 @@ pub spec fn picks_of(records: [Record], player_count: Int) -> [Pick] {
   progress_after(records, player_count, (records.size + batch_size - 1) / batch_size).picks
 }
 
+pub spec fn spans_of(picks: [Pick]) -> [Span] { picks.map(pick => pick.span) }
+
 // One batch ends before the next begins.
 pub spec fn progress_after(records: [Record], player_count: Int, batches: Int) -> Progress {
   require (batches - 1) * batch_size <= records.size

@@ -8,7 +8,7 @@ part proofs/dealing
 
 import ./book { Book }
 import ./coder { Decoder }
-import ./collection { Entry }
+import ./collection { Entry, Record }
 import ./game { Position }
 import ./model { Model, Odds, Situation }
 import ./ranker { Ranker }
@@ -19,7 +19,17 @@ import ./record { Match }
 // `stops_after` is its number of moves if it wasn't played out.
 pub data Fixture { players: [Size; 2], stops_after: Size? }
 
+pub spec fn fixture_of(each: Record) -> Fixture {
+  is_over = record.position_after(each.moves).is_over()
+  Fixture {
+    players: each.players,
+    stops_after: if is_over { none } else { Size.of(each.moves.size) },
+  }
+}
+
 pub fn Fixture.of(entry: Entry) -> Fixture {
+  claim result == fixture_of(entry.record())
+
   Fixture {
     players: entry.players,
     stops_after: if entry.is_over { none } else { entry.move_count },
