@@ -136,6 +136,22 @@ pub proof fn batch_is_done(start: Progress, batch: Batch, turn: Int) {
   }
 }
 
+// The picks that have been made at any point are the first of the batch's.
+pub proof fn picks_only_grow(start: Progress, batch: Batch, turn: Int, count: Int) {
+  spec turns = longest(batch.records)
+
+  require 0 <= turn < turns, 0 <= count <= batch.records.size
+  decreases (turns - turn, batch.records.size - count)
+
+  claim start.until(batch, turn, count).picks.is_prefix_of(start.until(batch, turns, 0).picks)
+
+  if count < batch.records.size {
+    picks_only_grow(start, batch, turn, count + 1)
+  } else if turn + 1 < turns {
+    picks_only_grow(start, batch, turn + 1, 0)
+  }
+}
+
 // A choice that's at this rank adds its pick.
 pub proof fn choice_is_picked(before: Progress, batch: Batch, index: Int, turn: Int, rank: Int) {
   require 0 <= index < batch.records.size

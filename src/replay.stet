@@ -4,15 +4,16 @@
 // decoded. So the batch's matches take turns, in one long queue of positions. It's worked through
 // in short slices of time, in which one core decodes the moves whose rankings are ready, and the
 // others search on. The model sees the positions in the queue's order, whichever are ranked first.
-part proofs/dealing
+part proofs/dealing, proofs/script
 
 import ./book { Book }
-import ./coder { Decoder }
+import ./coder { Decoder, Span }
 import ./collection { Entry, Record }
 import ./game { Position }
-import ./model { Model, Odds, Situation }
+import ./model { Learned, Model, Odds, Situation, odds_give_spans }
+import ./picks { Batch, Progress, longest, spans_of }
 import ./ranker { Ranker }
-import ./ranking { Ranking, pits_of }
+import ./ranking { Ranking, forced_is_one_move, nibble, pits_of, ranked, ranked_best_first }
 import ./record { Match }
 
 // All that's known of a match before its moves. Its players are indexes into the roster, and
@@ -119,6 +120,11 @@ pub fn Replay.new(
   core_count: Size,
 ) -> Replay {
   claim result.is_idle()
+  claim result.is_at(Place {
+    message: decoder.bytes,
+    spans: decoder.spans,
+    learned: Learned.at_first(player_count),
+  })
 
   // Of two cores, the reader's has time to search as well.
   searcher_count = if core_count == 2 { 2 } else { (core_count - 1).clamp(1, most_searchers) }
@@ -141,24 +147,43 @@ fn Replay.reader(self) -> edit Reader {
   if edit @parts[0] is :reader(reader) { reader } else { panic("the reader comes first") }
 }
 
-pub fn Replay.is_at_end(self) -> Bool { @reader().decoder.is_at_end() }
+pub fn Replay.is_at_end(self) -> Bool {
+  claim every place: Place {
+    if @is_at(place) { result == coder.encodes(place.message, place.spans) }
+  }
 
-// Decodes the next batch of matches.
-pub fn Replay.play(edit self, fixtures: [Fixture]) fails coder.Truncated uses nothing {
+  @reader().decoder.is_at_end()
+}
+
+// Decodes the next batch of matches. If they were packed as `script` says, it gives just those.
+pub fn Replay.play(edit self, fixtures: [Fixture], script: ProofOnly<Script> = no_script())
+    fails coder.Truncated uses nothing {
   proved require @is_idle()
+  spec is_packed = script.is_true(fixtures) and (old self).is_at(script.place(script.start))
   claim if succeeds { @is_idle() }
+  claim if is_packed {
+    succeeds and @records() == script.batch.records and @is_at(script.place(script.end()))
+  }
 
-  @reader().begin(fixtures)
+  @reader().begin(fixtures, script)
   var requests = List<Request>(), rankings = List.filled(@parts.size - 1, List<Ranking>())
   while not @reader().queue.is_empty() {
     invariant are_working(@parts, rankings)
+    invariant if is_packed { reader_in(@parts).follows(script, fixtures) }
 
-    @work_a_slice(fixtures, edit requests, edit rankings)
+    @work_a_slice(fixtures, edit requests, edit rankings, script)
   }
+
+  proof unfold script.passes(reader_in(@parts).state())
 }
 
 // The batch that was last played.
-pub fn Replay.matches(self) -> [Match] { @reader().matches }
+pub fn Replay.matches(self) -> [Match] {
+  proved require @is_idle()
+  claim result.map(record_of) == @records()
+
+  @reader().matches
+}
 
 // `rankings` has what each searcher found in the last slice, and gets what it finds in this one.
 inline fn Replay.work_a_slice(
@@ -166,15 +191,20 @@ inline fn Replay.work_a_slice(
   fixtures: [Fixture],
   edit requests: List<Request>,
   edit rankings: [List<Ranking>],
+  script: ProofOnly<Script>,
 ) fails coder.Truncated {
   proved require are_working(@parts, rankings)
   claim if succeeds { are_working(@parts, rankings) }
+  claim if reader_in(old @parts).follows(script, fixtures) {
+    succeeds and reader_in(@parts).follows(script, fixtures)
+  }
 
   swap(edit requests, edit @reader().requests)
   first = @reader().decoded + @reader().queue.size - requests.size
   rounds = slice_rounds(@reader().queue.size)
-  context: ProofOnly<Context> =
-    proof_only(Context { asked: reader_in(@parts).asked, first, waiting: waiting_in(@parts) })
+  context: ProofOnly<Context> = proof_only(
+    Context { asked: reader_in(@parts).asked, first, waiting: waiting_in(@parts), script, fixtures }
+  )
   spec before = @parts
   prove waiting_in(@parts) == waiting_in(old @parts)
   prove every number in 0..before.size {
@@ -191,6 +221,7 @@ inline fn Replay.work_a_slice(
   })
 
   proof slice_is_done(before, @parts, context)
+  proof unfold @parts[0].has_worked(before[0], 0, context)
   if @reader().is_truncated { fail coder.Truncated {} }
   take_found(edit @parts, edit rankings, edit @openings)
 }
@@ -208,6 +239,7 @@ inline fn Part.work(
 ) {
   proved require @can_work(number, context, requests, rankings)
     and first == context.first
+    and fixtures == context.fixtures
     and context.waiting.size == rankings.size
   claim @has_worked(old self, number, context)
 
@@ -269,20 +301,39 @@ const moves_per_round = 4
 // Longer slices cost less to hand out, but leave the cores waiting longer for each other's results.
 fn slice_rounds(queue_size: Size) -> Int { 24 + queue_size / 24 }
 
-fn Reader.begin(edit self, fixtures: [Fixture]) {
+fn Reader.begin(edit self, fixtures: [Fixture], script: ProofOnly<Script>) {
   proved require @is_queued() and @queue.size == 0
   claim @is_queued() and @asked == old @asked + positions_in(@requests)
   claim @decoded == old @decoded and identical(@ready, old @ready)
+  claim if script.is_true(fixtures) and (old self).is_at(script.place(script.start)) {
+    @follows(script, fixtures)
+  }
 
+  spec records = script.batch.records
   @matches.grow_to(fixtures.size, Match.new([0, 0]))
   @matches.truncate(fixtures.size)
   @requests.clear()
   for index, fixture in fixtures {
     invariant @is_queued() and @asked == old @asked + positions_in(@requests)
     invariant @matches.size == fixtures.size and every each in @queue.items() { each < index }
+    invariant @is_truncated == old @is_truncated and @state().place == (old self).state().place
+    invariant if script.is_true(fixtures) {
+      @state().queue == still_on(records, 0, 0, index)
+        and every i in 0..index { record_of(@matches[i]) == cut(records[i], 0) }
+    }
 
     @matches[index].restart(fixture.players)
+    proof if script.is_true(fixtures) {
+      fixture_tells_the_end(@matches[index], records[index])
+      one_more_is_on(records, 0, 0, index)
+    }
+
     @enqueue(index, fixture)
+  }
+
+  proof if script.is_true(fixtures) {
+    prove @state().played == script.state_at(0, 0).played
+    comes_to_a_move(script, 0, 0)
   }
 }
 
@@ -312,6 +363,8 @@ fn Reader.decode(
 ) {
   proved require @is_queued() and @is_dealt(context.first, rankings, context.waiting)
   claim if succeeds { @has_decoded(old self, context.first, context.waiting) }
+  spec is_packed = (old self).follows(context.script, fixtures)
+  claim if is_packed { succeeds and @follows(context.script, fixtures) }
 
   @requests.clear()
   receive(rankings, edit @ready)
@@ -319,12 +372,13 @@ fn Reader.decode(
   for _ in 0..most {
     invariant @has_decoded(old self, context.first, context.waiting)
       and searcher == seat_of(@decoded, @ready.size)
+    invariant if is_packed { @follows(context.script, fixtures) }
 
     spec before = self
     proof if @ready[searcher].size > 0 { first_is_ready(self, context.first, context.waiting) }
     proof next_seat(@decoded, @ready.size)
     ranking = @ready[searcher].pop_front() else return
-    @decode_next(ranking, fixtures, edit odds)
+    @decode_next(ranking, fixtures, edit odds, proof_only(context.script))
     if @decoded % hand_size == 0 { searcher = (searcher + 1) % @ready.size }
     proof first_is_decoded(before, self, context.first, context.waiting)
   }
@@ -350,7 +404,13 @@ inline fn receive(rankings: [List<Ranking>], edit ready: [Deque<Ranking>]) {
 }
 
 // Makes the move of the match at the front of the queue.
-inline fn Reader.decode_next(edit self, ranking: Ranking, fixtures: [Fixture], edit odds: Odds) {
+inline fn Reader.decode_next(
+  edit self,
+  ranking: Ranking,
+  fixtures: [Fixture],
+  edit odds: Odds,
+  script: ProofOnly<Script>,
+) {
   proved require @is_queued() and @queue.size > 0 and ranking.is_of(pits_of(@asked[@decoded]))
   claim identical(@ready, old @ready)
   claim if succeeds {
@@ -361,10 +421,27 @@ inline fn Reader.decode_next(edit self, ranking: Ranking, fixtures: [Fixture], e
       and @asked == old @asked + positions_in(@requests)[(old @requests).size..]
   }
 
+  spec is_packed = (old self).follows(script, fixtures)
+  claim if is_packed { succeeds and @follows(script, fixtures) }
+
+  proof if is_packed { front_is_due(script, @state(), fixtures) }
   index = @queue.pop_front() else panic("a ranking is for a position in the queue")
   @decoded += 1
-  decode_move(edit @matches[index], ranking, edit @model, edit @decoder, edit odds)
+  decode_move(
+    edit @matches[index],
+    ranking,
+    edit @model,
+    edit @decoder,
+    edit odds,
+    script,
+    proof_only(index),
+  )
+  proof if is_packed {
+    fixture_tells_the_end(@matches[index], script.batch.records[index])
+  }
+
   @enqueue(index, fixtures[index])
+  proof if is_packed { front_has_moved(script, (old self).state(), @state()) }
 }
 
 inline fn decode_move(
@@ -373,15 +450,29 @@ inline fn decode_move(
   edit model: Model,
   edit decoder: Decoder,
   edit odds: Odds,
+  script: ProofOnly<Script>,
+  index: ProofOnly<Int>,
 ) {
   // The ranking is always this position's own.
   proved require ranking.is_of(pits_of(played.position))
+  spec is_due = script.is_due(index, record_of(old played), place_of(old decoder, old model))
+  claim if is_due {
+    succeeds
+      and record_of(played) == cut(script.batch.records[index], (old played).moves.size + 1)
+      and place_of(decoder, model)
+        == script.place(script.start.until(script.batch, (old played).moves.size, index + 1))
+  }
+
+  proof if is_due {
+    due_move_is_next(script, index, played, place_of(decoder, model), ranking)
+  }
 
   var rank = 0
   if ranking.gaps.size() > 1 {
     turn = played.moves.size
     situation = Situation { player: played.players[turn % 2], turn, gaps: ranking.gaps }
     model.predict(situation, edit odds)
+    proof odds_give_spans(odds, model.learned(), situation.occasion())
     rank = decoder.read_ranged(odds.starts[..=odds.size])
     model.learn(situation, odds, rank)
   }

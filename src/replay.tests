@@ -35,3 +35,9 @@ test "the ranks alone bring back the matches, with the same odds" (plans: Plans,
 test "they do across searchers and batches too" (seed: u32, core_count: u8) {
   expect_replay(scattered(seed), core_count % 9)
 }
+
+test "a message that ends before its moves do is refused" (core_count: u8) {
+  fixtures = List.filled(100, Fixture { players: [0, 1], stops_after: none })
+  var replayer = Replay.new(Decoder.new([0x55]), 2, fixtures.size, core_count % 9)
+  expect replayer.play(fixtures) fails coder.Truncated {}
+}

@@ -221,7 +221,13 @@ pub spec fn Replay.is_idle(self) -> Bool {
 }
 
 // What the passes of one slice may rely on. `first` is the number of the first request.
-spec data Context { asked: List<Position>, first: Int, waiting: List<List<Position>> }
+spec data Context {
+  asked: List<Position>,
+  first: Int,
+  waiting: List<List<Position>>,
+  script: Script,
+  fixtures: List<Fixture>,
+}
 
 spec fn Part.can_work(
   self,
@@ -248,8 +254,11 @@ spec fn Part.has_worked(self, before: Part, number: Int, context: Context) -> Bo
 
   seats = context.waiting.size
   match (before, self) {
-    (:reader(was), :reader(reader)) =>
-      reader.is_truncated or reader.has_decoded(was, context.first, context.waiting)
+    (:reader(was), :reader(reader)) => (reader.is_truncated
+        or reader.has_decoded(was, context.first, context.waiting))
+      and if was.follows(context.script, context.fixtures) {
+        reader.follows(context.script, context.fixtures)
+      }
     (:searcher(was), :searcher(searcher)) => context.first >= 0
       and seats >= 1
       and are_ranked(
