@@ -7,7 +7,7 @@
 //   4 bytes   a checksum of the matches themselves, which catches an engine that ranks differently
 //   the rest  one arithmetic-coded message: each match's fixture, and then the rank of each move
 //   4 bytes   a checksum of all the bytes before it
-part format
+part format, proofs/archive
 
 import crc
 import cursor
@@ -16,9 +16,9 @@ import ./coder { Decoder, Encoder, Span }
 import ./collection { Collection, Record, batch_of, batch_size }
 import ./follow { Choice, Listener, follow }
 import ./game { max_moves }
-import ./picks { Pick, picks_of, spans_of }
+import ./picks { Batch, Pick, picks_of, progress_after, spans_of }
 import ./record { Name }
-import ./replay { Fixture, Replay, fixture_of }
+import ./replay { Fixture, Place, Replay, Script, fixture_of }
 
 // No UTF-8 text starts with this, so an archive can't be mistaken for a match file.
 pub const signature: [u8; 4] = [0x89, 'H', 'W', 'A']
@@ -126,15 +126,32 @@ Packer is Listener {
   }
 }
 
-pub fn unpack(archive: [u8], core_count: Size = 1) -> Collection fails Refusal uses nothing {
+// `packed` is only there for the claim to speak of. No code can read it.
+pub fn unpack(
+  archive: [u8],
+  core_count: Size = 1,
+  packed: ProofOnly<Contents> = no_contents(),
+) -> Collection fails Refusal uses nothing {
   claim if succeeds { is_intact(archive) }
+  claim if packed.is_valid() and is_archive_of(archive, packed) {
+    succeeds and contents_of(result) == packed
+  }
 
-  read_contents(unsealed(archive), core_count) catch failure {
+  read_contents(unsealed(archive), core_count, packed) catch failure {
     match failure {
       Refusal(refusal) => fail refusal
       cursor.Error(_) | coder.Truncated(_) => fail Refusal.malformed
     }
   }
+}
+
+// Unpacking gives back every match, in order, with its players and every move, on any number of
+// cores.
+pub fn comes_back(matches: Collection, core_count: Size) -> Collection {
+  claim succeeds and result.games() == matches.games()
+
+  proof collection.holds_valid_matches(matches)
+  unpack(pack(matches).bytes, core_count, proof_only(contents_of(matches)))
 }
 
 fn sealed(take bytes: List<u8>) -> List<u8> {
@@ -148,6 +165,7 @@ fn sealed(take bytes: List<u8>) -> List<u8> {
 // Returns what's between the signature and the checksum.
 fn unsealed(archive: [u8]) -> [u8] fails Refusal {
   claim succeeds == (has_signature(archive) and is_intact(archive))
+  claim if succeeds { result == archive[4..archive.size - 4] }
 
   if not has_signature(archive) { fail :not_an_archive }
   end = archive.size - checksum_size
@@ -159,42 +177,165 @@ fn unsealed(archive: [u8]) -> [u8] fails Refusal {
 }
 
 // Anyone can forge a checksum, so nothing here is taken on trust, or allocated for a count alone.
-fn read_contents(contents: [u8], core_count: Size) -> Collection {
-  var input = cursor.new(contents), matches = Collection.new()
+fn read_contents(bytes: [u8], core_count: Size, packed: ProofOnly<Contents>) -> Collection {
+  claim if packed.are_in(bytes) { succeeds and contents_of(result) == packed }
 
-  // An archive could list a name twice, so its indexes needn't be the collection's.
-  var roster = List<Size>()
+  spec is_packed = packed.are_in(bytes)
+  var input = cursor.new(bytes), matches = Collection.new()
   if input.u8() != version { fail Refusal.unknown_version }
-  for _ in 0..input.varint_size() {
+  spec message = if is_packed { bytes[packed.header().size..] } else { [] }
+  spec after_count =
+    little_endian(packed.checksum((packed.records.size + batch_size - 1) / batch_size)) + message
+  spec after_names = leb128.encoding(packed.records.size) + after_count
+  roster = read_roster(edit input, edit matches, packed, proof_only(after_names))
+  match_count =
+    read_size(edit input, proof_only(Size.of(packed.records.size) else 0), proof_only(after_count))
+  checksum = input.le32()
+  prove if is_packed { input.rest == message }
+  is_at_end = read_matches(input.rest, match_count, roster, core_count, edit matches, packed)
+  if checksum_of_matches(matches) != checksum { fail Refusal.wrong_matches }
+  if not is_at_end { fail Refusal.malformed }
+  matches
+}
+
+inline fn read_size(
+  edit input: cursor.Cursor,
+  expected: ProofOnly<Size>,
+  rest: ProofOnly<List<u8>>,
+) -> Size {
+  claim if (old input).rest == leb128.encoding(expected) + rest {
+    succeeds and result == expected and input.rest == rest
+  }
+
+  proof if input.rest == leb128.encoding(expected) + rest {
+    leb128.reads_back(input.rest, u64(expected))
+  }
+
+  input.varint_size()
+}
+
+// An archive could list a name twice, so its indexes needn't be the collection's.
+fn read_roster(
+  edit input: cursor.Cursor,
+  edit matches: Collection,
+  packed: ProofOnly<Contents>,
+  rest: ProofOnly<List<u8>>,
+) -> List<Size> {
+  spec names = packed.names
+  spec is_packed = packed.is_valid()
+    and (old matches).names() == []
+    and (old input).rest == leb128.encoding(names.size) + names.flat_map(prefixed) + rest
+  claim matches.records == (old matches).records
+  claim if is_packed {
+    succeeds and is_roster_of(result, matches, names) and input.rest == rest
+  }
+
+  var roster = List<Size>()
+  for player in 0..read_size(
+    edit input,
+    proof_only(Size.of(names.size) else 0),
+    proof_only(names.flat_map(prefixed) + rest),
+  ) {
+    invariant matches.records == (old matches).records
+    invariant if is_packed {
+      is_roster_of(roster, matches, names[..player])
+        and input.rest == names[player..].flat_map(prefixed) + rest
+    }
+
+    proof if is_packed {
+      prove names[player..] == [names[player]] + names[player + 1..]
+      prove input.rest == prefixed(names[player]) + names[player + 1..].flat_map(prefixed) + rest
+      leb128.reads_back(input.rest, u64(names[player].size))
+    }
+
     text = input.length_prefixed().utf8() else fail Refusal.malformed
     roster.push(matches.enrol(Name.of(text) else fail Refusal.malformed))
   }
 
-  match_count = input.varint_size()
-  checksum = input.le32()
+  roster
+}
+
+// Returns whether the message ends with the last of them.
+fn read_matches(
+  message: [u8],
+  match_count: Size,
+  roster: [Size],
+  core_count: Size,
+  edit matches: Collection,
+  packed: ProofOnly<Contents>,
+) -> Bool {
+  spec is_packed = packed.is_valid()
+    and coder.encodes(message, packed.spans())
+    and match_count == packed.records.size
+    and is_roster_of(roster, old matches, packed.names)
+    and (old matches).records == []
+  claim if is_packed { succeeds and result and contents_of(matches) == packed }
 
   // The fixtures all come before the moves. One decoder skips them, and another reads them as
   // they're needed, so that they're never all in memory.
-  var decoder = Decoder.new(input.rest), fixture_decoder = Decoder.new(input.rest)
-  for _ in 0..match_count { _ = read_fixture(edit decoder, roster.size) }
+  proof unfold coder.begins_with(message, packed.spans())
+  var decoder = Decoder.new(message), fixture_decoder = Decoder.new(message)
+  for index in 0..match_count {
+    invariant decoder.bytes == message
+      and if is_packed { decoder.spans == packed.fixture_spans(index) }
+
+    proof if is_packed { fixture_is_next(packed, message, index) }
+    _ = read_fixture(
+      edit decoder,
+      roster.size,
+      proof_only(packed.records.get(index).map(fixture_of)),
+    )
+  }
 
   var replayer = Replay.new(decoder, roster.size, match_count, core_count)
-  for first in 0..match_count by batch_size {
-    invariant replayer.is_idle()
+  var fixtures = List<Fixture>()
+  for number in 0..match_count.ceil_div(batch_size) {
+    spec done = min(number * batch_size, match_count)
 
-    fixtures = List.filled_by(min(batch_size, match_count - first), _ => {
-      read_fixture(edit fixture_decoder, roster.size)
-    })
+    invariant replayer.is_idle() and fixture_decoder.bytes == message
+    invariant if is_packed {
+      fixture_decoder.spans == packed.fixture_spans(done)
+        and replayer.is_at(packed.place(message, number))
+        and contents_of(matches)
+          == Contents { names: packed.names, records: packed.records[..done] }
+    }
 
-    replayer.play(fixtures)
-    for played in replayer.matches() {
+    first = number * batch_size
+    fixtures.clear()
+    for index in first..min(first + batch_size, match_count) {
+      invariant fixture_decoder.bytes == message
+      invariant if is_packed {
+        fixture_decoder.spans == packed.fixture_spans(index)
+          and fixtures == packed.records[first..index].map(fixture_of)
+      }
+
+      proof if is_packed { fixture_is_next(packed, message, index) }
+      fixtures.push(
+        read_fixture(
+          edit fixture_decoder,
+          roster.size,
+          proof_only(packed.records.get(index).map(fixture_of)),
+        )
+      )
+    }
+
+    proof if is_packed { batch_is_next(packed, message, number) }
+    replayer.play(
+      fixtures,
+      proof_only(packed.script(message, min(number, packed.records.size / batch_size))),
+    )
+    for i, played in replayer.matches() {
+      invariant if is_packed {
+        contents_of(matches)
+          == Contents { names: packed.names, records: packed.records[..first + i] }
+      }
+
+      prove if is_packed { replay.record_of(played) == packed.records[first + i] }
       matches.add_as(played, [roster[played.players[0]], roster[played.players[1]]])
     }
   }
 
-  if checksum_of_matches(matches) != checksum { fail Refusal.wrong_matches }
-  if not replayer.is_at_end() { fail Refusal.malformed }
-  matches
+  replayer.is_at_end()
 }
 
 // The weights of a match being played out and of its stopping early. They're fixed, so that every
@@ -249,19 +390,51 @@ fn put_fixture(edit encoder: Encoder, fixture: Fixture, player_count: Size) {
   }
 }
 
-fn read_fixture(edit decoder: Decoder, player_count: Size) -> Fixture {
+fn read_fixture(
+  edit decoder: Decoder,
+  player_count: Size,
+  expected: ProofOnly<Fixture?>,
+) -> Fixture {
+  spec fixture = expected else Fixture { players: [player_count, 0], stops_after: none }
+  spec all = (old decoder).spans + spans_for(fixture, player_count)
+  spec is_next = max(fixture.players[0], fixture.players[1]) < player_count <= 1 << 48
+    and coder.begins_with((old decoder).bytes, all)
+  claim decoder.bytes == (old decoder).bytes
+  claim if is_next { succeeds and result == fixture and decoder.spans == all }
+
   choices = coder.Total.of(player_count) else fail Refusal.malformed
-  players: [Size; 2] = [decoder.read_uniform(choices), decoder.read_uniform(choices)]
+  proof if is_next { coder.comes_next(decoder, all) }
+  first = decoder.read_uniform(choices)
+  proof if is_next { coder.comes_next(decoder, all) }
+  second = decoder.read_uniform(choices)
+  proof if is_next { coder.comes_next(decoder, all) }
+  prove coder.by_weight(ending_weights, played_out) == Span { start: 0, size: 15, total: 16 }
+  prove coder.by_weight(ending_weights, stopped_early) == Span { start: 15, size: 1, total: 16 }
   is_played_out = decoder.read_weighted(ending_weights) == played_out
   Fixture {
-    players,
-    stops_after: if is_played_out { none } else { some(read_move_count(edit decoder)) },
+    players: [first, second],
+    stops_after: if is_played_out {
+      none
+    } else {
+      some(read_move_count(edit decoder, proof_only(fixture.stops_after else 0)))
+    },
   }
 }
 
-fn read_move_count(edit decoder: Decoder) -> Size {
+fn read_move_count(edit decoder: Decoder, expected: ProofOnly<Size>) -> Size {
+  spec all = (old decoder).spans + count_spans(expected)
+  spec is_next = coder.begins_with((old decoder).bytes, all)
+  claim decoder.bytes == (old decoder).bytes
+  claim if is_next { succeeds and result == expected and decoder.spans == all }
+
   var moves = 0
   loop {
+    invariant decoder.bytes == (old decoder).bytes
+    invariant if is_next {
+      moves <= expected and decoder.spans + count_spans(expected - moves) == all
+    }
+
+    proof if is_next { coder.comes_next(decoder, all) }
     byte = decoder.read_uniform(256)
     moves += byte
     if byte != more_moves { return moves }

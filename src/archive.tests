@@ -34,7 +34,9 @@ test "a fixture can stop after any number of moves" {
   for fixture in fixtures { put_fixture(edit encoder, fixture, 1) }
   bytes = encoder.finish()
   var decoder = Decoder.new(bytes)
-  for fixture in fixtures { expect read_fixture(edit decoder, 1) == fixture }
+  for fixture in fixtures {
+    expect read_fixture(edit decoder, 1, proof_only(some(fixture))) == fixture
+  }
 }
 
 test "even one sensible match takes fewer bits than equal odds would" {

@@ -48,6 +48,15 @@ pub proof fn games_are_valid(matches: Collection) {
   claim every each in matches.games() { each.is_valid() }
 }
 
+pub proof fn holds_valid_matches(matches: Collection) {
+  spec names = matches.names()
+  claim names.size <= 1 << 48 and matches.records.size == matches.size
+  claim every name in names { is_valid_name(name) }
+  claim every j in 0..names.size {
+    every i in 0..j { names[i] != names[j] }
+  }
+}
+
 pub spec fn Record.named(self, names: [[u8]]) -> Game {
   Game {
     first: names.get(@players[0]) else [],
