@@ -58,6 +58,9 @@ fn generate(options: GenerateOptions) {
 }
 
 fn pack(input: Path?, output: Path?) {
+  // Nothing is written until the whole file has been read and packed.
+  claim before io.save_or_print(_, _) { read_match_file returned _ and archive.pack returned _ }
+
   matches = read_match_file(open_input(input, output))
   packed = archive.pack(matches)
   io.save_or_print(output, add => add(packed.bytes))
@@ -84,6 +87,9 @@ fn unpack(input: Path?, output: Path?) {
 }
 
 fn annotate(input: Path?, output: Path?, per_match: Size) {
+  // Nothing is written until every match has been read and judged.
+  claim before io.save_or_print(_, _) { review.highlights returned _ }
+
   var reader = open_input(input, output)
   _ = reader.fill(archive.signature.size)
   is_archive = archive.has_signature(reader.buffered())
