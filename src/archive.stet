@@ -97,7 +97,6 @@ fn header_for(matches: Collection) -> List<u8> {
   for player in 0..matches.player_count() {
     invariant bytes == before + matches.names()[..player].flat_map(prefixed)
 
-    prove matches.names()[..=player] == matches.names()[..player] + [matches.names()[player]]
     cursor.put_length_prefixed(edit bytes, matches.name(player))
   }
 
@@ -207,10 +206,6 @@ inline fn read_size(
     succeeds and result == expected and input.rest == rest
   }
 
-  proof if input.rest == leb128.encoding(expected) + rest {
-    leb128.reads_back(input.rest, u64(expected))
-  }
-
   input.varint_size()
 }
 
@@ -236,7 +231,6 @@ fn read_roster(
     proof_only(Size.of(names.size) else 0),
     proof_only(names.flat_map(prefixed) + rest),
   ) {
-    invariant matches.records == (old matches).records
     invariant if is_packed {
       is_roster_of(roster, matches, names[..player])
         and input.rest == names[player..].flat_map(prefixed) + rest
@@ -353,16 +347,13 @@ fn put_fixtures(edit encoder: Encoder, matches: Collection) {
   claim encoder.spans == (old encoder).spans + contents.fixture_spans(matches.size)
 
   for number in 0..matches.batch_count() {
-    invariant encoder.header == (old encoder).header
     invariant encoder.spans
       == (old encoder).spans + contents.fixture_spans(min(number * batch_size, matches.size))
 
     for i, entry in matches.batch(number) {
-      invariant encoder.header == (old encoder).header
       invariant encoder.spans
         == (old encoder).spans + contents.fixture_spans(number * batch_size + i)
 
-      prove entry.record() == matches.records[number * batch_size + i]
       put_fixture(edit encoder, Fixture.of(entry), matches.player_count())
     }
   }
@@ -429,7 +420,6 @@ fn read_move_count(edit decoder: Decoder, expected: ProofOnly<Size>) -> Size {
 
   var moves = 0
   loop {
-    invariant decoder.bytes == (old decoder).bytes
     invariant if is_next {
       moves <= expected and decoder.spans + count_spans(expected - moves) == all
     }

@@ -160,8 +160,6 @@ pub proof fn pits_after(board: Board, move: u8) {
 
   claim next.lead
     == -(board.lead + gain_of(move, board.seeds(move)) + if board.captures(move) { 10 } else { 0 })
-
-  unfold board.after(move)
 }
 
 proof fn every_seed_is_sown(move: u8, seeds: Int) {
@@ -183,8 +181,6 @@ proof fn every_seed_is_sown(move: u8, seeds: Int) {
       + received(move, seeds, 4)
       + received(move, seeds, 5)
       + received(move, seeds, 6)
-
-  cases goes_upwind(move), end_of(move, seeds)
 }
 
 pub proof fn totals_after(board: Board, move: u8) {
@@ -197,23 +193,16 @@ pub proof fn totals_after(board: Board, move: u8) {
   claim next.other() == board.own() - given(move, seeds) - banked(move, seeds)
 
   pits_after(board, move)
-  prove seeds <= 42 by { cases pit_in(move) }
   every_seed_is_sown(move, seeds)
-  prove next.own() == board.other() + given(move, seeds) - 2 * Int(board.captures(move)) by {
-    cases landing(move, seeds)
-  }
+  prove next.own() == board.other() + given(move, seeds) - 2 * Int(board.captures(move))
 
-  prove next.other() == board.own() - given(move, seeds) - banked(move, seeds) by {
-    cases pit_in(move)
-  }
+  prove next.other() == board.own() - given(move, seeds) - banked(move, seeds)
 
-  prove every place in 0..14 { next.pits[place] >= 0 } by { cases place }
+  prove every place in 0..14 { next.pits[place] >= 0 }
 }
 
 pub proof fn bits_of_move(move: Move) {
   claim is_move(move_bits(move)) and move_in(move_bits(move)) == move
-
-  cases move.pit, move.direction
 }
 
 pub proof fn move_of_bits(move: u8) {
@@ -247,7 +236,6 @@ proof fn whole_sowing(places: [Int], move: Move, count: Int) {
   }
 
   if count > 0 { whole_sowing(places, move, count - 1) }
-  cases move.direction
 }
 
 pub proof fn board_is_possible(position: Position) {
@@ -311,10 +299,7 @@ pub proof fn same_move(position: Position, move: Move) {
   totals_after(board, bits)
   next = board_of(position.after(move))
   prove next.pits == final[8..15] + final[..7]
-  prove every place in 0..14 { next.pits[place] == board.after(bits).pits[place] } by {
-    cases place
-  }
+  prove every place in 0..14 { next.pits[place] == board.after(bits).pits[place] }
 
   prove next.pits == board.after(bits).pits
-  prove next.lead == board.after(bits).lead
 }

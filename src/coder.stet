@@ -105,19 +105,14 @@ pub fn Encoder.put(edit self, span: Span) {
   }
 
   part = part_for(span, @width)
-  proof one_more([], @spans, span)
   var low = add_with_carry(edit @bytes, @low, part.offset, proof_only(@header.size))
   var width = part.width
   while width < min_width {
     spec written = @bytes[@header.size..]
 
-    invariant @header.is_prefix_of(@bytes) and 0 <= low < full_width and 1 <= width <= full_width
     invariant interval_of(@spans + [span])
       == widened(big_endian(written) * full_width + low, width, written.size)
     invariant big_endian(written) * full_width + low + width <= pow256(written.size) * full_width
-    invariant if span.size == span.total {
-      @bytes == old @bytes and low == @low and width == @width
-    }
 
     spec earlier = @bytes[@header.size..]
     @bytes.push(u8(low >> last_byte_shift))
@@ -137,18 +132,10 @@ pub fn Encoder.finish(take self) -> List<u8> {
   claim @header.is_prefix_of(result) and encodes(result[@header.size..], @spans)
 
   spec first = @header.size
-  spec spans = @spans
   var bytes = take @bytes
   point = add_with_carry(edit bytes, @low, min_width - 1, proof_only(first))
-  spec earlier = bytes[first..]
   bytes.push(u8(point >> last_byte_shift))
-  proof {
-    message = bytes[first..]
-    prove message[..earlier.size] == earlier
-    prove big_endian(message) == 256 * big_endian(earlier) + point / min_width
-    last_window(message)
-    unfold begins_with(message, spans)
-  }
+  proof last_window(bytes[first..])
 
   bytes
 }
@@ -171,7 +158,6 @@ fn add_with_carry(edit bytes: [u8], window: Int, amount: Int, first: ProofOnly<I
 
   proof if every byte in bytes[first..] { byte == 0xff } { all_ones(bytes[first..]) }
   at = bytes.find_last_where(byte => byte != 0xff) else panic("a message is less than 1")
-  prove at >= first
   bytes[at] += 1
   bytes[at + 1..].fill(0)
   proof carry_adds_one((old bytes)[first..], bytes[first..], at - first)
@@ -202,12 +188,7 @@ pub fn Decoder.new(bytes: [u8]) -> Decoder {
   claim if succeeds { result.bytes == bytes and result.spans == [] }
 
   var point = 0
-  for next in 0..window_bytes {
-    invariant point == leading(bytes, next) and 0 <= point < 1 << (8 * next)
-    invariant next < bytes.size + window_bytes
-
-    point = 256 * point + byte_at(bytes, next)
-  }
+  for next in 0..window_bytes { point = 256 * point + byte_at(bytes, next) }
 
   Decoder { bytes, next: window_bytes, point, width: full_width, spans: proof_only([]) }
 }
@@ -289,7 +270,8 @@ pub inline fn Decoder.read_ranged(edit self, starts: [u32]) -> Int {
     invariant 0 <= symbol <= i and starts[symbol] <= share
     invariant symbol == i or share < starts[symbol + 1]
 
-    proof multiplying_finds_the_share(@point, @width, total, start)
+    // Multiplying a start tells what dividing the point would.
+    prove (step * start <= @point) == (start <= share)
     symbol += Int(step * start <= @point)
   }
 
@@ -324,7 +306,6 @@ pub spec fn ranged(starts: [u32], symbol: Int) -> Span {
 pub fn Decoder.is_at_end(self) -> Bool {
   claim result == encodes(@bytes, @spans)
 
-  proof unfold begins_with(@bytes, @spans)
   @next == @bytes.size + window_bytes - 1
 }
 
@@ -334,8 +315,8 @@ inline fn Decoder.consume(edit self, span: Span) {
   claim succeeds == (old self).has_next(span)
   claim if succeeds { @spans == old @spans + [span] }
 
+  // The point is in the part that the encoder gave this span.
   proof both_ends_agree(span, @width, @point)
-  proof one_more(@bytes, @spans, span)
   part = part_for(span, @width)
   var point = @point - part.offset, width = part.width, next = @next
   while width < min_width {

@@ -126,13 +126,6 @@ pub inline fn Entry.put_codes(self, edit bytes: List<u8>) {
   start = bytes.size
   bytes.grow_by(2 * @codes.size, 0)
   for i, pair in @codes {
-    invariant bytes.size == start + 2 * @codes.size and bytes[..start] == old bytes
-    invariant every turn in 0..min(2 * i, @move_count) {
-      bytes[start + turn] == @moves[turn].code()
-    }
-
-    proof half_has_code(@moves, 2 * i)
-    proof if 2 * i + 1 < @move_count { half_has_code(@moves, 2 * i + 1) }
     bytes.store_le16(start + 2 * i, u16(pair & 15) | (u16(pair >> 4) << 8))
   }
 
@@ -147,7 +140,6 @@ pub fn Entry.position_before(self, turn: Size) -> Position {
   for earlier in 0..turn {
     invariant position == position_after(@moves[..earlier])
 
-    proof record.every_turn_is_legal(@moves, earlier)
     position = position.after(@move(earlier))
   }
 
@@ -248,19 +240,14 @@ pub fn Collection.append(edit self, other: Collection) {
     indexes.push(@enrol(other.roster.key_at(player)))
   }
 
-  spec names = @names()
   for number in 0..other.batch_count() {
-    invariant @names() == names
     invariant @games() == (old self).games() + other.games()[..min(number * batch_size, other.size)]
 
     for i, entry in other.batch(number) {
-      invariant @names() == names
       invariant @games() == (old self).games() + other.games()[..number * batch_size + i]
 
       prove entry.record() == other.records[number * batch_size + i]
-      spec before = @games()
       @add_entry(entry, [indexes[entry.players[0]], indexes[entry.players[1]]])
-      prove @games() == before + [other.games()[number * batch_size + i]]
     }
   }
 }
@@ -301,12 +288,10 @@ pub fn Collection.batch(self, number: Size) -> List<Entry> {
   spec records = batch_of(@records, number)
   var entries = List<Entry>(), at = 0
   while at < bytes.size {
-    invariant 0 <= at <= bytes.size and entries.size <= records.size
     invariant entries.map(entry => entry.record()) == records[..entries.size]
     invariant bytes[at..] == records[entries.size..].flat_map(stored)
 
     spec rest = records[entries.size..]
-    prove rest.size > 0
     proof first_is_stored_first(rest)
     entries.push(
       read_entry(bytes, edit at, proof_only(rest[0]), proof_only(rest[1..].flat_map(stored)))
@@ -366,6 +351,5 @@ fn read_size(
     and bytes[at..] == leb128.encoding(expected) + rest
   claim result == expected and 0 <= at <= bytes.size and bytes[at..] == rest
 
-  proof leb128.reads_back(bytes[at..], u64(expected))
   Size(leb128.read(bytes, edit at) else panic("a batch has whole entries"))
 }

@@ -158,7 +158,6 @@ fn Search.score_each(edit self, position: Position, moves: [Move], depth: Depth)
 
     proof alpha_beta.root_score_is_exact(board, move_bits(move), depth - 1, @tally())
     prove moves.map(move_bits)[i..][1..] == moves.map(move_bits)[i + 1..]
-    proof unfold tally_over(board, moves.map(move_bits)[i..], depth, @tally())
     scores.push(try @score_move(position, move, depth - 1, -infinity, infinity))
   }
 
@@ -204,7 +203,6 @@ fn Search.best_score(edit self, position: Position, depth: Int, alpha: Int, beta
   if position.allows(killer) {
     proof one_try(board, legal(board), depth, alpha, beta, @tally(), move_bits(killer))
     best = max(best, try @score_move(position, killer, depth - 1, best, beta))
-    prove @tally().killers.with_item_at(depth, move_bits(killer)) == @tally().killers
     if best >= beta { return beta }
   }
 
@@ -219,7 +217,6 @@ fn Search.best_score(edit self, position: Position, depth: Int, alpha: Int, beta
     proof playable_pits_are_legal(position, direction, killer)
     while pits != 0 {
       invariant best < beta and not left.has(move_bits(@killers[depth]))
-      invariant try_moves(board, left, depth, best, beta, @tally()) == expected
       invariant left.is_within(legal(board)) and are_next(pits, direction, left)
       invariant if direction is :downwind {
         left.upwind == legal(board).without(move_bits(killer)).upwind

@@ -80,8 +80,6 @@ pub fn follow<L: Listener>(matches: Collection, edit listener: L) uses nothing {
 
     earlier = if number > 0 { matches.batch(number - 1) } else { [] }
     entries = if number < matches.batch_count() { matches.batch(number) } else { [] }
-    prove records_of(earlier) == records_in(matches, number - 1)
-      and records_of(entries) == records_in(matches, number)
     _ = parallel.both_complete(
       () => predict(edit model, earlier, (number - 1) * batch_size, parts, edit listener),
       () => rank_parts(entries, openings, edit next_parts),
@@ -122,7 +120,6 @@ fn Part.rank(edit self, entries: [Entry], openings: Book) {
   ranked.reserve(entries.sum(entry => entry.move_count))
   turns = entries.map(entry => entry.move_count).max() else 0
   for turn in 0..turns {
-    invariant are_at(positions, records, turn, 0) and are_queued(ranked, finished, ranker, records)
     invariant ranked.map(each => each.tag()) == rows(records, turn)
       and (turn < turns or finished == ranked.size)
     invariant @starts.size == turn + 1
@@ -140,7 +137,6 @@ fn Part.rank(edit self, entries: [Entry], openings: Book) {
     @starts.push(ranked.size)
     while ranked.size - finished > if turn + 1 < turns { longest_queue } else { 0 } {
       invariant are_queued(ranked, finished, ranker, records)
-      invariant ranked.map(each => each.tag()) == rows(records, turn + 1)
 
       ranker.advance(rounds_per_step, edit rankings)
       note_rankings(rankings, edit ranked, finished)
@@ -150,7 +146,6 @@ fn Part.rank(edit self, entries: [Entry], openings: Book) {
 
   @new_lines.clear()
   @new_lines.extend(ranker.new_lines)
-  proof unfold @is_of(records)
 }
 
 // Makes each match's move, and gives the ranker the positions in which there was a choice.
@@ -198,23 +193,16 @@ inline fn note_rankings(rankings: [Ranking], edit ranked: [Ranked], first: Int) 
   proved require every i, found in rankings { found.is_of(pits_of(ranked[first + i].position)) }
   claim are_noted(old ranked, ranked, first, first + rankings.size)
 
-  for i, found in rankings {
-    invariant are_noted(old ranked, ranked, first, first + i)
-
-    ranked[first + i].note(found)
-  }
+  for i, found in rankings { ranked[first + i].note(found) }
 }
 
 inline fn Ranked.note(edit self, found: Ranking) {
   proved require found.is_of(pits_of(@position))
   claim @has_ranking() and @is_like(old self)
 
-  proof unfold found.is_of(pits_of(@position))
   @gaps = found.gaps.bits.le_bytes()
   @rank = u8(found.rank_of(Move.of_code(@code)))
   @favourite_code = found.move(0).code()
-  prove @gaps.load_le64(0) == found.gaps.bits
-  proof unfold @has_ranking()
 }
 
 inline fn predict<L: Listener>(
@@ -233,8 +221,6 @@ inline fn predict<L: Listener>(
   turns = parts.map(part => part.starts.size - 1).max() else 0
   proof parts_have_every_turn(parts, batch.records, turns)
   for turn in 0..turns {
-    invariant progress(model, listener.heard()) == start.until(batch, turn, 0)
-
     for number, part in parts {
       invariant progress(model, listener.heard())
         == start.until(batch, turn, min(number * part_size, entries.size))
@@ -287,7 +273,6 @@ inline fn Ranked.tell<L: Listener>(
   proof unfold @has_ranking()
   proof picks.choice_is_picked(progress(model, listener.heard()), batch, index, turn, @rank)
   model.predict(situation, edit odds)
-  proof odds_give_spans(odds, model.learned(), situation.occasion())
   listener.hear(Choice {
     match_index,
     turn,

@@ -96,9 +96,6 @@ inline fn Step.choose(edit self, control: Control, edit frame: Frame, level: u8)
   claim every k in 0..lane_count { chose(old frame, frame, self, control.level[k] == level, k) }
 
   for k in 0..lane_count {
-    invariant every j in 0..k { chose(old frame, frame, self, control.level[j] == level, j) }
-    invariant every j in k..lane_count { frame.cell(j) == (old frame).cell(j) }
-
     is_here = control.level[k] == level
     move = first_of(frame.downwind[k], frame.upwind[k], frame.killer[k])
     @move[k] = move
@@ -117,7 +114,6 @@ inline fn Step.sow(edit self, frame: Frame, has_laps: Bool) {
   for k in 0..lane_count {
     invariant every j in 0..k { @at(j) == frame.spot(j).sow(@move[j], @seeds[j], has_laps) }
 
-    proof unfold frame.spot(k).sow(@move[k], @seeds[k], has_laps)
     move = @move[k]
     var mine = frame.own_filled[k] & ~move, my_single = frame.own_single[k] & ~move
     var theirs = frame.other_filled[k], their_single = frame.other_single[k]
@@ -187,15 +183,13 @@ inline fn Step.enter(
     for k in 0..lane_count {
       invariant @has_moved_pits(from, control, level, true, (old to).own, to.own, pit, k)
 
-      prove @own(from, pit, k) == @next(from, k).own[pit] by { cases pit }
+      prove @own(from, pit, k) == @next(from, k).own[pit]
       seeds = @own(from, pit, k)
       if control.level[k] == level { to.own[pit][k] = seeds }
     }
   }
 
   for pit in 0..pit_count {
-    invariant @has_moved_pits(from, control, level, false, (old to).other, to.other, pit, 0)
-
     for k in 0..lane_count {
       invariant @has_moved_pits(from, control, level, false, (old to).other, to.other, pit, k)
 
@@ -206,7 +200,6 @@ inline fn Step.enter(
     }
   }
 
-  spec sown = to
   for k in 0..lane_count {
     invariant every j in 0..k {
       view(control, from, j)
@@ -217,10 +210,6 @@ inline fn Step.enter(
           } else {
             (old to).cell(j)
           }
-    }
-
-    invariant every j in k..lane_count {
-      view(control, from, j) == view(old control, old from, j) and to.cell(j) == sown.cell(j)
     }
 
     prove column(to.own, k)
@@ -262,14 +251,6 @@ inline fn rise(edit control: Control, above: Frame, edit frame: Frame, level: u8
   }
 
   for k in 0..lane_count {
-    invariant every j in 0..k {
-      view(control, frame, j) == view(old control, old frame, j).risen(above.alpha[j], level)
-    }
-
-    invariant every j in k..lane_count {
-      view(control, frame, j) == view(old control, old frame, j)
-    }
-
     is_here = control.level[k] == level
     is_root = frame.alpha[k] == at_root
     is_better = is_here & (not is_root) & (control.value[k] > frame.alpha[k])
@@ -318,7 +299,7 @@ inline fn Replies.weigh(edit self, step: Step, frame: Frame, has_laps: Bool) {
       invariant are_weighed(downs, ups, step, frame, has_laps, k, pit)
       invariant most == step.next(frame, k).heaviest(pit, has_laps)
 
-      prove step.own(frame, pit, k) == step.next(frame, k).own[pit] by { cases pit }
+      prove step.own(frame, pit, k) == step.next(frame, k).own[pit]
       seeds = step.own(frame, pit, k) & 63
       var down = routes.down_gains[pit][seeds], up = routes.up_gains[pit][seeds]
       if routes.down_landings[pit][seeds] & targets != 0 { down = down.saturating_add(down_bonus) }
@@ -329,13 +310,9 @@ inline fn Replies.weigh(edit self, step: Step, frame: Frame, has_laps: Bool) {
         if routes.up_second_landings[pit][seeds] & empty != 0 { up +%= capture_gain }
       }
 
-      prove down == step.next(frame, k).weigh(pit, false, has_laps) by {
-        unfold step.next(frame, k).weigh(pit, false, has_laps)
-      }
+      prove down == step.next(frame, k).weigh(pit, false, has_laps)
 
-      prove up == step.next(frame, k).weigh(pit, true, has_laps) by {
-        unfold step.next(frame, k).weigh(pit, true, has_laps)
-      }
+      prove up == step.next(frame, k).weigh(pit, true, has_laps)
 
       downs[pit][k] = down
       ups[pit][k] = up
@@ -353,8 +330,6 @@ inline fn Replies.weigh(edit self, step: Step, frame: Frame, has_laps: Bool) {
     invariant @are_good(step, frame, enough, has_laps, pit, 0)
 
     for k in 0..lane_count {
-      invariant @are_good(step, frame, enough, has_laps, pit, k)
-
       proof one_more_pit(step.next(frame, k), pit, false, enough[k], has_laps)
       proof one_more_pit(step.next(frame, k), pit, true, enough[k], has_laps)
       if downs[pit][k] >= enough[k] { @downwind[k] +%= bit_of(pit) }
@@ -364,8 +339,6 @@ inline fn Replies.weigh(edit self, step: Step, frame: Frame, has_laps: Bool) {
 
   prove every k in 0..lane_count {
     @at(k) == step.next(frame, k).answer(frame.alpha[k], has_laps)
-  } by {
-    unfold step.next(frame, k).answer(frame.alpha[k], has_laps)
   }
 }
 
@@ -434,8 +407,6 @@ inline fn refuted_kinds(control: Control, frame: Frame, edit downwind: Row, edit
         and upwind[j] == frame.spot(j).refuted_kinds(true, frame.alpha[j], control.killer[j])
     }
 
-    proof unfold frame.spot(k).refuted_kinds(false, frame.alpha[k], control.killer[k])
-    proof unfold frame.spot(k).refuted_kinds(true, frame.alpha[k], control.killer[k])
     killer = control.killer[k]
     seeds = seeds_at(frame.other, k, killer)
     slack = frame.alpha[k].saturating_sub(frame.lead[k])
@@ -487,7 +458,6 @@ inline fn pass_refuted(edit control: Control, above: Frame, edit frame: Frame) {
 
       proof one_more_kind(frame.spot(k), pit, false, down_kinds[k])
       proof one_more_kind(frame.spot(k), pit, true, up_kinds[k])
-      prove frame.own[pit][k] == frame.spot(k).own[pit] by { cases pit }
       seeds = frame.own[pit][k] & 63
       if routes.down_kinds[pit][seeds] & down_kinds[k] != 0 { refuted_down +%= bit_of(pit) }
       if routes.up_landings[pit][seeds] & up_kinds[k] != 0 { refuted_up +%= bit_of(pit) }

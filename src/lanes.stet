@@ -171,7 +171,6 @@ fn Search.run_alone(edit self, limits: Limits) {
   }
 
   (@depth, @scores) = (u8(analysis.depth), scores)
-  proof unfold @is_finished(limits)
 }
 
 // A queue of searches, which are started in order.
@@ -199,7 +198,6 @@ pub fn Lanes.new(limits: Limits) -> Lanes {
   claim result.is_sound() and result.limits == limits and result.searches == []
 
   lanes = Lanes { frames: List.filled(limits.depth + 2, Frame {}), limits }
-  proof idle_lanes_are_sound(lanes)
   lanes
 }
 
@@ -207,7 +205,6 @@ pub fn Lanes.add(edit self, search: Search) {
   proved require @is_sound() and search.depth == 0
   claim @is_sound() and @limits == old @limits and @searches == old @searches + [search]
 
-  proof running_is_queued(self, 2, 0, 0)
   @searches.push(search)
   proof others_run_on(old self, self, 0, 0, -1)
 }
@@ -219,7 +216,6 @@ pub fn Lanes.work(edit self, rounds: Int) -> Size {
   claim @is_sound() and @limits == old @limits and @questions() == (old self).questions()
   claim @may_remove(result) and every search in @searches[..result] { search.is_finished(@limits) }
 
-  proof running_is_queued(self, 2, 0, 0)
   if @busy == 0 and @searches.size - @started < fewest_for_lanes {
     @started = @searches.size
     proof others_run_on(old self, self, 0, 0, -1)
@@ -240,7 +236,6 @@ pub fn Lanes.work(edit self, rounds: Int) -> Size {
 
   finish_alone(edit @searches, count, @limits)
   proof others_run_on(ran, self, 0, 0, -1)
-  prove @asks_as(old self)
   count
 }
 
@@ -265,7 +260,6 @@ pub fn Lanes.remove(edit self, count: Size) {
   proved require @is_sound() and @may_remove(count)
   claim @is_sound() and @limits == old @limits and @searches == (old @searches)[count..]
 
-  proof running_is_queued(self, 2, 0, 0)
   @searches.remove_range(0, count)
   @started -= count
   for edit index in @indexes { index -= count }
@@ -273,7 +267,6 @@ pub fn Lanes.remove(edit self, count: Size) {
     if (old self).is_searching(i + count) { @is_searching(i) }
   }
 
-  prove @is_queued()
   proof others_run_on(old self, self, 0, 0, -1)
 }
 
@@ -288,11 +281,7 @@ simd fn Lanes.run(edit self, rounds: Int) {
   for _ in 0..rounds.ceil_div(rounds_per_count) {
     invariant @is_sound() and @asks_as(old self)
 
-    while ~@busy != 0 and @started < @searches.size {
-      invariant @is_sound() and @asks_as(old self)
-
-      @start_next()
-    }
+    while ~@busy != 0 and @started < @searches.size { @start_next() }
 
     if @busy == 0 { return }
     for done in 0..rounds_per_count {
@@ -325,10 +314,7 @@ inline fn Lanes.play_round(edit self, depth: Int, nodes: ProofOnly<Int>) {
   }
 
   for level in reverse 4..height + 1 {
-    invariant @is_running(level - 1, nodes + height + 1 - level, 0) and @asks_as(old self)
-
     spec before = self
-    proof running_is_queued(self, level, nodes + height - level, 0)
     @descend(level)
     proof all_descend(
       before,
@@ -339,10 +325,8 @@ inline fn Lanes.play_round(edit self, depth: Int, nodes: ProofOnly<Int>) {
     )
   }
 
-  spec at_3 = self
   proof running_is_queued(self, 3, nodes + height - 3, 0)
   @descend(3)
-  proof all_descend(at_3, self, 3, nodes + height - 3, not @has_descended(at_3, 3, false))
   spec at_2 = self
   @search_lowest()
   proof all_search(at_2, self, nodes + height - 2, not @has_searched(at_2, false))
@@ -354,7 +338,6 @@ inline fn Lanes.ascend(edit self, level: Int, nodes: ProofOnly<Int>) {
   proved require 3 <= level <= @limits.depth and @is_running(level - 1, nodes, 0)
   claim @is_running(level, nodes, 0) and @asks_as(old self)
 
-  proof running_is_queued(self, level - 1, nodes, 0)
   if level >= first_kept_depth {
     @keep_scores(level, ~u64(0))
   } else if @shallow != 0 {
@@ -363,9 +346,7 @@ inline fn Lanes.ascend(edit self, level: Int, nodes: ProofOnly<Int>) {
 
   spec noted = self
   rise(edit @control, @frames[level + 1], edit @frames[level], u8(level))
-  prove every k in 0..lane_count { @machine(k) == (old self).machine(k).risen(level) } by {
-    machine_is(@control, @frames, k, (old self).machine(k).risen(level))
-  }
+  prove every k in 0..lane_count { @machine(k) == (old self).machine(k).risen(level) }
 
   proof all_rise(old self, noted, self, level, nodes)
 }
@@ -376,7 +357,6 @@ inline fn Lanes.start_next(edit self) {
 
   k = masks.first_set_bit(~@busy)
   proof running_is_queued(self, 2, 0, 0)
-  prove not has_lane(@busy, k)
   @start(k, @started)
   spec begun = self
   @started += 1
@@ -407,7 +387,6 @@ inline fn Lanes.start(edit self, k: Lane, index: Int) {
     }
 
     prove @machine(k).is_at_start(search.task(@limits, false))
-    unfold @has_started(old self, k, index, false)
   }
 }
 
@@ -427,7 +406,6 @@ inline fn plant_root(edit frames: [Frame], depth: Int, k: Lane, search: Search) 
     invariant have_cell(old frames, frames, k, 2, level, search.root_cell())
 
     edit frame = frames[level]
-    spec was = frame
     frame.set_pits(k, mover, opponent)
     frame.own_filled[k] = own_filled
     frame.own_single[k] = own_single
@@ -440,9 +418,6 @@ inline fn plant_root(edit frames: [Frame], depth: Int, k: Lane, search: Search) 
     frame.upwind[k] = search.upwind
     frame.move[k] = 0
     frame.killer[k] = search.first
-    prove every j in 0..lane_count {
-      frame.cell(j) == if j == k { search.root_cell() } else { was.cell(j) }
-    }
   }
 }
 
@@ -467,11 +442,7 @@ inline fn Lanes.release_first(edit self, ended: u64) -> u64 {
   k = masks.first_set_bit(ended)
   others = masks.clear_first_set_bit(ended)
   lane = u64(1) << k
-  prove has_lane(ended, k)
-    and every j in 0..lane_count { has_lane(others, j) == (j != k and has_lane(ended, j)) }
   proof running_is_queued(self, 2, 0, ended)
-  proof one_lane_changes(@busy, k)
-  proof one_lane_changes(@shallow, k)
   proof ended_lane_has_answer(self, k, ended)
   edit search = @searches[@indexes[k]]
   if @control.extreme[k] <= -infinity {
@@ -498,12 +469,9 @@ inline fn Lanes.start_shallow(edit self, k: Lane) {
 
   @start(k, @indexes[k])
   spec begun = self
-  proof unfold @has_started(old self, k, (old @indexes)[k], false)
   proof one_lane_changes(@shallow, k)
   @shallow |= u64(1) << k
   for level in first_kept_depth..@frames.size {
-    invariant are_emptied(begun.frames, @frames, k, level)
-
     @frames[level].downwind[k] = 0
     @frames[level].upwind[k] = 0
   }
@@ -513,12 +481,7 @@ inline fn Lanes.start_shallow(edit self, k: Lane) {
       machine_is(@control, @frames, j, begun.machine(j))
     }
 
-    prove every level in 2..=@limits.depth + 1 {
-      begun.machine(k).cells[2..][level - 2] == begun.frames[level].cell(k)
-    }
-
     prove @machine(k).is_at_start(@task(k))
-    unfold @has_started(old self, k, (old @indexes)[k], true)
   }
 }
 
@@ -532,9 +495,6 @@ inline fn Lanes.count_nodes(edit self) -> u64 {
   last_level = u8(@limits.depth)
   spent = masks.bitmask_x64(k => @control.nodes_left[k] < 0)
   ended = @busy & (spent | masks.bitmask_x64(k => @control.level[k] > last_level))
-  prove every k in 0..lane_count { @machine(k) == (old self).machine(k).counted() } by {
-    machine_is(@control, @frames, k, (old self).machine(k).counted())
-  }
 
   proof all_count(old self, self, 128, ended)
   ended
@@ -585,7 +545,6 @@ inline fn Lanes.keep_scores(edit self, level: Int, among: u64) {
 
   while complete != 0 {
     invariant @asks_as(old self)
-    invariant every i, search in @searches { search == (old @searches)[i] or @is_searching(i) }
     invariant every j in 0..lane_count {
       (has_lane(all_complete, j) or not has_lane(complete, j))
         and if @holds(j) {
@@ -643,8 +602,6 @@ inline fn Lanes.descend(edit self, level: Int) {
     } by {
       machine_is(@control, @frames, k, (old self).machine(k).descended(level, true))
     }
-
-    prove @has_descended(old self, level, true)
   }
 }
 
@@ -662,15 +619,10 @@ inline fn Lanes.search_lowest(edit self) {
   for pit in 0..pit_count {
     invariant covers(largest, step.seeds, frames[0].other, pit, 0)
 
-    for k in 0..lane_count {
-      invariant covers(largest, step.seeds, frames[0].other, pit, k)
-
-      largest[k] = max(largest[k], frames[0].other[pit][k])
-    }
+    for k in 0..lane_count { largest[k] = max(largest[k], frames[0].other[pit][k]) }
   }
 
   has_laps = masks.bitmask_x64(k => (@control.level[k] == 2) & (largest[k] >= lap_seeds)) != 0
-  prove every k in 0..lane_count { has_laps or @control.level[k] != 2 or largest[k] < lap_seeds }
   prove every k in 0..lane_count { (old self).machine(k).may_search(has_laps) }
   if not has_laps {
     step.sow(frames[0], false)
@@ -691,6 +643,4 @@ inline fn Lanes.search_lowest(edit self) {
   prove every k in 0..lane_count { @machine(k) == (old self).machine(k).searched(has_laps) } by {
     machine_is(@control, @frames, k, (old self).machine(k).searched(has_laps))
   }
-
-  prove @has_searched(old self, has_laps) by { unfold @has_searched(old self, has_laps) }
 }

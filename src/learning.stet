@@ -197,10 +197,6 @@ pub proof fn odds_give_spans(odds: Odds, learned: Learned, occasion: Occasion) {
     odds.span(rank) == learned.span(occasion, rank)
       and coder.ranged(odds.starts[..=odds.size], rank) == learned.span(occasion, rank)
   }
-
-  prove every rank in 0..odds.size {
-    weights[..=rank].sum() == weights[..rank].sum() + weights[rank]
-  }
 }
 
 // The rounding in `scale_for` is too small to change a share, or a 24th of one.
@@ -211,12 +207,7 @@ proof fn scaling_divides(weight: Int, total: Int, scale: Int, divisor: Int) {
 
   quotient = weight * one_bit / total
   prove quotient * total <= weight * one_bit <= (quotient + 1) * total - 1
-  prove weight * (one_bit * divisor)
-    <= weight * (scale * total)
-    <= weight * (one_bit * divisor) + 2 * weight * total
-  prove 2 * weight * total < divisor
   prove quotient * divisor * total <= weight * scale * total < (quotient + 1) * divisor * total
-  prove quotient * divisor <= weight * scale < (quotient + 1) * divisor
 }
 
 proof fn shares_are_exact(weights: [Int], rank: Int, scale: u64) {
@@ -231,12 +222,8 @@ proof fn shares_are_exact(weights: [Int], rank: Int, scale: u64) {
   claim u64(weights[rank]).mul_high(scale / personal_inertia + 1)
     == share_in(weights, rank) / personal_inertia
 
-  unfold share_in(weights, rank)
-  prove one_bit << 64 < scale * total <= (one_bit << 64) + total
   scaling_divides(weights[rank], total, scale, 1 << 64)
   fall_scale = scale / personal_inertia + 1
-  prove scale < personal_inertia * fall_scale <= scale + personal_inertia
-  prove scale * total < personal_inertia * fall_scale * total <= (scale + personal_inertia) * total
   scaling_divides(weights[rank], personal_inertia * total, fall_scale, 1 << 64)
   prove weights[rank] * one_bit / (personal_inertia * total)
     == weights[rank] * one_bit / total / personal_inertia

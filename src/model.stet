@@ -95,9 +95,6 @@ pub inline fn Model.predict(self, situation: Situation, edit odds: Odds) {
   for rank in 0..size {
     invariant every end in 0..=rank { odds.starts[end] == learned.weights(occasion)[..end].sum() }
     invariant odds.starts[0] == 0 and odds.starts[rank] == total
-    invariant every j in 0..=rank {
-      every i in 0..j { odds.starts[i] < odds.starts[j] }
-    }
 
     total += weight_behind(highest - appeals[rank])
     odds.starts[rank + 1] = u32(total)
@@ -178,7 +175,6 @@ fn weight_behind(lack: Int) -> Int {
   require lack >= 0
   claim 1 <= result <= top_weight and result == weight_for(lack)
 
-  proof unfold weight_for(lack)
   capped = min(lack, max_bits_behind * one_bit)
   ((2 * one_bit - capped % one_bit) << max_bits_behind) >> (capped / one_bit)
 }

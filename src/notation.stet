@@ -141,12 +141,10 @@ fn parse_piece(text: [u8]) -> Piece {
   var matches = Collection.new(), line_count = 0, played = Match.new([0, 0])
   body = text.strip_suffix("\n") else text
   spec lines = body.parts('\n')
-  prove if text.size > 0 { lines == lines_in(text) }
   for line in body.split('\n') {
     invariant 0 <= line_count <= lines.size and _rest.remaining() == lines[line_count..]
     invariant lines[..line_count].all(is_good) and matches.games() == games_on(lines[..line_count])
 
-    prove line == lines[line_count] and lines[..=line_count] == lines[..line_count] + [line]
     line_count += 1
     add_line(line, edit matches, edit played) catch problem {
       return Piece { matches, line_count, problem }
@@ -235,8 +233,6 @@ fn parse_line(line: [u8], edit matches: Collection) -> Match fails Problem {
   claim matches.games() == (old matches).games()
 
   proof if is_game(line) { game_is_utf8(line) }
-  proof unfold is_game(line)
-  proof unfold game_in(line)
   text = line.utf8() else fail :not_utf8
   [first, second, moves] = text.split('|').list() else fail :bad_layout
   prove line.parts('|') == [first.bytes, second.bytes, moves.bytes]
@@ -321,7 +317,6 @@ fn write_batch(matches: Collection, number: Size, edit text: List<u8>) {
     invariant text == text_of(games[..i])
 
     prove entry.record() == matches.records[number * batch_size + i]
-    prove games[..=i] == games[..i] + [entry.record().named(matches.names())]
     write_line(entry, matches, edit text)
   }
 }
@@ -349,11 +344,7 @@ inline fn write_moves(entry: Entry, edit text: List<u8>) {
       text[start + at] == spelled(entry.moves)[at]
     }
 
-    proof pair_is_spelled(entry.moves, i)
     store_word(edit text, start + 6 * i, pair_texts.all[pair])
-    prove every at in 6 * i..6 * i + 6 {
-      text[start + at] == byte_of(pair_texts.all[pair], at - 6 * i)
-    }
   }
 
   text.truncate(start + 3 * entry.move_count)

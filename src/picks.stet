@@ -181,7 +181,6 @@ pub proof fn choice_is_picked(before: Progress, batch: Batch, index: Int, turn: 
   turn_is_legal(each, turn)
   ranking.ranked_best_first(position_at(each, turn))
   prove moves.find(each.moves[turn]) == rank
-  unfold before.after(batch, index, turn)
 }
 
 // It's a move of its match, with that move's place in its position's ranking.
@@ -211,7 +210,6 @@ proof fn batch_picks_its_moves(
 
   if count > 0 {
     batch_picks_its_moves(start, records, batch, turn, count - 1)
-    unfold start.until(batch, turn, count - 1).after(batch, count - 1, turn)
   } else if turn > 0 {
     batch_picks_its_moves(start, records, batch, turn - 1, batch.records.size)
   }

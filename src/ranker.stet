@@ -92,18 +92,12 @@ inline fn fill_in(
   rankings.clear()
   var next = 0
   for i, each in queue {
-    invariant rankings.size == i
-      and every j in 0..i { rankings[j].is_of(pits_of(queue[j].position)) }
     invariant 0 <= next <= searched.size and questions_in(queue[i..]) == questions[next..]
-    invariant every line in new_lines { line.is_right() }
 
-    prove queue[i..] == [each] + queue[i + 1..]
     var found = each.line.ranking
     if found.gaps == blank.gaps {
       if next == searched.size { break }
       prove questions[next..] == [question_for(each.position)] + questions_in(queue[i + 1..])
-      prove questions[next] == questions[next..][0]
-        and questions[next + 1..] == questions[next..][1..]
       found = searched[next]
       next += 1
       if each.line.key != 0 { new_lines.push(Line { key: each.line.key, ranking: found }) }

@@ -97,10 +97,6 @@ pub simd fn rank_all(searches: [Search], edit rankings: [Ranking]) {
 
   var keys = [[i16(0); sort_lanes]; max_moves], legal = [u16(0); sort_lanes]
   for first in 0..searches.size by sort_lanes {
-    invariant every i in 0..min(first, searches.size) {
-      rankings[i].is_of(pits_of(searches[i].position))
-    }
-
     some_searches = searches[first..].first_items(sort_lanes)
     load_keys(some_searches, edit keys, edit legal)
     sort_keys(edit keys)
@@ -190,8 +186,6 @@ inline fn pack_keys(keys: Keys, edit gaps: Rows, edit moves: Rows) {
   claim are_packed(keys, gaps, moves, max_moves, 0)
 
   for rank in 0..max_moves {
-    invariant are_packed(keys, gaps, moves, rank, 0)
-
     for k in 0..sort_lanes {
       invariant are_packed(keys, gaps, moves, rank, k)
 
@@ -222,7 +216,7 @@ inline fn put_in_rows(edit rows: Rows, k: Int, rank: Int, bits: u16) {
 
 inline fn joined(rows: Rows, k: Int) -> u64 {
   require 0 <= k < sort_lanes
-  claim every rank in 0..16 { nibble(result, rank) == in_rows(rows, k, rank) } by { cases rank }
+  claim every rank in 0..16 { nibble(result, rank) == in_rows(rows, k, rank) }
 
   u64(rows[0][k]) | (u64(rows[1][k]) << 16) | (u64(rows[2][k]) << 32) | (u64(rows[3][k]) << 48)
 }

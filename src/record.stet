@@ -102,7 +102,5 @@ pub proof fn every_turn_is_legal(moves: [Move], turn: Int) {
   if moves.size > 0 {
     earlier = moves[..moves.size - 1]
     every_turn_is_legal(earlier, min(turn, earlier.size))
-    prove if turn < moves.size { earlier[..turn] == moves[..turn] }
-    prove if turn < earlier.size { earlier[..=turn] == moves[..=turn] }
   }
 }

@@ -77,10 +77,6 @@ fn Searcher.take_hands(
     for i in start..end {
       invariant @ranker.positions() == before + asked[first + start..first + i]
 
-      prove requests[i].position == asked[first + i] by {
-        prove positions_in(requests)[i] == requests[i].position
-      }
-
       @ranker.add(requests[i].position, requests[i].turn, openings)
     }
   }
@@ -206,22 +202,16 @@ inline fn Replay.work_a_slice(
     Context { asked: reader_in(@parts).asked, first, waiting: waiting_in(@parts), script, fixtures }
   )
   spec before = @parts
-  prove waiting_in(@parts) == waiting_in(old @parts)
-  prove every number in 0..before.size {
-    before[number].can_work(number, context, requests, rankings)
-  } by {
-    unfold before[number].can_work(number, context, requests, rankings)
-  }
 
   openings = @openings
   @parts.parallel_each((number, edit part) => {
+    // Each pass does its own part's work, and relies on nothing that another pass changes.
     invariant every j in 0..number { @parts[j].has_worked(before[j], j, context) }
 
     part.work(number, requests, first, rankings, fixtures, rounds, openings, context)
   })
 
   proof slice_is_done(before, @parts, context)
-  proof unfold @parts[0].has_worked(before[0], 0, context)
   if @reader().is_truncated { fail coder.Truncated {} }
   take_found(edit @parts, edit rankings, edit @openings)
 }
@@ -243,7 +233,6 @@ inline fn Part.work(
     and context.waiting.size == rankings.size
   claim @has_worked(old self, number, context)
 
-  proof unfold @can_work(number, context, requests, rankings)
   match edit self {
     :reader(reader) => reader.decode(
       rankings,
@@ -265,8 +254,6 @@ inline fn Part.work(
       searcher.ranker.advance(rounds, edit searcher.rankings)
     }
   }
-
-  proof unfold @has_worked(old self, number, context)
 }
 
 // Takes what the searchers have found.
@@ -279,15 +266,7 @@ inline fn take_found(edit parts: [Part], edit rankings: [List<Ranking>], edit op
     invariant are_parts(parts)
       and parts[0] == (old parts)[0]
       and waiting_in(parts) == waiting_in(old parts)
-    invariant every j in 0..rankings.size {
-      if j < seat {
-        rankings[j] == found_in(old parts)[j]
-      } else {
-        parts[j + 1] == (old parts)[j + 1]
-      }
-    }
 
-    prove parts[1..][seat] is :searcher(_)
     if edit parts[seat + 1] is :searcher(searcher) {
       swap(edit rankings[seat], edit searcher.rankings)
       searcher.ranker.add_to_book(edit openings)
@@ -314,9 +293,7 @@ fn Reader.begin(edit self, fixtures: [Fixture], script: ProofOnly<Script>) {
   @matches.truncate(fixtures.size)
   @requests.clear()
   for index, fixture in fixtures {
-    invariant @is_queued() and @asked == old @asked + positions_in(@requests)
     invariant @matches.size == fixtures.size and every each in @queue.items() { each < index }
-    invariant @is_truncated == old @is_truncated and @state().place == (old self).state().place
     invariant if script.is_true(fixtures) {
       @state().queue == still_on(records, 0, 0, index)
         and every i in 0..index { record_of(@matches[i]) == cut(records[i], 0) }
@@ -376,7 +353,6 @@ fn Reader.decode(
 
     spec before = self
     proof if @ready[searcher].size > 0 { first_is_ready(self, context.first, context.waiting) }
-    proof next_seat(@decoded, @ready.size)
     ranking = @ready[searcher].pop_front() else return
     @decode_next(ranking, fixtures, edit odds, proof_only(context.script))
     if @decoded % hand_size == 0 { searcher = (searcher + 1) % @ready.size }

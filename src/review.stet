@@ -197,11 +197,7 @@ fn Bench.finish(take self) -> List<(Size, Highlight)> {
   claim are_judged(result, (old self).docket)
 
   var bench = take self
-  while not bench.waiting.is_empty() {
-    invariant bench.docket == (old self).docket
-
-    bench.advance(lanes.all_rounds)
-  }
+  while not bench.waiting.is_empty() { bench.advance(lanes.all_rounds) }
 
   take bench.found
 }
@@ -271,10 +267,6 @@ fn costliest_surprises(matches: Collection, per_match: Size) -> List<List<Surpri
   var spotter = Spotter { surprises: List.filled(matches.size, List<Surprise>()), per_match }
   follow(matches, edit spotter)
   proof picks.picks_are_moves(matches.records, matches.names().size, matches.batch_count())
-  prove spotter.surprises.size == matches.size
-  prove every i, each in matches.records {
-    every surprise in spotter.surprises[i] { surprise.is_in(each) }
-  }
 
   var surprises = take spotter.surprises
   for edit costliest in surprises { costliest.sort_by(surprise => surprise.turn) }
@@ -294,7 +286,6 @@ fn judge(search: Search, surprise: Surprise) -> Highlight? {
       and highlight.position == search.position
   }
 
-  proof unfold search.is_finished(deep_limits)
   verdict = Verdict {
     played_score: search.score(surprise.played),
     favourite_score: search.score(surprise.favourite),

@@ -36,10 +36,7 @@ proof fn best_of_none(board: Board, moves: Moves, depth: Int, end: Int) {
   require depth >= 1, 0 <= end <= 256, moves.is_empty()
   claim best_among(board, moves, depth, end) == -unbounded
 
-  if end > 0 {
-    prove not moves.has(u8(end - 1)) by bits
-    best_of_none(board, moves, depth, end - 1)
-  }
+  if end > 0 { best_of_none(board, moves, depth, end - 1) }
 }
 
 pub proof fn pruning_keeps_a_score(
@@ -85,7 +82,6 @@ proof fn pruning_keeps_the_best(
 
   move = moves.first(tally.killers[depth])
   tried = try_move(board, move, depth - 1, alpha, beta, tally)
-  pruning_keeps_a_score(board, move, depth - 1, alpha, beta, tally)
   pruning_keeps_the_best(
     board,
     moves.without(move),
@@ -108,9 +104,6 @@ proof fn alike_after(one: Board, other: Board, move: u8) {
   claim other.after(move).lead - one.after(move).lead == one.lead - other.lead
 
   boards.totals_after(one, move)
-  boards.totals_after(other, move)
-  unfold one.after(move)
-  unfold other.after(move)
 }
 
 // No score is beyond 4 points for each of the 42 seeds.
@@ -188,7 +181,6 @@ proof fn barns_keep_a_try(
   alike_after(one, other, move)
   next = one.after(move)
   if depth > 0 and not next.is_over() {
-    prove legal(next).is_within(legal(next))
     barns_keep_the_tries(
       next,
       other.after(move),

@@ -23,9 +23,7 @@ proof fn one_more(message: [u8], spans: [Span], span: Span) {
     == (interval.narrowed(span).shifted < message.size
       and lies_in(message, interval.low + part.offset, part.width, interval.shifted))
 
-  prove (spans + [span])[..spans.size] == spans
   widening_keeps_messages(message, interval.low + part.offset, part.width, interval.shifted)
-  unfold begins_with(message, spans + [span])
 }
 
 // A message that begins with some symbols begins with any fewer of them.
@@ -37,29 +35,13 @@ pub proof fn begins_with_fewer(message: [u8], spans: [Span], count: Int) {
   if count < spans.size {
     earlier = spans[..spans.size - 1]
     one_more(message, earlier, spans[spans.size - 1])
-    prove earlier + [spans[spans.size - 1]] == spans
-    unfold begins_with(message, earlier)
     begins_with_fewer(message, earlier, count)
-    prove earlier[..count] == spans[..count]
-  }
-}
-
-proof fn leading_bytes(message: [u8], count: Int) {
-  require 0 <= count <= message.size
-  claim leading(message, count) == big_endian(message[..count])
-
-  if count > 0 {
-    leading_bytes(message, count - 1)
-    prove message[..count][..count - 1] == message[..count - 1]
   }
 }
 
 // The decoder takes the rest of the last window as zeros.
 proof fn last_window(message: [u8]) {
   claim leading(message, message.size + window_bytes - 1) == big_endian(message) * min_width
-
-  leading_bytes(message, message.size)
-  unfold leading(message, message.size + window_bytes - 1) 7
 }
 
 // Adding 1 turns the last run of 0xff to zeros, and raises the byte before it.
@@ -87,11 +69,6 @@ proof fn next_has_the_share(decoder: Decoder, span: Span) {
   both_ends_agree(span, decoder.width, decoder.point)
 }
 
-proof fn multiplying_finds_the_share(point: Int, width: Width, total: Total, start: Int) {
-  require 0 <= point < width, 0 <= start < total
-  claim (width / total * start <= point) == (start <= share_at(point, width, total))
-}
-
 // A decoder that has read the first of a message's symbols is at the one after them.
 pub proof fn comes_next(decoder: Decoder, sent: [Span]) {
   spec count = decoder.spans.size
@@ -101,5 +78,4 @@ pub proof fn comes_next(decoder: Decoder, sent: [Span]) {
   claim decoder.has_next(sent[count]) and decoder.spans + [sent[count]] == sent[..=count]
 
   begins_with_fewer(decoder.bytes, sent, count + 1)
-  prove decoder.spans + [sent[count]] == sent[..=count]
 }

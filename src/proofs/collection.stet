@@ -4,12 +4,6 @@ part of collection
 proof fn half_has_code(moves: [Move], turn: Int) {
   require 0 <= turn < moves.size
   claim (paired(moves)[turn / 2] >> (4 * (turn % 2))) & 15 == moves[turn].code()
-
-  low = code_at(moves, 2 * (turn / 2))
-  high = code_at(moves, 2 * (turn / 2) + 1)
-  prove paired(moves)[turn / 2] == low | (high << 4)
-  prove (low | (high << 4)) & 15 == low and ((low | (high << 4)) >> 4) & 15 == high by bits
-  cases turn % 2
 }
 
 proof fn first_is_stored_first(records: [Record]) {

@@ -36,10 +36,7 @@ proof fn dealt_in_one_hand(
   claim dealt(asked, from, to, seat, seats)
     == if hand % seats == seat { asked[from..to] } else { [] }
 
-  if to > from {
-    dealt_in_one_hand(asked, from, to - 1, hand, seat, seats)
-    prove (to - 1) / hand_size == hand
-  }
+  if to > from { dealt_in_one_hand(asked, from, to - 1, hand, seat, seats) }
 }
 
 proof fn dealt_before(
@@ -56,37 +53,11 @@ proof fn dealt_before(
   if to > from { dealt_before(asked, more, from, to - 1, seat, seats) }
 }
 
-proof fn next_seat(number: Int, seats: Int) {
-  require number >= 0, seats >= 1
-  claim seat_of(number + 1, seats)
-    == if (number + 1) % hand_size == 0 {
-      (seat_of(number, seats) + 1) % seats
-    } else {
-      seat_of(number, seats)
-    }
-
-  prove (number + 1) / hand_size == number / hand_size + Int((number + 1) % hand_size == 0)
-}
-
 // These are the rankings of the first of the positions, and the others are still to be ranked.
 spec fn are_ranked(positions: [Position], rankings: [Ranking], others: [Position]) -> Bool {
   rankings.size <= positions.size
     and positions[rankings.size..] == others
     and every i, found in rankings { found.is_of(pits_of(positions[i])) }
-}
-
-proof fn ranked_further(
-  before: [Position],
-  rankings: [Ranking],
-  waiting: [Position],
-  added: [Position],
-  more: [Ranking],
-  left: [Position],
-) {
-  require are_ranked(before, rankings, waiting), are_ranked(waiting + added, more, left)
-  claim are_ranked(before + added, rankings + more, left)
-
-  prove (before + added)[rankings.size..] == waiting + added
 }
 
 spec fn positions_in(requests: [Request]) -> [Position] {
@@ -131,10 +102,7 @@ proof fn first_is_ready(reader: Reader, end: Int, waiting: [[Position]]) {
   claim reader.decoded < end
     and reader.ready[seat].items()[0].is_of(pits_of(reader.asked[reader.decoded]))
 
-  prove reader.decoded < end
   dealt_in_two(reader.asked, reader.decoded, reader.decoded + 1, end, seat, reader.ready.size)
-  prove dealt(reader.asked, reader.decoded, reader.decoded + 1, seat, reader.ready.size)
-    == [reader.asked[reader.decoded]]
 }
 
 proof fn first_is_decoded(before: Reader, after: Reader, end: Int, waiting: [[Position]]) {
@@ -161,14 +129,7 @@ proof fn first_is_decoded(before: Reader, after: Reader, end: Int, waiting: [[Po
       waiting[seat],
     )
   } by {
-    dealt_before(before.asked, after.asked, after.decoded, end, seat, seats)
     dealt_in_two(before.asked, before.decoded, after.decoded, end, seat, seats)
-    unfold dealt(before.asked, before.decoded, after.decoded, seat, seats) 2
-    prove are_ranked(
-      dealt(before.asked, before.decoded, end, seat, seats),
-      before.ready[seat].items(),
-      waiting[seat],
-    )
   }
 }
 
@@ -284,7 +245,6 @@ proof fn slice_is_done(before: [Part], after: [Part], context: Context) {
   require every number, part in after { part.has_worked(before[number], number, context) }
   claim after[0] is :reader(reader) and (reader.is_truncated or are_working(after, found_in(after)))
 
-  unfold after[0].has_worked(before[0], 0, context)
   :reader(reader) = after[0] else return
   if reader.is_truncated { return }
   seats = after.size - 1
@@ -297,18 +257,7 @@ proof fn slice_is_done(before: [Part], after: [Part], context: Context) {
       )
   } by {
     unfold after[seat + 1].has_worked(before[seat + 1], seat + 1, context)
-    prove before[1..][seat] is :searcher(_)
     dealt_in_two(reader.asked, reader.decoded, context.first, context.asked.size, seat, seats)
     dealt_before(context.asked, reader.asked, context.first, context.asked.size, seat, seats)
-    ranked_further(
-      dealt(reader.asked, reader.decoded, context.first, seat, seats),
-      reader.ready[seat].items(),
-      context.waiting[seat],
-      dealt(context.asked, context.first, context.asked.size, seat, seats),
-      found_in(after)[seat],
-      waiting_in(after)[seat],
-    )
   }
-
-  prove are_parts(after)
 }

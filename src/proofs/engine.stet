@@ -43,7 +43,6 @@ proof fn killer_comes_first(position: Position, killer: Move) {
   boards.bits_of_move(killer)
   alpha_beta.legal_moves_are_allowed(board_of(position))
   bits = move_bits(killer)
-  prove not all.without(bits).has(bits) and all.without(bits).is_within(all) by bits
   prove if not all.has(bits) { all.without(bits) == all } by bits
 }
 
@@ -71,8 +70,6 @@ proof fn one_try(
   claim if tried.score >= beta {
     rest == Outcome { score: beta, tally: tried.noted(move, depth, alpha) }
   }
-
-  prove not moves.is_empty() by bits
 }
 
 proof fn playable_pits_are_legal(position: Position, direction: Direction, killer: Move) {
@@ -89,13 +86,7 @@ proof fn playable_pits_are_legal(position: Position, direction: Direction, kille
 
   board = board_of(position)
   fewest = if direction is :downwind { 1 } else { 2 }
-  prove every pit in 0..7 { ((all >> (8 * pit)) & 1 != 0) == (board.pits[pit] >= fewest) } by {
-    cases pit
-  }
-
-  prove set_in(all) == alpha_beta.pits_with(board, 0, fewest)
-  prove all & ~0x0001_0101_0101_0101 == 0 by bits
-  cases killer.pit, killer.direction, direction
+  prove every pit in 0..7 { ((all >> (8 * pit)) & 1 != 0) == (board.pits[pit] >= fewest) }
 }
 
 proof fn highest_comes_first(pits: u64, direction: Direction, left: Moves, killer: u8) {

@@ -137,10 +137,9 @@ proof fn parts_have_every_turn(parts: [Part], records: [Record], turns: Int) {
   require are_parts_of(parts, records), every part in parts { part.starts.size - 1 <= turns }
   claim every i in 0..records.size { records[i].moves.size <= turns } by {
     unfold parts[i / part_size].is_of(part_of(records, i / part_size))
-    prove records[i] == part_of(records, i / part_size)[i % part_size]
   }
 
-  claim if parts.size > 0 { turns >= 0 } by { unfold parts[0].is_of(part_of(records, 0)) }
+  claim if parts.size > 0 { turns >= 0 }
 }
 
 spec fn tags_of(ranked: [Ranked]) -> [Tag] { ranked.map(each => each.tag()) }
@@ -168,12 +167,7 @@ proof fn row_is_a_turn(start: Progress, batch: Batch, number: Int, turn: Int, co
     == after_tags(start.until(batch, turn, base), batch, base, row(records, turn, count))
   claim if every each in records { each.moves.size <= turn } { row(records, turn, count) == [] }
 
-  if count > 0 {
-    row_is_a_turn(start, batch, number, turn, count - 1)
-    prove records[count - 1] == batch.records[base + count - 1]
-    prove row(records, turn, count)[..row(records, turn, count - 1).size]
-      == row(records, turn, count - 1)
-  }
+  if count > 0 { row_is_a_turn(start, batch, number, turn, count - 1) }
 }
 
 proof fn part_has_its_turn(part: Part, start: Progress, batch: Batch, number: Int, turn: Int) {
@@ -201,14 +195,10 @@ proof fn part_has_its_turn(part: Part, start: Progress, batch: Batch, number: In
   }
 
   records = part_of(batch.records, number)
-  unfold part.is_of(records)
   row_is_a_turn(start, batch, number, turn, records.size)
   if turn + 1 < part.starts.size {
     row_is_among_rows(records, turn, part.starts.size - 1)
     choices = part.ranked[part.starts[turn]..part.starts[turn + 1]]
     prove tags_of(choices) == row(records, turn, records.size)
-    prove every i in 0..choices.size { choices[i].turn == turn } by {
-      prove choices[i].tag() == row(records, turn, records.size)[i]
-    }
   }
 }

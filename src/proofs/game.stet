@@ -45,10 +45,7 @@ proof fn sowing_adds(board: [Int], move: Move, count: Int) {
   claim sown(board, move, count).sum() == board.sum() + count
   claim every place in 0..16 { sown(board, move, count)[place] >= board[place] }
 
-  if count > 0 {
-    sowing_adds(board, move, count - 1)
-    cases place_after(move, count)
-  }
+  if count > 0 { sowing_adds(board, move, count - 1) }
 }
 
 proof fn side_has_counts(side: Side) { claim side == side_with(counts_in(side), 0) }
@@ -102,9 +99,7 @@ proof fn sums_sow(position: Position, move: Move, sowing: Sowing) {
   prove board[move.pit] == seeds_in_pit(position.mover, move.pit)
   side_has_counts(position.mover)
   side_has_counts(position.opponent)
-  prove side_with(lifted, 0) == position.mover - board[move.pit] * one_in(move.pit) by {
-    cases move.pit
-  }
+  prove side_with(lifted, 0) == position.mover - board[move.pit] * one_in(move.pit)
 
   prove side_with(lifted, 8) == position.opponent + blown * one_in(7)
   sowing_adds(lifted, move, board[move.pit] - blown)
@@ -144,7 +139,6 @@ proof fn sums_are_the_rules(position: Position, move: Move, sowing: Sowing, next
 
   prove board_after(board, move) == final[8..] + final[..8]
   prove next.mover == side_with(final, 8) by { cases last }
-  prove next.opponent == side_with(final, 0)
   counts_of_side(next.mover, final, 8)
   counts_of_side(next.opponent, final, 0)
   prove final.sum() == before.sum()

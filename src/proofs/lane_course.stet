@@ -103,10 +103,6 @@ spec fn Machine.is_right(self, task: Task, notes: Notes, ready: Int) -> Bool {
 proof fn is_right_at(machine: Machine, task: Task, notes: Notes, root: Int, ready: Int) {
   require machine.is_at(task, notes, root, ready)
   claim machine.is_right(task, notes, ready)
-
-  prove 2 <= root < 16 by { unfold machine.is_at(task, notes, root, ready) }
-
-  unfold machine.is_right(task, notes, ready)
 }
 
 // The root that a lane is searching, if it's in range.
@@ -136,12 +132,6 @@ spec fn Machine.root_below(self, task: Task, notes: Notes, ready: Int, end: Int)
   }
 }
 
-proof fn out_of_range_is_right(machine: Machine, task: Task, notes: Notes, ready: Int) {
-  claim if machine.registers.extreme <= -infinity { machine.is_right(task, notes, ready) }
-
-  unfold machine.is_right(task, notes, ready)
-}
-
 proof fn sending_on(machine: Machine, task: Task, notes: Notes, root: Int, level: Int) {
   require 2 <= level <= root <= 14
 
@@ -161,10 +151,8 @@ proof fn sending_on(machine: Machine, task: Task, notes: Notes, root: Int, level
   if not is_done {
     prove next == machine
     unfold next.is_at(task, notes, root, level)
-    is_right_at(next, task, notes, root, level)
   } else if level < root {
     going_up(goal, cell, above, level, machine.tally(root))
-    prove next.tally(root) == machine.tally(root)
     what_waits(goal, above[0], above[1..], level + 1, Outcome {
       score: lifted(negated(cell.alpha)),
       tally: machine.tally(root),
@@ -172,7 +160,6 @@ proof fn sending_on(machine: Machine, task: Task, notes: Notes, root: Int, level
 
     prove next.is_waiting(goal, level + 1)
     unfold next.is_at(task, notes, root, level)
-    is_right_at(next, task, notes, root, level)
   } else {
     ending_a_root(goal, cell, above, machine.tally(root))
     if root < task.top() {
@@ -182,22 +169,7 @@ proof fn sending_on(machine: Machine, task: Task, notes: Notes, root: Int, level
     }
 
     unfold next.is_at(task, notes, root + 1, level)
-    is_right_at(next, task, notes, root + 1, level)
   }
-}
-
-// A lane at another level is left as it was.
-proof fn standing_by(machine: Machine, task: Task, notes: Notes, ready: Int, now_ready: Int) {
-  require machine.is_right(task, notes, ready)
-  require (machine.registers.level <= ready) == (machine.registers.level <= now_ready)
-  claim machine.is_right(task, notes, now_ready)
-
-  out_of_range_is_right(machine, task, notes, now_ready)
-  if machine.registers.extreme <= -infinity { return }
-  root = machine.root(task, notes, ready)
-  unfold machine.is_at(task, notes, root, ready)
-  unfold machine.is_at(task, notes, root, now_ready)
-  is_right_at(machine, task, notes, root, now_ready)
 }
 
 proof fn rising_with_a_score(machine: Machine, task: Task, notes: Notes, root: Int, level: Int) {
@@ -216,15 +188,9 @@ proof fn rising_with_a_score(machine: Machine, task: Task, notes: Notes, root: I
   taking_a_score(goal, cell, above, level, tally, machine.registers.value)
   next = machine.scored(level)
   noted = Goal { ..goal, scores: kept.scores }
-  prove next.cells[level + 1..] == above
   prove next.tally(root)
     == if level < root { outcome.noted(cell.move, level, lifted(cell.alpha)) } else { tally }
-  prove next.is_going(noted, level)
-  what_goes(noted, next.cells[level], above, level, next.tally(root))
-  if level == root and cell.downwind | cell.upwind == 0 {
-    ending_a_root(noted, cell, above, tally)
-    prove kept.have_answer(task, root)
-  }
+  if level == root and cell.downwind | cell.upwind == 0 { ending_a_root(noted, cell, above, tally) }
 
   sending_on(next, task, kept, root, level)
 }
@@ -236,21 +202,12 @@ proof fn rising(machine: Machine, task: Task, notes: Notes, level: Int) {
   claim machine.risen(level).is_right(task, kept, level)
 
   next = machine.risen(level)
-  out_of_range_is_right(next, task, kept, level)
   if machine.registers.extreme <= -infinity { return }
-  if machine.registers.level != level {
-    standing_by(machine, task, notes, level - 1, level)
-    return
-  }
+  if machine.registers.level != level { return }
 
   root = machine.root(task, notes, level - 1)
   cell = machine.cells[level]
-  unfold machine.is_at(task, notes, root, level - 1)
   if root > task.top() {
-    prove machine.cells[level..][0] == cell
-    prove cell.alpha == at_root and cell.move == 0 and cell.downwind | cell.upwind == 0
-    prove next.cells[level + 1..] == machine.cells[level..][1..]
-    unfold next.is_at(task, notes, root, level)
     is_right_at(next, task, notes, root, level)
   } else if level == root and cell.move == 0 {
     what_goes(
@@ -260,7 +217,6 @@ proof fn rising(machine: Machine, task: Task, notes: Notes, level: Int) {
       level,
       machine.tally(root),
     )
-    prove machine.scored(level) == machine
     sending_on(machine, task, notes, root, level)
   } else {
     rising_with_a_score(machine, task, notes, root, level)
@@ -302,19 +258,12 @@ proof fn descending_from(
   prove waiting == Cell { ..cell.taken(), move } and next.cells[level + 1..] == above
   prove next.tally(root) == Tally { ..tally, nodes_left: tally.nodes_left - 1 }
   prove next.has_killers(root)
-  what_waits(goal, waiting, above, level, tried)
   if step.own_filled == 0 {
     prove tried == Outcome { score: -spot.board().value(), tally: next.tally(root) }
-    prove next.registers.value == saturated(tried.score)
     waits_alike(goal, waiting, above, level, tried, lifted(next.registers.value))
-    prove next.is_waiting(goal, level)
   } else {
     going_down(goal, waiting, above, level, tally, next.cells[level - 1])
-    prove next.cells[level..] == [waiting] + above
-    prove next.is_going(goal, level - 1)
   }
-
-  unfold next.is_at(task, notes, root, level - 1)
 }
 
 proof fn descending(machine: Machine, task: Task, notes: Notes, level: Int, has_laps: Bool) {
@@ -323,26 +272,18 @@ proof fn descending(machine: Machine, task: Task, notes: Notes, level: Int, has_
   claim machine.descended(level, has_laps).is_right(task, notes, level - 1)
 
   next = machine.descended(level, has_laps)
-  out_of_range_is_right(next, task, notes, level - 1)
   if next.registers.extreme <= -infinity { return }
-  if machine.registers.level != level {
-    standing_by(machine, task, notes, level, level - 1)
-    return
-  }
+  if machine.registers.level != level { return }
 
   root = machine.root(task, notes, level)
-  unfold machine.is_at(task, notes, root, level)
   descending_from(machine, task, notes, root, level, has_laps)
-  is_right_at(next, task, notes, root, level - 1)
 }
 
 proof fn few_seeds_follow(spot: Spot, move: u8, seeds: u8) {
   require spot.can_sow(move, seeds),
     seeds < lap_seeds,
     every pit in 0..pit_count { spot.other[pit] < lap_seeds }
-  claim every pit in 0..pit_count { spot.board().after(move).pits[pit] <= lap_seeds } by {
-    route_reaches(move, seeds, pit)
-  }
+  claim every pit in 0..pit_count { spot.board().after(move).pits[pit] <= lap_seeds }
 
   boards.pits_after(spot.board(), move)
 }
@@ -402,13 +343,11 @@ proof fn searching(machine: Machine, task: Task, notes: Notes, has_laps: Bool) {
     machine.registers.nodes < 200
   claim machine.searched(has_laps).is_right(task, notes, 2)
 
-  out_of_range_is_right(machine.searched(has_laps), task, notes, 2)
   if machine.registers.level != 2 or machine.searched(has_laps).registers.extreme <= -infinity {
     return
   }
 
   root = machine.root(task, notes, 2)
-  unfold machine.is_at(task, notes, root, 2)
   goal = Goal { task, root, scores: notes.scores }
   settling(machine, goal, has_laps)
   settled = machine.settled(has_laps)
@@ -419,7 +358,6 @@ proof fn searching(machine: Machine, task: Task, notes: Notes, has_laps: Bool) {
   prove next.cells[3..] == settled.cells[3..]
   prove next.tally(root) == Tally { ..tally, nodes_left: tally.nodes_left - 2 * moves.size() }
   prove next.is_going(goal, 2)
-  prove if root == 2 { notes.have_answer(task, 2) }
   sending_on(next, task, notes, root, 2)
 }
 
@@ -440,13 +378,9 @@ proof fn counting(machine: Machine, task: Task, notes: Notes) {
   claim machine.counted().is_right(task, notes, 2)
 
   next = machine.counted()
-  out_of_range_is_right(next, task, notes, 2)
   if machine.registers.extreme <= -infinity { return }
   root = machine.root(task, notes, 2)
   prove next.tally(root) == machine.tally(root)
-  unfold machine.is_at(task, notes, root, 2)
-  unfold next.is_at(task, notes, root, 2)
-  is_right_at(next, task, notes, root, 2)
 }
 
 spec fn Machine.has_ended(self, depth: Int) -> Bool {
@@ -467,7 +401,6 @@ proof fn ending(machine: Machine, task: Task, notes: Notes) {
   claim notes.have_answer(task, task.depth)
 
   root = machine.root(task, notes, 2)
-  unfold machine.is_at(task, notes, root, 2)
   if task.is_shallow { shallow_is_enough(task, task.depth) }
   if root > task.top() { return }
   level = Int(machine.registers.level)
@@ -499,8 +432,6 @@ proof fn starting(machine: Machine, task: Task, notes: Notes) {
   goal = Goal { task, root: 2, scores: notes.scores }
   order_has_each(task.moves, task.first)
   beginning_a_root(goal, machine.cells[2..])
-  prove machine.cells[2..][1..] == machine.cells[3..]
   prove machine.tally(2) == task.tally_at(1)
-  unfold machine.is_at(task, notes, 2, 2)
   is_right_at(machine, task, notes, 2, 2)
 }

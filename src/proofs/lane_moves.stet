@@ -86,7 +86,6 @@ proof fn sound_spot(spot: Spot) {
     == Moves { downwind: spot.own_filled, upwind: spot.own_filled & ~spot.own_single }
   claim spot.own_filled < 128 and (spot.own_filled == 0) == board.is_over()
 
-  unfold spot.is_sound()
   alpha_beta.legal_moves_are_allowed(board)
   prove legal(board).upwind == alpha_beta.set_of(
     spot.own[0] > 1,
@@ -262,8 +261,6 @@ proof fn route_is_right(move: u8, seeds: u8) {
   claim routes.gains[end & 63] - lap_loss == boards.gain_of(move, seeds)
   claim routes.pot_losses[end & 63] + (if is_upwind(move) { 0 } else { 3 * laps })
     == 3 * boards.banked(move, seeds)
-
-  cases boards.pit_in(move), boards.goes_upwind(move), laps
 }
 
 proof fn route_reaches(move: u8, seeds: u8, pit: Int) {
@@ -299,8 +296,6 @@ proof fn ending_is_right(end: u8) {
     routes.gains[capturing] == routes.gains[end & 63] + 10
       and routes.pot_losses[capturing] == routes.pot_losses[end & 63] + 6
   }
-
-  cases end
 }
 
 // What one pit's bits become when it gets `laps` seeds, and one more if it's in `sown`.
@@ -314,8 +309,6 @@ proof fn sets_follow_a_pit(pit: Int, seeds: u8, filled: u8, single: u8, laps: u8
   claim has_pit(now_single, pit) == (seeds + laps == 1)
   claim has_pit(now_filled | sown, pit) == (total > 0)
   claim has_pit((sown & ~now_filled) | (~sown & now_single), pit) == (total == 1)
-
-  cases pit, laps
 }
 
 spec fn sets_agree(pits: [u8; pit_count], filled: u8, single: u8) -> Bool {
@@ -355,14 +348,9 @@ proof fn spot_by_pit(spot: Spot) {
   claim every pit in 0..pit_count {
     spot.board().pits[pit] == spot.own[pit] <= 42
       and spot.board().pits[pit + 7] == spot.other[pit] <= 42
-  } by {
-    sound_spot(spot)
-    cases pit
   }
 
-  unfold spot.is_sound()
   sets_by_pit(spot.own, spot.own_filled, spot.own_single)
-  sets_by_pit(spot.other, spot.other_filled, spot.other_single)
 }
 
 proof fn capture_is_right(spot: Spot, move: u8, seeds: u8) {
@@ -379,10 +367,7 @@ proof fn capture_is_right(spot: Spot, move: u8, seeds: u8) {
   ending_is_right(end)
   pit = boards.landing(move, seeds) - 7
   if pit >= 0 {
-    route_reaches(move, seeds, pit)
     sets_follow_a_pit(pit, spot.other[pit], spot.other_filled, spot.other_single, laps, 0)
-    one_pit_tests(single_after(spot.other_filled, spot.other_single, laps), 0, pit, pit)
-    prove has_pit(routes.other_sown[end & 63], pit)
   }
 }
 
@@ -395,9 +380,7 @@ proof fn movers_pit_is_right(spot: Spot, move: u8, seeds: u8, pit: Int) {
   claim has_pit(step.other_filled, pit) == (left > 0)
     and has_pit(step.other_single, pit) == (left == 1)
 
-  unfold spot.sow(move, seeds, true)
   spot_by_pit(spot)
-  route_is_right(move, seeds)
   route_reaches(move, seeds, pit)
   pit_tests(move, spot.own_filled, pit)
   pit_tests(move, spot.own_single, pit)
@@ -421,7 +404,6 @@ proof fn opponents_pit_is_right(spot: Spot, move: u8, seeds: u8, pit: Int) {
   claim spot.next_own(step, pit) == left
   claim has_pit(step.own_filled, pit) == (left > 0) and has_pit(step.own_single, pit) == (left == 1)
 
-  unfold spot.sow(move, seeds, true)
   spot_by_pit(spot)
   capture_is_right(spot, move, seeds)
   laps = laps_in(move, seeds)
@@ -440,8 +422,6 @@ proof fn opponents_pit_is_right(spot: Spot, move: u8, seeds: u8, pit: Int) {
       pit,
     )
   }
-
-  cases spot.board().captures(move), landing == pit + 7
 }
 
 spec fn saturated(score: Int) -> Int { max(-128, min(score, 127)) }
@@ -480,13 +460,9 @@ proof fn step_makes_the_move(spot: Spot, move: u8, seeds: u8, has_laps: Bool) {
     next.is_sound() and next.board() == spot.board().after(move)
   }
 
-  prove step == spot.sow(move, seeds, true) by {
-    unfold spot.sow(move, seeds, true)
-    unfold spot.sow(move, seeds, has_laps)
-  }
+  prove step == spot.sow(move, seeds, true) by { unfold spot.sow(move, seeds, true) }
 
   board = spot.board()
-  sound_spot(spot)
   totals_are_right(spot, move, seeds)
   boards.pits_after(board, move)
   boards.totals_after(board, move)
@@ -496,7 +472,7 @@ proof fn step_makes_the_move(spot: Spot, move: u8, seeds: u8, has_laps: Bool) {
       and has_pit(next.own_single, pit) == (next.own[pit] == 1)
   } by {
     opponents_pit_is_right(spot, move, seeds, pit)
-    prove next.own[pit] == spot.next_own(step, pit) by { cases pit }
+    prove next.own[pit] == spot.next_own(step, pit)
   }
 
   prove every pit in 0..pit_count {
@@ -505,15 +481,11 @@ proof fn step_makes_the_move(spot: Spot, move: u8, seeds: u8, has_laps: Bool) {
       and has_pit(next.other_single, pit) == (next.other[pit] == 1)
   } by {
     movers_pit_is_right(spot, move, seeds, pit)
-    prove next.other[pit] == spot.next_other(step, pit) by { cases pit }
   }
 
   sets_by_pit(next.own, next.own_filled, next.own_single)
   sets_by_pit(next.other, next.other_filled, next.other_single)
-  prove every place in 0..14 { next.board().pits[place] == board.after(move).pits[place] } by {
-    cases place
-  }
+  prove every place in 0..14 { next.board().pits[place] == board.after(move).pits[place] }
 
   prove next.board().pits == board.after(move).pits
-  unfold next.is_sound()
 }

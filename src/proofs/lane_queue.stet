@@ -97,11 +97,7 @@ proof fn running_is_queued(lanes: Lanes, ready: Int, nodes: Int, ended: u64) {
       and (has_lane(lanes.busy, k) or (lanes.control.level[k] == idle and not has_lane(ended, k)))
   } by {
     unfold lanes.is_right_in(k, ready, nodes, ended)
-    prove lanes.machine(k).cells[lanes.limits.depth + 1]
-      == lanes.frames[lanes.limits.depth + 1].cell(k)
   }
-
-  unfold lanes.is_running(ready, nodes, ended)
 }
 
 proof fn all_descend(before: Lanes, after: Lanes, level: Int, nodes: Int, has_laps: Bool) {
@@ -109,24 +105,11 @@ proof fn all_descend(before: Lanes, after: Lanes, level: Int, nodes: Int, has_la
   require after.has_only_stepped(before), after.has_descended(before, level, has_laps)
   claim after.is_running(level - 1, nodes + 1, 0)
 
-  unfold before.is_running(level, nodes, 0)
-  unfold after.is_running(level - 1, nodes + 1, 0)
   prove every k in 0..lane_count { after.is_right_in(k, level - 1, nodes + 1, 0) } by {
-    unfold before.is_right_in(k, level, nodes, 0)
-    unfold after.is_right_in(k, level - 1, nodes + 1, 0)
     if before.holds(k) {
       descending(before.machine(k), before.task(k), before.notes(k), level, has_laps)
     }
   }
-}
-
-proof fn search_counts(machine: Machine, has_laps: Bool, level: Int) {
-  require machine.registers.nodes < 200, 3 <= level < 16
-
-  spec next = machine.searched(has_laps)
-  claim next.registers.nodes <= machine.registers.nodes + 49
-  claim next.registers.nodes_left == machine.registers.nodes_left
-    and next.cells[level] == machine.cells[level]
 }
 
 proof fn all_search(before: Lanes, after: Lanes, nodes: Int, has_laps: Bool) {
@@ -134,13 +117,9 @@ proof fn all_search(before: Lanes, after: Lanes, nodes: Int, has_laps: Bool) {
   require after.has_only_stepped(before), after.has_searched(before, has_laps)
   claim after.is_running(2, nodes + 49, 0)
 
-  unfold after.has_searched(before, has_laps)
-  unfold before.is_running(2, nodes, 0)
-  unfold after.is_running(2, nodes + 49, 0)
   prove every k in 0..lane_count { after.is_right_in(k, 2, nodes + 49, 0) } by {
     unfold before.is_right_in(k, 2, nodes, 0)
     unfold after.is_right_in(k, 2, nodes + 49, 0)
-    search_counts(before.machine(k), has_laps, before.limits.depth + 1)
     if before.holds(k) {
       searching(before.machine(k), before.task(k), before.notes(k), has_laps)
     }
@@ -150,13 +129,6 @@ proof fn all_search(before: Lanes, after: Lanes, nodes: Int, has_laps: Bool) {
 proof fn fewer_nodes(lanes: Lanes, nodes: Int, most: Int) {
   require nodes <= most, lanes.is_running(2, nodes, 0)
   claim lanes.is_running(2, most, 0)
-
-  unfold lanes.is_running(2, nodes, 0)
-  unfold lanes.is_running(2, most, 0)
-  prove every k in 0..lane_count { lanes.is_right_in(k, 2, most, 0) } by {
-    unfold lanes.is_right_in(k, 2, nodes, 0)
-    unfold lanes.is_right_in(k, 2, most, 0)
-  }
 }
 
 spec fn Lanes.has_only_noted(self, before: Lanes) -> Bool {
@@ -187,11 +159,7 @@ proof fn all_rise(before: Lanes, noted: Lanes, after: Lanes, level: Int, nodes: 
     every k in 0..lane_count { after.machine(k) == before.machine(k).risen(level) }
   claim after.is_running(level, nodes, 0)
 
-  unfold before.is_running(level - 1, nodes, 0)
-  unfold after.is_running(level, nodes, 0)
   prove every k in 0..lane_count { after.is_right_in(k, level, nodes, 0) } by {
-    unfold before.is_right_in(k, level - 1, nodes, 0)
-    unfold after.is_right_in(k, level, nodes, 0)
     prove has_lane(u64.max_value(), k) by bits
     if before.holds(k) {
       prove after.task(k) == before.task(k)
@@ -210,11 +178,7 @@ proof fn all_count(before: Lanes, after: Lanes, nodes: Int, ended: u64) {
 
   claim after.is_running(2, 0, ended)
 
-  unfold before.is_running(2, nodes, 0)
-  unfold after.is_running(2, 0, ended)
   prove every k in 0..lane_count { after.is_right_in(k, 2, 0, ended) } by {
-    unfold before.is_right_in(k, 2, nodes, 0)
-    unfold after.is_right_in(k, 2, 0, ended)
     if before.holds(k) { counting(before.machine(k), before.task(k), before.notes(k)) }
   }
 }
@@ -241,28 +205,17 @@ proof fn others_run_on(before: Lanes, after: Lanes, ended: u64, still_ended: u64
   }
 
   claim after.is_running(2, 0, still_ended)
-
-  unfold before.is_running(2, 0, ended)
-  unfold after.is_running(2, 0, still_ended)
-  prove every k in 0..lane_count {
-    if k != changed { after.is_right_in(k, 2, 0, still_ended) }
-  } by {
-    unfold before.is_right_in(k, 2, 0, ended)
-    unfold after.is_right_in(k, 2, 0, still_ended)
-  }
 }
 
 proof fn task_is_valid(search: Search, limits: Limits) {
   claim search.task(limits, false).is_valid() and search.chosen().size() <= 14
 
   boards.board_is_possible(search.position)
-  sets_of_position(search.position)
   within_is_transitive(
     search.chosen(),
     legal(board_of(search.position)),
     legal(board_of(search.position)),
   )
-  prove legal(board_of(search.position).without_barns()) == legal(board_of(search.position))
   few_pits(search.chosen())
 }
 
@@ -282,13 +235,9 @@ proof fn answer_is_the_engines(search: Search, limits: Limits) {
   claim search.is_finished(limits)
 
   board = board_of(search.position)
-  unfold search.is_finished(limits)
   boards.board_is_possible(search.position)
   listed_moves(search)
-  prove every i in 0..search.order().size { task.board.allows(search.order()[i]) } by {
-    prove search.order()[i] == move_bits(search.listed()[i])
-      and search.position.allows(search.listed()[i])
-  }
+  prove every i in 0..search.order().size { task.board.allows(search.order()[i]) }
 
   alpha_beta.barns_keep_the_depth(
     task.board,
@@ -361,7 +310,6 @@ proof fn root_fits_in_bytes(search: Search, limits: Limits) {
   }
 
   prove spot.board() == board_of(search.position).without_barns()
-  unfold spot.is_sound()
 }
 
 // In lane k, the frames from `from` up to `to` have this cell. Nothing else has changed.
@@ -413,9 +361,6 @@ proof fn started_lane_is_right(lanes: Lanes, k: Lane, ended: u64) {
 
   starting(lanes.machine(k), lanes.task(k), lanes.notes(k))
   few_pits(lanes.task(k).moves)
-  prove lanes.machine(k).cells[2..][lanes.limits.depth - 1]
-    == lanes.machine(k).cells[lanes.limits.depth + 1]
-  unfold lanes.is_right_in(k, 2, 0, ended)
 }
 
 proof fn one_lane_changes(set: u64, k: Lane) {
@@ -434,28 +379,12 @@ pub spec fn Lanes.may_remove(self, count: Int) -> Bool {
   }
 }
 
-proof fn idle_lanes_are_sound(lanes: Lanes) {
-  require lanes.is_queued(),
-    lanes.busy == 0,
-    lanes.control == Control {},
-    lanes.frames[lanes.limits.depth + 1] == Frame {}
-  claim lanes.is_sound()
-
-  unfold lanes.is_running(2, 0, 0)
-  prove every k in 0..lane_count { lanes.is_right_in(k, 2, 0, 0) } by {
-    unfold lanes.is_right_in(k, 2, 0, 0)
-  }
-}
-
 proof fn round_is_idle(before: Lanes, after: Lanes, nodes: Int) {
   require before.is_running(2, nodes, 0), identical(after, Lanes { ..before, round: after.round })
   claim after.is_running(2, nodes, 0)
 
-  unfold before.is_running(2, nodes, 0)
-  unfold after.is_running(2, nodes, 0)
   prove every k in 0..lane_count { after.is_right_in(k, 2, nodes, 0) } by {
     unfold before.is_right_in(k, 2, nodes, 0)
-    unfold after.is_right_in(k, 2, nodes, 0)
   }
 }
 
@@ -473,7 +402,6 @@ proof fn next_is_started(before: Lanes, begun: Lanes, after: Lanes, k: Lane) {
     if before.is_searching(i) { after.is_searching(i) }
   }
 
-  prove after.is_queued()
   task_is_valid(before.searches[before.started], before.limits)
   started_lane_is_right(after, k, 0)
   others_run_on(before, after, 0, 0, k)
@@ -492,26 +420,9 @@ proof fn ended_lane_has_answer(lanes: Lanes, k: Lane, ended: u64) {
     }
   }
 
-  unfold lanes.is_running(2, 0, ended)
-  unfold lanes.is_right_in(k, 2, 0, ended)
   if lanes.control.extreme[k] > -infinity {
     ending(lanes.machine(k), lanes.task(k), lanes.notes(k))
     if search.depth != 0 { answer_is_the_engines(search, lanes.limits) }
-  }
-}
-
-// In lane k, the roots from depth 4 up to `to` have no moves. Nothing else has changed.
-spec fn are_emptied(before: [Frame], after: [Frame], k: Lane, to: Int) -> Bool {
-  after.size == before.size and every level, frame in after {
-    every j in 0..lane_count {
-      cell = before[level].cell(j)
-      frame.cell(j)
-        == if j == k and first_kept_depth <= level < to {
-          Cell { ..cell, downwind: 0, upwind: 0 }
-        } else {
-          cell
-        }
-    }
   }
 }
 
@@ -534,7 +445,6 @@ proof fn shallow_is_started(before: Lanes, after: Lanes, k: Lane, ended: u64, ot
     if before.is_searching(i) { after.is_searching(i) }
   }
 
-  prove after.is_queued()
   task_is_valid(before.searches[before.indexes[k]], before.limits)
   started_lane_is_right(after, k, others)
   others_run_on(before, after, ended, others, k)
@@ -576,16 +486,9 @@ proof fn lane_is_freed(before: Lanes, after: Lanes, k: Lane, ended: u64, others:
 
   claim after.is_running(2, 0, others)
 
-  running_is_queued(before, 2, 0, ended)
   prove every i in 0..before.searches.size {
     if i != index and before.is_searching(i) { after.is_searching(i) }
   }
 
-  prove after.is_queued()
-  prove every j in 0..lane_count { j == k or after.machine(j) == before.machine(j) } by {
-    machine_is(after.control, after.frames, j, before.machine(j))
-  }
-
-  prove after.is_right_in(k, 2, 0, others) by { unfold after.is_right_in(k, 2, 0, others) }
   others_run_on(before, after, ended, others, k)
 }

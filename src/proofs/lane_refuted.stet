@@ -66,10 +66,6 @@ proof fn one_more_kind(spot: Spot, pit: Int, is_up: Bool, kinds: u8) {
   claim spot.of_kinds(pit + 1, is_up, kinds)
     == spot.of_kinds(pit, is_up, kinds)
       +% if kind_of(pit, is_up, spot.own[pit]) & kinds != 0 { bit_of(pit) } else { 0 }
-
-  unfold spot.of_kinds(pit, is_up, kinds)
-  unfold spot.of_kinds(pit + 1, is_up, kinds)
-  cases pit
 }
 
 spec fn Spot.refuted(self, alpha: i8, killer: u8) -> Moves {
@@ -136,15 +132,12 @@ proof fn kind_is_right(move: u8, seeds: u8, pit: Int) {
       and boards.received(move, seeds, landing) == 1
   }
 
-  prove seeds < lap_seeds by { cases boards.pit_in(move), is_up }
-  cases boards.pit_in(move), is_up, seeds
+  prove seeds < lap_seeds
 }
 
 proof fn reach_is_right(is_up: Bool, kind: u8, killer: u8) {
   require is_kind(kind), is_move(killer)
   claim (kind & reaching(is_up, killer) != 0) == kind_reaches(is_up, kind, boards.pit_in(killer))
-
-  cases is_up, boards.pit_in(killer), boards.goes_upwind(killer)
 }
 
 spec fn limit_at(index: u8) -> Int {
@@ -154,8 +147,6 @@ spec fn limit_at(index: u8) -> Int {
 proof fn within_is_right(is_up: Bool, kind: u8, index: u8) {
   require is_kind(kind), kind & kinds_within(is_up, index) != 0
   claim -32 < gain_of_kind(is_up, kind) <= limit_at(index)
-
-  cases is_up, index & 63
 }
 
 proof fn limit_is_right(killer: u8, seeds: u8, slack: i8) {
@@ -167,12 +158,7 @@ proof fn limit_is_right(killer: u8, seeds: u8, slack: i8) {
     and slack > -128
     and limit <= slack + boards.gain_of(killer, seeds)
 
-  prove is_handful(killer, seeds)
   route_is_right(killer, seeds)
-  ending_is_right(start_of(killer) +% seeds)
-  prove end_in(killer, seeds, 0) == start_of(killer) +% seeds
-  held = min(max(slack.saturating_add(routes.gains[(start_of(killer) +% seeds) & 63]), -32), 31)
-  prove limit_at(u8.wrap(held) & 63) == held by { cases held }
 }
 
 proof fn kinds_has(kind: u8, is_up: Bool, sown: u8, unsown: u8, reach: u8, single: u8) {
@@ -198,16 +184,13 @@ proof fn kind_is_refuted(spot: Spot, move: u8, alpha: i8, killer: u8) {
 
   claim alpha != at_root and is_refuted(spot.board(), move, alpha, killer)
 
-  unfold spot.refuted_kinds(is_up, alpha, killer)
   board = spot.board()
   pit = boards.pit_in(killer)
   slack = alpha.saturating_sub(spot.lead)
-  sound_spot(spot)
   spot_by_pit(spot)
   prove spot.other[pit] < lap_seeds - 1 and alpha != at_root
   kind_is_right(move, seeds, pit)
   reach_is_right(is_up, kind, killer)
-  prove seeds_in(spot.other, killer) == spot.other[pit]
   kinds_has(
     kind,
     is_up,
@@ -231,7 +214,6 @@ proof fn kind_is_refuted(spot: Spot, move: u8, alpha: i8, killer: u8) {
   prove next.seeds(killer) == handful
   boards.pits_after(next, killer)
   boards.totals_after(next, killer)
-  prove next.after(killer).value() <= next.after(killer).lead
 }
 
 proof fn refuted_has(spot: Spot, move: u8, alpha: i8, killer: u8) {
@@ -243,7 +225,6 @@ proof fn refuted_has(spot: Spot, move: u8, alpha: i8, killer: u8) {
 
   is_up = boards.goes_upwind(move)
   kinds = spot.refuted_kinds(is_up, alpha, killer)
-  unfold spot.of_kinds(pit_count, is_up, kinds)
   set_has(
     move,
     kind_of(0, is_up, spot.own[0]) & kinds != 0,
@@ -254,9 +235,6 @@ proof fn refuted_has(spot: Spot, move: u8, alpha: i8, killer: u8) {
     kind_of(5, is_up, spot.own[5]) & kinds != 0,
     kind_of(6, is_up, spot.own[6]) & kinds != 0,
   )
-  prove kind_of(boards.pit_in(move), is_up, spot.own[boards.pit_in(move)]) & kinds != 0 by {
-    cases boards.pit_in(move)
-  }
 
   kind_is_refuted(spot, move, alpha, killer)
 }
@@ -271,7 +249,6 @@ proof fn refuted_in_two_nodes(board: Board, move: u8, alpha: Int, beta: Int, tal
   alpha_beta.legal_moves_are_allowed(next)
   prove legal(next).has(killer)
   prove not legal(next).is_empty() by bits
-  prove tally.killers.with_item_at(1, killer) == tally.killers
   unfold try_moves(next, legal(next), 1, -beta, -alpha, Tally {
     ..tally,
     nodes_left: tally.nodes_left - 1,
@@ -309,14 +286,9 @@ proof fn passing_is_trying(spot: Spot, moves: Moves, alpha: i8, beta: Int, tally
     })
 
   all = passed(moves, refuted)
-  if all.downwind | all.upwind == 0 {
-    prove all.downwind == 0 and all.upwind == 0
-    prove unpassed(moves, refuted) == moves
-    return
-  }
+  if all.downwind | all.upwind == 0 { return }
 
   move = moves.first(tally.killers[2])
-  sound_spot(spot)
   alpha_beta.legal_moves_are_allowed(spot.board())
   first_is_passed(moves, refuted, tally.killers[2])
   alpha_beta.taking_one(moves, legal(spot.board()), move)

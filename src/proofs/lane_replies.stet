@@ -163,10 +163,6 @@ proof fn one_more_pit(spot: Spot, pit: Int, is_up: Bool, enough: i8, has_laps: B
   claim spot.good(pit + 1, is_up, enough, has_laps)
     == spot.good(pit, is_up, enough, has_laps)
       +% if spot.weigh(pit, is_up, has_laps) >= enough { bit_of(pit) } else { 0 }
-
-  unfold spot.good(pit, is_up, enough, has_laps)
-  unfold spot.good(pit + 1, is_up, enough, has_laps)
-  cases pit
 }
 
 spec fn move_from(pit: Int, is_up: Bool) -> u8 {
@@ -193,8 +189,6 @@ proof fn tables_by_pit(move: u8, seeds: u8) {
     == if given == 0 { routes.at_home } else if seeds < lap_seeds { last } else { 0 }
   claim second_landing(pit, is_up, seeds)
     == if boards.received(move, seeds, landing) == 2 { last } else { 0 }
-
-  cases pit, is_up, laps_in(move, seeds)
 }
 
 proof fn shape_of_sowing(move: u8, seeds: u8) {
@@ -219,16 +213,11 @@ proof fn shape_of_sowing(move: u8, seeds: u8) {
   claim (given == 1)
     == (seeds < lap_seeds and landing == if boards.goes_upwind(move) { 13 } else { 7 })
   claim if given <= 1 { given <= banked <= 1 }
-
-  cases boards.pit_in(move), boards.goes_upwind(move), laps_in(move, seeds)
 }
 
 proof fn illegal_reply_weighs_least(spot: Spot, pit: Int, is_up: Bool, has_laps: Bool) {
   require 0 <= pit < pit_count, spot.own[pit] <= Int(is_up)
   claim spot.weigh(pit, is_up, has_laps) == -128
-
-  unfold spot.weigh(pit, is_up, has_laps)
-  cases pit, is_up, spot.own[pit]
 }
 
 proof fn opponents_row(spot: Spot) {
@@ -240,13 +229,9 @@ proof fn opponents_row(spot: Spot) {
   claim (lone == bit_of(6)) == (spot.board().other() == 1 and spot.other[6] == 1)
   claim every pit in 0..pit_count {
     spot.other[pit] <= spot.board().other() and spot.own[pit] <= spot.board().own()
-  } by {
-    cases pit
   }
 
   claim spot.other_single & routes.at_home == 0
-
-  unfold spot.is_sound()
 }
 
 // What a reply adds to its player's lead, with the end of the match if it brings that.
@@ -277,12 +262,8 @@ proof fn reply_is_weighed(spot: Spot, move: u8, has_laps: Bool) {
     pit = landing - 7
     prove (bit_of(pit) & spot.other_single != 0) == has_pit(spot.other_single, pit) by bits
     prove (bit_of(pit) & ~spot.other_filled != 0) == not has_pit(spot.other_filled, pit) by bits
-    prove bit_of(pit) & routes.at_home == 0 by bits
     prove board.pits[landing] == spot.other[pit]
   }
-
-  unfold spot.weigh(boards.pit_in(move), boards.goes_upwind(move), has_laps)
-  cases boards.goes_upwind(move), landing == 0, seeds < lap_seeds, spot.other_filled == 0
 }
 
 spec fn common(moves: Moves, good: Moves) -> Moves {
@@ -360,14 +341,10 @@ proof fn none_is_better(board: Board, moves: Moves, alpha: Int, beta: Int, tally
     tally: Tally { ..tally, nodes_left: tally.nodes_left - moves.size() },
   }
 
-  if moves.is_empty() {
-    prove moves.size() == 0 by bits
-    return
-  }
+  if moves.is_empty() { return }
 
   move = moves.first(tally.killers[1])
   alpha_beta.taking_one(moves, moves, move)
-  prove are_pits(moves.without(move)) by bits
   none_is_better(board, moves.without(move), alpha, beta, Tally {
     ..tally,
     nodes_left: tally.nodes_left - 1,
@@ -448,7 +425,6 @@ proof fn good_has(spot: Spot, move: u8, enough: i8, has_laps: Bool) {
     == (spot.weigh(boards.pit_in(move), boards.goes_upwind(move), has_laps) >= enough)
 
   is_up = boards.goes_upwind(move)
-  unfold spot.good(pit_count, is_up, enough, has_laps)
   set_has(
     move,
     spot.weigh(0, is_up, has_laps) >= enough,
@@ -459,7 +435,6 @@ proof fn good_has(spot: Spot, move: u8, enough: i8, has_laps: Bool) {
     spot.weigh(5, is_up, has_laps) >= enough,
     spot.weigh(6, is_up, has_laps) >= enough,
   )
-  cases boards.pit_in(move)
 }
 
 proof fn set_has(move: u8, a: Bool, b: Bool, c: Bool, d: Bool, e: Bool, f: Bool, g: Bool) {
@@ -492,14 +467,12 @@ proof fn answer_finds_the_good(spot: Spot, alpha: i8, has_laps: Bool) {
   claim not common(legal(spot.board()), good).is_empty()
   claim answer.best == saturated(spot.lead + spot.capped(spot.heaviest(pit_count, has_laps)))
 
-  unfold spot.answer(alpha, has_laps)
   board = spot.board()
   heaviest = spot.heaviest(pit_count, has_laps)
   enough = spot.enough(alpha, has_laps)
   sound_spot(spot)
   spot_by_pit(spot)
   alpha_beta.legal_moves_are_allowed(board)
-  prove answer.best == saturated(spot.lead + spot.capped(heaviest))
   prove every move: u8 {
     if legal(board).has(move) {
       heaviest > -128
@@ -509,7 +482,6 @@ proof fn answer_finds_the_good(spot: Spot, alpha: i8, has_laps: Bool) {
   } by {
     reply_is_weighed(spot, move, has_laps)
     good_has(spot, move, enough, has_laps)
-    prove spot.weigh(boards.pit_in(move), boards.goes_upwind(move), has_laps) <= heaviest
   }
 
   prove legal(board).has(legal(board).first(0))
@@ -570,24 +542,16 @@ proof fn answer_is_right(
   claim is_move(next.next_killer(answer, killer, alpha_above))
 
   sound_spot(next)
-  if next.own_filled == 0 {
-    unfold next.answer(alpha, has_laps)
-    prove answer.best == saturated(next.board().value())
-    return
-  }
+  if next.own_filled == 0 { return }
 
   moves = legal(next.board())
   good = Moves { downwind: answer.downwind, upwind: answer.upwind }
   target = min(-lifted(alpha), next.lead + next.capped(next.heaviest(pit_count, has_laps)))
   answer_finds_the_good(next, alpha, has_laps)
-  prove are_pits(moves) and are_pits(common(moves, good)) by bits
   taking_the_first(common(moves, good).downwind, common(moves, good).upwind, killer)
   prove next.reply(answer, killer) == common(moves, good).first(killer)
   last_replies(next.board(), moves, good, target, lifted(alpha_above), -lifted(alpha), Tally {
     ..tally,
     nodes_left: tally.nodes_left - 1,
   })
-
-  prove (target > lifted(alpha_above)) == (answer.best > alpha_above)
-  prove (target == -lifted(alpha)) == (score <= alpha)
 }

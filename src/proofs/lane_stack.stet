@@ -138,7 +138,6 @@ proof fn what_waits(goal: Goal, cell: Cell, above: [Cell], level: Int, outcome: 
   claim goal.task.tally_at(goal.root).nodes_left <= outcome.tally.nodes_left
   claim if goal.root <= goal.task.depth { lifted(cell.alpha) < -lifted(above[0].alpha) }
 
-  unfold goal.is_waiting(cell, above, level, outcome)
   if level < goal.root {
     alpha = lifted(cell.alpha)
     what_waits(
@@ -169,8 +168,6 @@ proof fn what_goes(goal: Goal, cell: Cell, above: [Cell], level: Int, tally: Tal
   claim goal.task.tally_at(goal.root).nodes_left <= tally.nodes_left
   claim above[0].alpha < infinity
 
-  unfold goal.is_going(cell, above, level, tally)
-  sound_spot(cell.spot)
   if level < goal.root {
     what_waits(
       goal,
@@ -205,26 +202,6 @@ proof fn waits_alike(
   require above.size > 0,
     act_alike(outcome.score, score, lifted(cell.alpha), -lifted(above[0].alpha))
   claim goal.is_waiting(cell, above, level, Outcome { ..outcome, score })
-
-  unfold goal.is_waiting(cell, above, level, outcome)
-  unfold goal.is_waiting(cell, above, level, Outcome { ..outcome, score })
-  if level < goal.root {
-    alpha = lifted(cell.alpha)
-    other = Outcome { ..outcome, score }
-    prove outcome.noted(cell.move, level, alpha) == other.noted(cell.move, level, alpha)
-    prove cell.ending(
-      level,
-      max(alpha, outcome.score),
-      above[0].alpha,
-      outcome.noted(cell.move, level, alpha),
-    )
-      == cell.ending(
-        level,
-        max(alpha, score),
-        above[0].alpha,
-        outcome.noted(cell.move, level, alpha),
-      )
-  }
 }
 
 spec fn Cell.trying(self, above: Cell, level: Int, tally: Tally) -> Outcome {
@@ -251,7 +228,6 @@ proof fn taking_a_move(goal: Goal, cell: Cell, above: [Cell], level: Int, tally:
   taken = Cell { ..cell.taken(), move }
   board = cell.spot.board()
   what_goes(goal, cell, above, level, tally)
-  sound_spot(cell.spot)
   spot_by_pit(cell.spot)
   taking_the_first(cell.downwind, cell.upwind, cell.killer)
   prove taken.moves() == cell.moves().without(move)
@@ -260,13 +236,10 @@ proof fn taking_a_move(goal: Goal, cell: Cell, above: [Cell], level: Int, tally:
   prove board.allows(move)
   prove lifted(cell.alpha) < -lifted(above[0].alpha)
   unfold goal.is_going(cell, above, level, tally)
-  unfold goal.is_waiting(taken, above, level, cell.trying(above[0], level, tally))
   if level == goal.root {
     alpha_beta.taking_one(cell.moves(), goal.task.moves, move)
     alpha_beta.root_score_is_exact(board, move, level - 1, tally)
     order = cell.moves().in_order(goal.task.first)
-    prove order == [move] + taken.moves().in_order(goal.task.first)
-    prove order[1..] == taken.moves().in_order(goal.task.first)
     unfold tally_over(board, order, level, tally)
     prove goal.is_root(taken, above, move, cell.trying(above[0], level, tally).tally)
   } else {
@@ -351,15 +324,11 @@ proof fn taking_a_score(
   claim next.is_going(cell.scored(cell.move, score), above, level, noted)
   claim if level < goal.root { (score > cell.alpha) == (lifted(score) > lifted(cell.alpha)) }
 
-  what_waits(goal, cell, above, level, outcome)
-  unfold goal.is_waiting(cell, above, level, outcome)
-  unfold next.is_going(cell.scored(cell.move, score), above, level, noted)
   if level == goal.root {
     slots_differ(cell.move)
     alpha_beta.taking_one(goal.task.moves, legal(goal.task.board), cell.move)
     alpha_beta.legal_moves_are_allowed(goal.task.board)
     alpha_beta.root_score_is_exact(goal.task.board, cell.move, level - 1, tally)
-    prove score == score_of(goal.task.board, cell.move, level - 1)
   }
 }
 
@@ -374,9 +343,6 @@ proof fn last_move_is_idle(
 ) {
   require goal.is_going(cell, above, level, tally)
   claim goal.is_going(Cell { ..cell, move }, above, level, tally)
-
-  unfold goal.is_going(cell, above, level, tally)
-  unfold goal.is_going(Cell { ..cell, move }, above, level, tally)
 }
 
 proof fn going_up(goal: Goal, cell: Cell, above: [Cell], level: Int, tally: Tally) {
@@ -386,13 +352,6 @@ proof fn going_up(goal: Goal, cell: Cell, above: [Cell], level: Int, tally: Tall
     score: lifted(negated(cell.alpha)),
     tally,
   })
-
-  what_goes(goal, cell, above, level, tally)
-  unfold goal.is_going(cell, above, level, tally)
-  ending = cell.ending(level, lifted(cell.alpha), above[0].alpha, tally)
-  what_waits(goal, above[0], above[1..], level + 1, ending)
-  prove ending.tally == tally and ending.score == -min(lifted(cell.alpha), -lifted(above[0].alpha))
-  waits_alike(goal, above[0], above[1..], level + 1, ending, lifted(negated(cell.alpha)))
 }
 
 spec fn Task.has_scores(self, scores: [i16; 16], depth: Int) -> Bool {
@@ -408,9 +367,7 @@ proof fn ending_a_root(goal: Goal, cell: Cell, above: [Cell], tally: Tally) {
   claim tally == goal.task.tally_at(goal.root) and goal.task.are_fresh(above, goal.root + 1)
   claim if goal.root >= goal.task.first_kept() { goal.task.has_scores(goal.scores, goal.root) }
 
-  unfold goal.is_going(cell, above, goal.root, tally)
   prove cell.downwind == 0 and cell.upwind == 0
-  prove cell.moves().in_order(goal.task.first) == []
 }
 
 proof fn beginning_a_root(goal: Goal, cells: [Cell]) {
@@ -418,10 +375,7 @@ proof fn beginning_a_root(goal: Goal, cells: [Cell]) {
   claim goal.is_going(cells[0], cells[1..], goal.root, goal.task.tally_at(goal.root - 1))
   claim cells[0].move == 0 and not cells[0].is_done(cells[1].alpha)
 
-  unfold goal.is_going(cells[0], cells[1..], goal.root, goal.task.tally_at(goal.root - 1))
   prove goal.task.has_root(cells[0]) and cells[0].moves() == goal.task.moves
-  prove goal.task.moves.is_within(goal.task.moves) by bits
-  prove goal.task.are_fresh(cells[1..], goal.root + 1)
 }
 
 proof fn passing_moves(goal: Goal, cell: Cell, above: [Cell], tally: Tally) {
@@ -439,14 +393,9 @@ proof fn passing_moves(goal: Goal, cell: Cell, above: [Cell], tally: Tally) {
     nodes_left: tally.nodes_left - 2 * moves.size(),
   })
 
-  after = Tally { ..tally, nodes_left: tally.nodes_left - 2 * moves.size() }
   refuted = cell.spot.refuted(cell.alpha, tally.killers[1])
   what_goes(goal, cell, above, 2, tally)
-  if moves.downwind | moves.upwind == 0 {
-    prove moves.downwind == 0 and moves.upwind == 0
-    prove cell.without(moves) == cell and after == tally
-    return
-  }
+  if moves.downwind | moves.upwind == 0 { return }
 
   first_is_passed(cell.moves(), refuted, 0)
   sound_spot(cell.spot)
@@ -457,8 +406,6 @@ proof fn passing_moves(goal: Goal, cell: Cell, above: [Cell], tally: Tally) {
   passing_is_trying(cell.spot, cell.moves(), cell.alpha, -lifted(above[0].alpha), tally)
   unpassed_is_within(cell.moves(), refuted)
   within_is_transitive(unpassed(cell.moves(), refuted), cell.moves(), legal(cell.spot.board()))
-  unfold goal.is_going(cell, above, 2, tally)
-  unfold goal.is_going(cell.without(moves), above, 2, after)
 }
 
 proof fn unpassed_is_within(moves: Moves, refuted: Moves) {

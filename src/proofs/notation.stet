@@ -9,20 +9,12 @@ pub proof fn lines_join(first: [u8], second: [u8]) {
   if first.size > 0 and second.size > 0 {
     rest = if second[second.size - 1] == '\n' { second[..second.size - 1] } else { second }
     parts_join(first[..first.size - 1], '\n', rest)
-    prove lines_in(first + second) == (first[..first.size - 1] + ['\n'] + rest).parts('\n') by {
-      prove first[..first.size - 1] + ['\n'] + rest == first + rest
-      prove if second[second.size - 1] == '\n' {
-        (first + second)[..first.size + rest.size] == first + rest
-      }
-    }
   }
 }
 
 proof fn first_bad_joins(good: [[u8]], next: [[u8]], rest: [[u8]], index: Int) {
   require good.all(is_good), is_first_bad(next, index)
   claim is_first_bad(good + next + rest, good.size + index)
-
-  prove (good + next + rest)[..good.size + index] == good + next[..index]
 }
 
 proof fn spelled_words(moves: [Move], tail: [u8]) {
@@ -33,17 +25,11 @@ proof fn spelled_words(moves: [Move], tail: [u8]) {
   claim words.all(is_move) and words.map(move_in) == moves
 
   text = spelled(moves) + tail
-  if moves.size == 0 {
-    prove text.word_start(0) == text.size
-  } else {
+  if moves.size > 0 {
     spelled_words(moves[1..], tail)
     prove text[0] == ' ' and text[1] == letter_of(moves[0], 1) and text[2] == letter_of(moves[0], 2)
-    prove text.size == 3 or text[3].is_space()
-    prove text.word_start(0) == 1
     prove text.word_end(2) == 3
     prove spelled(moves)[3..] == spelled(moves[1..])
-    prove text[3..] == spelled(moves[1..]) + tail
-    prove text.word_list() == [text[1..3]] + text[3..].word_list()
     prove is_move(text[1..3]) and move_in(text[1..3]) == moves[0]
   }
 }
@@ -59,11 +45,8 @@ proof fn usual_line_is_game(line: [u8], first: [u8], second: [u8], moves: [Move]
   prove not rest.has('|')
   parts_join(second, '|', rest)
   parts_join(first, '|', second + ['|'] + rest)
-  prove line == first + ['|'] + (second + ['|'] + rest)
   prove line.parts('|') == [first, second, rest]
   spelled_words(moves, tail)
-  unfold is_game(line)
-  unfold game_in(line)
 }
 
 proof fn moves_are_ascii(field: [u8]) {
@@ -74,10 +57,7 @@ proof fn moves_are_ascii(field: [u8]) {
   start = field.word_start(0)
   if start < field.size {
     end = field.word_end(start + 1)
-    prove field.word_list() == [field[start..end]] + field[end..].word_list()
-    prove is_move(field[start..end])
     moves_are_ascii(field[end..])
-    prove every i in end..field.size { field[i] == field[end..][i - end] }
   }
 }
 
@@ -87,42 +67,26 @@ proof fn padded_name_is_utf8(field: [u8]) {
 
   start = spaces_from(field, 0)
   end = spaces_back(field, start, field.size)
-  utf8_ascii(field[..start])
-  utf8_ascii(field[end..])
-  utf8_join(field[..start], field[start..end])
   utf8_join(field[..start] + field[start..end], field[end..])
-  prove field == field[..start] + field[start..end] + field[end..]
 }
 
 proof fn game_is_utf8(content: [u8]) {
   require is_game(content)
   claim is_utf8(content)
 
-  unfold is_game(content)
   fields = content.parts('|')
   parts_three(content, '|')
-  cut_is(content, '|')
-  cut_is(content.cut('|').1 else "", '|')
   prove content == fields[0] + ['|'] + fields[1] + ['|'] + fields[2]
   padded_name_is_utf8(fields[0])
   padded_name_is_utf8(fields[1])
   moves_are_ascii(fields[2])
   utf8_ascii(fields[2])
-  utf8_ascii(['|'])
   utf8_join(fields[0], ['|'])
-  utf8_join(fields[0] + ['|'], fields[1])
-  utf8_join(fields[0] + ['|'] + fields[1], ['|'])
-  utf8_join(fields[0] + ['|'] + fields[1] + ['|'], fields[2])
 }
 
 proof fn padded_name(name: [u8], before: [u8]) {
   require is_valid_name(name), before == [] or before == [' ']
   claim (before + name + [' ']).trim() == name
-
-  field = before + name + [' ']
-  prove not name[0].is_space() and not name[name.size - 1].is_space()
-  prove spaces_from(field, 0) == before.size
-  prove spaces_back(field, before.size, field.size) == field.size - 1
 }
 
 proof fn line_reads_back(each: Game) {
@@ -157,42 +121,9 @@ proof fn games_read_back(games: [Game]) {
     earlier = games[..games.size - 1]
     games_read_back(earlier)
     line_reads_back(last)
-    prove games == earlier + [last]
     prove text == text_of(earlier) + (line_of(last) + ['\n'])
     lines_join(text_of(earlier), line_of(last) + ['\n'])
     parts_one(line_of(last), '\n')
-    prove (line_of(last) + ['\n'])[..line_of(last).size] == line_of(last)
     prove lines_in(line_of(last) + ['\n']) == [line_of(last)]
   }
-}
-
-proof fn pair_is_spelled(moves: [Move], i: Int) {
-  require 0 <= 2 * i < moves.size
-
-  spec word = pair_texts.all[collection.paired(moves)[i]]
-  claim every at in 6 * i..min(6 * i + 6, 3 * moves.size) {
-    byte_of(word, at - 6 * i) == spelled(moves)[at]
-  }
-
-  low = collection.code_at(moves, 2 * i)
-  high = collection.code_at(moves, 2 * i + 1)
-  prove word == pair_text(low | (high << 4))
-  letters_of_pair(low, high)
-  prove every at in 6 * i..min(6 * i + 6, 3 * moves.size) {
-    byte_of(word, at - 6 * i) == spelled(moves)[at]
-  } by {
-    cases at - 6 * i
-  }
-}
-
-proof fn letters_of_pair(low: u8, high: u8) {
-  require low < 14, high < 14
-
-  spec word = pair_text(low | (high << 4))
-  claim byte_of(word, 0) == ' '
-    and byte_of(word, 1) == '1' + low / 2
-    and byte_of(word, 2) == if low % 2 == 0 { '>' } else { '<' } by bits
-  claim byte_of(word, 3) == ' '
-    and byte_of(word, 4) == '1' + high / 2
-    and byte_of(word, 5) == if high % 2 == 0 { '>' } else { '<' } by bits
 }

@@ -124,11 +124,6 @@ spec fn exchanged(keys: [Int], i: Int) -> [Int] {
 proof fn exchanging(keys: [Int], given: [Int], last: Int, i: Int) {
   require 0 <= i < last < keys.size, is_inserting(keys, given, last, i + 1)
   claim is_inserting(exchanged(keys, i), given, last, i)
-
-  unfold is_inserting(keys, given, last, i + 1)
-  unfold is_inserting(exchanged(keys, i), given, last, i)
-  prove is_permutation(exchanged(keys, i), keys)
-  permutation_transitive(exchanged(keys, i), keys, given)
 }
 
 proof fn one_key_is_right(search: Search, i: Int) {
@@ -140,10 +135,8 @@ proof fn one_key_is_right(search: Search, i: Int) {
     == if board.allows(move_bits(move)) { -key_of(board, move) } else { no_move }
 
   keys_are_the_engines(search.position)
-  boards.board_is_possible(search.position)
   lanes.slots_of_search(search, move)
-  unfold search.is_finished(limits)
-  prove slot_of(move) == i + i / 7 by { cases i }
+  prove slot_of(move) == i + i / 7
   prove if search.position.allows(move) { search.scores[i + i / 7] == shallow_score(board, move) }
 }
 
@@ -173,11 +166,7 @@ proof fn real_keys_come_first(keys: [Int]) {
   claim real == keys[..real.size]
 
   if keys.last() is some(last) {
-    if last == no_move {
-      real_keys_come_first(keys[..keys.size - 1])
-    } else {
-      prove every key in keys { key != no_move }
-    }
+    if last == no_move { real_keys_come_first(keys[..keys.size - 1]) }
   }
 }
 
@@ -260,11 +249,6 @@ proof fn key_is_unpacked(first: i16, key: i16, score: Int, move: Move) {
   require -2703 <= key <= first <= 2703, key == -key_for(score, move)
   claim code_in(key) == move.code()
   claim class_in(first, key) == class_for(score_with_key(-first) - score_with_key(-key))
-
-  prove u16.wrap(key) & 15 == 15 - slot_of(move)
-  prove first >> 4 == score_with_key(-first) and key >> 4 == score_with_key(-key)
-
-  cases move.pit, move.direction
 }
 
 proof fn size_goes_first(bits: u64, size: u64) {
@@ -299,7 +283,6 @@ proof fn ranking_is_right(search: Search, keys: Keys, gaps: Rows, moves: Rows, k
   prove nibble(joined(gaps, k), 0) == 0
   size_goes_first(joined(gaps, k), u64(expected.size))
   prove Gaps { bits }.listed() == gap_classes_of(board)
-  unfold Ranking { gaps: Gaps { bits }, moves: joined(moves, k) }.is_of(board)
 }
 
 // A position with one seed to play has one move, and any other has more, unless it's over.

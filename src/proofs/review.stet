@@ -145,7 +145,6 @@ proof fn shares_are_everything(
       shares[core][j].0 < records.size and shares[core][j].1.is_of(records[shares[core][j].0])
     }
   } by {
-    prove shares[core].map(case_of).has(case_of(shares[core][j]))
     share_has_its_cases(
       records,
       surprises,
@@ -154,10 +153,6 @@ proof fn shares_are_everything(
       records.size,
       case_of(shares[core][j]),
     )
-  }
-
-  prove every each in shares.flat_map(each => each) {
-    each.0 < records.size and each.1.is_of(records[each.0])
   }
 
   prove every i in 0..records.size {

@@ -123,25 +123,17 @@ proof fn comes_to_a_move(script: Script, turn: Int, count: Int) {
   claim script.passes(script.state_at(turn, count))
 
   state = script.state_at(turn, count)
-  unfold script.passes(state)
   if count < records.size {
-    if turn < records[count].moves.size {
-      prove state.queue.get(0) == count and state.played[count].moves.size == turn
-      return
-    }
+    if turn < records[count].moves.size { return }
 
     one_more_is_on(records, turn + 1, 0, count)
     prove script.state_at(turn, count + 1).played == state.played
-    prove script.state_at(turn, count + 1) == state
     comes_to_a_move(script, turn, count + 1)
   } else if turn < longest(records) {
-    prove script.state_at(turn + 1, 0).played == state.played
-    prove script.state_at(turn + 1, 0) == state
     comes_to_a_move(script, turn + 1, 0)
   } else {
     none_is_on(records, turn + 1, 0)
     picks.idle_turns(script.start, script.batch, longest(records), turn, count)
-    prove state.played == records
   }
 }
 
@@ -196,10 +188,8 @@ proof fn front_has_moved(script: Script, before: State, after: State) {
 
   claim script.passes(after)
 
-  unfold script.passes(before)
   one_more_is_on(script.batch.records, turn + 1, 0, index)
   prove after.played == script.state_at(turn, index + 1).played
-  prove after.queue == script.state_at(turn, index + 1).queue
   comes_to_a_move(script, turn, index + 1)
 }
 

@@ -69,9 +69,7 @@ proof fn order_has_each(moves: Moves, first: u8) {
     moves.in_order(first).size == moves.size()
   }
 
-  if moves.is_empty() {
-    prove every move: u8 { not moves.has(move) } by bits
-  } else {
+  if not moves.is_empty() {
     alpha_beta.taking_one(moves, moves, moves.first(first))
     order_has_each(moves.without(moves.first(first)), first)
   }
@@ -137,9 +135,8 @@ proof fn rest_in_order(moves: Moves, index: Int) {
   move = game.all_moves[index]
   bits = move_bits(move)
   boards.bits_of_move(move)
-  prove bits == nth_move(index) by { cases index }
+  prove bits == nth_move(index)
   next_in_order(moves, index)
-  prove game.all_moves[index..] == [move] + game.all_moves[index + 1..]
 }
 
 proof fn all_in_order(position: Position) {
@@ -169,7 +166,6 @@ proof fn two_in_order(position: Position, first: Move, second: Move) {
   boards.bits_of_move(second)
   one = move_bits(first)
   two = move_bits(second)
-  prove legal(board_of(position)).has(one) and legal(board_of(position)).has(two)
   two_are_within(legal(board_of(position)), first, second)
   prove not moves.is_empty() and moves.first(one) == one
   prove not moves.without(one).is_empty() and moves.without(one).first(one) == two
@@ -202,9 +198,7 @@ pub proof fn slots_of_search(search: Search, move: Move) {
 
 proof fn slots_of_moves(moves: Moves, move: Move) {
   spec slots = u16(moves.downwind) | (u16(moves.upwind) << 8)
-  claim (slots & (u16(1) << slot_of(move)) != 0) == moves.has(move_bits(move)) by {
-    cases move.pit, move.direction
-  }
+  claim (slots & (u16(1) << slot_of(move)) != 0) == moves.has(move_bits(move))
 
   claim slots.count_ones() == moves.size() by bits
 }
