@@ -38,18 +38,39 @@ A match file has a line for each match. Each player numbers their own pits from 
                   >
 
 ## What's proved
-- A match that's being read or unpacked takes only legal moves, and a legal move is always accepted into one. Sowing and capturing, which lead from one position to the next, are only tested, against a plain version of the rules. So is storing the finished match in half a byte a move.
-- The plain engine's ranking has every legal move and no other, best score first. That its scores are right is only tested, against plain minimax, as is the counting of nodes. `generate` uses that engine. The other commands use a vector version, which is only tested to give the same answers.
-- An archive is only unpacked if its bytes pass their checksum, and `unpack` writes nothing until the whole archive has been decoded.
-- The model gives every ranked move some probability, and a symbol that's certain leaves the coder unchanged. For one symbol, the encoder and the plain decoder divide the interval in the same way. That a forced move costs nothing is only tested, as is the quicker way in which moves are decoded.
-- A costly move is only called a brilliancy or a blunder if the deeper search's scores put it at least two seeds above or below the favourite. Those scores, choosing the moves and wording the commentary are only tested.
+These hold for the code that the commands run, vector search and all, on any input and any number of cores. They say what a call gives if it returns: that it ends, and doesn't stop at a failed run-time check, is only tested.
+
+- **The round trip.** Unpacking what was packed succeeds, and gives back every match, in order, with its players and every move. An archive is only unpacked if its bytes pass their checksum.
+- **The archive.** It has the header and the symbols that its format lays down for those matches, and no byte more than they take. Each move that isn't forced is coded once, by its rank and the model's odds. A forced move adds no symbol, and every legal move has some probability.
+- **The rules.** A move sows and captures as it would a seed at a time, and keeps all 42 seeds. Every match that's read, packed, unpacked or written is legal play, even from a forged archive.
+- **Match files.** The parser accepts some lines just if each is blank or a legal match, and otherwise names the first bad one. A file that's accepted gives just the matches on its lines, however it's cut up as it's read. The text that's made for writing has just the matches, and reads back as them. Which names are allowed, and what's said to be wrong with a bad line, are only tested.
+- **The search.** Its scores are plain minimax's, at the greatest depth that fits the budget of nodes. The vector search gives the same depth and scores as the plain engine. A ranking has every legal move once, best first, whether it was searched for or came from the book of openings.
+- **Brilliancies and blunders.** A label is on a move that was played, and the deeper search of that move and the favourite, in that position, puts it at least two seeds above or below. Each of the moves that were chosen as costliest gets its label if it deserves one. That the chosen moves are the costliest is only tested, as are their order and the commentary's words and diagrams.
+- **Output.** `pack`, `unpack` and `annotate` write nothing until all their input has been read and worked through. Handing the result to the file, and replacing that file whole, are only tested.
 
 The compiler also checks that ranking, packing and unpacking read no clock, file or random source.
 
+The claims are stated in plain definitions that are never run. They're what to read to see just what's promised:
+
+| File | Defines |
+|---|---|
+| src/rules.stet | sowing and capturing |
+| src/grammar.stet | a match file |
+| src/boards.stet | a board as the search sees it, and what it's worth |
+| src/alpha_beta.stet | the search, and how it counts nodes |
+| src/best_first.stet | a position's ranking |
+| src/learning.stet | the model |
+| src/picks.stet | the order in which moves are coded |
+| src/intervals.stet | an arithmetic-coded message |
+| src/format.stet | an archive |
+
+The steps of the longer proofs are in src/proofs/.
+
 ## What's only tested or checked
-- The vector search is compared with the plain engine on played and lopsided positions, down to the node at which a budget runs out. The rankings, the book of openings, the model and the order of play are compared with plain versions too, and so is the short cut that reads a match file.
-- The whole round trip is tested on generated matches, and on an archive saved from the first release. Each unpack also checks the matches against a checksum of the originals, so an engine that ranked differently would be caught.
-- The built program is tested to write the first release's archive for 50,000 matches, and its commentary for 5,000. It's also tested to give the same archive and the same matches on 1, 2, 3 and 8 threads, while the runs compete for the machine.
-- Tests also cover the size of archives, damaged and forged ones, and a kill, a power cut or a failing disk during a write.
+- That sensible play takes fewer bits than equal odds would, and the bits in `pack`'s summary, are only tested. So are `generate`, the command line, the exit codes and the speed.
+- That damage fails the checksum is tested, for every flipped bit and every cut of a small archive. A checksum can't catch all damage, or a forger. Each unpack also checks the matches against a checksum of the originals, so a release that ranked differently would be caught.
+- That this release reads and writes the first one's archives is tested, on a saved archive. The built program is tested to write the first release's archive for 50,000 matches, and its commentary for 5,000.
+- The proofs don't cover the compiler or the processor. So the built program is tested to give the same archive and the same matches on 1, 2, 3 and 8 threads, while the runs compete for the machine. The search, the rankings, the model, the order of play and the reading of a match file are also compared with plain versions.
+- Tests also cover forged archives, and a kill, a power cut or a failing disk during a write.
 
 src/archive.stet describes the archive format, and src/lanes.stet the vector search. src/follow.stet and src/replay.stet say how packing and unpacking use all cores.
