@@ -3,7 +3,47 @@
 # because a scenario can't redirect a stream to a file.
 set -eu
 
-echo "Ada | Bram | 5> 3<" | "$PROGRAM" pack - -o club.hwa 2> /dev/null
-cp club.hwa kept
-"$PROGRAM" annotate - -o club.hwa < club.hwa || true
-cmp club.hwa kept
+status=0
+complain() {
+  echo "$1"
+  status=1
+}
+
+restore() {
+  cp $original file
+  ln -f file hard
+}
+
+echo "Ada | Bram | 5> 3<" > club.txt
+"$PROGRAM" pack club.txt -o club.hwa 2> /dev/null
+ln -s file soft
+
+# Each command, with each way to read a file and each way to write one.
+for command in pack unpack annotate; do
+  case $command in
+    pack) original=club.txt print="-o -" ;;
+    *) original=club.hwa print= ;;
+  esac
+
+  "$PROGRAM" $command $original $print > expected 2> /dev/null
+  for input in file soft hard "- < file" "- <> file" "/dev/stdin < file" "/dev/fd/3 3< file"; do
+    for output in "-o" "$print >>" "$print 1<>" "-o /dev/stdout >>"; do
+      line="$command $input $output"
+      restore
+      code=0
+      eval "\"\$PROGRAM\" $line file" 2> err || code=$?
+      [ $code = 2 ] && grep -q "replace the input" err && cmp -s file $original ||
+        complain "not refused: $line file"
+
+      : > other
+      restore
+      eval "\"\$PROGRAM\" $line other" 2> err && cmp -s other expected ||
+        complain "didn't work: $line other"
+    done
+  done
+done
+
+# A device, such as a terminal, has no contents to lose.
+"$PROGRAM" annotate - < /dev/null > /dev/null || complain "one device can't be both streams"
+
+exit $status
