@@ -16,7 +16,7 @@
 - Unpacking restores names and moves, but not a match file's layout: it writes single spaces and LF, with no blank lines or byte-order mark.
 - A name is any UTF-8 text that isn't empty, has no `|`, no control or text-direction characters, and doesn't start with a byte-order mark. Spaces around it are dropped, and names are compared byte for byte.
 - One bad line refuses the whole file, and the message gives the first such line and move.
-- An output file is replaced whole if it exists, unless it's the named input, which is refused.
+- An output file is replaced whole if it exists. A command is refused if its output is the file that it reads, even by way of a link or a redirect. A terminal or a socket may be both.
 - `pack` needs `-o`, and writes to standard output only with `-o -`. Its summary goes to standard error, and its bits a move leave out names and headers.
 - The model learns as it goes, so a move's cost, and with it the choice of moves to annotate, depends on the other matches in the file.
 - An archive of another version is refused. Any change to the rules, the engine, the model or the coder that alters an archive needs a new version.

@@ -105,11 +105,24 @@ fn annotate(input: Path?, output: Path?, per_match: Size) {
 
 // Opens a file, or standard input if there's none, unless the output would replace it.
 fn open_input(input: Path?, output: Path?) -> io.Reader {
-  if input is some(source) and output is some(target) and io.is_same_file(source, target) {
-    fail OutputIsInput {}
-  }
-
+  if is_written_over(input, output) { fail OutputIsInput {} }
   io.reader_or_stdin(input)
+}
+
+fn is_written_over(input: Path?, output: Path?) -> Bool {
+  source = file_behind(input, "/dev/stdin") else return false
+  target = file_behind(output, "/dev/stdout") else return false
+
+  // A terminal or a socket is often both streams, and has no contents to lose.
+  source.is_same_file(target) and source.kind is not :char_device | :socket
+}
+
+// The named file, or else the one that a standard stream has been redirected to.
+fn file_behind(named: Path?, stream: Path) -> io.Stat? {
+  if named is some(path) { return io.stat(path) }
+
+  // A stream still works if the system won't say where it leads.
+  io.stat(stream) catch _ { none }
 }
 
 // A match file is read about this many bytes at a time.
