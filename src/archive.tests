@@ -1,3 +1,4 @@
+import tasks
 import ./examples { Plan, Plans, alone, collect }
 import ./notation
 import ./plain
@@ -110,6 +111,14 @@ test "a huge count with nothing behind it is refused at once" {
   huge: List<u8> = [0xff, 0xff, 0xff, 0xff, 0xff, 0xff, 0x7f]
   roster = each(copy huge, [0], [1, 1, 'A'])
   expect unpack(sealed(concat([signature, [version], roster, huge, "12345678"]))) fails :malformed
+}
+
+test "a long name isn't held once for each match that has it" {
+  var matches = Collection.new()
+  player = matches.enrol(Name("A".repeat(10_000)))
+  for _ in 0..1000 { matches.add(Match.new([player, player])) }
+  archive = pack(matches).bytes
+  expect tasks.isolated(tasks.Limits { memory: 4 << 20 }, () => unpack(archive).size) == 1000
 }
 
 test "a forged byte never gives other matches" (at: u8, byte: u8) {
