@@ -439,18 +439,19 @@ fn checksum_of_matches(matches: Collection) -> u32 {
     invariant checksum == contents_of(matches).checksum(number)
 
     spec records = batch_of(matches.records, number)
-    bytes.clear()
+    spec earlier = checksum
     for i, entry in matches.batch(number) {
-      invariant bytes == checked(records[..i], matches.names())
+      invariant checksum == crc.crc32_of(earlier, checked(records[..i], matches.names()))
 
       prove entry.record() == records[i] and records[..=i][..i] == records[..i]
+      bytes.clear()
       cursor.put_length_prefixed(edit bytes, matches.name(entry.players[0]))
       cursor.put_length_prefixed(edit bytes, matches.name(entry.players[1]))
       leb128.put(edit bytes, u64(entry.move_count))
       entry.put_codes(edit bytes)
+      checksum = crc.crc32(checksum, bytes)
+      proof crc.crc32_of_concatenation(earlier, checked(records[..i], matches.names()), bytes)
     }
-
-    checksum = crc.crc32(checksum, bytes)
   }
 
   checksum

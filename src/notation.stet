@@ -284,19 +284,22 @@ fn parse_move(word: Str) -> Move? {
   Move { pit: digit - '1', direction }
 }
 
-// Passes the match file to `add`, a batch at a time.
+// Passes the match file to `add`, a line at a time.
 pub fn write<E>(matches: Collection, add: fn([u8]) fails E) {
   var text = List<u8>()
   spec var written: [u8] = []
   for number in 0..matches.batch_count() {
     invariant written == text_of(matches.games()[..min(number * batch_size, matches.size)])
 
-    write_batch(matches, number, edit text)
-    add(text)
-    spec written += text
-    spec end = min((number + 1) * batch_size, matches.size)
-    prove matches.games()[..end]
-      == matches.games()[..number * batch_size] + matches.games()[number * batch_size..end]
+    for i, entry in matches.batch(number) {
+      invariant written == text_of(matches.games()[..number * batch_size + i])
+
+      prove entry.record() == matches.records[number * batch_size + i]
+      text.clear()
+      write_line(entry, matches, edit text)
+      add(text)
+      spec written += text
+    }
   }
 
   is_whole_file(proof_only(written), matches)
@@ -305,20 +308,6 @@ pub fn write<E>(matches: Collection, add: fn([u8]) fails E) {
 // Stands where all of a file has been written, to claim that it has just these matches.
 inline fn is_whole_file(text: ProofOnly<List<u8>>, matches: Collection) {
   proved require text == text_of(matches.games())
-}
-
-fn write_batch(matches: Collection, number: Size, edit text: List<u8>) {
-  proved require number * batch_size < matches.size
-  spec games = matches.games()[number * batch_size..min((number + 1) * batch_size, matches.size)]
-  claim text == text_of(games)
-
-  text.clear()
-  for i, entry in matches.batch(number) {
-    invariant text == text_of(games[..i])
-
-    prove entry.record() == matches.records[number * batch_size + i]
-    write_line(entry, matches, edit text)
-  }
 }
 
 inline fn write_line(entry: Entry, matches: Collection, edit text: List<u8>) {
