@@ -45,6 +45,9 @@ AnnotateOptions is cli.Cli { out as "-o --out FILE" }
 
 data OutputIsInput {}
 
+// There's one way to change a file, so the commands' claims about that call cover every change.
+claim never uses files except [files.read, io.save_or_print]
+
 // Sample matches are written this many at a time, so that any number of them fits in memory.
 const sample_batch_size = 256
 
@@ -60,6 +63,14 @@ fn generate(options: GenerateOptions) {
 fn pack(input: Path?, output: Path?) {
   // Nothing is written until the whole file has been read and packed.
   claim before io.save_or_print(_, _) { read_match_file returned _ and archive.pack returned _ }
+
+  // It never goes over the input.
+  claim before io.save_or_print(target, _) { is_written_over(input, target) returned false }
+
+  // The matches that are packed are those that were read.
+  claim before archive.pack(given) {
+    any read_match_file(_) returned found { identical(given, found) }
+  }
 
   matches = read_match_file(open_input(input, output))
   packed = archive.pack(matches)
@@ -81,6 +92,7 @@ fn pack(input: Path?, output: Path?) {
 fn unpack(input: Path?, output: Path?) {
   // Nothing is written until the whole archive has passed its checks.
   claim before io.save_or_print(_, _) { archive.unpack returned _ }
+  claim before io.save_or_print(target, _) { is_written_over(input, target) returned false }
 
   matches = archive.unpack(open_input(input, output).read_all(), cores.count())
   io.save_or_print(output, add => notation.write(matches, add))
@@ -89,6 +101,7 @@ fn unpack(input: Path?, output: Path?) {
 fn annotate(input: Path?, output: Path?, per_match: Size) {
   // Nothing is written until every match has been read and judged.
   claim before io.save_or_print(_, _) { review.highlights returned _ }
+  claim before io.save_or_print(target, _) { is_written_over(input, target) returned false }
 
   var reader = open_input(input, output)
   _ = reader.fill(archive.signature.size)
@@ -129,20 +142,20 @@ fn file_behind(named: Path?, stream: Path) -> io.Stat? {
 const read_size = 192 * 1024
 
 fn read_match_file(take reader: io.Reader) -> Collection {
+  proved require reader.position() == 0 and reader.end == system.no_limit
   claim never uses files except [files.read]
 
   // These are the matches that the file has, however it's cut up as it's read.
   spec name = (old reader).name
-  spec is_whole = (old reader).position() == 0 and (old reader).end == system.no_limit
   claim every contents: List<u8> {
-    if succeeds and is_whole and io.holds(name, contents) { has_matches(contents, result) }
+    if succeeds and io.holds(name, contents) { has_matches(contents, result) }
   }
 
   var input = take reader, parser = notation.Parser.new(), wanted = read_size
   while input.fill(wanted) >= wanted {
-    invariant input.name == name and if is_whole { input.end == system.no_limit }
+    invariant input.name == name and input.end == system.no_limit
     invariant every contents: List<u8> {
-      if is_whole and io.holds(name, contents) {
+      if io.holds(name, contents) {
         at = input.position()
         at <= contents.size
           and (at == 0 or contents[at - 1] == '\n')
@@ -155,7 +168,7 @@ fn read_match_file(take reader: io.Reader) -> Collection {
       spec text = input.buffered()[..=last]
       parser.add(input.buffered()[..=last])
       prove every contents: List<u8> {
-        if is_whole and io.holds(name, contents) {
+        if io.holds(name, contents) {
           at + last < contents.size
             and contents[at + last] == '\n'
             and has_matches(contents[..=at + last], parser.matches)
@@ -174,7 +187,7 @@ fn read_match_file(take reader: io.Reader) -> Collection {
 
   parser.add(input.buffered())
   prove every contents: List<u8> {
-    if is_whole and io.holds(name, contents) { has_matches(contents, parser.matches) }
+    if io.holds(name, contents) { has_matches(contents, parser.matches) }
   } by {
     prove contents == contents[..input.position()] + input.buffered()
     notation.lines_join(contents[..input.position()], input.buffered())
@@ -184,6 +197,8 @@ fn read_match_file(take reader: io.Reader) -> Collection {
 }
 
 fn run(command: Command) {
+  claim never uses Stdout except [io.save_or_print]
+
   match command {
     :generate(options) => generate(options)
     :pack(matches, options) => pack(matches.path(), options.out.path())
