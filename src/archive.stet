@@ -153,6 +153,21 @@ pub fn comes_back(matches: Collection, core_count: Size) -> Collection {
   unpack(pack(matches).bytes, core_count, proof_only(contents_of(matches)))
 }
 
+// No archive that's intact can be unpacked once one of its bytes has changed, wherever it is.
+pub proof fn one_bad_byte_is_caught(archive: [u8], at: Int, byte: u8) {
+  require is_intact(archive), 0 <= at < archive.size, byte != archive[at]
+  claim not is_intact(archive.with_item_at(at, byte))
+
+  end = archive.size - 4
+  damaged = archive.with_item_at(at, byte)
+  if at < end {
+    prove damaged[..end] == archive[..end].with_item_at(at, byte)
+    crc.crc32_shows_change(0, archive[..end], at, byte)
+  } else {
+    prove damaged[..end] == archive[..end]
+  }
+}
+
 fn sealed(take bytes: List<u8>) -> List<u8> {
   claim result == old bytes + little_endian(crc.crc32_of(0, old bytes))
   claim if (old bytes).size >= 4 { is_intact(result) }
