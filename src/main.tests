@@ -104,9 +104,12 @@ test "annotate marks the costliest moves, in a match file or its archive" with s
 table Writer | arguments: Str {
   pack       | "pack in.txt -o old"
   unpack     | "unpack in.hwa -o old"
+  annotate   | "annotate in.hwa --top 0 -o old"
+  generate   | "generate -n 1 --seed 5 -o old"
 }
 
 test "whatever fails, the output is the old file or the new one" (writer: Writer) with scenarios {
+  set_time_limit(120s)
   with_tool(() => check_all_or_nothing(writer.arguments))
 }
 

@@ -1,5 +1,6 @@
-import ./examples { Plan, alone, choices_in }
+import ./examples { Plan, alone, choices_in, scattered }
 import ./notation
+import ./plain { Observation }
 import ./record { Match }
 
 type FewMoves = Int where 0 <= it <= 5
@@ -40,6 +41,27 @@ test "the costliest moves are chosen, and never a favourite" (seed: u32, per_mat
     expect surprise.played == played.moves[surprise.turn] and surprise.played != surprise.favourite
     expect position_before(played, surprise.turn).allows(surprise.favourite)
   }
+}
+
+// Compares the odds exactly, with no logarithm. Of equally costly moves, the earlier comes first.
+fn Observation.is_costlier(self, other: Observation) -> Bool {
+  (@weights[@rank] * other.weights.sum(), @turn)
+    < (other.weights[other.rank] * @weights.sum(), other.turn)
+}
+
+test "each match of several batches gets its own costliest moves" (seed: u32) {
+  set_time_limit(120s)
+  matches = scattered(seed)
+  var candidates = List.filled(matches.size, List<Observation>())
+  for seen in plain.observations(matches) {
+    if seen.rank > 0 { candidates[seen.match_index].push(seen) }
+  }
+
+  expected = candidates.map(all => {
+    all.filter(seen => all.count(other => other.is_costlier(seen)) < 3).map(seen => seen.turn)
+  })
+
+  expect costliest_surprises(matches, 3).map(chosen => chosen.map(each => each.turn)) == expected
 }
 
 // The mover's final margin with perfect play, or none if a line lasts more than `moves_left` moves.
