@@ -159,13 +159,7 @@ pub proof fn one_bad_byte_is_caught(archive: [u8], at: Int, byte: u8) {
   claim not is_intact(archive.with_item_at(at, byte))
 
   end = archive.size - 4
-  damaged = archive.with_item_at(at, byte)
-  if at < end {
-    prove damaged[..end] == archive[..end].with_item_at(at, byte)
-    crc.crc32_shows_change(0, archive[..end], at, byte)
-  } else {
-    prove damaged[..end] == archive[..end]
-  }
+  if at < end { crc.crc32_shows_change(0, archive[..end], at, byte) }
 }
 
 fn sealed(take bytes: List<u8>) -> List<u8> {
@@ -451,6 +445,7 @@ fn checksum_of_matches(matches: Collection) -> u32 {
 
   var checksum = u32(0), bytes = List<u8>()
   for number in 0..matches.batch_count() {
+    // The format defines it by batches, and a CRC can be carried on a match at a time.
     invariant checksum == contents_of(matches).checksum(number)
 
     spec records = batch_of(matches.records, number)

@@ -294,7 +294,6 @@ pub fn write<E>(matches: Collection, add: fn([u8]) fails E) {
     for i, entry in matches.batch(number) {
       invariant written == text_of(matches.games()[..number * batch_size + i])
 
-      prove entry.record() == matches.records[number * batch_size + i]
       text.clear()
       write_line(entry, matches, edit text)
       add(text)
