@@ -1,23 +1,19 @@
 # Notes
 
-## Open questions
-- SPEC.md doesn't say whether a match has to be played to its end. A club has resignations, so one that stops early is accepted, and kept as it is. That means a match file that was cut off between moves, or an empty one from a pipe whose writer failed, is packed too, and replaces the output. Should unfinished matches or empty input need an option?
-- Should a name have a greatest length? It has none, and unpacking takes time for each match that a name is in. So a forged archive of 400 KB takes seconds to refuse, and twice the size takes four times as long. A limit would stop that, but would refuse files that are accepted today.
-- Is rule 7's exception acceptable? The alternative is to warn and exit with 0, though the new file might not survive a power cut.
-- Does rule 5 have to hold for each match? The model is slow to unlearn, so after thousands of deliberately bad matches, the same players' next few sensible ones cost more than equal odds. Bounding that would need a new archive version.
-
 ## Rules that must always hold
 1. Unpacking gives me back every match, in order, with its players and every move.
 2. An archive is the same, and unpacks the same, on any number of cores and however busy the machine is.
 3. An illegal move never gets into an archive, or out of one.
 4. A damaged archive is refused, and never unpacked into wrong matches.
-5. A forced move costs nothing, and sensible play takes fewer bits than treating all legal moves equally.
+5. A forced move costs nothing, and sensible play takes fewer bits than treating all legal moves equally. That saving is for a file of sensible play as a whole, and not for each match.
 6. A move is only called a brilliancy or a blunder if the deeper search finds it clearly better or worse than the favourite.
 7. A command that fails leaves my files as they were. The exception is a disk that fails at the last step of a save, which gives exit code 2 with the whole new output in place.
 
 ## Other rules
 - Unpacking restores names and moves, but not a match file's layout: it writes single spaces and LF, with no blank lines or byte-order mark.
 - A name is any UTF-8 text that isn't empty, has no `|`, no control or text-direction characters, and doesn't start with a byte-order mark. ASCII spaces and tabs around it are dropped, and names are compared byte for byte.
+- A name has no greatest length. Unpacking may take time in proportion to the text that the archive stands for.
+- A match needn't be played out, and needs no option. So a match file that's cut between moves can't be told from a whole one, and is accepted.
 - One bad line refuses the whole file, and the message gives the first such line and move.
 - An output file is replaced whole if it exists. A command is refused if its output is the file that it reads, even by way of a link or a redirect. A terminal or a socket may be both.
 - A command that's killed while it saves can leave a hidden file beside its output. The next save of that output removes it.

@@ -26,6 +26,8 @@ A match file has a line for each match. Each player numbers their own pits from 
 
     Ada | Bram | 5> 3> 7< 1>
 
+A match needn't be played out. So a match file that's cut between moves can't be told from a whole one, and is accepted.
+
 ## Commentary
 `annotate` takes the three costliest moves of each match (`--top N`), apart from the engine's favourites, and searches up to 12 moves ahead. A move that's at least two seeds better than the favourite is a brilliancy, and one that's at least two seeds worse is a blunder. Until a match ends, a seed in a player's row counts as a quarter of one in their barn. The board is shown before the move, with the mover's row below:
 
@@ -67,7 +69,7 @@ The claims are stated in plain definitions that are never run. They're what to r
 The steps of the longer proofs are in src/proofs/.
 
 ## What's only tested or checked
-- That sensible play takes fewer bits than equal odds would, and the bits in `pack`'s summary, are only tested. So are `generate`, the command line, the exit codes and the speed.
+- That a file of sensible play, as a whole, takes fewer bits than equal odds would, and the bits in `pack`'s summary, are only tested. So are `generate`, the command line, the exit codes and the speed.
 - That wider damage fails the checksum is only tested, for every cut of a small archive. A checksum can't catch all damage, or a forger. Each unpack also checks the matches against a checksum of the originals, so a release that ranked differently would be caught.
 - That this release reads and writes the first one's archives is tested, on a saved archive. The built program is tested to write the first release's archive for 50,000 matches, and its commentary for 5,000.
 - The proofs don't cover the compiler or the processor. So the built program is tested to give the same archive and the same matches on 1, 2, 3 and 8 threads, while the runs compete for the machine. The search, the rankings, the model, the order of play and the reading of a match file are also compared with plain versions.
