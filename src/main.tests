@@ -51,6 +51,21 @@ test "an empty file packs and unpacks" with scenarios {
   })
 }
 
+test "an empty pipe doesn't replace an archive" with scenarios {
+  with_tool(() => {
+    expect run_command("pack - -o in.hwa") == refusal(1, "it has no matches")
+    expect run_command("unpack in.hwa") == CommandResult { stdout: two_matches }
+  })
+}
+
+test "an archive that's cut to nothing doesn't replace the notes" with scenarios {
+  with_tool(() => {
+    write_file("cut.hwa", "")
+    expect run_command("annotate cut.hwa -o old") == refusal(1, "it has no matches")
+    expect read_file("old") == "keep"
+  })
+}
+
 test "a file that's read in several pieces, with a line longer than any, is read whole"
     with scenarios {
   lines = "A | B |{" ".repeat(100)}\n".repeat(2000)
