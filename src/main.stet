@@ -48,6 +48,9 @@ data OutputIsInput {}
 // There's one way to change a file, so the commands' claims about that call cover every change.
 claim never uses files except [files.read, io.save_or_print]
 
+// No command makes an archive of no matches.
+claim before archive.pack(given) { given.size > 0 }
+
 // Sample matches are written this many at a time, so that any number of them fits in memory.
 const sample_batch_size = 256
 
@@ -102,6 +105,9 @@ fn annotate(input: Path?, output: Path?, per_match: Size) {
   // Nothing is written until every match has been read and judged.
   claim before io.save_or_print(_, _) { review.highlights returned _ }
   claim before io.save_or_print(target, _) { is_written_over(input, target) returned false }
+
+  // Only a sound archive may have no matches.
+  claim before review.highlights(given, _, _) { given.size > 0 or archive.unpack returned _ }
 
   var reader = open_input(input, output)
   _ = reader.fill(archive.signature.size)

@@ -66,6 +66,23 @@ test "an archive that's cut to nothing doesn't replace the notes" with scenarios
   })
 }
 
+test "blank lines are no matches, and nothing is written anywhere" with scenarios {
+  command = each("pack - -o old", "pack - -o new", "pack - -o -", "annotate - -o new", "annotate -")
+  input = each("", "\u{feff}", "\n", "\u{feff}\r\n \t\n\n", "\n\u{feff}\n ")
+  with_tool(() => {
+    expect run_command(command, input: input) == refusal(1, "it has no matches")
+    expect read_file("old") == "keep" and read_file_bytes("new") is none
+  })
+}
+
+test "one match with no moves is enough, among any number of blank lines" with scenarios {
+  blank = "{" ".repeat(read_size)}\n"
+  with_tool(() => {
+    expect run_command("pack - -o old", input: "{blank}Ada | Bram |\n{blank}{blank}").exit_code == 0
+    expect run_command("unpack old") == CommandResult { stdout: "Ada | Bram |\n" }
+  })
+}
+
 test "a file that's read in several pieces, with a line longer than any, is read whole"
     with scenarios {
   lines = "A | B |{" ".repeat(100)}\n".repeat(2000)
