@@ -8,12 +8,14 @@
 5. A forced move costs nothing, and sensible play takes fewer bits than treating all legal moves equally. That saving is for a file of sensible play as a whole, and not for each match.
 6. A move is only called a brilliancy or a blunder if the deeper search finds it clearly better or worse than the favourite.
 7. A command that fails leaves my files as they were. The exception is a disk that fails at the last step of a save, which gives exit code 2 with the whole new output in place.
+8. Input with no matches in it never replaces my archive.
 
 ## Other rules
 - Unpacking restores names and moves, but not a match file's layout: it writes single spaces and LF, with no blank lines or byte-order mark.
 - A name is any UTF-8 text that isn't empty, has no `|`, no control or text-direction characters, and doesn't start with a byte-order mark. ASCII spaces and tabs around it are dropped, and names are compared byte for byte.
 - A name has no greatest length. Unpacking may take time in proportion to the text that the archive stands for.
 - A match needn't be played out, and needs no option. So a match file that's cut between moves can't be told from a whole one, and is accepted.
+- A sound archive of no matches unpacks and annotates, and `generate -n 0` writes an empty match file. Each replaces its output as usual.
 - One bad line refuses the whole file, and the message gives the first such line and move.
 - An output file is replaced whole if it exists. A command is refused if its output is the file that it reads, even by way of a link or a redirect. A terminal or a socket may be both.
 - A command that's killed while it saves can leave a hidden file beside its output. The next save of that output removes it.

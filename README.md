@@ -12,7 +12,7 @@ Those 64,000 moves pack into 12 KB, at 1.42 bits a move, against 2.35 if all leg
 
 On four cores with AVX-512, a club's 50,000 matches (3.2 million moves) pack in about 0.35 s and unpack in 0.6 s, and 5,000 are annotated in 0.5 s. Each takes under 10 MB. With only AVX2 they take four to six times as long, and give the same output.
 
-An input named `-` is standard input. The exit code is 1 for an illegal move, a bad line or a damaged archive, and 2 for a wrong command line or a file that can't be read or written.
+An input named `-` is standard input. The exit code is 1 for an illegal move, a bad line, a match file with no matches or a damaged archive, and 2 for a wrong command line or a file that can't be read or written.
 
 ## The game
 Each player has a row of seven pits, with three seeds in each, and a barn at its end. On your turn, lift all the seeds from one of your pits and sow them, one to a pit:
@@ -26,7 +26,7 @@ A match file has a line for each match. Each player numbers their own pits from 
 
     Ada | Bram | 5> 3> 7< 1>
 
-A match needn't be played out. So a match file that's cut between moves can't be told from a whole one, and is accepted.
+A match needn't be played out. So a match file that's cut between moves can't be told from a whole one, and is accepted. One that's empty, or has only blank lines, is refused, and nothing is written.
 
 ## Commentary
 `annotate` takes the three costliest moves of each match (`--top N`), apart from the engine's favourites, and searches up to 12 moves ahead. A move that's at least two seeds better than the favourite is a brilliancy, and one that's at least two seeds worse is a blunder. Until a match ends, a seed in a player's row counts as a quarter of one in their barn. The board is shown before the move, with the mover's row below:

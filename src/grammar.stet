@@ -6,6 +6,8 @@ pub spec fn has_matches(text: [u8], matches: Collection) -> Bool {
   lines_in(text).all(is_good) and matches.games() == games_on(lines_in(text))
 }
 
+pub spec fn is_all_blank(text: [u8]) -> Bool { lines_in(text).all(is_blank) }
+
 spec fn lines_in(text: [u8]) -> [[u8]] {
   if text.size == 0 { return [] }
   (if text[text.size - 1] == '\n' { text[..text.size - 1] } else { text }).parts('\n')

@@ -44,6 +44,7 @@ UnpackOptions is cli.Cli { out as "-o --out FILE" }
 AnnotateOptions is cli.Cli { out as "-o --out FILE" }
 
 data OutputIsInput {}
+data NoMatches {}
 
 // There's one way to change a file, so the commands' claims about that call cover every change.
 claim never uses files except [files.read, io.save_or_print]
@@ -157,6 +158,12 @@ fn read_match_file(take reader: io.Reader) -> Collection {
     if succeeds and io.holds(name, contents) { has_matches(contents, result) }
   }
 
+  // A file is refused for having no matches just if it has none.
+  claim if succeeds { result.size > 0 }
+  claim every contents: List<u8> {
+    if fails NoMatches and io.holds(name, contents) { notation.is_all_blank(contents) }
+  }
+
   var input = take reader, parser = notation.Parser.new(), wanted = read_size
   while input.fill(wanted) >= wanted {
     invariant input.name == name and input.end == system.no_limit
@@ -199,6 +206,14 @@ fn read_match_file(take reader: io.Reader) -> Collection {
     notation.lines_join(contents[..input.position()], input.buffered())
   }
 
+  prove every contents: List<u8> {
+    if io.holds(name, contents) and parser.matches.size == 0 { notation.is_all_blank(contents) }
+  } by {
+    notation.no_games_is_all_blank(contents, parser.matches)
+  }
+
+  // A pipe whose writer failed, or a copy that was cut to nothing, looks like an empty file.
+  if parser.matches.size == 0 { fail NoMatches {} }
   parser.finish()
 }
 
@@ -223,6 +238,7 @@ fn main() -> u8 {
     return match failure {
       notation.BadLine(bad_line) => report(1, "{bad_line}")
       archive.Refusal(refusal) => report(1, refusal.message)
+      NoMatches(_) => report(1, "it has no matches")
       OutputIsInput(_) => report(2, "the output would replace the input")
       io.Error(error) => report(2, "{error}")
     }

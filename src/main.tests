@@ -43,11 +43,12 @@ test "pack says what it saved, and unpack restores it" with scenarios {
   })
 }
 
-test "an empty file packs and unpacks" with scenarios {
+test "a sound archive of no matches unpacks and annotates" with scenarios {
   with_tool(() => {
-    expect run_command("pack - -o new.hwa")
-      == CommandResult { stderr: "Packed 0 matches and 0 moves into 16 bytes.\n" }
-    expect run_command("unpack new.hwa") == CommandResult {}
+    write_file("none.hwa", archive.pack(Collection.new()).bytes)
+    expect run_command("unpack none.hwa") == CommandResult {}
+    expect run_command("annotate none.hwa")
+      == CommandResult { stdout: "0 brilliancies and 0 blunders in 0 matches.\n" }
   })
 }
 

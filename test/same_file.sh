@@ -43,7 +43,10 @@ for command in pack unpack annotate; do
   done
 done
 
-# A device, such as a terminal, has no contents to lose.
-"$PROGRAM" annotate - < /dev/null > /dev/null || complain "one device can't be both streams"
+# A device, such as a terminal, has no contents to lose. So it's read, and this one is empty.
+code=0
+"$PROGRAM" annotate - < /dev/null > /dev/null 2> err || code=$?
+[ $code = 1 ] && [ "$(cat err)" = "headwind: it has no matches" ] ||
+  complain "one device can't be both streams"
 
 exit $status

@@ -12,6 +12,20 @@ pub proof fn lines_join(first: [u8], second: [u8]) {
   }
 }
 
+pub proof fn no_games_is_all_blank(text: [u8], matches: Collection) {
+  require has_matches(text, matches)
+  claim (matches.size == 0) == is_all_blank(text)
+
+  only_blank_lines_lack_games(lines_in(text))
+}
+
+proof fn only_blank_lines_lack_games(lines: [[u8]]) {
+  decreases lines.size
+  claim (games_on(lines).size == 0) == lines.all(is_blank)
+
+  if lines.size > 0 { only_blank_lines_lack_games(lines[..lines.size - 1]) }
+}
+
 proof fn first_bad_joins(good: [[u8]], next: [[u8]], rest: [[u8]], index: Int) {
   require good.all(is_good), is_first_bad(next, index)
   claim is_first_bad(good + next + rest, good.size + index)
