@@ -114,6 +114,15 @@ test "bad input is refused, and the output is left alone" with scenarios {
   })
 }
 
+test "annotate refuses an archive with a damaged signature as an archive" with scenarios {
+  with_tool(() => {
+    sound = read_file_bytes("in.hwa") else panic("it was written")
+    for damaged in [concat(["X", sound[1..]]), copy sound[..3]] {
+      expect run_command("annotate -", input: damaged) == refusal(1, "it isn't a Headwind archive")
+    }
+  })
+}
+
 // The last move sets up a win by 22 seeds, which is too far off for the shallow search to see.
 const masterpiece =
   "Tomas | Ada | 2< 3< 3> 6> 6> 5> 5> 1> 4> 4> 6> 2> 1< 7< 6> 2> 7> 7> 1> 3> 2> 7> 3> 4>"
