@@ -123,6 +123,37 @@ test "annotate refuses an archive with a damaged signature as an archive" with s
   })
 }
 
+fn expect_refused_alike(damaged: [u8]) {
+  unpacked = run_command("unpack - -o old", input: damaged)
+  expect unpacked.exit_code == 1
+  expect run_command("annotate - -o old", input: damaged) == unpacked
+  expect read_file("old") == "keep"
+}
+
+type Flips = u8 where it > 0
+
+test "annotate refuses any cut or changed byte in unpack's words" (flips: Flips) with scenarios {
+  with_tool(() => {
+    sound = read_file_bytes("in.hwa") else panic("it was written")
+    for size in 1..sound.size { expect_refused_alike(sound[..size]) }
+    for at in 0..sound.size {
+      var damaged = copy sound
+      damaged[at] ^= flips
+      expect_refused_alike(damaged)
+    }
+  })
+}
+
+test "a file with neither an archive's first byte nor its next four is a match file"
+    with scenarios {
+  with_tool(() => {
+    expect run_command("annotate -", input: "AHWAZ | Bram |").stdout
+      .starts_with("Match 1: AHWAZ against Bram.")
+    expect run_command("annotate -", input: each("XHWA", "XHWA\u{2}", "XHWB\u{1}"))
+      == refusal(1, "line 1: expected PLAYER | PLAYER | MOVES")
+  })
+}
+
 // The last move sets up a win by 22 seeds, which is too far off for the shallow search to see.
 const masterpiece =
   "Tomas | Ada | 2< 3< 3> 6> 6> 5> 5> 1> 4> 4> 6> 2> 1< 7< 6> 2> 7> 7> 1> 3> 2> 7> 3> 4>"
