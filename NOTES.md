@@ -9,6 +9,8 @@
 6. A move is only called a brilliancy or a blunder if the deeper search finds it clearly better or worse than the favourite.
 7. A command that fails leaves my files as they were. The exception is a disk that fails at the last step of a save, which gives exit code 2 with the whole new output in place.
 8. Input with no matches in it never replaces my archive.
+9. An archive that's cut short anywhere, or has any one byte changed, is refused by `annotate` as well as by `unpack`.
+10. Every sound archive, and every match file with a match in it that was accepted before, gives the same output as it did.
 
 ## Other rules
 - Unpacking restores names and moves, but not a match file's layout: it writes single spaces and LF, with no blank lines or byte-order mark.

@@ -14,6 +14,8 @@ On four cores with AVX-512, a club's 50,000 matches (3.2 million moves) pack in 
 
 An input named `-` is standard input. The exit code is 1 for an illegal move, a bad line, a match file with no matches or a damaged archive, and 2 for a wrong command line or a file that can't be read or written.
 
+`annotate` takes a file for an archive if its first byte is an archive's (0x89), or its next four are (`HWA` and the version byte), and refuses a damaged one in `unpack`'s words. Anything else is a match file. So an archive that's cut to nothing, or damaged in both of those places, is refused as a match file would be.
+
 ## The game
 Each player has a row of seven pits, with three seeds in each, and a barn at its end. On your turn, lift all the seeds from one of your pits and sow them, one to a pit:
 

@@ -21,7 +21,7 @@ import ./record { Name }
 import ./replay { Fixture, Place, Replay, Script, fixture_of }
 
 // No UTF-8 text starts with this, so an archive can't be mistaken for a match file.
-pub const signature: [u8; 4] = [0x89, 'H', 'W', 'A']
+const signature: [u8; 4] = [0x89, 'H', 'W', 'A']
 const version: u8 = 1
 const checksum_size = 4
 
@@ -62,7 +62,16 @@ fn Cost.uniform_bits(self) -> F64 {
   bits
 }
 
-pub fn has_signature(file: [u8]) -> Bool { file.starts_with(signature) }
+fn has_signature(file: [u8]) -> Bool { file.starts_with(signature) }
+
+// The signature and the version, which are all that `looks_like_one` needs of a file.
+pub const opening_size = 5
+
+// Tells an archive, even a damaged one, from a match file. No match file has either of these parts,
+// and one bad byte can't spoil both.
+pub fn looks_like_one(file: [u8]) -> Bool {
+  file.first() == signature[0] or file.slice(1, opening_size) == concat([signature[1..], [version]])
+}
 
 pub fn pack(matches: Collection) -> Packed uses nothing {
   claim is_archive_of(result.bytes, contents_of(matches))

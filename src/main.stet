@@ -111,8 +111,8 @@ fn annotate(input: Path?, output: Path?, per_match: Size) {
   claim before review.highlights(given, _, _) { given.size > 0 or archive.unpack returned _ }
 
   var reader = open_input(input, output)
-  _ = reader.fill(archive.signature.size)
-  is_archive = archive.has_signature(reader.buffered())
+  _ = reader.fill(archive.opening_size)
+  is_archive = archive.looks_like_one(reader.buffered())
   matches = if is_archive {
     archive.unpack(reader.read_all(), cores.count())
   } else {
