@@ -1,4 +1,5 @@
 import random
+import tasks
 import ./examples { Plan, Plans, alone, collect, format }
 
 fn complaint(file: [u8]) -> Text {
@@ -35,6 +36,17 @@ test complaint {
 }
 
 expect complaint([0xff]) == "line 1: it isn't UTF-8 text"
+
+const long_line_size = 400_000
+
+// The complaint, from a parser that hasn't the memory to hold a long line a second time.
+fn frugal_complaint(file: [u8]) -> Text {
+  tasks.isolated(tasks.Limits { memory: long_line_size / 2 }, () => complaint(file))
+}
+
+test "a line of nothing but bars is refused in little memory" {
+  expect frugal_complaint("|".repeat(long_line_size)) == "line 1: expected PLAYER | PLAYER | MOVES"
+}
 
 // Reads a file a line at a time, on one core and with no short cut.
 fn plain_parse(file: [u8]) -> Collection fails BadLine {
