@@ -37,15 +37,28 @@ test complaint {
 
 expect complaint([0xff]) == "line 1: it isn't UTF-8 text"
 
-const long_line_size = 400_000
+const long_size = 200_000
 
-// The complaint, from a parser that hasn't the memory to hold a long line a second time.
-fn frugal_complaint(file: [u8]) -> Text {
-  tasks.isolated(tasks.Limits { memory: long_line_size / 2 }, () => complaint(file))
+// The complaint, from a parser with the memory for only so many copies of a long line.
+fn frugal_complaint(file: [u8], copies: Int = 0) -> Text {
+  tasks.isolated(tasks.Limits { memory: copies * long_size + long_size / 2 }, () => complaint(file))
 }
 
 test "a line of nothing but bars is refused in little memory" {
-  expect frugal_complaint("|".repeat(long_line_size)) == "line 1: expected PLAYER | PLAYER | MOVES"
+  expect frugal_complaint("|".repeat(long_size)) == "line 1: expected PLAYER | PLAYER | MOVES"
+}
+
+test "whatever a bad line repeats, and wherever, only a name in it takes memory" {
+  unit = each("|", "x|", " | ", "x", "é", " ", " 1>", "\u{1}")
+  run = unit.repeat(long_size / unit.size)
+  for line in ["{run}9", "A | B |{run}9", "C | D |{run}9"] {
+    expect frugal_complaint("A | B |\n{line}").starts_with("line 2: ")
+  }
+
+  // A name is copied out of its line, and then into the roster.
+  for line in ["{run}| B | 9", "A |{run}| 9"] {
+    expect frugal_complaint("A | B |\n{line}", copies: 2).starts_with("line 2: ")
+  }
 }
 
 // Reads a file a line at a time, on one core and with no short cut.
