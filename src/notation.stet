@@ -233,8 +233,11 @@ fn parse_line(line: [u8], edit matches: Collection) -> Match fails Problem {
   claim matches.games() == (old matches).games()
 
   proof if is_game(line) { game_is_utf8(line) }
+  proof parts_three(line, '|')
   text = line.utf8() else fail :not_utf8
-  [first, second, moves] = text.split('|').list() else fail :bad_layout
+  (first, some(rest)) = text.cut('|') else fail :bad_layout
+  (second, some(moves)) = rest.cut('|') else fail :bad_layout
+  if moves.has('|') { fail :bad_layout }
   prove line.parts('|') == [first.bytes, second.bytes, moves.bytes]
   parse_moves([matches.enrol(parse_name(first)), matches.enrol(parse_name(second))], moves)
 }

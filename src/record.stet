@@ -11,7 +11,7 @@ fn is_name(text: Str) -> Bool {
     and text.trim().size == text.size
     and not text.has('|')
     and not text.starts_with(byte_order_mark)
-    and not text.char_list().any(char => char.is_unsafe_to_print())
+    and not text.chars.any(char => char.is_unsafe_to_print())
 }
 
 pub spec fn is_valid_name(bytes: [u8]) -> Bool {
@@ -21,6 +21,10 @@ pub spec fn is_valid_name(bytes: [u8]) -> Bool {
 pub proof fn name_fits_on_a_line(name: [u8]) {
   require is_valid_name(name)
   claim not name.has('\n')
+
+  if name.utf8() is some(text) {
+    prove not text.char_list().any(char => char.is_unsafe_to_print())
+  }
 }
 
 pub type Match {
