@@ -14,7 +14,7 @@
 
 ## Other rules
 - Unpacking restores names and moves, but not a match file's layout: it writes single spaces and LF, with no blank lines or byte-order mark.
-- A name is any UTF-8 text that isn't empty, has no `|`, no control or text-direction characters, and doesn't start with a byte-order mark. ASCII spaces and tabs around it are dropped, and names are compared byte for byte.
+- A name is any UTF-8 text that isn't empty, has no `|`, no control or text-direction characters, no line or paragraph separator, nothing from U+10FE80 to U+10FEFF, and doesn't start with a byte-order mark. ASCII spaces and tabs around it are dropped, and names are compared byte for byte.
 - A name has no greatest length. Unpacking may take time in proportion to the text that the archive stands for.
 - A match needn't be played out, and needs no option. So a match file that's cut between moves can't be told from a whole one, and is accepted.
 - A sound archive of no matches unpacks and annotates, and `generate -n 0` writes an empty match file. Each replaces its output as usual.

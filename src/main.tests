@@ -100,6 +100,8 @@ test "bad input is refused, and the output is left alone" with scenarios {
   with_tool(() => {
     expect run_command("pack - -o old", input: "A | B | 1>\nA | B | 1> 1> 1>")
       == refusal(1, "line 2: move 3, 1>, is illegal: that pit is empty")
+    expect run_command("annotate - -o old", input: "Ada\u{202e}x | Bram | 5>\n")
+      == refusal(1, "line 1: a name can't be empty, or have control characters")
     expect run_command("unpack in.txt -o old") == refusal(1, "it isn't a Headwind archive")
 
     var damaged = read_file_bytes("in.hwa") else panic("it was written")

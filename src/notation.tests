@@ -22,6 +22,34 @@ test "a byte-order mark never becomes part of a name" {
   expect parse("A | \u{feff}B |") fails BadLine { line_number: 1, problem: :bad_name }
 }
 
+// The first and last of each run of code points that a name can't have, apart from |.
+const barred = [
+  (0, 0x1f),
+  (0x7f, 0x9f),
+  (0x61c, 0x61c),
+  (0x200e, 0x200f),
+  (0x2028, 0x202e),
+  (0x2066, 0x2069),
+  (0x10fe80, 0x10feff),
+]
+
+test "a name can't have any barred character, but can have their neighbours" {
+  for (first, last) in barred {
+    for point in max(first - 1, 0)..=last + 1 {
+      char = Char.of(u32(point)) else panic("it isn't a surrogate")
+      for line in ["Ada{char}x | Bram | 5>", "Ada | Bram{char}x | 5>"] {
+        if point == '\n' {
+          expect parse(line) fails BadLine { line_number: 1, problem: :bad_layout }
+        } else if first <= point <= last {
+          expect parse(line) fails BadLine { line_number: 1, problem: :bad_name }
+        } else {
+          expect format(parse(line)) == "{line}\n"
+        }
+      }
+    }
+  }
+}
+
 test complaint {
   ""                       => "accepted"
   "A | B"                  => "line 1: expected PLAYER | PLAYER | MOVES"

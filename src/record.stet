@@ -18,6 +18,26 @@ pub spec fn is_valid_name(bytes: [u8]) -> Bool {
   bytes.size <= 1 << 48 and bytes.utf8() is some(text) and is_name(text)
 }
 
+// Just which texts are names, in terms that share no test of a character with the code.
+pub proof fn names_are_just_these(text: Str) {
+  claim is_name(text)
+    == (text.size > 0
+      and text.trim().size == text.size
+      and not text.has('|')
+      and not text.starts_with("\u{feff}")
+      and not text.char_list().any(is_barred))
+}
+
+spec fn is_barred(char: Char) -> Bool {
+  match Int(char) {
+    0..=0x1f | 0x7f..=0x9f => true  // control characters
+    0x61c | 0x200e | 0x200f | 0x202a..=0x202e | 0x2066..=0x2069 => true  // text direction
+    0x2028 | 0x2029 => true  // the line and paragraph separators
+    0x10fe80..=0x10feff => true  // Stet's stand-ins for bytes that aren't UTF-8
+    else => false
+  }
+}
+
 pub proof fn name_fits_on_a_line(name: [u8]) {
   require is_valid_name(name)
   claim not name.has('\n')
