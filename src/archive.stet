@@ -171,6 +171,12 @@ pub proof fn one_bad_byte_is_caught(archive: [u8], at: Int, byte: u8) {
   if at < end { crc.crc32_shows_change(0, archive[..end], at, byte) }
 }
 
+// An archive is still taken for one after any one byte has changed, or any cut that leaves a byte.
+pub proof fn damage_leaves_it_known(archive: [u8], contents: Contents, at: Int, byte: u8) {
+  require is_archive_of(archive, contents), 0 <= at < archive.size
+  claim looks_like_one(archive.with_item_at(at, byte)) and looks_like_one(archive[..=at])
+}
+
 fn sealed(take bytes: List<u8>) -> List<u8> {
   claim result == old bytes + little_endian(crc.crc32_of(0, old bytes))
   claim if (old bytes).size >= 4 { is_intact(result) }

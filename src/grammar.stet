@@ -91,3 +91,11 @@ pub proof fn text_reads_back(matches: Collection) {
   collection.games_are_valid(matches)
   games_read_back(matches.games())
 }
+
+// No good match file is mistaken for an archive.
+pub proof fn is_never_an_archive(text: [u8], matches: Collection) {
+  require has_matches(text, matches)
+  claim not archive.looks_like_one(text)
+
+  good_lines_are_not_binary(text)
+}

@@ -110,6 +110,13 @@ fn annotate(input: Path?, output: Path?, per_match: Size) {
   // Only a sound archive may have no matches.
   claim before review.highlights(given, _, _) { given.size > 0 or archive.unpack returned _ }
 
+  // A file that looks like an archive is never read as lines, however slowly it arrives.
+  claim before read_match_file(given) {
+    every contents: List<u8> {
+      if io.holds(given.name, contents) { not archive.looks_like_one(contents) }
+    }
+  }
+
   var reader = open_input(input, output)
   _ = reader.fill(archive.opening_size)
   is_archive = archive.looks_like_one(reader.buffered())

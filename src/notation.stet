@@ -6,6 +6,7 @@
 part grammar, proofs/notation
 
 import parallel
+import ./archive
 import ./collection { Collection, Entry, Game, Record, batch_size }
 import ./game { Direction, Move }
 import ./record { IllegalMove, Match, Name, is_legal_play, is_valid_name }

@@ -38,9 +38,9 @@ spec fn is_barred(char: Char) -> Bool {
   }
 }
 
-pub proof fn name_fits_on_a_line(name: [u8]) {
-  require is_valid_name(name)
-  claim not name.has('\n')
+pub proof fn name_has_no_control_byte(name: [u8], byte: u8) {
+  require is_valid_name(name), byte < ' '
+  claim not name.has(byte)
 
   if name.utf8() is some(text) {
     prove not text.char_list().any(char => char.is_unsafe_to_print())

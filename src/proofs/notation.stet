@@ -66,7 +66,7 @@ proof fn usual_line_is_game(line: [u8], first: [u8], second: [u8], moves: [Move]
 proof fn moves_are_ascii(field: [u8]) {
   require field.word_list().all(is_move)
   decreases field.size
-  claim every byte in field { byte < 128 }
+  claim every byte in field { '\t' <= byte < 128 }
 
   start = field.word_start(0)
   if start < field.size {
@@ -114,8 +114,8 @@ proof fn line_reads_back(each: Game) {
   second = [' '] + each.second + [' ']
   padded_name(each.first, [])
   padded_name(each.second, [' '])
-  record.name_fits_on_a_line(each.first)
-  record.name_fits_on_a_line(each.second)
+  record.name_has_no_control_byte(each.first, '\n')
+  record.name_has_no_control_byte(each.second, '\n')
   prove line == first + ['|'] + second + ['|'] + spelled(each.moves) + []
   usual_line_is_game(line, first, second, each.moves, [])
   prove content_of(line) == line by { cases min(each.first.size, 3) }
@@ -140,4 +140,46 @@ proof fn games_read_back(games: [Game]) {
     parts_one(line_of(last), '\n')
     prove lines_in(line_of(last) + ['\n']) == [line_of(last)]
   }
+}
+
+// No UTF-8 begins with an archive's first byte, and its version byte is a control character.
+spec fn is_binary(text: [u8]) -> Bool { text.first() == 0x89 or text.has(1) }
+
+proof fn good_lines_are_not_binary(text: [u8]) {
+  require lines_in(text).all(is_good)
+  decreases text.size
+  claim not is_binary(text)
+
+  if text.size > 0 {
+    (line, after) = text.cut('\n')
+    cut_is(text, '\n')
+    parts_one(line, '\n')
+    if after is some(rest) {
+      lines_join(line + ['\n'], rest)
+      prove lines_in(line + ['\n']) == [line]
+      good_lines_are_not_binary(rest)
+    }
+
+    good_line_is_not_binary(line)
+  }
+}
+
+proof fn good_line_is_not_binary(line: [u8]) {
+  require is_good(line)
+  claim not is_binary(line)
+
+  content = content_of(line)
+  if is_game(content) {
+    game_is_utf8(content)
+    fields = content.parts('|')
+    parts_three(content, '|')
+    prove content == fields[0] + ['|'] + fields[1] + ['|'] + fields[2]
+    record.name_has_no_control_byte(fields[0].trim(), 1)
+    record.name_has_no_control_byte(fields[1].trim(), 1)
+    moves_are_ascii(fields[2])
+    prove not fields[0].has(1)
+    prove not fields[1].has(1)
+  }
+
+  prove not is_binary(content)
 }
