@@ -47,10 +47,11 @@ These hold for the code that the commands run, vector search and all, on any inp
 - **The round trip.** Unpacking what was packed succeeds, and gives back every match, in order, with its players and every move. An archive is only unpacked if its bytes pass their checksum, and changing any one byte always fails it.
 - **The archive.** It has the header and the symbols that its format lays down for those matches, and no byte more than they take. Each move that isn't forced is coded once, by its rank and the model's odds. A forced move adds no symbol, and every legal move has some probability.
 - **The rules.** A move sows and captures as it would a seed at a time, and keeps all 42 seeds. Every match that's read, packed, unpacked or written is legal play, even from a forged archive.
-- **Match files.** The parser accepts some lines just if each is blank or a legal match, and otherwise names the first bad one. A file that's accepted gives just the matches on its lines, however it's cut up as it's read. The text that's made for writing has just the matches, and reads back as them. Which names are allowed, and what's said to be wrong with a bad line, are only tested.
+- **Match files.** The parser accepts some lines just if each is blank or a legal match, and otherwise names the first bad one. A file that's accepted gives just the matches on its lines, however it's cut up as it's read. It has at least one match, and only a file of blank lines is refused for having none. The text that's made for writing has just the matches, and reads back as them. A name has no control or text-direction character. What's said to be wrong with a bad line is only tested.
+- **Archive or match file.** `annotate` never reads an archive as a match file, even after any one byte has changed, or any cut that leaves a byte. No good match file meets its rule for an archive.
 - **The search.** Its scores are plain minimax's, at the greatest depth that fits the budget of nodes. The vector search gives the same depth and scores as the plain engine. A ranking has every legal move once, best first, whether it was searched for or came from the book of openings.
 - **Brilliancies and blunders.** A label is on a move that was played, and the deeper search of that move and the favourite, in that position, puts it at least two seeds above or below. Each of the moves that were chosen as costliest gets its label if it deserves one. That the chosen moves are the costliest is only tested, as are their order and the commentary's words and diagrams.
-- **Output.** `pack`, `unpack` and `annotate` write nothing until all their input has been read and worked through, and the output has been checked not to be the input. They have no other way to change a file or write to standard output. Telling whether two files are one is only tested. So are the rest of a command's passing of results from one step to the next and into the file, and replacing that file whole.
+- **Output.** `pack`, `unpack` and `annotate` write nothing until all their input has been read and worked through, and the output has been checked not to be the input. `pack` never makes an archive of no matches, and `annotate` goes on with no matches only if they came from a sound archive. They have no other way to change a file or write to standard output. Telling whether two files are one is only tested. So are the rest of a command's passing of results from one step to the next and into the file, and replacing that file whole.
 
 The compiler also checks that ranking, packing and unpacking read no clock, file or random source.
 
@@ -59,6 +60,7 @@ The claims are stated in plain definitions that are never run. They're what to r
 | File | Defines |
 |---|---|
 | src/rules.stet | sowing and capturing |
+| src/record.stet | legal play, and a name |
 | src/grammar.stet | a match file |
 | src/boards.stet | a board as the search sees it, and what it's worth |
 | src/alpha_beta.stet | the search, and how it counts nodes |
@@ -75,6 +77,6 @@ The steps of the longer proofs are in src/proofs/.
 - That wider damage fails the checksum is only tested, for every cut of a small archive. A checksum can't catch all damage, or a forger. Each unpack also checks the matches against a checksum of the originals, so a release that ranked differently would be caught.
 - That this release reads and writes the first one's archives is tested, on a saved archive. The built program is tested to write the first release's archive for 50,000 matches, and its commentary for 5,000.
 - The proofs don't cover the compiler or the processor. So the built program is tested to give the same archive and the same matches on 1, 2, 3 and 8 threads, while the runs compete for the machine. The search, the rankings, the model, the order of play and the reading of a match file are also compared with plain versions.
-- Tests also cover forged archives, memory in proportion to the archive, and a kill, a power cut or a failing disk during a write.
+- Tests also cover forged archives, memory in proportion to the archive, the memory that a long bad line takes, the words in which `annotate` refuses a damaged archive, and a kill, a power cut or a failing disk during a write.
 
 src/archive.stet describes the archive format, and src/lanes.stet the vector search. src/follow.stet and src/replay.stet say how packing and unpacking use all cores.
