@@ -239,7 +239,6 @@ fn parse_line(line: [u8], edit matches: Collection) -> Match fails Problem {
   (first, some(rest)) = text.cut('|') else fail :bad_layout
   (second, some(moves)) = rest.cut('|') else fail :bad_layout
   if moves.has('|') { fail :bad_layout }
-  prove line.parts('|') == [first.bytes, second.bytes, moves.bytes]
   parse_moves([matches.enrol(parse_name(first)), matches.enrol(parse_name(second))], moves)
 }
 

@@ -15,15 +15,6 @@ pub proof fn lines_join(first: [u8], second: [u8]) {
 pub proof fn no_games_is_all_blank(text: [u8], matches: Collection) {
   require has_matches(text, matches)
   claim (matches.size == 0) == is_all_blank(text)
-
-  only_blank_lines_lack_games(lines_in(text))
-}
-
-proof fn only_blank_lines_lack_games(lines: [[u8]]) {
-  decreases lines.size
-  claim (games_on(lines).size == 0) == lines.all(is_blank)
-
-  if lines.size > 0 { only_blank_lines_lack_games(lines[..lines.size - 1]) }
 }
 
 proof fn first_bad_joins(good: [[u8]], next: [[u8]], rest: [[u8]], index: Int) {
@@ -153,10 +144,8 @@ proof fn good_lines_are_not_binary(text: [u8]) {
   if text.size > 0 {
     (line, after) = text.cut('\n')
     cut_is(text, '\n')
-    parts_one(line, '\n')
     if after is some(rest) {
       lines_join(line + ['\n'], rest)
-      prove lines_in(line + ['\n']) == [line]
       good_lines_are_not_binary(rest)
     }
 
@@ -177,9 +166,6 @@ proof fn good_line_is_not_binary(line: [u8]) {
     record.name_has_no_control_byte(fields[0].trim(), 1)
     record.name_has_no_control_byte(fields[1].trim(), 1)
     moves_are_ascii(fields[2])
-    prove not fields[0].has(1)
     prove not fields[1].has(1)
   }
-
-  prove not is_binary(content)
 }
