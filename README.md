@@ -51,7 +51,7 @@ These hold for the code that the commands run, vector search and all, on any inp
 - **Archive or match file.** `annotate` never reads an archive as a match file, even after any one byte has changed, or any cut that leaves a byte. No good match file meets its rule for an archive.
 - **The search.** Its scores are plain minimax's, at the greatest depth that fits the budget of nodes. The vector search gives the same depth and scores as the plain engine. A ranking has every legal move once, best first, whether it was searched for or came from the book of openings.
 - **Brilliancies and blunders.** A label is on a move that was played, and the deeper search of that move and the favourite, in that position, puts it at least two seeds above or below. Each of the moves that were chosen as costliest gets its label if it deserves one. That the chosen moves are the costliest is only tested, as are their order and the commentary's words and diagrams.
-- **Output.** `pack`, `unpack` and `annotate` write nothing until all their input has been read and worked through, and the output has been checked not to be the input. `pack` never makes an archive of no matches, and `annotate` goes on with no matches only if they came from a sound archive. They have no other way to change a file or write to standard output. Telling whether two files are one is only tested. So are the rest of a command's passing of results from one step to the next and into the file, and replacing that file whole.
+- **Output.** `pack`, `unpack` and `annotate` write nothing until all their input has been read and worked through, and the output has been checked not to be the input. They have no other way to change a file or write to standard output. `pack` never makes an archive of no matches, and `annotate` goes on with no matches only if they came from a sound archive. Telling whether two files are one is only tested. So are the rest of a command's passing of results from one step to the next and into the file, and replacing that file whole.
 
 The compiler also checks that ranking, packing and unpacking read no clock, file or random source.
 

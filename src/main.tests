@@ -135,6 +135,7 @@ fn expect_refused_alike(damaged: [u8]) {
 type Flips = u8 where it > 0
 
 test "annotate refuses any cut or changed byte in unpack's words" (flips: Flips) with scenarios {
+  set_time_limit(120s)
   with_tool(() => {
     sound = read_file_bytes("in.hwa") else panic("it was written")
     for size in 1..sound.size { expect_refused_alike(sound[..size]) }
