@@ -1,5 +1,8 @@
 # Notes
 
+## Open questions
+- ARCHIVE "may have no matches yet". Should `add` also take a file of no bytes, as `touch` makes? For now it doesn't: that can't be told from an archive that was cut to nothing, which rule 4 refuses. So a new archive begins with `pack`.
+
 ## Rules that must always hold
 1. Unpacking gives me back every match, in order, with its players and every move.
 2. An archive is the same, and unpacks the same, on any number of cores and however busy the machine is.
@@ -11,6 +14,8 @@
 8. Input with no matches in it never replaces my archive.
 9. An archive that's cut short anywhere, or has any one byte changed, is refused by `annotate` as well as by `unpack`.
 10. Every sound archive, and every match file with a match in it that was accepted before, gives the same output as it did.
+11. `add` never loses a match, even if it fails, is killed or runs beside other adds. The archive keeps its old matches and their numbers, and gains all of the new ones or none: all, if the exit code is 0.
+12. A match's line and commentary are the same whether I pick it out or ask for the whole file.
 
 ## Other rules
 - Unpacking restores names and moves, but not a match file's layout: it writes single spaces and LF, with no blank lines or byte-order mark.
@@ -24,3 +29,8 @@
 - `pack` needs `-o`, and writes to standard output only with `-o -`. Its summary goes to standard error, and its bits a move leave out names and headers.
 - The model learns as it goes, so a move's cost, and with it the choice of moves to annotate, depends on the other matches in the file.
 - An archive of another version is refused. Any change to the rules, the engine, the model or the coder that alters an archive needs a new version.
+- `add` checks that ARCHIVE is a regular file and isn't FILE, then reads all of FILE, and only then waits for its turn and reads ARCHIVE. It reports the first fault in that order, and a slow pipe holds up nobody else.
+- `add` replaces the archive with a new file, so it needs to write in the archive's folder, and another hard link keeps the old matches. Only adds take turns: `-o` still replaces whatever it names.
+- In `add`'s messages about a file's contents, standard input is named `"-"`.
+- A number in `--match` is any run of decimal digits, however large, and may begin with zeros.
+- `--player` takes the next argument as it is, even if it starts with a dash or couldn't be a name. If `--match` or `--player` is given twice, the last one counts.
