@@ -34,7 +34,7 @@ pub fn collect(plans: [Plan]) -> Collection {
 
 pub fn format(matches: Collection) -> Text {
   var file = List<u8>()
-  notation.write(matches, text => file.extend(text))
+  notation.write(matches, List.filled(matches.size, true), text => file.extend(text))
   file.into_text() else panic("a match file is UTF-8")
 }
 

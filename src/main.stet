@@ -9,6 +9,7 @@ import ./commentary
 import ./notation { has_matches }
 import ./review
 import ./samples
+import ./selection { Numbers, Selection }
 
 // Packs and annotates matches of Headwind, a seed-sowing game.
 type Command =
@@ -29,7 +30,9 @@ data PackOptions {
 }
 
 data UnpackOptions {
-  out: cli.File?,  // where to write the matches, in place of standard output
+  numbers: Numbers?,     // only the matches with these numbers, such as 7, 7-9 or 7-
+  player: cli.AnyText?,  // only this player's matches
+  out: cli.File?,        // where to write the matches, in place of standard output
 }
 
 data AnnotateOptions {
@@ -40,7 +43,11 @@ data AnnotateOptions {
 Command is cli.Cli
 GenerateOptions is cli.Cli { matches as "-n --matches", out as "-o --out FILE" }
 PackOptions is cli.Cli { out as "-o --out FILE" }
-UnpackOptions is cli.Cli { out as "-o --out FILE" }
+
+UnpackOptions is cli.Cli {
+  numbers as "--match RANGE", player as "--player NAME", out as "-o --out FILE"
+}
+
 AnnotateOptions is cli.Cli { out as "-o --out FILE" }
 
 data OutputIsInput {}
@@ -59,7 +66,7 @@ fn generate(options: GenerateOptions) {
   io.save_or_print(options.out?.path(), add => {
     for first in 0..options.matches by sample_batch_size {
       count = min(sample_batch_size, options.matches - first)
-      notation.write(samples.generate(options.seed, first, count), add)
+      notation.write(samples.generate(options.seed, first, count), List.filled(count, true), add)
     }
   })
 }
@@ -93,13 +100,14 @@ fn pack(input: Path?, output: Path?) {
   }
 }
 
-fn unpack(input: Path?, output: Path?) {
+fn unpack(input: Path?, output: Path?, wanted: Selection) {
   // Nothing is written until the whole archive has passed its checks.
   claim before io.save_or_print(_, _) { archive.unpack returned _ }
   claim before io.save_or_print(target, _) { is_written_over(input, target) returned false }
 
   matches = archive.unpack(open_input(input, output).read_all(), cores.count())
-  io.save_or_print(output, add => notation.write(matches, add))
+  picked = wanted.pick(matches)
+  io.save_or_print(output, add => notation.write(matches, picked, add))
 }
 
 fn annotate(input: Path?, output: Path?, per_match: Size) {
@@ -230,7 +238,10 @@ fn run(command: Command) {
   match command {
     :generate(options) => generate(options)
     :pack(matches, options) => pack(matches.path(), options.out.path())
-    :unpack(file, options) => unpack(file.path(), options.out?.path())
+    :unpack(file, options) => {
+      wanted = Selection { numbers: options.numbers, player: options.player?.text() }
+      unpack(file.path(), options.out?.path(), wanted)
+    }
     :annotate(file, options) => annotate(file.path(), options.out?.path(), options.top)
   }
 }
@@ -246,6 +257,7 @@ fn main() -> u8 {
       notation.BadLine(bad_line) => report(1, "{bad_line}")
       archive.Refusal(refusal) => report(1, refusal.message)
       NoMatches(_) => report(1, "it has no matches")
+      selection.NoMatchFits(_) => report(1, "no match fits")
       OutputIsInput(_) => report(2, "the output would replace the input")
       io.Error(error) => report(2, "{error}")
     }

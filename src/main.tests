@@ -177,6 +177,66 @@ test "annotate marks the costliest moves, in a match file or its archive" with s
   })
 }
 
+const club = "Ada | Bram | 5> 3< 1>\n\nTomas | Adam | 2< 3< 3> 6>\n"
+const week = "{masterpiece}\nAda | Ada | 5>\n"
+const rematch = "Ada | Bram | 5> 3< 1>\n"
+
+fn archive_of(text: Str) -> List<u8> { archive.pack(notation.parse(text)).bytes }
+
+test "unpack writes the picked matches, once each and in order" with scenarios {
+  with_tool(() => {
+    write_file("club.hwa", archive_of("{club}{week}{rematch}-o | Bram |"))
+    expect run_command("unpack club.hwa --player Ada --match 2-99")
+      == CommandResult { stdout: "{week}{rematch}" }
+    expect run_command("unpack club.hwa --player -o") == CommandResult { stdout: "-o | Bram |\n" }
+    expect run_command("unpack club.hwa --match 3-4 -oold") == CommandResult {}
+    expect read_file("old") == week
+  })
+}
+
+test "matches are numbered across batches" with scenarios {
+  lines = List.filled_by(1030, i => "Ada | Player {i + 1} |\n")
+  with_tool(() => {
+    expect run_command("unpack - --match 1024-1026", input: archive_of(lines.join(""))).stdout
+      == lines[1023..1026].join("")
+  })
+}
+
+test "if no match fits, nothing is written" with scenarios {
+  command = "unpack"
+  with_tool(() => {
+    write_file("none.hwa", archive_of(""))
+    for options in ["in.hwa --match 3-", "in.hwa --match 1 --player Zoë", "none.hwa --match 1-"] {
+      for output in ["", "-o old", "-o new"] {
+        expect run_command("{command} {options} {output}") == refusal(1, "no match fits")
+      }
+    }
+
+    expect read_file("old") == "keep" and read_file_bytes("new") is none
+  })
+}
+
+test "a bad file is refused in the same words, whatever is picked" with scenarios {
+  command = "unpack"
+  with_tool(() => {
+    for input in [copy archive_of(club)[..30], concat([club, "A | B | 1> 1> 1>"]), []] {
+      whole = run_command("{command} -", input: input)
+      expect whole.exit_code == 1
+      for options in ["--match 1", "--match 9", "--player Noor"] {
+        expect run_command("{command} - {options}", input: input) == whole
+      }
+    }
+  })
+}
+
+test "a bad range is a wrong command line" with scenarios {
+  command = "unpack"
+  with_tool(() => {
+    result = run_command("{command} in.hwa --match {each("0", "2-1", "-1", "''")}")
+    expect result.exit_code == 2 and result.stdout == "" and result.stderr.contains("7, 7-9 or 7-")
+  })
+}
+
 table Writer | arguments: Str {
   pack       | "pack in.txt -o old"
   unpack     | "unpack in.hwa -o old"

@@ -31,7 +31,7 @@ fn Job.run(self, matches: Collection) -> Int {
   var size = 0
   match self {
     :pack => size = archive.pack(matches).bytes.size
-    :write => notation.write(matches, text => size += text.size)
+    :write => notation.write(matches, List.filled(matches.size, true), text => size += text.size)
     :annotate =>
       commentary.write(matches, review.highlights(matches, 3, 1), text => { size += text.size })
   }

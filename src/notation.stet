@@ -287,8 +287,10 @@ fn parse_move(word: Str) -> Move? {
   Move { pit: digit - '1', direction }
 }
 
-// Passes the match file to `add`, a line at a time.
-pub fn write<E>(matches: Collection, add: fn([u8]) fails E) {
+// Passes a match file of the picked matches to `add`, a line at a time.
+pub fn write<E>(matches: Collection, picked: [Bool], add: fn([u8]) fails E) {
+  require picked.size == matches.size
+
   var text = List<u8>()
   spec var written: [u8] = []
   for number in 0..matches.batch_count() {
@@ -297,6 +299,7 @@ pub fn write<E>(matches: Collection, add: fn([u8]) fails E) {
     for i, entry in matches.batch(number) {
       invariant written == text_of(matches.games()[..number * batch_size + i])
 
+      if not picked[number * batch_size + i] { continue }
       text.clear()
       write_line(entry, matches, edit text)
       add(text)
