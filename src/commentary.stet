@@ -4,12 +4,18 @@ import ./engine
 import ./game { Side }
 import ./review { Highlight, Label }
 
-// Passes the commentary to `add`, a match at a time.
-pub fn write<E>(matches: Collection, highlights: [List<Highlight>], add: fn([u8]) fails E) {
-  require highlights.size == matches.size
+// Passes the commentary on the picked matches to `add`, a match at a time.
+pub fn write<E>(
+  matches: Collection,
+  picked: [Bool],
+  highlights: [List<Highlight>],
+  add: fn([u8]) fails E,
+) {
+  require picked.size == matches.size, highlights.size == matches.size
 
   var text = "", brilliancies = 0, blunders = 0
   matches.each((index, played) => {
+    if not picked[index] { return }
     names = [matches.name(played.players[0]), matches.name(played.players[1])]
     text.add("Match {index + 1}: {names[0]} against {names[1]}. {outcome(played, names)}\n")
     for highlight in highlights[index] {
@@ -27,7 +33,7 @@ pub fn write<E>(matches: Collection, highlights: [List<Highlight>], add: fn([u8]
 
   text.add("{brilliancies.with_noun("brilliancy", "brilliancies")} and ")
   text.add("{blunders.with_noun("blunder", "blunders")} in ")
-  text.add("{matches.size.with_noun("match", "matches")}.\n")
+  text.add("{picked.count(is_picked => is_picked).with_noun("match", "matches")}.\n")
   add(text)
 }
 

@@ -39,7 +39,7 @@ test "a highlight shows the board from the mover's side" {
   }
 
   var text = List<u8>()
-  write(matches, [[blunder], []], piece => text.extend(piece))
+  write(matches, [true, true], [[blunder], []], piece => text.extend(piece))
   expect text.utf8() == """
     Match 1: Ada against Bram. Stopped after 2 moves.
 

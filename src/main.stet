@@ -36,8 +36,10 @@ data UnpackOptions {
 }
 
 data AnnotateOptions {
-  top: Size = 3,   // how many of each match's costliest moves get a deeper search
-  out: cli.File?,  // where to write the commentary, in place of standard output
+  numbers: Numbers?,     // only the matches with these numbers, such as 7, 7-9 or 7-
+  player: cli.AnyText?,  // only this player's matches
+  top: Size = 3,         // how many of each match's costliest moves get a deeper search
+  out: cli.File?,        // where to write the commentary, in place of standard output
 }
 
 Command is cli.Cli
@@ -48,7 +50,9 @@ UnpackOptions is cli.Cli {
   numbers as "--match RANGE", player as "--player NAME", out as "-o --out FILE"
 }
 
-AnnotateOptions is cli.Cli { out as "-o --out FILE" }
+AnnotateOptions is cli.Cli {
+  numbers as "--match RANGE", player as "--player NAME", out as "-o --out FILE"
+}
 
 data OutputIsInput {}
 data NoMatches {}
@@ -110,13 +114,13 @@ fn unpack(input: Path?, output: Path?, wanted: Selection) {
   io.save_or_print(output, add => notation.write(matches, picked, add))
 }
 
-fn annotate(input: Path?, output: Path?, per_match: Size) {
+fn annotate(input: Path?, output: Path?, wanted: Selection, per_match: Size) {
   // Nothing is written until every match has been read and judged.
   claim before io.save_or_print(_, _) { review.highlights returned _ }
   claim before io.save_or_print(target, _) { is_written_over(input, target) returned false }
 
   // Only a sound archive may have no matches.
-  claim before review.highlights(given, _, _) { given.size > 0 or archive.unpack returned _ }
+  claim before review.highlights(given, _, _, _) { given.size > 0 or archive.unpack returned _ }
 
   // A file that looks like an archive is never read as lines, however slowly it arrives.
   claim before read_match_file(given) {
@@ -134,8 +138,9 @@ fn annotate(input: Path?, output: Path?, per_match: Size) {
     read_match_file(reader)
   }
 
-  highlights = review.highlights(matches, per_match, cores.count())
-  io.save_or_print(output, add => commentary.write(matches, highlights, add))
+  picked = wanted.pick(matches)
+  highlights = review.highlights(matches, picked, per_match, cores.count())
+  io.save_or_print(output, add => commentary.write(matches, picked, highlights, add))
 }
 
 // Opens a file, or standard input if there's none, unless the output would replace it.
@@ -242,7 +247,10 @@ fn run(command: Command) {
       wanted = Selection { numbers: options.numbers, player: options.player?.text() }
       unpack(file.path(), options.out?.path(), wanted)
     }
-    :annotate(file, options) => annotate(file.path(), options.out?.path(), options.top)
+    :annotate(file, options) => {
+      wanted = Selection { numbers: options.numbers, player: options.player?.text() }
+      annotate(file.path(), options.out?.path(), wanted, options.top)
+    }
   }
 }
 

@@ -194,6 +194,57 @@ test "unpack writes the picked matches, once each and in order" with scenarios {
   })
 }
 
+test "annotate gives a picked match the number and costs that it has in the whole file"
+    with scenarios {
+  expected = """
+    Match 3: Tomas against Ada. Stopped after 24 moves.
+
+      Move 1, 2< ?? A blunder by Tomas.
+      It was ranked 13 of 14, and cost 8.6 bits.
+      Looking 9 moves ahead, it leaves Tomas 1.75 seeds behind.
+      The favourite, 6>, would have left Tomas 0.75 seeds ahead.
+        [ 0]  3  3  3  3  3  3  3        Ada
+              3  3  3  3  3  3  3  [ 0]  Tomas
+                 <
+
+      Move 2, 3< ?? A blunder by Ada.
+      It was ranked 12 of 14, and cost 7.3 bits.
+      Looking 9 moves ahead, it leaves Ada 0.5 seeds ahead.
+      The favourite, 6>, would have left Ada 2.5 seeds ahead.
+        [ 0]  3  3  3  3  3  0  4        Tomas
+              3  3  3  3  3  3  4  [ 1]  Ada
+                    <
+
+      Move 24, 4> !! A brilliancy by Ada.
+      It was ranked 2 of 9, and cost 3.2 bits.
+      Looking 12 moves ahead, it leaves Ada 22 seeds ahead.
+      The favourite, 5>, would have left Ada 9.75 seeds ahead.
+        [ 9]  0  0  0  1  0  0  0        Tomas
+              2  1  0  3  7  8  0  [11]  Ada
+                       >
+
+    1 brilliancy and 2 blunders in 1 match.
+
+    """
+  with_tool(() => {
+    expect run_command("annotate - --match 3", input: archive_of("{club}{week}{rematch}"))
+      == CommandResult { stdout: expected }
+  })
+}
+
+test "the picked matches' commentary is their parts of the whole file's" with scenarios {
+  set_time_limit(120s)
+  input = "{club}{rematch}Ada | Ada | 2< 3<"
+  with_tool(() => {
+    whole = run_command("annotate - --top 1", input: input).stdout
+    parts =
+      whole.trim_end().cut_last('\n').0.split_text("Match ").map(part => "Match {part.trim()}\n\n")
+    expect run_command("annotate - --top 1 --player Ada --match 2-", input: input).stdout
+      == "{parts[3]}{parts[4]}0 brilliancies and 2 blunders in 2 matches.\n"
+    expect run_command("annotate - --top 1 --match 1-", input: input).stdout == whole
+  })
+}
+
 test "matches are numbered across batches" with scenarios {
   lines = List.filled_by(1030, i => "Ada | Player {i + 1} |\n")
   with_tool(() => {
@@ -203,7 +254,7 @@ test "matches are numbered across batches" with scenarios {
 }
 
 test "if no match fits, nothing is written" with scenarios {
-  command = "unpack"
+  command = each("unpack", "annotate")
   with_tool(() => {
     write_file("none.hwa", archive_of(""))
     for options in ["in.hwa --match 3-", "in.hwa --match 1 --player Zoë", "none.hwa --match 1-"] {
@@ -217,7 +268,7 @@ test "if no match fits, nothing is written" with scenarios {
 }
 
 test "a bad file is refused in the same words, whatever is picked" with scenarios {
-  command = "unpack"
+  command = each("unpack", "annotate")
   with_tool(() => {
     for input in [copy archive_of(club)[..30], concat([club, "A | B | 1> 1> 1>"]), []] {
       whole = run_command("{command} -", input: input)
@@ -230,7 +281,7 @@ test "a bad file is refused in the same words, whatever is picked" with scenario
 }
 
 test "a bad range is a wrong command line" with scenarios {
-  command = "unpack"
+  command = each("unpack", "annotate")
   with_tool(() => {
     result = run_command("{command} in.hwa --match {each("0", "2-1", "-1", "''")}")
     expect result.exit_code == 2 and result.stdout == "" and result.stderr.contains("7, 7-9 or 7-")

@@ -28,12 +28,17 @@ fn Shape.matches(self) -> Collection {
 
 // Returns how many bytes it made.
 fn Job.run(self, matches: Collection) -> Int {
+  picked = List.filled(matches.size, true)
   var size = 0
   match self {
     :pack => size = archive.pack(matches).bytes.size
-    :write => notation.write(matches, List.filled(matches.size, true), text => size += text.size)
-    :annotate =>
-      commentary.write(matches, review.highlights(matches, 3, 1), text => { size += text.size })
+    :write => notation.write(matches, picked, text => size += text.size)
+    :annotate => commentary.write(
+      matches,
+      picked,
+      review.highlights(matches, picked, 3, 1),
+      text => { size += text.size },
+    )
   }
 
   size

@@ -65,11 +65,15 @@ pub spec fn Highlight.is_deserved(self) -> Bool {
     and if @label is :brilliancy { gain >= 8 } else { gain <= -8 }
 }
 
-// Returns each match's brilliancies and blunders, among its `per_match` costliest surprises, in the
-// order they were played.
-pub fn highlights(matches: Collection, per_match: Size, core_count: Size) -> List<List<Highlight>>
-    uses nothing {
-  require core_count >= 1
+// Returns each picked match's brilliancies and blunders, among its `per_match` costliest surprises,
+// in the order they were played. The other matches get none.
+pub fn highlights(
+  matches: Collection,
+  picked: [Bool],
+  per_match: Size,
+  core_count: Size,
+) -> List<List<Highlight>> uses nothing {
+  require picked.size == matches.size, core_count >= 1
   claim result.size == matches.size
 
   // No move is praised or blamed unless it deserves that, where it was played.
@@ -91,7 +95,11 @@ pub fn highlights(matches: Collection, per_match: Size, core_count: Size) -> Lis
     }
   }
 
-  surprises = costliest_surprises(matches, per_match)
+  // The model has to learn from every match, or the costs would depend on what's picked.
+  var surprises = costliest_surprises(matches, per_match)
+  for i, is_picked in picked {
+    if not is_picked { surprises[i].clear() }
+  }
 
   // Lanes run dry at the end of a queue, so each core gets one long one, of every nth match.
   shares = parallel.filled_by(core_count, core => judge_share(matches, surprises, core, core_count))

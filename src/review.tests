@@ -106,7 +106,7 @@ test "where the ending can be solved, a label says what really wins or loses see
 }
 
 test "a match with no moves has no highlights" {
-  expect highlights(notation.parse("A | B |"), 3, 2) == [[]]
+  expect highlights(notation.parse("A | B |"), [true], 3, 2) == [[]]
 }
 
 // What the plain engine makes of a surprise.
@@ -135,5 +135,7 @@ test "highlights are the plain engine's, however they're shared among cores" {
   })
 
   expect expected.all(found => not found.is_empty())
-  expect highlights(matches, 3, each(1, 3)) == expected
+  core_count = each(1, 3)
+  expect highlights(matches, [true, true], 3, core_count) == expected
+  expect highlights(matches, [false, true], 3, core_count) == [[], expected[1]]
 }
