@@ -228,18 +228,11 @@ fn Collection.add_entry(edit self, entry: Entry, players: [Size; 2]) {
   @records = proof_only(@records + [added])
 }
 
-// Adds all of another collection's players and matches.
+// Adds all of another collection's matches. Its players are enrolled as they first appear in them.
 pub fn Collection.append(edit self, other: Collection) {
   claim @games() == (old self).games() + other.games()
 
-  var indexes = List<Size>()
-  for player in 0..other.player_count() {
-    invariant @games() == (old self).games() and indexes.size == player
-    invariant every i in 0..player { @names().get(indexes[i]) == other.names()[i] }
-
-    indexes.push(@enrol(other.roster.key_at(player)))
-  }
-
+  var indexes: List<Size?> = List.filled(other.player_count(), none)
   for number in 0..other.batch_count() {
     invariant @games() == (old self).games() + other.games()[..min(number * batch_size, other.size)]
 
@@ -247,9 +240,23 @@ pub fn Collection.append(edit self, other: Collection) {
       invariant @games() == (old self).games() + other.games()[..number * batch_size + i]
 
       prove entry.record() == other.records[number * batch_size + i]
-      @add_entry(entry, [indexes[entry.players[0]], indexes[entry.players[1]]])
+      first = @enrol_from(other, entry.players[0], edit indexes)
+      second = @enrol_from(other, entry.players[1], edit indexes)
+      @add_entry(entry, [first, second])
     }
   }
+}
+
+// `indexes` remembers the answer for each of the other's players, so a name is looked up only once.
+inline fn Collection.enrol_from(
+  edit self,
+  other: Collection,
+  player: Size,
+  edit indexes: [Size?],
+) -> Size {
+  index = indexes[player] else @enrol(other.roster.key_at(player))
+  indexes[player] = index
+  index
 }
 
 // Returns the batch that the next match goes in.

@@ -3,6 +3,7 @@ import cli
 import cores
 import io
 import system
+import ./addition
 import ./archive
 import ./collection { Collection }
 import ./commentary
@@ -15,6 +16,8 @@ import ./selection { Numbers, Selection }
 type Command =
   | generate(GenerateOptions)  // write sample matches between players of varying skill
   | pack(matches: cli.FileOrDash, PackOptions)  // compress a match file into an archive
+  // put the matches of a match file or an archive after those in an archive
+  | add(archive: cli.File, file: cli.FileOrDash)
   | unpack(archive: cli.FileOrDash, UnpackOptions)  // restore an archive's match file
   // mark the brilliancies and blunders in a match file or an archive
   | annotate(file: cli.FileOrDash, AnnotateOptions)
@@ -57,8 +60,17 @@ AnnotateOptions is cli.Cli {
 data OutputIsInput {}
 data NoMatches {}
 
-// There's one way to change a file, so the commands' claims about that call cover every change.
-claim never uses files except [files.read, io.save_or_print]
+NoMatches is Shown {
+  fn text(self) -> Text { "it has no matches" }
+}
+
+// `add` reads two files, so it says which one's contents are at fault.
+data BadFile { name: Text, problem: Text }
+
+// There are two ways to change a file, so the commands' claims about those calls cover every
+// change.
+claim never uses files except [files.read, io.save_or_print, io.update]
+claim never uses io.update except [add_to_archive]
 
 // No command makes an archive of no matches.
 claim before archive.pack(given) { given.size > 0 }
@@ -104,6 +116,63 @@ fn pack(input: Path?, output: Path?) {
   }
 }
 
+// A century. With `forever`, an add that had queued for ten seconds would tell its user to kill the
+// one that's at work.
+const longest_wait = 24h * 365 * 100
+
+fn add_to_archive(target: cli.File, source: cli.FileOrDash) {
+  path = target.path()
+  check_can_add(path, source.path())
+
+  // This comes before the turn at the archive, so that a slow pipe holds up nobody else.
+  added = read_added(source)
+
+  var numbers: Numbers? = none
+  core_count = cores.count()
+  io.update(path, wait: longest_wait, contents => {
+    saved = contents else fail io.error(path, :missing)
+    extended = addition.extend(saved, added, core_count)
+    numbers = extended.numbers
+    extended.bytes
+  }) catch archive.Refusal(refusal) {
+    fail BadFile { name: target.text(), problem: refusal.message }
+  }
+
+  place = numbers else panic("the archive was extended")
+  io.print_error("Added {added.size.with_noun("match", "matches")}, numbered {place}.")
+}
+
+// The archive has to be a regular file, and not the one that's added to it.
+fn check_can_add(target: Path, source: Path?) {
+  loop {
+    found = io.stat(target) else fail io.error(target, :missing)
+    if found.kind is :folder { fail io.error(target, :is_folder) }
+    if found.kind is not :file { fail io.error(target, :not_file) }
+    is_source = file_behind(source, "/dev/stdin") is some(file) and file.is_same_file(found)
+
+    // If another add has just replaced the archive, one file could have passed for two.
+    if io.stat(target) != found { continue }
+    if is_source { fail OutputIsInput {} }
+    return
+  }
+}
+
+fn read_added(source: cli.FileOrDash) -> Collection {
+  name = source.text()
+  {
+    added = read_either_kind(io.reader_or_stdin(source.path()))
+    if added.size == 0 { fail NoMatches {} }
+    added
+  } catch failure {
+    match failure {
+      notation.BadLine(bad_line) => fail BadFile { name, problem: "{bad_line}" }
+      archive.Refusal(refusal) => fail BadFile { name, problem: refusal.message }
+      NoMatches(no_matches) => fail BadFile { name, problem: "{no_matches}" }
+      io.Error(error) => fail error
+    }
+  }
+}
+
 fn unpack(input: Path?, output: Path?, wanted: Selection) {
   // Nothing is written until the whole archive has passed its checks.
   claim before io.save_or_print(_, _) { archive.unpack returned _ }
@@ -129,15 +198,7 @@ fn annotate(input: Path?, output: Path?, wanted: Selection, per_match: Size) {
     }
   }
 
-  var reader = open_input(input, output)
-  _ = reader.fill(archive.opening_size)
-  is_archive = archive.looks_like_one(reader.buffered())
-  matches = if is_archive {
-    archive.unpack(reader.read_all(), cores.count())
-  } else {
-    read_match_file(reader)
-  }
-
+  matches = read_either_kind(open_input(input, output))
   picked = wanted.pick(matches)
   highlights = review.highlights(matches, picked, per_match, cores.count())
   io.save_or_print(output, add => commentary.write(matches, picked, highlights, add))
@@ -163,6 +224,17 @@ fn file_behind(named: Path?, stream: Path) -> io.Stat? {
 
   // A stream still works if the system won't say where it leads.
   io.stat(stream) catch _ { none }
+}
+
+// Reads an archive or a match file.
+fn read_either_kind(take reader: io.Reader) -> Collection {
+  var input = take reader
+  _ = input.fill(archive.opening_size)
+  if archive.looks_like_one(input.buffered()) {
+    archive.unpack(input.read_all(), cores.count())
+  } else {
+    read_match_file(input)
+  }
 }
 
 // A match file is read about this many bytes at a time.
@@ -243,6 +315,7 @@ fn run(command: Command) {
   match command {
     :generate(options) => generate(options)
     :pack(matches, options) => pack(matches.path(), options.out.path())
+    :add(target, source) => add_to_archive(target, source)
     :unpack(file, options) => {
       wanted = Selection { numbers: options.numbers, player: options.player?.text() }
       unpack(file.path(), options.out?.path(), wanted)
@@ -264,7 +337,8 @@ fn main() -> u8 {
     return match failure {
       notation.BadLine(bad_line) => report(1, "{bad_line}")
       archive.Refusal(refusal) => report(1, refusal.message)
-      NoMatches(_) => report(1, "it has no matches")
+      NoMatches(no_matches) => report(1, "{no_matches}")
+      BadFile(file) => report(1, "\"{file.name}\": {file.problem}")
       selection.NoMatchFits(_) => report(1, "no match fits")
       OutputIsInput(_) => report(2, "the output would replace the input")
       io.Error(error) => report(2, "{error}")

@@ -288,6 +288,73 @@ test "a bad range is a wrong command line" with scenarios {
   })
 }
 
+fn added(what: Str) -> CommandResult { CommandResult { stderr: "Added {what}.\n" } }
+
+test "add takes a match file or an archive, by name or from a pipe" with scenarios {
+  input = each(concat([week]), archive_of(week))
+  with_tool(() => {
+    write_file("week", input)
+    expect run_command("add in.hwa {each("week", "-")}", input: input)
+      == added("2 matches, numbered 3-4")
+    expect read_file_bytes("in.hwa") == archive_of("{two_matches}{week}")
+  })
+}
+
+test "an archive of no matches can grow, and only the count takes commas" with scenarios {
+  many = "A | B |\n".repeat(1030)
+  with_tool(() => {
+    write_file("club.hwa", archive_of(""))
+    expect run_command("add club.hwa -", input: many) == added("1,030 matches, numbered 1-1030")
+    expect run_command("add club.hwa -", input: rematch) == added("1 match, numbered 1031")
+    expect read_file_bytes("club.hwa") == archive_of("{many}{rematch}")
+  })
+}
+
+test "add names the file whose contents are at fault, and changes nothing" with scenarios {
+  damaged = "the archive is damaged: it fails its checksum"
+  illegal = "line 2: move 3, 1>, is illegal: that pit is empty"
+  with_tool(() => {
+    write_file("bad.txt", "Ada | Noor | 5>\nNoor | Ada | 1> 1> 1>\n")
+    write_file("cut.hwa", archive_of(week)[..30])
+    write_file("none.hwa", archive_of(""))
+    write_file("empty", "")
+    expect_blamed("in.hwa ./bad.txt", "./bad.txt", illegal)
+    expect_blamed("in.hwa cut.hwa", "cut.hwa", damaged)
+    expect_blamed("in.hwa none.hwa", "none.hwa", "it has no matches")
+    expect_blamed("in.hwa empty", "empty", "it has no matches")
+    expect_blamed("in.hwa -", "-", "it has no matches")
+    expect_blamed("cut.hwa in.txt", "cut.hwa", damaged)
+    expect_blamed("old in.txt", "old", "it isn't a Headwind archive")
+    expect_blamed("empty in.txt", "empty", "it isn't a Headwind archive")
+    expect_blamed("cut.hwa bad.txt", "bad.txt", illegal)
+    expect read_file_bytes("in.hwa") == archive_of(two_matches) and read_file("old") == "keep"
+    expect read_file_bytes("cut.hwa") == archive_of(week)[..30] and read_file("empty") == ""
+  })
+}
+
+fn expect_blamed(operands: Str, name: Str, problem: Str) {
+  expect run_command("add {operands}") == refusal(1, "\"{name}\": {problem}")
+}
+
+test "add needs an existing regular file that isn't the one it adds" with scenarios {
+  with_tool(() => {
+    expect run_command("add new old") == refusal(2, "\"new\": no such file or folder")
+    expect run_command("add in.hwa new") == refusal(2, "\"new\": no such file or folder")
+    expect run_command("add in.hwa ./in.hwa") == refusal(2, "the output would replace the input")
+    expect run_command("add - in.txt").exit_code == 2
+    expect run_command("add . old") == refusal(2, "\".\": it's a folder")
+    expect read_file_bytes("new") is none and read_file_bytes("-") is none
+  })
+}
+
+test "two adds act as if one ran after the other" with scenarios {
+  set_time_limit(120s)
+  first = each("add in.hwa -", "add in.hwa in.hwa")
+  with_tool(
+    () => check_concurrent(first, "add in.hwa -", first_input: "A | B |", second_input: "C | D |")
+  )
+}
+
 table Writer | arguments: Str {
   pack       | "pack in.txt -o old"
   unpack     | "unpack in.hwa -o old"
