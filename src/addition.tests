@@ -5,7 +5,7 @@ import ./record { Match }
 test "the archive is what pack makes of all the lines" (earlier: Plans, first: Plan, rest: Plans) {
   added = collect([first] + rest[..])
   whole = notation.parse(format(collect(earlier)) + format(added))
-  expect extend(archive.pack(collect(earlier)).bytes, added, 1) == Extended {
+  expect extend(archive.pack(collect(earlier)).bytes, added, 1, may_repeat: true) == Extended {
     bytes: archive.pack(whole).bytes,
     numbers: Numbers { first: earlier.size + 1, last: earlier.size + 1 + rest.size },
   }
@@ -22,4 +22,36 @@ test "a roster that's out of order, or has a player with no match, isn't carried
     == archive.pack(notation.parse("A | B |\nC | D |")).bytes
   expect extend(archive.pack(usual).bytes, odd, 1).bytes
     == archive.pack(notation.parse("C | D |\nA | B |")).bytes
+}
+
+// Semicolons stand for line breaks.
+fn repeated(earlier: Str, added: Str) -> Text? {
+  saved = archive.pack(notation.parse(earlier.replace(";", "\n"))).bytes
+  _ = extend(saved, notation.parse(added.replace(";", "\n")), 1) catch AlreadyThere(found) {
+    return "{found.numbers}"
+  }
+
+  none
+}
+
+test repeated {
+  "A|B|; B|C|5>", "B|C|5>"                     => "2"
+  "A|B|; B|C|; C|A|; B|C|; C|A|", "B|C|; C|A|" => "2-3"
+  "A|B|; A|B|; A|B|; B|A|", "A|B|; A|B|; B|A|" => "2-4"
+
+  // The seats, the players and the moves all count. The code of 1> is 0, like an unused half byte.
+  "A|B|5>", "B|A|5>"                           => none
+  "A|B|5>", "A|C|5>"                           => none
+  "A|B|5>", "A|B|5<"                           => none
+  "A|B|5>", "A|B|5> 1>"                        => none
+
+  // Any lesser overlap is added.
+  "A|B|; B|C|", "B|C|; A|B|"                   => none
+  "A|B|; C|A|; B|C|", "A|B|; B|C|"             => none
+  "A|B|; B|C|", "B|C|; C|A|"                   => none
+  "A|B|", "A|B|; A|B|"                         => none
+}
+
+test "a repeat is found across batches" {
+  expect repeated("{"A|B|;".repeat(1024)}B|C|", "A|B|; B|C|") == "1024-1025"
 }

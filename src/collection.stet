@@ -111,6 +111,11 @@ pub type Entry {
 
 pub spec fn Entry.record(self) -> Record { Record { players: @players, moves: @moves } }
 
+// Both have to be from one collection.
+pub fn Entry.is_same_match(self, other: Entry) -> Bool {
+  @players == other.players and @move_count == other.move_count and @codes == other.codes
+}
+
 pub inline fn Entry.move(self, turn: Size) -> Move {
   require turn < @move_count
   claim result == @moves[turn]
@@ -338,6 +343,13 @@ inline fn read_entry(
     codes: bytes[start..at],
     moves: proof_only(expected.moves),
   }
+}
+
+pub fn Collection.entries(self) -> List<Entry> {
+  var entries = List<Entry>()
+  entries.reserve(@size)
+  for number in 0..@batches.size { entries.append(@batch(number)) }
+  entries
 }
 
 // Passes each match to `visit`, with its index.

@@ -17,7 +17,7 @@ type Command =
   | generate(GenerateOptions)  // write sample matches between players of varying skill
   | pack(matches: cli.FileOrDash, PackOptions)  // compress a match file into an archive
   // put the matches of a match file or an archive after those in an archive
-  | add(archive: cli.File, file: cli.FileOrDash)
+  | add(archive: cli.File, file: cli.FileOrDash, AddOptions)
   | unpack(archive: cli.FileOrDash, UnpackOptions)  // restore an archive's match file
   // mark the brilliancies and blunders in a match file or an archive
   | annotate(file: cli.FileOrDash, AnnotateOptions)
@@ -30,6 +30,10 @@ data GenerateOptions {
 
 data PackOptions {
   out: cli.FileOrDash,  // where to write the archive
+}
+
+data AddOptions {
+  again: Bool,  // add them even if the archive already has them all in a row
 }
 
 data UnpackOptions {
@@ -120,7 +124,7 @@ fn pack(input: Path?, output: Path?) {
 // one that's at work.
 const longest_wait = 24h * 365 * 100
 
-fn add_to_archive(target: cli.File, source: cli.FileOrDash) {
+fn add_to_archive(target: cli.File, source: cli.FileOrDash, may_repeat: Bool) {
   path = target.path()
   check_can_add(path, source.path())
 
@@ -131,7 +135,7 @@ fn add_to_archive(target: cli.File, source: cli.FileOrDash) {
   core_count = cores.count()
   io.update(path, wait: longest_wait, contents => {
     saved = contents else fail io.error(path, :missing)
-    extended = addition.extend(saved, added, core_count)
+    extended = addition.extend(saved, added, core_count, may_repeat)
     numbers = extended.numbers
     extended.bytes
   }) catch archive.Refusal(refusal) {
@@ -315,7 +319,7 @@ fn run(command: Command) {
   match command {
     :generate(options) => generate(options)
     :pack(matches, options) => pack(matches.path(), options.out.path())
-    :add(target, source) => add_to_archive(target, source)
+    :add(target, source, options) => add_to_archive(target, source, options.again)
     :unpack(file, options) => {
       wanted = Selection { numbers: options.numbers, player: options.player?.text() }
       unpack(file.path(), options.out?.path(), wanted)
@@ -339,6 +343,7 @@ fn main() -> u8 {
       archive.Refusal(refusal) => report(1, refusal.message)
       NoMatches(no_matches) => report(1, "{no_matches}")
       BadFile(file) => report(1, "\"{file.name}\": {file.problem}")
+      addition.AlreadyThere(found) => report(1, "already in the archive, numbered {found.numbers}")
       selection.NoMatchFits(_) => report(1, "no match fits")
       OutputIsInput(_) => report(2, "the output would replace the input")
       io.Error(error) => report(2, "{error}")

@@ -310,6 +310,20 @@ test "an archive of no matches can grow, and only the count takes commas" with s
   })
 }
 
+test "matches that are already there are refused, unless they're added again on purpose"
+    with scenarios {
+  with_tool(() => {
+    expect run_command("pack - -o club.hwa", input: club).exit_code == 0
+    expect run_command("add club.hwa -", input: week) == added("2 matches, numbered 3-4")
+    expect run_command("add club.hwa -", input: "Tomas|Adam|2<  3< 3> 6>\r\n\r\n{masterpiece}\n")
+      == refusal(1, "already in the archive, numbered 2-3")
+    expect run_command("add club.hwa - --again", input: rematch) == added("1 match, numbered 5")
+    expect run_command("add club.hwa -", input: rematch)
+      == refusal(1, "already in the archive, numbered 1")
+    expect read_file_bytes("club.hwa") == archive_of("{club}{week}{rematch}")
+  })
+}
+
 test "add names the file whose contents are at fault, and changes nothing" with scenarios {
   damaged = "the archive is damaged: it fails its checksum"
   illegal = "line 2: move 3, 1>, is illegal: that pit is empty"
@@ -347,11 +361,17 @@ test "add needs an existing regular file that isn't the one it adds" with scenar
   })
 }
 
+test "whatever fails, the archive gains all of the matches or none" with scenarios {
+  set_time_limit(120s)
+  with_tool(() => check_all_or_nothing("add in.hwa -", input: "A | B |\nC | D |"))
+}
+
 test "two adds act as if one ran after the other" with scenarios {
   set_time_limit(120s)
   first = each("add in.hwa -", "add in.hwa in.hwa")
+  other = each("A | B |", "C | D |")
   with_tool(
-    () => check_concurrent(first, "add in.hwa -", first_input: "A | B |", second_input: "C | D |")
+    () => check_concurrent(first, "add in.hwa -", first_input: "A | B |", second_input: other)
   )
 }
 
