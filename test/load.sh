@@ -17,3 +17,15 @@ expect_checksum club.hwa "2700238835 609853"
 
 "$PROGRAM" annotate season.txt -o notes.txt
 expect_checksum notes.txt "1333954286 1639715"
+
+# Thirty matches, on both sides of a batch's end, have the commentary that the whole file gave them.
+sed -n '/^Match 1041:/q; /^Match 1011:/,$p' notes.txt > part.txt
+"$PROGRAM" annotate season.txt --match 1011-1040 | sed '$d' | cmp - part.txt
+awk '/^Match /{ picked = /: Ada against | against Ada\. / } picked && !/^[0-9]/' notes.txt > part.txt
+[ -s part.txt ]
+"$PROGRAM" annotate season.txt --player Ada | sed '$d' | cmp - part.txt
+
+# Adding the last thirty matches gives the same archive as packing them all.
+head -n 49970 club.txt | "$PROGRAM" pack - -o grown.hwa 2> /dev/null
+"$PROGRAM" unpack club.hwa --match 49971- | "$PROGRAM" add grown.hwa - --again 2> /dev/null
+cmp grown.hwa club.hwa
