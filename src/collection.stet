@@ -240,9 +240,11 @@ pub fn Collection.append(edit self, other: Collection) {
   var indexes: List<Size?> = List.filled(other.player_count(), none)
   for number in 0..other.batch_count() {
     invariant @games() == (old self).games() + other.games()[..min(number * batch_size, other.size)]
+    invariant are_enrolled(indexes, other.names(), @names())
 
     for i, entry in other.batch(number) {
       invariant @games() == (old self).games() + other.games()[..number * batch_size + i]
+      invariant are_enrolled(indexes, other.names(), @names())
 
       prove entry.record() == other.records[number * batch_size + i]
       first = @enrol_from(other, entry.players[0], edit indexes)
@@ -259,9 +261,20 @@ inline fn Collection.enrol_from(
   player: Size,
   edit indexes: [Size?],
 ) -> Size {
+  proved require are_enrolled(indexes, other.names(), @names())
+  claim are_enrolled(indexes, other.names(), @names())
+  claim result < @names().size and @names().get(result) == other.names().get(player)
+  claim (old self).names().is_prefix_of(@names()) and @games() == (old self).games()
+
   index = indexes[player] else @enrol(other.roster.key_at(player))
   indexes[player] = index
   index
+}
+
+spec fn are_enrolled(indexes: [Size?], names: [[u8]], roster: [[u8]]) -> Bool {
+  indexes.size == names.size and every i, known in indexes {
+    if known is some(index) { roster.get(index) == names[i] }
+  }
 }
 
 // Returns the batch that the next match goes in.

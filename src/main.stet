@@ -232,6 +232,8 @@ fn file_behind(named: Path?, stream: Path) -> io.Stat? {
 
 // Reads an archive or a match file.
 fn read_either_kind(take reader: io.Reader) -> Collection {
+  proved require reader.position() == 0 and reader.end == system.no_limit
+
   var input = take reader
   _ = input.fill(archive.opening_size)
   if archive.looks_like_one(input.buffered()) {

@@ -10,6 +10,7 @@ import ./archive
 import ./collection { Collection, Entry, Game, Record, batch_size }
 import ./game { Direction, Move }
 import ./record { IllegalMove, Match, Name, is_legal_play, is_valid_name }
+import ./selection { picked_among }
 
 // A move's number counts both players' moves, from 1.
 pub type Problem =
@@ -294,10 +295,11 @@ pub fn write<E>(matches: Collection, picked: [Bool], add: fn([u8]) fails E) {
   var text = List<u8>()
   spec var written: [u8] = []
   for number in 0..matches.batch_count() {
-    invariant written == text_of(matches.games()[..min(number * batch_size, matches.size)])
+    invariant written
+      == text_of(picked_among(matches.games(), picked, min(number * batch_size, matches.size)))
 
     for i, entry in matches.batch(number) {
-      invariant written == text_of(matches.games()[..number * batch_size + i])
+      invariant written == text_of(picked_among(matches.games(), picked, number * batch_size + i))
 
       if not picked[number * batch_size + i] { continue }
       text.clear()
@@ -307,12 +309,13 @@ pub fn write<E>(matches: Collection, picked: [Bool], add: fn([u8]) fails E) {
     }
   }
 
-  is_whole_file(proof_only(written), matches)
+  is_whole_file(proof_only(written), matches, picked)
 }
 
-// Stands where all of a file has been written, to claim that it has just these matches.
-inline fn is_whole_file(text: ProofOnly<List<u8>>, matches: Collection) {
-  proved require text == text_of(matches.games())
+// Stands where all of a file has been written, to claim that it has just the picked matches.
+inline fn is_whole_file(text: ProofOnly<List<u8>>, matches: Collection, picked: [Bool]) {
+  proved require picked.size == matches.size
+    and text == text_of(picked_among(matches.games(), picked, matches.size))
 }
 
 inline fn write_line(entry: Entry, matches: Collection, edit text: List<u8>) {

@@ -85,11 +85,12 @@ pub fn highlights(
     }
   }
 
-  // And none of the costliest that deserves a label goes without one.
+  // And none of a picked match's costliest that deserves a label goes without one.
   claim every i, each in matches.records {
     every surprise in costliest_surprises(matches, per_match)[i] {
-      if deep_gain(position_at(each, surprise.turn), surprise.played, surprise.favourite).abs()
-          >= 8 {
+      if picked[i]
+          and deep_gain(position_at(each, surprise.turn), surprise.played, surprise.favourite).abs()
+            >= 8 {
         result[i].any(highlight => highlight.surprise.turn == surprise.turn)
       }
     }
@@ -97,7 +98,12 @@ pub fn highlights(
 
   // The model has to learn from every match, or the costs would depend on what's picked.
   var surprises = costliest_surprises(matches, per_match)
+  spec costliest = surprises
   for i, is_picked in picked {
+    invariant surprises.size == picked.size and every j, kept in surprises {
+      if j < i and not picked[j] { kept.is_empty() } else { identical(kept, costliest[j]) }
+    }
+
     if not is_picked { surprises[i].clear() }
   }
 

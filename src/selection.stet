@@ -40,15 +40,52 @@ fn magnitude(digits: Str) -> (Int, [u8]) {
 
 pub data Selection { numbers: Numbers? = none, player: Text? = none }
 
+spec fn Selection.fits(self, number: Int, each: Game) -> Bool {
+  if @numbers is some(range) and (number < range.first or number > range.last) { return false }
+  name = @player else return true
+  each.first == name.bytes or each.second == name.bytes
+}
+
+// The picked ones among the first `count` matches, once each and in order.
+pub spec fn picked_among(games: [Game], picked: [Bool], count: Int) -> [Game] {
+  require count <= games.size, count <= picked.size
+
+  if count <= 0 { return [] }
+  picked_among(games, picked, count - 1) + if picked[count - 1] { [games[count - 1]] } else { [] }
+}
+
+pub proof fn picking_all_leaves_none_out(games: [Game], picked: [Bool], count: Int) {
+  require 0 <= count <= games.size, count <= picked.size, not picked.has(false)
+  claim picked_among(games, picked, count) == games[..count]
+
+  if count > 0 { picking_all_leaves_none_out(games, picked, count - 1) }
+}
+
 pub data NoMatchFits {}
 
 // Says of each match whether it's picked. With neither option they all are, even if there are none.
 pub fn Selection.pick(self, matches: Collection) -> List<Bool> fails NoMatchFits {
+  spec games = matches.games()
+  claim if succeeds {
+    result.size == matches.size and every i, each in games { result[i] == @fits(i + 1, each) }
+  }
+
+  claim fails
+    == ((@numbers is not none or @player is not none)
+      and every i, each in games { not @fits(i + 1, each) })
+
   if @numbers is none and @player is none { return List.filled(matches.size, true) }
 
   var picked = List<Bool>()
   for number in 0..matches.batch_count() {
+    invariant picked.size == min(number * batch_size, matches.size)
+    invariant every j in 0..picked.size { picked[j] == @fits(j + 1, games[j]) }
+
     for i, entry in matches.batch(number) {
+      invariant picked.size == number * batch_size + i
+      invariant every j in 0..picked.size { picked[j] == @fits(j + 1, games[j]) }
+
+      prove entry.record() == matches.records[number * batch_size + i]
       names = [matches.name(entry.players[0]), matches.name(entry.players[1])]
       picked.push(@has_number(number * batch_size + i + 1) and @has_player(names))
     }
