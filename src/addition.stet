@@ -1,6 +1,6 @@
 // Makes an archive that has more matches after those of another.
-import ./archive
-import ./collection { Collection }
+import ./archive { Contents, contents_of, is_archive_of }
+import ./collection { Collection, Game }
 import ./runs
 import ./selection { Numbers }
 
@@ -10,32 +10,90 @@ pub data Extended { bytes: List<u8>, numbers: Numbers }
 // The earliest place at which the archive has all of the new matches in a row.
 pub data AlreadyThere { numbers: Numbers }
 
+// It's a sound archive of just these matches, so `archive.unpack` is proved to give them back.
+spec fn has_games(bytes: [u8], games: [Game]) -> Bool {
+  any contents: Contents {
+    contents.is_valid()
+      and is_archive_of(bytes, contents)
+      and contents.records.map(each => each.named(contents.names)) == games
+  }
+}
+
 // How a move is coded depends on the matches around it, so they're all packed again.
 pub fn extend(
   saved: [u8],
   added: Collection,
   core_count: Size,
   may_repeat: Bool = false,
-) -> Extended uses nothing {
+) -> Extended fails archive.Refusal | AlreadyThere uses nothing {
   require added.size > 0
+
+  // The new archive has all that the old one unpacks to, in the same places, and then all the rest.
+  claim if succeeds {
+    any archive.unpack(given, _, _) returned kept {
+      given == saved
+        and has_games(result.bytes, kept.games() + added.games())
+        and result.numbers.first == kept.size + 1
+        and result.numbers.last == kept.size + added.size
+    }
+  }
+
+  // The matches are refused just if they're there already, and their earliest place is given.
+  claim if fails AlreadyThere { numbers } {
+    not may_repeat
+      and numbers.last - numbers.first + 1 == added.size
+      and any archive.unpack(_, _, _) returned kept {
+        runs.is_earliest(kept.games(), added.games(), some(numbers.first - 1))
+      }
+  }
+
+  claim if succeeds and not may_repeat {
+    any archive.unpack(_, _, _) returned kept {
+      runs.is_earliest(kept.games(), added.games(), none)
+    }
+  }
+
+  claim archive.unpack.calls.size == 1 and (fails archive.Refusal) == (archive.unpack failed)
 
   // Starting from none gives the roster that `pack` would have, whatever the archive's was.
   var all = Collection.new()
   all.append(archive.unpack(saved, core_count))
   old_count = all.size
+  spec before = all.games()
   all.append(added)
+  prove all.games()[..old_count] == before and all.games()[old_count..] == added.games()
   if not may_repeat and find_repeat(all, old_count) is some(at) {
     fail AlreadyThere { numbers: Numbers { first: at + 1, last: at + added.size } }
   }
 
-  Extended {
-    bytes: archive.pack(all).bytes,
-    numbers: Numbers { first: old_count + 1, last: all.size },
-  }
+  Extended { bytes: archive_of(all), numbers: Numbers { first: old_count + 1, last: all.size } }
+}
+
+fn archive_of(matches: Collection) -> List<u8> {
+  claim has_games(result, matches.games())
+
+  bytes = archive.pack(matches).bytes
+  proof collection.holds_valid_matches(matches)
+  prove contents_of(matches).is_valid() and is_archive_of(bytes, contents_of(matches))
+  bytes
 }
 
 // Looks among the first `old_count` matches for all of the rest.
-fn find_repeat(all: Collection, old_count: Size) -> Size? {
+fn find_repeat(all: Collection, old_count: Size) -> Int? {
+  require old_count < all.size
+  spec games = all.games()
+  claim runs.is_earliest(games[..old_count], games[old_count..], result)
+
+  proof collection.holds_valid_matches(all)
+  prove every i in 0..all.size {
+    every j in 0..all.size { (games[i] == games[j]) == (all.records[i] == all.records[j]) }
+  }
+
+  prove every at in 0..old_count {
+    runs.is_at(games[..old_count], games[old_count..], at)
+      == runs.is_at(all.records[..old_count], all.records[old_count..], at)
+  }
+
   entries = all.entries()
   runs.find(entries[..old_count], entries[old_count..])
 }

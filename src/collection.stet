@@ -113,6 +113,9 @@ pub spec fn Entry.record(self) -> Record { Record { players: @players, moves: @m
 
 // Both have to be from one collection.
 pub fn Entry.is_same_match(self, other: Entry) -> Bool {
+  claim result == (@record() == other.record())
+
+  proof codes_tell_moves_apart(@moves, other.moves)
   @players == other.players and @move_count == other.move_count and @codes == other.codes
 }
 
@@ -359,9 +362,16 @@ inline fn read_entry(
 }
 
 pub fn Collection.entries(self) -> List<Entry> {
+  claim result.map(entry => entry.record()) == @records
+
   var entries = List<Entry>()
   entries.reserve(@size)
-  for number in 0..@batches.size { entries.append(@batch(number)) }
+  for number in 0..@batches.size {
+    invariant entries.map(entry => entry.record()) == @records[..min(number * batch_size, @size)]
+
+    entries.append(@batch(number))
+  }
+
   entries
 }
 

@@ -125,6 +125,11 @@ fn pack(input: Path?, output: Path?) {
 const longest_wait = 24h * 365 * 100
 
 fn add_to_archive(target: cli.File, source: cli.FileOrDash, may_repeat: Bool) {
+  // It changes nothing but by one update, after FILE has been read, and succeeds only if that did.
+  claim never uses files except [files.read, io.update]
+  claim io.update.calls.size <= 1 and if succeeds { io.update returned _ }
+  claim before io.update(_, _, _, _) { check_can_add returned _ and read_added returned _ }
+
   path = target.path()
   check_can_add(path, source.path())
 
@@ -134,6 +139,13 @@ fn add_to_archive(target: cli.File, source: cli.FileOrDash, may_repeat: Bool) {
   var numbers: Numbers? = none
   core_count = cores.count()
   io.update(path, wait: longest_wait, contents => {
+    // What's saved is what the archive held during this turn, extended by the new matches.
+    claim if succeeds {
+      any addition.extend(given, new, _, _) returned extended {
+        contents == given and identical(new, added) and result == extended.bytes
+      }
+    }
+
     saved = contents else fail io.error(path, :missing)
     extended = addition.extend(saved, added, core_count, may_repeat)
     numbers = extended.numbers

@@ -6,6 +6,17 @@ proof fn half_has_code(moves: [Move], turn: Int) {
   claim (paired(moves)[turn / 2] >> (4 * (turn % 2))) & 15 == moves[turn].code()
 }
 
+proof fn codes_tell_moves_apart(moves: [Move], others: [Move]) {
+  claim if moves.size == others.size and paired(moves) == paired(others) { moves == others }
+
+  if moves.size == others.size and paired(moves) == paired(others) {
+    prove every turn in 0..moves.size { moves[turn] == others[turn] } by {
+      half_has_code(moves, turn)
+      half_has_code(others, turn)
+    }
+  }
+}
+
 proof fn first_is_stored_first(records: [Record]) {
   require records.size > 0
   claim records.flat_map(stored) == stored(records[0]) + records[1..].flat_map(stored)

@@ -1,0 +1,53 @@
+// Why falling back to a shorter overlap never skips a place where the run appears.
+part of runs
+
+spec fn records_of(entries: [Entry]) -> [Record] { entries.map(entry => entry.record()) }
+
+// What's been seen ends with the first `size` matches of the run.
+spec fn overlaps(seen: [Record], run: [Record], size: Int) -> Bool {
+  0 <= size <= min(seen.size, run.size) and seen[seen.size - size..] == run[..size]
+}
+
+spec fn none_longer(seen: [Record], run: [Record], size: Int) -> Bool {
+  every longer in size + 1..=run.size { not overlaps(seen, run, longer) }
+}
+
+spec fn is_longest(seen: [Record], run: [Record], size: Int) -> Bool {
+  overlaps(seen, run, size) and none_longer(seen, run, size)
+}
+
+spec fn are_fallbacks(fallbacks: [Size], run: [Record]) -> Bool {
+  fallbacks.size <= run.size and every i, size in fallbacks { is_longest(run[1..i + 1], run, size) }
+}
+
+proof fn overlap_grows(seen: [Record], next: Record, run: [Record], size: Int) {
+  require 0 <= size < run.size
+  claim overlaps(seen + [next], run, size + 1) == (overlaps(seen, run, size) and run[size] == next)
+
+  prove run[..size + 1] == run[..size] + [run[size]]
+}
+
+proof fn overlaps_nest(seen: [Record], run: [Record], size: Int, shorter: Int) {
+  require overlaps(seen, run, size), 0 <= shorter < size
+  claim overlaps(seen, run, shorter) == overlaps(run[1..size], run, shorter)
+
+  prove seen[seen.size - shorter..] == run[1..size][size - 1 - shorter..]
+}
+
+proof fn fallback_skips_nothing(
+  seen: [Record],
+  next: Record,
+  run: [Record],
+  size: Int,
+  fallback: Int,
+) {
+  require 0 < size < run.size, overlaps(seen, run, size), run[size] != next
+  require none_longer(seen + [next], run, size + 1), is_longest(run[1..size], run, fallback)
+  claim overlaps(seen, run, fallback) and none_longer(seen + [next], run, fallback + 1)
+
+  overlaps_nest(seen, run, size, fallback)
+  prove every longer in fallback + 2..=size + 1 { not overlaps(seen + [next], run, longer) } by {
+    overlap_grows(seen, next, run, longer - 1)
+    if longer <= size { overlaps_nest(seen, run, size, longer - 1) }
+  }
+}
