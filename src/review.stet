@@ -96,6 +96,14 @@ pub fn highlights(
     }
   }
 
+  // They're just those moves, in order, with the costs that they have in the whole file.
+  claim every i, each in matches.records {
+    if picked[i] {
+      cases_behind(result[i], i)
+        == clear_ones(cases_of(i, each, costliest_surprises(matches, per_match)[i]))
+    }
+  }
+
   // The model has to learn from every match, or the costs would depend on what's picked.
   var surprises = costliest_surprises(matches, per_match)
   spec costliest = surprises
@@ -111,7 +119,39 @@ pub fn highlights(
   shares = parallel.filled_by(core_count, core => judge_share(matches, surprises, core, core_count))
   found = gather(shares, matches.size)
   proof shares_are_everything(matches.records, surprises, shares, found)
+  prove every i in 0..matches.size {
+    cases_behind(found[i], i) == clear_ones(cases_of(i, matches.records[i], surprises[i]))
+  } by {
+    shares_keep_the_order(matches.records, surprises, shares, shares.size, i)
+  }
+
   found
+}
+
+// A picked match has the same highlights whichever others are picked, on any number of cores.
+pub proof fn picking_changes_no_highlight(
+  matches: Collection,
+  picked: [List<Bool>; 2],
+  per_match: Size,
+  core_counts: [Size; 2],
+  index: Size,
+) {
+  require picked[0].size == matches.size, picked[1].size == matches.size
+  require core_counts[0] >= 1, core_counts[1] >= 1
+  require index < matches.size, picked[0][index], picked[1][index]
+
+  claim if highlights(matches, picked[0], per_match, core_counts[0]) returns found {
+    if highlights(matches, picked[1], per_match, core_counts[1]) returns others {
+      are_alike(found[index], others[index], index)
+    }
+  }
+}
+
+// They have the same moves, positions, ranks, costs, scores and labels, in the same order.
+spec fn are_alike(found: [Highlight], others: [Highlight], match_index: Int) -> Bool {
+  cases_behind(found, match_index) == cases_behind(others, match_index)
+    and found.map(each => (each.verdict, each.label))
+      == others.map(each => (each.verdict, each.label))
 }
 
 fn judge_share(
@@ -148,15 +188,18 @@ fn judge_share(
 
 fn gather(shares: [List<(Size, Highlight)>], match_count: Size) -> List<List<Highlight>> {
   claim result.size == match_count and are_gathered(result, shares.flat_map(each => each))
+  claim are_in_order(result, shares.flat_map(each => each))
 
   var found = List.filled(match_count, List<Highlight>())
   for core, share in shares {
     invariant found.size == match_count
       and are_gathered(found, shares[..core].flat_map(each => each))
+    invariant are_in_order(found, shares[..core].flat_map(each => each))
 
     for i, (index, highlight) in share {
       invariant found.size == match_count
         and are_gathered(found, shares[..core].flat_map(each => each) + share[..i])
+      invariant are_in_order(found, shares[..core].flat_map(each => each) + share[..i])
 
       found[index].push(highlight)
     }

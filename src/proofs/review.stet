@@ -1,7 +1,7 @@
 // Why each surprise gets its own search's verdict, however they're shared among the cores.
 part of review
 
-// A surprise where it was played, leaving out its cost.
+// A surprise where it was played. Its cost is the float's bit pattern, which always equals itself.
 spec data Case {
   match_index: Int,
   position: Position,
@@ -10,6 +10,7 @@ spec data Case {
   favourite: Move,
   rank: Int,
   choices: Int,
+  cost: u64,
 }
 
 spec fn Surprise.case(self, match_index: Int, position: Position) -> Case {
@@ -21,6 +22,7 @@ spec fn Surprise.case(self, match_index: Int, position: Position) -> Case {
     favourite: @favourite,
     rank: @rank,
     choices: @choices,
+    cost: @bits.bits(),
   }
 }
 
@@ -167,5 +169,69 @@ proof fn shares_are_everything(
     share_has_its_cases(records, surprises, i % shares.size, shares.size, records.size, case)
     prove shares[i % shares.size].map(case_of).has(case)
     prove any each in shares.flat_map(each => each) { case_of(each) == case }
+  }
+}
+
+spec fn cases_behind(found: [Highlight], match_index: Int) -> [Case] {
+  found.map(highlight => highlight.surprise.case(match_index, highlight.position))
+}
+
+spec fn clear_ones(docket: [Case]) -> [Case] { docket.filter(case => case.is_clear()) }
+
+spec fn of_match(docket: [Case], match_index: Int) -> [Case] {
+  docket.filter(case => case.match_index == match_index)
+}
+
+spec fn are_in_order(found: [List<Highlight>], all: [(Size, Highlight)]) -> Bool {
+  every i, list in found { cases_behind(list, i) == of_match(all.map(case_of), i) }
+}
+
+proof fn one_share_has_the_match(
+  records: [Record],
+  surprises: [List<Surprise>],
+  core: Int,
+  core_count: Int,
+  count: Int,
+  index: Int,
+) {
+  require core_count >= 1, count <= records.size, surprises.size == records.size
+  require 0 <= index < records.size
+  claim of_match(clear_ones(cases_in(records, surprises, core, core_count, count)), index)
+    == if index < count and index % core_count == core {
+      clear_ones(cases_of(index, records[index], surprises[index]))
+    } else {
+      []
+    }
+
+  if count > 0 {
+    one_share_has_the_match(records, surprises, core, core_count, count - 1, index)
+    last = clear_ones(cases_of(count - 1, records[count - 1], surprises[count - 1]))
+    prove of_match(last, index) == if index == count - 1 { last } else { [] }
+  }
+}
+
+proof fn shares_keep_the_order(
+  records: [Record],
+  surprises: [List<Surprise>],
+  shares: [List<(Size, Highlight)>],
+  count: Int,
+  index: Int,
+) {
+  require shares.size >= 1, 0 <= count <= shares.size, surprises.size == records.size
+  require 0 <= index < records.size
+  require every core, share in shares {
+    are_judged(share, cases_in(records, surprises, core, shares.size, records.size))
+  }
+
+  claim of_match(shares[..count].flat_map(each => each).map(case_of), index)
+    == if index % shares.size < count {
+      clear_ones(cases_of(index, records[index], surprises[index]))
+    } else {
+      []
+    }
+
+  if count > 0 {
+    shares_keep_the_order(records, surprises, shares, count - 1, index)
+    one_share_has_the_match(records, surprises, count - 1, shares.size, records.size, index)
   }
 }
