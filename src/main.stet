@@ -329,6 +329,7 @@ fn read_match_file(take reader: io.Reader) -> Collection {
 
 fn run(command: Command) {
   claim never uses Stdout except [io.save_or_print]
+  claim before io.update(_, _, _, _) { command is :add(_, _, _) }
 
   match command {
     :generate(options) => generate(options)
