@@ -22,15 +22,15 @@
 - A name is any UTF-8 text that isn't empty, has no `|`, no control or text-direction characters, no line or paragraph separator, nothing from U+10FE80 to U+10FEFF, and doesn't start with a byte-order mark. ASCII spaces and tabs around it are dropped, and names are compared byte for byte.
 - A name has no greatest length. Unpacking may take time in proportion to the text that the archive stands for.
 - A match needn't be played out, and needs no option. So a match file that's cut between moves can't be told from a whole one, and is accepted.
-- A sound archive of no matches unpacks and annotates, and `generate -n 0` writes an empty match file. Each replaces its output as usual.
+- Without `--match` or `--player`, a sound archive of no matches unpacks and annotates, and `generate -n 0` writes an empty match file. Each replaces its output as usual.
 - One bad line refuses the whole file, and the message gives the first such line and move.
 - An output file is replaced whole if it exists. A command is refused if its output is the file that it reads, even by way of a link or a redirect. A terminal or a socket may be both.
-- A command that's killed while it saves can leave a hidden file beside its output. The next save of that output removes it.
+- A command that's killed while it saves can leave a hidden file beside its output. The next save of that output, or add to it, removes it.
 - `pack` needs `-o`, and writes to standard output only with `-o -`. Its summary goes to standard error, and its bits a move leave out names and headers.
 - The model learns as it goes, so a move's cost, and with it the choice of moves to annotate, depends on the other matches in the file.
 - An archive of another version is refused. Any change to the rules, the engine, the model or the coder that alters an archive needs a new version.
 - `add` checks that ARCHIVE is a regular file and isn't FILE, then reads all of FILE, and only then waits for its turn and reads ARCHIVE. It reports the first fault in that order, and a slow pipe holds up nobody else.
-- `add` replaces the archive with a new file, so it needs to write in the archive's folder, and another hard link keeps the old matches. Only adds take turns: `-o` still replaces whatever it names.
+- `add` replaces the archive with a new file, so it needs to write in the archive's folder, and another hard link keeps the old matches. Only adds take turns. A command whose `-o` names an archive during an add's turn is usually refused as busy, with exit code 2.
 - In `add`'s messages about a file's contents, standard input is named `"-"`.
 - A number in `--match` is any run of decimal digits, however large, and may begin with zeros.
 - `--player` takes the next argument as it is, even if it starts with a dash or couldn't be a name. If `--match` or `--player` is given twice, the last one counts.

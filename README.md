@@ -12,9 +12,24 @@ Those 64,000 moves pack into 12 KB, at 1.42 bits a move, against 2.35 if all leg
 
 On four cores with AVX-512, a club's 50,000 matches (3.2 million moves) pack in about 0.35 s and unpack in 0.6 s, and 5,000 are annotated in 0.5 s. Each takes under 10 MB. With only AVX2 they take four to six times as long, and give the same output.
 
-An input named `-` is standard input. The exit code is 1 for an illegal move, a bad line, a match file with no matches or a damaged archive, and 2 for a wrong command line or a file that can't be read or written.
+An input named `-` is standard input. The exit code is 1 for an illegal move, a bad line, a match file with no matches, a damaged archive, matches that are already in the archive or options that pick nothing, and 2 for a wrong command line or a file that can't be read or written.
 
 `annotate` takes a file for an archive if its first byte is an archive's (0x89), or its next four are (`HWA` and the version byte), and refuses a damaged one in `unpack`'s words. Anything else is a match file. So an archive that's cut to nothing, or damaged in both of those places, is refused as a match file would be.
+
+## Each week
+Once `pack` has made an archive, add each week's matches to it, and pick them out by the numbers that `add` gives:
+
+    ./headwind add club.hwa week.txt             # Added 30 matches, numbered 1001-1030.
+    ./headwind annotate club.hwa --match 1001-1030 -o notes.txt
+    ./headwind unpack club.hwa --match 1001- --player Ada
+
+Adding matches can change the commentary on earlier ones, since the model learns from the whole file. Their numbers never change.
+
+`add ARCHIVE FILE` leaves just the archive that `pack` would make of all the matches. FILE is a match file or an archive, told apart as `annotate` does, and has to have a match. ARCHIVE has to be an existing regular file, or a symbolic link to one. If it already has all of FILE's matches in a row, `add` says where and changes nothing, unless you give `--again`. Several members can add at once, and take turns. An add that fails or is killed leaves the archive with all of the new matches or none.
+
+`--match` takes `7`, `7-9` or `7-`, and counts the file's matches from 1. `--player` takes an exact name, in either seat. With both, a match has to meet both. A picked match has the same line and commentary as in the whole file. If they pick nothing, nothing is written.
+
+With 50,000 matches in the archive, adding 30 or annotating 30 takes about as long as one `unpack` and one `pack`, and under 20 MB.
 
 ## The game
 Each player has a row of seven pits, with three seeds in each, and a barn at its end. On your turn, lift all the seeds from one of your pits and sow them, one to a pit:
@@ -47,10 +62,12 @@ These hold for the code that the commands run, vector search and all, on any inp
 - **The round trip.** Unpacking what was packed succeeds, and gives back every match, in order, with its players and every move. An archive is only unpacked if its bytes pass their checksum, and changing any one byte always fails it.
 - **The archive.** It has the header and the symbols that its format lays down for those matches, and no byte more than they take. Each move that isn't forced is coded once, by its rank and the model's odds. A forced move adds no symbol, and every legal move has some probability.
 - **The rules.** A move sows and captures as it would a seed at a time, and keeps all 42 seeds. Every match that's read, packed, unpacked or written is legal play, even from a forged archive.
-- **Match files.** The parser accepts some lines just if each is blank or a legal match, and otherwise names the first bad one. A file that's accepted gives just the matches on its lines, however it's cut up as it's read. It has at least one match, and only a file of blank lines is refused for having none. The text that's made for writing has just the matches, and reads back as them. A name has no control or text-direction character. What's said to be wrong with a bad line is only tested.
+- **Match files.** The parser accepts some lines just if each is blank or a legal match, and otherwise names the first bad one. A file that's accepted gives just the matches on its lines, however it's cut up as it's read. It has at least one match, and only a file of blank lines is refused for having none. The text that's made for writing has just the picked matches, and a whole file's reads back as its matches. A name has no control or text-direction character. What's said to be wrong with a bad line is only tested.
 - **Archive or match file.** `annotate` never reads an archive as a match file, even after any one byte has changed, or any cut that leaves a byte. No good match file meets its rule for an archive.
 - **The search.** Its scores are plain minimax's, at the greatest depth that fits the budget of nodes. The vector search gives the same depth and scores as the plain engine. A ranking has every legal move once, best first, whether it was searched for or came from the book of openings.
-- **Brilliancies and blunders.** A label is on a move that was played, and the deeper search of that move and the favourite, in that position, puts it at least two seeds above or below. Each of the moves that were chosen as costliest gets its label if it deserves one. That the chosen moves are the costliest is only tested, as are their order and the commentary's words and diagrams.
+- **Brilliancies and blunders.** A label is on a move that was played, and the deeper search of that move and the favourite, in that position, puts it at least two seeds above or below. In a picked match, each of the moves that were chosen as costliest gets its label if it deserves one. That the chosen moves are the costliest is only tested, as are their order and the commentary's words and diagrams.
+- **Adding.** What `add` hands over to be saved is a sound archive of the matches that it found during its turn, in their old places, and then all of the new ones. It refuses them as a repeat just if they're all there in a row and there's no `--again`, and finds the earliest place. It changes files only by one update, after FILE has been read, and succeeds only if that did. That the update takes turns, and is all or nothing under a kill, a power cut or a failing disk, is only tested. So are its reading of FILE, its checks of ARCHIVE, its messages, and that its bytes are the same as `pack`'s.
+- **Picking.** A match is picked just if its number and its players fit, and the options are refused just if none does. The picked matches' lines are written once each, in order, and are the same as in the whole file. A picked match has the same labelled moves, in the same order, with the same costs and scores, whatever else is picked. Reading a range from the command line is only tested, as is putting the picked commentary into words.
 - **Output.** `pack`, `unpack` and `annotate` write nothing until all their input has been read and worked through, and the output has been checked not to be the input. They have no other way to change a file or write to standard output. `pack` never makes an archive of no matches, and `annotate` goes on with no matches only if they came from a sound archive. Telling whether two files are one is only tested. So are the rest of a command's passing of results from one step to the next and into the file, and replacing that file whole.
 
 The compiler also checks that ranking, packing and unpacking read no clock, file or random source.
@@ -69,6 +86,8 @@ The claims are stated in plain definitions that are never run. They're what to r
 | src/picks.stet | the order in which moves are coded |
 | src/intervals.stet | an arithmetic-coded message |
 | src/format.stet | an archive |
+| src/selection.stet | which matches are picked |
+| src/runs.stet | the earliest place of a run of matches |
 
 The steps of the longer proofs are in src/proofs/.
 
