@@ -74,7 +74,6 @@ fn archive_of(matches: Collection) -> List<u8> {
 
   bytes = archive.pack(matches).bytes
   proof collection.holds_valid_matches(matches)
-  prove contents_of(matches).is_valid() and is_archive_of(bytes, contents_of(matches))
   bytes
 }
 
@@ -83,11 +82,6 @@ fn find_repeat(all: Collection, old_count: Size) -> Int? {
   require old_count < all.size
   spec games = all.games()
   claim runs.is_earliest(games[..old_count], games[old_count..], result)
-
-  proof collection.holds_valid_matches(all)
-  prove every i in 0..all.size {
-    every j in 0..all.size { (games[i] == games[j]) == (all.records[i] == all.records[j]) }
-  }
 
   prove every at in 0..old_count {
     runs.is_at(games[..old_count], games[old_count..], at)

@@ -247,7 +247,6 @@ pub fn Collection.append(edit self, other: Collection) {
 
     for i, entry in other.batch(number) {
       invariant @games() == (old self).games() + other.games()[..number * batch_size + i]
-      invariant are_enrolled(indexes, other.names(), @names())
 
       prove entry.record() == other.records[number * batch_size + i]
       first = @enrol_from(other, entry.players[0], edit indexes)

@@ -24,6 +24,7 @@ pub fn find(entries: [Entry], run: [Entry]) -> Int? {
   fallbacks = fallbacks_for(run)
   var overlap: Size = 0
   for i, entry in entries {
+    // No run has ended yet, and one that's under way began at most `overlap` matches ago.
     invariant overlap < run.size and is_longest(records[..i], wanted, overlap)
     invariant every at in 0..=i - run.size { not is_at(records, wanted, at) }
 
@@ -45,9 +46,6 @@ fn fallbacks_for(run: [Entry]) -> List<Size> {
 
   var fallbacks: List<Size> = [0]
   for i in 1..run.size {
-    invariant fallbacks.size == i and are_fallbacks(fallbacks, wanted)
-
-    prove wanted[1..i + 1] == wanted[1..i] + [run[i].record()]
     fallbacks.push(
       overlap_after(run[i], fallbacks[i - 1], run, fallbacks, proof_only(wanted[1..i]))
     )
@@ -77,15 +75,14 @@ fn overlap_after(
 
   var overlap = longest
   while not run[overlap].is_same_match(next) {
+    // This is still an overlap, and the next match continues none that's longer.
     invariant overlap <= longest and overlaps(seen, wanted, overlap)
     invariant none_longer(seen + [next.record()], wanted, overlap + 1)
 
-    proof overlap_grows(seen, next.record(), wanted, overlap)
     if overlap == 0 { return 0 }
     proof fallback_skips_nothing(seen, next.record(), wanted, overlap, fallbacks[overlap - 1])
     overlap = fallbacks[overlap - 1]
   }
 
-  proof overlap_grows(seen, next.record(), wanted, overlap)
   overlap + 1
 }

@@ -79,13 +79,11 @@ pub fn Selection.pick(self, matches: Collection) -> List<Bool> fails NoMatchFits
   var picked = List<Bool>()
   for number in 0..matches.batch_count() {
     invariant picked.size == min(number * batch_size, matches.size)
-    invariant every j in 0..picked.size { picked[j] == @fits(j + 1, games[j]) }
 
     for i, entry in matches.batch(number) {
       invariant picked.size == number * batch_size + i
       invariant every j in 0..picked.size { picked[j] == @fits(j + 1, games[j]) }
 
-      prove entry.record() == matches.records[number * batch_size + i]
       names = [matches.name(entry.players[0]), matches.name(entry.players[1])]
       picked.push(@has_number(number * batch_size + i + 1) and @has_player(names))
     }

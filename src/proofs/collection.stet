@@ -11,6 +11,7 @@ proof fn codes_tell_moves_apart(moves: [Move], others: [Move]) {
 
   if moves.size == others.size and paired(moves) == paired(others) {
     prove every turn in 0..moves.size { moves[turn] == others[turn] } by {
+      // Both moves have the code that's in the same half byte.
       half_has_code(moves, turn)
       half_has_code(others, turn)
     }

@@ -23,15 +23,11 @@ spec fn are_fallbacks(fallbacks: [Size], run: [Record]) -> Bool {
 proof fn overlap_grows(seen: [Record], next: Record, run: [Record], size: Int) {
   require 0 <= size < run.size
   claim overlaps(seen + [next], run, size + 1) == (overlaps(seen, run, size) and run[size] == next)
-
-  prove run[..size + 1] == run[..size] + [run[size]]
 }
 
 proof fn overlaps_nest(seen: [Record], run: [Record], size: Int, shorter: Int) {
   require overlaps(seen, run, size), 0 <= shorter < size
   claim overlaps(seen, run, shorter) == overlaps(run[1..size], run, shorter)
-
-  prove seen[seen.size - shorter..] == run[1..size][size - 1 - shorter..]
 }
 
 proof fn fallback_skips_nothing(
@@ -48,6 +44,5 @@ proof fn fallback_skips_nothing(
   overlaps_nest(seen, run, size, fallback)
   prove every longer in fallback + 2..=size + 1 { not overlaps(seen + [next], run, longer) } by {
     overlap_grows(seen, next, run, longer - 1)
-    if longer <= size { overlaps_nest(seen, run, size, longer - 1) }
   }
 }
