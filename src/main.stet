@@ -141,8 +141,11 @@ fn add_to_archive(target: cli.File, source: cli.FileOrDash, may_repeat: Bool) {
   io.update(path, wait: longest_wait, contents => {
     // What's saved is what the archive held during this turn, extended by the new matches.
     claim if succeeds {
-      any addition.extend(given, new, _, _) returned extended {
-        contents == given and identical(new, added) and result == extended.bytes
+      any addition.extend(given, new, _, again) returned extended {
+        contents == given
+          and identical(new, added)
+          and again == may_repeat
+          and result == extended.bytes
       }
     }
 
