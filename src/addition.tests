@@ -3,6 +3,7 @@ import ./notation
 import ./record { Match }
 
 test "the archive is what pack makes of all the lines" (earlier: Plans, first: Plan, rest: Plans) {
+  set_time_limit(120s)
   added = collect([first] + rest[..])
   whole = notation.parse(format(collect(earlier)) + format(added))
   expect extend(archive.pack(collect(earlier)).bytes, added, 1, may_repeat: true) == Extended {

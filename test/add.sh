@@ -1,5 +1,5 @@
 #!/bin/sh
-# Runs the built program's add with real links, pipes, rivals and kills. It starts in an empty folder.
+# Runs the built program's add with real links, pipes, rivals and kills.
 set -eu
 
 fail() {

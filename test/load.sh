@@ -21,7 +21,8 @@ expect_checksum notes.txt "1333954286 1639715"
 # Thirty matches, on both sides of a batch's end, have the commentary that the whole file gave them.
 sed -n '/^Match 1041:/q; /^Match 1011:/,$p' notes.txt > part.txt
 "$PROGRAM" annotate season.txt --match 1011-1040 | sed '$d' | cmp - part.txt
-awk '/^Match /{ picked = /: Ada against | against Ada\. / } picked && !/^[0-9]/' notes.txt > part.txt
+awk '/^Match /{ picked = /: Ada against | against Ada\. / } picked && !/^[0-9]/' \
+  notes.txt > part.txt
 [ -s part.txt ]
 "$PROGRAM" annotate season.txt --player Ada | sed '$d' | cmp - part.txt
 
