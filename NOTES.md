@@ -1,7 +1,7 @@
 # Notes
 
 ## Open questions
-- ARCHIVE "may have no matches yet". Should `add` also take a file of no bytes, as `touch` makes? For now it doesn't: that can't be told from an archive that was cut to nothing, which rule 4 refuses. So a new archive begins with `pack`.
+- Should a line that starts with `#` and is also a legal match be a remark? For now it's a match. A name may start with `#`, so `#1 Ada | Bram | 5>` was accepted before, and `unpack` writes such lines. Passing over them would silently lose matches, against rule 10, and by rule 13 other remarks in the file can't change that. The price is that `# Ada | Bram | 5>` and `# Round 1 | Table 2 |` are matches too, and that a mistyped match of `#1 Ada`'s is a remark, with no message. If no member's name starts with `#`, rule 10 could give way here.
 
 ## Rules that must always hold
 1. Unpacking gives me back every match, in order, with its players and every move.
@@ -16,9 +16,12 @@
 10. Every sound archive, and every match file with a match in it that was accepted before, gives the same output as it did.
 11. `add` never loses a match, even if it fails, is killed or runs beside other adds. The archive keeps its old matches and their numbers, and gains all of the new ones or none: all, if the exit code is 0.
 12. A match's line and commentary are the same whether I pick it out or ask for the whole file.
+13. A match file gives the same archive, byte for byte, and the same commentary with its remarks as without them.
 
 ## Other rules
-- Unpacking restores names and moves, but not a match file's layout: it writes single spaces and LF, with no blank lines or byte-order mark.
+- Unpacking restores names and moves, but not a match file's layout: it writes single spaces and LF, with no blank lines, remarks or byte-order mark.
+- Only one byte-order mark, and then spaces and tabs, may come before a remark's `#`. A file of only remarks and blank lines has no matches, and is refused.
+- `annotate` and `add` refuse a file that begins with `#HWA` and the control character U+0001, though that could be a remark. It's how an archive begins if its first byte has changed to `#`, which rules 4 and 9 refuse. `pack` reads no archives, and takes it for a remark.
 - A name is any UTF-8 text that isn't empty, has no `|`, no control or text-direction characters, no line or paragraph separator, nothing from U+10FE80 to U+10FEFF, and doesn't start with a byte-order mark. ASCII spaces and tabs around it are dropped, and names are compared byte for byte.
 - A name has no greatest length. Unpacking may take time in proportion to the text that the archive stands for.
 - A match needn't be played out, and needs no option. So a match file that's cut between moves can't be told from a whole one, and is accepted.
@@ -29,6 +32,7 @@
 - `pack` needs `-o`, and writes to standard output only with `-o -`. Its summary goes to standard error, and its bits a move leave out names and headers.
 - The model learns as it goes, so a move's cost, and with it the choice of moves to annotate, depends on the other matches in the file.
 - An archive of another version is refused. Any change to the rules, the engine, the model or the coder that alters an archive needs a new version.
+- A file of no bytes is refused as `add`'s ARCHIVE, with exit code 1. A new archive begins with `pack`.
 - `add` checks that ARCHIVE is a regular file and isn't FILE, then reads all of FILE, and only then waits for its turn and reads ARCHIVE. It reports the first fault in that order, and a slow pipe holds up nobody else.
 - `add` replaces the archive with a new file, so it needs to write in the archive's folder, and another hard link keeps the old matches. Only adds take turns. A command whose `-o` names an archive during an add's turn is usually refused as busy, with exit code 2.
 - In `add`'s messages about a file's contents, standard input is named `"-"`.
