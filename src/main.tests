@@ -76,6 +76,15 @@ test "blank lines are no matches, and nothing is written anywhere" with scenario
   })
 }
 
+test "remarks are no matches either" with scenarios {
+  command = each("pack - -o in.hwa", "annotate - -o in.hwa", "add in.hwa -")
+  with_tool(() => {
+    result = run_command(command, input: "# Thursday 7 January\n\n# Ada | Bram | to come")
+    expect result.exit_code == 1 and result.stderr.ends_with(": it has no matches\n")
+    expect read_file_bytes("in.hwa") == archive_of(two_matches)
+  })
+}
+
 test "one match with no moves is enough, among any number of blank lines" with scenarios {
   blank = "{" ".repeat(read_size)}\n"
   with_tool(() => {
@@ -122,6 +131,18 @@ test "annotate refuses an archive with a damaged signature as an archive" with s
     for damaged in [concat(["X", sound[1..]]), copy sound[..3]] {
       expect run_command("annotate -", input: damaged) == refusal(1, "it isn't a Headwind archive")
     }
+  })
+}
+
+test "an archive whose first byte has changed to # isn't taken for a remark" with scenarios {
+  command = each("annotate -", "add in.hwa -")
+  with_tool(() => {
+    for input in [concat(["#", archive_of(week)[1..]]), concat(["#HWA\u{1}\n", week])] {
+      result = run_command(command, input: input)
+      expect result.exit_code == 1 and result.stderr.ends_with(": it isn't a Headwind archive\n")
+    }
+
+    expect run_command(command, input: "#HWA\nAda | Noor |").exit_code == 0
   })
 }
 
@@ -321,6 +342,50 @@ test "matches that are already there are refused, unless they're added again on 
     expect run_command("add club.hwa -", input: rematch)
       == refusal(1, "already in the archive, numbered 1")
     expect read_file_bytes("club.hwa") == archive_of("{club}{week}{rematch}")
+  })
+}
+
+const remarked = "\u{feff}# Thursday 7 January, round 1\r\nAda | Bram | 5> 3< 1>\r\n#\r\n"
+  + " \t#Zoë came late | table 2\r\n\r\nBram | Zoë | 7>\r\n# end"
+
+test "pack and add count remarks as lines, but not as matches" with scenarios {
+  second = "Tomas | Ada | 2< 3< 3> 6>\n"
+  third = "Ada | Noor | 5>\n"
+  with_tool(() => {
+    write_file("club.txt", remarked)
+    write_file("week.txt", "# Thursday 14 January\n{second}## round 2: 5> was popular\n{third}")
+    write_file(
+      "bad.txt",
+      "# Thursday 21 January\n\n{third}# check this sheet\nNoor | Ada | 1> 1> 1>\n",
+    )
+    expect run_command("pack club.txt -o club.hwa") == run_command("pack in.txt -o new.hwa")
+    expect read_file_bytes("club.hwa") == archive_of(two_matches)
+    expect run_command("add club.hwa week.txt") == added("2 matches, numbered 3-4")
+    expect run_command("add club.hwa -", input: "Bram | Zoë | 7>\n# typed again\n{second}")
+      == refusal(1, "already in the archive, numbered 2-3")
+    expect_blamed(
+      "club.hwa bad.txt",
+      "bad.txt",
+      "line 5: move 3, 1>, is illegal: that pit is empty",
+    )
+    expect run_command("unpack club.hwa")
+      == CommandResult { stdout: "{two_matches}{second}{third}" }
+  })
+}
+
+test "annotate passes over remarks, but not a # after the moves" with scenarios {
+  expected = """
+    Match 2: Bram against Zoë. Stopped after 1 move.
+
+    0 brilliancies and 0 blunders in 1 match.
+
+    """
+  with_tool(() => {
+    write_file("club.txt", remarked)
+    expect run_command("annotate club.txt --match 2 --top 0") == CommandResult { stdout: expected }
+    expect run_command("annotate club.txt") == run_command("annotate in.txt")
+    expect run_command("annotate -", input: "# round 1\nAda | Bram | 5> # a good start\n")
+      == refusal(1, "line 2: move 2 isn't a pit from 1 to 7 followed by > or <")
   })
 }
 

@@ -3,6 +3,7 @@
 //     Ada | Bram | 5> 3> 7< 1>
 //
 // A move is a pit, from 1 to 7 on the mover's own row, and then > for downwind or < for upwind.
+// A line that starts with # is a remark, unless it's a legal match, since a name may start with #.
 part grammar, proofs/notation
 
 import parallel
@@ -167,10 +168,20 @@ inline fn add_line(line: [u8], edit matches: Collection, edit played: Match) fai
   content = line.strip_prefix(record.byte_order_mark) else line
   if content.trim().is_empty() { return }
   if not read_usual_line(content, matches, edit played) {
-    played = parse_line(content, edit matches)
+    // A remark may leave names on this piece's roster, but `append` takes only those that play.
+    played = parse_line(content, edit matches) catch problem {
+      if looks_like_remark(content) { return }
+      fail problem
+    }
   }
 
   matches.add(played)
+}
+
+const indent = ascii_set(" \t")
+
+fn looks_like_remark(line: [u8]) -> Bool {
+  line.get(line.skip(0, indent)) == '#' and line.utf8() is not none
 }
 
 spec fn game_of(played: Match, matches: Collection) -> Game {

@@ -22,6 +22,19 @@ test "a byte-order mark never becomes part of a name" {
   expect parse("A | \u{feff}B |") fails BadLine { line_number: 1, problem: :bad_name }
 }
 
+test "a remark is passed over, wherever it stands" {
+  start = each("", " ", "\t \t", "\u{feff}", "\u{feff} \t")
+  rest = each("", "\r", "# 5>", "Zoë | table 2", " C | D | E", " C | D | 1> 1> 1>", "\u{0}\u{202e}")
+  remark = "{start}#{rest}"
+  expect parse("{remark}\nA | B | 5>\n{remark}\nD | C |\n{remark}") == parse("A | B | 5>\nD | C |")
+}
+
+test "a line that starts with # and is a legal match is still a match" {
+  lines = "#1 Ada | Bram | 5>\n# Ada | # |\n#1 Ada | Bram | 7>\n"
+  expect format(parse(lines)) == lines
+  expect format(parse("# round 1\n \t{lines}#| Ada | Bram | 5>")) == lines
+}
+
 // The first and last of each run of code points that a name can't have, apart from |.
 const barred = [
   (0, 0x1f),
@@ -61,9 +74,16 @@ test complaint {
   "A | B | 1>>"            => "line 1: move 1 isn't a pit from 1 to 7 followed by > or <"
   "A | B | 1> 1> 1>"       => "line 1: move 3, 1>, is illegal: that pit is empty"
   "A | B | 2> 1> 1> 2> 2<" => "line 1: move 5, 2<, is illegal: a lone seed can't be sown upwind"
+  "# one\n#\nA | B"        => "line 3: expected PLAYER | PLAYER | MOVES"
+  "A # B"                  => "line 1: expected PLAYER | PLAYER | MOVES"
+  "A | B | 1> # good"      => "line 1: move 2 isn't a pit from 1 to 7 followed by > or <"
+  "\u{c}# one"             => "line 1: expected PLAYER | PLAYER | MOVES"
+  "\r# one"                => "line 1: expected PLAYER | PLAYER | MOVES"
+  "\u{a0}# one"            => "line 1: expected PLAYER | PLAYER | MOVES"
 }
 
 expect complaint([0xff]) == "line 1: it isn't UTF-8 text"
+expect complaint(concat(["#\n# Zo", [0xeb]])) == "line 2: it isn't UTF-8 text"
 
 const long_size = 200_000
 
@@ -89,13 +109,26 @@ test "whatever a bad line repeats, and wherever, only a name in it takes memory"
   }
 }
 
+test "a long remark takes no memory" {
+  unit = each("#", "|", "é", " ")
+  expect frugal_complaint("A | B |\n#{unit.repeat(long_size / unit.size)}") == "accepted"
+}
+
+fn is_plain_remark(line: [u8]) -> Bool {
+  text = line.utf8() else return false
+  if text.char_list().first_where(char => char is not ' ' | '\t') != '#' { return false }
+  var scratch = Collection.new()
+  _ = parse_line(line, edit scratch) catch _ { return true }
+  false
+}
+
 // Reads a file a line at a time, on one core and with no short cut.
 fn plain_parse(file: [u8]) -> Collection fails BadLine {
   var matches = Collection.new(), line_number = 0
   for raw_line in file.split('\n') {
     line_number += 1
     line = raw_line.strip_prefix(record.byte_order_mark) else raw_line
-    if line.trim().is_empty() { continue }
+    if line.trim().is_empty() or is_plain_remark(line) { continue }
     played = parse_line(line, edit matches) catch problem { fail BadLine { line_number, problem } }
     matches.add(played)
   }
@@ -117,7 +150,7 @@ test "a changed byte is read as it would be without the short cut" (plans: Plans
   var file = format(collect(plans)).repeat(2).into_bytes(), rng = random.new(seed)
   if file.is_empty() { return }
   at = rng.below(file.size)
-  for byte in concat([" \t\r\n|<>=:078A", [0, 0x0b, 0x0c, 0xff]]) {
+  for byte in concat([" \t\r\n|<>=:078A#", [0, 0x0b, 0x0c, 0xff]]) {
     file[at] = byte
     expect_plain_reading(file)
   }
@@ -128,6 +161,19 @@ test "a file of several pieces keeps its order, and its first bad line's number"
   expect good.size > 2 * piece_size
   expect_plain_reading(good)
   expect complaint("{good}A | B\n{good}A | B | 9>") == "line 8001: expected PLAYER | PLAYER | MOVES"
+}
+
+test "remarks make no difference to the archive" (plans: Plans, remarks: List<Text>, seed: u32) {
+  plain = format(collect(plans))
+  var lines = plain.lines().map(line => "{line}\n"), rng = random.new(seed)
+  for remark in remarks {
+    // The second has names, one of which may go on to play, but no legal moves.
+    for text in [remark.replace("\n", "").replace("|", ""), "{rng.below(9)} | Zoë | 9>"] {
+      lines.insert(rng.below(lines.size + 1), "#{text}\n")
+    }
+  }
+
+  expect archive.pack(parse(lines.join(""))).bytes == archive.pack(parse(plain)).bytes
 }
 
 test "no move may follow the end of a match" (seed: u32) {

@@ -18,6 +18,11 @@ expect_checksum club.hwa "2700238835 609853"
 "$PROGRAM" annotate season.txt -o notes.txt
 expect_checksum notes.txt "1333954286 1639715"
 
+# Remarks change neither the archive nor the commentary, even if they have names in them.
+with_remarks() { awk '{ print "# Sheet " NR " | Wren | to check"; print }' "$1"; }
+with_remarks club.txt | "$PROGRAM" pack - -o - 2> /dev/null | cmp - club.hwa
+with_remarks season.txt | "$PROGRAM" annotate - | cmp - notes.txt
+
 # Thirty matches, on both sides of a batch's end, have the commentary that the whole file gave them.
 sed -n '/^Match 1041:/q; /^Match 1011:/,$p' notes.txt > part.txt
 "$PROGRAM" annotate season.txt --match 1011-1040 | sed '$d' | cmp - part.txt
