@@ -67,8 +67,8 @@ fn has_signature(file: [u8]) -> Bool { file.starts_with(signature) }
 // The signature and the version, which are all that `looks_like_one` needs of a file.
 pub const opening_size = 5
 
-// Tells an archive, even a damaged one, from a match file. No match file has either of these parts,
-// and one bad byte can't spoil both.
+// Tells an archive, even a damaged one, from a match file. One bad byte can't spoil both of these
+// parts. No match file has either, unless its first line is a remark that begins with the second.
 pub fn looks_like_one(file: [u8]) -> Bool {
   file.first() == signature[0] or file.slice(1, opening_size) == concat([signature[1..], [version]])
 }

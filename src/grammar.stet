@@ -6,7 +6,7 @@ pub spec fn has_matches(text: [u8], matches: Collection) -> Bool {
   lines_in(text).all(is_good) and matches.games() == games_on(lines_in(text))
 }
 
-pub spec fn is_all_blank(text: [u8]) -> Bool { lines_in(text).all(is_blank) }
+pub spec fn is_all_passed_over(text: [u8]) -> Bool { lines_in(text).all(is_passed_over) }
 
 spec fn lines_in(text: [u8]) -> [[u8]] {
   if text.size == 0 { return [] }
@@ -17,16 +17,30 @@ spec fn lines_in(text: [u8]) -> [[u8]] {
 spec fn games_on(lines: [[u8]]) -> [Game] { lines.flat_map(games_on_line) }
 
 spec fn games_on_line(line: [u8]) -> [Game] {
-  if is_blank(line) { [] } else { [game_in(content_of(line))] }
+  if is_passed_over(line) { [] } else { [game_in(content_of(line))] }
 }
 
-spec fn is_good(line: [u8]) -> Bool { is_blank(line) or is_game(content_of(line)) }
+spec fn is_good(line: [u8]) -> Bool { is_passed_over(line) or is_game(content_of(line)) }
 
 spec fn is_first_bad(lines: [[u8]], index: Int) -> Bool {
   0 <= index < lines.size and not is_good(lines[index]) and lines[..index].all(is_good)
 }
 
+spec fn is_passed_over(line: [u8]) -> Bool { is_blank(line) or is_remark(line) }
+
 spec fn is_blank(line: [u8]) -> Bool { content_of(line).trim().size == 0 }
+
+spec fn is_remark(line: [u8]) -> Bool {
+  content = content_of(line)
+  starts_with_hash(content) and is_utf8(content) and not is_game(content)
+}
+
+// Only spaces and tabs may come before it.
+spec fn starts_with_hash(content: [u8]) -> Bool {
+  any at in 0..content.size {
+    content[at] == '#' and every before in 0..at { content[before] is ' ' | '\t' }
+  }
+}
 
 spec fn content_of(line: [u8]) -> [u8] { line.strip_prefix(record.byte_order_mark) else line }
 
@@ -92,10 +106,20 @@ pub proof fn text_reads_back(matches: Collection) {
   games_read_back(matches.games())
 }
 
-// No good match file is mistaken for an archive.
+// No good match file is mistaken for an archive, unless it begins just as one would whose first
+// byte had changed to #.
 pub proof fn is_never_an_archive(text: [u8], matches: Collection) {
   require has_matches(text, matches)
-  claim not archive.looks_like_one(text)
+  claim not archive.looks_like_one(text) or "#HWA\u{1}".bytes.is_prefix_of(text)
 
-  good_lines_are_not_binary(text)
+  if text.size > 0 {
+    (line, after) = text.cut('\n')
+    cut_is(text, '\n')
+    if after is some(rest) {
+      lines_join(line + ['\n'], rest)
+      if line.size == 0 and rest.size > 0 { first_line_is_not_binary(rest) }
+    }
+
+    first_line_is_not_binary(text)
+  }
 }

@@ -274,7 +274,7 @@ fn read_match_file(take reader: io.Reader) -> Collection {
   // A file is refused for having no matches just if it has none.
   claim if succeeds { result.size > 0 }
   claim every contents: List<u8> {
-    if fails NoMatches and io.holds(name, contents) { notation.is_all_blank(contents) }
+    if fails NoMatches and io.holds(name, contents) { notation.is_all_passed_over(contents) }
   }
 
   var input = take reader, parser = notation.Parser.new(), wanted = read_size
@@ -320,9 +320,11 @@ fn read_match_file(take reader: io.Reader) -> Collection {
   }
 
   prove every contents: List<u8> {
-    if io.holds(name, contents) and parser.matches.size == 0 { notation.is_all_blank(contents) }
+    if io.holds(name, contents) and parser.matches.size == 0 {
+      notation.is_all_passed_over(contents)
+    }
   } by {
-    notation.no_games_is_all_blank(contents, parser.matches)
+    notation.no_games_is_all_passed_over(contents, parser.matches)
   }
 
   // A pipe whose writer failed, or a copy that was cut to nothing, looks like an empty file.

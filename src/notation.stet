@@ -181,6 +181,8 @@ inline fn add_line(line: [u8], edit matches: Collection, edit played: Match) fai
 const indent = ascii_set(" \t")
 
 fn looks_like_remark(line: [u8]) -> Bool {
+  claim result == (starts_with_hash(line) and is_utf8(line))
+
   line.get(line.skip(0, indent)) == '#' and line.utf8() is not none
 }
 

@@ -12,9 +12,9 @@ pub proof fn lines_join(first: [u8], second: [u8]) {
   }
 }
 
-pub proof fn no_games_is_all_blank(text: [u8], matches: Collection) {
+pub proof fn no_games_is_all_passed_over(text: [u8], matches: Collection) {
   require has_matches(text, matches)
-  claim (matches.size == 0) == is_all_blank(text)
+  claim (matches.size == 0) == is_all_passed_over(text)
 }
 
 proof fn first_bad_joins(good: [[u8]], next: [[u8]], rest: [[u8]], index: Int) {
@@ -136,25 +136,22 @@ proof fn games_read_back(games: [Game]) {
 // No UTF-8 begins with an archive's first byte, and its version byte is a control character.
 spec fn is_binary(text: [u8]) -> Bool { text.first() == 0x89 or text.has(1) }
 
-proof fn good_lines_are_not_binary(text: [u8]) {
-  require lines_in(text).all(is_good)
-  decreases text.size
-  claim not is_binary(text)
+proof fn first_line_is_not_binary(text: [u8]) {
+  require text.size > 0, lines_in(text).all(is_good)
 
-  if text.size > 0 {
-    (line, after) = text.cut('\n')
-    cut_is(text, '\n')
-    if after is some(rest) {
-      lines_join(line + ['\n'], rest)
-      good_lines_are_not_binary(rest)
-    }
+  spec line = text.cut('\n').0
+  claim text[0] != 0x89 and (is_remark(line) or not line.has(1))
 
-    good_line_is_not_binary(line)
-  }
+  after = text.cut('\n').1
+  cut_is(text, '\n')
+  if after is some(rest) { lines_join(line + ['\n'], rest) }
+  parts_one(line, '\n')
+  prove is_good(line)
+  if not is_remark(line) { good_line_is_not_binary(line) }
 }
 
 proof fn good_line_is_not_binary(line: [u8]) {
-  require is_good(line)
+  require is_good(line), not is_remark(line)
   claim not is_binary(line)
 
   content = content_of(line)
