@@ -106,6 +106,22 @@ pub proof fn text_reads_back(matches: Collection) {
   games_read_back(matches.games())
 }
 
+// Taking out the remarks changes neither whether a file is accepted nor its matches.
+pub proof fn remarks_change_nothing(text: [u8], bare: [u8], matches: Collection) {
+  require lines_in(bare) == lines_in(text).filter(line => not is_remark(line))
+  claim has_matches(text, matches) == has_matches(bare, matches)
+
+  remarks_have_no_games(lines_in(text))
+}
+
+// Whatever a line starts with, if it's a legal match then it's among the file's matches.
+pub proof fn no_match_is_passed_over(text: [u8], matches: Collection) {
+  require has_matches(text, matches)
+  claim matches.games() == lines_in(text).map(content_of).filter(is_game).map(game_in)
+
+  every_game_counts(lines_in(text))
+}
+
 // No good match file is mistaken for an archive, unless it begins just as one would whose first
 // byte had changed to #.
 pub proof fn is_never_an_archive(text: [u8], matches: Collection) {

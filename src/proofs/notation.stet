@@ -17,6 +17,35 @@ pub proof fn no_games_is_all_passed_over(text: [u8], matches: Collection) {
   claim (matches.size == 0) == is_all_passed_over(text)
 }
 
+proof fn remarks_have_no_games(lines: [[u8]]) {
+  decreases lines.size
+  claim games_on(lines) == games_on(lines.filter(line => not is_remark(line)))
+
+  if lines.size > 0 { remarks_have_no_games(lines[..lines.size - 1]) }
+}
+
+proof fn every_game_counts(lines: [[u8]]) {
+  require lines.all(is_good)
+  decreases lines.size
+  claim games_on(lines) == lines.map(content_of).filter(is_game).map(game_in)
+
+  if lines.last() is some(last) {
+    every_game_counts(lines[..lines.size - 1])
+    if is_game(content_of(last)) { game_is_not_blank(last) }
+  }
+}
+
+proof fn game_is_not_blank(line: [u8]) {
+  require is_game(content_of(line))
+  claim not is_blank(line)
+
+  content = content_of(line)
+  fields = content.parts('|')
+  parts_three(content, '|')
+  prove content == fields[0] + ['|'] + fields[1] + ['|'] + fields[2]
+  prove content[fields[0].size] == '|'
+}
+
 proof fn first_bad_joins(good: [[u8]], next: [[u8]], rest: [[u8]], index: Int) {
   require good.all(is_good), is_first_bad(next, index)
   claim is_first_bad(good + next + rest, good.size + index)
