@@ -41,9 +41,14 @@ If your last seed makes a pair in one of your opponent's pits, the pair goes to 
 
 A match file has a line for each match. Each player numbers their own pits from 1 to 7, towards their barn, and the first one named moves first:
 
+    # Thursday 7 January, round 1
     Ada | Bram | 5> 3> 7< 1>
 
-A match needn't be played out. So a match file that's cut between moves can't be told from a whole one, and is accepted. One that's empty, or has only blank lines, is refused, and nothing is written.
+A line that starts with `#`, after any spaces or tabs, is a remark, and is passed over as a blank line is. It counts in the line numbers of messages, but not in match numbers. An archive doesn't keep remarks, so `unpack` writes none. A `#` later in a line starts no remark.
+
+A name may start with `#` too, so a line that's a legal match is always a match: `# Ada | Bram | 5>` is one, played by "# Ada". To strike out a match, put `#|` before it.
+
+A match needn't be played out. So a match file that's cut between moves can't be told from a whole one, and is accepted. One that's empty, or has only blank lines and remarks, is refused, and nothing is written.
 
 ## Commentary
 `annotate` takes the three costliest moves of each match (`--top N`), apart from the engine's favourites, and searches up to 12 moves ahead. A move that's at least two seeds better than the favourite is a brilliancy, and one that's at least two seeds worse is a blunder. Until a match ends, a seed in a player's row counts as a quarter of one in their barn. The board is shown before the move, with the mover's row below:
@@ -62,8 +67,9 @@ These hold for the code that the commands run, vector search and all, on any inp
 - **The round trip.** Unpacking what was packed succeeds, and gives back every match, in order, with its players and every move. An archive is only unpacked if its bytes pass their checksum, and changing any one byte always fails it.
 - **The archive.** It has the header and the symbols that its format lays down for those matches, and no byte more than they take. Each move that isn't forced is coded once, by its rank and the model's odds. A forced move adds no symbol, and every legal move has some probability.
 - **The rules.** A move sows and captures as it would a seed at a time, and keeps all 42 seeds. Every match that's read, packed, unpacked or written is legal play, even from a forged archive.
-- **Match files.** The parser accepts some lines just if each is blank or a legal match, and otherwise names the first bad one. A file that's accepted gives just the matches on its lines, however it's cut up as it's read. It has at least one match, and only a file of blank lines is refused for having none. The text that's made for writing has just the picked matches, and a whole file's reads back as its matches. A name has no control or text-direction character. What's said to be wrong with a bad line is only tested.
-- **Archive or match file.** `annotate` never reads an archive as a match file, even after any one byte has changed, or any cut that leaves a byte. No good match file meets its rule for an archive.
+- **Match files.** The parser accepts some lines just if each is blank, a remark or a legal match, and otherwise names the first bad one. A file that's accepted gives just the matches on its lines, however it's cut up as it's read. It has at least one match, and only a file of blank lines and remarks is refused for having none. The text that's made for writing has just the picked matches, and a whole file's reads back as its matches. A name has no control or text-direction character. What's said to be wrong with a bad line is only tested.
+- **Remarks.** Taking them out changes neither whether a file's lines are accepted nor its matches, and a legal match is never taken for one. That the archive's bytes and the commentary are then the same is only tested.
+- **Archive or match file.** `annotate` never reads an archive as a match file, even after any one byte has changed, or any cut that leaves a byte. No good match file meets its rule for an archive, unless it begins with `#HWA` and the version byte.
 - **The search.** Its scores are plain minimax's, at the greatest depth that fits the budget of nodes. The vector search gives the same depth and scores as the plain engine. A ranking has every legal move once, best first, whether it was searched for or came from the book of openings.
 - **Brilliancies and blunders.** A label is on a move that was played, and the deeper search of that move and the favourite, in that position, puts it at least two seeds above or below. In a picked match, each of the moves that were chosen as costliest gets its label if it deserves one. That the chosen moves are the costliest is only tested, as are their order and the commentary's words and diagrams.
 - **Adding.** What `add` hands over to be saved is a sound archive of the matches that it found during its turn, in their old places, and then all of the new ones. It refuses them as a repeat just if they're all there in a row and there's no `--again`, and finds the earliest place. It changes files only by one update, after FILE has been read, and succeeds only if that did. That the update takes turns, and is all or nothing under a kill, a power cut or a failing disk, is only tested. So are its reading of FILE, its checks of ARCHIVE, its messages, and that its bytes are the same as `pack`'s.
