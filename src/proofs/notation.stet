@@ -38,12 +38,6 @@ proof fn every_game_counts(lines: [[u8]]) {
 proof fn game_is_not_blank(line: [u8]) {
   require is_game(content_of(line))
   claim not is_blank(line)
-
-  content = content_of(line)
-  fields = content.parts('|')
-  parts_three(content, '|')
-  prove content == fields[0] + ['|'] + fields[1] + ['|'] + fields[2]
-  prove content[fields[0].size] == '|'
 }
 
 proof fn first_bad_joins(good: [[u8]], next: [[u8]], rest: [[u8]], index: Int) {
@@ -171,11 +165,6 @@ proof fn first_line_is_not_binary(text: [u8]) {
   spec line = text.cut('\n').0
   claim text[0] != 0x89 and (is_remark(line) or not line.has(1))
 
-  after = text.cut('\n').1
-  cut_is(text, '\n')
-  if after is some(rest) { lines_join(line + ['\n'], rest) }
-  parts_one(line, '\n')
-  prove is_good(line)
   if not is_remark(line) { good_line_is_not_binary(line) }
 }
 
