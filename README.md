@@ -62,19 +62,25 @@ A match needn't be played out. So a match file that's cut between moves can't be
                   >
 
 ## What's proved
-These hold for the code that the commands run, vector search and all, on any input and any number of cores. They say what a call gives if it returns: that it ends, and doesn't stop at a failed run-time check, is only tested.
+These hold for the code that the commands run, vector search and all, on any input and any number of cores. They share two gaps, which are only tested:
 
-- **The round trip.** Unpacking what was packed succeeds, and gives back every match, in order, with its players and every move. An archive is only unpacked if its bytes pass their checksum, and changing any one byte always fails it.
-- **The archive.** It has the header and the symbols that its format lays down for those matches, and no byte more than they take. Each move that isn't forced is coded once, by its rank and the model's odds. A forced move adds no symbol, and every legal move has some probability.
-- **The rules.** A move sows and captures as it would a seed at a time, and keeps all 42 seeds. Every match that's read, packed, unpacked or written is legal play, even from a forged archive.
-- **Match files.** The parser accepts some lines just if each is blank, a remark or a legal match, and otherwise names the first bad one. A file that's accepted gives just the matches on its lines, however it's cut up as it's read. It has at least one match, and only a file of blank lines and remarks is refused for having none. The text that's made for writing has just the picked matches, and a whole file's reads back as its matches. A name has no control or text-direction character. What's said to be wrong with a bad line is only tested.
-- **Remarks.** Taking them out changes neither whether a file's lines are accepted nor its matches, and a legal match is never taken for one. That the archive's bytes and the commentary are then the same is only tested.
-- **Archive or match file.** `annotate` never reads an archive as a match file, even after any one byte has changed, or any cut that leaves a byte. No good match file meets its rule for an archive, unless it begins with `#HWA` and the version byte.
-- **The search.** Its scores are plain minimax's, at the greatest depth that fits the budget of nodes. The vector search gives the same depth and scores as the plain engine. A ranking has every legal move once, best first, whether it was searched for or came from the book of openings.
-- **Brilliancies and blunders.** A label is on a move that was played, and the deeper search of that move and the favourite, in that position, puts it at least two seeds above or below. In a picked match, each of the moves that were chosen as costliest gets its label if it deserves one. That the chosen moves are the costliest is only tested, as are their order and the commentary's words and diagrams.
-- **Adding.** What `add` hands over to be saved is a sound archive of the matches that it found during its turn, in their old places, and then all of the new ones. It refuses them as a repeat just if they're all there in a row and there's no `--again`, and finds the earliest place. It changes files only by one update, after FILE has been read, and succeeds only if that did. That the update takes turns, and is all or nothing under a kill, a power cut or a failing disk, is only tested. So are its reading of FILE, its checks of ARCHIVE, its messages, and that its bytes are the same as `pack`'s.
-- **Picking.** A match is picked just if its number and its players fit, and the options are refused just if none does. The picked matches' lines are written once each, in order, and are the same as in the whole file. A picked match has the same labelled moves, in the same order, with the same costs and scores, whatever else is picked. Reading a range from the command line is only tested, as is putting the picked commentary into words.
-- **Output.** `pack`, `unpack` and `annotate` write nothing until all their input has been read and worked through, and the output has been checked not to be the input. They have no other way to change a file or write to standard output. `pack` never makes an archive of no matches, and `annotate` goes on with no matches only if they came from a sound archive. Telling whether two files are one is only tested. So are the rest of a command's passing of results from one step to the next and into the file, and replacing that file whole.
+- The proofs say what a step gives if it finishes. They don't say that it finishes, or that it never stops at a failed run-time check.
+- They cover steps such as reading, packing and picking, and not a whole command. They mostly leave out how options and results get from one step to the next, and into the output.
+
+The rules are:
+
+- **The round trip.** Unpacking what was packed succeeds, and gives back every match, in order, with its players and every move. An archive is only unpacked if it passes its checksum, and changing any one byte always fails it.
+- **The archive.** It has what its format lays down for those matches, and no byte more. Each move that isn't forced is coded once, by its rank and the model's odds. A forced move takes no room, and every legal move can be coded.
+- **The game.** A move sows and captures as it would a seed at a time, and keeps all 42 seeds. Every match that's read, packed, unpacked or written is legal play, even from a forged archive.
+- **Reading a match file.** If a file is accepted, each line is blank, a remark or a legal match, and it gives just those matches, of which there's at least one. No name has a control or text-direction character. Only a file of blank lines and remarks is refused for having no matches. A file is read in pieces, and a piece is refused just if it has a bad line, and for its first one. That a whole good file is accepted is only tested, as are the message's words and its line number in the whole file.
+- **Writing a match file.** The text that's made has just the picked matches, once each and in order, with the same lines as when all are picked. If all are picked, it reads back as the same matches.
+- **Remarks.** Taking them out leaves a file's matches the same, and its other lines as good or bad as they were. That the archive's bytes and the commentary are then the same is only tested. A legal match is never a remark, so taking out `# Ada | Bram | 5>` does change the matches. Any other UTF-8 line that starts with `#` is one, so a mistyped match whose first player is "#1 Ada" is dropped with no message.
+- **Archive or match file.** `annotate` never reads an archive as a match file, even after any one byte has changed, or any cut that leaves a byte. No good match file looks like an archive, unless it begins with `#HWA` and the version byte.
+- **The search.** It goes as deep as its limits on depth and nodes allow, and its scores are plain minimax's at that depth. The vector search gives the same depth and scores as the plain engine. A ranking has every legal move once, best first, whether it was searched for or came from the book of openings.
+- **Brilliancies and blunders.** A label is on a move that was played, and the deeper search puts that move at least two seeds above or below the favourite. In a picked match, each move that's chosen for the deeper search gets its label if it deserves one. That the chosen moves are the costliest is only tested, as is their order. So is all of the commentary's text, with its diagrams and who won each match.
+- **Adding.** The archive that `add` makes is sound, and has the old matches in their old places, and then all of the new ones. It refuses the new ones as a repeat just if they're all there in a row and there's no `--again`, and it finds their earliest place. It changes files only by one save, after FILE has been read, and succeeds only if that save did. That adds take turns, and that a save is all or nothing under a kill, a power cut or a failing disk, is only tested. So are `add`'s reading of FILE, its checks of ARCHIVE, its messages, and that its bytes are the same as `pack`'s.
+- **Picking.** A match is picked just if its number and its players fit, and the options are refused just if no match does. A picked match has the same labelled moves, in the same order, with the same costs and scores, whatever else is picked.
+- **Output.** `pack`, `unpack` and `annotate` write nothing until they've read and worked through their input, and checked that the output isn't the same file. They have no other way to change a file or write to standard output. `pack` never makes an archive of no matches, and `annotate` refuses input with no matches unless it's a sound archive. Replacing the output whole is only tested, and so is telling whether two files are one. That check can't see through a pipe, so `unpack club.hwa | annotate - -o club.hwa` replaces the archive.
 
 The compiler also checks that ranking, packing and unpacking read no clock, file or random source.
 
