@@ -26,3 +26,26 @@ All of it was on the built program, on a processor with AVX-512. A power cut and
 - **Damage.** Every cut of a small archive, two changes to each byte, joined archives, and 3,000 forgeries with a good outer checksum. None panicked or gave other matches.
 - **Files.** 600 adds, 24 at a time and partly through a link, with kills among them. 1,500 races of `add` with `pack -o`. An archive replaced or moved during an add, a limit on file size, closed and full streams, odd file names and options, and the program piped into itself. No match was lost, except to a `pack -o` that came after its add.
 - **Size.** 2 million matches, 600,000 players, 300,000 copies of one match, 5 million matches with no moves and a name of 50 MB. All came back whole, and none was slow for its size.
+
+## 2027-01-07, a second review, at 5cc50a0
+**No bug found.** This one looked where the first didn't. The code hasn't changed, so the six gaps above are still open.
+
+### For the owner to decide
+These follow from NOTES.md too, and were seen on the built program. The worst come first.
+
+1. **`pack -o -` can leave an archive that won't unpack, and exit with 0.** Nothing shows until the archive is next read. In both cases, cutting off the extra bytes would mend it, but no message says so.
+   - `nohup headwind pack club.txt -o - > club.hwa`, from a terminal, puts the summary at the end of the archive, which then fails its checksum. So do `&>` and `2>&1`. Should `pack` leave out its summary when it would go into the archive?
+   - `pack week.txt -o - >> club.hwa`, typed in place of `add`, left an archive of 1,000 matches that gave none of them back.
+2. **A second `--match` or `--player` drops the first, with no message.** `unpack club.hwa --match 1-10 --match 21-30` gives 10 matches, and `--player Ada --player Bram` gives all of Bram's, whoever they were against. Someone who keeps that output as a copy has less than they think. Should a repeated option be refused?
+3. **A small forged archive takes minutes to refuse.** One of 1.75 MB, with a name of 1 MB, 500,000 matches and a good outer checksum, kept `unpack --match 1` busy for 97 s before it was refused. It only matters if archives come from strangers.
+
+### What was tried
+A real power cut and a second user still weren't tried.
+
+- **Which moves are labelled.** A separate model of the search and the odds agreed with all 5,384 labels on 5,260 sample, random, greedy and repeated matches, with `--top` 1, 2, 3 and 1000. That covers the choice of the costliest moves, their order, ranks, costs, depths and scores, and the bits in `pack`'s summary.
+- **Small files.** Of 1,000 sample matches packed one at a time, two took slightly more bits than equal odds (2.49 against 2.45, and 2.59 against 2.56), which rule 5 allows. No file of 2, 3 or 5 did. Adding 30 matches to 1,000 took away 9 of their 920 labels and gave 5 new ones, as README.md warns.
+- **Without AVX-512.** A build with `--no-avx512`, and the usual build on valgrind's processor, gave the same archives, matches and commentary. The first took four to six times as long, as README.md says.
+- **Rule 10.** Builds of fd4c27d, 43a6654 and cf70de2 gave today's archives and commentary for 5,200 matches. The oldest also agreed on 1,234 small files with odd names and spaces.
+- **Failing system calls.** 3,026 runs of the five commands, with an error, a Ctrl-C or a kill at nearly every call on a file, and with no locks or no threads. The output was always the old file or the whole new one, and the new one if the exit code was 0.
+- **Waiting.** Pipes and named pipes that stalled for 70 s at either end, input that began a byte at a time, a terminal and its hanging up, and an add that was suspended for 70 s with two behind it. Nothing was cut short or doubled. Beside eight busy loops, 50,000 matches unpacked in 3.3 s.
+- **Paths and options.** `..` through a link, a deleted working folder, file names of 255 bytes or not in UTF-8, /dev/fd, modes and attributes, few descriptors, a small stack, and the ends of the ranges of `--seed`, `-n` and `--top`.
