@@ -456,6 +456,16 @@ test "two commands that write one file act as if one ran after the other" with s
   with_tool(() => check_concurrent(Writer.pack.arguments, Writer.unpack.arguments))
 }
 
+const is_an_archive = "the output is an archive: use add, or give --replace"
+
+test "pack or annotate, typed in place of add, leaves the archive alone" with scenarios {
+  with_tool(() => {
+    write_file("week.txt", rematch)
+    expect run_command("{each("pack", "annotate")} week.txt -o in.hwa") == refusal(2, is_an_archive)
+    expect read_file_bytes("in.hwa") == archive_of(two_matches)
+  })
+}
+
 test "a wrong command line exits with 2" with scenarios {
   with_tool(() => {
     expect run_command(each("", "shuffle", "generate -n -1", "pack in.txt")).exit_code == 2
