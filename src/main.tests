@@ -466,6 +466,31 @@ test "pack or annotate, typed in place of add, leaves the archive alone" with sc
   })
 }
 
+type Damage = intact | cut(at: u8) | changed(at: u8, flips: Flips) | followed_by(List<u8>)
+
+fn Damage.done_to(self, take bytes: List<u8>) -> List<u8> {
+  match self {
+    :intact => {}
+    :cut(at) => bytes.truncate(1 + Int(at) % bytes.size)
+    :changed(at, flips) => bytes[Int(at) % bytes.size] ^= flips
+    :followed_by(more) => bytes.extend(more)
+  }
+
+  bytes
+}
+
+test "no output replaces an archive, however it's damaged" (damage: Damage) with scenarios {
+  set_time_limit(120s)
+  held = damage.done_to(archive_of(week))
+  with_tool(() => {
+    write_file("old", held)
+    for writer in Writer.all {
+      expect run_command(writer.arguments) == refusal(2, is_an_archive)
+      expect read_file_bytes("old") == held
+    }
+  })
+}
+
 test "a wrong command line exits with 2" with scenarios {
   with_tool(() => {
     expect run_command(each("", "shuffle", "generate -n -1", "pack in.txt")).exit_code == 2
