@@ -13,10 +13,11 @@
 7. A command that fails leaves my files as they were. The exception is a disk that fails at the last step of a save, which gives exit code 2 with the whole new output in place.
 8. Input with no matches in it never replaces my archive.
 9. An archive that's cut short anywhere, or has any one byte changed, is refused by `annotate` as well as by `unpack`.
-10. Every sound archive, and every match file with a match in it that was accepted before, gives the same output as it did.
+10. Every sound archive, and every match file with a match in it that was accepted before, gives the same output as it did. This gives way only to the rules from 14 on, and to what README.md says of them.
 11. `add` never loses a match, even if it fails, is killed or runs beside other adds. The archive keeps its old matches and their numbers, and gains all of the new ones or none: all, if the exit code is 0.
 12. A match's line and commentary are the same whether I pick it out or ask for the whole file.
 13. A match file gives the same archive, byte for byte, and the same commentary with its remarks as without them.
+14. No command but `add` changes an existing archive, unless I give `--replace`.
 
 ## Other rules
 - Unpacking restores names and moves, but not a match file's layout: it writes single spaces and LF, with no blank lines, remarks or byte-order mark.
@@ -27,14 +28,15 @@
 - A match needn't be played out, and needs no option. So a match file that's cut between moves can't be told from a whole one, and is accepted.
 - Without `--match` or `--player`, a sound archive of no matches unpacks and annotates, and `generate -n 0` writes an empty match file. Each replaces its output as usual.
 - One bad line refuses the whole file, and the message gives the first such line and move.
-- An output file is replaced whole if it exists. A command is refused if its output is the file that it reads, even by way of a link or a redirect. A terminal or a socket may be both.
+- An output file is replaced whole if it exists. If it isn't empty and can't be read, it could be an archive, so it needs `--replace` too. That's checked last, after "no match fits".
+- A command is refused if its output is the file that it reads, even by way of a link or a redirect. A terminal or a socket may be both.
 - A command that's killed while it saves can leave a hidden file beside its output. The next save of that output, or add to it, removes it.
 - `pack` needs `-o`, and writes to standard output only with `-o -`. Its summary goes to standard error, and its bits a move leave out names and headers.
 - The model learns as it goes, so a move's cost, and with it the choice of moves to annotate, depends on the other matches in the file.
 - An archive of another version is refused. Any change to the rules, the engine, the model or the coder that alters an archive needs a new version.
 - A file of no bytes is refused as `add`'s ARCHIVE, with exit code 1. A new archive begins with `pack`.
 - `add` checks that ARCHIVE is a regular file and isn't FILE, then reads all of FILE, and only then waits for its turn and reads ARCHIVE. It reports the first fault in that order, and a slow pipe holds up nobody else.
-- `add` replaces the archive with a new file, so it needs to write in the archive's folder, and another hard link keeps the old matches. Only adds take turns. A command whose `-o` names an archive during an add's turn is usually refused as busy, with exit code 2.
+- `add` replaces the archive with a new file, so it needs to write in the archive's folder, and another hard link keeps the old matches. Only adds take turns. A command that's to `--replace` an archive during an add's turn is usually refused as busy, with exit code 2.
 - In `add`'s messages about a file's contents, standard input is named `"-"`.
 - A number in `--match` is any run of decimal digits, however large, and may begin with zeros.
 - `--player` takes the next argument as it is, even if it starts with a dash or couldn't be a name. If `--match` or `--player` is given twice, the last one counts.

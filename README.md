@@ -12,9 +12,11 @@ Those 64,000 moves pack into 12 KB, at 1.42 bits a move, against 2.35 if all leg
 
 On four cores with AVX-512, a club's 50,000 matches (3.2 million moves) pack in about 0.35 s and unpack in 0.6 s, and 5,000 are annotated in 0.5 s. Each takes under 10 MB. With only AVX2 they take four to six times as long, and give the same output.
 
-An input named `-` is standard input. The exit code is 1 for an illegal move, a bad line, a match file with no matches, a damaged archive, matches that are already in the archive or options that pick nothing, and 2 for a wrong command line or a file that can't be read or written.
+An input named `-` is standard input. The exit code is 1 for an illegal move, a bad line, a match file with no matches, a damaged archive, matches that are already in the archive or options that pick nothing, and 2 for a wrong command line, an output that's the input or an archive, or a file that can't be read or written.
 
 `annotate` takes a file for an archive if its first byte is an archive's (0x89), or its next four are (`HWA` and the version byte), and refuses a damaged one in `unpack`'s words. Anything else is a match file. So an archive that's cut to nothing, or damaged in both of those places, is refused as a match file would be.
+
+`generate`, `pack`, `unpack` and `annotate` refuse an `-o` that leads to a file that's an archive by that same test, sound or damaged, unless you give `--replace`.
 
 ## Each week
 Once `pack` has made an archive, add each week's matches to it, and pick them out by the numbers that `add` gives:
@@ -80,7 +82,7 @@ The rules are:
 - **Brilliancies and blunders.** A label is on a move that was played, and the deeper search puts that move at least two seeds above or below the favourite. In a picked match, each move that's chosen for the deeper search gets its label if it deserves one. That the chosen moves are the costliest is only tested, as is their order. So is all of the commentary's text, with its diagrams and who won each match.
 - **Adding.** The archive that `add` makes is sound, and has the old matches in their old places, and then all of the new ones. It refuses the new ones as a repeat just if they're all there in a row and there's no `--again`, and it finds their earliest place. It changes files only by one save, after FILE has been read, and succeeds only if that save did. That adds take turns, and that a save is all or nothing under a kill, a power cut or a failing disk, is only tested. So are `add`'s reading of FILE, its checks of ARCHIVE, its messages, and that its bytes are the same as `pack`'s.
 - **Picking.** A match is picked just if its number and its players fit, and the options are refused just if no match does. A picked match has the same labelled moves, in the same order, with the same costs and scores, whatever else is picked.
-- **Output.** `pack`, `unpack` and `annotate` write nothing until they've read and worked through their input, and checked that the output isn't the same file. They have no other way to change a file or write to standard output. `pack` never makes an archive of no matches, and `annotate` refuses input with no matches unless it's a sound archive. Replacing the output whole is only tested, and so is telling whether two files are one. That check can't see through a pipe, so `unpack club.hwa | annotate - -o club.hwa` replaces the archive.
+- **Output.** `pack`, `unpack` and `annotate` write nothing until they've read and worked through their input, and checked that the output isn't the same file. They have no other way to change a file or write to standard output. `pack` never makes an archive of no matches, and `annotate` refuses input with no matches unless it's a sound archive. Replacing the output whole is only tested, and so is telling whether two files are one. That check can't see through a pipe, so `cat club.txt | annotate - -o club.txt` replaces the match file.
 
 The compiler also checks that ranking, packing and unpacking read no clock, file or random source.
 

@@ -26,10 +26,12 @@ data GenerateOptions {
   matches: Size = 10,  // how many to play
   seed: Int = 1,       // the same seed gives the same matches
   out: cli.File?,      // where to write them, in place of standard output
+  replace: Bool,       // replace that file even if it's an archive
 }
 
 data PackOptions {
   out: cli.FileOrDash,  // where to write the archive
+  replace: Bool,        // replace that file even if it's an archive already
 }
 
 data AddOptions {
@@ -40,6 +42,7 @@ data UnpackOptions {
   numbers: Numbers?,     // only the matches with these numbers, such as 7, 7-9 or 7-
   player: cli.AnyText?,  // only this player's matches
   out: cli.File?,        // where to write the matches, in place of standard output
+  replace: Bool,         // replace that file even if it's an archive
 }
 
 data AnnotateOptions {
@@ -47,6 +50,7 @@ data AnnotateOptions {
   player: cli.AnyText?,  // only this player's matches
   top: Size = 3,         // how many of each match's costliest moves get a deeper search
   out: cli.File?,        // where to write the commentary, in place of standard output
+  replace: Bool,         // replace that file even if it's an archive
 }
 
 Command is cli.Cli
@@ -62,6 +66,7 @@ AnnotateOptions is cli.Cli {
 }
 
 data OutputIsInput {}
+data OutputIsArchive {}
 data NoMatches {}
 
 NoMatches is Shown {
@@ -83,7 +88,7 @@ claim before archive.pack(given) { given.size > 0 }
 const sample_batch_size = 256
 
 fn generate(options: GenerateOptions) {
-  io.save_or_print(options.out?.path(), add => {
+  write_output(options.out?.path(), options.replace, add => {
     for first in 0..options.matches by sample_batch_size {
       count = min(sample_batch_size, options.matches - first)
       notation.write(samples.generate(options.seed, first, count), List.filled(count, true), add)
@@ -91,7 +96,7 @@ fn generate(options: GenerateOptions) {
   })
 }
 
-fn pack(input: Path?, output: Path?) {
+fn pack(input: Path?, output: Path?, may_replace: Bool) {
   // Nothing is written until the whole file has been read and packed.
   claim before io.save_or_print(_, _) { read_match_file returned _ and archive.pack returned _ }
 
@@ -105,7 +110,7 @@ fn pack(input: Path?, output: Path?) {
 
   matches = read_match_file(open_input(input, output))
   packed = archive.pack(matches)
-  io.save_or_print(output, add => add(packed.bytes))
+  write_output(output, may_replace, add => add(packed.bytes))
 
   move_count = matches.move_count
   counts =
@@ -192,17 +197,17 @@ fn read_added(source: cli.FileOrDash) -> Collection {
   }
 }
 
-fn unpack(input: Path?, output: Path?, wanted: Selection) {
+fn unpack(input: Path?, output: Path?, may_replace: Bool, wanted: Selection) {
   // Nothing is written until the whole archive has passed its checks.
   claim before io.save_or_print(_, _) { archive.unpack returned _ }
   claim before io.save_or_print(target, _) { is_written_over(input, target) returned false }
 
   matches = archive.unpack(open_input(input, output).read_all(), cores.count())
   picked = wanted.pick(matches)
-  io.save_or_print(output, add => notation.write(matches, picked, add))
+  write_output(output, may_replace, add => notation.write(matches, picked, add))
 }
 
-fn annotate(input: Path?, output: Path?, wanted: Selection, per_match: Size) {
+fn annotate(input: Path?, output: Path?, may_replace: Bool, wanted: Selection, per_match: Size) {
   // Nothing is written until every match has been read and judged.
   claim before io.save_or_print(_, _) { review.highlights returned _ }
   claim before io.save_or_print(target, _) { is_written_over(input, target) returned false }
@@ -220,7 +225,30 @@ fn annotate(input: Path?, output: Path?, wanted: Selection, per_match: Size) {
   matches = read_either_kind(open_input(input, output))
   picked = wanted.pick(matches)
   highlights = review.highlights(matches, picked, per_match, cores.count())
-  io.save_or_print(output, add => commentary.write(matches, picked, highlights, add))
+  write_output(output, may_replace, add => commentary.write(matches, picked, highlights, add))
+}
+
+// The output is checked last, so that any fault in the input is reported first.
+fn write_output<E>(
+  output: Path?,
+  may_replace: Bool,
+  fill: fn(fn([u8]) fails io.Error) fails E | io.Error,
+) {
+  check_output(output, may_replace)
+  io.save_or_print(output, fill)
+}
+
+fn check_output(output: Path?, may_replace: Bool) {
+  if not may_replace and output is some(path) and holds_archive(path) { fail OutputIsArchive {} }
+}
+
+// Only a regular file is read, since reading a pipe or a terminal would wait or take its bytes.
+fn holds_archive(path: Path) -> Bool {
+  found = io.stat(path) else return false
+  if found.kind is not :file or found.size == 0 { return false }
+  var contents = io.reader(path)
+  _ = contents.fill(archive.opening_size)
+  archive.looks_like_one(contents.buffered())
 }
 
 // Opens a file, or standard input if there's none, unless the output would replace it.
@@ -338,15 +366,15 @@ fn run(command: Command) {
 
   match command {
     :generate(options) => generate(options)
-    :pack(matches, options) => pack(matches.path(), options.out.path())
+    :pack(matches, options) => pack(matches.path(), options.out.path(), options.replace)
     :add(target, source, options) => add_to_archive(target, source, options.again)
     :unpack(file, options) => {
       wanted = Selection { numbers: options.numbers, player: options.player?.text() }
-      unpack(file.path(), options.out?.path(), wanted)
+      unpack(file.path(), options.out?.path(), options.replace, wanted)
     }
     :annotate(file, options) => {
       wanted = Selection { numbers: options.numbers, player: options.player?.text() }
-      annotate(file.path(), options.out?.path(), wanted, options.top)
+      annotate(file.path(), options.out?.path(), options.replace, wanted, options.top)
     }
   }
 }
@@ -366,6 +394,7 @@ fn main() -> u8 {
       addition.AlreadyThere(found) => report(1, "already in the archive, numbered {found.numbers}")
       selection.NoMatchFits(_) => report(1, "no match fits")
       OutputIsInput(_) => report(2, "the output would replace the input")
+      OutputIsArchive(_) => report(2, "the output is an archive: use add, or give --replace")
       io.Error(error) => report(2, "{error}")
     }
   }

@@ -491,6 +491,36 @@ test "no output replaces an archive, however it's damaged" (damage: Damage) with
   })
 }
 
+test "with --replace, an archive is replaced as any other file is without it" with scenarios {
+  writer = each(Writer.all)
+  with_tool(() => {
+    expected = run_command(writer.arguments)
+    written = read_file_bytes("old")
+    expect expected.exit_code == 0
+    for held in ["", "XHWA", "XHWA\u{2}", "#HWA\n", two_matches] {
+      write_file("old", held)
+      expect run_command(writer.arguments) == expected and read_file_bytes("old") == written
+    }
+
+    write_file("old", archive_of(week))
+    expect run_command("{writer.arguments} --replace") == expected
+    expect read_file_bytes("old") == written
+  })
+}
+
+test "other faults come before an output that's an archive, even with --replace" with scenarios {
+  output = each("-o in.hwa", "-o in.hwa --replace")
+  with_tool(() => {
+    expect run_command("pack - {output}") == refusal(1, "it has no matches")
+    expect run_command("annotate old {output}")
+      == refusal(1, "line 1: expected PLAYER | PLAYER | MOVES")
+    expect run_command("unpack old {output}") == refusal(1, "it isn't a Headwind archive")
+    expect run_command("annotate in.txt --match 3 {output}") == refusal(1, "no match fits")
+    expect run_command("unpack in.hwa {output}") == refusal(2, "the output would replace the input")
+    expect read_file_bytes("in.hwa") == archive_of(two_matches)
+  })
+}
+
 test "a wrong command line exits with 2" with scenarios {
   with_tool(() => {
     expect run_command(each("", "shuffle", "generate -n -1", "pack in.txt")).exit_code == 2
