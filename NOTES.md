@@ -36,7 +36,8 @@
 - An archive of another version is refused. Any change to the rules, the engine, the model or the coder that alters an archive needs a new version.
 - A file of no bytes is refused as `add`'s ARCHIVE, with exit code 1. A new archive begins with `pack`.
 - `add` checks that ARCHIVE is a regular file and isn't FILE, then reads all of FILE, and only then waits for its turn and reads ARCHIVE. It reports the first fault in that order, and a slow pipe holds up nobody else.
-- `add` replaces the archive with a new file, so it needs to write in the archive's folder, and another hard link keeps the old matches. Only adds take turns. A command that's to `--replace` an archive during an add's turn is usually refused as busy, with exit code 2.
+- `add` replaces the archive with a new file, so it needs to write in the archive's folder, and another hard link keeps the old matches. A command that's to `--replace` an archive during an add's turn is usually refused as busy, with exit code 2.
+- A `pack` to a name that's free takes a turn too, so of several at once only one makes the archive. Other saves take no turn. They look at the output just before it's replaced, and can miss an archive that arrives in that instant.
 - In `add`'s messages about a file's contents, standard input is named `"-"`.
 - A number in `--match` is any run of decimal digits, however large, and may begin with zeros.
 - `--player` takes the next argument as it is, even if it starts with a dash or couldn't be a name. If `--match` or `--player` is given twice, the last one counts.

@@ -76,19 +76,24 @@ NoMatches is Shown {
 // `add` reads two files, so it says which one's contents are at fault.
 data BadFile { name: Text, problem: Text }
 
-// There are two ways to change a file, so the commands' claims about those calls cover every
+// There are three ways to change a file, so the commands' claims about those calls cover every
 // change.
-claim never uses files except [files.read, io.save_or_print, io.update]
+claim never uses files except [files.read, io.save_new, io.save_or_print, io.update]
+claim never uses io.save_new except [write_archive]
 claim never uses io.update except [add_to_archive]
 
 // No command makes an archive of no matches.
 claim before archive.pack(given) { given.size > 0 }
 
+// A century. With `forever`, a command that had queued for ten seconds would tell its user to kill
+// the one that's at work.
+const longest_wait = 24h * 365 * 100
+
 // Sample matches are written this many at a time, so that any number of them fits in memory.
 const sample_batch_size = 256
 
 fn generate(options: GenerateOptions) {
-  write_output(options.out?.path(), options.replace, add => {
+  write_text(options.out?.path(), options.replace, add => {
     for first in 0..options.matches by sample_batch_size {
       count = min(sample_batch_size, options.matches - first)
       notation.write(samples.generate(options.seed, first, count), List.filled(count, true), add)
@@ -110,7 +115,7 @@ fn pack(input: Path?, output: Path?, may_replace: Bool) {
 
   matches = read_match_file(open_input(input, output))
   packed = archive.pack(matches)
-  write_output(output, may_replace, add => add(packed.bytes))
+  write_archive(output, may_replace, packed.bytes)
 
   move_count = matches.move_count
   counts =
@@ -124,10 +129,6 @@ fn pack(input: Path?, output: Path?, may_replace: Bool) {
     )
   }
 }
-
-// A century. With `forever`, an add that had queued for ten seconds would tell its user to kill the
-// one that's at work.
-const longest_wait = 24h * 365 * 100
 
 fn add_to_archive(target: cli.File, source: cli.FileOrDash, may_repeat: Bool) {
   // It changes nothing but by one update, after FILE has been read, and succeeds only if that did.
@@ -204,7 +205,7 @@ fn unpack(input: Path?, output: Path?, may_replace: Bool, wanted: Selection) {
 
   matches = archive.unpack(open_input(input, output).read_all(), cores.count())
   picked = wanted.pick(matches)
-  write_output(output, may_replace, add => notation.write(matches, picked, add))
+  write_text(output, may_replace, add => notation.write(matches, picked, add))
 }
 
 fn annotate(input: Path?, output: Path?, may_replace: Bool, wanted: Selection, per_match: Size) {
@@ -225,17 +226,35 @@ fn annotate(input: Path?, output: Path?, may_replace: Bool, wanted: Selection, p
   matches = read_either_kind(open_input(input, output))
   picked = wanted.pick(matches)
   highlights = review.highlights(matches, picked, per_match, cores.count())
-  write_output(output, may_replace, add => commentary.write(matches, picked, highlights, add))
+  write_text(output, may_replace, add => commentary.write(matches, picked, highlights, add))
 }
 
 // The output is checked last, so that any fault in the input is reported first.
-fn write_output<E>(
+fn write_text<E>(
   output: Path?,
   may_replace: Bool,
   fill: fn(fn([u8]) fails io.Error) fails E | io.Error,
 ) {
   check_output(output, may_replace)
-  io.save_or_print(output, fill)
+  io.save_or_print(output, add => {
+    fill(add)
+
+    // That can take long, and an archive may have been put there meanwhile.
+    check_output(output, may_replace)
+  })
+}
+
+fn write_archive(output: Path?, may_replace: Bool, bytes: [u8]) {
+  if output is some(path) and save_if_free(path, bytes) { return }
+  check_output(output, may_replace)
+  io.save_or_print(output, add => add(bytes))
+}
+
+// Of several commands that find a name free, only one gets to save a file there this way.
+fn save_if_free(path: Path, bytes: [u8]) -> Bool {
+  if io.exists(path) { return false }
+  io.save_new(path, bytes, longest_wait) catch io.Error { reason: :exists, .. } { return false }
+  true
 }
 
 fn check_output(output: Path?, may_replace: Bool) {

@@ -521,6 +521,16 @@ test "other faults come before an output that's an archive, even with --replace"
   })
 }
 
+test "of two commands that make one file, neither replaces the other's archive" with scenarios {
+  set_time_limit(120s)
+  (first, second) = each(
+    ("pack in.txt -o new", "pack - -o new"),
+    ("pack in.txt -o new", "unpack in.hwa -o new"),
+    ("unpack in.hwa -o new", "pack - -o new"),
+  )
+  with_tool(() => check_concurrent(first, second, busy: ["busy"], second_input: rematch))
+}
+
 test "a wrong command line exits with 2" with scenarios {
   with_tool(() => {
     expect run_command(each("", "shuffle", "generate -n -1", "pack in.txt")).exit_code == 2
