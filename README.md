@@ -16,7 +16,7 @@ An input named `-` is standard input. The exit code is 1 for an illegal move, a 
 
 `annotate` takes a file for an archive if its first byte is an archive's (0x89), or its next four are (`HWA` and the version byte), and refuses a damaged one in `unpack`'s words. Anything else is a match file. So an archive that's cut to nothing, or damaged in both of those places, is refused as a match file would be.
 
-`generate`, `pack`, `unpack` and `annotate` refuse an `-o` that leads to a file that's an archive by that same test, sound or damaged, unless you give `--replace`.
+`generate`, `pack`, `unpack` and `annotate` refuse an `-o` that leads to a file that's an archive by that same test, sound or damaged, unless you give `--replace`. Even with it, they refuse to write to a standard output that's one, as after `>> club.hwa`. A message or a summary that would land in an archive is left out. **But `> club.hwa` empties the file before the program can look,** so the archive is lost. So can one be by what another program does with the output, as in `| tee club.hwa`.
 
 ## Each week
 Once `pack` has made an archive, add each week's matches to it, and pick them out by the numbers that `add` gives:

@@ -67,6 +67,7 @@ AnnotateOptions is cli.Cli {
 
 data OutputIsInput {}
 data OutputIsArchive {}
+data StdoutIsArchive {}
 data NoMatches {}
 
 NoMatches is Shown {
@@ -115,18 +116,18 @@ fn pack(input: Path?, output: Path?, may_replace: Bool) {
 
   matches = read_match_file(open_input(input, output))
   packed = archive.pack(matches)
+  is_quiet = is_shared_with_messages(output)
   write_archive(output, may_replace, packed.bytes)
+  if is_quiet { return }
 
   move_count = matches.move_count
   counts =
     "{matches.size.with_noun("match", "matches")} and {move_count.with_noun("move", "moves")}"
-  io.print_error("Packed {counts} into {packed.bytes.size.with_commas()} bytes.")
+  say("Packed {counts} into {packed.bytes.size.with_commas()} bytes.")
   if move_count > 0 {
     taken = (packed.move_bits / F64(move_count)).to_fixed(2)
     uniform = (packed.uniform_bits / F64(move_count)).to_fixed(2)
-    io.print_error(
-      "A move took {taken} bits, against {uniform} with all legal moves equally likely."
-    )
+    say("A move took {taken} bits, against {uniform} with all legal moves equally likely.")
   }
 }
 
@@ -164,7 +165,7 @@ fn add_to_archive(target: cli.File, source: cli.FileOrDash, may_repeat: Bool) {
   }
 
   place = numbers else panic("the archive was extended")
-  io.print_error("Added {added.size.with_noun("match", "matches")}, numbered {place}.")
+  say("Added {added.size.with_noun("match", "matches")}, numbered {place}.")
 }
 
 // The archive has to be a regular file, and not the one that's added to it.
@@ -258,14 +259,27 @@ fn save_if_free(path: Path, bytes: [u8]) -> Bool {
 }
 
 fn check_output(output: Path?, may_replace: Bool) {
-  if not may_replace and output is some(path) and holds_archive(path) { fail OutputIsArchive {} }
+  if is_stdout(output) {
+    if is_archive(none, "/dev/stdout") { fail StdoutIsArchive {} }
+  } else if not may_replace and is_archive(output, "/dev/stdout") {
+    fail OutputIsArchive {}
+  }
+}
+
+// A link such as /dev/stdout or /dev/fd/1 is another name for it.
+fn is_stdout(output: Path?) -> Bool {
+  path = output else return true
+  io.stat_no_follow(path)?.kind == :link
+    and io.stat(path) is some(target)
+    and file_behind(none, "/dev/stdout") is some(stream)
+    and target.is_same_file(stream)
 }
 
 // Only a regular file is read, since reading a pipe or a terminal would wait or take its bytes.
-fn holds_archive(path: Path) -> Bool {
-  found = io.stat(path) else return false
+fn is_archive(named: Path?, stream: Path) -> Bool {
+  found = file_behind(named, stream) else return false
   if found.kind is not :file or found.size == 0 { return false }
-  var contents = io.reader(path)
+  var contents = io.reader(named else stream)
   _ = contents.fill(archive.opening_size)
   archive.looks_like_one(contents.buffered())
 }
@@ -398,13 +412,44 @@ fn run(command: Command) {
   }
 }
 
+// Standard error may have been redirected to an archive, which any message would spoil.
+fn may_speak() -> Bool {
+  // A log that this user may write but not read still gets its messages.
+  not (is_archive(none, "/dev/stderr") catch _ { false })
+}
+
+// Whether a message would land among the output's bytes. On a terminal that does no harm.
+fn is_shared_with_messages(output: Path?) -> Bool {
+  messages = file_behind(none, "/dev/stderr") else return false
+  target = file_behind(output, "/dev/stdout") else return false
+  target.is_same_file(messages) and target.kind is not :char_device
+}
+
+fn say(line: Str) {
+  if may_speak() { io.print_error(line) }
+}
+
 fn report(exit_code: u8, message: Str) -> u8 {
+  if not may_speak() { return exit_code }
   io.report(exit_code, "headwind: {system.unquoted_line(message)}")
 }
 
+// Prints the help, or says what's wrong with the command line.
+fn report_usage(e: cli.Error) -> u8 {
+  if e.reason is :help {
+    check_output(none, may_replace: false)
+  } else if not may_speak() {
+    return 2
+  }
+
+  cli.report(e)
+}
+
 fn main() -> u8 {
-  command = cli.read<Command>("headwind") catch e { return cli.report(e) }
-  run(command) catch failure {
+  {
+    command = cli.read<Command>("headwind", prints_help: false) catch e { return report_usage(e) }
+    run(command)
+  } catch failure {
     return match failure {
       notation.BadLine(bad_line) => report(1, "{bad_line}")
       archive.Refusal(refusal) => report(1, refusal.message)
@@ -414,6 +459,7 @@ fn main() -> u8 {
       selection.NoMatchFits(_) => report(1, "no match fits")
       OutputIsInput(_) => report(2, "the output would replace the input")
       OutputIsArchive(_) => report(2, "the output is an archive: use add, or give --replace")
+      StdoutIsArchive(_) => report(2, "standard output is an archive")
       io.Error(error) => report(2, "{error}")
     }
   }
