@@ -373,6 +373,37 @@ test "pack and add count remarks as lines, but not as matches" with scenarios {
   })
 }
 
+test "a mistyped match whose first player starts with # is refused" with scenarios {
+  illegal = "line 2: move 3, 1>, is illegal: that pit is empty"
+  with_tool(() => {
+    write_file("slip.txt", "Noor | Wren | 5>\n#1 Ada | Bram | 1> 1> 1>\n")
+    expect run_command(each("pack slip.txt -o new", "annotate slip.txt")) == refusal(1, illegal)
+    expect_blamed("in.hwa slip.txt", "slip.txt", illegal)
+    expect read_file_bytes("in.hwa") == archive_of(two_matches) and read_file("new") is none
+  })
+}
+
+fn hash_note(number: Int, name: Str) -> Text {
+  "Match {number} is played by \"{name}\". To strike out a match, put #| before it.\n"
+}
+
+test "pack and add point out the first new match that may have been meant as a remark"
+    with scenarios {
+  lines =
+    "Zoë | #2 | 7>\n#|Noor | Wren | 5>\n# Ada | Bram | 5>\nZoë | #2 | 7>\n#1 Ada | Noor | 3>\n"
+  with_tool(() => {
+    summary = run_command("pack - -o new.hwa", input: lines).stderr
+    expect summary.lines().size == 3 and summary.ends_with(hash_note(2, "# Ada"))
+    expect run_command("add in.hwa -", input: lines).stderr
+      == "Added 4 matches, numbered 3-6.\n{hash_note(4, "# Ada")}"
+    expect run_command("add in.hwa new.hwa --again").stderr
+      == "Added 4 matches, numbered 7-10.\n{hash_note(8, "# Ada")}"
+    expect run_command("add in.hwa -", input: "Noor | # Ada |") == added("1 match, numbered 11")
+    expect run_command("pack - -o late.hwa", input: "{"A | # |\n".repeat(1030)}# | A |").stderr
+      .ends_with(" bytes.\n{hash_note(1031, "#")}")
+  })
+}
+
 test "annotate passes over remarks, but not a # after the moves" with scenarios {
   expected = """
     Match 2: Bram against Zoë. Stopped after 1 move.
