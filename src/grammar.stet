@@ -122,6 +122,16 @@ pub proof fn no_match_is_passed_over(text: [u8], matches: Collection) {
   every_game_counts(lines_in(text))
 }
 
+// In a file that's accepted, each line that has exactly two bars gives a match.
+pub proof fn no_line_with_two_bars_is_passed_over(text: [u8], matches: Collection) {
+  require has_matches(text, matches)
+  claim matches.games()
+    == lines_in(text)
+      .map(content_of)
+      .filter(line => line.count(byte => byte == '|') == 2)
+      .map(game_in)
+}
+
 // No good match file is mistaken for an archive, unless it begins just as one would whose first
 // byte had changed to #.
 pub proof fn is_never_an_archive(text: [u8], matches: Collection) {
