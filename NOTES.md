@@ -1,7 +1,7 @@
 # Notes
 
 ## Open questions
-- Should a line that starts with `#` and is also a legal match be a remark? For now it's a match. A name may start with `#`, so `#1 Ada | Bram | 5>` was accepted before, and `unpack` writes such lines. Passing over them would silently lose matches, against rule 10, and by rule 13 other remarks in the file can't change that. The price is that `# Ada | Bram | 5>` and `# Round 1 | Table 2 |` are matches too, and that a mistyped match of `#1 Ada`'s is a remark, with no message. If no member's name starts with `#`, rule 10 could give way here.
+None.
 
 ## Rules that must always hold
 1. Unpacking gives me back every match, in order, with its players and every move.
@@ -18,6 +18,7 @@
 12. A match's line and commentary are the same whether I pick it out or ask for the whole file.
 13. A match file gives the same archive, byte for byte, and the same commentary with its remarks as without them.
 14. No command but `add` changes an existing archive, unless I give `--replace`.
+15. A line with exactly two `|` is stored or refused, and never passed over.
 
 ## Other rules
 - Unpacking restores names and moves, but not a match file's layout: it writes single spaces and LF, with no blank lines, remarks or byte-order mark.

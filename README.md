@@ -48,7 +48,7 @@ A match file has a line for each match. Each player numbers their own pits from 
 
 A line that starts with `#`, after any spaces or tabs, is a remark, and is passed over as a blank line is. It counts in the line numbers of messages, but not in match numbers. An archive doesn't keep remarks, so `unpack` writes none. A `#` later in a line starts no remark.
 
-A name may start with `#` too, so a line that's a legal match is always a match: `# Ada | Bram | 5>` is one, played by "# Ada". To strike out a match, put `#|` before it.
+A name may start with `#` too, so a line with exactly two `|` is never a remark. It's a match or a bad line, like any other: `# Ada | Bram | 5>` is a match, played by "# Ada". `pack` and `add` point out the first such match that they store, at the end of their summary. To strike out a match, put `#|` before it. **A `#` line with a bar missing, or one too many, is still a remark,** so `#1 Ada Bram | 5>` is passed over with no message.
 
 A match needn't be played out. So a match file that's cut between moves can't be told from a whole one, and is accepted. One that's empty, or has only blank lines and remarks, is refused, and nothing is written.
 
@@ -76,7 +76,7 @@ The rules are:
 - **The game.** A move sows and captures as it would a seed at a time, and keeps all 42 seeds. Every match that's read, packed, unpacked or written is legal play, even from a forged archive.
 - **Reading a match file.** If a file is accepted, each line is blank, a remark or a legal match, and it gives just those matches, of which there's at least one. No name has a control or text-direction character. Only a file of blank lines and remarks is refused for having no matches. A file is read in pieces, and a piece is refused just if it has a bad line, and for its first one. That a whole good file is accepted is only tested, as are the message's words and its line number in the whole file.
 - **Writing a match file.** The text that's made has just the picked matches, once each and in order, with the same lines as when all are picked. If all are picked, it reads back as the same matches.
-- **Remarks.** Taking them out leaves a file's matches the same, and its other lines as good or bad as they were. That the archive's bytes and the commentary are then the same is only tested. A legal match is never a remark, so taking out `# Ada | Bram | 5>` does change the matches. Any other UTF-8 line that starts with `#` is one, so a mistyped match whose first player is "#1 Ada" is dropped with no message.
+- **Remarks.** Taking them out leaves a file's matches the same, and its other lines as good or bad as they were. That the archive's bytes and the commentary are then the same is only tested. A line with exactly two `|` is never passed over: if the file is accepted, each such line gives one of its matches. The first match whose first player starts with `#` is always found, but the summary's line about it is only tested.
 - **Archive or match file.** `annotate` never reads an archive as a match file, even after any one byte has changed, or any cut that leaves a byte. No good match file looks like an archive, unless it begins with `#HWA` and the version byte.
 - **The search.** It goes as deep as its limits on depth and nodes allow, and its scores are plain minimax's at that depth. The vector search gives the same depth and scores as the plain engine. A ranking has every legal move once, best first, whether it was searched for or came from the book of openings.
 - **Brilliancies and blunders.** A label is on a move that was played, and the deeper search puts that move at least two seeds above or below the favourite. In a picked match, each move that's chosen for the deeper search gets its label if it deserves one. That the chosen moves are the costliest is only tested, as is their order. So is all of the commentary's text, with its diagrams and who won each match.

@@ -32,8 +32,10 @@ spec fn is_blank(line: [u8]) -> Bool { content_of(line).trim().size == 0 }
 
 spec fn is_remark(line: [u8]) -> Bool {
   content = content_of(line)
-  starts_with_hash(content) and is_utf8(content) and not is_game(content)
+  starts_with_hash(content) and is_utf8(content) and not has_two_bars(content)
 }
+
+spec fn has_two_bars(content: [u8]) -> Bool { content.count(byte => byte == '|') == 2 }
 
 // Only spaces and tabs may come before it.
 spec fn starts_with_hash(content: [u8]) -> Bool {
@@ -125,11 +127,9 @@ pub proof fn no_match_is_passed_over(text: [u8], matches: Collection) {
 // In a file that's accepted, each line that has exactly two bars gives a match.
 pub proof fn no_line_with_two_bars_is_passed_over(text: [u8], matches: Collection) {
   require has_matches(text, matches)
-  claim matches.games()
-    == lines_in(text)
-      .map(content_of)
-      .filter(line => line.count(byte => byte == '|') == 2)
-      .map(game_in)
+  claim matches.games() == lines_in(text).map(content_of).filter(has_two_bars).map(game_in)
+
+  every_game_counts(lines_in(text))
 }
 
 // No good match file is mistaken for an archive, unless it begins just as one would whose first

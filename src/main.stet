@@ -129,6 +129,8 @@ fn pack(input: Path?, output: Path?, may_replace: Bool) {
     uniform = (packed.uniform_bits / F64(move_count)).to_fixed(2)
     say("A move took {taken} bits, against {uniform} with all legal moves equally likely.")
   }
+
+  point_out_hash(matches, first_number: 1)
 }
 
 fn add_to_archive(target: cli.File, source: cli.FileOrDash, may_repeat: Bool) {
@@ -166,6 +168,14 @@ fn add_to_archive(target: cli.File, source: cli.FileOrDash, may_repeat: Bool) {
 
   place = numbers else panic("the archive was extended")
   say("Added {added.size.with_noun("match", "matches")}, numbered {place}.")
+  point_out_hash(added, place.first)
+}
+
+// Ends a summary. `first_number` is the number that the first of the new matches was given.
+fn point_out_hash(stored: Collection, first_number: Int) {
+  (index, name) = notation.first_like_remark(stored) else return
+  number = first_number + index
+  say("Match {number} is played by \"{name}\". To strike out a match, put #| before it.")
 }
 
 // The archive has to be a regular file, and not the one that's added to it.

@@ -79,7 +79,7 @@ test "blank lines are no matches, and nothing is written anywhere" with scenario
 test "remarks are no matches either" with scenarios {
   command = each("pack - -o in.hwa", "annotate - -o in.hwa", "add in.hwa -")
   with_tool(() => {
-    result = run_command(command, input: "# Thursday 7 January\n\n# Ada | Bram | to come")
+    result = run_command(command, input: "# Thursday 7 January\n\n#|Ada | Bram | to come")
     expect result.exit_code == 1 and result.stderr.ends_with(": it has no matches\n")
     expect read_file_bytes("in.hwa") == archive_of(two_matches)
   })

@@ -3,7 +3,7 @@
 //     Ada | Bram | 5> 3> 7< 1>
 //
 // A move is a pit, from 1 to 7 on the mover's own row, and then > for downwind or < for upwind.
-// A line that starts with # is a remark, unless it's a legal match, since a name may start with #.
+// A line that starts with # is a remark, unless it has exactly two bars, as a match does.
 part grammar, proofs/notation
 
 import parallel
@@ -167,12 +167,10 @@ inline fn add_line(line: [u8], edit matches: Collection, edit played: Match) fai
   // Files that have been joined together can have one of these on any line.
   content = line.strip_prefix(record.byte_order_mark) else line
   if content.trim().is_empty() { return }
+  proof game_has_two_bars(content)
   if not read_usual_line(content, matches, edit played) {
-    // A remark may leave names on this piece's roster, but `append` takes only those that play.
-    played = parse_line(content, edit matches) catch problem {
-      if looks_like_remark(content) { return }
-      fail problem
-    }
+    if looks_like_remark(content) { return }
+    played = parse_line(content, edit matches)
   }
 
   matches.add(played)
@@ -181,9 +179,35 @@ inline fn add_line(line: [u8], edit matches: Collection, edit played: Match) fai
 const indent = ascii_set(" \t")
 
 fn looks_like_remark(line: [u8]) -> Bool {
-  claim result == (starts_with_hash(line) and is_utf8(line))
+  claim result == (starts_with_hash(line) and is_utf8(line) and not has_two_bars(line))
 
-  line.get(line.skip(0, indent)) == '#' and line.utf8() is not none
+  line.get(line.skip(0, indent)) == '#'
+    and line.utf8() is not none
+    and line.count(byte => byte == '|') != 2
+}
+
+// The first match whose line starts with #, which may have been meant as a remark, as its index and
+// its first player.
+pub fn first_like_remark(matches: Collection) -> (Int, Str)? {
+  spec games = matches.games()
+  claim if result is some((index, name)) {
+    games.get(index)?.first == name.bytes and name.bytes.first() == '#'
+  }
+
+  claim every i in 0..(result?.0 else matches.size) { games[i].first.first() != '#' }
+
+  for number in 0..matches.batch_count() {
+    invariant every j in 0..min(number * batch_size, matches.size) { games[j].first.first() != '#' }
+
+    for i, entry in matches.batch(number) {
+      invariant every j in 0..number * batch_size + i { games[j].first.first() != '#' }
+
+      name = matches.name(entry.players[0])
+      if name.starts_with("#") { return (number * batch_size + i, name) }
+    }
+  }
+
+  none
 }
 
 spec fn game_of(played: Match, matches: Collection) -> Game {

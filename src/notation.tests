@@ -24,7 +24,7 @@ test "a byte-order mark never becomes part of a name" {
 
 test "a remark is passed over, wherever it stands" {
   start = each("", " ", "\t \t", "\u{feff}", "\u{feff} \t")
-  rest = each("", "\r", "# 5>", "Zoë | table 2", " C | D | E", " C | D | 1> 1> 1>", "\u{0}\u{202e}")
+  rest = each("", "\r", "# 5>", "Zoë | table 2", "| C | D | 5>", " C | D | E | F", "\u{0}\u{202e}")
   remark = "{start}#{rest}"
   expect parse("{remark}\nA | B | 5>\n{remark}\nD | C |\n{remark}") == parse("A | B | 5>\nD | C |")
 }
@@ -33,6 +33,13 @@ test "a line that starts with # and is a legal match is still a match" {
   lines = "#1 Ada | Bram | 5>\n# Ada | # |\n#1 Ada | Bram | 7>\n"
   expect format(parse(lines)) == lines
   expect format(parse("# round 1\n \t{lines}#| Ada | Bram | 5>")) == lines
+}
+
+test "a line that starts with # and has two bars is refused as any other would be" {
+  start = each("", " \t", "\u{feff}")
+  rest = each("||", " C | D | E", " C | D | 1> 1> 1>", "| C D | 5> 8>", "\u{1} | D |")
+  expect complaint("A | B |\n{start}#{rest}").starts_with("line 2: ")
+  expect complaint("A | B |\n{start}#{rest}") == complaint("A | B |\n{start}X{rest}")
 }
 
 // The first and last of each run of code points that a name can't have, apart from |.
@@ -117,9 +124,7 @@ test "a long remark takes no memory" {
 fn is_plain_remark(line: [u8]) -> Bool {
   text = line.utf8() else return false
   if text.char_list().first_where(char => char is not ' ' | '\t') != '#' { return false }
-  var scratch = Collection.new()
-  _ = parse_line(line, edit scratch) catch _ { return true }
-  false
+  text.split('|').count() != 3
 }
 
 // Reads a file a line at a time, on one core and with no short cut.
@@ -167,8 +172,8 @@ test "remarks make no difference to the archive" (plans: Plans, remarks: List<Te
   plain = format(collect(plans))
   var lines = plain.lines().map(line => "{line}\n"), rng = random.new(seed)
   for remark in remarks {
-    // The second has names, one of which may go on to play, but no legal moves.
-    for text in [remark.replace("\n", "").replace("|", ""), "{rng.below(9)} | Zoë | 9>"] {
+    // The second is a match that's been struck out, one of whose players may go on to play.
+    for text in [remark.replace("\n", "").replace("|", ""), "|{rng.below(9)} | Zoë | 5>"] {
       lines.insert(rng.below(lines.size + 1), "#{text}\n")
     }
   }

@@ -19,7 +19,7 @@ expect_checksum club.hwa "2700238835 609853"
 expect_checksum notes.txt "1333954286 1639715"
 
 # Remarks change neither the archive nor the commentary, even if they have names in them.
-with_remarks() { awk '{ print "# Sheet " NR " | Wren | to check"; print }' "$1"; }
+with_remarks() { awk '{ print "# Sheet " NR " | Wren | Ada | to check"; print }' "$1"; }
 with_remarks club.txt | "$PROGRAM" pack - -o - 2> /dev/null | cmp - club.hwa
 with_remarks season.txt | "$PROGRAM" annotate - | cmp - notes.txt
 

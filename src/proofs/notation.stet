@@ -28,16 +28,35 @@ proof fn every_game_counts(lines: [[u8]]) {
   require lines.all(is_good)
   decreases lines.size
   claim games_on(lines) == lines.map(content_of).filter(is_game).map(game_in)
+  claim games_on(lines) == lines.map(content_of).filter(has_two_bars).map(game_in)
 
   if lines.last() is some(last) {
     every_game_counts(lines[..lines.size - 1])
-    if is_game(content_of(last)) { game_is_not_blank(last) }
+    game_has_two_bars(content_of(last))
+    if has_two_bars(content_of(last)) { barred_is_not_blank(last) }
   }
 }
 
-proof fn game_is_not_blank(line: [u8]) {
-  require is_game(content_of(line))
+proof fn barred_is_not_blank(line: [u8]) {
+  require has_two_bars(content_of(line))
   claim not is_blank(line)
+}
+
+proof fn game_has_two_bars(content: [u8]) {
+  claim if is_game(content) { has_two_bars(content) }
+
+  bars_part_fields(content)
+}
+
+proof fn bars_part_fields(text: [u8]) {
+  decreases text.size
+  claim text.parts('|').size == text.count(byte => byte == '|') + 1
+
+  cut_is(text, '|')
+  if text.cut('|') is (field, some(rest)) {
+    bars_part_fields(rest)
+    parts_join(field, '|', rest)
+  }
 }
 
 proof fn first_bad_joins(good: [[u8]], next: [[u8]], rest: [[u8]], index: Int) {
@@ -134,6 +153,7 @@ proof fn line_reads_back(each: Game) {
   usual_line_is_game(line, first, second, each.moves, [])
   prove content_of(line) == line by { cases min(each.first.size, 3) }
   prove line[first.size] == '|'
+  game_has_two_bars(line)
   prove not is_blank(line)
 }
 
