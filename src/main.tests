@@ -345,6 +345,19 @@ test "matches that are already there are refused, unless they're added again on 
   })
 }
 
+test "a week that has grown or been corrected isn't added again" with scenarios {
+  grown = "# Thursday\nNoor | Wren | 5>\nTomas|Adam|2<  3< 3> 6>\nAda | Bram | 5> 3<\n{rematch}"
+  with_tool(() => {
+    write_file("club.hwa", archive_of("{week}{club}"))
+    expect run_command("add club.hwa -", input: grown)
+      == refusal(1, "already in the archive: 2 of 4, the first numbered 4")
+    expect run_command("add club.hwa -", input: rematch.repeat(1030))
+      == refusal(1, "already in the archive: 1,030 of 1,030, the first numbered 3")
+    expect read_file_bytes("club.hwa") == archive_of("{week}{club}")
+    expect run_command("add club.hwa - --again", input: grown) == added("4 matches, numbered 5-8")
+  })
+}
+
 const remarked = "\u{feff}# Thursday 7 January, round 1\r\nAda | Bram | 5> 3< 1>\r\n#\r\n"
   + " \t#Zoë came late | table 2\r\n\r\nBram | Zoë | 7>\r\n# end"
 
