@@ -53,6 +53,13 @@ pub fn extend(
     }
   }
 
+  // No match that the archive had is stored again, unless that was asked for.
+  claim if succeeds and not may_repeat {
+    any archive.unpack(_, _, _) returned kept {
+      every each in added.games() { not kept.games().has(each) }
+    }
+  }
+
   claim archive.unpack.calls.size == 1 and (fails archive.Refusal) == (archive.unpack failed)
 
   // Starting from none gives the roster that `pack` would have, whatever the archive's was.
