@@ -19,6 +19,7 @@ None.
 13. A match file gives the same archive, byte for byte, and the same commentary with its remarks as without them.
 14. No command but `add` changes an existing archive, unless I give `--replace`.
 15. A line with exactly two `|` is stored or refused, and never passed over.
+16. Without `--again`, `add` never stores a match that the archive already had.
 
 ## Other rules
 - Unpacking restores names and moves, but not a match file's layout: it writes single spaces and LF, with no blank lines, remarks or byte-order mark.
@@ -41,6 +42,7 @@ None.
 - `add` checks that ARCHIVE is a regular file and isn't FILE, then reads all of FILE, and only then waits for its turn and reads ARCHIVE. It reports the first fault in that order, and a slow pipe holds up nobody else.
 - `add` replaces the archive with a new file, so it needs to write in the archive's folder, and another hard link keeps the old matches. A command that's to `--replace` an archive during an add's turn is usually refused as busy, with exit code 2.
 - A `pack` to a name that's free takes a turn too, so of several at once only one makes the archive. Other saves take no turn. They look at the output just before it's replaced, and can miss an archive that arrives in that instant.
+- In messages, a count takes commas and a match's number doesn't, as in `1,030 of 2,000, the first numbered 1021`.
 - In `add`'s messages about a file's contents, standard input is named `"-"`.
 - A number in `--match` is any run of decimal digits, however large, and may begin with zeros.
 - `--player` takes the next argument as it is, even if it starts with a dash or couldn't be a name. If `--match` or `--player` is given twice, the last one counts.

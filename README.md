@@ -27,7 +27,9 @@ Once `pack` has made an archive, add each week's matches to it, and pick them ou
 
 Adding matches can change the commentary on earlier ones, since the model learns from the whole file. Their numbers never change.
 
-`add ARCHIVE FILE` leaves just the archive that `pack` would make of all the matches. FILE is a match file or an archive, told apart as `annotate` does, and has to have a match. ARCHIVE has to be an existing regular file, or a symbolic link to one. If it already has all of FILE's matches in a row, `add` says where and changes nothing, unless you give `--again`. Several members can add at once, and take turns. An add that fails or is killed leaves the archive with all of the new matches or none.
+`add ARCHIVE FILE` leaves just the archive that `pack` would make of all the matches. FILE is a match file or an archive, told apart as `annotate` does, and has to have a match. ARCHIVE has to be an existing regular file, or a symbolic link to one. Several members can add at once, and take turns. An add that fails or is killed leaves the archive with all of the new matches or none.
+
+If the archive already has any of FILE's matches, with the same players in the same seats and the same moves, `add` changes nothing, unless you give `--again`. It says where they are if they're all there in a row. Otherwise it says how many of FILE's matches are there, and where the first of those is: `already in the archive: 3 of 4, the first numbered 21`. Repeats within FILE alone are accepted. **`add` can't recognise a match that has itself been changed,** so one with a corrected name or move is new, and the old one stays.
 
 `--match` takes `7`, `7-9` or `7-`, and counts the file's matches from 1. `--player` takes an exact name, in either seat. With both, a match has to meet both. A picked match has the same line and commentary as in the whole file. If they pick nothing, nothing is written.
 

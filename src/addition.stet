@@ -1,6 +1,6 @@
 // Makes an archive that has more matches after those of another.
 import ./archive { Contents, contents_of, is_archive_of }
-import ./collection { Collection, Game }
+import ./collection { Collection, Entry, Game, MatchKey }
 import ./runs
 import ./selection { Numbers }
 
@@ -9,6 +9,10 @@ pub data Extended { bytes: List<u8>, numbers: Numbers }
 
 // The earliest place at which the archive has all of the new matches in a row.
 pub data AlreadyThere { numbers: Numbers }
+
+// The archive has `count` of the `total` new matches, though not all in a row. `first_number` is
+// the earliest that it has for the first of those.
+pub data PartlyThere { count: Size, total: Size, first_number: Int }
 
 // It's a sound archive of just these matches, so `archive.unpack` is proved to give them back.
 spec fn has_games(bytes: [u8], games: [Game]) -> Bool {
@@ -19,13 +23,20 @@ spec fn has_games(bytes: [u8], games: [Game]) -> Bool {
   }
 }
 
+// `at` is the earliest place in `kept` of the first of `added` that's there.
+spec fn is_first_shared(kept: [Game], added: [Game], at: Int) -> Bool {
+  any i in 0..added.size {
+    kept.find(added[i]) == at and every earlier in 0..i { not kept.has(added[earlier]) }
+  }
+}
+
 // How a move is coded depends on the matches around it, so they're all packed again.
 pub fn extend(
   saved: [u8],
   added: Collection,
   core_count: Size,
   may_repeat: Bool = false,
-) -> Extended fails archive.Refusal | AlreadyThere uses nothing {
+) -> Extended fails archive.Refusal | AlreadyThere | PartlyThere uses nothing {
   require added.size > 0
 
   // The new archive has all that the old one unpacks to, in the same places, and then all the rest.
@@ -38,13 +49,21 @@ pub fn extend(
     }
   }
 
-  // The matches are refused just if they're there already, and their earliest place is given.
+  // The matches are refused just if some are there already, and their earliest place is given.
   claim if fails AlreadyThere { numbers } {
     not may_repeat
       and numbers.last - numbers.first + 1 == added.size
       and any archive.unpack(_, _, _) returned kept {
         runs.is_earliest(kept.games(), added.games(), some(numbers.first - 1))
       }
+  }
+
+  claim if fails PartlyThere { count, total, first_number } {
+    not may_repeat and total == added.size and any archive.unpack(_, _, _) returned kept {
+      runs.is_earliest(kept.games(), added.games(), none)
+        and count == added.games().count(each => kept.games().has(each))
+        and is_first_shared(kept.games(), added.games(), first_number - 1)
+    }
   }
 
   claim if succeeds and not may_repeat {
@@ -69,8 +88,15 @@ pub fn extend(
   spec before = all.games()
   all.append(added)
   prove all.games()[..old_count] == before and all.games()[old_count..] == added.games()
-  if not may_repeat and find_repeat(all, old_count) is some(at) {
-    fail AlreadyThere { numbers: Numbers { first: at + 1, last: at + added.size } }
+  if not may_repeat {
+    if find_repeat(all, old_count) is some(at) {
+      fail AlreadyThere { numbers: Numbers { first: at + 1, last: at + added.size } }
+    }
+
+    places = earlier_places(all, old_count)
+    if places.first() is some(at) {
+      fail PartlyThere { count: places.size, total: added.size, first_number: at + 1 }
+    }
   }
 
   Extended { bytes: archive_of(all), numbers: Numbers { first: old_count + 1, last: all.size } }
@@ -97,4 +123,14 @@ fn find_repeat(all: Collection, old_count: Size) -> Int? {
 
   entries = all.entries()
   runs.find(entries[..old_count], entries[old_count..])
+}
+
+// Gives the earliest place among the first `old_count` matches of each of the rest that's there.
+fn earlier_places(all: Collection, old_count: Size) -> List<Int> {
+  require old_count < all.size
+
+  entries = all.entries()
+  var earliest = Map<MatchKey, Int>()
+  for at, entry in entries[..old_count] { _ = earliest.get_or_insert(entry.key(), at) }
+  entries[old_count..].filter_map(entry => earliest.get(entry.key()))
 }

@@ -28,8 +28,13 @@ test "a roster that's out of order, or has a player with no match, isn't carried
 // Semicolons stand for line breaks.
 fn repeated(earlier: Str, added: Str) -> Text? {
   saved = archive.pack(notation.parse(earlier.replace(";", "\n"))).bytes
-  _ = extend(saved, notation.parse(added.replace(";", "\n")), 1) catch AlreadyThere(found) {
-    return "{found.numbers}"
+  matches = notation.parse(added.replace(";", "\n"))
+  _ = extend(saved, matches, 1) catch failure {
+    return match failure {
+      AlreadyThere(found) => "{found.numbers}"
+      PartlyThere(found) => "{found.count} of {found.total}, at {found.first_number}"
+      archive.Refusal(_) => panic("the archive is sound")
+    }
   }
 
   none
@@ -46,13 +51,19 @@ test repeated {
   "A|B|5>", "A|B|5<"                           => none
   "A|B|5>", "A|B|5> 1>"                        => none
 
-  // Any lesser overlap is added.
-  "A|B|; B|C|", "B|C|; A|B|"                   => none
-  "A|B|; C|A|; B|C|", "A|B|; B|C|"             => none
-  "A|B|; B|C|", "B|C|; C|A|"                   => none
-  "A|B|", "A|B|; A|B|"                         => none
+  // Any lesser overlap is counted, with each copy.
+  "A|B|; B|C|", "B|C|; A|B|"                   => "2 of 2, at 2"
+  "A|B|; C|A|; B|C|", "A|B|; B|C|"             => "2 of 2, at 1"
+  "A|B|; B|C|", "B|C|; C|A|"                   => "1 of 2, at 2"
+  "A|B|", "A|B|; A|B|"                         => "2 of 2, at 1"
+  "A|B|; B|C|; B|C|", "C|A|; B|C|; A|B|"       => "2 of 3, at 2"
+
+  // Repeats among the new matches alone are added.
+  "A|B|", "B|C|; B|C|"                         => none
 }
 
 test "a repeat is found across batches" {
   expect repeated("{"A|B|;".repeat(1024)}B|C|", "A|B|; B|C|") == "1024-1025"
+  expect repeated("{"A|B|;".repeat(1024)}B|C|", "{"C|A|;".repeat(1024)}B|C|")
+    == "1 of 1025, at 1025"
 }

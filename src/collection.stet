@@ -119,6 +119,19 @@ pub fn Entry.is_same_match(self, other: Entry) -> Bool {
   @players == other.players and @move_count == other.move_count and @codes == other.codes
 }
 
+// Stands for a match in a Map. Within one collection, matches are the same just if their keys are.
+pub type MatchKey { players: [Size; 2], move_count: Size, codes: [u8] }
+
+pub fn Entry.key(self) -> MatchKey {
+  MatchKey { players: @players, move_count: @move_count, codes: @codes }
+}
+
+pub proof fn keys_tell_matches_apart(entry: Entry, other: Entry) {
+  claim (entry.key() == other.key()) == (entry.record() == other.record())
+
+  codes_tell_moves_apart(entry.moves, other.moves)
+}
+
 pub inline fn Entry.move(self, turn: Size) -> Move {
   require turn < @move_count
   claim result == @moves[turn]

@@ -35,7 +35,7 @@ data PackOptions {
 }
 
 data AddOptions {
-  again: Bool,  // add them even if the archive already has them all in a row
+  again: Bool,  // add them even if the archive already has some of them
 }
 
 data UnpackOptions {
@@ -466,6 +466,10 @@ fn main() -> u8 {
       NoMatches(no_matches) => report(1, "{no_matches}")
       BadFile(file) => report(1, "\"{file.name}\": {file.problem}")
       addition.AlreadyThere(found) => report(1, "already in the archive, numbered {found.numbers}")
+      addition.PartlyThere(found) => {
+        share = "{found.count.with_commas()} of {found.total.with_commas()}"
+        report(1, "already in the archive: {share}, the first numbered {found.first_number}")
+      }
       selection.NoMatchFits(_) => report(1, "no match fits")
       OutputIsInput(_) => report(2, "the output would replace the input")
       OutputIsArchive(_) => report(2, "the output is an archive: use add, or give --replace")

@@ -49,7 +49,7 @@ done
 
 # One is killed during its turn, which the hidden file beside the archive shows.
 for _ in $(seq 50); do cat all.txt; done > large.txt
-"$PROGRAM" add soft large.txt 2> killed &
+"$PROGRAM" add soft large.txt --again 2> killed &
 victim=$!
 while [ "$(ls -A club)" = a.hwa ] && [ ! -s killed ]; do sleep 0.01; done
 kill -9 $victim 2> /dev/null || true

@@ -35,3 +35,11 @@ awk '/^Match /{ picked = /: Ada against | against Ada\. / } picked && !/^[0-9]/'
 head -n 49970 club.txt | "$PROGRAM" pack - -o grown.hwa 2> /dev/null
 "$PROGRAM" unpack club.hwa --match 49971- | "$PROGRAM" add grown.hwa - --again 2> /dev/null
 cmp grown.hwa club.hwa
+
+# Looking for 50,000 matches among 50,000 takes seconds, whether they're there or not.
+"$PROGRAM" generate -n 5000 --seed 2 | sed 's/^/Young /' > other.txt
+for copy in 0 1 2 3 4 5 6 7 8 9; do sed "s/^/$copy/" other.txt; done > others.txt
+{ sed 1d others.txt; sed -n 21p club.txt; } | timeout 60 "$PROGRAM" add club.hwa - 2>&1 |
+  grep -qx "headwind: already in the archive: 1 of 50,000, the first numbered 21"
+timeout 60 "$PROGRAM" add club.hwa others.txt 2> /dev/null
+"$PROGRAM" unpack club.hwa --match 50001- | cmp - others.txt
