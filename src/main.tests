@@ -575,6 +575,16 @@ test "of two commands that make one file, neither replaces the other's archive" 
   with_tool(() => check_concurrent(first, second, busy: ["busy"], second_input: rematch))
 }
 
+fn expect_given_twice(arguments: Str, option: Str) {
+  result = run_command(arguments)
+  expect result.exit_code == 2 and result.stdout == ""
+  expect result.stderr.contains(option) and result.stderr.contains("was given twice")
+}
+
+test "a second --match doesn't drop the first" with scenarios {
+  with_tool(() => expect_given_twice("unpack in.hwa --match 1-2 --match 4", "--match"))
+}
+
 test "a wrong command line exits with 2" with scenarios {
   with_tool(() => {
     expect run_command(each("", "shuffle", "generate -n -1", "pack in.txt")).exit_code == 2
