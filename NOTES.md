@@ -13,7 +13,7 @@ None.
 7. A command that fails leaves my files as they were. The exception is a disk that fails at the last step of a save, which gives exit code 2 with the whole new output in place.
 8. Input with no matches in it never replaces my archive.
 9. An archive that's cut short anywhere, or has any one byte changed, is refused by `annotate` as well as by `unpack`.
-10. Every sound archive, and every match file with a match in it that was accepted before, gives the same output as it did. This gives way only to the rules from 14 on, and to what README.md says of them.
+10. Every sound archive, and every match file with a match in it that was accepted before, gives the same output as it did. The exceptions are the refusals that rules 14 to 16 call for, an option that's given twice, and two changes to a summary: it points out a first player who starts with `#`, and it's left out where it would spoil an archive.
 11. `add` never loses a match, even if it fails, is killed or runs beside other adds. The archive keeps its old matches and their numbers, and gains all of the new ones or none: all, if the exit code is 0.
 12. A match's line and commentary are the same whether I pick it out or ask for the whole file.
 13. A match file gives the same archive, byte for byte, and the same commentary with its remarks as without them.
@@ -45,4 +45,5 @@ None.
 - In messages, a count takes commas and a match's number doesn't, as in `1,030 of 2,000, the first numbered 1021`.
 - In `add`'s messages about a file's contents, standard input is named `"-"`.
 - A number in `--match` is any run of decimal digits, however large, and may begin with zeros.
-- `--player` takes the next argument as it is, even if it starts with a dash or couldn't be a name. If `--match` or `--player` is given twice, the last one counts.
+- `--player` takes the next argument as it is, even if it starts with a dash or couldn't be a name.
+- An option that takes a value and is given twice is named by its long name, and refused even if both values are the same. A flag may be repeated.

@@ -12,7 +12,7 @@ Those 64,000 moves pack into 12 KB, at 1.42 bits a move, against 2.35 if all leg
 
 On four cores with AVX-512, a club's 50,000 matches (3.2 million moves) pack in about 0.35 s and unpack in 0.6 s, and 5,000 are annotated in 0.5 s. Each takes under 10 MB. With only AVX2 they take four to six times as long, and give the same output.
 
-An input named `-` is standard input. The exit code is 1 for an illegal move, a bad line, a match file with no matches, a damaged archive, matches that are already in the archive or options that pick nothing, and 2 for a wrong command line, an output that's the input or an archive, or a file that can't be read or written.
+An input named `-` is standard input. An option that takes a value may be given only once. The exit code is 1 for an illegal move, a bad line, a match file with no matches, a damaged archive, matches that are already in the archive or options that pick nothing, and 2 for a wrong command line, an output that's the input or an archive, or a file that can't be read or written.
 
 `annotate` takes a file for an archive if its first byte is an archive's (0x89), or its next four are (`HWA` and the version byte), and refuses a damaged one in `unpack`'s words. Anything else is a match file. So an archive that's cut to nothing, or damaged in both of those places, is refused as a match file would be.
 

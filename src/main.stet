@@ -457,7 +457,10 @@ fn report_usage(e: cli.Error) -> u8 {
 
 fn main() -> u8 {
   {
-    command = cli.read<Command>("headwind", prints_help: false) catch e { return report_usage(e) }
+    command = cli.read<Command>("headwind", reject_repeats: true, prints_help: false) catch e {
+      return report_usage(e)
+    }
+
     run(command)
   } catch failure {
     return match failure {

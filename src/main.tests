@@ -585,6 +585,24 @@ test "a second --match doesn't drop the first" with scenarios {
   with_tool(() => expect_given_twice("unpack in.hwa --match 1-2 --match 4", "--match"))
 }
 
+test "no option takes a value twice, however it's spelled, but a flag may be repeated"
+    with scenarios {
+  with_tool(() => {
+    expect_given_twice("generate -n 1 --matches 1", "--matches")
+    expect_given_twice("generate --seed 1 --seed=2", "--seed")
+    expect_given_twice("annotate in.hwa --top 1 --top 2", "--top")
+    expect_given_twice("annotate in.hwa --match 1 --match 2", "--match")
+    for command in ["unpack", "annotate"] {
+      expect_given_twice("{command} --player Ada in.hwa --player Bram", "--player")
+    }
+
+    for writer in Writer.all { expect_given_twice("{writer.arguments} --out new", "--out") }
+    expect read_file("old") == "keep" and read_file_bytes("new") is none
+    expect run_command("add in.hwa in.txt --again --again") == added("2 matches, numbered 3-4")
+    expect run_command("pack in.txt -o in.hwa --replace --replace").exit_code == 0
+  })
+}
+
 test "a wrong command line exits with 2" with scenarios {
   with_tool(() => {
     expect run_command(each("", "shuffle", "generate -n -1", "pack in.txt")).exit_code == 2
