@@ -128,9 +128,37 @@ fn find_repeat(all: Collection, old_count: Size) -> Int? {
 // Gives the earliest place among the first `old_count` matches of each of the rest that's there.
 fn earlier_places(all: Collection, old_count: Size) -> List<Int> {
   require old_count < all.size
+  spec kept = all.games()[..old_count]
+  spec added = all.games()[old_count..]
+  claim result.size == added.count(each => kept.has(each))
+  claim if result.first() is some(at) { is_first_shared(kept, added, at) }
 
   entries = all.entries()
+  spec games = all.games()
+  prove every i in 0..all.size {
+    every j in 0..all.size {
+      (entries[i].key() == entries[j].key()) == (games[i] == games[j])
+    }
+  } by {
+    collection.keys_tell_matches_apart(entries[i], entries[j])
+  }
+
   var earliest = Map<MatchKey, Int>()
-  for at, entry in entries[..old_count] { _ = earliest.get_or_insert(entry.key(), at) }
-  entries[old_count..].filter_map(entry => earliest.get(entry.key()))
+  for at in 0..old_count {
+    invariant every i in 0..all.size {
+      earliest.get(entries[i].key()) == games[..at].find(games[i])
+    }
+
+    _ = earliest.get_or_insert(entries[at].key(), at)
+  }
+
+  var places = List<Int>()
+  for i, entry in entries[old_count..] {
+    invariant places.size == added[..i].count(each => kept.has(each))
+    invariant if places.first() is some(at) { is_first_shared(kept, added, at) }
+
+    if earliest.get(entry.key()) is some(at) { places.push(at) }
+  }
+
+  places
 }
