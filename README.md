@@ -82,9 +82,10 @@ The rules are:
 - **Archive or match file.** `annotate` never reads an archive as a match file, even after any one byte has changed, or any cut that leaves a byte. No good match file looks like an archive, unless it begins with `#HWA` and the version byte.
 - **The search.** It goes as deep as its limits on depth and nodes allow, and its scores are plain minimax's at that depth. The vector search gives the same depth and scores as the plain engine. A ranking has every legal move once, best first, whether it was searched for or came from the book of openings.
 - **Brilliancies and blunders.** A label is on a move that was played, and the deeper search puts that move at least two seeds above or below the favourite. In a picked match, each move that's chosen for the deeper search gets its label if it deserves one. That the chosen moves are the costliest is only tested, as is their order. So is all of the commentary's text, with its diagrams and who won each match.
-- **Adding.** The archive that `add` makes is sound, and has the old matches in their old places, and then all of the new ones. It refuses the new ones as a repeat just if they're all there in a row and there's no `--again`, and it finds their earliest place. It changes files only by one save, after FILE has been read, and succeeds only if that save did. That adds take turns, and that a save is all or nothing under a kill, a power cut or a failing disk, is only tested. So are `add`'s reading of FILE, its checks of ARCHIVE, its messages, and that its bytes are the same as `pack`'s.
+- **Adding.** The archive that `add` makes is sound, and has the old matches in their old places, and then all of the new ones. It refuses the new ones as repeats just if the archive has one of them and there's no `--again`. If they're all there in a row it finds their earliest place, and otherwise how many are there and the earliest place of the first. It changes files only by one save, after FILE has been read, and succeeds only if that save did. That adds take turns, and that a save is all or nothing under a kill, a power cut or a failing disk, is only tested. So are `add`'s reading of FILE, its checks of ARCHIVE, its messages, and that its bytes are the same as `pack`'s.
 - **Picking.** A match is picked just if its number and its players fit, and the options are refused just if no match does. A picked match has the same labelled moves, in the same order, with the same costs and scores, whatever else is picked.
 - **Output.** `pack`, `unpack` and `annotate` write nothing until they've read and worked through their input, and checked that the output isn't the same file. They have no other way to change a file or write to standard output. `pack` never makes an archive of no matches, and `annotate` refuses input with no matches unless it's a sound archive. Replacing the output whole is only tested, and so is telling whether two files are one. That check can't see through a pipe, so `cat club.txt | annotate - -o club.txt` replaces the match file.
+- **Keeping an archive.** Only `add` updates a file. The other commands write only to a name that's free, or to an output that their check found not to be an archive, unless it's named by `-o` and there's `--replace`. When that check reads a file, it goes by `annotate`'s test. Which files it reads is only tested, as are other names for standard output, commands that run at once, and keeping messages and the help out of an archive.
 
 The compiler also checks that ranking, packing and unpacking read no clock, file or random source.
 

@@ -83,8 +83,16 @@ claim never uses files except [files.read, io.save_new, io.save_or_print, io.upd
 claim never uses io.save_new except [write_archive]
 claim never uses io.update except [add_to_archive]
 
+// Messages go only by these, which look where they'd land. The two saves speak only of a wait that
+// has no end, and are given one that has.
+claim never uses Log except [say, report, report_usage, io.save_new, io.update]
+
 // No command makes an archive of no matches.
 claim before archive.pack(given) { given.size > 0 }
+
+const stdin: Path = "/dev/stdin"
+const stdout: Path = "/dev/stdout"
+const stderr: Path = "/dev/stderr"
 
 // A century. With `forever`, a command that had queued for ten seconds would tell its user to kill
 // the one that's at work.
@@ -105,9 +113,11 @@ fn generate(options: GenerateOptions) {
 fn pack(input: Path?, output: Path?, may_replace: Bool) {
   // Nothing is written until the whole file has been read and packed.
   claim before io.save_or_print(_, _) { read_match_file returned _ and archive.pack returned _ }
+  claim before io.save_new(_, _, _) { read_match_file returned _ and archive.pack returned _ }
 
   // It never goes over the input.
   claim before io.save_or_print(target, _) { is_written_over(input, target) returned false }
+  claim before io.save_new(target, _, _) { is_written_over(input, some(target)) returned false }
 
   // The matches that are packed are those that were read.
   claim before archive.pack(given) {
@@ -184,7 +194,7 @@ fn check_can_add(target: Path, source: Path?) {
     found = io.stat(target) else fail io.error(target, :missing)
     if found.kind is :folder { fail io.error(target, :is_folder) }
     if found.kind is not :file { fail io.error(target, :not_file) }
-    is_source = file_behind(source, "/dev/stdin") is some(file) and file.is_same_file(found)
+    is_source = file_behind(source, stdin) is some(file) and file.is_same_file(found)
 
     // If another add has just replaced the archive, one file could have passed for two.
     if io.stat(target) != found { continue }
@@ -270,8 +280,8 @@ fn save_if_free(path: Path, bytes: [u8]) -> Bool {
 
 fn check_output(output: Path?, may_replace: Bool) {
   if is_stdout(output) {
-    if is_archive(none, "/dev/stdout") { fail StdoutIsArchive {} }
-  } else if not may_replace and is_archive(output, "/dev/stdout") {
+    if is_archive(output, stdout) { fail StdoutIsArchive {} }
+  } else if not may_replace and is_archive(output, stdout) {
     fail OutputIsArchive {}
   }
 }
@@ -281,17 +291,24 @@ fn is_stdout(output: Path?) -> Bool {
   path = output else return true
   io.stat_no_follow(path)?.kind == :link
     and io.stat(path) is some(target)
-    and file_behind(none, "/dev/stdout") is some(stream)
+    and file_behind(none, stdout) is some(stream)
     and target.is_same_file(stream)
 }
 
 // Only a regular file is read, since reading a pipe or a terminal would wait or take its bytes.
 fn is_archive(named: Path?, stream: Path) -> Bool {
+  claim never uses files except [files.read]
+  claim every contents: List<u8> {
+    if succeeds and io.reader called and io.holds((named else stream).display(), contents) {
+      result == archive.looks_like_one(contents)
+    }
+  }
+
   found = file_behind(named, stream) else return false
   if found.kind is not :file or found.size == 0 { return false }
-  var contents = io.reader(named else stream)
-  _ = contents.fill(archive.opening_size)
-  archive.looks_like_one(contents.buffered())
+  var opening = io.reader(named else stream)
+  _ = opening.fill(archive.opening_size)
+  archive.looks_like_one(opening.buffered())
 }
 
 // Opens a file, or standard input if there's none, unless the output would replace it.
@@ -301,8 +318,8 @@ fn open_input(input: Path?, output: Path?) -> io.Reader {
 }
 
 fn is_written_over(input: Path?, output: Path?) -> Bool {
-  source = file_behind(input, "/dev/stdin") else return false
-  target = file_behind(output, "/dev/stdout") else return false
+  source = file_behind(input, stdin) else return false
+  target = file_behind(output, stdout) else return false
 
   // A terminal or a socket is often both streams, and has no contents to lose.
   source.is_same_file(target) and source.kind is not :char_device | :socket
@@ -403,9 +420,24 @@ fn read_match_file(take reader: io.Reader) -> Collection {
   parser.finish()
 }
 
+spec fn Command.has_replace(self) -> Bool {
+  match self {
+    :generate(options) => options.replace
+    :pack(_, options) => options.replace
+    :add(_, _, _) => false
+    :unpack(_, options) => options.replace
+    :annotate(_, options) => options.replace
+  }
+}
+
 fn run(command: Command) {
   claim never uses Stdout except [io.save_or_print]
   claim before io.update(_, _, _, _) { command is :add(_, _, _) }
+
+  // An output has been found not to be an archive, unless it's named and there's --replace.
+  claim before io.save_or_print(target, _) {
+    is_archive(target, stdout) returned false or (command.has_replace() and target is not none)
+  }
 
   match command {
     :generate(options) => generate(options)
@@ -425,13 +457,13 @@ fn run(command: Command) {
 // Standard error may have been redirected to an archive, which any message would spoil.
 fn may_speak() -> Bool {
   // A log that this user may write but not read still gets its messages.
-  not (is_archive(none, "/dev/stderr") catch _ { false })
+  not (is_archive(none, stderr) catch _ { false })
 }
 
 // Whether a message would land among the output's bytes. On a terminal that does no harm.
 fn is_shared_with_messages(output: Path?) -> Bool {
-  messages = file_behind(none, "/dev/stderr") else return false
-  target = file_behind(output, "/dev/stdout") else return false
+  messages = file_behind(none, stderr) else return false
+  target = file_behind(output, stdout) else return false
   target.is_same_file(messages) and target.kind is not :char_device
 }
 
