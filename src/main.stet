@@ -260,8 +260,8 @@ fn write_text<E>(
   io.save_or_print(output, add => {
     fill(add)
 
-    // That can take long, and an archive may have been put there meanwhile.
-    check_output(output, may_replace)
+    // That can take long, and an archive may have been put at that name meanwhile.
+    if not is_stdout(output) { check_output(output, may_replace) }
   })
 }
 
