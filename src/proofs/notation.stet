@@ -44,19 +44,6 @@ proof fn barred_is_not_blank(line: [u8]) {
 
 proof fn game_has_two_bars(content: [u8]) {
   claim if is_game(content) { has_two_bars(content) }
-
-  bars_part_fields(content)
-}
-
-proof fn bars_part_fields(text: [u8]) {
-  decreases text.size
-  claim text.parts('|').size == text.count(byte => byte == '|') + 1
-
-  cut_is(text, '|')
-  if text.cut('|') is (field, some(rest)) {
-    bars_part_fields(rest)
-    parts_join(field, '|', rest)
-  }
 }
 
 proof fn first_bad_joins(good: [[u8]], next: [[u8]], rest: [[u8]], index: Int) {
