@@ -32,7 +32,7 @@ None.
 - One bad line refuses the whole file, and the message gives the first such line and move.
 - An output file is replaced whole if it exists. If it isn't empty and can't be read, it could be an archive, so it needs `--replace` too. That's checked last, after "no match fits".
 - A command is refused if its output is the file that it reads, even by way of a link or a redirect. A terminal or a socket may be both.
-- No message of any command goes to a standard error that's an archive, and the exit code is the same as if it had. `--help` is refused if standard output is one.
+- No message of any command goes to a standard error that's an archive, and the exit code is the same as if it had. Only the runtime's own notices, as of a panic, can't be held back. `--help` is refused if standard output is one.
 - An `-o` that's a link to the file behind standard output, as /dev/stdout is, counts as standard output. A standard output that's a file with something in it, and can't be read, is refused with exit code 2. A standard error that can't be read gets its messages.
 - A command that's killed while it saves can leave a hidden file beside its output. The next save of that output, or add to it, removes it.
 - `pack` needs `-o`, and writes to standard output only with `-o -`. Its summary goes to standard error, unless that's the file, pipe or socket that the archive goes to, and its bits a move leave out names and headers.

@@ -16,7 +16,7 @@ An input named `-` is standard input. An option that takes a value may be given 
 
 `annotate` takes a file for an archive if its first byte is an archive's (0x89), or its next four are (`HWA` and the version byte), and refuses a damaged one in `unpack`'s words. Anything else is a match file. So an archive that's cut to nothing, or damaged in both of those places, is refused as a match file would be.
 
-`generate`, `pack`, `unpack` and `annotate` refuse an `-o` that leads to a file that's an archive by that same test, sound or damaged, unless you give `--replace`. Even with it, they refuse to write to a standard output that's one, as after `>> club.hwa`. A message or a summary that would land in an archive is left out. **But `> club.hwa` empties the file before the program can look,** so the archive is lost. So can one be by what another program does with the output, as in `| tee club.hwa`.
+`generate`, `pack`, `unpack` and `annotate` refuse an `-o` that leads to a file that's an archive by that same test, sound or damaged, unless you give `--replace`. Even with it, they refuse to write to a standard output that's one, as after `>> club.hwa`. A message or a summary that would land in an archive is left out. **But `> club.hwa` empties the file before the program can look,** and the archive is lost. Nor can it stop another program, as in `| tee club.hwa`.
 
 ## Each week
 Once `pack` has made an archive, add each week's matches to it, and pick them out by the numbers that `add` gives:
@@ -48,7 +48,7 @@ A match file has a line for each match. Each player numbers their own pits from 
     # Thursday 7 January, round 1
     Ada | Bram | 5> 3> 7< 1>
 
-A line that starts with `#`, after any spaces or tabs, is a remark, and is passed over as a blank line is. It counts in the line numbers of messages, but not in match numbers. An archive doesn't keep remarks, so `unpack` writes none. A `#` later in a line starts no remark.
+A line that starts with `#`, after any spaces or tabs, and doesn't have exactly two `|`, is a remark, and is passed over as a blank line is. It counts in the line numbers of messages, but not in match numbers. An archive doesn't keep remarks, so `unpack` writes none. A `#` later in a line starts no remark.
 
 A name may start with `#` too, so a line with exactly two `|` is never a remark. It's a match or a bad line, like any other: `# Ada | Bram | 5>` is a match, played by "# Ada". `pack` and `add` point out the first such match that they store, at the end of their summary. To strike out a match, put `#|` before it. **A `#` line with a bar missing, or one too many, is still a remark,** so `#1 Ada Bram | 5>` is passed over with no message.
 
