@@ -48,7 +48,7 @@ A match file has a line for each match. Each player numbers their own pits from 
     # Thursday 7 January, round 1
     Ada | Bram | 5> 3> 7< 1>
 
-A line that starts with `#`, after any spaces or tabs, and doesn't have exactly two `|`, is a remark, and is passed over as a blank line is. It counts in the line numbers of messages, but not in match numbers. An archive doesn't keep remarks, so `unpack` writes none. A `#` later in a line starts no remark.
+A line that starts with `#`, after any spaces or tabs, and doesn't have exactly two `|`, is a remark, and is passed over as a blank line is. It counts in the line numbers of messages, but not in match numbers. An archive doesn't keep remarks, so `unpack` writes none. A `#` later in a line starts no remark. A remark runs to the next LF, so a bare CR doesn't end it.
 
 A name may start with `#` too, so a line with exactly two `|` is never a remark. It's a match or a bad line, like any other: `# Ada | Bram | 5>` is a match, played by "# Ada". `pack` and `add` point out the first such match that they store, at the end of their summary. To strike out a match, put `#|` before it. **A `#` line with a bar missing, or one too many, is still a remark,** so `#1 Ada Bram | 5>` is passed over with no message.
 
