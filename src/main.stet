@@ -1,4 +1,6 @@
 // The headwind command. Only this file reads and writes, and the other modules take bytes.
+part main/channels
+
 import cli
 import cores
 import io
@@ -90,10 +92,6 @@ claim never uses Log except [say, report, report_usage, io.save_new, io.update]
 // No command makes an archive of no matches.
 claim before archive.pack(given) { given.size > 0 }
 
-const stdin: Path = "/dev/stdin"
-const stdout: Path = "/dev/stdout"
-const stderr: Path = "/dev/stderr"
-
 // A century. With `forever`, a command that had queued for ten seconds would tell its user to kill
 // the one that's at work.
 const longest_wait = 24h * 365 * 100
@@ -102,7 +100,7 @@ const longest_wait = 24h * 365 * 100
 const sample_batch_size = 256
 
 fn generate(options: GenerateOptions) {
-  write_text(options.out?.path(), options.replace, add => {
+  write_text(output_at(options.out?.path()), options.replace, add => {
     for first in 0..options.matches by sample_batch_size {
       count = min(sample_batch_size, options.matches - first)
       notation.write(samples.generate(options.seed, first, count), List.filled(count, true), add)
@@ -110,14 +108,19 @@ fn generate(options: GenerateOptions) {
   })
 }
 
-fn pack(input: Path?, output: Path?, may_replace: Bool) {
+fn pack(input: Input, output: Output, may_replace: Bool) {
   // Nothing is written until the whole file has been read and packed.
   claim before io.save_or_print(_, _) { read_match_file returned _ and archive.pack returned _ }
   claim before io.save_new(_, _, _) { read_match_file returned _ and archive.pack returned _ }
 
   // It never goes over the input.
-  claim before io.save_or_print(target, _) { is_written_over(input, target) returned false }
-  claim before io.save_new(target, _, _) { is_written_over(input, some(target)) returned false }
+  claim before io.save_or_print(target, _) {
+    is_written_over(input, saved_to(target)) returned false
+  }
+
+  claim before io.save_new(target, _, _) {
+    is_written_over(input, Channel.named(target)) returned false
+  }
 
   // The matches that are packed are those that were read.
   claim before archive.pack(given) {
@@ -150,7 +153,7 @@ fn add_to_archive(target: cli.File, source: cli.FileOrDash, may_repeat: Bool) {
   claim before io.update(_, _, _, _) { check_can_add returned _ and read_added returned _ }
 
   path = target.path()
-  check_can_add(path, source.path())
+  check_can_add(path, input_at(source.path()))
 
   // This comes before the turn at the archive, so that a slow pipe holds up nobody else.
   added = read_added(source)
@@ -189,12 +192,12 @@ fn point_out_hash(stored: Collection, first_number: Int) {
 }
 
 // The archive has to be a regular file, and not the one that's added to it.
-fn check_can_add(target: Path, source: Path?) {
+fn check_can_add(target: Path, source: Input) {
   loop {
     found = io.stat(target) else fail io.error(target, :missing)
     if found.kind is :folder { fail io.error(target, :is_folder) }
     if found.kind is not :file { fail io.error(target, :not_file) }
-    is_source = file_behind(source, stdin) is some(file) and file.is_same_file(found)
+    is_source = source.leads_to(found)
 
     // If another add has just replaced the archive, one file could have passed for two.
     if io.stat(target) != found { continue }
@@ -219,20 +222,24 @@ fn read_added(source: cli.FileOrDash) -> Collection {
   }
 }
 
-fn unpack(input: Path?, output: Path?, may_replace: Bool, wanted: Selection) {
+fn unpack(input: Input, output: Output, may_replace: Bool, wanted: Selection) {
   // Nothing is written until the whole archive has passed its checks.
   claim before io.save_or_print(_, _) { archive.unpack returned _ }
-  claim before io.save_or_print(target, _) { is_written_over(input, target) returned false }
+  claim before io.save_or_print(target, _) {
+    is_written_over(input, saved_to(target)) returned false
+  }
 
   matches = archive.unpack(open_input(input, output).read_all(), cores.count())
   picked = wanted.pick(matches)
   write_text(output, may_replace, add => notation.write(matches, picked, add))
 }
 
-fn annotate(input: Path?, output: Path?, may_replace: Bool, wanted: Selection, per_match: Size) {
+fn annotate(input: Input, output: Output, may_replace: Bool, wanted: Selection, per_match: Size) {
   // Nothing is written until every match has been read and judged.
   claim before io.save_or_print(_, _) { review.highlights returned _ }
-  claim before io.save_or_print(target, _) { is_written_over(input, target) returned false }
+  claim before io.save_or_print(target, _) {
+    is_written_over(input, saved_to(target)) returned false
+  }
 
   // Only a sound archive may have no matches.
   claim before review.highlights(given, _, _, _) { given.size > 0 or archive.unpack returned _ }
@@ -252,23 +259,23 @@ fn annotate(input: Path?, output: Path?, may_replace: Bool, wanted: Selection, p
 
 // The output is checked last, so that any fault in the input is reported first.
 fn write_text<E>(
-  output: Path?,
+  output: Output,
   may_replace: Bool,
   fill: fn(fn([u8]) fails io.Error) fails E | io.Error,
 ) {
   check_output(output, may_replace)
-  io.save_or_print(output, add => {
+  io.save_or_print(output.named_path(), add => {
     fill(add)
 
     // That can take long, and an archive may have been put at that name meanwhile.
-    if not is_stdout(output) { check_output(output, may_replace) }
+    if not output.is_stdout() { check_output(output, may_replace) }
   })
 }
 
-fn write_archive(output: Path?, may_replace: Bool, bytes: [u8]) {
-  if output is some(path) and save_if_free(path, bytes) { return }
+fn write_archive(output: Output, may_replace: Bool, bytes: [u8]) {
+  if output is :named(path) and save_if_free(path, bytes) { return }
   check_output(output, may_replace)
-  io.save_or_print(output, add => add(bytes))
+  io.save_or_print(output.named_path(), add => add(bytes))
 }
 
 // Of several commands that find a name free, only one gets to save a file there this way.
@@ -278,59 +285,24 @@ fn save_if_free(path: Path, bytes: [u8]) -> Bool {
   true
 }
 
-fn check_output(output: Path?, may_replace: Bool) {
-  if is_stdout(output) {
-    if is_archive(output, stdout) { fail StdoutIsArchive {} }
-  } else if not may_replace and is_archive(output, stdout) {
+fn check_output(output: Output, may_replace: Bool) {
+  if output.is_stdout() {
+    if output.is_archive() { fail StdoutIsArchive {} }
+  } else if not may_replace and output.is_archive() {
     fail OutputIsArchive {}
   }
 }
 
-// A link such as /dev/stdout or /dev/fd/1 is another name for it.
-fn is_stdout(output: Path?) -> Bool {
-  path = output else return true
-  io.stat_no_follow(path)?.kind == :link
-    and io.stat(path) is some(target)
-    and file_behind(none, stdout) is some(stream)
-    and target.is_same_file(stream)
-}
-
-// Only a regular file is read, since reading a pipe or a terminal would wait or take its bytes.
-fn is_archive(named: Path?, stream: Path) -> Bool {
-  claim never uses files except [files.read]
-  claim every contents: List<u8> {
-    if succeeds and io.reader called and io.holds((named else stream).display(), contents) {
-      result == archive.looks_like_one(contents)
-    }
-  }
-
-  found = file_behind(named, stream) else return false
-  if found.kind is not :file or found.size == 0 { return false }
-  var opening = io.reader(named else stream)
-  _ = opening.fill(archive.opening_size)
-  archive.looks_like_one(opening.buffered())
-}
-
-// Opens a file, or standard input if there's none, unless the output would replace it.
-fn open_input(input: Path?, output: Path?) -> io.Reader {
+fn open_input(input: Input, output: Output) -> io.Reader {
   if is_written_over(input, output) { fail OutputIsInput {} }
-  io.reader_or_stdin(input)
+  io.reader_or_stdin(input.named_path())
 }
 
-fn is_written_over(input: Path?, output: Path?) -> Bool {
-  source = file_behind(input, stdin) else return false
-  target = file_behind(output, stdout) else return false
+fn is_written_over(input: Input, output: Output) -> Bool {
+  source = input.file() else return false
 
   // A terminal or a socket is often both streams, and has no contents to lose.
-  source.is_same_file(target) and source.kind is not :char_device | :socket
-}
-
-// The named file, or else the one that a standard stream has been redirected to.
-fn file_behind(named: Path?, stream: Path) -> io.Stat? {
-  if named is some(path) { return io.stat(path) }
-
-  // A stream still works if the system won't say where it leads.
-  io.stat(stream) catch _ { none }
+  output.leads_to(source) and source.kind is not :char_device | :socket
 }
 
 // Reads an archive or a match file.
@@ -436,20 +408,24 @@ fn run(command: Command) {
 
   // An output has been found not to be an archive, unless it's named and there's --replace.
   claim before io.save_or_print(target, _) {
-    is_archive(target, stdout) returned false or (command.has_replace() and target is not none)
+    Channel.is_archive(saved_to(target)) returned false
+      or (command.has_replace() and target is not none)
   }
 
   match command {
     :generate(options) => generate(options)
-    :pack(matches, options) => pack(matches.path(), options.out.path(), options.replace)
+    :pack(matches, options) => {
+      pack(input_at(matches.path()), output_at(options.out.path()), options.replace)
+    }
     :add(target, source, options) => add_to_archive(target, source, options.again)
     :unpack(file, options) => {
       wanted = Selection { numbers: options.numbers, player: options.player?.text() }
-      unpack(file.path(), options.out?.path(), options.replace, wanted)
+      unpack(input_at(file.path()), output_at(options.out?.path()), options.replace, wanted)
     }
     :annotate(file, options) => {
       wanted = Selection { numbers: options.numbers, player: options.player?.text() }
-      annotate(file.path(), options.out?.path(), options.replace, wanted, options.top)
+      output = output_at(options.out?.path())
+      annotate(input_at(file.path()), output, options.replace, wanted, options.top)
     }
   }
 }
@@ -457,14 +433,13 @@ fn run(command: Command) {
 // Standard error may have been redirected to an archive, which any message would spoil.
 fn may_speak() -> Bool {
   // A log that this user may write but not read still gets its messages.
-  not (is_archive(none, stderr) catch _ { false })
+  not (Channel.stderr.is_archive() catch _ { false })
 }
 
 // Whether a message would land among the output's bytes. On a terminal that does no harm.
-fn is_shared_with_messages(output: Path?) -> Bool {
-  messages = file_behind(none, stderr) else return false
-  target = file_behind(output, stdout) else return false
-  target.is_same_file(messages) and target.kind is not :char_device
+fn is_shared_with_messages(output: Output) -> Bool {
+  messages = Channel.stderr.file() else return false
+  output.leads_to(messages) and messages.kind is not :char_device
 }
 
 fn say(line: Str) {
@@ -479,7 +454,7 @@ fn report(exit_code: u8, message: Str) -> u8 {
 // Prints the help, or says what's wrong with the command line.
 fn report_usage(e: cli.Error) -> u8 {
   if e.reason is :help {
-    check_output(none, may_replace: false)
+    check_output(:stdout, may_replace: false)
   } else if not may_speak() {
     return 2
   }
