@@ -10,9 +10,20 @@ pub data Extended { bytes: List<u8>, numbers: Numbers }
 // The earliest place at which the archive has all of the new matches in a row.
 pub data AlreadyThere { numbers: Numbers }
 
+pub AlreadyThere is Shown {
+  fn text(self) -> Text { "already in the archive, numbered {@numbers}" }
+}
+
 // The archive has `count` of the `total` new matches, though not all in a row. `first_number` is
 // the earliest that it has for the first of those.
 pub data PartlyThere { count: Size, total: Size, first_number: Int }
+
+pub PartlyThere is Shown {
+  fn text(self) -> Text {
+    share = "{@count.with_commas()} of {@total.with_commas()}"
+    "already in the archive: {share}, the first numbered {@first_number}"
+  }
+}
 
 // It's a sound archive of just these matches, so `archive.unpack` is proved to give them back.
 spec fn has_games(bytes: [u8], games: [Game]) -> Bool {

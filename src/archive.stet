@@ -33,6 +33,10 @@ pub table Refusal | message: Str {
   wrong_matches   | "the unpacked matches fail their checksum"
 }
 
+pub Refusal is Shown {
+  fn text(self) -> Text { @message }
+}
+
 // `move_bits` is what the moves cost, and `uniform_bits` is what they would have if all legal moves
 // were equally likely.
 pub data Packed { bytes: List<u8>, move_bits: F64, uniform_bits: F64 }

@@ -67,9 +67,17 @@ AnnotateOptions is cli.Cli {
   numbers as "--match RANGE", player as "--player NAME", out as "-o --out FILE"
 }
 
-data OutputIsInput {}
-data OutputIsArchive {}
-data StdoutIsArchive {}
+// Why a command won't write where it's been told to.
+table BadOutput     | message: Str {
+  is_input          | "the output would replace the input"
+  is_archive        | "the output is an archive: use add, or give --replace"
+  stdout_is_archive | "standard output is an archive"
+}
+
+BadOutput is Shown {
+  fn text(self) -> Text { @message }
+}
+
 data NoMatches {}
 
 NoMatches is Shown {
@@ -78,6 +86,10 @@ NoMatches is Shown {
 
 // `add` reads two files, so it says which one's contents are at fault.
 data BadFile { name: Text, problem: Text }
+
+BadFile is Shown {
+  fn text(self) -> Text { "\"{@name}\": {@problem}" }
+}
 
 // There are three ways to change a file, so the commands' claims about those calls cover every
 // change.
@@ -176,7 +188,7 @@ fn add_to_archive(target: cli.File, source: cli.FileOrDash, may_repeat: Bool) {
     numbers = extended.numbers
     extended.bytes
   }) catch archive.Refusal(refusal) {
-    fail BadFile { name: target.text(), problem: refusal.message }
+    fail BadFile { name: target.text(), problem: "{refusal}" }
   }
 
   place = numbers else panic("the archive was extended")
@@ -201,24 +213,20 @@ fn check_can_add(target: Path, source: Input) {
 
     // If another add has just replaced the archive, one file could have passed for two.
     if io.stat(target) != found { continue }
-    if is_source { fail OutputIsInput {} }
+    if is_source { fail BadOutput.is_input }
     return
   }
 }
 
 fn read_added(source: cli.FileOrDash) -> Collection {
-  name = source.text()
   {
     added = read_either_kind(io.reader_or_stdin(source.path()))
     if added.size == 0 { fail NoMatches {} }
     added
   } catch failure {
-    match failure {
-      notation.BadLine(bad_line) => fail BadFile { name, problem: "{bad_line}" }
-      archive.Refusal(refusal) => fail BadFile { name, problem: refusal.message }
-      NoMatches(no_matches) => fail BadFile { name, problem: "{no_matches}" }
-      io.Error(error) => fail error
-    }
+    // An io.Error already names its file.
+    if failure is io.Error(error) { fail error }
+    fail BadFile { name: source.text(), problem: "{failure}" }
   }
 }
 
@@ -287,14 +295,14 @@ fn save_if_free(path: Path, bytes: [u8]) -> Bool {
 
 fn check_output(output: Output, may_replace: Bool) {
   if output.is_stdout() {
-    if output.is_archive() { fail StdoutIsArchive {} }
+    if output.is_archive() { fail BadOutput.stdout_is_archive }
   } else if not may_replace and output.is_archive() {
-    fail OutputIsArchive {}
+    fail BadOutput.is_archive
   }
 }
 
 fn open_input(input: Input, output: Output) -> io.Reader {
-  if is_written_over(input, output) { fail OutputIsInput {} }
+  if is_written_over(input, output) { fail BadOutput.is_input }
   io.reader_or_stdin(input.named_path())
 }
 
@@ -470,22 +478,14 @@ fn main() -> u8 {
 
     run(command)
   } catch failure {
-    return match failure {
-      notation.BadLine(bad_line) => report(1, "{bad_line}")
-      archive.Refusal(refusal) => report(1, refusal.message)
-      NoMatches(no_matches) => report(1, "{no_matches}")
-      BadFile(file) => report(1, "\"{file.name}\": {file.problem}")
-      addition.AlreadyThere(found) => report(1, "already in the archive, numbered {found.numbers}")
-      addition.PartlyThere(found) => {
-        share = "{found.count.with_commas()} of {found.total.with_commas()}"
-        report(1, "already in the archive: {share}, the first numbered {found.first_number}")
-      }
-      selection.NoMatchFits(_) => report(1, "no match fits")
-      OutputIsInput(_) => report(2, "the output would replace the input")
-      OutputIsArchive(_) => report(2, "the output is an archive: use add, or give --replace")
-      StdoutIsArchive(_) => report(2, "standard output is an archive")
-      io.Error(error) => report(2, "{error}")
+    // Each failure has its own words, so only the exit code is chosen here.
+    exit_code: u8 = match failure {
+      notation.BadLine(_) | archive.Refusal(_) | NoMatches(_) | BadFile(_) => 1
+      addition.AlreadyThere(_) | addition.PartlyThere(_) | selection.NoMatchFits(_) => 1
+      BadOutput(_) | io.Error(_) => 2
     }
+
+    return report(exit_code, "{failure}")
   }
 
   0

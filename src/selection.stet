@@ -63,6 +63,10 @@ pub proof fn picking_all_leaves_none_out(games: [Game], picked: [Bool], count: I
 
 pub data NoMatchFits {}
 
+pub NoMatchFits is Shown {
+  fn text(self) -> Text { "no match fits" }
+}
+
 // Says of each match whether it's picked. With neither option they all are, even if there are none.
 pub fn Selection.pick(self, matches: Collection) -> List<Bool> fails NoMatchFits {
   spec games = matches.games()
