@@ -1,6 +1,6 @@
 // Makes an archive that has more matches after those of another.
 import ./archive { Contents, contents_of, is_archive_of }
-import ./collection { Collection, Entry, Game, MatchKey }
+import ./collection { Collection, Game, MatchKey, are_keys_of }
 import ./runs
 import ./selection { Numbers }
 
@@ -8,17 +8,17 @@ import ./selection { Numbers }
 pub data Extended { bytes: List<u8>, numbers: Numbers }
 
 // The earliest place at which the archive has all of the new matches in a row.
-pub data AlreadyThere { numbers: Numbers }
+pub data RepeatedRun { numbers: Numbers }
 
-pub AlreadyThere is Shown {
+pub RepeatedRun is Shown {
   fn text(self) -> Text { "already in the archive, numbered {@numbers}" }
 }
 
-// The archive has `count` of the `total` new matches, though not all in a row. `first_number` is
-// the earliest that it has for the first of those.
-pub data PartlyThere { count: Size, total: Size, first_number: Int }
+// The archive has `count` of the `total` new matches. That may be all of them, but not in a row.
+// `first_number` is the earliest that it has for the first of those.
+pub data RepeatedMatches { count: Size, total: Size, first_number: Int }
 
-pub PartlyThere is Shown {
+pub RepeatedMatches is Shown {
   fn text(self) -> Text {
     share = "{@count.with_commas()} of {@total.with_commas()}"
     "already in the archive: {share}, the first numbered {@first_number}"
@@ -47,7 +47,7 @@ pub fn extend(
   added: Collection,
   core_count: Size,
   may_repeat: Bool = false,
-) -> Extended fails archive.Refusal | AlreadyThere | PartlyThere uses nothing {
+) -> Extended fails archive.Refusal | RepeatedRun | RepeatedMatches uses nothing {
   require added.size > 0
 
   // The new archive has all that the old one unpacks to, in the same places, and then all the rest.
@@ -61,7 +61,7 @@ pub fn extend(
   }
 
   // The matches are refused just if some are there already, and their earliest place is given.
-  claim if fails AlreadyThere { numbers } {
+  claim if fails RepeatedRun { numbers } {
     not may_repeat
       and numbers.last - numbers.first + 1 == added.size
       and any archive.unpack(_, _, _) returned kept {
@@ -69,17 +69,11 @@ pub fn extend(
       }
   }
 
-  claim if fails PartlyThere { count, total, first_number } {
+  claim if fails RepeatedMatches { count, total, first_number } {
     not may_repeat and total == added.size and any archive.unpack(_, _, _) returned kept {
       runs.is_earliest(kept.games(), added.games(), none)
         and count == added.games().count(each => kept.games().has(each))
         and is_first_shared(kept.games(), added.games(), first_number - 1)
-    }
-  }
-
-  claim if succeeds and not may_repeat {
-    any archive.unpack(_, _, _) returned kept {
-      runs.is_earliest(kept.games(), added.games(), none)
     }
   }
 
@@ -100,13 +94,14 @@ pub fn extend(
   all.append(added)
   prove all.games()[..old_count] == before and all.games()[old_count..] == added.games()
   if not may_repeat {
-    if find_repeat(all, old_count) is some(at) {
-      fail AlreadyThere { numbers: Numbers { first: at + 1, last: at + added.size } }
+    keys = all.keys()
+    if find_whole_run(keys, old_count, proof_only(all.games())) is some(at) {
+      fail RepeatedRun { numbers: Numbers { first: at + 1, last: at + added.size } }
     }
 
-    places = earlier_places(all, old_count)
+    places = earlier_places(keys, old_count, proof_only(all.games()))
     if places.first() is some(at) {
-      fail PartlyThere { count: places.size, total: added.size, first_number: at + 1 }
+      fail RepeatedMatches { count: places.size, total: added.size, first_number: at + 1 }
     }
   }
 
@@ -121,54 +116,40 @@ fn archive_of(matches: Collection) -> List<u8> {
   bytes
 }
 
-// Looks among the first `old_count` matches for all of the rest.
-fn find_repeat(all: Collection, old_count: Size) -> Int? {
-  require old_count < all.size
-  spec games = all.games()
+// Looks among the first `old_count` matches for all of the rest, in a row.
+fn find_whole_run(keys: [MatchKey], old_count: Size, games: ProofOnly<List<Game>>) -> Int? {
+  proved require are_keys_of(keys, games) and old_count < keys.size
   claim runs.is_earliest(games[..old_count], games[old_count..], result)
 
   prove every at in 0..old_count {
     runs.is_at(games[..old_count], games[old_count..], at)
-      == runs.is_at(all.records[..old_count], all.records[old_count..], at)
+      == runs.is_at(keys[..old_count], keys[old_count..], at)
   }
 
-  entries = all.entries()
-  runs.find(entries[..old_count], entries[old_count..])
+  runs.find(keys[..old_count], keys[old_count..])
 }
 
 // Gives the earliest place among the first `old_count` matches of each of the rest that's there.
-fn earlier_places(all: Collection, old_count: Size) -> List<Int> {
-  require old_count < all.size
-  spec kept = all.games()[..old_count]
-  spec added = all.games()[old_count..]
+fn earlier_places(keys: [MatchKey], old_count: Size, games: ProofOnly<List<Game>>) -> List<Int> {
+  proved require are_keys_of(keys, games) and old_count < keys.size
+  spec kept = games[..old_count]
+  spec added = games[old_count..]
   claim result.size == added.count(each => kept.has(each))
   claim if result.first() is some(at) { is_first_shared(kept, added, at) }
 
-  entries = all.entries()
-  spec games = all.games()
-  prove every i in 0..all.size {
-    every j in 0..all.size {
-      (entries[i].key() == entries[j].key()) == (games[i] == games[j])
-    }
-  } by {
-    collection.keys_tell_matches_apart(entries[i], entries[j])
-  }
-
   var earliest = Map<MatchKey, Int>()
   for at in 0..old_count {
-    invariant every i in 0..all.size {
-      earliest.get(entries[i].key()) == games[..at].find(games[i])
-    }
+    invariant every i in 0..keys.size { earliest.get(keys[i]) == games[..at].find(games[i]) }
 
-    _ = earliest.get_or_insert(entries[at].key(), at)
+    _ = earliest.get_or_insert(keys[at], at)
   }
 
   var places = List<Int>()
-  for i, entry in entries[old_count..] {
+  for i, key in keys[old_count..] {
     invariant places.size == added[..i].count(each => kept.has(each))
     invariant if places.first() is some(at) { is_first_shared(kept, added, at) }
 
-    if earliest.get(entry.key()) is some(at) { places.push(at) }
+    if earliest.get(key) is some(at) { places.push(at) }
   }
 
   places

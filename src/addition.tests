@@ -31,8 +31,8 @@ fn repeated(earlier: Str, added: Str) -> Text? {
   matches = notation.parse(added.replace(";", "\n"))
   _ = extend(saved, matches, 1) catch failure {
     return match failure {
-      AlreadyThere(found) => "{found.numbers}"
-      PartlyThere(found) => "{found.count} of {found.total}, at {found.first_number}"
+      RepeatedRun(found) => "{found.numbers}"
+      RepeatedMatches(found) => "{found.count} of {found.total}, at {found.first_number}"
       archive.Refusal(_) => panic("the archive is sound")
     }
   }

@@ -111,25 +111,15 @@ pub type Entry {
 
 pub spec fn Entry.record(self) -> Record { Record { players: @players, moves: @moves } }
 
-// Both have to be from one collection.
-pub fn Entry.is_same_match(self, other: Entry) -> Bool {
-  claim result == (@record() == other.record())
-
-  proof codes_tell_moves_apart(@moves, other.moves)
-  @players == other.players and @move_count == other.move_count and @codes == other.codes
-}
-
-// Stands for a match in a Map. Within one collection, matches are the same just if their keys are.
+// Stands for a match wherever two are compared. Both have to come from one collection, since the
+// players are indexes into its roster.
 pub type MatchKey { players: [Size; 2], move_count: Size, codes: [u8] }
 
-pub fn Entry.key(self) -> MatchKey {
-  MatchKey { players: @players, move_count: @move_count, codes: @codes }
-}
-
-pub proof fn keys_tell_matches_apart(entry: Entry, other: Entry) {
-  claim (entry.key() == other.key()) == (entry.record() == other.record())
-
-  codes_tell_moves_apart(entry.moves, other.moves)
+// Two of the keys are equal just if their games are.
+pub spec fn are_keys_of(keys: [MatchKey], games: [Game]) -> Bool {
+  keys.size == games.size and every i in 0..keys.size {
+    every j in 0..keys.size { (keys[i] == keys[j]) == (games[i] == games[j]) }
+  }
 }
 
 pub inline fn Entry.move(self, turn: Size) -> Move {
@@ -373,18 +363,30 @@ inline fn read_entry(
   }
 }
 
-pub fn Collection.entries(self) -> List<Entry> {
-  claim result.map(entry => entry.record()) == @records
+pub fn Collection.keys(self) -> List<MatchKey> {
+  claim are_keys_of(result, @games())
 
-  var entries = List<Entry>()
-  entries.reserve(@size)
+  var keys = List<MatchKey>()
+  keys.reserve(@size)
   for number in 0..@batches.size {
-    invariant entries.map(entry => entry.record()) == @records[..min(number * batch_size, @size)]
+    invariant keys.size == min(number * batch_size, @size)
+    invariant every i, key in keys { key.is_of(@records[i]) }
 
-    entries.append(@batch(number))
+    for i, entry in @batch(number) {
+      invariant keys.size == number * batch_size + i
+      invariant every j, key in keys { key.is_of(@records[j]) }
+
+      prove entry.record() == @records[number * batch_size + i]
+      keys.push(MatchKey {
+        players: entry.players,
+        move_count: entry.move_count,
+        codes: entry.codes,
+      })
+    }
   }
 
-  entries
+  proof keys_tell_matches_apart(keys, self)
+  keys
 }
 
 // Passes each match to `visit`, with its index.

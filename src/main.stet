@@ -130,7 +130,7 @@ fn main() -> u8 {
     // Each failure has its own words, so only the exit code is chosen here.
     exit_code: u8 = match failure {
       notation.BadLine(_) | archive.Refusal(_) | NoMatches(_) | BadFile(_) => 1
-      addition.AlreadyThere(_) | addition.PartlyThere(_) | selection.NoMatchFits(_) => 1
+      addition.RepeatedRun(_) | addition.RepeatedMatches(_) | selection.NoMatchFits(_) => 1
       BadOutput(_) | io.Error(_) => 2
     }
 

@@ -18,6 +18,25 @@ proof fn codes_tell_moves_apart(moves: [Move], others: [Move]) {
   }
 }
 
+spec fn MatchKey.is_of(self, each: Record) -> Bool {
+  @players == each.players and @move_count == each.moves.size and @codes == paired(each.moves)
+}
+
+proof fn keys_tell_matches_apart(keys: [MatchKey], matches: Collection) {
+  spec records = matches.records
+  spec games = matches.games()
+
+  require keys.size == records.size, every i, key in keys { key.is_of(records[i]) }
+
+  claim are_keys_of(keys, games)
+
+  prove every i in 0..keys.size {
+    every j in 0..keys.size { (keys[i] == keys[j]) == (games[i] == games[j]) }
+  } by {
+    codes_tell_moves_apart(records[i].moves, records[j].moves)
+  }
+}
+
 proof fn first_is_stored_first(records: [Record]) {
   require records.size > 0
   claim records.flat_map(stored) == stored(records[0]) + records[1..].flat_map(stored)
