@@ -205,37 +205,40 @@ pub fn Collection.add_as(edit self, played: Match, players: [Size; 2]) {
   claim @size == old @size + 1 and @names() == (old self).names()
   claim @records == old @records + [Record { players, moves: played.moves }]
 
-  moves = played.moves
-  spec added = Record { players, moves }
-  edit batch = open_batch(edit @batches, @size)
-  put_heading(edit batch, players, moves.size, played.position.is_over())
-  spec heading = batch
-  for pair in 0..moves.size / 2 {
-    invariant batch == heading + paired(moves)[..pair]
-
-    batch.push(moves[2 * pair].code() | (moves[2 * pair + 1].code() << 4))
-  }
-
-  if moves.size % 2 == 1 { batch.push(moves[moves.size - 1].code()) }
-  prove batch == heading + paired(moves)
-  proof holds_one_more(old @batches, @batches, @records, added)
-  @size += 1
-  @move_count += moves.size
-  @records = proof_only(@records + [added])
+  @store(players, :played(played))
 }
 
-fn Collection.add_entry(edit self, entry: Entry, players: [Size; 2]) {
-  require players[0] < @roster.size, players[1] < @roster.size
-  claim @names() == (old self).names()
-  claim @records == old @records + [Record { players, moves: entry.moves }]
+// A match that's to be stored. One from a collection already has its moves two to a byte.
+type Arrival = played(read Match) | entry(Entry)
 
-  spec added = Record { players, moves: entry.moves }
+spec fn Arrival.moves(self) -> [Move] {
+  match self {
+    :played(played) => played.moves
+    :entry(entry) => entry.moves
+  }
+}
+
+// Every match comes in by this.
+inline fn Collection.store(edit self, players: [Size; 2], arrival: Arrival) {
+  require players[0] < @roster.size, players[1] < @roster.size
+  spec added = Record { players, moves: arrival.moves() }
+  claim @names() == (old self).names() and @records == old @records + [added]
+
+  (move_count, is_over) = match arrival {
+    :played(played) => (played.moves.size, played.position.is_over())
+    :entry(entry) => (entry.move_count, entry.is_over)
+  }
+
   edit batch = open_batch(edit @batches, @size)
-  put_heading(edit batch, players, entry.move_count, entry.is_over)
-  batch.extend(entry.codes)
+  put_heading(edit batch, players, move_count, is_over)
+  match arrival {
+    :played(played) => put_paired(edit batch, played.moves)
+    :entry(entry) => batch.extend(entry.codes)
+  }
+
   proof holds_one_more(old @batches, @batches, @records, added)
   @size += 1
-  @move_count += entry.move_count
+  @move_count += move_count
   @records = proof_only(@records + [added])
 }
 
@@ -254,7 +257,7 @@ pub fn Collection.append(edit self, other: Collection) {
       prove entry.record() == other.records[number * batch_size + i]
       first = @enrol_from(other, entry.players[0], edit indexes)
       second = @enrol_from(other, entry.players[1], edit indexes)
-      @add_entry(entry, [first, second])
+      @store([first, second], :entry(entry))
     }
   }
 }
@@ -302,6 +305,18 @@ fn put_heading(edit batch: List<u8>, players: [Size; 2], move_count: Size, is_ov
   leb128.put(edit batch, u64(players[0]))
   leb128.put(edit batch, u64(players[1]))
   leb128.put(edit batch, u64(2 * move_count + Int(is_over)))
+}
+
+inline fn put_paired(edit batch: List<u8>, moves: [Move]) {
+  claim batch == old batch + paired(moves)
+
+  for pair in 0..moves.size / 2 {
+    invariant batch == old batch + paired(moves)[..pair]
+
+    batch.push(moves[2 * pair].code() | (moves[2 * pair + 1].code() << 4))
+  }
+
+  if moves.size % 2 == 1 { batch.push(moves[moves.size - 1].code()) }
 }
 
 pub fn Collection.batch_count(self) -> Size {
