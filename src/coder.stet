@@ -83,6 +83,7 @@ pub type Encoder {
   // The message is less than 1, so no carry can reach the header.
   claim interval_of(@spans).low + @width <= pow256(@bytes.size - @header.size) * full_width
 
+// A message with no header. Only tests call this.
 pub fn Encoder.new() -> Encoder {
   claim result.header == [] and result.spans == []
 

@@ -404,7 +404,9 @@ pub fn Collection.keys(self) -> List<MatchKey> {
   keys
 }
 
-// Passes each match to `visit`, with its index.
+// Passes each match to `visit`, with its index. Functions that have claims about all the matches
+// write these two loops out instead. Their proofs need an invariant on each loop, to keep their
+// place from one batch to the next, and one at the top of a closure isn't enough for that.
 pub fn Collection.each<E>(self, visit: fn(Size, Entry) fails E) {
   for number in 0..@batches.size {
     for i, entry in @batch(number) { visit(number * batch_size + i, entry) }

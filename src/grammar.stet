@@ -116,14 +116,6 @@ pub proof fn remarks_change_nothing(text: [u8], bare: [u8], matches: Collection)
   remarks_have_no_games(lines_in(text))
 }
 
-// Whatever a line starts with, if it's a legal match then it's among the file's matches.
-pub proof fn no_match_is_passed_over(text: [u8], matches: Collection) {
-  require has_matches(text, matches)
-  claim matches.games() == lines_in(text).map(content_of).filter(is_game).map(game_in)
-
-  every_game_counts(lines_in(text))
-}
-
 // In a file that's accepted, each line that has exactly two bars gives a match.
 pub proof fn no_line_with_two_bars_is_passed_over(text: [u8], matches: Collection) {
   require has_matches(text, matches)

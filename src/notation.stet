@@ -121,6 +121,7 @@ pub fn Parser.finish(take self) -> Collection {
   take @matches
 }
 
+// Reads a whole file at once. Only tests call this, since the commands read by a Parser.
 pub fn parse(file: [u8]) -> Collection fails BadLine {
   claim succeeds == lines_in(file).all(is_good)
   claim if succeeds { result.games() == games_on(lines_in(file)) }

@@ -52,7 +52,7 @@ fn class_of(gap: Int) -> Int {
   if gap < 8 { gap } else { min(8 + (gap - 8) / 3, gap_classes - 1) }
 }
 
-// Packs what `engine.rank` returns.
+// Packs what `engine.rank` returns. Only tests call this, as the plain version of `rank_all`.
 pub fn Ranking.of_sorted(scored: [ScoredMove]) -> Ranking {
   require 1 <= scored.size <= max_moves
 

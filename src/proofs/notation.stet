@@ -27,7 +27,6 @@ proof fn remarks_have_no_games(lines: [[u8]]) {
 proof fn every_game_counts(lines: [[u8]]) {
   require lines.all(is_good)
   decreases lines.size
-  claim games_on(lines) == lines.map(content_of).filter(is_game).map(game_in)
   claim games_on(lines) == lines.map(content_of).filter(has_two_bars).map(game_in)
 
   if lines.last() is some(last) {
