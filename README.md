@@ -100,7 +100,7 @@ The claims are stated in plain definitions that are never run. They're what to r
 | src/alpha_beta.stet | the search, and how it counts nodes |
 | src/best_first.stet | a position's ranking |
 | src/learning.stet | the model |
-| src/picks.stet | the order in which moves are coded |
+| src/coded_moves.stet | the order in which moves are coded |
 | src/intervals.stet | an arithmetic-coded message |
 | src/format.stet | an archive |
 | src/selection.stet | which matches are picked |

@@ -16,7 +16,7 @@ import ./coder { Decoder, Encoder, Span }
 import ./collection { Collection, Record, batch_of, batch_size }
 import ./follow { Choice, Listener, follow }
 import ./game { max_moves }
-import ./picks { Batch, Pick, picks_of, progress_after, spans_of }
+import ./coded_moves { Batch, CodedMove, coded_moves_of, progress_after, spans_of }
 import ./record { Name }
 import ./replay { Fixture, Place, Replay, Script, fixture_of }
 
@@ -124,17 +124,17 @@ type Packer {
   cost: Cost = Cost {},
   header: ProofOnly<List<u8>>,
   fixtures: ProofOnly<List<Span>>,
-  picks: ProofOnly<List<Pick>> = proof_only([]),
+  coded: ProofOnly<List<CodedMove>> = proof_only([]),
 }
-  claim @encoder.header == @header and @encoder.spans == @fixtures + spans_of(@picks)
+  claim @encoder.header == @header and @encoder.spans == @fixtures + spans_of(@coded)
 
 Packer is Listener {
-  fn heard(self) -> ProofOnly<List<Pick>> { @picks }
+  fn heard(self) -> ProofOnly<List<CodedMove>> { @coded }
 
   inline fn hear(edit self, choice: Choice) {
     @encoder.put(choice.span)
     @cost.add(choice.span, choice.choices)
-    @picks = proof_only(@picks + [choice.pick()])
+    @coded = proof_only(@coded + [choice.coded()])
   }
 }
 

@@ -56,7 +56,7 @@ fn share_at(point: Int, width: Width, total: Total) -> Int {
   min(point / (width / total), total - 1)
 }
 
-// The decoder picks a span exactly when the message lies in the part that the encoder gives it.
+// The decoder chooses a span exactly when the message lies in the part that the encoder gives it.
 pub proof fn both_ends_agree(span: Span, width: Width, point: Int) {
   require 0 <= point < width
 

@@ -2,10 +2,10 @@ import random
 
 type Weight = Int where 1 <= it <= 1 << 40
 type Weights = List<Weight> where 1 <= it.size <= 14
-data Choice { weights: Weights, pick: u8 }
+data Choice { weights: Weights, draw: u8 }
 
 fn Choice.plain_weights(self) -> List<Int> { @weights.map(weight => Int(weight)) }
-fn Choice.symbol(self) -> Int { Int(@pick) % @weights.size }
+fn Choice.symbol(self) -> Int { Int(@draw) % @weights.size }
 
 fn Decoder.state(self) -> (Int, Int, Int) { (@next, @point, @width) }
 

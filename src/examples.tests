@@ -4,7 +4,7 @@ import ./collection { Collection }
 import ./follow { Choice, Listener, follow }
 import ./game { Position }
 import ./notation
-import ./picks { Pick }
+import ./coded_moves { CodedMove }
 import ./record { Match, Name }
 
 pub type Player = ada | bram | zoe
@@ -96,7 +96,10 @@ pub fn lopsided_position(edit rng: random.Rng) -> Position {
 type Notebook { choices: List<Choice> = [] }
 
 Notebook is Listener {
-  fn heard(self) -> ProofOnly<List<Pick>> { proof_only(@choices.map(choice => choice.pick())) }
+  fn heard(self) -> ProofOnly<List<CodedMove>> {
+    proof_only(@choices.map(choice => choice.coded()))
+  }
+
   fn hear(edit self, choice: Choice) { @choices.push(choice) }
 }
 

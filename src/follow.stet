@@ -11,7 +11,9 @@ import ./coder
 import ./collection { Collection, Entry, Record, batch_size }
 import ./game { Move, Position }
 import ./model { Model, Odds, Situation, odds_give_spans }
-import ./picks { Batch, Pick, Progress, is_choice, picks_of, position_at, progress_after }
+import ./coded_moves {
+  Batch, CodedMove, Progress, coded_moves_of, is_choice, position_at, progress_after,
+}
 import ./ranker { Ranker }
 import ./ranking { Gaps, Ranking, pits_of }
 
@@ -26,8 +28,8 @@ pub data Choice {
   span: coder.Span,
 }
 
-pub spec fn Choice.pick(self) -> Pick {
-  Pick {
+pub spec fn Choice.coded(self) -> CodedMove {
+  CodedMove {
     match_index: @match_index,
     turn: @turn,
     move: @move,
@@ -40,10 +42,10 @@ pub spec fn Choice.pick(self) -> Pick {
 
 // What's told of each choice. It isn't a closure, so that claims can say all that it has heard.
 pub trait Listener {
-  heard(self) -> ProofOnly<List<Pick>> uses nothing
+  heard(self) -> ProofOnly<List<CodedMove>> uses nothing
 
   hear(edit self, choice: Choice) uses nothing
-    claim @heard() == (old self).heard() + [choice.pick()]
+    claim @heard() == (old self).heard() + [choice.coded()]
 }
 
 // A core ranks this many of a batch's matches at a time.
@@ -67,7 +69,7 @@ type Part { ranked: List<Ranked> = [], starts: List<Size> = [], new_lines: List<
 // A forced move costs nothing and teaches nothing, so the listener isn't told of it.
 pub fn follow<L: Listener>(matches: Collection, edit listener: L) uses nothing {
   proved require listener.heard() == []
-  claim listener.heard() == picks_of(matches.records, matches.names().size)
+  claim listener.heard() == coded_moves_of(matches.records, matches.names().size)
 
   var model = Model.new(matches.player_count()), openings = Book.new(matches.size)
 
@@ -171,7 +173,7 @@ inline fn queue_turn(
     invariant ranked.map(each => each.tag())
       == (old ranked).map(each => each.tag()) + row(records, turn, offset)
 
-    proof picks.turn_is_legal(records[offset], turn)
+    proof coded_moves.turn_is_legal(records[offset], turn)
     if turn >= entry.move_count { continue }
     move = entry.move(turn)
     if not positions[offset].is_forced() {
@@ -215,7 +217,8 @@ inline fn predict<L: Listener>(
   proved require are_parts_of(parts, records_of(entries))
   spec batch = Batch { records: records_of(entries), first: first_index }
   spec start = progress(old model, (old listener).heard())
-  claim progress(model, listener.heard()) == start.until(batch, picks.longest(batch.records), 0)
+  claim progress(model, listener.heard())
+    == start.until(batch, coded_moves.longest(batch.records), 0)
 
   var odds = Odds {}
   turns = parts.map(part => part.starts.size - 1).max() else 0
@@ -248,7 +251,7 @@ inline fn predict<L: Listener>(
     }
   }
 
-  proof picks.batch_is_done(start, batch, turns)
+  proof coded_moves.batch_is_done(start, batch, turns)
 }
 
 inline fn Ranked.tell<L: Listener>(
@@ -271,7 +274,7 @@ inline fn Ranked.tell<L: Listener>(
   gaps = Gaps { bits: @gaps.load_le64(0) }
   situation = Situation { player: entry.players[turn % 2], turn, gaps }
   proof unfold @has_ranking()
-  proof picks.choice_is_picked(progress(model, listener.heard()), batch, index, turn, @rank)
+  proof coded_moves.choice_is_coded(progress(model, listener.heard()), batch, index, turn, @rank)
   model.predict(situation, edit odds)
   listener.hear(Choice {
     match_index,

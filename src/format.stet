@@ -53,7 +53,7 @@ spec fn checked(records: [Record], names: [[u8]]) -> [u8] {
 }
 
 spec fn Contents.spans(self) -> [Span] {
-  @fixture_spans(@records.size) + spans_of(picks_of(@records, @names.size))
+  @fixture_spans(@records.size) + spans_of(coded_moves_of(@records, @names.size))
 }
 
 // The symbols of the first few fixtures.

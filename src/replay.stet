@@ -11,7 +11,7 @@ import ./coder { Decoder, Span }
 import ./collection { Entry, Record }
 import ./game { Position }
 import ./model { Learned, Model, Odds, Situation, odds_give_spans }
-import ./picks { Batch, Progress, longest, spans_of }
+import ./coded_moves { Batch, Progress, longest, spans_of }
 import ./ranker { Ranker }
 import ./ranking { Ranking, forced_is_one_move, nibble, pits_of, ranked, ranked_best_first }
 import ./record { Match }

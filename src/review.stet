@@ -7,7 +7,7 @@ import ./engine { Depth, depth_reached, minimax }
 import ./follow { Choice, Listener, follow }
 import ./game { Move, Position }
 import ./lanes { Lanes, Limits, Question, Search }
-import ./picks { Pick, position_at }
+import ./coded_moves { CodedMove, position_at }
 import ./ranking { pits_of, ranked }
 
 const deep_limits = Limits { depth: 12, node_budget: 300_000 }
@@ -285,19 +285,19 @@ fn Bench.advance(edit self, rounds: Int) {
 type Spotter {
   surprises: List<List<Surprise>>,
   per_match: Size,
-  picks: ProofOnly<List<Pick>> = proof_only([]),
+  coded: ProofOnly<List<CodedMove>> = proof_only([]),
 }
   claim every i, costliest in @surprises {
     every surprise in costliest {
-      any pick in @picks { surprise.is_from(pick, i) }
+      any coded_move in @coded { surprise.is_from(coded_move, i) }
     }
   }
 
 Spotter is Listener {
-  fn heard(self) -> ProofOnly<List<Pick>> { @picks }
+  fn heard(self) -> ProofOnly<List<CodedMove>> { @coded }
 
   inline fn hear(edit self, choice: Choice) {
-    @picks = proof_only(@picks + [choice.pick()])
+    @coded = proof_only(@coded + [choice.coded()])
     if choice.rank == 0 { return }
     edit costliest = @surprises[choice.match_index]
     bits = choice.span.bits()
@@ -323,7 +323,11 @@ fn costliest_surprises(matches: Collection, per_match: Size) -> List<List<Surpri
 
   var spotter = Spotter { surprises: List.filled(matches.size, List<Surprise>()), per_match }
   follow(matches, edit spotter)
-  proof picks.picks_are_moves(matches.records, matches.names().size, matches.batch_count())
+  proof coded_moves.are_moves_of_matches(
+    matches.records,
+    matches.names().size,
+    matches.batch_count(),
+  )
 
   var surprises = take spotter.surprises
   for edit costliest in surprises { costliest.sort_by(surprise => surprise.turn) }

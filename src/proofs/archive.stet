@@ -65,7 +65,7 @@ spec fn Contents.place(self, message: [u8], batches: Int) -> Place {
   progress = progress_after(@records, @names.size, batches)
   Place {
     message,
-    spans: @fixture_spans(@records.size) + spans_of(progress.picks),
+    spans: @fixture_spans(@records.size) + spans_of(progress.coded),
     learned: progress.learned,
   }
 }
@@ -77,14 +77,14 @@ proof fn batches_only_add(contents: Contents, batches: Int) {
   require 0 <= batches <= all
   decreases all - batches
 
-  claim progress_after(records, contents.names.size, batches).picks
-    .is_prefix_of(picks_of(records, contents.names.size))
+  claim progress_after(records, contents.names.size, batches).coded
+    .is_prefix_of(coded_moves_of(records, contents.names.size))
 
   if batches < all {
     batches_only_add(contents, batches + 1)
     script = contents.script([], batches)
-    if picks.longest(script.batch.records) > 0 {
-      picks.picks_only_grow(script.start, script.batch, 0, 0)
+    if coded_moves.longest(script.batch.records) > 0 {
+      coded_moves.moves_only_grow(script.start, script.batch, 0, 0)
     }
   }
 }

@@ -109,8 +109,8 @@ spec fn are_noted(before: [Ranked], after: [Ranked], first: Int, end: Int) -> Bo
   }
 }
 
-spec fn progress(model: Model, heard: [Pick]) -> Progress {
-  Progress { learned: model.learned(), picks: heard }
+spec fn progress(model: Model, heard: [CodedMove]) -> Progress {
+  Progress { learned: model.learned(), coded: heard }
 }
 
 // A batch's matches, or none if there's no such batch.

@@ -26,11 +26,11 @@ spec fn Surprise.case(self, match_index: Int, position: Position) -> Case {
   }
 }
 
-spec fn Surprise.is_from(self, pick: Pick, match_index: Int) -> Bool {
-  pick.match_index == match_index
-    and pick.rank > 0
+spec fn Surprise.is_from(self, coded: CodedMove, match_index: Int) -> Bool {
+  coded.match_index == match_index
+    and coded.rank > 0
     and (@turn, @played, @favourite, @rank, @choices)
-      == (pick.turn, pick.move, pick.favourite, pick.rank, pick.choices)
+      == (coded.turn, coded.move, coded.favourite, coded.rank, coded.choices)
 }
 
 spec fn Case.question(self) -> Question {

@@ -10,7 +10,7 @@ fn no_script() -> ProofOnly<Script> {
     Script {
       message: [],
       before: [],
-      start: Progress { learned: Learned.at_first(0), picks: [] },
+      start: Progress { learned: Learned.at_first(0), coded: [] },
       batch: Batch { records: [], first: 0 },
     }
   )
@@ -21,14 +21,14 @@ pub spec fn Script.end(self) -> Progress { @start.until(@batch, longest(@batch.r
 pub spec fn Script.is_true(self, fixtures: [Fixture]) -> Bool {
   (every each in @batch.records { record.is_legal_play(each.moves) })
     and fixtures == @batch.records.map(fixture_of)
-    and coder.begins_with(@message, @before + spans_of(@end().picks))
+    and coder.begins_with(@message, @before + spans_of(@end().coded))
 }
 
 // How far the decoder and the model have got.
 pub spec data Place { message: List<u8>, spans: List<Span>, learned: Learned }
 
 pub spec fn Script.place(self, progress: Progress) -> Place {
-  Place { message: @message, spans: @before + spans_of(progress.picks), learned: progress.learned }
+  Place { message: @message, spans: @before + spans_of(progress.coded), learned: progress.learned }
 }
 
 spec fn place_of(decoder: Decoder, model: Model) -> Place {
@@ -133,7 +133,7 @@ proof fn comes_to_a_move(script: Script, turn: Int, count: Int) {
     comes_to_a_move(script, turn + 1, 0)
   } else {
     none_is_on(records, turn + 1, 0)
-    picks.idle_turns(script.start, script.batch, longest(records), turn, count)
+    coded_moves.idle_turns(script.start, script.batch, longest(records), turn, count)
   }
 }
 
@@ -164,7 +164,7 @@ proof fn front_is_due(script: Script, state: State, fixtures: [Fixture]) {
 
   unfold script.passes(state)
   turn = state.played[index].moves.size
-  picks.picks_only_grow(script.start, script.batch, turn, index + 1)
+  coded_moves.moves_only_grow(script.start, script.batch, turn, index + 1)
   next = script.place(script.start.until(script.batch, turn, index + 1)).spans
   all = script.place(script.end()).spans
   prove next.size <= all.size and all[..next.size] == next
@@ -197,7 +197,7 @@ proof fn fixture_tells_the_end(played: Match, each: Record) {
   require record.is_legal_play(each.moves), record_of(played) == cut(each, played.moves.size)
   claim has_more_moves(played, fixture_of(each)) == (played.moves.size < each.moves.size)
 
-  picks.turn_is_legal(each, played.moves.size)
+  coded_moves.turn_is_legal(each, played.moves.size)
 }
 
 // The move that's due is at this rank, and the rank is the message's next symbol unless it's
@@ -231,12 +231,12 @@ proof fn due_move_is_next(
     }
 
   unfold ranking.is_of(pits_of(played.position))
-  picks.turn_is_legal(each, turn)
-  prove played.position == picks.position_at(each, turn)
+  coded_moves.turn_is_legal(each, turn)
+  prove played.position == coded_moves.position_at(each, turn)
   ranked_best_first(played.position)
   forced_is_one_move(played.position)
   if ranking.gaps.size() > 1 {
-    picks.choice_is_picked(
+    coded_moves.choice_is_coded(
       script.start.until(script.batch, turn, index),
       script.batch,
       index,

@@ -8,7 +8,7 @@ import ./ranking { gap_classes_of, pits_of, ranked }
 import ./record
 
 // A move that wasn't forced, with its rank and its share of the odds.
-pub spec data Pick {
+pub spec data CodedMove {
   match_index: Int,
   turn: Int,
   move: Move,
@@ -18,20 +18,20 @@ pub spec data Pick {
   span: Span,
 }
 
-pub spec data Progress { learned: Learned, picks: List<Pick> }
+pub spec data Progress { learned: Learned, coded: List<CodedMove> }
 
-pub spec fn picks_of(records: [Record], player_count: Int) -> [Pick] {
-  progress_after(records, player_count, (records.size + batch_size - 1) / batch_size).picks
+pub spec fn coded_moves_of(records: [Record], player_count: Int) -> [CodedMove] {
+  progress_after(records, player_count, (records.size + batch_size - 1) / batch_size).coded
 }
 
-pub spec fn spans_of(picks: [Pick]) -> [Span] { picks.map(pick => pick.span) }
+pub spec fn spans_of(coded: [CodedMove]) -> [Span] { coded.map(each => each.span) }
 
 // One batch ends before the next begins.
 pub spec fn progress_after(records: [Record], player_count: Int, batches: Int) -> Progress {
   require (batches - 1) * batch_size <= records.size
 
   if batches <= 0 {
-    return Progress { learned: Learned.at_first(player_count), picks: [] }
+    return Progress { learned: Learned.at_first(player_count), coded: [] }
   }
 
   batch = Batch { records: batch_of(records, batches - 1), first: (batches - 1) * batch_size }
@@ -64,7 +64,7 @@ pub spec fn Progress.after(self, batch: Batch, index: Int, turn: Int) -> Progres
   opaque
 
   require 0 <= index < batch.records.size
-  claim @picks.is_prefix_of(result.picks)
+  claim @coded.is_prefix_of(result.coded)
   claim if not is_choice(batch.records[index], turn) { result == self }
 
   each = batch.records[index]
@@ -74,7 +74,7 @@ pub spec fn Progress.after(self, batch: Batch, index: Int, turn: Int) -> Progres
   rank = moves.find(each.moves[turn]) else return self
   if moves.size > max_moves { return self }
   occasion = Occasion { player: each.players[turn % 2], turn, classes: gap_classes_of(board) }
-  pick = Pick {
+  coded_move = CodedMove {
     match_index: batch.first + index,
     turn,
     move: each.moves[turn],
@@ -84,7 +84,7 @@ pub spec fn Progress.after(self, batch: Batch, index: Int, turn: Int) -> Progres
     span: @learned.span(occasion, rank),
   }
 
-  Progress { learned: @learned.after(occasion, rank), picks: @picks + [pick] }
+  Progress { learned: @learned.after(occasion, rank), coded: @coded + [coded_move] }
 }
 
 // A forced move costs nothing and teaches nothing.
@@ -136,24 +136,24 @@ pub proof fn batch_is_done(start: Progress, batch: Batch, turn: Int) {
   }
 }
 
-// The picks that have been made at any point are the first of the batch's.
-pub proof fn picks_only_grow(start: Progress, batch: Batch, turn: Int, count: Int) {
+// The moves that have been coded at any point are the first of the batch's.
+pub proof fn moves_only_grow(start: Progress, batch: Batch, turn: Int, count: Int) {
   spec turns = longest(batch.records)
 
   require 0 <= turn < turns, 0 <= count <= batch.records.size
   decreases (turns - turn, batch.records.size - count)
 
-  claim start.until(batch, turn, count).picks.is_prefix_of(start.until(batch, turns, 0).picks)
+  claim start.until(batch, turn, count).coded.is_prefix_of(start.until(batch, turns, 0).coded)
 
   if count < batch.records.size {
-    picks_only_grow(start, batch, turn, count + 1)
+    moves_only_grow(start, batch, turn, count + 1)
   } else if turn + 1 < turns {
-    picks_only_grow(start, batch, turn + 1, 0)
+    moves_only_grow(start, batch, turn + 1, 0)
   }
 }
 
-// A choice that's at this rank adds its pick.
-pub proof fn choice_is_picked(before: Progress, batch: Batch, index: Int, turn: Int, rank: Int) {
+// A choice that's at this rank adds its coded move.
+pub proof fn choice_is_coded(before: Progress, batch: Batch, index: Int, turn: Int, rank: Int) {
   require 0 <= index < batch.records.size
 
   spec each = batch.records[index]
@@ -165,7 +165,7 @@ pub proof fn choice_is_picked(before: Progress, batch: Batch, index: Int, turn: 
 
   spec occasion = Occasion { player: each.players[turn % 2], turn, classes: gap_classes_of(board) }
   spec span = before.learned.span(occasion, rank)
-  spec pick = Pick {
+  spec coded_move = CodedMove {
     match_index: batch.first + index,
     turn,
     move: moves[rank],
@@ -175,8 +175,10 @@ pub proof fn choice_is_picked(before: Progress, batch: Batch, index: Int, turn: 
     span,
   }
 
-  claim before.after(batch, index, turn)
-    == Progress { learned: before.learned.after(occasion, rank), picks: before.picks + [pick] }
+  claim before.after(batch, index, turn) == Progress {
+    learned: before.learned.after(occasion, rank),
+    coded: before.coded + [coded_move],
+  }
 
   turn_is_legal(each, turn)
   ranking.ranked_best_first(position_at(each, turn))
@@ -184,7 +186,7 @@ pub proof fn choice_is_picked(before: Progress, batch: Batch, index: Int, turn: 
 }
 
 // It's a move of its match, with that move's place in its position's ranking.
-pub spec fn Pick.is_in(self, records: [Record]) -> Bool {
+pub spec fn CodedMove.is_in(self, records: [Record]) -> Bool {
   each = records.get(@match_index) else return false
   moves = ranked(pits_of(position_at(each, @turn)))
   is_choice(each, @turn)
@@ -194,7 +196,7 @@ pub spec fn Pick.is_in(self, records: [Record]) -> Bool {
     and moves.get(0) == @favourite
 }
 
-proof fn batch_picks_its_moves(
+proof fn batch_codes_its_moves(
   start: Progress,
   records: [Record],
   batch: Batch,
@@ -203,26 +205,28 @@ proof fn batch_picks_its_moves(
 ) {
   require turn >= 0,
     0 <= count <= batch.records.size,
-    every pick in start.picks { pick.is_in(records) }
+    every coded_move in start.coded { coded_move.is_in(records) }
   require every i, each in batch.records { records.get(batch.first + i) == each }
   decreases (turn, count)
-  claim every pick in start.until(batch, turn, count).picks { pick.is_in(records) }
+  claim every coded_move in start.until(batch, turn, count).coded { coded_move.is_in(records) }
 
   if count > 0 {
-    batch_picks_its_moves(start, records, batch, turn, count - 1)
+    batch_codes_its_moves(start, records, batch, turn, count - 1)
   } else if turn > 0 {
-    batch_picks_its_moves(start, records, batch, turn - 1, batch.records.size)
+    batch_codes_its_moves(start, records, batch, turn - 1, batch.records.size)
   }
 }
 
-pub proof fn picks_are_moves(records: [Record], player_count: Int, batches: Int) {
+pub proof fn are_moves_of_matches(records: [Record], player_count: Int, batches: Int) {
   require (batches - 1) * batch_size <= records.size
-  claim every pick in progress_after(records, player_count, batches).picks { pick.is_in(records) }
+  claim every coded_move in progress_after(records, player_count, batches).coded {
+    coded_move.is_in(records)
+  }
 
   if batches > 0 {
     batch = Batch { records: batch_of(records, batches - 1), first: (batches - 1) * batch_size }
-    picks_are_moves(records, player_count, batches - 1)
-    batch_picks_its_moves(
+    are_moves_of_matches(records, player_count, batches - 1)
+    batch_codes_its_moves(
       progress_after(records, player_count, batches - 1),
       records,
       batch,
