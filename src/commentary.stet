@@ -4,12 +4,12 @@ import ./engine
 import ./game { Side }
 import ./review { Highlight, Label }
 
-// Passes the commentary on the picked matches to `add`, a match at a time.
+// Passes the commentary on the picked matches to `emit`, a match at a time.
 pub fn write<E>(
   matches: Collection,
   picked: [Bool],
   highlights: [List<Highlight>],
-  add: fn([u8]) fails E,
+  emit: fn([u8]) fails E,
 ) {
   require picked.size == matches.size, highlights.size == matches.size
 
@@ -27,14 +27,14 @@ pub fn write<E>(
     }
 
     text.add("\n")
-    add(text)
+    emit(text)
     text.clear()
   })
 
   text.add("{brilliancies.with_noun("brilliancy", "brilliancies")} and ")
   text.add("{blunders.with_noun("blunder", "blunders")} in ")
   text.add("{picked.count(is_picked => is_picked).with_noun("match", "matches")}.\n")
-  add(text)
+  emit(text)
 }
 
 fn outcome(played: Entry, names: [Str; 2]) -> Text {

@@ -86,7 +86,7 @@ test "remarks are no matches either" with scenarios {
 }
 
 test "one match with no moves is enough, among any number of blank lines" with scenarios {
-  blank = "{" ".repeat(read_size)}\n"
+  blank = "{" ".repeat(bytes_per_read)}\n"
   with_tool(() => {
     expect run_command("pack - -o old", input: "{blank}Ada | Bram |\n{blank}{blank}").exit_code == 0
     expect run_command("unpack old") == CommandResult { stdout: "Ada | Bram |\n" }
@@ -96,7 +96,7 @@ test "one match with no moves is enough, among any number of blank lines" with s
 test "a file that's read in several pieces, with a line longer than any, is read whole"
     with scenarios {
   lines = "A | B |{" ".repeat(100)}\n".repeat(2000)
-  long = "{lines}C | D |{" ".repeat(2 * read_size)}1>\n{lines}"
+  long = "{lines}C | D |{" ".repeat(2 * bytes_per_read)}1>\n{lines}"
   with_tool(() => {
     expect run_command("pack - -o new.hwa", input: long).stderr
       .starts_with("Packed 4,001 matches and 1 move ")

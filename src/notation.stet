@@ -170,7 +170,7 @@ inline fn add_line(line: [u8], edit matches: Collection, edit played: Match) fai
   if content.trim().is_empty() { return }
   proof game_has_two_bars(content)
   if not read_usual_line(content, matches, edit played) {
-    if looks_like_remark(content) { return }
+    if is_remark_content(content) { return }
     played = parse_line(content, edit matches)
   }
 
@@ -179,7 +179,8 @@ inline fn add_line(line: [u8], edit matches: Collection, edit played: Match) fai
 
 const indent = ascii_set(" \t")
 
-fn looks_like_remark(line: [u8]) -> Bool {
+// `line` has already lost any byte-order mark.
+fn is_remark_content(line: [u8]) -> Bool {
   claim result == (starts_with_hash(line) and is_utf8(line) and not has_two_bars(line))
 
   line.get(line.skip(0, indent)) == '#'
@@ -189,7 +190,7 @@ fn looks_like_remark(line: [u8]) -> Bool {
 
 // The first match whose line starts with #, which may have been meant as a remark, as its index and
 // its first player.
-pub fn first_like_remark(matches: Collection) -> (Int, Str)? {
+pub fn first_starting_with_hash(matches: Collection) -> (Int, Str)? {
   spec games = matches.games()
   claim if result is some((index, name)) {
     games.get(index)?.first == name.bytes and name.bytes.first() == '#'
@@ -326,8 +327,8 @@ fn parse_move(word: Str) -> Move? {
   Move { pit: digit - '1', direction }
 }
 
-// Passes a match file of the picked matches to `add`, a line at a time.
-pub fn write<E>(matches: Collection, picked: [Bool], add: fn([u8]) fails E) {
+// Passes a match file of the picked matches to `emit`, a line at a time.
+pub fn write<E>(matches: Collection, picked: [Bool], emit: fn([u8]) fails E) {
   require picked.size == matches.size
 
   var text = List<u8>()
@@ -342,7 +343,7 @@ pub fn write<E>(matches: Collection, picked: [Bool], add: fn([u8]) fails E) {
       if not picked[number * batch_size + i] { continue }
       text.clear()
       write_line(entry, matches, edit text)
-      add(text)
+      emit(text)
       spec written += text
     }
   }

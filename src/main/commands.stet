@@ -5,10 +5,10 @@ part of main
 const sample_batch_size = 256
 
 fn generate(options: GenerateOptions) {
-  write_text(output_at(options.out?.path()), options.replace, add => {
+  write_text(output_at(options.out?.path()), options.replace, emit => {
     for first in 0..options.matches by sample_batch_size {
       count = min(sample_batch_size, options.matches - first)
-      notation.write(samples.generate(options.seed, first, count), List.filled(count, true), add)
+      notation.write(samples.generate(options.seed, first, count), List.filled(count, true), emit)
     }
   })
 }
@@ -84,7 +84,7 @@ fn unpack(input: Input, output: Output, may_replace: Bool, wanted: Selection) {
 
   matches = archive.unpack(open_input(input, output).read_all(), cores.count())
   picked = wanted.pick(matches)
-  write_text(output, may_replace, add => notation.write(matches, picked, add))
+  write_text(output, may_replace, emit => notation.write(matches, picked, emit))
 }
 
 fn annotate(input: Input, output: Output, may_replace: Bool, wanted: Selection, per_match: Size) {
@@ -107,5 +107,5 @@ fn annotate(input: Input, output: Output, may_replace: Bool, wanted: Selection, 
   matches = read_either_kind(open_input(input, output))
   picked = wanted.pick(matches)
   highlights = review.highlights(matches, picked, per_match, cores.count())
-  write_text(output, may_replace, add => commentary.write(matches, picked, highlights, add))
+  write_text(output, may_replace, emit => commentary.write(matches, picked, highlights, emit))
 }

@@ -42,7 +42,7 @@ fn say_added(added: Collection, numbers: Numbers) {
 
 // Ends a summary. `first_number` is the number that the first of the new matches was given.
 fn point_out_hash(stored: Collection, first_number: Int) {
-  (index, name) = notation.first_like_remark(stored) else return
+  (index, name) = notation.first_starting_with_hash(stored) else return
   number = first_number + index
   say("Match {number} is played by \"{name}\". To strike out a match, put #| before it.")
 }

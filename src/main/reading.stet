@@ -40,7 +40,7 @@ fn read_either_kind(take reader: io.Reader) -> Collection {
 }
 
 // A match file is read about this many bytes at a time.
-const read_size = 192 * 1024
+const bytes_per_read = 192 * 1024
 
 fn read_match_file(take reader: io.Reader) -> Collection {
   proved require reader.position() == 0 and reader.end == system.no_limit
@@ -58,7 +58,7 @@ fn read_match_file(take reader: io.Reader) -> Collection {
     if fails NoMatches and io.holds(name, contents) { notation.is_all_passed_over(contents) }
   }
 
-  var input = take reader, parser = notation.Parser.new(), wanted = read_size
+  var input = take reader, parser = notation.Parser.new(), wanted = bytes_per_read
   while input.fill(wanted) >= wanted {
     invariant input.name == name and input.end == system.no_limit
     invariant every contents: List<u8> {
@@ -86,7 +86,7 @@ fn read_match_file(take reader: io.Reader) -> Collection {
       }
 
       input.skip(last + 1)
-      wanted = read_size
+      wanted = bytes_per_read
     } else {
       wanted = 2 * input.buffered().size
     }
