@@ -105,10 +105,10 @@ pub fn extend(
     }
   }
 
-  Extended { bytes: archive_of(all), numbers: Numbers { first: old_count + 1, last: all.size } }
+  Extended { bytes: repack(all), numbers: Numbers { first: old_count + 1, last: all.size } }
 }
 
-fn archive_of(matches: Collection) -> List<u8> {
+fn repack(matches: Collection) -> List<u8> {
   claim has_games(result, matches.games())
 
   bytes = archive.pack(matches).bytes

@@ -1,13 +1,12 @@
-import ./examples { Plan, Plans, collect, format }
+import ./examples { Plan, Plans, archive_of, collect, format }
 import ./notation
 import ./record { Match }
 
 test "the archive is what pack makes of all the lines" (earlier: Plans, first: Plan, rest: Plans) {
   set_time_limit(120s)
   added = collect([first] + rest[..])
-  whole = notation.parse(format(collect(earlier)) + format(added))
   expect extend(archive.pack(collect(earlier)).bytes, added, 1, may_repeat: true) == Extended {
-    bytes: archive.pack(whole).bytes,
+    bytes: archive_of(format(collect(earlier)) + format(added)),
     numbers: Numbers { first: earlier.size + 1, last: earlier.size + 1 + rest.size },
   }
 }
@@ -19,15 +18,13 @@ test "a roster that's out of order, or has a player with no match, isn't carried
   odd.add(Match.new([odd.enrol("A"), second]))
 
   usual = notation.parse("C | D |")
-  expect extend(archive.pack(odd).bytes, usual, 1).bytes
-    == archive.pack(notation.parse("A | B |\nC | D |")).bytes
-  expect extend(archive.pack(usual).bytes, odd, 1).bytes
-    == archive.pack(notation.parse("C | D |\nA | B |")).bytes
+  expect extend(archive.pack(odd).bytes, usual, 1).bytes == archive_of("A | B |\nC | D |")
+  expect extend(archive.pack(usual).bytes, odd, 1).bytes == archive_of("C | D |\nA | B |")
 }
 
 // Semicolons stand for line breaks.
 fn repeated(earlier: Str, added: Str) -> Text? {
-  saved = archive.pack(notation.parse(earlier.replace(";", "\n"))).bytes
+  saved = archive_of(earlier.replace(";", "\n"))
   matches = notation.parse(added.replace(";", "\n"))
   _ = extend(saved, matches, 1) catch failure {
     return match failure {

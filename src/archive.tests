@@ -1,13 +1,11 @@
 import tasks
-import ./examples { Plan, Plans, alone, collect }
+import ./examples { Plans, alone, archive_of, collect, random_match }
 import ./notation
 import ./plain
 import ./record { Match }
 import ./samples
 
-fn small_archive() -> List<u8> {
-  pack(notation.parse("Ada | Zoë | 5> 3< 1>\nZoë | Ada |")).bytes
-}
+fn small_archive() -> List<u8> { archive_of("Ada | Zoë | 5> 3< 1>\nZoë | Ada |") }
 
 // Changes an archive as a forger would, and gives it a checksum that passes.
 fn forged(archive: [u8], change: fn(edit List<u8>)) -> List<u8> {
@@ -56,7 +54,7 @@ test "the summary's bits are the sum of each move's" (plans: Plans) {
 }
 
 test "a forced move costs nothing" {
-  moves = Plan { first: :ada, second: :bram, seed: 1, stop_after: none }.play().moves
+  moves = random_match(1).moves
   var played = Match.new([0, 1]), forced = 0
   for move in moves {
     before = played
@@ -99,7 +97,7 @@ test "a forged archive is refused for what's wrong with it" {
 
 test "an archive that lists a name twice has one player of that name" {
   twice = notation.parse("A | A | 5> 3<")
-  archive = forged(pack(notation.parse("A | B | 5> 3<")).bytes, (edit bytes) => {
+  archive = forged(archive_of("A | B | 5> 3<"), (edit bytes) => {
     bytes[9] = 'A'
     bytes.store_le32(11, checksum_of_matches(twice))
   })

@@ -1,4 +1,4 @@
-import ./examples { Plan, alone }
+import ./examples { alone, random_match }
 import ./game { Move }
 import ./notation
 import ./review { Surprise, Verdict }
@@ -11,7 +11,7 @@ test standing {
 }
 
 test "the outcome gives each player their barn and their row" (seed: u32) {
-  played = Plan { first: :ada, second: :zoe, seed, stop_after: none }.play()
+  played = random_match(seed)
   moves = played.moves.size
   first = if moves % 2 == 0 { played.position.mover } else { played.position.opponent }
   seeds = first.le_bytes().sum(count => Int(count))

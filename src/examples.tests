@@ -1,10 +1,11 @@
 // Matches for the other tests to use.
 import random
+import ./archive
+import ./coded_moves { CodedMove }
 import ./collection { Collection }
 import ./follow { Choice, Listener, follow }
 import ./game { Position }
 import ./notation
-import ./coded_moves { CodedMove }
 import ./record { Match, Name }
 
 pub type Player = ada | bram | zoe
@@ -37,6 +38,9 @@ pub fn format(matches: Collection) -> Text {
   notation.write(matches, List.filled(matches.size, true), text => file.extend(text))
   file.into_text() else panic("a match file is UTF-8")
 }
+
+// The archive that `pack` makes of a match file.
+pub fn archive_of(text: [u8]) -> List<u8> { archive.pack(notation.parse(text)).bytes }
 
 // Two batches, with a few matches of random play here and there among ones that have no moves.
 pub fn scattered(seed: u32) -> Collection {
@@ -71,9 +75,14 @@ pub fn Plan.play(self, players: [Size; 2] = [0, 1]) -> Match {
   played
 }
 
+// Random legal moves to the end of a match, between players 0 and 1.
+pub fn random_match(seed: u32) -> Match {
+  Plan { first: :ada, second: :bram, seed, stop_after: none }.play()
+}
+
 // The position in which one of a random match's moves was made.
 pub fn some_position(seed: u32, turn: u8) -> Position {
-  moves = Plan { first: :ada, second: :bram, seed, stop_after: none }.play().moves
+  moves = random_match(seed).moves
   var position = game.start
   for move in moves[..Int(turn) % moves.size] { position = position.after(move) }
   position

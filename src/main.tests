@@ -3,14 +3,14 @@ import server/scenarios {
   CommandResult, check_all_or_nothing, check_concurrent, read_file, read_file_bytes, run_command,
   start_command, write_file,
 }
-import ./examples { format }
+import ./examples { archive_of, format }
 
 const two_matches = "Ada | Bram | 5> 3< 1>\nBram | Zoë | 7>\n"
 
 // Runs a test's commands on a machine that has a match file, its archive and an older file.
 fn with_tool(scene: fn()) {
   scenarios.run(main, autostart: false, files: [("in.txt", two_matches), ("old", "keep")], () => {
-    write_file("in.hwa", archive.pack(notation.parse(two_matches)).bytes)
+    write_file("in.hwa", archive_of(two_matches))
     scene()
   })
 }
@@ -45,7 +45,7 @@ test "pack says what it saved, and unpack restores it" with scenarios {
 
 test "a sound archive of no matches unpacks and annotates" with scenarios {
   with_tool(() => {
-    write_file("none.hwa", archive.pack(Collection.new()).bytes)
+    write_file("none.hwa", archive_of(""))
     expect run_command("unpack none.hwa") == CommandResult {}
     expect run_command("annotate none.hwa")
       == CommandResult { stdout: "0 brilliancies and 0 blunders in 0 matches.\n" }
@@ -201,8 +201,6 @@ test "annotate marks the costliest moves, in a match file or its archive" with s
 const club = "Ada | Bram | 5> 3< 1>\n\nTomas | Adam | 2< 3< 3> 6>\n"
 const week = "{masterpiece}\nAda | Ada | 5>\n"
 const rematch = "Ada | Bram | 5> 3< 1>\n"
-
-fn archive_of(text: Str) -> List<u8> { archive.pack(notation.parse(text)).bytes }
 
 test "unpack writes the picked matches, once each and in order" with scenarios {
   with_tool(() => {

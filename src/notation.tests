@@ -1,6 +1,6 @@
 import random
 import tasks
-import ./examples { Plan, Plans, alone, collect, format }
+import ./examples { Plans, alone, archive_of, collect, format, random_match }
 
 fn complaint(file: [u8]) -> Text {
   _ = parse(file) catch bad_line { return "{bad_line}" }
@@ -178,11 +178,11 @@ test "remarks make no difference to the archive" (plans: Plans, remarks: List<Te
     }
   }
 
-  expect archive.pack(parse(lines.join(""))).bytes == archive.pack(parse(plain)).bytes
+  expect archive_of(lines.join("")) == archive_of(plain)
 }
 
 test "no move may follow the end of a match" (seed: u32) {
-  played = Plan { first: :ada, second: :bram, seed, stop_after: none }.play()
+  played = random_match(seed)
   expect complaint(format(alone(played)).trim() + " 1>")
     == "line 1: move {played.moves.size + 1}, 1>, is illegal: the match is already over"
 }

@@ -1,13 +1,9 @@
-import ./examples { Plan, alone, choices_in, scattered }
+import ./examples { alone, choices_in, random_match, scattered }
 import ./notation
 import ./plain { Observation }
 import ./record { Match }
 
 type FewMoves = Int where 0 <= it <= 5
-
-fn random_match(seed: u32) -> Match {
-  Plan { first: :ada, second: :bram, seed, stop_after: none }.play()
-}
 
 fn position_before(played: Match, turn: Size) -> Position {
   var position = game.start
