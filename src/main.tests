@@ -52,35 +52,26 @@ test "a sound archive of no matches unpacks and annotates" with scenarios {
   })
 }
 
-test "an empty pipe doesn't replace an archive" with scenarios {
+test "input with no matches is refused, and nothing is written anywhere" with scenarios {
+  input = each(
+    "",
+    "\u{feff}",
+    "\n",
+    "\u{feff}\r\n \t\n\n",
+    "\n\u{feff}\n ",
+    "# Thursday 7 January\n\n#|Ada | Bram | to come",
+  )
   with_tool(() => {
-    expect run_command("pack - -o in.hwa") == refusal(1, "it has no matches")
-    expect run_command("unpack in.hwa") == CommandResult { stdout: two_matches }
-  })
-}
+    write_file("cut.hwa", input)
+    for command in ["pack -", "annotate -", "annotate cut.hwa"] {
+      printed = if command == "pack -" { "-o -" } else { "" }
+      for output in [printed, "-o old", "-o new", "-o in.hwa", "-o in.hwa --replace"] {
+        expect run_command("{command} {output}", input: input) == refusal(1, "it has no matches")
+      }
+    }
 
-test "an archive that's cut to nothing doesn't replace the notes" with scenarios {
-  with_tool(() => {
-    write_file("cut.hwa", "")
-    expect run_command("annotate cut.hwa -o old") == refusal(1, "it has no matches")
-    expect read_file("old") == "keep"
-  })
-}
-
-test "blank lines are no matches, and nothing is written anywhere" with scenarios {
-  command = each("pack - -o old", "pack - -o new", "pack - -o -", "annotate - -o new", "annotate -")
-  input = each("", "\u{feff}", "\n", "\u{feff}\r\n \t\n\n", "\n\u{feff}\n ")
-  with_tool(() => {
-    expect run_command(command, input: input) == refusal(1, "it has no matches")
+    expect run_command("add in.hwa -", input: input) == refusal(1, "\"-\": it has no matches")
     expect read_file("old") == "keep" and read_file_bytes("new") is none
-  })
-}
-
-test "remarks are no matches either" with scenarios {
-  command = each("pack - -o in.hwa", "annotate - -o in.hwa", "add in.hwa -")
-  with_tool(() => {
-    result = run_command(command, input: "# Thursday 7 January\n\n#|Ada | Bram | to come")
-    expect result.exit_code == 1 and result.stderr.ends_with(": it has no matches\n")
     expect read_file_bytes("in.hwa") == archive_of(two_matches)
   })
 }
@@ -113,43 +104,37 @@ test "bad input is refused, and the output is left alone" with scenarios {
       == refusal(1, "line 1: a name can't be empty, or have control characters")
     expect run_command("unpack in.txt -o old") == refusal(1, "it isn't a Headwind archive")
 
-    var damaged = read_file_bytes("in.hwa") else panic("it was written")
-    damaged[20] ^= 1
-    expect run_command("unpack - -o old", input: damaged)
-      == refusal(1, "the archive is damaged: it fails its checksum")
-    expect run_command("annotate - -o old", input: damaged)
-      == refusal(1, "the archive is damaged: it fails its checksum")
+    changed = damaged(archive_of(two_matches), :changed(20, 1))
+    expect run_command("unpack - -o old", input: changed) == refusal(1, fails_its_checksum)
+    expect run_command("annotate - -o old", input: changed) == refusal(1, fails_its_checksum)
     expect run_command("unpack x -o old") == refusal(2, "\"x\": no such file or folder")
     expect run_command("pack old -o ./old") == refusal(2, "the output would replace the input")
     expect read_file("old") == "keep"
   })
 }
 
-test "annotate refuses an archive with a damaged signature as an archive" with scenarios {
-  with_tool(() => {
-    sound = read_file_bytes("in.hwa") else panic("it was written")
-    for damaged in [concat(["X", sound[1..]]), copy sound[..3]] {
-      expect run_command("annotate -", input: damaged) == refusal(1, "it isn't a Headwind archive")
-    }
-  })
-}
+test "an archive with a damaged signature isn't taken for a match file or a remark" with scenarios {
+  (command, blamed) = each(("annotate -", ""), ("add in.hwa -", "\"-\": "))
+  inputs = [
+    damaged(archive_of(two_matches), :first_byte('X')),
+    damaged(archive_of(two_matches), :cut_after(2)),
+    damaged(archive_of(week), :first_byte('#')),
+    concat(["#HWA\u{1}\n", week]),
+  ]
 
-test "an archive whose first byte has changed to # isn't taken for a remark" with scenarios {
-  command = each("annotate -", "add in.hwa -")
   with_tool(() => {
-    for input in [concat(["#", archive_of(week)[1..]]), concat(["#HWA\u{1}\n", week])] {
-      result = run_command(command, input: input)
-      expect result.exit_code == 1 and result.stderr.ends_with(": it isn't a Headwind archive\n")
+    for input in inputs {
+      expect run_command(command, input: input) == refusal(1, "{blamed}it isn't a Headwind archive")
     }
 
     expect run_command(command, input: "#HWA\nAda | Noor |").exit_code == 0
   })
 }
 
-fn expect_refused_alike(damaged: [u8]) {
-  unpacked = run_command("unpack - -o old", input: damaged)
+fn expect_refused_alike(input: [u8]) {
+  unpacked = run_command("unpack - -o old", input: input)
   expect unpacked.exit_code == 1
-  expect run_command("annotate - -o old", input: damaged) == unpacked
+  expect run_command("annotate - -o old", input: input) == unpacked
   expect read_file("old") == "keep"
 }
 
@@ -158,12 +143,10 @@ type Flips = u8 where it > 0
 test "annotate refuses any cut or changed byte in unpack's words" (flips: Flips) with scenarios {
   set_time_limit(120s)
   with_tool(() => {
-    sound = read_file_bytes("in.hwa") else panic("it was written")
-    for size in 1..sound.size { expect_refused_alike(sound[..size]) }
+    sound = archive_of(two_matches)
+    for at in 0..sound.size - 1 { expect_refused_alike(damaged(sound, :cut_after(u8(at)))) }
     for at in 0..sound.size {
-      var damaged = copy sound
-      damaged[at] ^= flips
-      expect_refused_alike(damaged)
+      expect_refused_alike(damaged(sound, :changed(u8(at), flips)))
     }
   })
 }
@@ -288,8 +271,9 @@ test "if no match fits, nothing is written" with scenarios {
 
 test "a bad file is refused in the same words, whatever is picked" with scenarios {
   command = each("unpack", "annotate")
+  cut = damaged(archive_of(club), :cut_after(29))
   with_tool(() => {
-    for input in [copy archive_of(club)[..30], concat([club, "A | B | 1> 1> 1>"]), []] {
+    for input in [cut, concat([club, "A | B | 1> 1> 1>"]), []] {
       whole = run_command("{command} -", input: input)
       expect whole.exit_code == 1
       for options in ["--match 1", "--match 9", "--player Noor"] {
@@ -432,24 +416,24 @@ test "annotate passes over remarks, but not a # after the moves" with scenarios 
 }
 
 test "add names the file whose contents are at fault, and changes nothing" with scenarios {
-  damaged = "the archive is damaged: it fails its checksum"
+  cut = damaged(archive_of(week), :cut_after(29))
   illegal = "line 2: move 3, 1>, is illegal: that pit is empty"
   with_tool(() => {
     write_file("bad.txt", "Ada | Noor | 5>\nNoor | Ada | 1> 1> 1>\n")
-    write_file("cut.hwa", archive_of(week)[..30])
+    write_file("cut.hwa", cut)
     write_file("none.hwa", archive_of(""))
     write_file("empty", "")
     expect_blamed("in.hwa ./bad.txt", "./bad.txt", illegal)
-    expect_blamed("in.hwa cut.hwa", "cut.hwa", damaged)
+    expect_blamed("in.hwa cut.hwa", "cut.hwa", fails_its_checksum)
     expect_blamed("in.hwa none.hwa", "none.hwa", "it has no matches")
     expect_blamed("in.hwa empty", "empty", "it has no matches")
     expect_blamed("in.hwa -", "-", "it has no matches")
-    expect_blamed("cut.hwa in.txt", "cut.hwa", damaged)
+    expect_blamed("cut.hwa in.txt", "cut.hwa", fails_its_checksum)
     expect_blamed("old in.txt", "old", "it isn't a Headwind archive")
     expect_blamed("empty in.txt", "empty", "it isn't a Headwind archive")
     expect_blamed("cut.hwa bad.txt", "bad.txt", illegal)
     expect read_file_bytes("in.hwa") == archive_of(two_matches) and read_file("old") == "keep"
-    expect read_file_bytes("cut.hwa") == archive_of(week)[..30] and read_file("empty") == ""
+    expect read_file_bytes("cut.hwa") == cut and read_file("empty") == ""
   })
 }
 
@@ -498,23 +482,23 @@ test "two commands that write one file act as if one ran after the other" with s
   with_tool(() => check_concurrent(Writer.pack.arguments, Writer.unpack.arguments))
 }
 
+const fails_its_checksum = "the archive is damaged: it fails its checksum"
 const is_an_archive = "the output is an archive: use add, or give --replace"
 
-test "pack or annotate, typed in place of add, leaves the archive alone" with scenarios {
-  with_tool(() => {
-    write_file("week.txt", rematch)
-    expect run_command("{each("pack", "annotate")} week.txt -o in.hwa") == refusal(2, is_an_archive)
-    expect read_file_bytes("in.hwa") == archive_of(two_matches)
-  })
-}
+type Damage =
+  | intact
+  | cut_after(at: u8)
+  | changed(at: u8, flips: Flips)
+  | first_byte(u8)
+  | followed_by(List<u8>)
 
-type Damage = intact | cut(at: u8) | changed(at: u8, flips: Flips) | followed_by(List<u8>)
-
-fn Damage.done_to(self, take bytes: List<u8>) -> List<u8> {
-  match self {
+// A place past the archive's end counts round again.
+fn damaged(take bytes: List<u8>, damage: Damage) -> List<u8> {
+  match damage {
     :intact => {}
-    :cut(at) => bytes.truncate(1 + Int(at) % bytes.size)
+    :cut_after(at) => bytes.truncate(1 + Int(at) % bytes.size)
     :changed(at, flips) => bytes[Int(at) % bytes.size] ^= flips
+    :first_byte(byte) => bytes[0] = byte
     :followed_by(more) => bytes.extend(more)
   }
 
@@ -523,12 +507,19 @@ fn Damage.done_to(self, take bytes: List<u8>) -> List<u8> {
 
 test "no output replaces an archive, however it's damaged" (damage: Damage) with scenarios {
   set_time_limit(120s)
-  held = damage.done_to(archive_of(week))
+  held = damaged(archive_of(week), damage)
   with_tool(() => {
     write_file("old", held)
     for writer in Writer.all {
       expect run_command(writer.arguments) == refusal(2, is_an_archive)
       expect read_file_bytes("old") == held
+    }
+
+    // These could be typed in place of add.
+    write_file("week.txt", rematch)
+    for command in ["pack", "annotate"] {
+      expect run_command("{command} week.txt -o in.hwa") == refusal(2, is_an_archive)
+      expect read_file_bytes("in.hwa") == archive_of(two_matches)
     }
   })
 }
@@ -579,16 +570,13 @@ fn expect_given_twice(arguments: Str, option: Str) {
   expect result.stderr.contains(option) and result.stderr.contains("was given twice")
 }
 
-test "a second --match doesn't drop the first" with scenarios {
-  with_tool(() => expect_given_twice("unpack in.hwa --match 1-2 --match 4", "--match"))
-}
-
 test "no option takes a value twice, however it's spelled, but a flag may be repeated"
     with scenarios {
   with_tool(() => {
     expect_given_twice("generate -n 1 --matches 1", "--matches")
     expect_given_twice("generate --seed 1 --seed=2", "--seed")
     expect_given_twice("annotate in.hwa --top 1 --top 2", "--top")
+    expect_given_twice("unpack in.hwa --match 1-2 --match 4", "--match")
     expect_given_twice("annotate in.hwa --match 1 --match 2", "--match")
     for command in ["unpack", "annotate"] {
       expect_given_twice("{command} --player Ada in.hwa --player Bram", "--player")
