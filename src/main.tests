@@ -5,7 +5,25 @@ import server/scenarios {
 }
 import ./examples { archive_of, format }
 
+// ---- Match files and messages that the tests share ----
+
 const two_matches = "Ada | Bram | 5> 3< 1>\nBram | Zoë | 7>\n"
+
+// The last move sets up a win by 22 seeds, which is too far off for the shallow search to see.
+const masterpiece =
+  "Tomas | Ada | 2< 3< 3> 6> 6> 5> 5> 1> 4> 4> 6> 2> 1< 7< 6> 2> 7> 7> 1> 3> 2> 7> 3> 4>"
+
+const club = "Ada | Bram | 5> 3< 1>\n\nTomas | Adam | 2< 3< 3> 6>\n"
+const week = "{masterpiece}\nAda | Ada | 5>\n"
+const rematch = "Ada | Bram | 5> 3< 1>\n"
+
+const remarked = "\u{feff}# Thursday 7 January, round 1\r\nAda | Bram | 5> 3< 1>\r\n#\r\n"
+  + " \t#Zoë came late | table 2\r\n\r\nBram | Zoë | 7>\r\n# end"
+
+const fails_its_checksum = "the archive is damaged: it fails its checksum"
+const is_an_archive = "the output is an archive: use add, or give --replace"
+
+// ---- Helpers ----
 
 // Runs a test's commands on a machine that has a match file, its archive and an older file.
 fn with_tool(scene: fn()) {
@@ -18,6 +36,85 @@ fn with_tool(scene: fn()) {
 fn refusal(exit_code: u8, message: Str) -> CommandResult {
   CommandResult { exit_code, stderr: "headwind: {message}\n" }
 }
+
+fn added(what: Str) -> CommandResult { CommandResult { stderr: "Added {what}.\n" } }
+
+fn expect_blamed(operands: Str, name: Str, problem: Str) {
+  expect run_command("add {operands}") == refusal(1, "\"{name}\": {problem}")
+}
+
+table Writer | arguments: Str {
+  pack       | "pack in.txt -o old"
+  unpack     | "unpack in.hwa -o old"
+  annotate   | "annotate in.hwa --top 0 -o old"
+  generate   | "generate -n 1 --seed 5 -o old"
+}
+
+type Flips = u8 where it > 0
+
+type Damage =
+  | intact
+  | cut_after(at: u8)
+  | changed(at: u8, flips: Flips)
+  | first_byte(u8)
+  | followed_by(List<u8>)
+
+// A place past the archive's end counts round again.
+fn damaged(take bytes: List<u8>, damage: Damage) -> List<u8> {
+  match damage {
+    :intact => {}
+    :cut_after(at) => bytes.truncate(1 + Int(at) % bytes.size)
+    :changed(at, flips) => bytes[Int(at) % bytes.size] ^= flips
+    :first_byte(byte) => bytes[0] = byte
+    :followed_by(more) => bytes.extend(more)
+  }
+
+  bytes
+}
+
+// ---- The command line ----
+
+test "a wrong command line exits with 2" with scenarios {
+  with_tool(() => {
+    expect run_command(each("", "shuffle", "generate -n -1", "pack in.txt")).exit_code == 2
+    expect run_command("--help").stdout.contains("usage")
+  })
+}
+
+fn expect_given_twice(arguments: Str, option: Str) {
+  result = run_command(arguments)
+  expect result.exit_code == 2 and result.stdout == ""
+  expect result.stderr.contains(option) and result.stderr.contains("was given twice")
+}
+
+test "no option takes a value twice, however it's spelled, but a flag may be repeated"
+    with scenarios {
+  with_tool(() => {
+    expect_given_twice("generate -n 1 --matches 1", "--matches")
+    expect_given_twice("generate --seed 1 --seed=2", "--seed")
+    expect_given_twice("annotate in.hwa --top 1 --top 2", "--top")
+    expect_given_twice("unpack in.hwa --match 1-2 --match 4", "--match")
+    expect_given_twice("annotate in.hwa --match 1 --match 2", "--match")
+    for command in ["unpack", "annotate"] {
+      expect_given_twice("{command} --player Ada in.hwa --player Bram", "--player")
+    }
+
+    for writer in Writer.all { expect_given_twice("{writer.arguments} --out new", "--out") }
+    expect read_file("old") == "keep" and read_file_bytes("new") is none
+    expect run_command("add in.hwa in.txt --again --again") == added("2 matches, numbered 3-4")
+    expect run_command("pack in.txt -o in.hwa --replace --replace").exit_code == 0
+  })
+}
+
+test "a bad range is a wrong command line" with scenarios {
+  command = each("unpack", "annotate")
+  with_tool(() => {
+    result = run_command("{command} in.hwa --match {each("0", "2-1", "-1", "''")}")
+    expect result.exit_code == 2 and result.stdout == "" and result.stderr.contains("7, 7-9 or 7-")
+  })
+}
+
+// ---- Generating, packing and unpacking ----
 
 test "generate prints or saves the seed's matches" with scenarios {
   expected = format(samples.generate(5, 0, 1))
@@ -51,6 +148,16 @@ test "a sound archive of no matches unpacks and annotates" with scenarios {
       == CommandResult { stdout: "0 brilliancies and 0 blunders in 0 matches.\n" }
   })
 }
+
+test "a reader that goes away ends the tool with 141" with scenarios {
+  with_tool(() => {
+    process = start_command("generate -n 1 --seed 5")
+    process.close_output()
+    expect process.wait_for_exit(1m) == 141
+  })
+}
+
+// ---- Reading a match file ----
 
 test "input with no matches is refused, and nothing is written anywhere" with scenarios {
   input = each(
@@ -113,6 +220,82 @@ test "bad input is refused, and the output is left alone" with scenarios {
   })
 }
 
+// ---- Remarks, and names that start with # ----
+
+test "pack and add count remarks as lines, but not as matches" with scenarios {
+  second = "Tomas | Ada | 2< 3< 3> 6>\n"
+  third = "Ada | Noor | 5>\n"
+  with_tool(() => {
+    write_file("club.txt", remarked)
+    write_file("week.txt", "# Thursday 14 January\n{second}## round 2: 5> was popular\n{third}")
+    write_file(
+      "bad.txt",
+      "# Thursday 21 January\n\n{third}# check this sheet\nNoor | Ada | 1> 1> 1>\n",
+    )
+    expect run_command("pack club.txt -o club.hwa") == run_command("pack in.txt -o new.hwa")
+    expect read_file_bytes("club.hwa") == archive_of(two_matches)
+    expect run_command("add club.hwa week.txt") == added("2 matches, numbered 3-4")
+    expect run_command("add club.hwa -", input: "Bram | Zoë | 7>\n# typed again\n{second}")
+      == refusal(1, "already in the archive, numbered 2-3")
+    expect_blamed(
+      "club.hwa bad.txt",
+      "bad.txt",
+      "line 5: move 3, 1>, is illegal: that pit is empty",
+    )
+    expect run_command("unpack club.hwa")
+      == CommandResult { stdout: "{two_matches}{second}{third}" }
+  })
+}
+
+test "annotate passes over remarks, but not a # after the moves" with scenarios {
+  expected = """
+    Match 2: Bram against Zoë. Stopped after 1 move.
+
+    0 brilliancies and 0 blunders in 1 match.
+
+    """
+  with_tool(() => {
+    write_file("club.txt", remarked)
+    expect run_command("annotate club.txt --match 2 --top 0") == CommandResult { stdout: expected }
+    expect run_command("annotate club.txt") == run_command("annotate in.txt")
+    expect run_command("annotate -", input: "# round 1\nAda | Bram | 5> # a good start\n")
+      == refusal(1, "line 2: move 2 isn't a pit from 1 to 7 followed by > or <")
+  })
+}
+
+test "a mistyped match whose first player starts with # is refused" with scenarios {
+  illegal = "line 2: move 3, 1>, is illegal: that pit is empty"
+  with_tool(() => {
+    write_file("slip.txt", "Noor | Wren | 5>\n#1 Ada | Bram | 1> 1> 1>\n")
+    expect run_command(each("pack slip.txt -o new", "annotate slip.txt")) == refusal(1, illegal)
+    expect_blamed("in.hwa slip.txt", "slip.txt", illegal)
+    expect read_file_bytes("in.hwa") == archive_of(two_matches) and read_file("new") is none
+  })
+}
+
+fn hash_note(number: Int, name: Str) -> Text {
+  "Match {number} is played by \"{name}\". To strike out a match, put #| before it.\n"
+}
+
+test "pack and add point out the first new match that may have been meant as a remark"
+    with scenarios {
+  lines =
+    "Zoë | #2 | 7>\n#|Noor | Wren | 5>\n# Ada | Bram | 5>\nZoë | #2 | 7>\n#1 Ada | Noor | 3>\n"
+  with_tool(() => {
+    summary = run_command("pack - -o new.hwa", input: lines).stderr
+    expect summary.lines().size == 3 and summary.ends_with(hash_note(2, "# Ada"))
+    expect run_command("add in.hwa -", input: lines).stderr
+      == "Added 4 matches, numbered 3-6.\n{hash_note(4, "# Ada")}"
+    expect run_command("add in.hwa new.hwa --again").stderr
+      == "Added 4 matches, numbered 7-10.\n{hash_note(8, "# Ada")}"
+    expect run_command("add in.hwa -", input: "Noor | # Ada |") == added("1 match, numbered 11")
+    expect run_command("pack - -o late.hwa", input: "{"A | # |\n".repeat(1030)}# | A |").stderr
+      .ends_with(" bytes.\n{hash_note(1031, "#")}")
+  })
+}
+
+// ---- Telling an archive from a match file ----
+
 test "an archive with a damaged signature isn't taken for a match file or a remark" with scenarios {
   (command, blamed) = each(("annotate -", ""), ("add in.hwa -", "\"-\": "))
   inputs = [
@@ -138,8 +321,6 @@ fn expect_refused_alike(input: [u8]) {
   expect read_file("old") == "keep"
 }
 
-type Flips = u8 where it > 0
-
 test "annotate refuses any cut or changed byte in unpack's words" (flips: Flips) with scenarios {
   set_time_limit(120s)
   with_tool(() => {
@@ -161,9 +342,7 @@ test "a file with neither an archive's first byte nor its next four is a match f
   })
 }
 
-// The last move sets up a win by 22 seeds, which is too far off for the shallow search to see.
-const masterpiece =
-  "Tomas | Ada | 2< 3< 3> 6> 6> 5> 5> 1> 4> 4> 6> 2> 1< 7< 6> 2> 7> 7> 1> 3> 2> 7> 3> 4>"
+// ---- Annotating ----
 
 test "annotate marks the costliest moves, in a match file or its archive" with scenarios {
   with_tool(() => {
@@ -181,9 +360,7 @@ test "annotate marks the costliest moves, in a match file or its archive" with s
   })
 }
 
-const club = "Ada | Bram | 5> 3< 1>\n\nTomas | Adam | 2< 3< 3> 6>\n"
-const week = "{masterpiece}\nAda | Ada | 5>\n"
-const rematch = "Ada | Bram | 5> 3< 1>\n"
+// ---- Picking matches ----
 
 test "unpack writes the picked matches, once each and in order" with scenarios {
   with_tool(() => {
@@ -283,15 +460,7 @@ test "a bad file is refused in the same words, whatever is picked" with scenario
   })
 }
 
-test "a bad range is a wrong command line" with scenarios {
-  command = each("unpack", "annotate")
-  with_tool(() => {
-    result = run_command("{command} in.hwa --match {each("0", "2-1", "-1", "''")}")
-    expect result.exit_code == 2 and result.stdout == "" and result.stderr.contains("7, 7-9 or 7-")
-  })
-}
-
-fn added(what: Str) -> CommandResult { CommandResult { stderr: "Added {what}.\n" } }
+// ---- Adding ----
 
 test "add takes a match file or an archive, by name or from a pipe" with scenarios {
   input = each(concat([week]), archive_of(week))
@@ -340,81 +509,6 @@ test "a week that has grown or been corrected isn't added again" with scenarios 
   })
 }
 
-const remarked = "\u{feff}# Thursday 7 January, round 1\r\nAda | Bram | 5> 3< 1>\r\n#\r\n"
-  + " \t#Zoë came late | table 2\r\n\r\nBram | Zoë | 7>\r\n# end"
-
-test "pack and add count remarks as lines, but not as matches" with scenarios {
-  second = "Tomas | Ada | 2< 3< 3> 6>\n"
-  third = "Ada | Noor | 5>\n"
-  with_tool(() => {
-    write_file("club.txt", remarked)
-    write_file("week.txt", "# Thursday 14 January\n{second}## round 2: 5> was popular\n{third}")
-    write_file(
-      "bad.txt",
-      "# Thursday 21 January\n\n{third}# check this sheet\nNoor | Ada | 1> 1> 1>\n",
-    )
-    expect run_command("pack club.txt -o club.hwa") == run_command("pack in.txt -o new.hwa")
-    expect read_file_bytes("club.hwa") == archive_of(two_matches)
-    expect run_command("add club.hwa week.txt") == added("2 matches, numbered 3-4")
-    expect run_command("add club.hwa -", input: "Bram | Zoë | 7>\n# typed again\n{second}")
-      == refusal(1, "already in the archive, numbered 2-3")
-    expect_blamed(
-      "club.hwa bad.txt",
-      "bad.txt",
-      "line 5: move 3, 1>, is illegal: that pit is empty",
-    )
-    expect run_command("unpack club.hwa")
-      == CommandResult { stdout: "{two_matches}{second}{third}" }
-  })
-}
-
-test "a mistyped match whose first player starts with # is refused" with scenarios {
-  illegal = "line 2: move 3, 1>, is illegal: that pit is empty"
-  with_tool(() => {
-    write_file("slip.txt", "Noor | Wren | 5>\n#1 Ada | Bram | 1> 1> 1>\n")
-    expect run_command(each("pack slip.txt -o new", "annotate slip.txt")) == refusal(1, illegal)
-    expect_blamed("in.hwa slip.txt", "slip.txt", illegal)
-    expect read_file_bytes("in.hwa") == archive_of(two_matches) and read_file("new") is none
-  })
-}
-
-fn hash_note(number: Int, name: Str) -> Text {
-  "Match {number} is played by \"{name}\". To strike out a match, put #| before it.\n"
-}
-
-test "pack and add point out the first new match that may have been meant as a remark"
-    with scenarios {
-  lines =
-    "Zoë | #2 | 7>\n#|Noor | Wren | 5>\n# Ada | Bram | 5>\nZoë | #2 | 7>\n#1 Ada | Noor | 3>\n"
-  with_tool(() => {
-    summary = run_command("pack - -o new.hwa", input: lines).stderr
-    expect summary.lines().size == 3 and summary.ends_with(hash_note(2, "# Ada"))
-    expect run_command("add in.hwa -", input: lines).stderr
-      == "Added 4 matches, numbered 3-6.\n{hash_note(4, "# Ada")}"
-    expect run_command("add in.hwa new.hwa --again").stderr
-      == "Added 4 matches, numbered 7-10.\n{hash_note(8, "# Ada")}"
-    expect run_command("add in.hwa -", input: "Noor | # Ada |") == added("1 match, numbered 11")
-    expect run_command("pack - -o late.hwa", input: "{"A | # |\n".repeat(1030)}# | A |").stderr
-      .ends_with(" bytes.\n{hash_note(1031, "#")}")
-  })
-}
-
-test "annotate passes over remarks, but not a # after the moves" with scenarios {
-  expected = """
-    Match 2: Bram against Zoë. Stopped after 1 move.
-
-    0 brilliancies and 0 blunders in 1 match.
-
-    """
-  with_tool(() => {
-    write_file("club.txt", remarked)
-    expect run_command("annotate club.txt --match 2 --top 0") == CommandResult { stdout: expected }
-    expect run_command("annotate club.txt") == run_command("annotate in.txt")
-    expect run_command("annotate -", input: "# round 1\nAda | Bram | 5> # a good start\n")
-      == refusal(1, "line 2: move 2 isn't a pit from 1 to 7 followed by > or <")
-  })
-}
-
 test "add names the file whose contents are at fault, and changes nothing" with scenarios {
   cut = damaged(archive_of(week), :cut_after(29))
   illegal = "line 2: move 3, 1>, is illegal: that pit is empty"
@@ -437,10 +531,6 @@ test "add names the file whose contents are at fault, and changes nothing" with 
   })
 }
 
-fn expect_blamed(operands: Str, name: Str, problem: Str) {
-  expect run_command("add {operands}") == refusal(1, "\"{name}\": {problem}")
-}
-
 test "add needs an existing regular file that isn't the one it adds" with scenarios {
   with_tool(() => {
     expect run_command("add new old") == refusal(2, "\"new\": no such file or folder")
@@ -452,58 +542,7 @@ test "add needs an existing regular file that isn't the one it adds" with scenar
   })
 }
 
-test "whatever fails, the archive gains all of the matches or none" with scenarios {
-  set_time_limit(120s)
-  with_tool(() => check_all_or_nothing("add in.hwa -", input: "A | B |\nC | D |"))
-}
-
-test "two adds act as if one ran after the other" with scenarios {
-  set_time_limit(120s)
-  first = each("add in.hwa -", "add in.hwa in.hwa")
-  other = each("A | B |", "C | D |")
-  with_tool(
-    () => check_concurrent(first, "add in.hwa -", first_input: "A | B |", second_input: other)
-  )
-}
-
-table Writer | arguments: Str {
-  pack       | "pack in.txt -o old"
-  unpack     | "unpack in.hwa -o old"
-  annotate   | "annotate in.hwa --top 0 -o old"
-  generate   | "generate -n 1 --seed 5 -o old"
-}
-
-test "whatever fails, the output is the old file or the new one" (writer: Writer) with scenarios {
-  set_time_limit(120s)
-  with_tool(() => check_all_or_nothing(writer.arguments))
-}
-
-test "two commands that write one file act as if one ran after the other" with scenarios {
-  with_tool(() => check_concurrent(Writer.pack.arguments, Writer.unpack.arguments))
-}
-
-const fails_its_checksum = "the archive is damaged: it fails its checksum"
-const is_an_archive = "the output is an archive: use add, or give --replace"
-
-type Damage =
-  | intact
-  | cut_after(at: u8)
-  | changed(at: u8, flips: Flips)
-  | first_byte(u8)
-  | followed_by(List<u8>)
-
-// A place past the archive's end counts round again.
-fn damaged(take bytes: List<u8>, damage: Damage) -> List<u8> {
-  match damage {
-    :intact => {}
-    :cut_after(at) => bytes.truncate(1 + Int(at) % bytes.size)
-    :changed(at, flips) => bytes[Int(at) % bytes.size] ^= flips
-    :first_byte(byte) => bytes[0] = byte
-    :followed_by(more) => bytes.extend(more)
-  }
-
-  bytes
-}
+// ---- Keeping an archive from being replaced ----
 
 test "no output replaces an archive, however it's damaged" (damage: Damage) with scenarios {
   set_time_limit(120s)
@@ -554,6 +593,31 @@ test "other faults come before an output that's an archive, even with --replace"
   })
 }
 
+// ---- Faults, and commands that run at once ----
+
+test "whatever fails, the output is the old file or the new one" (writer: Writer) with scenarios {
+  set_time_limit(120s)
+  with_tool(() => check_all_or_nothing(writer.arguments))
+}
+
+test "whatever fails, the archive gains all of the matches or none" with scenarios {
+  set_time_limit(120s)
+  with_tool(() => check_all_or_nothing("add in.hwa -", input: "A | B |\nC | D |"))
+}
+
+test "two commands that write one file act as if one ran after the other" with scenarios {
+  with_tool(() => check_concurrent(Writer.pack.arguments, Writer.unpack.arguments))
+}
+
+test "two adds act as if one ran after the other" with scenarios {
+  set_time_limit(120s)
+  first = each("add in.hwa -", "add in.hwa in.hwa")
+  other = each("A | B |", "C | D |")
+  with_tool(
+    () => check_concurrent(first, "add in.hwa -", first_input: "A | B |", second_input: other)
+  )
+}
+
 test "of two commands that make one file, neither replaces the other's archive" with scenarios {
   set_time_limit(120s)
   (first, second) = each(
@@ -562,44 +626,4 @@ test "of two commands that make one file, neither replaces the other's archive" 
     ("unpack in.hwa -o new", "pack - -o new"),
   )
   with_tool(() => check_concurrent(first, second, busy: ["busy"], second_input: rematch))
-}
-
-fn expect_given_twice(arguments: Str, option: Str) {
-  result = run_command(arguments)
-  expect result.exit_code == 2 and result.stdout == ""
-  expect result.stderr.contains(option) and result.stderr.contains("was given twice")
-}
-
-test "no option takes a value twice, however it's spelled, but a flag may be repeated"
-    with scenarios {
-  with_tool(() => {
-    expect_given_twice("generate -n 1 --matches 1", "--matches")
-    expect_given_twice("generate --seed 1 --seed=2", "--seed")
-    expect_given_twice("annotate in.hwa --top 1 --top 2", "--top")
-    expect_given_twice("unpack in.hwa --match 1-2 --match 4", "--match")
-    expect_given_twice("annotate in.hwa --match 1 --match 2", "--match")
-    for command in ["unpack", "annotate"] {
-      expect_given_twice("{command} --player Ada in.hwa --player Bram", "--player")
-    }
-
-    for writer in Writer.all { expect_given_twice("{writer.arguments} --out new", "--out") }
-    expect read_file("old") == "keep" and read_file_bytes("new") is none
-    expect run_command("add in.hwa in.txt --again --again") == added("2 matches, numbered 3-4")
-    expect run_command("pack in.txt -o in.hwa --replace --replace").exit_code == 0
-  })
-}
-
-test "a wrong command line exits with 2" with scenarios {
-  with_tool(() => {
-    expect run_command(each("", "shuffle", "generate -n -1", "pack in.txt")).exit_code == 2
-    expect run_command("--help").stdout.contains("usage")
-  })
-}
-
-test "a reader that goes away ends the tool with 141" with scenarios {
-  with_tool(() => {
-    process = start_command("generate -n 1 --seed 5")
-    process.close_output()
-    expect process.wait_for_exit(1m) == 141
-  })
 }
