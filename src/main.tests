@@ -39,6 +39,10 @@ fn refusal(exit_code: u8, message: Str) -> CommandResult {
 
 fn added(what: Str) -> CommandResult { CommandResult { stderr: "Added {what}.\n" } }
 
+fn hash_note(number: Int, name: Str) -> Text {
+  "Match {number} is played by \"{name}\". To strike out a match, put #| before it.\n"
+}
+
 fn expect_blamed(operands: Str, name: Str, problem: Str) {
   expect run_command("add {operands}") == refusal(1, "\"{name}\": {problem}")
 }
@@ -70,6 +74,56 @@ fn damaged(take bytes: List<u8>, damage: Damage) -> List<u8> {
   }
 
   bytes
+}
+
+// ---- The main job ----
+
+test "a club packs its matches, adds a week and annotates them all" with scenarios {
+  set_time_limit(120s)
+  played_out = "5< 3< 4< 6< 6> 5< 3< 1> 7> 3> 2< 7< 1< 1>"
+  drawn = "6> 5> 7< 1> 2< 7> 5< 6> 6> 3< 3> 4< 4> 5> 1< 2< 3> 7< 4< 3> 3> 4> 2< 5> 6< 7> 5< 1< "
+    + "5> 6> 4< 7> 6>"
+  third = "4< 4> 7< 6> 6< 3> 4> 4> 3> 1< 7< 5> 4> 2< 1> 6> 2> 7> 1>"
+  expected = """
+    Match 1: Ada against Bram. Bram won 34-8 in 14 moves.
+
+    Match 2: Noor against Zoë. Drawn in 33 moves.
+
+    Match 3: Tomas against Ada. Tomas won 32-10 in 19 moves.
+
+    Match 4: Wren against Noor. Stopped after 1 move.
+
+    Match 5: #1 Ada against Bram. Stopped after 0 moves.
+
+    0 brilliancies and 0 blunders in 5 matches.
+
+    """
+  with_tool(() => {
+    write_file(
+      "club.txt",
+      "Ada | Bram | {played_out}\nNoor | Zoë | {drawn}\nTomas | Ada | {third}\n",
+    )
+    packed = run_command("pack club.txt -o club.hwa")
+    expect packed.exit_code == 0 and packed.stdout == ""
+    expect packed.stderr.ends_with(
+      "A move took 4.40 bits, against 3.04 with all legal moves equally likely.\n"
+    )
+
+    noted = run_command("pack - -o week.hwa", input: "Wren | Noor | 5>\n#1 Ada | Bram |\n")
+    expect noted.exit_code == 0 and noted.stdout == ""
+    expect noted.stderr.ends_with(hash_note(2, "#1 Ada"))
+    expect run_command("add club.hwa week.hwa")
+      == CommandResult { stderr: "Added 2 matches, numbered 4-5.\n{hash_note(5, "#1 Ada")}" }
+
+    // None of these slips changes the archive.
+    expect run_command("add new.hwa week.hwa") == refusal(2, "\"new.hwa\": no such file or folder")
+    expect run_command("add club.hwa -", input: "Wren | Pip | {played_out} 1>\n")
+      == refusal(1, "\"-\": line 1: move 15, 1>, is illegal: the match is already over")
+    expect run_command("unpack club.hwa -o ./club.hwa --replace")
+      == refusal(2, "the output would replace the input")
+
+    expect run_command("annotate club.hwa --top 0") == CommandResult { stdout: expected }
+  })
 }
 
 // ---- The command line ----
@@ -109,8 +163,9 @@ test "no option takes a value twice, however it's spelled, but a flag may be rep
 test "a bad range is a wrong command line" with scenarios {
   command = each("unpack", "annotate")
   with_tool(() => {
-    result = run_command("{command} in.hwa --match {each("0", "2-1", "-1", "''")}")
-    expect result.exit_code == 2 and result.stdout == "" and result.stderr.contains("7, 7-9 or 7-")
+    result = run_command("{command} in.hwa --match {each("0", "2-1", "4-2", "-1", "''")}")
+    expect result.exit_code == 2 and result.stdout == ""
+    expect result.stderr.contains("--match") and result.stderr.contains("7, 7-9 or 7-")
   })
 }
 
@@ -271,10 +326,6 @@ test "a mistyped match whose first player starts with # is refused" with scenari
     expect_blamed("in.hwa slip.txt", "slip.txt", illegal)
     expect read_file_bytes("in.hwa") == archive_of(two_matches) and read_file("new") is none
   })
-}
-
-fn hash_note(number: Int, name: Str) -> Text {
-  "Match {number} is played by \"{name}\". To strike out a match, put #| before it.\n"
 }
 
 test "pack and add point out the first new match that may have been meant as a remark"
