@@ -1,11 +1,6 @@
 #!/bin/sh
 # Runs the built program's add with real links, pipes, rivals and kills.
-set -eu
-
-fail() {
-  echo "$1"
-  exit 1
-}
+. "$(dirname "$0")/helpers.sh"
 
 mkdir club
 "$PROGRAM" generate -n 300 -o all.txt
@@ -18,8 +13,7 @@ mkfifo pipe
 
 for operands in "dangling all.txt" "pipe all.txt" "/dev/null all.txt" "club all.txt" \
   "soft club/a.hwa" "club/a.hwa hard" "soft - < hard" "hard /dev/stdin < soft"; do
-  code=0
-  eval "timeout 20 \"\$PROGRAM\" add --again $operands" 2> /dev/null || code=$?
+  attempt "add --again $operands" 2> /dev/null
   [ $code = 2 ] && [ ! -e nowhere ] && cmp -s soft before.hwa || fail "not refused: add $operands"
 done
 

@@ -1,10 +1,13 @@
 #!/bin/sh
-# Runs the built program, $PROGRAM, on a club's whole archive. Only a real build has the vector
-# instructions and the threads, so this checks that they give the first release's output exactly.
-set -eu
+# Runs the built program on a club's whole archive. Only a real build has the vector instructions
+# and the threads, so this checks that they give the first release's output exactly. It then tries
+# remarks, picking and add at that size.
+#
+# It needs the optimized build that `stet test --thorough --scripts` makes, or it times out.
+. "$(dirname "$0")/helpers.sh"
 
 expect_checksum() {
-  [ "$(cksum < "$1")" = "$2" ] || { echo "$1 isn't what the first release wrote"; exit 1; }
+  [ "$(cksum < "$1")" = "$2" ] || fail "$1 isn't what the first release wrote"
 }
 
 "$PROGRAM" generate -n 5000 -o season.txt

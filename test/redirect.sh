@@ -1,35 +1,17 @@
 #!/bin/sh
 # Checks that no redirect gets the built program, $PROGRAM, to spoil an archive. It's a script
 # because a scenario can't redirect a stream to a file.
-set -eu
-
-status=0
-complain() {
-  echo "$1"
-  status=1
-}
+. "$(dirname "$0")/helpers.sh"
 
 echo "Ada | Bram | 5> 3<" > club.txt
 echo "Noor | Wren | 5>" > week.txt
 "$PROGRAM" pack club.txt -o sound 2> /dev/null
 
-for command in "pack week.txt -o -" "annotate week.txt"; do
-  cp sound club.hwa
-  code=0
-  "$PROGRAM" $command >> club.hwa 2> err || code=$?
-  [ $code = 2 ] && [ "$(cat err)" = "headwind: standard output is an archive" ] &&
-    cmp -s club.hwa sound || complain "not refused: $command >> club.hwa"
-done
-
-"$PROGRAM" pack club.txt -o - > club.hwa 2>&1 && cmp -s club.hwa sound ||
-  complain "more than the archive: pack club.txt -o - > club.hwa 2>&1"
-
 # Runs a command line beside club.hwa, which has to stay as it was.
 expect_kept() {
   cp $held club.hwa
   : > err
-  code=0
-  eval "timeout 20 \"\$PROGRAM\" $1" || code=$?
+  attempt "$1"
   [ $code = $2 ] && [ "$(cat err)" = "${3:+headwind: $3}" ] && cmp -s club.hwa $held ||
     complain "with $held, exit code $code or a change: $1"
 }

@@ -1,11 +1,6 @@
 #!/bin/sh
-# Runs the built program, $PROGRAM, on a thousand matches. It starts in an empty folder.
-set -eu
-
-fail() {
-  echo "$1"
-  exit 1
-}
+# Runs the built program on a thousand matches, and on several numbers of cores.
+. "$(dirname "$0")/helpers.sh"
 
 "$PROGRAM" generate -n 1000 -o club.txt
 [ "$(sort -u club.txt | wc -l)" -gt 990 ] || fail "the sample matches repeat themselves"
@@ -37,8 +32,9 @@ for cores in 1 2 3 8; do
   cmp large.txt "unpacked.$cores"
 done
 
-code=0
-head -c 5000 club.hwa | "$PROGRAM" unpack - > out 2> err || code=$?
+mkfifo half
+head -c 5000 club.hwa > half &
+attempt "unpack - < half > out 2> err"
 [ "$code" = 1 ] && [ ! -s out ] && grep -q checksum err || fail "half an archive wasn't refused"
 
 "$PROGRAM" annotate first.txt > notes

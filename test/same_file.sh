@@ -1,13 +1,7 @@
 #!/bin/sh
 # Checks that the built program, $PROGRAM, never writes to the file that it reads. It's a script
 # because a scenario can't redirect a stream to a file.
-set -eu
-
-status=0
-complain() {
-  echo "$1"
-  status=1
-}
+. "$(dirname "$0")/helpers.sh"
 
 restore() {
   cp $original file
@@ -30,8 +24,7 @@ for command in pack unpack annotate; do
     for output in "-o" "$print >>" "$print 1<>" "-o /dev/stdout >>"; do
       line="$command $input $output"
       restore
-      code=0
-      eval "\"\$PROGRAM\" $line file" 2> err || code=$?
+      attempt "$line file" 2> err
       [ $code = 2 ] && grep -q "replace the input" err && cmp -s file $original ||
         complain "not refused: $line file"
 
@@ -44,8 +37,7 @@ for command in pack unpack annotate; do
 done
 
 # A device, such as a terminal, has no contents to lose. So it's read, and this one is empty.
-code=0
-"$PROGRAM" annotate - < /dev/null > /dev/null 2> err || code=$?
+attempt "annotate - < /dev/null > /dev/null 2> err"
 [ $code = 1 ] && [ "$(cat err)" = "headwind: it has no matches" ] ||
   complain "one device can't be both streams"
 
