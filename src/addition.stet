@@ -121,11 +121,6 @@ fn find_whole_run(keys: [MatchKey], old_count: Size, games: ProofOnly<List<Game>
   proved require are_keys_of(keys, games) and old_count < keys.size
   claim runs.is_earliest(games[..old_count], games[old_count..], result)
 
-  prove every at in 0..old_count {
-    runs.is_at(games[..old_count], games[old_count..], at)
-      == runs.is_at(keys[..old_count], keys[old_count..], at)
-  }
-
   runs.find(keys[..old_count], keys[old_count..])
 }
 
@@ -147,7 +142,6 @@ fn earlier_places(keys: [MatchKey], old_count: Size, games: ProofOnly<List<Game>
   var places = List<Int>()
   for i, key in keys[old_count..] {
     invariant places.size == added[..i].count(each => kept.has(each))
-    invariant if places.first() is some(at) { is_first_shared(kept, added, at) }
 
     if earliest.get(key) is some(at) { places.push(at) }
   }

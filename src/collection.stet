@@ -385,13 +385,11 @@ pub fn Collection.keys(self) -> List<MatchKey> {
   keys.reserve(@size)
   for number in 0..@batches.size {
     invariant keys.size == min(number * batch_size, @size)
-    invariant every i, key in keys { key.is_of(@records[i]) }
 
     for i, entry in @batch(number) {
       invariant keys.size == number * batch_size + i
       invariant every j, key in keys { key.is_of(@records[j]) }
 
-      prove entry.record() == @records[number * batch_size + i]
       keys.push(MatchKey {
         players: entry.players,
         move_count: entry.move_count,

@@ -25,8 +25,6 @@ pub fn find<T: Equal>(items: [T], run: [T]) -> Int? {
     invariant every at in 0..=i - run.size { not is_at(items, run, at) }
 
     overlap = overlap_after(item, overlap, run, fallbacks, proof_only(items[..i]))
-    prove items[..i + 1] == items[..i] + [item]
-    prove is_at(items, run, i + 1 - run.size) == overlaps(items[..i + 1], run, run.size)
     if overlap == run.size { return i + 1 - run.size }
   }
 

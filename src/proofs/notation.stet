@@ -31,7 +31,6 @@ proof fn every_game_counts(lines: [[u8]]) {
 
   if lines.last() is some(last) {
     every_game_counts(lines[..lines.size - 1])
-    game_has_two_bars(content_of(last))
     if has_two_bars(content_of(last)) { barred_is_not_blank(last) }
   }
 }
